@@ -1,0 +1,140 @@
+// Says how alike two names are, by walking along both at once.
+import ./names { Letters, Name, letters_of }
+import ./spellings { Spellings }
+
+// In a shorter name, one wrong letter usually makes it another name.
+const least_letters_for_slip = 4
+
+// A piece of the first name, and what the second has in its place. One is empty where a letter is
+// doubled.
+pub data Swap { first: Letters, second: Letters }
+
+pub type Likeness =
+  | same_letters
+  | same_sound(List<Swap>)
+  | one_letter_apart
+  | shares_a_word
+  | different
+
+// The equivalences that are on, as swaps that are listed under their first letter.
+pub type Matcher { swaps: Map<u8, List<Swap>>, ignores_doubles: Bool }
+
+pub fn Matcher.new(spellings: Spellings) -> Matcher {
+  var swaps = Map<u8, List<Swap>>()
+  for equivalence in spellings.equivalences.filter(it => it.is_on) {
+    pieces =
+      equivalence.spellings.map(text => letters_of(text)).filter(piece => not piece.is_empty())
+    for first in pieces {
+      for second in pieces {
+        if first != second {
+          swaps.get_or_insert(first[0], []).push(Swap { first, second })
+        }
+      }
+    }
+  }
+
+  Matcher { swaps, ignores_doubles: spellings.ignores_doubles }
+}
+
+pub fn Matcher.compare(self, first: Name, second: Name) -> Likeness {
+  // No change to the equivalences can part a name from itself.
+  claim (result == :same_letters) == (first.letters == second.letters)
+
+  if first.letters == second.letters { return :same_letters }
+  var walk = @walk(first.letters, second.letters)
+  if walk.end() is some(end) { return :same_sound(walk.swaps_to(end)) }
+  if min(first.letters.size, second.letters.size) >= least_letters_for_slip {
+    walk.slip(self)
+    if walk.end() is not none { return :one_letter_apart }
+  }
+
+  if @is_word_of(first, second) or @is_word_of(second, first) { :shares_a_word } else { :different }
+}
+
+// Families often add a title that the clerk left out, as in "Sukhia Devi".
+fn Matcher.is_word_of(self, part: Name, whole: Name) -> Bool {
+  whole.words.size > 1 and whole.words.any(word => @walk(part.letters, word).end() is not none)
+}
+
+// How many letters of each name are accounted for, and which earlier step led here.
+data Step { first: Int, second: Int, from: Int }
+
+// Each pair of places is visited once, so no set of equivalences can make a walk take long.
+type Walk { first: [u8], second: [u8], steps: List<Step> }
+
+fn Matcher.walk(self, first: [u8], second: [u8]) -> Walk {
+  var walk = Walk { first, second, steps: [Step { first: 0, second: 0, from: 0 }] }
+  walk.spread(self, 0)
+  walk
+}
+
+// Goes as far as the equivalences allow from each step, beginning with the one at `start`.
+fn Walk.spread(edit self, matcher: Matcher, start: Int) {
+  var from = start
+  while from < @steps.size {
+    (i, j) = (@steps[from].first, @steps[from].second)
+    if i < @first.size and j < @second.size {
+      if @first[i] == @second[j] { @advance(from, 1, 1) }
+      if matcher.swaps.get(@first[i]) is some(swaps) {
+        for swap in swaps {
+          if @first[i..].starts_with(swap.first) and @second[j..].starts_with(swap.second) {
+            @advance(from, swap.first.size, swap.second.size)
+          }
+        }
+      }
+    }
+
+    if matcher.ignores_doubles {
+      if is_repeat(@first, i) { @advance(from, 1, 0) }
+      if is_repeat(@second, j) { @advance(from, 0, 1) }
+    }
+
+    from += 1
+  }
+}
+
+fn is_repeat(letters: [u8], at: Int) -> Bool {
+  0 < at < letters.size and letters[at] == letters[at - 1]
+}
+
+// Allows one letter to be changed, dropped or added at any place that's been reached.
+fn Walk.slip(edit self, matcher: Matcher) {
+  reached = @steps.size
+  for from in 0..reached {
+    @advance(from, 1, 1)
+    @advance(from, 1, 0)
+    @advance(from, 0, 1)
+  }
+
+  @spread(matcher, reached)
+}
+
+fn Walk.advance(edit self, from: Int, in_first: Int, in_second: Int) {
+  (first, second) = (@steps[from].first + in_first, @steps[from].second + in_second)
+  if first <= @first.size and second <= @second.size and @find(first, second) is none {
+    @steps.push(Step { first, second, from })
+  }
+}
+
+fn Walk.find(self, first: Int, second: Int) -> Int? {
+  @steps.find_where(step => step.first == first and step.second == second)
+}
+
+// The step that accounts for the whole of both names, if there is one.
+fn Walk.end(self) -> Int? { @find(@first.size, @second.size) }
+
+fn Walk.swaps_to(self, end: Int) -> List<Swap> {
+  var swaps = List<Swap>(), at = end
+  while at > 0 {
+    step = @steps[at]
+    before = @steps[step.from]
+    (first, second) = (@first[before.first..step.first], @second[before.second..step.second])
+    if first != second {
+      swaps.push(Swap { first: first.list(), second: second.list() })
+    }
+
+    at = step.from
+  }
+
+  swaps.reversed()
+}

@@ -1,0 +1,100 @@
+import ./spellings { Equivalence }
+
+fn compare_with(spellings: Spellings, first: Str, second: Str) -> Likeness {
+  Matcher(spellings)
+    .compare(Name.read(first) else panic("blank"), Name.read(second) else panic("blank"))
+}
+
+fn compare(first: Str, second: Str) -> Likeness { compare_with(Spellings.usual(), first, second) }
+
+fn swap(first: Str, second: Str) -> Swap {
+  Swap { first: first.bytes.list(), second: second.bytes.list() }
+}
+
+expect compare("Ram Din", "RAMDÍN") == :same_letters
+expect compare("Sukhia", "Sookia") == :same_sound([swap("u", "oo"), swap("kh", "k")])
+
+expect compare("Lakshmi", "Lutchmee")
+  == :same_sound([swap("a", "u"), swap("ksh", "tch"), swap("i", "ee")])
+
+expect compare("Kalu", "Kallu") == :same_sound([swap("", "l")])
+expect compare("Sukhia", "Dookhia") == :one_letter_apart
+expect compare("Sukhia Devi", "Sookhia") == :shares_a_word
+expect compare("Sukhia Devi", "Parbati Devi") == :different
+expect compare("Ram", "Raj") == :different
+
+test "equivalences don't chain" {
+  expect compare("Bal", "Bul") is :same_sound(_) and compare("Bul", "Boul") is :same_sound(_)
+  expect compare("Bal", "Boul") == :different
+}
+
+test "an equivalence that's off, or has no letters, does nothing" {
+  equivalences: List<Equivalence> = [
+    Equivalence { id: 0, title: "", spellings: ["u", "oo"], is_on: false },
+    Equivalence { id: 1, title: "", spellings: ["", "?", "oo"] },
+  ]
+  expect compare_with(Spellings { equivalences }, "Sukhia", "Sookhia") == :one_letter_apart
+  expect compare_with(Spellings { equivalences, ignores_doubles: false }, "Sukhia", "Sookhia")
+    == :different
+}
+
+test "equivalences that overlap everywhere don't hang the walk" {
+  equivalences: List<Equivalence> = [
+    Equivalence { id: 0, title: "", spellings: ["a", "aa", "aaa"] },
+  ]
+  expect compare_with(Spellings { equivalences }, "a".repeat(60), "a".repeat(20) + "xyz")
+    == :different
+}
+
+// With only three letters, generated names and equivalences often overlap.
+type Letter = a | b | c
+type Word = List<Letter> where 1 <= it.size <= 5
+type Piece = List<Letter> where 1 <= it.size <= 2
+type Pairs = List<(Piece, Piece)> where it.size <= 3
+
+fn spell(word: [Letter]) -> Text { word.map(letter => Text(letter.name)).join("") }
+
+// A slow model, which tries every way to cut the two names into matching pieces.
+data Model { first: Text, second: Text, pairs: List<(Text, Text)>, ignores_doubles: Bool }
+
+fn Model.fits(self, i: Int, j: Int, slips: Int) -> Bool {
+  if i > @first.size or j > @second.size { return false }
+  (a, b) = (@first[i..], @second[j..])
+  if a == "" and b == "" { return true }
+  for (x, y) in @pairs + [("a", "a"), ("b", "b"), ("c", "c")] {
+    if a.starts_with(x) and b.starts_with(y) and @fits(i + x.size, j + y.size, slips) {
+      return true
+    }
+
+    if a.starts_with(y) and b.starts_with(x) and @fits(i + y.size, j + x.size, slips) {
+      return true
+    }
+  }
+
+  if @ignores_doubles {
+    if i > 0 and a.starts_with(@first[i - 1..i]) and @fits(i + 1, j, slips) { return true }
+    if j > 0 and b.starts_with(@second[j - 1..j]) and @fits(i, j + 1, slips) { return true }
+  }
+
+  slips > 0 and (@fits(i + 1, j + 1, 0) or @fits(i + 1, j, 0) or @fits(i, j + 1, 0))
+}
+
+test "the walk agrees with the slow model" (
+  one: Word,
+  other: Word,
+  pieces: Pairs,
+  ignores_doubles: Bool,
+) {
+  (first, second) = (spell(one), spell(other))
+  pairs = pieces.map(((x, y)) => (spell(x), spell(y)))
+  model = Model { first, second, pairs, ignores_doubles }
+  equivalences = pairs.map(((x, y)) => Equivalence { id: 0, title: "", spellings: [x, y] })
+  found = compare_with(Spellings { equivalences, ignores_doubles }, first, second)
+  if model.fits(0, 0, 0) {
+    expect found is :same_letters | :same_sound(_)
+  } else if first.size >= 4 and second.size >= 4 and model.fits(0, 0, 1) {
+    expect found == :one_letter_apart
+  } else {
+    expect found == :different
+  }
+}

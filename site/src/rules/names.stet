@@ -1,0 +1,36 @@
+// A name is kept as it was written. Comparing uses a plain copy of its letters.
+import text_search
+
+// Lower-case letters from a to z, with no accents, spaces or punctuation.
+pub type Letters = List<u8>
+
+pub type Name {
+  pub readonly written: Text,
+  pub readonly letters: Letters,
+  pub readonly words: List<Letters>,
+}
+
+// Gives none if there are no letters to compare, so "" and "?" are both blanks.
+pub fn Name.read(written: Str) -> Name? {
+  claim if result is some(name) { name.written == written }
+
+  letters = letters_of(written)
+  if letters.is_empty() { return none }
+  words = written.words().list().map(letters_of).filter(word => not word.is_empty())
+  Name { written, letters, words }
+}
+
+pub fn letters_of(text: Str) -> Letters {
+  text_search.fold(text).bytes.filter(byte => byte is 'a'..='z')
+}
+
+test "a name keeps its spelling, and is compared by its letters alone" {
+  name = Name.read(" Ram-Dín  SINGH ") else panic("it has letters")
+  expect name.written == " Ram-Dín  SINGH "
+  expect name.letters.utf8_lossy() == "ramdinsingh"
+  expect name.words.map(word => word.utf8_lossy()) == ["ramdin", "singh"]
+}
+
+test "a name with no letters is a blank" {
+  expect Name.read(each("", "  ", "?", "…", "123")) is none
+}
