@@ -39,6 +39,7 @@ pub fn Matcher.new(spellings: Spellings) -> Matcher {
 pub fn Matcher.compare(self, first: Name, second: Name) -> Likeness {
   // No change to the equivalences can part a name from itself.
   claim (result == :same_letters) == (first.letters == second.letters)
+  claim never panics
 
   if first.letters == second.letters { return :same_letters }
   var walk = @walk(first.letters, second.letters)
@@ -57,10 +58,15 @@ fn Matcher.is_word_of(self, part: Name, whole: Name) -> Bool {
 }
 
 // How many letters of each name are accounted for, and which earlier step led here.
-data Step { first: Int, second: Int, from: Int }
+data Step { first: Size, second: Size, from: Size }
 
 // Each pair of places is visited once, so no set of equivalences can make a walk take long.
 type Walk { first: [u8], second: [u8], steps: List<Step> }
+  claim every step in @steps {
+    step.from < @steps.size
+      and @steps[step.from].first <= step.first <= @first.size
+      and @steps[step.from].second <= step.second <= @second.size
+  }
 
 fn Matcher.walk(self, first: [u8], second: [u8]) -> Walk {
   var walk = Walk { first, second, steps: [Step { first: 0, second: 0, from: 0 }] }
@@ -69,7 +75,7 @@ fn Matcher.walk(self, first: [u8], second: [u8]) -> Walk {
 }
 
 // Goes as far as the equivalences allow from each step, beginning with the one at `start`.
-fn Walk.spread(edit self, matcher: Matcher, start: Int) {
+fn Walk.spread(edit self, matcher: Matcher, start: Size) {
   var from = start
   while from < @steps.size {
     (i, j) = (@steps[from].first, @steps[from].second)
@@ -109,7 +115,7 @@ fn Walk.slip(edit self, matcher: Matcher) {
   @spread(matcher, reached)
 }
 
-fn Walk.advance(edit self, from: Int, in_first: Int, in_second: Int) {
+fn Walk.advance(edit self, from: Size, in_first: Size, in_second: Size) {
   (first, second) = (@steps[from].first + in_first, @steps[from].second + in_second)
   if first <= @first.size and second <= @second.size and @find(first, second) is none {
     @steps.push(Step { first, second, from })

@@ -1,0 +1,179 @@
+// Compares what a family remembers with what a register says, one clue at a time.
+import ./likeness { Matcher }
+import ./names { Name }
+import ./register { Entry, Port, Relation, Remark, Sex, Voyage, Year, birth_years, mirror }
+import ./years { Age, Span }
+
+// What's remembered of one traveler. `ruled_out` has the numbers of entries that aren't them.
+pub data Person {
+  name: Name? = none,
+  father: Name? = none,
+  sex: Sex? = none,
+  age: Age? = none,
+  district: Name? = none,
+  ruled_out: List<Int> = [],
+}
+
+pub type Verdict = agrees | close | conflicts | unknown
+
+// Points only put candidates in order. They're a judgment, and not a probability.
+pub data Weight { agrees: u8, close: u8, conflicts: u8 }
+
+fn weight(agrees: u8, close: u8, conflicts: u8) -> Weight { Weight { agrees, close, conflicts } }
+
+pub fn Weight.points(self, verdict: Verdict) -> Int {
+  claim if verdict == :unknown { result == 0 }
+  claim if result < 0 { verdict == :conflicts }
+
+  match verdict {
+    :agrees => @agrees
+    :close => @close
+    :conflicts => -Int(@conflicts)
+    :unknown => 0
+  }
+}
+
+// The clues in one entry.
+pub table Field | label: Str      | weight: Weight {
+  name          | "Name"          | weight(8, 4, 8)
+  father        | "Father’s name" | weight(6, 3, 5)
+  sex           | "Sex"           | weight(1, 0, 12)
+  age           | "Age"           | weight(3, 1, 4)
+  district      | "District"      | weight(3, 1, 3)
+}
+
+// The clues that join a relative's entry to the ancestor's.
+pub table Tie | label: Str       | weight: Weight {
+  fathers     | "Family line"    | weight(4, 2, 4)
+  generation  | "Age gap"        | weight(1, 0, 6)
+  remark      | "Clerk’s remark" | weight(8, 4, 8)
+  neighbors   | "Place in line"  | weight(1, 0, 0)
+}
+
+pub const arrival_weight = weight(2, 1, 4)
+pub const port_weight = weight(1, 0, 4)
+
+pub const least_parent_age = 14
+
+// Families tended to reach the clerk's desk together.
+pub const neighbor_reach = 3
+
+// How many years an age or a date may be out by, and still be close.
+pub type Leeway = Int where 0 <= it <= 10
+
+pub data Judge { matcher: Matcher, leeway: Leeway }
+
+pub fn Judge.field(self, field: Field, person: Person, entry: Entry, year: Year) -> Verdict {
+  claim (result == :unknown) == not (person.knows(field) and is_filled(entry, field))
+
+  match field {
+    :name => @names(person.name, entry.name)
+    :father => @names(person.father, entry.father)
+    :district => @names(person.district, entry.district)
+    :sex => {
+      (some(remembered), some(written)) = (person.sex, entry.sex) else return :unknown
+      if remembered == written { :agrees } else { :conflicts }
+    }
+    :age => {
+      (some(remembered), some(age)) = (person.age, entry.age) else return :unknown
+      match remembered {
+        :aged(span) => @years_out(span.gap(Span { low: age, high: age }))
+        :born(span) => @years_out(span.gap(birth_years(age, year)))
+      }
+    }
+  }
+}
+
+pub fn Person.knows(self, field: Field) -> Bool {
+  match field {
+    :name => @name is not none
+    :father => @father is not none
+    :sex => @sex is not none
+    :age => @age is not none
+    :district => @district is not none
+  }
+}
+
+pub fn is_filled(entry: Entry, field: Field) -> Bool {
+  match field {
+    :name => entry.name is not none
+    :father => entry.father is not none
+    :sex => entry.sex is not none
+    :age => entry.age is not none
+    :district => entry.district is not none
+  }
+}
+
+// How well an entry fits a person, leaving aside who else is on the ship.
+pub fn Judge.fit(self, person: Person, entry: Entry, year: Year) -> Int {
+  @points(:name, person, entry, year)
+    + @points(:father, person, entry, year)
+    + @points(:sex, person, entry, year)
+    + @points(:age, person, entry, year)
+    + @points(:district, person, entry, year)
+}
+
+pub fn Judge.points(self, field: Field, person: Person, entry: Entry, year: Year) -> Int {
+  field.weight.points(@field(field, person, entry, year))
+}
+
+// Whether `relative` could be the ancestor's `relation`, going by the two entries alone.
+pub fn Judge.tie(self, tie: Tie, relation: Relation, relative: Entry, ancestor: Entry) -> Verdict {
+  match (tie, relation.bond) {
+    (:fathers, some(:sibling)) => @names(relative.father, ancestor.father)
+    (:fathers, some(:parent)) if relation == :father => @names(relative.name, ancestor.father)
+    (:fathers, some(:child)) if ancestor.sex == Sex.male => @names(relative.father, ancestor.name)
+    (:generation, some(:parent)) => @generation(relative, ancestor)
+    (:generation, some(:child)) => @generation(ancestor, relative)
+    (:remark, _) => remarks(relation, relative, ancestor)
+    (:neighbors, _) if (relative.number - ancestor.number).abs() <= neighbor_reach => :agrees
+    else => :unknown
+  }
+}
+
+pub fn Judge.kinship(self, relation: Relation, relative: Entry, ancestor: Entry) -> Int {
+  Tie.all.sum(tie => tie.weight.points(@tie(tie, relation, relative, ancestor)))
+}
+
+pub fn Judge.arrival(self, remembered: Span?, voyage: Voyage) -> Verdict {
+  span = remembered else return :unknown
+  @years_out(span.gap(Span { low: voyage.year, high: voyage.year }))
+}
+
+pub fn judge_port(remembered: Port?, voyage: Voyage) -> Verdict {
+  port = remembered else return :unknown
+  if port == voyage.port { :agrees } else { :conflicts }
+}
+
+fn Judge.names(self, first: Name?, second: Name?) -> Verdict {
+  match @matcher.compare(first else return :unknown, second else return :unknown) {
+    :same_letters | :same_sound(_) => :agrees
+    :one_letter_apart | :shares_a_word => :close
+    :different => :conflicts
+  }
+}
+
+fn Judge.years_out(self, years: Int) -> Verdict {
+  if years <= 0 { :agrees } else if years <= @leeway { :close } else { :conflicts }
+}
+
+fn Judge.generation(self, parent: Entry, child: Entry) -> Verdict {
+  (some(older), some(younger)) = (parent.age, child.age) else return :unknown
+  @years_out(least_parent_age - (older - younger))
+}
+
+// The entry's remark, if that's about the other one. A remark about a third person is no evidence.
+pub fn remark_about(entry: Entry, other: Entry) -> Remark? {
+  remark = try entry.remark
+  if remark.number == other.number { remark } else { none }
+}
+
+fn remarks(relation: Relation, relative: Entry, ancestor: Entry) -> Verdict {
+  forward = remark_about(relative, ancestor)?.relation.bond
+  backward = remark_about(ancestor, relative)?.relation.bond.map(mirror)
+  if forward is none and backward is none { return :unknown }
+
+  // A companion may have been any kind of relative.
+  bond = relation.bond else return :close
+  if (forward else bond) == bond and (backward else bond) == bond { :agrees } else { :conflicts }
+}

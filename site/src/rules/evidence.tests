@@ -1,0 +1,81 @@
+import ./spellings { Spellings }
+import ./years { read_age, read_years }
+
+fn judge() -> Judge { Judge { matcher: Matcher(Spellings.usual()), leeway: 3 } }
+
+fn age_verdict(remembered: Str, age: Int) -> Verdict {
+  judge().field(:age, Person { age: read_age(remembered) }, Entry { number: 1, age }, 1872)
+}
+
+test "an age agrees inside the range, is close within the leeway, and conflicts beyond it" {
+  expect [14, 15, 18, 25, 26, 28, 29].map(age => age_verdict("18-25", age))
+    == [:conflicts, :close, :agrees, :agrees, :close, :close, :conflicts]
+}
+
+test "someone who was 20 in 1872 was born in 1851 or 1852" {
+  expect ["1847", "1848", "1850", "1851", "1852", "1853", "1856"].map(year => age_verdict(year, 20))
+    == [:conflicts, :close, :close, :agrees, :agrees, :close, :conflicts]
+}
+
+test "agreements add, conflicts subtract and blanks do neither" {
+  person = Person {
+    name: Name.read("Sukhia"),
+    father: Name.read("Budhu"),
+    sex: :female,
+    district: Name.read("Gaya"),
+  }
+
+  entry = Entry {
+    number: 1,
+    name: Name.read("Sookhia"),
+    sex: :female,
+    age: 60,
+    district: Name.read("Patna"),
+  }
+
+  expect judge().fit(person, entry, 1872) == 8 + 1 - 3
+  expect judge().fit(person, Entry { number: 1 }, 1872) == 0
+}
+
+fn ties(relation: Relation, relative: Entry, ancestor: Entry) -> List<Verdict> {
+  Tie.all.map(tie => judge().tie(tie, relation, relative, ancestor))
+}
+
+test "a father and his daughter are tied, whichever is the ancestor" {
+  father = Entry {
+    number: 10,
+    name: Name.read("Boodhoo"),
+    father: Name.read("Hurry"),
+    sex: :male,
+    age: 40,
+  }
+
+  daughter = Entry {
+    number: 13,
+    father: Name.read("Budhu"),
+    age: 26,
+    remark: Remark { relation: :daughter, number: 10 },
+  }
+
+  expect ties(:father, father, daughter) == [:agrees, :agrees, :agrees, :agrees]
+  expect ties(:daughter, daughter, father) == [:agrees, :agrees, :agrees, :agrees]
+  expect ties(:mother, daughter, father) == [:unknown, :conflicts, :conflicts, :agrees]
+  expect ties(:brother, father, daughter) == [:conflicts, :unknown, :conflicts, :agrees]
+  expect ties(:companion, father, daughter) == [:unknown, :unknown, :close, :agrees]
+
+  // A child's entry names the father, so it says nothing about the mother.
+  expect ties(:daughter, daughter, Entry { ..father, sex: :female })[0] == :unknown
+}
+
+test "a remark about someone else, or a distant line, is no evidence" {
+  wife = Entry { number: 14, remark: Remark { relation: :wife, number: 15 } }
+  expect judge().kinship(:sister, wife, Entry { number: 10 }) == 0
+}
+
+test "a voyage is compared by its year and its port" {
+  voyage = Voyage { ship: "Test", port: :madras, day: "1 May", year: 1872, entries: [] }
+  expect ["1870s", "1869", "1868", ""].map(text => judge().arrival(read_years(text), voyage))
+    == [:agrees, :close, :conflicts, :unknown]
+  expect judge_port(:madras, voyage) == :agrees and judge_port(:bombay, voyage) == :conflicts
+  expect judge_port(none, voyage) == :unknown
+}

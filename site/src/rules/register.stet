@@ -1,0 +1,68 @@
+// What the clerks wrote down. A field that they left blank is none.
+import json { Json }
+import ./names { Name }
+import ./years { Span }
+
+pub table Sex | label: Str | letter: Str {
+  female      | "Female"   | "F"
+  male        | "Male"     | "M"
+}
+
+pub Sex is Json
+
+pub table Port | label: Str {
+  calcutta     | "Calcutta"
+  madras       | "Madras"
+  bombay       | "Bombay"
+}
+
+pub Port is Json
+
+pub type Bond = sibling | spouse | parent | child
+
+// The same bond, as the other person would name it.
+pub table mirror(bond: Bond) -> Bond {
+  :parent  => :child
+  :child   => :parent
+  :sibling => :sibling
+  :spouse  => :spouse
+}
+
+pub table Relation | label: Str  | sex: Sex? | bond: Bond? {
+  brother          | "Brother"   | :male     | :sibling
+  sister           | "Sister"    | :female   | :sibling
+  husband          | "Husband"   | :male     | :spouse
+  wife             | "Wife"      | :female   | :spouse
+  father           | "Father"    | :male     | :parent
+  mother           | "Mother"    | :female   | :parent
+  son              | "Son"       | :male     | :child
+  daughter         | "Daughter"  | :female   | :child
+  companion        | "Companion" | none      | none
+}
+
+pub Relation is Json
+
+// A clerk's note that this person is related to the one with another number.
+pub data Remark { relation: Relation, number: Int }
+
+pub fn Remark.text(self) -> Text { "{@relation.label} of {@number}" }
+
+pub type StatedAge = Int where 0 <= it <= 110
+pub type Year = Int where 1834 <= it <= 1910
+
+pub data Entry {
+  key number: Size,
+  name: Name? = none,
+  father: Name? = none,
+  sex: Sex? = none,
+  age: StatedAge? = none,
+  district: Name? = none,
+  remark: Remark? = none,
+}
+
+pub data Voyage { ship: Text, port: Port, day: Text, year: Year, entries: List<Entry> }
+
+// Someone who was 20 in 1872 was born in 1852, or in 1851 if their birthday was still to come.
+pub fn birth_years(age: StatedAge, year: Year) -> Span {
+  Span { low: year - age - 1, high: year - age }
+}
