@@ -1,0 +1,107 @@
+// Looks for people who fit together on one voyage.
+import ./evidence { Judge, Person, arrival_weight, judge_port, port_weight }
+import ./register { Entry, Port, Relation, Voyage }
+import ./seating { Offers, best_seating, max_relatives }
+import ./years { Span }
+
+pub data Kin { relation: Relation, person: Person }
+
+// An ancestor, and the relatives who are said to have traveled with them.
+pub data Query {
+  ancestor: Person,
+  relatives: List<Kin> = [],
+  arrival: Span? = none,
+  port: Port? = none,
+} where relatives.size <= max_relatives
+
+// The entries that might be the travelers. A group holds just one voyage, and its people are lines
+// of that voyage's register, so they can't have come on different ships.
+pub type Group {
+  pub readonly voyage: Frozen<Voyage>,
+  pub readonly ancestor_line: Size,
+  pub readonly relative_lines: List<Size?>,
+  pub readonly points: Int,
+}
+  claim @ancestor_line < @voyage.entries.size
+  claim every seat in @relative_lines {
+    if seat is some(line) { line < @voyage.entries.size }
+  }
+  // One entry never stands for two of the travelers.
+  claim every who, seat in @relative_lines {
+    if seat is some(line) {
+      line != @ancestor_line and every other in 0..who { @relative_lines[other] != line }
+    }
+  }
+
+pub fn Group.ancestor(self) -> read Entry { @voyage.entries[@ancestor_line] }
+
+pub fn Group.relative(self, who: Size) -> read Entry? { @voyage.entries[try @relative_lines[who]] }
+
+// Every group that has more for it than against it, with the best first.
+pub fn search(voyages: [Frozen<Voyage>], query: Query, judge: Judge) -> List<Group> {
+  claim every group in result { voyages.has(group.voyage) and group.answers(query) }
+  claim every place in 1..result.size { result[place - 1].points >= result[place].points }
+
+  var groups = List<Group>()
+  for voyage in voyages {
+    for line in 0..voyage.entries.size {
+      group = best_group(voyage, line, query, judge) else continue
+      if group.points > 0 { groups.push(group) }
+    }
+  }
+
+  groups.sort_by(group => -group.points)
+  groups
+}
+
+// A group has a place for each traveler, and uses no entry that was ruled out for them.
+pub spec fn Group.answers(self, query: Query) -> Bool {
+  @relative_lines.size == query.relatives.size
+    and not query.ancestor.ruled_out.has(@voyage.entries[@ancestor_line].number)
+    and every who, seat in @relative_lines {
+      if seat is some(line) {
+        not query.relatives[who].person.ruled_out.has(@voyage.entries[line].number)
+      }
+    }
+}
+
+// The best group in which the entry at `line` is the ancestor.
+fn best_group(voyage: Frozen<Voyage>, line: Size, query: Query, judge: Judge) -> Group? {
+  require line < voyage.entries.size
+  claim if result is some(group) {
+    group.voyage == voyage and group.ancestor_line == line and group.answers(query)
+  }
+
+  ancestor = voyage.entries[line]
+  fit = judge.fit(query.ancestor, ancestor, voyage.year)
+  if fit < 0 or query.ancestor.ruled_out.has(ancestor.number) { return none }
+  offers = query.relatives.map(kin => offers_to(kin, voyage, line, judge))
+  seating = best_seating(offers, voyage.entries.size)
+  points = fit + seating.points + voyage_points(voyage, query, judge)
+  Group { voyage, ancestor_line: line, relative_lines: seating.lines, points }
+}
+
+fn voyage_points(voyage: Voyage, query: Query, judge: Judge) -> Int {
+  arrival_weight.points(judge.arrival(query.arrival, voyage))
+    + port_weight.points(judge_port(query.port, voyage))
+}
+
+// A line is offered to a relative unless there's more against it than for it.
+pub fn offers_to(kin: Kin, voyage: Voyage, ancestor_line: Size, judge: Judge) -> Offers {
+  claim result.size == voyage.entries.size
+  claim every line, offer in result {
+    offer is none
+      or (line != ancestor_line and not kin.person.ruled_out.has(voyage.entries[line].number))
+  }
+
+  ancestor = voyage.entries[ancestor_line]
+  var offers = Offers()
+  for line, entry in voyage.entries {
+    points =
+      judge.fit(kin.person, entry, voyage.year) + judge.kinship(kin.relation, entry, ancestor)
+    is_free = line != ancestor_line and not kin.person.ruled_out.has(entry.number)
+    offers.push(if is_free and points >= 0 { points } else { none })
+  }
+
+  offers
+}

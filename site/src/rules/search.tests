@@ -1,0 +1,139 @@
+import ./evidence { Field, Tie }
+import ./likeness { Matcher }
+import ./names { Name }
+import ./register { Sex }
+import ./spellings { Spellings }
+
+fn judge() -> Judge { Judge { matcher: Matcher(Spellings.usual()), leeway: 3 } }
+
+fn voyage(entries: List<Entry>) -> Frozen<Voyage> {
+  Frozen.of(Voyage { ship: "Test", port: :calcutta, day: "1 May", year: 1872, entries })
+}
+
+fn entry(number: Size, name: Str, sex: Sex?) -> Entry {
+  Entry { number, name: Name.read(name), sex }
+}
+
+fn named(name: Str) -> Person { Person { name: Name.read(name) } }
+
+fn brother(name: Str) -> Kin {
+  Kin { relation: :brother, person: Person { ..named(name), sex: :male } }
+}
+
+// Each group's entry numbers, with 0 for a relative who wasn't found.
+fn found(voyages: [Frozen<Voyage>], query: Query) -> List<List<Int>> {
+  search(voyages, query, judge()).map(group => {
+    var numbers: List<Int> = [group.ancestor().number]
+    for who in 0..query.relatives.size { numbers.push(group.relative(who)?.number else 0) }
+    numbers
+  })
+}
+
+test "a brother on another ship is no brother, however well he fits" {
+  voyages = [voyage([entry(10, "Sukhia", :female)]), voyage([entry(11, "Ramdin", :male)])]
+  expect found(voyages, Query { ancestor: named("Sukhia"), relatives: [brother("Ramdin")] })
+    == [[10, 0]]
+}
+
+test "a pair on one ship comes before a lone namesake" {
+  voyages = [
+    voyage([entry(10, "Sukhia", :female)]),
+    voyage([entry(20, "Ramdeen", :male), entry(30, "Dookhia", :female)]),
+  ]
+  expect found(voyages, Query { ancestor: named("Sukhia"), relatives: [brother("Ramdin")] })
+    == [[30, 20], [10, 0]]
+}
+
+test "three brothers with one name need three entries" {
+  voyages = [voyage([entry(10, "Ramdin", :male), entry(20, "Ramdeen", :male)])]
+  query = Query { ancestor: named("Ramdin"), relatives: [brother("Ramdin"), brother("Ramdin")] }
+  expect found(voyages, query) == [[10, 20, 0], [20, 10, 0]]
+}
+
+test "an entry that's all blank can still be the brother, where a conflicting one can't" {
+  voyages = [voyage([entry(10, "Sukhia", :female), entry(20, "Gopal", :male), entry(30, "", none)])]
+  expect found(voyages, Query { ancestor: named("Sukhia"), relatives: [brother("Ramdin")] })
+    == [[10, 30]]
+}
+
+test "an entry that's ruled out for one traveler is still open to another" {
+  voyages = [voyage([entry(10, "Ramdin", :male), entry(20, "Ramdeen", :male)])]
+  query = Query {
+    ancestor: Person { ..named("Ramdin"), ruled_out: [10] },
+    relatives: [brother("Ramdin")],
+  }
+
+  expect found(voyages, query) == [[20, 10]]
+}
+
+test "the remembered voyage adds to a group's points, or takes from them" {
+  voyages = [voyage([entry(10, "Sukhia", :female)])]
+  right = Query {
+    ancestor: named("Sukhia"),
+    arrival: Span { low: 1870, high: 1879 },
+    port: :calcutta,
+  }
+
+  expect search(voyages, right, judge()).map(group => group.points) == [8 + 2 + 1]
+  expect search(voyages, Query { ..right, port: :madras }, judge()).map(group => group.points)
+    == [8 + 2 - 4]
+}
+
+test "a story with nothing in it finds nobody" {
+  expect found([voyage([entry(10, "Sukhia", :female)])], Query { ancestor: Person {} }).is_empty()
+}
+
+// With only two names, generated people are often confused with one another.
+type Called = sukhia | ramdin
+data Sketch { name: Called?, father: Called?, sex: Sex? }
+type Passengers = List<Sketch> where it.size <= 5
+type Relatives = List<(Relation, Sketch)> where it.size <= 3
+
+fn name_of(called: Called?) -> Name? { Name.read((try called).name) }
+
+fn Sketch.person(self) -> Person {
+  Person { name: name_of(@name), father: name_of(@father), sex: @sex }
+}
+
+fn has_conflict(person: Person, entry: Entry) -> Bool {
+  Field.all.any(field => judge().field(field, person, entry, 1872) == :conflicts)
+}
+
+test "nobody is passed over without a conflict" (
+  passengers: Passengers,
+  ancestor: Sketch,
+  relatives: Relatives,
+) {
+  var entries = List<Entry>()
+  for line, it in passengers {
+    entries.push(Entry {
+      number: line * 10,
+      name: name_of(it.name),
+      father: name_of(it.father),
+      sex: it.sex,
+    })
+  }
+
+  // The port agrees, so that every group has something for it.
+  kin = relatives.map(((relation, sketch)) => Kin { relation, person: sketch.person() })
+  query = Query { ancestor: ancestor.person(), relatives: kin, port: :calcutta }
+  groups = search([voyage(entries)], query, judge())
+  for line, entry in entries {
+    expect has_conflict(query.ancestor, entry)
+      or groups.count(group => group.ancestor_line == line) == 1
+  }
+
+  for group in groups {
+    for who, missing in kin {
+      if group.relative(who) is not none { continue }
+      for line, entry in entries {
+        expect line == group.ancestor_line
+          or group.relative_lines.has(line)
+          or has_conflict(missing.person, entry)
+          or Tie.all.any(
+            tie => judge().tie(tie, missing.relation, entry, group.ancestor()) == :conflicts
+          )
+      }
+    }
+  }
+}
