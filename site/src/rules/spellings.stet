@@ -26,6 +26,8 @@ const usual_sounds: List<(Text, Text)> = [
   ("The f sound", "f ph"),
   ("V and w", "v w"),
   ("Swami", "swami samy sami"),
+  ("A town’s ending", "ur oor ore"),
+  ("A swallowed a", "aya ya"),
 ]
 
 pub fn Spellings.usual() -> Spellings {
