@@ -1,3 +1,6 @@
+import ../rules/evidence { Judge }
+import ../rules/search { search }
+import ./samples { Sample, sample_story }
 import ../rules/likeness { Matcher }
 import ../rules/spellings { Spellings }
 import ./pools { pool_of }
@@ -33,4 +36,20 @@ test "the usual equivalences bring each clerk's spelling within a letter of the 
   }
 
   expect missed == []
+}
+
+fn leading(sample: Sample) -> List<Text> {
+  judge = Judge { matcher: Matcher(Spellings.usual()), leeway: 3 }
+  search(invent_voyages(), sample_story(sample).query(), judge).first_items(2).map(group => {
+    relatives =
+      List.filled_by(group.relative_lines.size, who => group.relative(who)?.name?.written else "-")
+    "{group.voyage.ship} {group.points}: {group.ancestor().name?.written else "-"}, {relatives.join(", ")}"
+  })
+}
+
+test "each sample story leads to the household that was planted for it, and has a rival" {
+  expect leading(:sister)
+    == ["Paper Heron 36: Sookhia, Ramdeen", "Paper Lotus 32: Soukia, Ram Dhin"]
+  expect leading(:boy)[0] == "Paper Peacock 43: Mooroogen, Ramasamy, Valiamah"
+  expect leading(:brothers)[0] == "Paper Tiger 43: Gunput, Vittoo, -"
 }

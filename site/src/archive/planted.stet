@@ -37,7 +37,7 @@ pub fn planted_on(ship: Str) -> Household {
       line("Gunput", "Dhondoo", :male, 25, "Rutnagiree"),
       line("Vittoo", "Dondou", :male, 20, "Rutnagiree", noted_as: :brother),
     ]
-    "Paper Compass" => [line("Babajee", "Dhondoo", :male, 22, "Rutnagiree")]
+    "Paper Compass" => [line("Nursoo", "Dhondoo", :male, 22, "Rutnagiree")]
     else => []
   }
 }

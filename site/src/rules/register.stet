@@ -45,7 +45,10 @@ pub Relation is Json
 // A clerk's note that this person is related to the one with another number.
 pub data Remark { relation: Relation, number: Int }
 
-pub fn Remark.text(self) -> Text { "{@relation.label} of {@number}" }
+pub fn Remark.text(self) -> Text { "{@relation.label} of {number_text(@number)}" }
+
+// The X keeps an invented number from being taken for a real immigrant's.
+pub fn number_text(number: Int) -> Text { "X{number}" }
 
 pub type StatedAge = Int where 0 <= it <= 110
 pub type Year = Int where 1834 <= it <= 1910

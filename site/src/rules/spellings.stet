@@ -28,6 +28,7 @@ const usual_sounds: List<(Text, Text)> = [
   ("Swami", "swami samy sami"),
   ("A town’s ending", "ur oor ore"),
   ("A swallowed a", "aya ya"),
+  ("A woman’s name ending", "ia iya ea"),
 ]
 
 pub fn Spellings.usual() -> Spellings {

@@ -1,0 +1,93 @@
+// A family's story, just as it was typed. It's saved in this form, and read into a Query for each
+// search, so that a half-typed year is never lost or mistaken for a whole one.
+import json { Json }
+import ./evidence { Person }
+import ./names { Name }
+import ./register { Port, Relation, Sex }
+import ./search { Kin, Query }
+import ./seating { max_relatives }
+import ./years { read_age, read_years }
+
+pub data Traveler is Json {
+  name: Text = "",
+  father: Text = "",
+  sex: Sex? = none,
+  age: Text = "",
+  district: Text = "",
+  ruled_out: List<Int> = [],
+}
+
+pub data Relative is Json { key id: Int, relation: Relation, traveler: Traveler = Traveler {} }
+
+pub data Story is Json {
+  ancestor: Traveler = Traveler {},
+  relatives: List<Relative> = [],
+  arrival: Text = "",
+  port: Port? = none,
+} where relatives.size <= max_relatives
+
+pub type Who = ancestor | relative(id: Int)
+
+pub fn Story.query(self) -> Query {
+  // Everyone in the story is searched for, in the same order.
+  claim result.relatives.map(kin => kin.relation) == @relatives.map(relative => relative.relation)
+
+  Query {
+    ancestor: @ancestor.person(@ancestor.sex),
+    relatives: @relatives.map(relative => relative.kin()),
+    arrival: read_years(@arrival),
+    port: @port,
+  }
+}
+
+// Most relations say which sex someone was, and then the form doesn't ask.
+fn Relative.kin(self) -> Kin {
+  Kin {
+    relation: @relation,
+    person: @traveler.person(if @relation.sex is none { @traveler.sex } else { @relation.sex }),
+  }
+}
+
+fn Traveler.person(self, sex: Sex?) -> Person {
+  Person {
+    name: Name.read(@name),
+    father: Name.read(@father),
+    sex,
+    age: read_age(@age),
+    district: Name.read(@district),
+    ruled_out: @ruled_out,
+  }
+}
+
+pub fn Story.has_room(self) -> Bool { @relatives.size < max_relatives }
+
+// Adds the relative under an id that nobody else has, and returns that, unless the story is full.
+pub fn Story.add(edit self, relation: Relation, traveler: Traveler = Traveler {}) -> Int? {
+  if not @has_room() { return none }
+  id = (@relatives.map(relative => relative.id).max() else 0) + 1
+  @relatives.push(Relative { id, relation, traveler })
+  id
+}
+
+pub fn Story.remove(edit self, id: Int) { @relatives.retain(relative => relative.id != id) }
+
+pub fn Story.set_relation(edit self, id: Int, relation: Relation) {
+  if edit @relatives.first_where(it => it.id == id) is some(relative) {
+    relative.relation = relation
+  }
+}
+
+// Gives none for a relative who has gone, as they may have in another tab.
+pub fn Story.traveler(self, who: Who) -> edit Traveler? {
+  match who {
+    :ancestor => @ancestor
+    :relative(id) => (try @relatives.first_where(it => it.id == id)).traveler
+  }
+}
+
+// What the page calls a relative. Two of a kind are "Brother 1" and "Brother 2".
+pub fn Story.role(self, index: Size) -> Text {
+  relation = @relatives[index].relation
+  if @relatives.count(it => it.relation == relation) == 1 { return relation.label }
+  "{relation.label} {@relatives[..index].count(it => it.relation == relation) + 1}"
+}
