@@ -1,0 +1,150 @@
+// Puts each verdict into words, beside what was remembered and what was written.
+import ../rules/evidence {
+  Field, Judge, Person, Tie, Verdict, is_filled, judge_port, least_parent_age, remark_about,
+}
+import ../rules/likeness { Likeness, Swap }
+import ../rules/names { Name }
+import ../rules/register { Entry, Relation, StatedAge, Voyage, Year, birth_years }
+import ../rules/search { Query }
+import ../rules/years { Age, Span }
+
+// One field of an entry. A blank is "".
+pub data Finding { field: Field, remembered: Text, written: Text, verdict: Verdict, note: Text }
+
+// Something about the voyage, or about two entries together.
+pub data Observation { key label: Text, verdict: Verdict, note: Text }
+
+pub table verdict_label(verdict: Verdict) -> Str {
+  :agrees    => "Agrees"
+  :close     => "Close"
+  :conflicts => "Conflicts"
+  :unknown   => "Not counted"
+}
+
+pub fn finding(judge: Judge, field: Field, person: Person, entry: Entry, year: Year) -> Finding {
+  // The clerk's spelling is passed on unchanged.
+  claim if field == :name and entry.name is some(name) { result.written == name.written }
+  claim if field == :father and entry.father is some(name) { result.written == name.written }
+  claim if field == :district and entry.district is some(name) { result.written == name.written }
+  claim if not is_filled(entry, field) { result.verdict == :unknown }
+
+  (remembered, written, comparison) = match field {
+    :name => names(judge, person.name, entry.name)
+    :father => names(judge, person.father, entry.father)
+    :district => names(judge, person.district, entry.district)
+    :sex => (Text(person.sex?.label else ""), Text(entry.sex?.letter else ""), Text(""))
+    :age => ages(person.age, entry.age, year)
+  }
+
+  note = if is_filled(entry, field) { comparison } else { "The clerk left it blank." }
+  Finding { field, remembered, written, verdict: judge.field(field, person, entry, year), note }
+}
+
+fn names(judge: Judge, remembered: Name?, written: Name?) -> (Text, Text, Text) {
+  var note = ""
+  if remembered is some(first) and written is some(second) {
+    note = explain(judge.matcher.compare(first, second))
+  }
+
+  (remembered?.written else "", written?.written else "", note)
+}
+
+pub fn explain(likeness: Likeness) -> Text {
+  match likeness {
+    :same_letters => "The same letters."
+    :same_sound(swaps) => "Same sound: {swaps.map(swap_text).join(", ")}."
+    :one_letter_apart => "One letter apart, after the equivalences."
+    :shares_a_word => "One is a word of the other."
+    :different => "No equivalence joins these."
+  }
+}
+
+fn swap_text(swap: Swap) -> Text {
+  (first, second) = (swap.first.utf8_lossy(), swap.second.utf8_lossy())
+  if first == "" or second == "" { "doubled {first}{second}" } else { "{first} = {second}" }
+}
+
+fn ages(remembered: Age?, written: StatedAge?, year: Year) -> (Text, Text, Text) {
+  text = remembered.map(age_text) else ""
+  age = written else return (text, "", "")
+  born = birth_years(age, year)
+  gap = match remembered {
+    none => return (text, "{age}", "So born {born.text()}.")
+    some(:aged(span)) => span.gap(Span { low: age, high: age })
+    some(:born(span)) => span.gap(born)
+  }
+
+  (text, "{age}", "So born {born.text()}: {gap_text(gap)} the range.")
+}
+
+pub fn age_text(age: Age) -> Text {
+  match age {
+    :aged(span) => "Aged {span.text()}"
+    :born(span) => "Born {span.text()}"
+  }
+}
+
+fn gap_text(gap: Int) -> Text {
+  if gap == 0 { "inside" } else { "{gap.with_noun("year", "years")} outside" }
+}
+
+pub fn voyage_observations(judge: Judge, query: Query, voyage: Voyage) -> List<Observation> {
+  var observations = List<Observation>()
+  if query.arrival is some(span) {
+    gap = span.gap(Span { low: voyage.year, high: voyage.year })
+    note = "{voyage.year} is {gap_text(gap)} the remembered range, {span.text()}."
+    observations.push(Observation { label: "Arrival", verdict: judge.arrival(span, voyage), note })
+  }
+
+  if query.port is some(port) {
+    ending = if port == voyage.port { "as remembered" } else { "and not {port.label}" }
+    note = "Sailed from {voyage.port.label}, {ending}."
+    observations.push(Observation { label: "Port", verdict: judge_port(port, voyage), note })
+  }
+
+  observations
+}
+
+// A tie with nothing to go on is left out.
+pub fn tie_observations(
+  judge: Judge,
+  relation: Relation,
+  relative: Entry,
+  ancestor: Entry,
+) -> List<Observation> {
+  Tie.all.filter_map(tie => {
+    verdict = judge.tie(tie, relation, relative, ancestor)
+    if verdict == :unknown { return none }
+    Observation { label: tie.label, verdict, note: tie_note(tie, relation, relative, ancestor) }
+  })
+}
+
+fn tie_note(tie: Tie, relation: Relation, relative: Entry, ancestor: Entry) -> Text {
+  match tie {
+    :fathers => match relation.bond {
+      some(:parent) => "This man is {quoted(relative.name)}, and the ancestor’s father is {quoted(ancestor.father)}."
+      some(:child) =>
+        "The father here is {quoted(relative.father)}, and the ancestor is {quoted(ancestor.name)}."
+      else => "Their fathers are written {quoted(ancestor.father)} and {quoted(relative.father)}."
+    }
+    :generation => {
+      (some(own), some(other)) =
+        (relative.age, ancestor.age) else panic("a blank age gives no verdict")
+      "Aged {own} when the ancestor was {other}. A parent is taken to be {least_parent_age} or more years older."
+    }
+    :remark => {
+      remarks = [remark_about(relative, ancestor), remark_about(ancestor, relative)]
+      "The clerk wrote {remarks.filter_map(remark => "“{(try remark).text()}”").join(" and ")}."
+    }
+    :neighbors => {
+      distance = (relative.number - ancestor.number).abs()
+      if distance == 1 {
+        "Written on neighboring lines."
+      } else {
+        "Written {distance} lines apart."
+      }
+    }
+  }
+}
+
+fn quoted(name: Name?) -> Text { "“{name?.written else ""}”" }

@@ -1,0 +1,62 @@
+import ../rules/likeness { Matcher }
+import ../rules/register { Remark }
+import ../rules/spellings { Spellings }
+import ../rules/years { read_age, read_years }
+
+fn judge() -> Judge { Judge { matcher: Matcher(Spellings.usual()), leeway: 3 } }
+
+test "each field is set beside what was remembered" {
+  person = Person {
+    name: Name.read("Kalu"),
+    father: Name.read("Hari"),
+    sex: :male,
+    age: read_age("1845-49"),
+  }
+
+  entry = Entry {
+    number: 1,
+    name: Name.read("KALLOO "),
+    sex: :female,
+    age: 20,
+    district: Name.read("Gya"),
+  }
+
+  rows = Field.all.map(field => finding(judge(), field, person, entry, 1872))
+  expect rows.map(row => "{row.remembered}|{row.written}|{row.verdict.name}|{row.note}") == [
+    "Kalu|KALLOO |agrees|Same sound: doubled l, u = oo.",
+    "Hari||unknown|The clerk left it blank.",
+    "Male|F|conflicts|",
+    "Born 1845–1849|20|close|So born 1851–1852: 2 years outside the range.",
+    "|Gya|unknown|",
+  ]
+}
+
+test "the ties between a father and a son are told from either side" {
+  father = Entry { number: 10, name: Name.read("Boodhoo"), sex: :male, age: 40 }
+  son = Entry {
+    number: 12,
+    father: Name.read("Budhu"),
+    age: 9,
+    remark: Remark { relation: :son, number: 10 },
+  }
+
+  expect tie_observations(judge(), :father, father, son).map(it => it.note) == [
+    "This man is “Boodhoo”, and the ancestor’s father is “Budhu”.",
+    "Aged 40 when the ancestor was 9. A parent is taken to be 14 or more years older.",
+    "The clerk wrote “Son of X10”.",
+    "Written 2 lines apart.",
+  ]
+  expect tie_observations(judge(), :son, son, father)[0].note
+    == "The father here is “Budhu”, and the ancestor is “Boodhoo”."
+  expect tie_observations(judge(), :son, Entry { number: 20 }, father).is_empty()
+}
+
+test "a voyage is compared only with what's remembered of it" {
+  voyage = Voyage { ship: "Test", port: :madras, day: "1 May", year: 1869, entries: [] }
+  query = Query { ancestor: Person {}, arrival: read_years("1870s"), port: :bombay }
+  expect voyage_observations(judge(), query, voyage).map(it => "{it.verdict.name}: {it.note}") == [
+    "close: 1869 is 1 year outside the remembered range, 1870–1879.",
+    "conflicts: Sailed from Madras, and not Bombay.",
+  ]
+  expect voyage_observations(judge(), Query { ancestor: Person {} }, voyage).is_empty()
+}
