@@ -8,6 +8,8 @@ import ./search { Kin, Query }
 import ./seating { max_relatives }
 import ./years { read_age, read_years }
 
+const ordinals: List<Text> = ["First", "Second", "Third", "Fourth", "Fifth"]
+
 pub data Traveler is Json {
   name: Text = "",
   father: Text = "",
@@ -85,9 +87,9 @@ pub fn Story.traveler(self, who: Who) -> edit Traveler? {
   }
 }
 
-// What the page calls a relative. Two of a kind are "Brother 1" and "Brother 2".
+// What the page calls a relative. Two of a kind are "First brother" and "Second brother".
 pub fn Story.role(self, index: Size) -> Text {
   relation = @relatives[index].relation
   if @relatives.count(it => it.relation == relation) == 1 { return relation.label }
-  "{relation.label} {@relatives[..index].count(it => it.relation == relation) + 1}"
+  "{ordinals[@relatives[..index].count(it => it.relation == relation)]} {relation.name}"
 }

@@ -4,7 +4,7 @@ test "a story takes five relatives, each with an id of their own" {
   story.remove(2)
   expect [story.add(:wife), story.add(:son), story.add(:mother), story.add(:son)] == [4, 5, 6, none]
   expect List.filled_by(5, index => story.role(index))
-    == ["Son 1", "Son 2", "Wife", "Son 3", "Mother"]
+    == ["First son", "Second son", "Wife", "Third son", "Mother"]
   expect story.traveler(:relative(2)) is none
 }
 

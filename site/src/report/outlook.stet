@@ -1,0 +1,49 @@
+// What the page says about a search as a whole. Nothing here has a word for a proven match.
+import ../rules/evidence { Judge }
+import ../rules/names { Name }
+import ./findings { Finding }
+import ./report { Report }
+
+pub const caution = "This is a possibility, not a proof. Many people shared these names, and the right family may be missing from the registers."
+
+pub fn outlook(report: Report) -> Text {
+  (shown, contenders) = (report.candidates.size, report.contenders)
+  if contenders > shown {
+    return "{contenders.with_commas()} groups fit about equally well, and these are only {shown} of them. Add anything else that’s remembered."
+  }
+
+  if contenders > 1 {
+    letters = report.candidates[..contenders].map(candidate => candidate.letter)
+    return "{letters[..contenders - 1].join(", ")} and {letters[contenders - 1]} fit about equally well."
+  }
+
+  if report.group_count == 1 { return "Only A fits, but it could still be another family." }
+  "A fits better than the others, but it could still be another family."
+}
+
+// Finds something that isn't remembered yet, and that's written differently for A and for B.
+pub fn question_to_ask(report: Report, judge: Judge) -> Text? {
+  [first, second, ..] = report.candidates else return none
+  for index, member in first.members {
+    for place, one in member.findings {
+      other = second.members[index].findings.get(place) else continue
+      if one.remembered == "" and would_tell_apart(one, other, judge) {
+        topic = "{member.role}’s {one.field.label}".lower_ascii()
+        return "Does anyone remember the {topic}? It’s “{one.written}” in A, and “{other.written}” in B."
+      }
+    }
+  }
+
+  none
+}
+
+fn would_tell_apart(one: Finding, other: Finding, judge: Judge) -> Bool {
+  if one.field == :age {
+    (some(age), some(other_age)) = (one.written.to_int(), other.written.to_int()) else return false
+    return (age - other_age).abs() > judge.leeway
+  }
+
+  (some(name), some(other_name)) =
+    (Name.read(one.written), Name.read(other.written)) else return false
+  judge.matcher.compare(name, other_name) == :different
+}

@@ -1,0 +1,82 @@
+import ../archive/archive { invent_voyages }
+import ../archive/samples { Sample, sample_story }
+import ../rules/evidence { Tie, arrival_weight, port_weight }
+import ../rules/likeness { Matcher }
+import ../rules/names { Name }
+import ../rules/spellings { Spellings }
+import ../rules/story { Traveler }
+import ./outlook { outlook, question_to_ask }
+
+fn judge() -> Judge { Judge { matcher: Matcher(Spellings.usual()), leeway: 3 } }
+
+// Searches one ship of men, who are given as a name and a father's name, for Kalu and a brother.
+fn search_for_kalu(men: List<(Str, Str)>) -> Report {
+  entries = List.filled_by(men.size, line => {
+    Entry {
+      number: 10 * line,
+      name: Name.read(men[line].0),
+      father: Name.read(men[line].1),
+      sex: :male,
+    }
+  })
+
+  var story = Story { ancestor: Traveler { name: "Kalu" } }
+  _ = story.add(:brother, Traveler { name: "Hari" })
+  report(
+    [Frozen.of(Voyage { ship: "Test", port: :madras, day: "1 May", year: 1872, entries })],
+    story,
+    judge(),
+  )
+}
+
+test "an entry that fits a relative just as well is named as a rival" {
+  found = search_for_kalu([("Kalu", ""), ("Hari", ""), ("Hurry", ""), ("Harit", "")])
+  expect found.candidates[0].members[1].entry?.number == 10
+  expect found.candidates[0].members[1].rivals == [20]
+}
+
+test "the outlook says how far the best group is from the rest" {
+  expect outlook(search_for_kalu([("Kalu", "")]))
+    == "Only A fits, but it could still be another family."
+  expect outlook(search_for_kalu([("Kalu", ""), ("Kalut", "")]))
+    == "A and B fit about equally well."
+  expect outlook(search_for_kalu(List.filled(3, ("Kalu", ""))))
+    == "A, B and C fit about equally well."
+  expect outlook(search_for_kalu(List.filled(5, ("Kalu", ""))))
+    .starts_with("5 groups fit about equally well, and these are only 4")
+  expect outlook(search_for_kalu([("Kalu", "Gopal"), ("Hari", "Gopal"), ("Kalu", "Budhu")]))
+    .starts_with("A fits better")
+}
+
+test "a question is suggested only if its answer would tell A from B" {
+  expect question_to_ask(search_for_kalu([("Kalu", "Gopal"), ("Kalu", "Budhu")]), judge())
+    == "Does anyone remember the ancestor’s father’s name? It’s “Gopal” in A, and “Budhu” in B."
+  expect question_to_ask(
+    search_for_kalu([("Kalu", "Gopal"), ("Kalu", each("Gopaul", ""))]),
+    judge(),
+  ) is none
+}
+
+test "a candidate's points are those of the findings that it shows" {
+  found = report(
+    invent_voyages(),
+    sample_story(each(Sample.sister, Sample.boy, Sample.brothers)),
+    judge(),
+  )
+  for candidate in found.candidates {
+    var points = candidate.observations.sum(it => {
+      (if it.label == "Port" { port_weight } else { arrival_weight }).points(it.verdict)
+    })
+
+    for member in candidate.members {
+      points += member.findings.sum(it => it.field.weight.points(it.verdict))
+      for tie in Tie.all {
+        points += member.ties
+          .filter(it => it.label == tie.label)
+          .sum(it => tie.weight.points(it.verdict))
+      }
+    }
+
+    expect points == candidate.points
+  }
+}
