@@ -1,4 +1,5 @@
 // Puts each verdict into words, beside what was remembered and what was written.
+import fields
 import ../rules/evidence {
   Field, Judge, Person, Tie, Verdict, is_filled, judge_port, least_parent_age, remark_about,
 }
@@ -10,6 +11,7 @@ import ../rules/years { Age, Span }
 
 // One field of an entry. A blank is "".
 pub data Finding { field: Field, remembered: Text, written: Text, verdict: Verdict, note: Text }
+pub Finding is fields.Fields
 
 // Something about the voyage, or about two entries together.
 pub data Observation { key label: Text, verdict: Verdict, note: Text }

@@ -1,0 +1,72 @@
+// The few groups that fit best, and the evidence for whichever is open.
+import icons { Icon }
+import widgets/tabs
+import ../report/outlook { caution, outlook, question_to_ask }
+import ../report/report { Candidate }
+import ../research
+import ../rules/register { number_text }
+import ./member { MemberSection, Written }
+import ./verdicts { Observations, VerdictIcon }
+
+pub view Candidates() {
+  live candidates = research.found.candidates
+
+  if research.opened is some(opened) {
+    <div class="outlook">
+      <p role="status">{outlook(research.found)}</p>
+      if question_to_ask(research.found, research.judge) is some(question) {
+        <p class="question"><Icon name={icons.message_circle_question_mark}/>{question}</p>
+      }
+    </div>
+    <tabs.Tabs
+      id="candidates"
+      class="candidate-tabs"
+      aria-label="Candidates"
+      items={@candidates.map(it => it.number)}
+      selected={opened.number}
+      on.select={research.open_candidate(value)}
+    >
+      view label(number) {
+        if @candidates.first_where(it => it.number == number) is some(candidate) {
+          <Summary candidate={candidate}/>
+        }
+      }
+    </tabs.Tabs>
+    <tabs.Panel id="candidates" class="candidate"><Evidence candidate={opened}/></tabs.Panel>
+  }
+}
+
+view Summary(candidate: Candidate) {
+  <span class="summary-head">
+    <span class="letter">{candidate.letter}</span>
+    <span class="ship">{candidate.voyage.ship}<small>"{candidate.voyage.year}"</small></span>
+  </span>
+  <span class="summary-names">
+    for index, member in candidate.members key index {
+      if member.entry is some(entry) {
+        <span>
+          <Written text={entry.name?.written else ""}/><small>{number_text(entry.number)}</small>
+        </span>
+      } else {
+        <span class="blank">"no entry found"</span>
+      }
+    }
+  </span>
+  <span class="tally">
+    for index, (verdict, text) in candidate.tally() key index {
+      <span class="verdict is-{verdict.name}"><VerdictIcon verdict={verdict}/>{text}</span>
+    }
+  </span>
+}
+
+view Evidence(candidate: Candidate) {
+  <header>
+    <hgroup>
+      <h3>"Candidate {candidate.letter}: the {candidate.voyage.ship}"</h3>
+      <p>{candidate.voyage_text()}</p>
+    </hgroup>
+  </header>
+  <p class="caution">{caution}</p>
+  <Observations observations={candidate.observations}/>
+  for index, member in candidate.members key index { <MemberSection member={member}/> }
+}

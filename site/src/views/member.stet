@@ -1,0 +1,69 @@
+// One traveler of a candidate: the entry as it was written, beside what's remembered.
+import extra/data_table
+import ../report/findings { Finding }
+import ../report/report { Member }
+import ../rules/register { number_text }
+import ./verdicts { Observations, VerdictMark }
+
+pub view MemberSection(member: Member) {
+  <section class="member" aria-label={member.role}>
+    <header>
+      <h4>{member.role}</h4>
+      if member.entry is some(entry) {
+        <span class="entry-number">"Entry {number_text(entry.number)}"</span>
+        if entry.remark is some(remark) { <q class="written">{remark.text()}</q> }
+      }
+    </header>
+    if member.entry is none {
+      <p class="absent">
+        "No other entry on this voyage fits. They may have been written under another name, or the story may be mistaken about the ship."
+      </p>
+    } else {
+      <Comparison findings={member.findings} role={member.role}/>
+      <Observations observations={member.ties}/>
+      if not member.rivals.is_empty() { <p class="rivals">{rivals_text(member.rivals)}</p> }
+    }
+  </section>
+}
+
+fn rivals_text(rivals: [Int]) -> Text {
+  listed = rivals.first_items(5).map(number_text).join(", ")
+  more = if rivals.size > 5 { " and {rivals.size - 5} more" } else { "" }
+  "Fitting just as well on this voyage: {listed}{more}."
+}
+
+view Comparison(findings: List<Finding>, role: Str) {
+  live columns = [
+    data_table.column("field", "Field", sortable: false),
+    data_table.column("remembered", "Remembered", sortable: false),
+    data_table.column("written", "As written", sortable: false, cell_class: "on-paper"),
+    data_table.column("verdict", "Finding", sortable: false),
+  ]
+  live table = data_table.table(findings, finding => finding.field.name, @columns)
+
+  <data_table.Table table={@table} label="{role}: the story beside the entry" class="comparison">
+    view cell(finding, column) {
+      match column {
+        "field" => <span class="topic">{finding.field.label}</span>
+        "remembered" => if finding.remembered == "" {
+          <span class="blank">"not known"</span>
+        } else {
+          {finding.remembered}
+        }
+        "written" => <Written text={finding.written}/>
+        else => <div class="finding">
+          <VerdictMark verdict={finding.verdict}/><span class="note">{finding.note}</span>
+        </div>
+      }
+    }
+  </data_table.Table>
+}
+
+// A browser's translation would respell a name, so it's told to leave these alone.
+pub view Written(text: Str) {
+  if text == "" {
+    <span class="blank">"blank"</span>
+  } else {
+    <span class="written" translate="no">{text}</span>
+  }
+}
