@@ -40,7 +40,7 @@ h2, h3 { font-family: var(--serif); font-weight: 400 }
   display: grid;
   grid-template-columns: 22rem minmax(0, 1fr);
   align-items: start;
-  gap: var(--gutter);
+  gap: 1.1rem var(--gutter);
   max-width: calc(var(--page-width) + 2 * var(--gutter));
   margin-inline: auto;
   padding: 1.25rem var(--gutter) 4rem;
@@ -72,7 +72,28 @@ h2, h3 { font-family: var(--serif); font-weight: 400 }
 .observations { display: grid; gap: 0.3rem; margin: 0; padding: 0; list-style: none }
 .observations li { display: grid; grid-template-columns: 8rem 7rem 1fr; align-items: center; padding-inline: 0.75rem }
 
+/* The story */
+
+.samples { display: flex; flex-wrap: wrap; align-items: center; gap: 0.5rem; grid-column: 1 / -1 }
+.samples button { border-radius: 1rem }
+
+.story { display: grid; gap: 0.75rem }
+.story h2 { font-size: 1.45rem }
+.story header { display: flex; align-items: center; justify-content: space-between; gap: 0.5rem }
+.traveler { display: grid; gap: 0.6rem; padding: 0.9rem; border: 1px solid var(--border); border-radius: var(--radius); background: var(--card) }
+.traveler h3 { font-size: 1.15rem; font-weight: 700; white-space: nowrap }
+.traveler header label { display: flex; align-items: center; gap: 0.5rem }
+.fields { display: grid; grid-template-columns: 1fr 1fr; align-items: start; gap: 0.6rem }
+.fields label { gap: 0.2rem; min-width: 0; margin: 0; font-size: 0.92em }
+.fields :is(input, select) { width: 100%; min-width: 0 }
+.fields ::placeholder { font-style: italic }
+
 /* The candidates */
+
+.nothing { display: grid; gap: 0.5rem; padding: 4rem 1.5rem; border: 1px dashed var(--input); border-radius: var(--radius); text-align: center }
+.nothing h2 { font-size: 1.45rem }
+.nothing p { color: var(--muted-foreground) }
+
 
 .results, .outlook { display: grid; grid-template-columns: minmax(0, 1fr); gap: 1rem }
 .outlook { gap: 0.25rem }

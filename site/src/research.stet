@@ -1,14 +1,19 @@
 // The page's state: a story, the allowances for comparing it, and what they find.
+import storage
 import ./archive/archive { invent_voyages }
 import ./archive/samples { sample_story }
 import ./report/report { report }
 import ./rules/evidence { Judge }
 import ./rules/likeness { Matcher }
+import ./rules/register { Port, Relation, Sex }
 import ./rules/spellings { Spellings }
+import ./rules/story { Story, Typed, Who }
 
 pub live voyages = invent_voyages()
 
-pub live story = sample_story(:sister)
+live saved_story = storage.slot("arrival.story", sample_story(:sister))
+
+pub live story = @saved_story.value
 pub live judge = Judge { matcher: Matcher(Spellings.usual()), leeway: 3 }
 pub live found = report(@voyages, @story, @judge)
 
@@ -19,3 +24,31 @@ pub live opened =
   @found.candidates.first_where(it => it.number == @opened_number) else @found.candidates.first()
 
 pub fn open_candidate(number: Int) { @opened_number = number }
+
+pub fn replace_story(story: Story) {
+  @saved_story.set(story)
+  @opened_number = none
+}
+
+pub fn set_text(who: Who, field: Typed, text: Str) {
+  @saved_story.change(story => if edit story.traveler(who) is some(traveler) {
+    traveler.set(field, text)
+  })
+}
+
+pub fn set_sex(who: Who, sex: Sex?) {
+  @saved_story.change(story => if edit story.traveler(who) is some(traveler) { traveler.sex = sex })
+}
+
+pub fn set_arrival(text: Str) { @saved_story.change(story => story.arrival = text) }
+
+pub fn set_port(port: Port?) { @saved_story.change(story => story.port = port) }
+
+// A companion assumes nothing, so it's the safe start until a relation is chosen.
+pub fn add_relative() -> Int? { @saved_story.change(story => story.add(:companion)) }
+
+pub fn set_relation(id: Int, relation: Relation) {
+  @saved_story.change(story => story.set_relation(id, relation))
+}
+
+pub fn remove_relative(id: Int) { @saved_story.change(story => story.remove(id)) }

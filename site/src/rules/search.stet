@@ -1,5 +1,5 @@
 // Looks for people who fit together on one voyage.
-import ./evidence { Judge, Person, arrival_weight, judge_port, port_weight }
+import ./evidence { Field, Judge, Person, arrival_weight, judge_port, port_weight }
 import ./register { Entry, Port, Relation, Voyage }
 import ./seating { Offers, best_seating, max_relatives }
 import ./years { Span }
@@ -13,6 +13,13 @@ pub data Query {
   arrival: Span? = none,
   port: Port? = none,
 } where relatives.size <= max_relatives
+
+pub fn Query.is_blank(self) -> Bool {
+  @relatives.is_empty()
+    and @arrival is none
+    and @port is none
+    and not Field.all.any(field => @ancestor.knows(field))
+}
 
 // The entries that might be the travelers. A group holds just one voyage, and its people are lines
 // of that voyage's register, so they can't have come on different ships.

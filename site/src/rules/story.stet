@@ -19,6 +19,18 @@ pub data Traveler is Json {
   ruled_out: List<Int> = [],
 }
 
+// The fields of a traveler that are typed in.
+pub type Typed = name | father | age | district
+
+pub fn Traveler.set(edit self, field: Typed, text: Str) {
+  match field {
+    :name => @name = text
+    :father => @father = text
+    :age => @age = text
+    :district => @district = text
+  }
+}
+
 pub data Relative is Json { key id: Int, relation: Relation, traveler: Traveler = Traveler {} }
 
 pub data Story is Json {

@@ -33,7 +33,25 @@ pub view Candidates() {
       }
     </tabs.Tabs>
     <tabs.Panel id="candidates" class="candidate"><Evidence candidate={opened}/></tabs.Panel>
+  } else {
+    <NoCandidates/>
   }
+}
+
+view NoCandidates() {
+  <div class="nothing" role="status">
+    if research.story.query().is_blank() {
+      <h2>"Begin with whatever you know."</h2>
+      <p>
+        "One name is enough, spelled any way you like. A field that’s left blank never counts against anyone."
+      </p>
+    } else {
+      <h2>"No group in these registers fits."</h2>
+      <p>
+        "That doesn’t make the story wrong. Try clearing the detail that you’re least sure of, or allowing more spellings."
+      </p>
+    }
+  </div>
 }
 
 view Summary(candidate: Candidate) {

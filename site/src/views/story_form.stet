@@ -1,0 +1,139 @@
+// The form for what a family remembers. Every field may be left blank, and each key is saved.
+import icons { Icon }
+import widgets/dialog
+import ../archive/samples { Sample, sample_story }
+import ../research
+import ../rules/register { Port, Relation }
+import ../rules/story { Relative, Story, Traveler }
+import ../rules/years { read_years }
+import ./traveler_fields { TextField, TravelerFields }
+
+pub view StoryForm() {
+  live story = research.story
+
+  <section class="story" aria-label="The family’s story">
+    <header>
+      <h2>"The family’s story"</h2>
+      <button
+        class="ghost small"
+        disabled={@story == Story {}}
+        on.click={await replace_story(Story {})}
+      >
+        <Icon name={icons.eraser}/>"Start blank"
+      </button>
+    </header>
+    <div class="traveler">
+      <h3>"Ancestor"</h3>
+      <TravelerFields role="Ancestor" who={:ancestor} traveler={@story.ancestor} asks_sex={true}/>
+    </div>
+    for index, relative in @story.relatives {
+      <RelativeFields role={@story.role(index)} relative={relative}/>
+    }
+    <button id="add-relative" disabled={not @story.has_room()} on.click={add_relative()}>
+      <Icon name={icons.user_plus}/>
+      if @story.has_room() {
+        "Add someone who traveled with them"
+      } else {
+        "Five relatives is the most"
+      }
+    </button>
+    <VoyageFields arrival={@story.arrival} port={@story.port}/>
+  </section>
+}
+
+pub view SamplePicker() {
+  <div class="samples" role="group" aria-label="Sample stories">
+    <span class="muted">"Try a story:"</span>
+    for sample in Sample.all {
+      <button
+        class="small"
+        aria-pressed={research.story == sample_story(sample)}
+        on.click={await replace_story(sample_story(sample))}
+      >
+        {sample.title}
+      </button>
+    }
+  </div>
+}
+
+view RelativeFields(role: Str, relative: Relative) {
+  <div class="traveler">
+    <header>
+      <label>
+        <h3>"With their"</h3>
+        <select
+          id="relation-{relative.id}"
+          aria-label="{role}: Relation"
+          value={relative.relation}
+          on.change={research.set_relation(relative.id, value)}
+        >
+          for relation in Relation.all { <option value={relation.name}>{relation.name}</option> }
+        </select>
+      </label>
+      <button
+        class="ghost icon small"
+        aria-label="Remove {role}"
+        on.click={await remove_relative(role, relative)}
+      >
+        <Icon name={icons.x}/>
+      </button>
+    </header>
+    <TravelerFields
+      role={role}
+      who={:relative(relative.id)}
+      traveler={relative.traveler}
+      asks_sex={relative.relation.sex is none}
+    />
+  </div>
+}
+
+view VoyageFields(arrival: Str, port: Port?) {
+  <div class="traveler">
+    <h3>"Their voyage"</h3>
+    <div class="fields">
+      <TextField
+        role="Voyage"
+        label="Year of arrival"
+        text={arrival}
+        reading={read_years(arrival)?.text()}
+        help="Not searched. Try “1870s” or “before 1880”."
+        on.input={research.set_arrival(value)}
+      />
+      <label>
+        "Sailed from"
+        <select aria-label="Voyage: Sailed from" value={port} on.change={research.set_port(value)}>
+          <option value="">"Not known"</option>
+          for choice in Port.all { <option value={choice.name}>{choice.label}</option> }
+        </select>
+      </label>
+    </div>
+  </div>
+}
+
+fn add_relative() {
+  if research.add_relative() is some(id) { Window.focus("relation-{id}") }
+}
+
+fn remove_relative(role: Str, relative: Relative) {
+  question = "Remove the {role.lower_ascii()}, and what you entered about them?"
+  if relative.traveler == Traveler {}
+      or await dialog.confirm(question, accept: "Remove", is_destructive: true) {
+    research.remove_relative(relative.id)
+    Window.focus("add-relative")
+  }
+}
+
+fn replace_story(story: Story) {
+  is_own =
+    research.story != Story {} and not Sample.all.any(it => sample_story(it) == research.story)
+  detail = "What you entered, and any entries that you ruled out, will be forgotten."
+  if not is_own
+      or await dialog.confirm(
+        "Replace your story?",
+        detail: detail,
+        accept: "Replace",
+        is_destructive: true,
+      ) {
+    research.replace_story(story)
+  }
+}

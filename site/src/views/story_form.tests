@@ -1,0 +1,101 @@
+import test_tabs { BrowserTab, css, open_tab }
+
+with test_tabs
+
+fn heading(tab: BrowserTab) -> Text { tab.texts(css(".candidate h3")).join("") }
+
+test "a story typed from nothing finds the pair, and outlasts a reload" {
+  tab = open_tab("/")
+  tab.click("Start blank")
+  expect tab.is_visible("Begin with whatever you know.")
+  tab.type("Ancestor: Name", "Sukia")
+  tab.type("Ancestor: Sex", "Female")
+  tab.click("Add someone who traveled with them")
+  expect tab.is_focused("Companion: Relation")
+  tab.type("Companion: Relation", "brother")
+  tab.type("Brother: Name", "Ramdin")
+  tab.type("Brother: Father’s name", "Gopal")
+  tab.type("Brother: Home district", "Ara")
+  tab.type("Voyage: Year of arrival", "1877")
+  tab.type("Voyage: Sailed from", "Calcutta")
+  tab.reload()
+  expect heading(tab) == "Candidate A: the Paper Lotus"
+  expect tab.texts(css(".member .on-paper"))
+    == ["Soukia", "Gopaul", "F", "22", "blank", "Ram Dhin", "Gopal", "M", "16", "Arrah"]
+  expect tab.texts(css("[aria-selected=true] .tally .verdict")) == ["10 agreements"]
+}
+
+test "the open candidate stays open as an answer moves it up" {
+  tab = open_tab("/")
+  tab.click(css(".letter", text: "B"))
+  tab.type("Ancestor: Father’s name", "Gopal")
+  expect heading(tab) == "Candidate A: the Paper Lotus"
+}
+
+test "text that can't be read stays in its field, is flagged, and counts for nothing" {
+  tab = open_tab("/")
+  expect tab.is_visible("Aged 14–18")
+  tab.type("Brother: Age then, or birth year", "185")
+  tab.type("Ancestor: Father’s name", "बुधु")
+  expect tab.value("Brother: Age then, or birth year") == "185"
+  expect tab.count(css(".story small.warning")) == 2
+  expect tab.texts(css("[aria-selected=true] .tally .verdict")) == ["11 agreements"]
+}
+
+test "a name that nobody has finds nobody but those whose names are blank" {
+  tab = open_tab("/")
+  tab.click("Start blank")
+  tab.type("Ancestor: Name", "Wilhelmina")
+  expect tab.is_visible("No group in these registers fits.")
+  tab.type("Ancestor: Sex", "Female")
+  expect tab.texts(css(".summary-names .blank")) == ["blank", "blank", "blank", "blank"]
+}
+
+test "a brother who came on another ship is shown as not found" {
+  tab = open_tab("/")
+  tab.click("Three brothers from Bombay")
+  expect heading(tab) == "Candidate A: the Paper Tiger"
+  expect tab.texts(css(".member h4")) == ["Ancestor", "First brother", "Second brother"]
+  expect tab.count(css("[aria-label='Second brother'] .absent")) == 1
+}
+
+test "a person's own story is replaced only when they agree" {
+  tab = open_tab("/")
+  tab.type("Ancestor: Name", "Janki")
+  tab.click("A boy with his parents")
+  tab.click("Cancel")
+  expect tab.value("Ancestor: Name") == "Janki"
+  tab.click("A boy with his parents")
+  tab.click("Replace")
+  expect tab.value("Ancestor: Name") == "Murugan" and tab.value("Father: Name") == "Ramaswami"
+}
+
+test "removing one relative leaves the other's details with them" {
+  tab = open_tab("/")
+  tab.click("Three brothers from Bombay")
+  tab.click("Remove First brother")
+  tab.click("Remove")
+  expect tab.value("Brother: Name") == "Narsu"
+  expect tab.texts(css(".member h4")) == ["Ancestor", "Brother"]
+}
+
+test "a story holds five relatives" {
+  tab = open_tab("/")
+  for _ in 0..4 { tab.click("Add someone who traveled with them") }
+  expect tab.is_disabled("Five relatives is the most")
+  tab.click("Remove Fourth companion")
+  expect not tab.is_disabled("Add someone who traveled with them")
+}
+
+test "two tabs edit one story without losing each other's changes" {
+  (one, other) = (open_tab("/"), open_tab("/"))
+  one.click("Remove Brother")
+  other.type("Ancestor: Father’s name", "Budhu")
+  other.click("Remove Brother")
+  other.click("Remove")
+  one.click("Remove")
+  one.type("Ancestor: Name", "Sukia")
+  expect one.value("Ancestor: Father’s name") == "Budhu"
+    and other.value("Ancestor: Name") == "Sukia"
+  expect one.texts(css(".member h4")) == ["Ancestor"]
+}

@@ -1,0 +1,85 @@
+import ../report/findings { age_text }
+import ../research
+import ../rules/names { Name }
+import ../rules/register { Sex }
+import ../rules/story { Traveler, Who }
+import ../rules/years { read_age }
+
+pub view TravelerFields(role: Str, who: Who, traveler: Traveler, asks_sex: Bool) {
+  <div class="fields">
+    <NameField
+      role={role}
+      label="Name"
+      text={traveler.name}
+      on.input={research.set_text(who, :name, value)}
+    />
+    <NameField
+      role={role}
+      label="Father’s name"
+      text={traveler.father}
+      on.input={research.set_text(who, :father, value)}
+    />
+    <TextField
+      role={role}
+      label="Age then, or birth year"
+      text={traveler.age}
+      reading={read_age(traveler.age).map(age_text)}
+      help="Not searched. Try “about 20” or “1850–55”."
+      on.input={research.set_text(who, :age, value)}
+    />
+    <NameField
+      role={role}
+      label="Home district"
+      text={traveler.district}
+      on.input={research.set_text(who, :district, value)}
+    />
+    if asks_sex {
+      <label>
+        "Sex"
+        <select
+          aria-label="{role}: Sex"
+          value={traveler.sex}
+          on.change={research.set_sex(who, value)}
+        >
+          <option value="">"Not known"</option>
+          for sex in Sex.all { <option value={sex.name}>{sex.label}</option> }
+        </select>
+      </label>
+    }
+  </div>
+}
+
+view NameField(role: Str, label: Str, text: Str, on.input: Text) {
+  <TextField
+    role={role}
+    label={label}
+    text={text}
+    reading={Name.read(text).map(_ => Text(""))}
+    help="Not searched. The registers use the letters A to Z."
+    on.input={on.input(value)}
+  />
+}
+
+// `reading` says how the text was understood. If it wasn't, `help` is shown in its place.
+pub view TextField(role: Str, label: Str, text: Str, reading: Text?, help: Str, on.input: Text) {
+  live is_unread = reading is none and not text.is_blank()
+
+  <label>
+    {label}
+    <input
+      aria-label="{role}: {label}"
+      aria-invalid={@is_unread}
+      placeholder="Not known"
+      maxlength="60"
+      autocomplete="off"
+      spellcheck="false"
+      value={text}
+      on.input={on.input(value)}
+    />
+    if @is_unread {
+      <small class="warning">{help}</small>
+    } else if reading is some(words) and words != "" {
+      <small>{words}</small>
+    }
+  </label>
+}
