@@ -1,7 +1,7 @@
 // The few best groups, with all that the page shows about each.
 import ../rules/evidence { Field, Judge, Person, Verdict }
 import ../rules/register { Entry, Voyage }
-import ../rules/search { Group, Query, offers_to, search }
+import ../rules/search { Group, Query, offers_to, own_fits, search }
 import ../rules/story { Story, Who }
 import ./findings { Finding, Observation, finding, tie_observations, voyage_observations }
 
@@ -73,7 +73,8 @@ fn relative(index: Size, group: Group, story: Story, query: Query, judge: Judge)
   (role, who) = (story.role(index), Who.relative(story.relatives[index].id))
   line = group.relative_lines[index] else return Member { role, who, entry: none }
   (kin, entry) = (query.relatives[index], group.voyage.entries[line])
-  offers = offers_to(kin, group.voyage, group.ancestor_line, judge)
+  fits = own_fits(kin.person, group.voyage, judge)
+  offers = offers_to(kin.relation, fits, group.voyage, group.ancestor_line, judge)
   var rivals = List<Int>()
   for other, offer in offers {
     if offer == offers[line] and not group.relative_lines.has(other) {

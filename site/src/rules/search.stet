@@ -51,8 +51,9 @@ pub fn search(voyages: [Frozen<Voyage>], query: Query, judge: Judge) -> List<Gro
 
   var groups = List<Group>()
   for voyage in voyages {
+    fits = query.relatives.map(kin => own_fits(kin.person, voyage, judge))
     for line in 0..voyage.entries.size {
-      group = best_group(voyage, line, query, judge) else continue
+      group = best_group(voyage, line, query, fits, judge) else continue
       if group.points > 0 { groups.push(group) }
     }
   }
@@ -73,8 +74,15 @@ pub spec fn Group.answers(self, query: Query) -> Bool {
 }
 
 // The best group in which the entry at `line` is the ancestor.
-fn best_group(voyage: Frozen<Voyage>, line: Size, query: Query, judge: Judge) -> Group? {
-  require line < voyage.entries.size
+fn best_group(
+  voyage: Frozen<Voyage>,
+  line: Size,
+  query: Query,
+  fits: [Offers],
+  judge: Judge,
+) -> Group? {
+  proved require line < voyage.entries.size and fits.size == query.relatives.size
+  proved require every who, row in fits { spares(row, query.relatives[who].person, voyage) }
   claim if result is some(group) {
     group.voyage == voyage and group.ancestor_line == line and group.answers(query)
   }
@@ -82,7 +90,10 @@ fn best_group(voyage: Frozen<Voyage>, line: Size, query: Query, judge: Judge) ->
   ancestor = voyage.entries[line]
   fit = judge.fit(query.ancestor, ancestor, voyage.year)
   if fit < 0 or query.ancestor.ruled_out.has(ancestor.number) { return none }
-  offers = query.relatives.map(kin => offers_to(kin, voyage, line, judge))
+  offers = List.filled_by(
+    fits.size,
+    who => offers_to(query.relatives[who].relation, fits[who], voyage, line, judge),
+  )
   seating = best_seating(offers, voyage.entries.size)
   points = fit + seating.points + voyage_points(voyage, query, judge)
   Group { voyage, ancestor_line: line, relative_lines: seating.lines, points }
@@ -93,22 +104,41 @@ fn voyage_points(voyage: Voyage, query: Query, judge: Judge) -> Int {
     + port_weight.points(judge_port(query.port, voyage))
 }
 
+// How well each line fits a person by itself. That's the same whoever the ancestor is, so it's
+// worked out once for a voyage.
+pub fn own_fits(person: Person, voyage: Voyage, judge: Judge) -> Offers {
+  claim spares(result, person, voyage)
+
+  voyage.entries.map(entry => if person.ruled_out.has(entry.number) {
+    none
+  } else {
+    judge.fit(person, entry, voyage.year)
+  })
+}
+
+// Whether no line that's ruled out for the person is on offer.
+pub spec fn spares(offers: Offers, person: Person, voyage: Voyage) -> Bool {
+  offers.size == voyage.entries.size and every line, offer in offers {
+    offer is none or not person.ruled_out.has(voyage.entries[line].number)
+  }
+}
+
 // A line is offered to a relative unless there's more against it than for it.
-pub fn offers_to(kin: Kin, voyage: Voyage, ancestor_line: Size, judge: Judge) -> Offers {
-  claim result.size == voyage.entries.size
+pub fn offers_to(
+  relation: Relation,
+  fits: Offers,
+  voyage: Voyage,
+  ancestor_line: Size,
+  judge: Judge,
+) -> Offers {
+  claim result.size == fits.size
   claim every line, offer in result {
-    offer is none
-      or (line != ancestor_line and not kin.person.ruled_out.has(voyage.entries[line].number))
+    offer is none or (line != ancestor_line and fits[line] is not none)
   }
 
   ancestor = voyage.entries[ancestor_line]
-  var offers = Offers()
-  for line, entry in voyage.entries {
-    points =
-      judge.fit(kin.person, entry, voyage.year) + judge.kinship(kin.relation, entry, ancestor)
-    is_free = line != ancestor_line and not kin.person.ruled_out.has(entry.number)
-    offers.push(if is_free and points >= 0 { points } else { none })
-  }
-
-  offers
+  List.filled_by(fits.size, line => {
+    points = (try fits[line]) + judge.kinship(relation, voyage.entries[line], ancestor)
+    if line != ancestor_line and points >= 0 { points } else { none }
+  })
 }

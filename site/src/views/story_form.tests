@@ -99,3 +99,19 @@ test "two tabs edit one story without losing each other's changes" {
     and other.value("Ancestor: Name") == "Sukia"
   expect one.texts(css(".member h4")) == ["Ancestor"]
 }
+
+// Every entry has to be tried as the ancestor here, with five relatives for each.
+test "the heaviest story is searched" {
+  tab = open_tab("/")
+  tab.click("Start blank")
+  for (relation, role) in [
+    ("brother", "Brother"), ("sister", "Sister"), ("father", "Father"), ("son", "Son"),
+    ("daughter", "Daughter"),
+  ] {
+    tab.click("Add someone who traveled with them")
+    tab.type("Companion: Relation", relation)
+    tab.type("{role}: Home district", "Gaya")
+  }
+
+  expect tab.count(css(".member")) == 6
+}
