@@ -74,11 +74,14 @@ h2, h3 { font-family: var(--serif); font-weight: 400 }
 
 /* The story */
 
-.samples { display: flex; flex-wrap: wrap; align-items: center; gap: 0.5rem; grid-column: 1 / -1 }
-.samples button { border-radius: 1rem }
+.forms, .results { display: grid; grid-template-columns: minmax(0, 1fr); gap: 1rem }
+[role="tabpanel"] { margin: 0 }
+.desk > * > [role="tablist"] { margin: 0; font: 1.15rem var(--serif) }
+.desk > * > [role="tablist"] [role="tab"] { font: inherit }
+
+.samples { display: grid; grid-template-columns: minmax(0, 1fr) auto; gap: 0.5rem }
 
 .story { display: grid; gap: 0.75rem }
-.story h2 { font-size: 1.45rem }
 .story header { display: flex; align-items: center; justify-content: space-between; gap: 0.5rem }
 .traveler { display: grid; gap: 0.6rem; padding: 0.9rem; border: 1px solid var(--border); border-radius: var(--radius); background: var(--card) }
 .traveler h3 { font-size: 1.15rem; font-weight: 700; white-space: nowrap }
@@ -88,6 +91,15 @@ h2, h3 { font-family: var(--serif); font-weight: 400 }
 .fields :is(input, select) { width: 100%; min-width: 0 }
 .fields ::placeholder { font-style: italic }
 
+/* The allowances */
+
+.trial { display: flex; flex-wrap: wrap; align-items: center; gap: 0.25rem 0.6rem }
+.equivalences { display: grid; gap: 0.6rem; max-height: 24rem; margin: 0 -0.5rem; padding: 0.25rem 0.5rem; overflow-y: auto; list-style: none }
+.equivalences li { display: grid; grid-template-columns: minmax(0, 1fr) auto; align-items: center; gap: 0.1rem }
+.equivalences li > :nth-child(n + 3) { grid-column: 1 / -1 }
+.equivalences .is-off .chip { text-decoration: line-through }
+.note .link { margin-inline-start: 0.4em; font-size: inherit }
+
 /* The candidates */
 
 .nothing { display: grid; gap: 0.5rem; padding: 4rem 1.5rem; border: 1px dashed var(--input); border-radius: var(--radius); text-align: center }
@@ -95,8 +107,7 @@ h2, h3 { font-family: var(--serif); font-weight: 400 }
 .nothing p { color: var(--muted-foreground) }
 
 
-.results, .outlook { display: grid; grid-template-columns: minmax(0, 1fr); gap: 1rem }
-.outlook { gap: 0.25rem }
+.outlook { display: grid; gap: 0.25rem }
 .outlook [role="status"] { font: 1.45rem/1.25 var(--serif) }
 .question { display: flex; gap: 0.5em; color: var(--muted-foreground) }
 .question svg { flex: none; margin-top: 0.2em }

@@ -1,12 +1,10 @@
-// The page's state: a story, the allowances for comparing it, and what they find.
+// The page's state: a story, and what it finds.
 import storage
+import ./allowances
 import ./archive/archive { invent_voyages }
 import ./archive/samples { sample_story }
 import ./report/report { report }
-import ./rules/evidence { Judge }
-import ./rules/likeness { Matcher }
 import ./rules/register { Port, Relation, Sex }
-import ./rules/spellings { Spellings }
 import ./rules/story { Story, Typed, Who }
 
 pub live voyages = invent_voyages()
@@ -14,8 +12,7 @@ pub live voyages = invent_voyages()
 live saved_story = storage.slot("arrival.story", sample_story(:sister))
 
 pub live story = @saved_story.value
-pub live judge = Judge { matcher: Matcher(Spellings.usual()), leeway: 3 }
-pub live found = report(@voyages, @story, @judge)
+pub live found = report(@voyages, @story, allowances.judge)
 
 // The open candidate is known by its number, so it stays open as a change of story moves it.
 var opened_number: Int? = none

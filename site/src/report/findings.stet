@@ -13,6 +13,10 @@ import ../rules/years { Age, Span }
 pub data Finding { field: Field, remembered: Text, written: Text, verdict: Verdict, note: Text }
 pub Finding is fields.Fields
 
+pub fn Finding.is_respellable(self) -> Bool {
+  @field is :name | :father | :district and @verdict is :close | :conflicts
+}
+
 // Something about the voyage, or about two entries together.
 pub data Observation { key label: Text, verdict: Verdict, note: Text }
 

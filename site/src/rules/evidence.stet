@@ -1,5 +1,5 @@
 // Compares what a family remembers with what a register says, one clue at a time.
-import ./likeness { Matcher }
+import ./likeness { Likeness, Matcher }
 import ./names { Name }
 import ./register { Entry, Port, Relation, Remark, Sex, Voyage, Year, birth_years, mirror }
 import ./years { Age, Span }
@@ -146,7 +146,11 @@ pub fn judge_port(remembered: Port?, voyage: Voyage) -> Verdict {
 }
 
 fn Judge.names(self, first: Name?, second: Name?) -> Verdict {
-  match @matcher.compare(first else return :unknown, second else return :unknown) {
+  likeness_verdict(@matcher.compare(first else return :unknown, second else return :unknown))
+}
+
+pub fn likeness_verdict(likeness: Likeness) -> Verdict {
+  match likeness {
     :same_letters | :same_sound(_) => :agrees
     :one_letter_apart | :shares_a_word => :close
     :different => :conflicts

@@ -1,5 +1,5 @@
 // Says how alike two names are, by walking along both at once.
-import ./names { Letters, Name, letters_of }
+import ./names { Letters, Name }
 import ./spellings { Spellings }
 
 // In a shorter name, one wrong letter usually makes it another name.
@@ -22,8 +22,7 @@ pub type Matcher { swaps: Map<u8, List<Swap>>, ignores_doubles: Bool }
 pub fn Matcher.new(spellings: Spellings) -> Matcher {
   var swaps = Map<u8, List<Swap>>()
   for equivalence in spellings.equivalences.filter(it => it.is_on) {
-    pieces =
-      equivalence.spellings.map(text => letters_of(text)).filter(piece => not piece.is_empty())
+    pieces = equivalence.pieces()
     for first in pieces {
       for second in pieces {
         if first != second {

@@ -1,9 +1,19 @@
 // The spellings that a person has chosen to treat as one sound.
 import json { Json }
+import ./names { Letters, letters_of }
 
 // Any of `spellings` may stand for any other, anywhere in a name. Two equivalences don't chain, so
 // "a = u" and "u = oo" don't make "a = oo".
 pub data Equivalence is Json { key id: Int, title: Text, spellings: List<Text>, is_on: Bool = true }
+
+// The different runs of letters that it joins.
+pub fn Equivalence.pieces(self) -> List<Letters> {
+  var pieces = List<Letters>()
+  for text in @spellings { pieces.push_unique(letters_of(text)) }
+  pieces.filter(piece => not piece.is_empty())
+}
+
+pub fn Equivalence.is_usable(self) -> Bool { @pieces().size >= 2 }
 
 pub data Spellings is Json { equivalences: List<Equivalence>, ignores_doubles: Bool = true }
 
@@ -42,4 +52,17 @@ pub fn Spellings.usual() -> Spellings {
   }
 
   Spellings { equivalences }
+}
+
+// Puts a new equivalence at the top, and returns its id.
+pub fn Spellings.add(edit self, spellings: List<Text>) -> Int {
+  id = (@equivalences.map(it => it.id).max() else 0) + 1
+  var number = 1
+  while @equivalences.any(it => it.title == "Your own {number}") { number += 1 }
+  @equivalences.insert(0, Equivalence { id, title: "Your own {number}", spellings })
+  id
+}
+
+pub fn Spellings.find(self, id: Int) -> edit Equivalence? {
+  @equivalences.first_where(it => it.id == id)
 }

@@ -1,6 +1,7 @@
 // The few groups that fit best, and the evidence for whichever is open.
 import icons { Icon }
 import widgets/tabs
+import ../allowances
 import ../report/outlook { caution, outlook, question_to_ask }
 import ../report/report { Candidate }
 import ../research
@@ -14,7 +15,7 @@ pub view Candidates() {
   if research.opened is some(opened) {
     <div class="outlook">
       <p role="status">{outlook(research.found)}</p>
-      if question_to_ask(research.found, research.judge) is some(question) {
+      if question_to_ask(research.found, allowances.judge) is some(question) {
         <p class="question"><Icon name={icons.message_circle_question_mark}/>{question}</p>
       }
     </div>

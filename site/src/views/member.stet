@@ -1,5 +1,7 @@
 // One traveler of a candidate: the entry as it was written, beside what's remembered.
 import extra/data_table
+import widgets/toasts
+import ../allowances
 import ../report/findings { Finding }
 import ../report/report { Member }
 import ../rules/register { number_text }
@@ -52,11 +54,32 @@ view Comparison(findings: List<Finding>, role: Str) {
         }
         "written" => <Written text={finding.written}/>
         else => <div class="finding">
-          <VerdictMark verdict={finding.verdict}/><span class="note">{finding.note}</span>
+          <VerdictMark verdict={finding.verdict}/>
+          <span class="note">
+            {finding.note} if finding.is_respellable() { <SameName finding={finding}/> }
+          </span>
         </div>
       }
     }
   </data_table.Table>
+}
+
+// A family may know that two spellings are one name, where no general equivalence would say so.
+view SameName(finding: Finding) {
+  fn allow() {
+    _ = allowances.add([finding.remembered, finding.written])
+    toasts.show(
+      "“{finding.remembered}” and “{finding.written}” now agree. You can change that under Spellings and ages."
+    )
+  }
+
+  <button
+    class="link"
+    aria-label="Treat {finding.remembered} and {finding.written} as the same"
+    on.click={allow()}
+  >
+    "Treat as the same"
+  </button>
 }
 
 // A browser's translation would respell a name, so it's told to leave these alone.

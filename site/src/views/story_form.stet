@@ -11,17 +11,8 @@ import ./traveler_fields { TextField, TravelerFields }
 pub view StoryForm() {
   live story = research.story
 
-  <section class="story" aria-label="The family’s story">
-    <header>
-      <h2>"The family’s story"</h2>
-      <button
-        class="ghost small"
-        disabled={@story == Story {}}
-        on.click={await replace_story(Story {})}
-      >
-        <Icon name={icons.eraser}/>"Start blank"
-      </button>
-    </header>
+  <div class="story">
+    <SamplePicker/>
     <div class="traveler">
       <h3>"Ancestor"</h3>
       <TravelerFields role="Ancestor" who={:ancestor} traveler={@story.ancestor} asks_sex={true}/>
@@ -38,21 +29,24 @@ pub view StoryForm() {
       }
     </button>
     <VoyageFields arrival={@story.arrival} port={@story.port}/>
-  </section>
+  </div>
 }
 
-pub view SamplePicker() {
-  <div class="samples" role="group" aria-label="Sample stories">
-    <span class="muted">"Try a story:"</span>
-    for sample in Sample.all {
-      <button
-        class="small"
-        aria-pressed={research.story == sample_story(sample)}
-        on.click={await replace_story(sample_story(sample))}
-      >
-        {sample.title}
-      </button>
-    }
+view SamplePicker() {
+  live shown = Sample.all.first_where(sample => sample_story(sample) == research.story)
+
+  <div class="samples">
+    <select
+      aria-label="Sample story"
+      value={@shown}
+      on.change={if value is some(sample) { await replace_story(sample_story(sample)) }}
+    >
+      <option value="">"Try a sample story…"</option>
+      for sample in Sample.all { <option value={sample.name}>{sample.title}</option> }
+    </select>
+    <button disabled={research.story == Story {}} on.click={await replace_story(Story {})}>
+      "Start blank"
+    </button>
   </div>
 }
 

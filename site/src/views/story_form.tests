@@ -53,7 +53,7 @@ test "a name that nobody has finds nobody but those whose names are blank" {
 
 test "a brother who came on another ship is shown as not found" {
   tab = open_tab("/")
-  tab.click("Three brothers from Bombay")
+  tab.type("Sample story", "Three brothers from Bombay")
   expect heading(tab) == "Candidate A: the Paper Tiger"
   expect tab.texts(css(".member h4")) == ["Ancestor", "First brother", "Second brother"]
   expect tab.count(css("[aria-label='Second brother'] .absent")) == 1
@@ -62,17 +62,17 @@ test "a brother who came on another ship is shown as not found" {
 test "a person's own story is replaced only when they agree" {
   tab = open_tab("/")
   tab.type("Ancestor: Name", "Janki")
-  tab.click("A boy with his parents")
+  tab.type("Sample story", "A boy with his parents")
   tab.click("Cancel")
-  expect tab.value("Ancestor: Name") == "Janki"
-  tab.click("A boy with his parents")
+  expect tab.value("Ancestor: Name") == "Janki" and tab.value("Sample story") == ""
+  tab.type("Sample story", "A boy with his parents")
   tab.click("Replace")
   expect tab.value("Ancestor: Name") == "Murugan" and tab.value("Father: Name") == "Ramaswami"
 }
 
 test "removing one relative leaves the other's details with them" {
   tab = open_tab("/")
-  tab.click("Three brothers from Bombay")
+  tab.type("Sample story", "Three brothers from Bombay")
   tab.click("Remove First brother")
   tab.click("Remove")
   expect tab.value("Brother: Name") == "Narsu"

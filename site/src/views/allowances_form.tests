@@ -1,0 +1,70 @@
+import test_tabs { BrowserTab, css, open_tab }
+
+with test_tabs
+
+fn open_allowances() -> BrowserTab {
+  tab = open_tab("/")
+  tab.click(css(".ship", showing: "Paper Heron"))
+  tab.click("Spellings and ages")
+  tab
+}
+
+fn trial(tab: BrowserTab) -> List<Text> { tab.texts(css(".trial > *")) }
+
+test "switching an equivalence off changes the finding, and never the entry" {
+  tab = open_allowances()
+  expect tab.texts(css(".finding .verdict"))[0] == "Agrees"
+  tab.click("The u in “put”")
+  expect tab.texts(css(".finding .verdict"))[0] == "Close"
+  expect tab.texts(css(".member .on-paper"))[0] == "Sookhia"
+}
+
+test "the leeway decides whether an age that's 7 years out is close" {
+  tab = open_allowances()
+  tab.type("Leeway in years", "6")
+  expect tab.texts(css(".finding .verdict"))[8] == "Conflicts"
+  tab.type("Leeway in years", "7")
+  tab.reload()
+  expect tab.texts(css(".finding .verdict"))[8] == "Close"
+}
+
+test "an equivalence of one's own works once it has two spellings, and until it's removed" {
+  tab = open_allowances()
+  tab.type("One spelling", "Laxmi")
+  expect trial(tab) == ["Conflicts", "No equivalence joins these."]
+  tab.click("Add an equivalence")
+  expect tab.is_focused("Spellings of Your own 1")
+  for spelling in ["x", "X", "tch"] {
+    expect tab.is_visible("It needs two spellings, in the letters A to Z.")
+    tab.type("Spellings of Your own 1", spelling)
+    tab.press("enter")
+  }
+
+  expect not tab.is_visible("It needs two spellings, in the letters A to Z.")
+  expect trial(tab) == ["Agrees", "Same sound: a = u, x = tch, i = ee."]
+  tab.click("Remove Your own 1")
+  expect trial(tab)[0] == "Conflicts"
+}
+
+test "doubled letters can be made to count, and everything can be restored" {
+  tab = open_allowances()
+  tab.type("One spelling", "Kalu")
+  tab.type("Another spelling", "Kallu")
+  expect trial(tab)[0] == "Agrees" and tab.is_disabled("Restore the usual allowances")
+  tab.click("A doubled letter counts as one")
+  tab.type("Leeway in years", "0")
+  expect trial(tab)[0] == "Close"
+  tab.click("Restore the usual allowances")
+  tab.click("Restore")
+  expect trial(tab)[0] == "Agrees" and tab.value("Leeway in years") == "3"
+}
+
+test "two whole names can be joined from a finding" {
+  tab = open_tab("/")
+  tab.click(css(".ship", showing: "Paper Monsoon"))
+  tab.click("Treat Ramdin and Ramdhun as the same")
+  expect tab.texts(css(".finding .verdict"))[5] == "Agrees"
+  expect tab.texts(css(".member .on-paper"))[5] == "Ramdhun"
+  tab.click("Spellings and ages")
+  expect tab.is_checked("Your own 1")
+}
