@@ -181,5 +181,13 @@ h2, h3 { font-family: var(--serif); font-weight: 400 }
 .comparison :is(th, td) { height: auto; padding: 0.4rem 0.75rem; white-space: normal; overflow-wrap: anywhere }
 .comparison th:nth-child(1) { width: 8rem }
 .comparison th:nth-child(2), .comparison th:nth-child(3) { width: 17% }
-.comparison td.on-paper { border-color: var(--paper-line); background: var(--paper) }
 .finding { display: grid; grid-template-columns: 7rem 1fr; align-items: center }
+
+/* The registers */
+
+td.on-paper { border-color: var(--paper-line); background: var(--paper) }
+.registers { max-height: max(22rem, 100dvh - 27rem); border: 1px solid var(--border); border-radius: var(--radius) }
+.registers :is(th, td) { height: auto; padding: 0.35rem 0.75rem }
+.registers tr:has(.in-candidate) td { background: var(--selected) }
+.in-candidate { display: block; color: var(--primary-text); font-weight: 600 }
+.entry-anchor { scroll-margin-block: 8rem }

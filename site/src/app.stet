@@ -1,9 +1,11 @@
 import widgets/dialog
 import widgets/tabs
 import widgets/toasts
+import ./browsing { Panel }
 import ./views/allowances_form { AllowancesForm }
 import ./views/candidates { Candidates }
 import ./views/masthead { Masthead }
+import ./views/registers { Registers }
 import ./views/story_form { StoryForm }
 
 table Form   | label: Str {
@@ -15,7 +17,7 @@ view Page() {
   <Masthead/>
   <main class="desk">
     <Forms/>
-    <section class="results" aria-label="Results"><Candidates/></section>
+    <Results/>
   </main>
   <dialog.ConfirmDialog/>
   <toasts.ToastList/>
@@ -38,6 +40,26 @@ view Forms() {
       match @form {
         :story => <StoryForm/>
         :allowances => <AllowancesForm/>
+      }
+    </tabs.Panel>
+  </section>
+}
+
+view Results() {
+  <section class="results" aria-label="Results">
+    <tabs.Tabs
+      id="results"
+      aria-label="Results"
+      items={Panel.all}
+      selected={browsing.panel}
+      on.select={browsing.show(value)}
+    >
+      view label(panel) { {panel.label} }
+    </tabs.Tabs>
+    <tabs.Panel id="results" class="results">
+      match browsing.panel {
+        :candidates => <Candidates/>
+        :registers => <Registers/>
       }
     </tabs.Panel>
   </section>

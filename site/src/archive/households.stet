@@ -45,7 +45,7 @@ fn true_household(edit rng: Rng, pool: Pool) -> Household {
       household.push(relative(edit rng, pool, head, :wife, max(18, age - rng.below(7))))
       for _ in 0..rng.below(3) {
         relation: Relation = if rng.chance(0.5) { :son } else { :daughter }
-        household.push(relative(edit rng, pool, head, relation, 1 + rng.below(max(1, age - 24))))
+        household.push(relative(edit rng, pool, head, relation, 1 + rng.below(max(4, age - 22))))
       }
     }
   }

@@ -2,6 +2,7 @@
 import icons { Icon }
 import widgets/tabs
 import ../allowances
+import ../browsing
 import ../report/outlook { caution, outlook, question_to_ask }
 import ../report/report { Candidate }
 import ../research
@@ -84,8 +85,21 @@ view Evidence(candidate: Candidate) {
       <h3>"Candidate {candidate.letter}: the {candidate.voyage.ship}"</h3>
       <p>{candidate.voyage_text()}</p>
     </hgroup>
+    <div class="row">
+      <button class="small" on.click={await see_in_register(candidate)}>
+        <Icon name={icons.book_open}/>"See in the register"
+      </button>
+    </div>
   </header>
   <p class="caution">{caution}</p>
   <Observations observations={candidate.observations}/>
   for index, member in candidate.members key index { <MemberSection member={member}/> }
+}
+
+fn see_in_register(candidate: Candidate) {
+  id = "entry-{number_text(candidate.number)}"
+  browsing.open_register(candidate.voyage.ship)
+  await next_draw()
+  Window.focus(id)
+  Window.scroll_into_view(id)
 }

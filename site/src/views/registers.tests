@@ -1,0 +1,29 @@
+import test_tabs { css, open_tab }
+import ../archive/archive { invent_voyages }
+
+with test_tabs
+
+test "a candidate's entries are marked in their own ship's register" {
+  tab = open_tab("/")
+  tab.click(css(".letter", text: "B"))
+  tab.click("See in the register")
+  expect tab.texts(css(".in-candidate")) == ["Ancestor in B?", "Brother in B?"]
+  expect tab.texts(css("tr:has(.in-candidate) .written"))
+    == ["Soukia", "Gopaul", "F", "22", "Ram Dhin", "Gopal", "M", "16", "Arrah"]
+  expect tab.texts(css("tbody td:last-child")).all(ship => ship == "Paper Lotus, 1877")
+  expect tab.is_focused(css("#entry-X2817"))
+}
+
+test "every name in the archive is listed just as it was written" {
+  tab = open_tab("/")
+  tab.click("The registers")
+  for entries in invent_voyages().flat_map(voyage => voyage.entries).chunks(100) {
+    expect tab.texts(css("tbody td:nth-child(2)"))
+      == entries.map(it => Text(it.name?.written else "blank"))
+    expect tab.texts(css("tbody td:nth-child(3)"))
+      == entries.map(it => Text(it.father?.written else "blank"))
+    expect tab.texts(css("tbody td:nth-child(6)"))
+      == entries.map(it => Text(it.district?.written else "blank"))
+    if not tab.is_disabled("Next page") { tab.click("Next page") }
+  }
+}
