@@ -11,6 +11,10 @@
   --paper: light-dark(#faf1d9, #332c1f);
   --paper-line: light-dark(#e6d7ae, #4d432f);
   --ink: light-dark(#46300f, #f3e3bd);
+  --sea: light-dark(#e4e9ee, #1d2530);
+  --waterline: light-dark(#bcc8d6, #39475a);
+  --boat: light-dark(#4f6482, #9db1cd);
+  --remembered: light-dark(#f0c47c66, #f0c47c2b);
   --gutter: clamp(1rem, 3vw, 2rem);
   --page-width: 84rem;
 }
@@ -191,3 +195,34 @@ td.on-paper { border-color: var(--paper-line); background: var(--paper) }
 .registers tr:has(.in-candidate) td { background: var(--selected) }
 .in-candidate { display: block; color: var(--primary-text); font-weight: 600 }
 .entry-anchor { scroll-margin-block: 8rem }
+
+/* The timeline */
+
+.timeline { padding: 0 0.75rem 0 5rem; overflow-x: auto; border-radius: var(--radius); background: var(--sea) }
+.sea { position: relative; min-width: 40rem; padding-top: 1.2rem }
+.lane { position: relative; height: 1.65rem; background: linear-gradient(var(--waterline) 0 0) 0 78% / 100% 1px no-repeat }
+.port { position: absolute; top: 50%; left: -4.25rem; translate: 0 -50% }
+.port, .years, .remembered { color: var(--muted-foreground); font-size: 0.85em }
+.years { position: relative; height: 1.4rem }
+.years span { position: absolute; translate: -50% }
+.remembered { position: absolute; inset-block: 0; background: var(--remembered) }
+.remembered span { position: absolute; top: 0; left: 50%; translate: -50%; font-style: italic }
+.boat {
+  position: absolute;
+  top: 50%;
+  display: grid;
+  place-items: center;
+  width: auto;
+  min-width: 1.5rem;
+  height: 1.5rem;
+  min-height: 0;
+  padding: 0 0.25rem;
+  border-radius: 0.75rem;
+  color: var(--boat);
+  font: 700 0.85rem var(--serif);
+  white-space: nowrap;
+  translate: -50% -50%;
+}
+.boat:hover { background: var(--card) }
+.boat.has-candidate { z-index: 1; border: 1.5px solid var(--primary-text); background: var(--card); color: var(--primary-text) }
+.boat[aria-current="true"] { border-color: var(--primary); background: var(--primary); color: var(--primary-foreground) }

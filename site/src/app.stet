@@ -1,12 +1,14 @@
 import widgets/dialog
 import widgets/tabs
 import widgets/toasts
+import widgets/tooltips
 import ./browsing { Panel }
 import ./views/allowances_form { AllowancesForm }
 import ./views/candidates { Candidates }
 import ./views/masthead { Masthead }
 import ./views/registers { Registers }
 import ./views/story_form { StoryForm }
+import ./views/timeline { Timeline }
 
 table Form   | label: Str {
   story      | "The family’s story"
@@ -21,6 +23,7 @@ view Page() {
   </main>
   <dialog.ConfirmDialog/>
   <toasts.ToastList/>
+  <tooltips.Tooltips/>
 }
 
 view Forms() {
@@ -57,6 +60,7 @@ view Results() {
       view label(panel) { {panel.label} }
     </tabs.Tabs>
     <tabs.Panel id="results" class="results">
+      <Timeline/>
       match browsing.panel {
         :candidates => <Candidates/>
         :registers => <Registers/>

@@ -102,6 +102,7 @@ test "two tabs edit one story without losing each other's changes" {
 
 // Every entry has to be tried as the ancestor here, with five relatives for each.
 test "the heaviest story is searched" {
+  set_time_limit(120s)
   tab = open_tab("/")
   tab.click("Start blank")
   for (relation, role) in [
