@@ -94,6 +94,7 @@ h2, h3 { font-family: var(--serif); font-weight: 400 }
 .fields label { gap: 0.2rem; min-width: 0; margin: 0; font-size: 0.92em }
 .fields :is(input, select) { width: 100%; min-width: 0 }
 .fields ::placeholder { font-style: italic }
+.ruled-out { display: flex; flex-wrap: wrap; align-items: center; gap: 0.35rem }
 
 /* The allowances */
 
@@ -176,6 +177,7 @@ h2, h3 { font-family: var(--serif); font-weight: 400 }
 
 .member { display: grid; grid-template-columns: minmax(0, 1fr); gap: 0.6rem; margin-top: 0.6rem }
 .member > header { display: flex; flex-wrap: wrap; align-items: baseline; gap: 0.25rem 0.75rem }
+.member > header button { align-self: center; margin-inline-start: auto }
 .member h4 { font: 700 1.15rem var(--serif) }
 .entry-number, .rivals { color: var(--muted-foreground) }
 .rivals { padding-inline: 0.75rem }

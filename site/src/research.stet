@@ -49,3 +49,17 @@ pub fn set_relation(id: Int, relation: Relation) {
 }
 
 pub fn remove_relative(id: Int) { @saved_story.change(story => story.remove(id)) }
+
+// The open candidate stays open if it can, to show who takes the entry's place.
+pub fn rule_out(who: Who, number: Int) {
+  @opened_number = @opened?.number
+  @saved_story.change(story => if edit story.traveler(who) is some(traveler) {
+    traveler.ruled_out.push_unique(number)
+  })
+}
+
+pub fn put_back(who: Who, number: Int) {
+  @saved_story.change(story => if edit story.traveler(who) is some(traveler) {
+    traveler.ruled_out.retain(other => other != number)
+  })
+}

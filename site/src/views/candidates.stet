@@ -50,7 +50,7 @@ view NoCandidates() {
     } else {
       <h2>"No group in these registers fits."</h2>
       <p>
-        "That doesn’t make the story wrong. Try clearing the detail that you’re least sure of, or allowing more spellings."
+        "That doesn’t make the story wrong. Try clearing the detail that you’re least sure of, allowing more spellings, or putting back an entry that you ruled out."
       </p>
     }
   </div>

@@ -1,9 +1,11 @@
 // One traveler of a candidate: the entry as it was written, beside what's remembered.
+import icons { Icon }
 import extra/data_table
 import widgets/toasts
 import ../allowances
 import ../report/findings { Finding }
 import ../report/report { Member }
+import ../research
 import ../rules/register { number_text }
 import ./verdicts { Observations, VerdictMark }
 
@@ -13,7 +15,15 @@ pub view MemberSection(member: Member) {
       <h4>{member.role}</h4>
       if member.entry is some(entry) {
         <span class="entry-number">"Entry {number_text(entry.number)}"</span>
-        if entry.remark is some(remark) { <q class="written">{remark.text()}</q> }
+        if entry.remark is some(remark) { <q class="written" translate="no">{remark.text()}</q> }
+        // Another entry takes this one's place at once, and a double click mustn't hit that too.
+        <button
+          class="ghost small end"
+          aria-label="Rule out {number_text(entry.number)} as the {member.role.lower_ascii()}"
+          on.click={if event.click_count <= 1 { rule_out(member, entry.number) }}
+        >
+          <Icon name={icons.user_x}/>"Rule out"
+        </button>
       }
     </header>
     if member.entry is none {
@@ -26,6 +36,15 @@ pub view MemberSection(member: Member) {
       if not member.rivals.is_empty() { <p class="rivals">{rivals_text(member.rivals)}</p> }
     }
   </section>
+}
+
+action rule_out(member: Member, number: Int) {
+  overlap if running
+
+  who = member.who
+  research.rule_out(who, number)
+  notice = "{number_text(number)} is ruled out as the {member.role.lower_ascii()}."
+  if await toasts.show_with_button(notice, "Undo") { research.put_back(who, number) }
 }
 
 fn rivals_text(rivals: [Int]) -> Text {

@@ -1,7 +1,8 @@
+import icons { Icon }
 import ../report/findings { age_text }
 import ../research
 import ../rules/names { Name }
-import ../rules/register { Sex }
+import ../rules/register { Sex, number_text }
 import ../rules/story { Traveler, Who }
 import ../rules/years { read_age }
 
@@ -45,6 +46,25 @@ pub view TravelerFields(role: Str, who: Who, traveler: Traveler, asks_sex: Bool)
           for sex in Sex.all { <option value={sex.name}>{sex.label}</option> }
         </select>
       </label>
+    }
+  </div>
+  if not traveler.ruled_out.is_empty() {
+    <RuledOut role={role} who={who} numbers={traveler.ruled_out}/>
+  }
+}
+
+view RuledOut(role: Str, who: Who, numbers: [Int]) {
+  <div class="ruled-out">
+    <span class="note">"Ruled out:"</span>
+    for number in numbers {
+      <button
+        class="small"
+        aria-label="{role}: Put back {number_text(number)}"
+        data-tip="Put back"
+        on.click={research.put_back(who, number)}
+      >
+        {number_text(number)}<Icon name={icons.undo_2}/>
+      </button>
     }
   </div>
 }
