@@ -4,6 +4,8 @@ import ../rules/names { Name }
 import ./findings { Finding }
 import ./report { Report }
 
+pub const invented = "Every ship, name and number in these registers is invented."
+
 pub const caution = "This is a possibility, not a proof. Many people shared these names, and the right family may be missing from the registers."
 
 pub fn outlook(report: Report) -> Text {

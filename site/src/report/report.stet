@@ -1,6 +1,6 @@
 // The few best groups, with all that the page shows about each.
 import ../rules/evidence { Field, Judge, Person, Verdict }
-import ../rules/register { Entry, Voyage }
+import ../rules/register { Entry, Voyage, number_text }
 import ../rules/search { Group, Query, offers_to, own_fits, search }
 import ../rules/story { Story, Who }
 import ./findings { Finding, Observation, finding, tie_observations, voyage_observations }
@@ -9,6 +9,8 @@ const letters: List<Text> = ["A", "B", "C", "D"]
 
 // Groups this near the best are too near to choose between. It's half of what a name is worth.
 const close_call = 4
+
+const rivals_listed = 5
 
 // One traveler in a candidate. `rivals` has the numbers of unused entries that fit just as well.
 pub data Member {
@@ -116,4 +118,13 @@ pub fn Candidate.tally(self) -> List<(Verdict, Text)> {
 
 pub fn Candidate.voyage_text(self) -> Text {
   "{@voyage.port.label} to Port Louis, arrived {@voyage.day} {@voyage.year}"
+}
+
+pub fn Candidate.title(self) -> Text { "Candidate {@letter}: the {@voyage.ship}" }
+
+pub fn Member.rivals_text(self) -> Text? {
+  if @rivals.is_empty() { return none }
+  listed = @rivals.first_items(rivals_listed).map(number_text).join(", ")
+  more = if @rivals.size > rivals_listed { " and {@rivals.size - rivals_listed} more" } else { "" }
+  "Fitting just as well on this voyage: {listed}{more}."
 }

@@ -1,8 +1,10 @@
 // The few groups that fit best, and the evidence for whichever is open.
+import browser
 import icons { Icon }
 import widgets/tabs
 import ../allowances
 import ../browsing
+import ../report/notes { notes }
 import ../report/outlook { caution, outlook, question_to_ask }
 import ../report/report { Candidate }
 import ../research
@@ -82,10 +84,17 @@ view Summary(candidate: Candidate) {
 view Evidence(candidate: Candidate) {
   <header>
     <hgroup>
-      <h3>"Candidate {candidate.letter}: the {candidate.voyage.ship}"</h3>
+      <h3>{candidate.title()}</h3>
       <p>{candidate.voyage_text()}</p>
     </hgroup>
     <div class="row">
+      <button
+        class="small"
+        data-tip="Download every candidate as text"
+        on.click={Files.download(File([notes(research.found)], "arrival-notes.txt"))}
+      >
+        <Icon name={icons.download}/>"Save notes"
+      </button>
       <button class="small" on.click={await see_in_register(candidate)}>
         <Icon name={icons.book_open}/>"See in the register"
       </button>

@@ -1,3 +1,5 @@
+import ../report/outlook { invented }
+
 pub view Masthead() {
   <header class="masthead">
     <div>
@@ -5,7 +7,7 @@ pub view Masthead() {
       <p>
         "Clerks at Port Louis spelled names as they heard them. Enter what your family remembers, and see who might fit together on one ship."
       </p>
-      <p class="invented">"Every ship, name and number in these registers is invented."</p>
+      <p class="invented">{invented}</p>
     </div>
     <img src="./harbor.svg" alt="" width="520" height="150"/>
   </header>

@@ -33,7 +33,7 @@ pub view MemberSection(member: Member) {
     } else {
       <Comparison findings={member.findings} role={member.role}/>
       <Observations observations={member.ties}/>
-      if not member.rivals.is_empty() { <p class="rivals">{rivals_text(member.rivals)}</p> }
+      if member.rivals_text() is some(text) { <p class="rivals">{text}</p> }
     }
   </section>
 }
@@ -45,12 +45,6 @@ action rule_out(member: Member, number: Int) {
   research.rule_out(who, number)
   notice = "{number_text(number)} is ruled out as the {member.role.lower_ascii()}."
   if await toasts.show_with_button(notice, "Undo") { research.put_back(who, number) }
-}
-
-fn rivals_text(rivals: [Int]) -> Text {
-  listed = rivals.first_items(5).map(number_text).join(", ")
-  more = if rivals.size > 5 { " and {rivals.size - 5} more" } else { "" }
-  "Fitting just as well on this voyage: {listed}{more}."
 }
 
 view Comparison(findings: List<Finding>, role: Str) {
