@@ -228,3 +228,12 @@ td.on-paper { border-color: var(--paper-line); background: var(--paper) }
 .boat:hover { background: var(--card) }
 .boat.has-candidate { z-index: 1; border: 1.5px solid var(--primary-text); background: var(--card); color: var(--primary-text) }
 .boat[aria-current="true"] { border-color: var(--primary); background: var(--primary); color: var(--primary-foreground) }
+
+/* How it works */
+
+.method { display: flex; flex-wrap: wrap; align-items: start; gap: 2rem; padding: 1.5rem; border: 1px solid var(--border); border-radius: var(--radius); background: var(--card) }
+.prose { flex: 3 1 22rem; line-height: 1.6 }
+.prose h2 { margin-bottom: 0.5rem; font-size: 1.45rem }
+.prose h3 { margin-top: 1.1rem; font-size: 1.15rem; font-weight: 700 }
+.weights { display: grid; flex: 2 1 18rem; gap: 0.6rem; min-width: 0 }
+.weights :is(th, td) { height: auto; padding: 0.4rem 0.5rem }

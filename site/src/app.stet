@@ -6,6 +6,7 @@ import ./browsing { Panel }
 import ./views/allowances_form { AllowancesForm }
 import ./views/candidates { Candidates }
 import ./views/masthead { Masthead }
+import ./views/method { Method }
 import ./views/registers { Registers }
 import ./views/story_form { StoryForm }
 import ./views/timeline { Timeline }
@@ -60,10 +61,11 @@ view Results() {
       view label(panel) { {panel.label} }
     </tabs.Tabs>
     <tabs.Panel id="results" class="results">
-      <Timeline/>
+      if browsing.panel != :method { <Timeline/> }
       match browsing.panel {
         :candidates => <Candidates/>
         :registers => <Registers/>
+        :method => <Method/>
       }
     </tabs.Panel>
   </section>

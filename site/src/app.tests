@@ -25,3 +25,11 @@ test "each candidate opens, and none is called proven" {
     expect tab.texts(css(".caution"))[0].starts_with("This is a possibility, not a proof.")
   }
 }
+
+test "the method lists the points that each clue is worth" {
+  tab = open_tab("/")
+  tab.click("How it works")
+  expect tab.count(css(".weights tbody tr")) == 11
+  expect tab.texts(css(".weights tbody tr:nth-child(2) td")) == ["Father’s name", "+6", "+3", "−5"]
+  expect tab.texts(css(".weights tbody tr:last-child td")) == ["Port", "+1", "0", "−4"]
+}

@@ -4,6 +4,7 @@ import extra/data_table { Query }
 pub table Panel | label: Str {
   candidates    | "Candidates"
   registers     | "The registers"
+  method        | "How it works"
 }
 
 // This is more than any voyage has, so that a ship's register is always on one page.

@@ -8,7 +8,7 @@ import ./findings { Finding, Observation, finding, tie_observations, voyage_obse
 const letters: List<Text> = ["A", "B", "C", "D"]
 
 // Groups this near the best are too near to choose between. It's half of what a name is worth.
-const close_call = 4
+pub const close_call = 4
 
 const rivals_listed = 5
 

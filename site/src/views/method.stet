@@ -1,0 +1,69 @@
+// Explains the search, with the very weights that it uses.
+import fields
+import extra/data_table
+import ../report/report { close_call }
+import ../rules/evidence { Field, Tie, Weight, arrival_weight, neighbor_reach, port_weight }
+
+pub view Method() {
+  <div class="method">
+    <div class="prose">
+      <h2>"How candidates are found"</h2>
+      <p>
+        "From 1834, some 450,000 people came to Mauritius under indenture, most of them from India. English- and French-speaking clerks wrote their names by ear, and often guessed their ages. The registers here imitate theirs, and hold no real person."
+      </p>
+      <h3>"One ship, and one entry each"</h3>
+      <p>
+        "Each entry is tried as your ancestor, unless there’s more against it than for it. The relatives are then looked for on that ship alone, and no entry stands for two of them. One who can’t be found there is shown as missing."
+      </p>
+      <h3>"Spellings and ages"</h3>
+      <p>
+        "Two names agree if your equivalences turn one into the other, and are close if one more letter would. Ages and years agree inside the remembered range, and are close within your leeway. You can write “young”, “about 20”, “18–25”, “the 1850s” or “before 1880”."
+      </p>
+      <h3>"Blanks"</h3>
+      <p>
+        "A field that the clerk left blank, or that you did, scores nothing either way. Only a conflict takes points off."
+      </p>
+      <h3>"A lead, never a proof"</h3>
+      <p>
+        "Points put the groups in order, and aren’t a probability. Those within {close_call} points of the best are said to fit about equally well."
+      </p>
+    </div>
+    <Weights/>
+  </div>
+}
+
+data Row { clue: Text, agrees: Text, close: Text, conflicts: Text }
+Row is fields.Fields
+
+fn row(clue: Str, weight: Weight) -> Row {
+  Row {
+    clue,
+    agrees: signed("+", weight.agrees),
+    close: signed("+", weight.close),
+    conflicts: signed("−", weight.conflicts),
+  }
+}
+
+fn signed(sign: Str, points: Int) -> Text {
+  if points == 0 { "0" } else { "{sign}{points}" }
+}
+
+view Weights() {
+  live rows = Field.all.map(field => row(field.label, field.weight))
+    + Tie.all.map(tie => row(tie.label, tie.weight))
+    + [row("Arrival", arrival_weight), row("Port", port_weight)]
+  live columns = [
+    data_table.column("clue", "Points for", sortable: false),
+    data_table.column("agrees", "Agrees", sortable: false, numeric: true),
+    data_table.column("close", "Close", sortable: false, numeric: true),
+    data_table.column("conflicts", "Conflicts", sortable: false, numeric: true),
+  ]
+  live table = data_table.table(@rows, row => row.clue, @columns)
+
+  <div class="weights">
+    <data_table.Table table={@table} label="Points for each clue" cards={false}/>
+    <p class="note">
+      "“Family line” compares the fathers’ names in two entries. “Place in line” is for entries within {neighbor_reach} lines of each other."
+    </p>
+  </div>
+}
