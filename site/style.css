@@ -19,7 +19,7 @@
   --page-width: 84rem;
 }
 
-body { background: var(--desk) }
+html, body { background: var(--desk) }
 h1, h2, h3, h4, p { margin: 0 }
 h2, h3 { font-family: var(--serif); font-weight: 400 }
 
@@ -48,14 +48,6 @@ h2, h3 { font-family: var(--serif); font-weight: 400 }
   max-width: calc(var(--page-width) + 2 * var(--gutter));
   margin-inline: auto;
   padding: 1.25rem var(--gutter) 4rem;
-}
-
-@media (max-width: 62rem) {
-  .desk { grid-template-columns: minmax(0, 1fr) }
-}
-
-@media (max-width: 40rem) {
-  .masthead img { display: none }
 }
 
 /* What a clerk wrote is always in this ink, and nothing else is. */
@@ -192,7 +184,7 @@ h2, h3 { font-family: var(--serif); font-weight: 400 }
 /* The registers */
 
 td.on-paper { border-color: var(--paper-line); background: var(--paper) }
-.registers { max-height: max(22rem, 100dvh - 27rem); border: 1px solid var(--border); border-radius: var(--radius) }
+.registers { max-height: max(22rem, 100dvh - 27rem); margin-inline: 0; padding: 0; border: 1px solid var(--border); border-radius: var(--radius) }
 .registers :is(th, td) { height: auto; padding: 0.35rem 0.75rem }
 .registers tr:has(.in-candidate) td { background: var(--selected) }
 .in-candidate { display: block; color: var(--primary-text); font-weight: 600 }
@@ -201,7 +193,7 @@ td.on-paper { border-color: var(--paper-line); background: var(--paper) }
 /* The timeline */
 
 .timeline { padding: 0 0.75rem 0 5rem; overflow-x: auto; border-radius: var(--radius); background: var(--sea) }
-.sea { position: relative; min-width: 40rem; padding-top: 1.2rem }
+.sea { position: relative; min-width: 24rem; padding-top: 1.2rem }
 .lane { position: relative; height: 1.65rem; background: linear-gradient(var(--waterline) 0 0) 0 78% / 100% 1px no-repeat }
 .port { position: absolute; top: 50%; left: -4.25rem; translate: 0 -50% }
 .port, .years, .remembered { color: var(--muted-foreground); font-size: 0.85em }
@@ -237,3 +229,34 @@ td.on-paper { border-color: var(--paper-line); background: var(--paper) }
 .prose h3 { margin-top: 1.1rem; font-size: 1.15rem; font-weight: 700 }
 .weights { display: grid; flex: 2 1 18rem; gap: 0.6rem; min-width: 0 }
 .weights :is(th, td) { height: auto; padding: 0.4rem 0.5rem }
+
+/* Narrower windows */
+
+@media (max-width: 76rem) {
+  .candidate-tabs { grid-template-columns: repeat(2, minmax(0, 1fr)) }
+  .tally { min-height: 0 }
+  .finding { grid-template-columns: 1fr }
+  .comparison th:nth-child(2), .comparison th:nth-child(3) { width: 22% }
+}
+
+@media (max-width: 58rem) {
+  .desk { grid-template-columns: minmax(0, 1fr) }
+}
+
+/* On a phone, each finding goes under the two things that it compares. */
+@media (max-width: 40rem) {
+  .masthead img, .timeline, .comparison th:nth-child(4) { display: none }
+  .desk > * > [role="tablist"] { font-size: 1.05rem }
+  .candidate-tabs { gap: 0.5rem }
+  .candidate-tabs [role="tab"] { padding: 0.5rem }
+  .summary-names > * { flex-wrap: wrap; gap: 0 0.25rem; padding-inline: 0.3rem }
+  .candidate, .method { padding: 0.75rem }
+  .comparison :is(table, thead, tbody) { display: block }
+  .comparison tr { display: grid; grid-template-columns: 4.5rem 1fr 1fr; border-bottom: 1px solid var(--border) }
+  .comparison tr :is(th, td):nth-child(n) { width: auto; padding: 0.35rem 0.4rem; border: 0 }
+  .comparison td:nth-child(1) { grid-row: span 2 }
+  .comparison td:nth-child(4) { grid-column: 2 / -1 }
+  .finding { display: flex; flex-wrap: wrap; gap: 0 0.5rem }
+  .observations li { grid-template-columns: 7rem 1fr; padding-inline: 0.4rem }
+  .observations .note { grid-column: 1 / -1 }
+}

@@ -33,3 +33,30 @@ test "the method lists the points that each clue is worth" {
   expect tab.texts(css(".weights tbody tr:nth-child(2) td")) == ["Father’s name", "+6", "+3", "−5"]
   expect tab.texts(css(".weights tbody tr:last-child td")) == ["Port", "+1", "0", "−4"]
 }
+
+test "every part fits a phone" {
+  tab = open_tab("/")
+  tab.resize(360, 800)
+  for part in [
+    "Spellings and ages", "How it works", "The registers", "The family’s story", "Candidates",
+  ] {
+    tab.click(part)
+    expect not tab.overflows_horizontally(css("html"))
+  }
+
+  expect not tab.overflows_horizontally(css("[aria-label=Ancestor] .comparison"))
+}
+
+test "random use never breaks the page" {
+  set_time_limit(120s)
+  open_tab("/").run_random_steps(120)
+}
+
+test "a damaged save gives way to the sample story" {
+  tab = open_tab("/")
+  tab.store(:local, "arrival.story", `{"relatives": 7}`)
+  tab.store(:local, "arrival.leeway", "99")
+  tab.reload()
+  expect tab.value("Ancestor: Name") == "Sukhia"
+    and tab.is_visible("A and B fit about equally well.")
+}
