@@ -122,7 +122,7 @@ pub fn Judge.tie(self, tie: Tie, relation: Relation, relative: Entry, ancestor: 
   match (tie, relation.bond) {
     (:fathers, some(:sibling)) => @names(relative.father, ancestor.father)
     (:fathers, some(:parent)) if relation == :father => @names(relative.name, ancestor.father)
-    (:fathers, some(:child)) if ancestor.sex == Sex.male => @names(relative.father, ancestor.name)
+    (:fathers, some(:child)) => @fatherhood(ancestor, relative)
     (:generation, some(:parent)) => @generation(relative, ancestor)
     (:generation, some(:child)) => @generation(ancestor, relative)
     (:remark, _) => remarks(relation, relative, ancestor)
@@ -159,6 +159,14 @@ pub fn likeness_verdict(likeness: Likeness) -> Verdict {
 
 fn Judge.years_out(self, years: Int) -> Verdict {
   if years <= 0 { :agrees } else if years <= @leeway { :close } else { :conflicts }
+}
+
+// A child's entry names only the father. Where the parent's sex is blank, a likeness still counts,
+// but a difference doesn't, since this may be the mother.
+fn Judge.fatherhood(self, parent: Entry, child: Entry) -> Verdict {
+  if parent.sex == Sex.female { return :unknown }
+  verdict = @names(child.father, parent.name)
+  if verdict == :conflicts and parent.sex is none { :unknown } else { verdict }
 }
 
 fn Judge.generation(self, parent: Entry, child: Entry) -> Verdict {

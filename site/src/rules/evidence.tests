@@ -67,6 +67,14 @@ test "a father and his daughter are tied, whichever is the ancestor" {
   expect ties(:daughter, daughter, Entry { ..father, sex: :female })[0] == :unknown
 }
 
+test "a parent whose sex is blank keeps a likeness to the child's father, and is spared a difference" {
+  child = Entry { number: 20, father: Name.read("Budhu") }
+  expect ties(:son, child, Entry { number: 10, name: Name.read("Boodhoo") })[0] == :agrees
+  expect ties(:son, child, Entry { number: 10, name: Name.read("Janki") })[0] == :unknown
+  expect ties(:son, child, Entry { number: 10, name: Name.read("Gopal"), sex: :male })[0]
+    == :conflicts
+}
+
 test "a remark about someone else, or a distant line, is no evidence" {
   wife = Entry { number: 14, remark: Remark { relation: :wife, number: 15 } }
   expect judge().kinship(:sister, wife, Entry { number: 10 }) == 0

@@ -10,12 +10,15 @@ pub type Name {
   pub readonly words: List<Letters>,
 }
 
-// Gives none if there are no letters to compare, so "" and "?" are both blanks.
+// People type these for a name that they don't have, and that mustn't conflict with every entry.
+const ways_to_say_blank: List<Text> = ["", "unknown", "notknown", "dontknow", "none", "na"]
+
+// Gives none for a blank, which includes "?" and anything else with no letters to compare.
 pub fn Name.read(written: Str) -> Name? {
   claim if result is some(name) { name.written == written }
 
   letters = letters_of(written)
-  if letters.is_empty() { return none }
+  if ways_to_say_blank.has(letters.utf8_lossy()) { return none }
   words = written.words().list().map(letters_of).filter(word => not word.is_empty())
   Name { written, letters, words }
 }
@@ -31,6 +34,6 @@ test "a name keeps its spelling, and is compared by its letters alone" {
   expect name.words.map(word => word.utf8_lossy()) == ["ramdin", "singh"]
 }
 
-test "a name with no letters is a blank" {
-  expect Name.read(each("", "  ", "?", "…", "123")) is none
+test "a name with no letters is a blank, and so is one that says it's unknown" {
+  expect Name.read(each("", "  ", "?", "…", "123", "Unknown", "don’t know", "n/a")) is none
 }

@@ -56,7 +56,12 @@ view Comparison(findings: List<Finding>, role: Str) {
   ]
   live table = data_table.table(findings, finding => finding.field.name, @columns)
 
-  <data_table.Table table={@table} label="{role}: the story beside the entry" class="comparison" cards={false}>
+  <data_table.Table
+    table={@table}
+    label="{role}: the story beside the entry"
+    class="comparison"
+    cards={false}
+  >
     view cell(finding, column) {
       match column {
         "field" => <span class="topic">{finding.field.label}</span>

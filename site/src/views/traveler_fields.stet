@@ -75,7 +75,7 @@ view NameField(role: Str, label: Str, text: Str, on.input: Text) {
     label={label}
     text={text}
     reading={Name.read(text).map(_ => Text(""))}
-    help="Not searched. The registers use the letters A to Z."
+    help="Not searched. Give a name in the letters A to Z."
     on.input={on.input(value)}
   />
 }
