@@ -58,7 +58,11 @@ fn names(judge: Judge, remembered: Name?, written: Name?) -> (Text, Text, Text) 
 pub fn explain(likeness: Likeness) -> Text {
   match likeness {
     :same_letters => "The same letters."
-    :same_sound(swaps) => "Same sound: {swaps.map(swap_text).join(", ")}."
+    :same_sound(swaps) => {
+      var used = List<Text>()
+      for swap in swaps { used.push_unique(swap_text(swap)) }
+      "Same sound: {used.join(", ")}."
+    }
     :one_letter_apart => "One letter apart, after the equivalences."
     :shares_a_word => "One is a word of the other."
     :different => "No equivalence joins these."

@@ -60,3 +60,9 @@ test "a voyage is compared only with what's remembered of it" {
   ]
   expect voyage_observations(judge(), Query { ancestor: Person {} }, voyage).is_empty()
 }
+
+test "an equivalence that's used twice is named once" {
+  (person, entry) =
+    (Person { name: Name.read("Ganpat") }, Entry { number: 1, name: Name.read("Gunput") })
+  expect finding(judge(), :name, person, entry, 1860).note == "Same sound: a = u."
+}

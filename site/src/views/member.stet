@@ -28,7 +28,7 @@ pub view MemberSection(member: Member) {
     </header>
     if member.entry is none {
       <p class="absent">
-        "No other entry on this voyage fits. They may have been written under another name, or the story may be mistaken about the ship."
+        "No entry that’s left on this voyage fits. They may have been written under another name, or the story may be mistaken about the ship."
       </p>
     } else {
       <Comparison findings={member.findings} role={member.role}/>
