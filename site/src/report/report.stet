@@ -36,6 +36,12 @@ pub data Candidate {
 pub data Report { candidates: List<Candidate>, group_count: Int, contenders: Int }
 
 pub fn report(voyages: [Frozen<Voyage>], story: Story, judge: Judge) -> Report {
+  claim every shown in result.candidates {
+    voyages.has(shown.voyage) and every member in shown.members {
+      if member.entry is some(entry) { shown.voyage.entries.has(entry) }
+    }
+  }
+
   query = story.query()
   groups = search(voyages, query, judge)
   candidates = List.filled_by(min(groups.size, letters.size), place => {

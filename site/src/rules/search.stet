@@ -87,6 +87,12 @@ fn best_group(
     group.voyage == voyage and group.ancestor_line == line and group.answers(query)
   }
 
+  claim result is not none
+    or query.ancestor.ruled_out.has(voyage.entries[line].number)
+    or any field: Field {
+      judge.field(field, query.ancestor, voyage.entries[line], voyage.year) == :conflicts
+    }
+
   ancestor = voyage.entries[line]
   fit = judge.fit(query.ancestor, ancestor, voyage.year)
   if fit < 0 or query.ancestor.ruled_out.has(ancestor.number) { return none }
