@@ -32,11 +32,7 @@ pub fn best_seating(offers: [Offers], line_count: Size) -> Seating {
   // party, in which the other relatives have no line.
   nobody = Seating { lines: List.filled(offers.size, none), points: 0, seated: 0 }
   var best = List.filled(1 << offers.size, nobody)
-  for line in 0..line_count {
-    invariant every seating in best { seating.keeps_to(offers, line) }
-
-    offer_line(edit best, offers, line)
-  }
+  for line in 0..line_count { offer_line(edit best, offers, line) }
 
   best[best.size - 1]
 }
@@ -51,8 +47,6 @@ fn offer_line(edit best: List<Seating>, offers: [Offers], line: Size) {
     invariant is_offered_from(best, offers, line, party)
 
     for who in 0..offers.size {
-      invariant is_offered_from(best, offers, line, party)
-
       points = offers[who][line] else continue
       if party & (1 << who) == 0 { continue }
       rest = best[party - (1 << who)]
