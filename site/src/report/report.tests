@@ -9,6 +9,10 @@ import ./outlook { outlook, question_to_ask }
 
 fn judge() -> Judge { Judge { matcher: Matcher(Spellings.usual()), leeway: 3 } }
 
+fn one_ship(entries: List<Entry>) -> List<Frozen<Voyage>> {
+  [Frozen.of(Voyage { ship: "Test", port: :madras, day: "1 May", year: 1872, entries })]
+}
+
 // Searches one ship of men, who are given as a name and a father's name, for Kalu and a brother.
 fn search_for_kalu(men: List<(Str, Str)>) -> Report {
   entries = List.filled_by(men.size, line => {
@@ -22,17 +26,37 @@ fn search_for_kalu(men: List<(Str, Str)>) -> Report {
 
   var story = Story { ancestor: Traveler { name: "Kalu" } }
   _ = story.add(:brother, Traveler { name: "Hari" })
-  report(
-    [Frozen.of(Voyage { ship: "Test", port: :madras, day: "1 May", year: 1872, entries })],
-    story,
-    judge(),
-  )
+  report(one_ship(entries), story, judge())
 }
 
 test "an entry that fits a relative just as well is named as a rival" {
   found = search_for_kalu([("Kalu", ""), ("Hari", ""), ("Hurry", ""), ("Harit", "")])
   expect found.candidates[0].members[1].entry?.number == 10
   expect found.candidates[0].members[1].rivals == [20]
+}
+
+test "an entry that another relative has isn't a rival" {
+  entries = List.filled_by(3, line => Entry { number: 10 * line, sex: :male })
+  var story = Story {}
+  for _ in 0..2 { _ = story.add(:brother) }
+  expect report(one_ship(entries), story, judge()).candidates[0].members
+    .all(it => it.rivals.is_empty())
+}
+
+test "an age is worth asking about only if the two differ by more than the leeway" {
+  questions = [23, 24].map(age => {
+    entries: List<Entry> = [
+      Entry { number: 1, sex: :male, age: 20 },
+      Entry { number: 2, sex: :male, age },
+    ]
+    question_to_ask(
+      report(one_ship(entries), Story { ancestor: Traveler { sex: :male } }, judge()),
+      judge(),
+    ) else "none"
+  })
+
+  expect questions
+    == ["none", "Does anyone remember the ancestor’s age? It’s “20” in A, and “24” in B."]
 }
 
 test "the outlook says how far the best group is from the rest" {

@@ -87,3 +87,9 @@ test "a voyage is compared by its year and its port" {
   expect judge_port(:madras, voyage) == :agrees and judge_port(:bombay, voyage) == :conflicts
   expect judge_port(none, voyage) == :unknown
 }
+
+test "a parent is at least 14 years older, give or take the leeway" {
+  child = Entry { number: 20, age: 10 }
+  expect [20, 21, 23, 24].map(age => ties(:mother, Entry { number: 10, age }, child)[1])
+    == [:conflicts, :close, :close, :agrees]
+}

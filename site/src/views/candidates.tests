@@ -33,3 +33,29 @@ test "even a story that agrees in everything isn't called a proven match" {
     expect not tab.screen().lower_ascii().contains(word)
   }
 }
+
+test "each candidate's card has its ship, its year, its entries and its tally" {
+  tab = open_tab("/")
+  expect tab.texts(css(".ship"))
+    == ["Paper Heron 1872", "Paper Lotus 1877", "Paper Lotus 1877", "Paper Monsoon 1868"]
+  expect tab.texts(css(".summary-names .written"))
+    == ["Sookhia", "Ramdeen", "Soukia", "Ram Dhin", "Sookhia", "Ram Dhin", "Sukhiya", "Ramdhun"]
+  expect tab.texts(css(".summary-names small"))
+    == ["X2534", "X2535", "X2817", "X2818", "X2821", "X2818", "X2212", "X2213"]
+
+  // In D the year, her age and his name are each a little out.
+  tab.click(css(".letter", text: "D"))
+  expect tab.texts(css("[aria-selected=true] .tally .verdict")) == ["6 agreements", "3 close"]
+  expect tab.is_visible("Calcutta to Port Louis, arrived 28 November 1868")
+  expect tab.is_visible("1868 is 2 years outside the remembered range, 1870–1879.")
+}
+
+test "what's remembered is shown beside each field, with the reason for its finding" {
+  tab = open_tab("/")
+  expect tab.texts(css("[aria-label=Brother] td:nth-child(2)"))
+    == ["Ramdin", "not known", "Male", "Aged 14–18", "not known"]
+  expect tab.is_visible("So born 1846–1847: 7 years outside the range.")
+  expect tab.texts(css(".question")) == [
+    "Does anyone remember the ancestor’s father’s name? It’s “Boodhoo” in A, and “Gopaul” in B.",
+  ]
+}
