@@ -1,6 +1,7 @@
 // What the page says about a search as a whole. Nothing here has a word for a proven match.
 import ../rules/evidence { Judge }
 import ../rules/names { Name }
+import ../rules/story { Story }
 import ./findings { Finding }
 import ./report { Report }
 
@@ -24,11 +25,12 @@ pub fn outlook(report: Report) -> Text {
 }
 
 // Finds something that isn't remembered yet, and that's written differently for A and for B.
-pub fn question_to_ask(report: Report, judge: Judge) -> Text? {
+pub fn question_to_ask(report: Report, story: Story, judge: Judge) -> Text? {
   [first, second, ..] = report.candidates else return none
   for index, member in first.members {
     for place, one in member.findings {
       other = second.members[index].findings.get(place) else continue
+      if member.who == :ancestor and one.field == :father and is_father_named(story) { continue }
       if one.remembered == "" and would_tell_apart(one, other, judge) {
         topic = "{member.role}’s {one.field.label}".lower_ascii()
         return "Does anyone remember the {topic}? It’s “{one.written}” in A, and “{other.written}” in B."
@@ -37,6 +39,11 @@ pub fn question_to_ask(report: Report, judge: Judge) -> Text? {
   }
 
   none
+}
+
+// A story can also name the ancestor's father as one of the travelers.
+fn is_father_named(story: Story) -> Bool {
+  story.relatives.any(it => it.relation == :father and Name.read(it.traveler.name) is not none)
 }
 
 fn would_tell_apart(one: Finding, other: Finding, judge: Judge) -> Bool {

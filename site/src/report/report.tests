@@ -9,6 +9,9 @@ import ./outlook { outlook, question_to_ask }
 
 fn judge() -> Judge { Judge { matcher: Matcher(Spellings.usual()), leeway: 3 } }
 
+// None of these stories has a father among its travelers.
+fn question(found: Report) -> Text? { question_to_ask(found, Story {}, judge()) }
+
 fn one_ship(entries: List<Entry>) -> List<Frozen<Voyage>> {
   [Frozen.of(Voyage { ship: "Test", port: :madras, day: "1 May", year: 1872, entries })]
 }
@@ -49,10 +52,8 @@ test "an age is worth asking about only if the two differ by more than the leewa
       Entry { number: 1, sex: :male, age: 20 },
       Entry { number: 2, sex: :male, age },
     ]
-    question_to_ask(
-      report(one_ship(entries), Story { ancestor: Traveler { sex: :male } }, judge()),
-      judge(),
-    ) else "none"
+    question(report(one_ship(entries), Story { ancestor: Traveler { sex: :male } }, judge()))
+      else "none"
   })
 
   expect questions
@@ -73,12 +74,9 @@ test "the outlook says how far the best group is from the rest" {
 }
 
 test "a question is suggested only if its answer would tell A from B" {
-  expect question_to_ask(search_for_kalu([("Kalu", "Gopal"), ("Kalu", "Budhu")]), judge())
+  expect question(search_for_kalu([("Kalu", "Gopal"), ("Kalu", "Budhu")]))
     == "Does anyone remember the ancestor’s father’s name? It’s “Gopal” in A, and “Budhu” in B."
-  expect question_to_ask(
-    search_for_kalu([("Kalu", "Gopal"), ("Kalu", each("Gopaul", ""))]),
-    judge(),
-  ) is none
+  expect question(search_for_kalu([("Kalu", "Gopal"), ("Kalu", each("Gopaul", ""))])) is none
 }
 
 test "a candidate's points are those of the findings that it shows" {

@@ -18,7 +18,7 @@ pub view Candidates() {
   if research.opened is some(opened) {
     <div class="outlook">
       <p role="status">{outlook(research.found)}</p>
-      if question_to_ask(research.found, allowances.judge) is some(question) {
+      if question_to_ask(research.found, research.story, allowances.judge) is some(question) {
         <p class="question"><Icon name={icons.message_circle_question_mark}/>{question}</p>
       }
     </div>

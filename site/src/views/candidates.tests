@@ -59,3 +59,10 @@ test "what's remembered is shown beside each field, with the reason for its find
     "Does anyone remember the ancestor’s father’s name? It’s “Boodhoo” in A, and “Gopaul” in B.",
   ]
 }
+
+test "the father's name isn't asked for when he's a named traveler" {
+  tab = open_tab("/")
+  tab.type("Sample story", "A boy with his parents")
+  expect tab.count(css(".question")) == 1
+    and not tab.has_text(css(".question"), "ancestor’s father’s name")
+}
