@@ -3,6 +3,7 @@ import ../rules/search { search }
 import ./samples { Sample, sample_story }
 import ../rules/likeness { Matcher }
 import ../rules/spellings { Spellings }
+import ../rules/story { Story, Traveler }
 import ./pools { pool_of }
 
 test "no two entries in the archive have the same number" {
@@ -52,4 +53,16 @@ test "each sample story leads to the household that was planted for it, and has 
     == ["Paper Heron 36: Sookhia, Ramdeen", "Paper Lotus 32: Soukia, Ram Dhin"]
   expect leading(:boy)[0] == "Paper Peacock 43: Mooroogen, Ramasamy, Valiamah"
   expect leading(:brothers)[0] == "Paper Tiger 43: Gunput, Vittoo, -"
+}
+
+test "a wife whose name was left blank has all the points of her other clues" {
+  var story = Story { ancestor: Traveler { name: "Bhagwan", father: "Kishan" } }
+  _ = story.add(:wife, Traveler { name: "Janki", father: "Fakir", age: "30" })
+  judge = Judge { matcher: Matcher(Spellings.usual()), leeway: 3 }
+  best = search(invent_voyages(), story.query(), judge)[0]
+  wife = best.relative(0) else panic("she should be found")
+  expect (best.ancestor().number, wife.number) == (2908, 2909) and wife.name is none
+
+  // His name and father; her father, sex and age; and the clerk's remark and her place in line.
+  expect best.points == (8 + 6) + (6 + 1 + 3) + (8 + 1)
 }

@@ -1,7 +1,8 @@
 // Looks for people who fit together on one voyage.
+import ./clues { field_clues, group_clues, relative_clues, tie_clues, voyage_clues }
 import ./evidence { Field, Judge, Person, arrival_weight, judge_port, port_weight }
 import ./register { Entry, Port, Relation, Voyage }
-import ./seating { Offers, best_seating, max_relatives }
+import ./seating { Offers, best_seating, max_relatives, seat_points }
 import ./years { Span }
 
 pub data Kin { relation: Relation, person: Person }
@@ -47,6 +48,7 @@ pub fn Group.relative(self, who: Size) -> read Entry? { @voyage.entries[try @rel
 // Every group that has more for it than against it, with the best first.
 pub fn search(voyages: [Frozen<Voyage>], query: Query, judge: Judge) -> List<Group> {
   claim every group in result { voyages.has(group.voyage) and group.answers(query) }
+  claim every group in result { group.scores_its_clues(query, judge) }
   claim every place in 1..result.size { result[place - 1].points >= result[place].points }
 
   var groups = List<Group>()
@@ -73,6 +75,13 @@ pub spec fn Group.answers(self, query: Query) -> Bool {
     }
 }
 
+// Nothing but its clues gives a group points or takes them away, and a blank is no clue.
+pub spec fn Group.scores_its_clues(self, query: Query, judge: Judge) -> Bool {
+  @relative_lines.size == query.relatives.size
+    and @points
+      == group_clues(judge, query, @voyage, @voyage.entries[@ancestor_line], @relative_lines)
+}
+
 // The best group in which the entry at `line` is the ancestor.
 fn best_group(
   voyage: Frozen<Voyage>,
@@ -82,9 +91,15 @@ fn best_group(
   judge: Judge,
 ) -> Group? {
   proved require line < voyage.entries.size and fits.size == query.relatives.size
-  proved require every who, row in fits { spares(row, query.relatives[who].person, voyage) }
+  proved require every who, row in fits {
+    are_own_fits(row, query.relatives[who].person, voyage, judge)
+  }
+
   claim if result is some(group) {
-    group.voyage == voyage and group.ancestor_line == line and group.answers(query)
+    group.voyage == voyage
+      and group.ancestor_line == line
+      and group.answers(query)
+      and group.scores_its_clues(query, judge)
   }
 
   claim result is not none
@@ -101,11 +116,21 @@ fn best_group(
     who => offers_to(query.relatives[who].relation, fits[who], voyage, line, judge),
   )
   seating = best_seating(offers, voyage.entries.size)
+  prove fit == field_clues(judge, query.ancestor, ancestor, voyage.year)
+  prove every who, seat in seating.lines {
+    seat_points(offers[who], seat)
+      == relative_clues(judge, query.relatives[who], voyage, ancestor, seat)
+  }
+
+  prove seating.points == range_list(0, offers.size)
+    .sum(who => relative_clues(judge, query.relatives[who], voyage, ancestor, seating.lines[who]))
   points = fit + seating.points + voyage_points(voyage, query, judge)
   Group { voyage, ancestor_line: line, relative_lines: seating.lines, points }
 }
 
 fn voyage_points(voyage: Voyage, query: Query, judge: Judge) -> Int {
+  claim result == voyage_clues(judge, query, voyage)
+
   arrival_weight.points(judge.arrival(query.arrival, voyage))
     + port_weight.points(judge_port(query.port, voyage))
 }
@@ -113,7 +138,7 @@ fn voyage_points(voyage: Voyage, query: Query, judge: Judge) -> Int {
 // How well each line fits a person by itself. That's the same whoever the ancestor is, so it's
 // worked out once for a voyage.
 pub fn own_fits(person: Person, voyage: Voyage, judge: Judge) -> Offers {
-  claim spares(result, person, voyage)
+  claim are_own_fits(result, person, voyage, judge)
 
   voyage.entries.map(entry => if person.ruled_out.has(entry.number) {
     none
@@ -122,10 +147,16 @@ pub fn own_fits(person: Person, voyage: Voyage, judge: Judge) -> Offers {
   })
 }
 
-// Whether no line that's ruled out for the person is on offer.
-pub spec fn spares(offers: Offers, person: Person, voyage: Voyage) -> Bool {
-  offers.size == voyage.entries.size and every line, offer in offers {
-    offer is none or not person.ruled_out.has(voyage.entries[line].number)
+// Whether each line is on offer for just what its fields score, unless it's ruled out for the
+// person.
+pub spec fn are_own_fits(offers: Offers, person: Person, voyage: Voyage, judge: Judge) -> Bool {
+  offers.size == voyage.entries.size and every line, entry in voyage.entries {
+    if offers[line] is some(points) {
+      not person.ruled_out.has(entry.number)
+        and points == field_clues(judge, person, entry, voyage.year)
+    } else {
+      person.ruled_out.has(entry.number)
+    }
   }
 }
 
@@ -137,9 +168,15 @@ pub fn offers_to(
   ancestor_line: Size,
   judge: Judge,
 ) -> Offers {
+  require fits.size == voyage.entries.size and ancestor_line < fits.size
   claim result.size == fits.size
   claim every line, offer in result {
-    offer is none or (line != ancestor_line and fits[line] is not none)
+    if line != ancestor_line and fits[line] is some(fit) {
+      points = fit + tie_clues(judge, relation, voyage.entries[line], voyage.entries[ancestor_line])
+      if offer is some(offered) { offered == points >= 0 } else { points < 0 }
+    } else {
+      offer is none
+    }
   }
 
   ancestor = voyage.entries[ancestor_line]

@@ -1,0 +1,53 @@
+// What a group ought to score, clue by clue. The search is proved to agree with this, so it has to
+// stay apart from the code that adds the points up.
+import ./evidence { Field, Judge, Person, Tie, arrival_weight, is_filled, judge_port, port_weight }
+import ./register { Entry, Relation, Voyage, Year }
+import ./search { Kin, Query }
+
+// A field counts only where both the family and the clerk gave it.
+pub spec fn field_clues(judge: Judge, person: Person, entry: Entry, year: Year) -> Int {
+  Field.all.sum(field => if person.knows(field) and is_filled(entry, field) {
+    field.weight.points(judge.field(field, person, entry, year))
+  } else {
+    0
+  })
+}
+
+pub spec fn tie_clues(judge: Judge, relation: Relation, relative: Entry, ancestor: Entry) -> Int {
+  Tie.all.sum(tie => tie.weight.points(judge.tie(tie, relation, relative, ancestor)))
+}
+
+pub spec fn voyage_clues(judge: Judge, query: Query, voyage: Voyage) -> Int {
+  arrival = arrival_weight.points(judge.arrival(query.arrival, voyage))
+  port = port_weight.points(judge_port(query.port, voyage))
+  (if query.arrival is none { 0 } else { arrival }) + if query.port is none { 0 } else { port }
+}
+
+// A relative who isn't found scores nothing.
+pub spec fn relative_clues(
+  judge: Judge,
+  kin: Kin,
+  voyage: Voyage,
+  ancestor: Entry,
+  seat: Size?,
+) -> Int {
+  line = seat else return 0
+  entry = voyage.entries.get(line) else return 0
+  field_clues(judge, kin.person, entry, voyage.year)
+    + tie_clues(judge, kin.relation, entry, ancestor)
+}
+
+pub spec fn group_clues(
+  judge: Judge,
+  query: Query,
+  voyage: Voyage,
+  ancestor: Entry,
+  seats: [Size?],
+) -> Int {
+  require seats.size == query.relatives.size
+
+  voyage_clues(judge, query, voyage)
+    + field_clues(judge, query.ancestor, ancestor, voyage.year)
+    + range_list(0, seats.size)
+      .sum(who => relative_clues(judge, query.relatives[who], voyage, ancestor, seats[who]))
+}
