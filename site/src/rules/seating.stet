@@ -2,6 +2,8 @@
 // take their favorite in turn wouldn't do, since the first might take the only line that suits the
 // second.
 
+part proofs/seating
+
 // The work doubles with each relative.
 pub const max_relatives = 5
 
@@ -10,6 +12,7 @@ pub type Offers = List<Int?>
 
 // Each relative's line, or none if they have none.
 pub type Seating { pub readonly lines: List<Size?>, pub readonly points: Int, seated: Int }
+  claim @seated == seated_count(@lines)
   // One line never stands for two relatives.
   claim every one in 0..@lines.size {
     every other in 0..@lines.size {
@@ -38,30 +41,76 @@ pub spec fn total_points(offers: [Offers], seats: [Size?]) -> Int {
   range_list(0, offers.size).sum(who => seat_points(offers[who], seats[who]))
 }
 
+pub spec fn seated_count(seats: [Size?]) -> Int { seats.count(seat => seat is not none) }
+
+// Whether the relatives could have these lines, all of which come before `end`.
+pub spec fn is_possible(offers: [Offers], seats: [Size?], end: Int) -> Bool {
+  seats.size == offers.size and every who, seat in seats {
+    if seat is some(line) {
+      line < end
+        and offers[who].get(line) is some(some(_))
+        and every other in 0..seats.size { other == who or seats[other] != line }
+    }
+  }
+}
+
+// More points are better, and of two seatings that tie, the one that finds more relatives is.
+pub spec fn Seating.is_as_good_as(self, seats: [Size?], offers: [Offers]) -> Bool {
+  require seats.size == offers.size
+
+  points = total_points(offers, seats)
+  @points > points or (@points == points and seated_count(@lines) >= seated_count(seats))
+}
+
 pub fn best_seating(offers: [Offers], line_count: Size) -> Seating {
   require offers.size <= max_relatives
   claim result.keeps_to(offers, line_count)
+  claim every seats: List<Size?> {
+    if is_possible(offers, seats, line_count) { result.is_as_good_as(seats, offers) }
+  }
+
+  // Nobody goes without while a line that was offered to them is free, even if it's worth nothing.
+  claim every who, seat in result.lines {
+    every line in 0..line_count {
+      if seat is none and offers[who].get(line) is some(some(points)) and points >= 0 {
+        result.lines.has(line)
+      }
+    }
+  }
 
   // A party is a set of relatives, with a bit for each. `best` has the best seating so far for each
   // party, in which the other relatives have no line.
   nobody = Seating { lines: List.filled(offers.size, none), points: 0, seated: 0 }
   var best = List.filled(1 << offers.size, nobody)
+  proof nobody_is_best_at_first(nobody, offers)
   for line in 0..line_count { offer_line(edit best, offers, line) }
 
+  proof everyone_is_in_the_last_party(offers.size)
+  proof the_best_leaves_no_line_free(best[best.size - 1], offers, line_count)
   best[best.size - 1]
 }
 
 fn offer_line(edit best: List<Seating>, offers: [Offers], line: Size) {
   require offers.size <= max_relatives
   proved require is_offered_from(best, offers, line, best.size)
+  proved require every party, seating in best { seating.is_best(offers, party, line) }
   claim is_offered_from(best, offers, line, 0)
+  claim every party, seating in best { seating.is_best(offers, party, line + 1) }
 
   // Larger parties go first, so each builds on a smaller one that hasn't been given this line.
   for party in reverse 0..best.size {
     invariant is_offered_from(best, offers, line, party)
+    invariant every smaller in 0..party { best[smaller].is_best(offers, smaller, line) }
+    invariant every larger in party..best.size { best[larger].is_best(offers, larger, line + 1) }
 
+    spec before = best
     for who in 0..offers.size {
       invariant is_offered_from(best, offers, line, party)
+      invariant every other in 0..best.size {
+        other == party or identical(best[other], before[other])
+      }
+
+      invariant best[party].is_best_so_far(offers, party, line, who)
 
       points = offers[who][line] else continue
       if party & (1 << who) == 0 { continue }
@@ -69,6 +118,7 @@ fn offer_line(edit best: List<Seating>, offers: [Offers], line: Size) {
       proof leaving(party, who)
       prove rest.lines[who] is none
       proof seating_one(offers, rest.lines, who, line)
+      proof no_seating_beats(rest, offers, party, who, line)
 
       // A line that's worth nothing is still taken, so that blanks don't leave a relative unfound.
       if (rest.points + points, rest.seated + 1) > (best[party].points, best[party].seated) {
@@ -78,36 +128,12 @@ fn offer_line(edit best: List<Seating>, offers: [Offers], line: Size) {
   }
 }
 
-// Only the parties from `first` on may have been given `line`.
-spec fn is_offered_from(best: [Seating], offers: [Offers], line: Int, first: Int) -> Bool {
-  best.size == 1 << offers.size and every party, seating in best {
-    seating.keeps_to(offers, if party < first { line } else { line + 1 })
-      and every who, seat in seating.lines { seat is none or is_in(party, who) }
-  }
-}
-
-spec fn is_in(party: Int, who: Size) -> Bool { party & (1 << who) != 0 }
-
 fn Seating.with_line(self, who: Size, line: Size, points: Int) -> Seating {
-  proved require not @lines.has(line)
+  proved require not @lines.has(line) and who < @lines.size and @lines[who] is none
   claim result.lines == @lines.with_item_at(who, line) and result.points == @points + points
   claim result.seated == @seated + 1
 
   var lines = @lines
   lines[who] = line
   Seating { lines, points: @points + points, seated: @seated + 1 }
-}
-
-proof fn leaving(party: Int, who: Size) {
-  require 0 <= party < 1 << max_relatives and who < max_relatives and is_in(party, who)
-  claim 0 <= party - (1 << who) < party
-  claim every other in 0..max_relatives {
-    is_in(party - (1 << who), other) == (other != who and is_in(party, other))
-  }
-}
-
-proof fn seating_one(offers: [Offers], seats: [Size?], who: Size, line: Size) {
-  require who < seats.size == offers.size and seats[who] is none
-  claim total_points(offers, seats.with_item_at(who, line))
-    == total_points(offers, seats) + seat_points(offers[who], line)
 }
