@@ -51,3 +51,54 @@ pub spec fn group_clues(
     + range_list(0, seats.size)
       .sum(who => relative_clues(judge, query.relatives[who], voyage, ancestor, seats[who]))
 }
+
+// Whether a line that isn't the ancestor's could be this relative's.
+pub spec fn is_open_to(
+  kin: Kin,
+  line: Size,
+  voyage: Voyage,
+  ancestor_line: Size,
+  judge: Judge,
+) -> Bool {
+  line < voyage.entries.size
+    and ancestor_line < voyage.entries.size
+    and line != ancestor_line
+    and not kin.person.ruled_out.has(voyage.entries[line].number)
+    and relative_clues(judge, kin, voyage, voyage.entries[ancestor_line], line) >= 0
+}
+
+// Whether the travelers could be these lines: all different, none ruled out, and none with more
+// against it than for it.
+pub spec fn could_be(
+  voyage: Voyage,
+  ancestor_line: Size,
+  seats: [Size?],
+  query: Query,
+  judge: Judge,
+) -> Bool {
+  ancestor_line < voyage.entries.size
+    and seats.size == query.relatives.size
+    and not query.ancestor.ruled_out.has(voyage.entries[ancestor_line].number)
+    and field_clues(judge, query.ancestor, voyage.entries[ancestor_line], voyage.year) >= 0
+    and every who, seat in seats {
+      if seat is some(line) {
+        is_open_to(query.relatives[who], line, voyage, ancestor_line, judge)
+          and every other in 0..seats.size { other == who or seats[other] != line }
+      }
+    }
+}
+
+// Whether no group with this ancestor scores more than `points`.
+pub spec fn none_beats(
+  points: Int,
+  voyage: Voyage,
+  line: Size,
+  query: Query,
+  judge: Judge,
+) -> Bool {
+  every seats: List<Size?> {
+    if could_be(voyage, line, seats, query, judge) {
+      group_clues(judge, query, voyage, voyage.entries[line], seats) <= points
+    }
+  }
+}

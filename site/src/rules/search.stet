@@ -1,9 +1,14 @@
 // Looks for people who fit together on one voyage.
-import ./clues { field_clues, group_clues, relative_clues, tie_clues, voyage_clues }
+import ./clues {
+  could_be, field_clues, group_clues, is_open_to, none_beats, relative_clues, tie_clues,
+  voyage_clues,
+}
 import ./evidence { Field, Judge, Person, arrival_weight, judge_port, port_weight }
 import ./register { Entry, Port, Relation, Voyage }
-import ./seating { Offers, best_seating, max_relatives, seat_points }
+import ./seating { Offers, best_seating, is_possible, max_relatives, seat_points, total_points }
 import ./years { Span }
+
+part proofs/search
 
 pub data Kin { relation: Relation, person: Person }
 
@@ -50,11 +55,39 @@ pub fn search(voyages: [Frozen<Voyage>], query: Query, judge: Judge) -> List<Gro
   claim every group in result { voyages.has(group.voyage) and group.answers(query) }
   claim every group in result { group.scores_its_clues(query, judge) }
   claim every place in 1..result.size { result[place - 1].points >= result[place].points }
+  claim every group in result { group.points > 0 and group.misses_nobody(query, judge) }
+
+  // No group is left out, except for one with the same ancestor that scores as much or more.
+  claim every voyage in voyages {
+    every line in 0..voyage.entries.size { is_covered(result, voyage, line, query, judge) }
+  }
+
+  // No entry is the ancestor twice.
+  claim if are_different(voyages) { have_different_ancestors(result) }
 
   var groups = List<Group>()
-  for voyage in voyages {
+  for at, voyage in voyages {
+    invariant every done in voyages[..at] {
+      every line in 0..done.entries.size { is_covered(groups, done, line, query, judge) }
+    }
+
+    invariant every group in groups { voyages[..at].has(group.voyage) }
+
+    invariant if are_different(voyages) { have_different_ancestors(groups) }
+
     fits = query.relatives.map(kin => own_fits(kin.person, voyage, judge))
     for line in 0..voyage.entries.size {
+      invariant every done in voyages[..at] {
+        every other in 0..done.entries.size { is_covered(groups, done, other, query, judge) }
+      }
+
+      invariant every tried in 0..line { is_covered(groups, voyage, tried, query, judge) }
+      invariant every group in groups {
+        voyages[..at].has(group.voyage) or (group.voyage == voyage and group.ancestor_line < line)
+      }
+
+      invariant if are_different(voyages) { have_different_ancestors(groups) }
+
       group = best_group(voyage, line, query, fits, judge) else continue
       if group.points > 0 { groups.push(group) }
     }
@@ -82,6 +115,45 @@ pub spec fn Group.scores_its_clues(self, query: Query, judge: Judge) -> Bool {
       == group_clues(judge, query, @voyage, @voyage.entries[@ancestor_line], @relative_lines)
 }
 
+// A relative is missing only if each entry that's left is ruled out, or has more against it than
+// for it.
+pub spec fn Group.misses_nobody(self, query: Query, judge: Judge) -> Bool {
+  @relative_lines.size == query.relatives.size and every who, seat in @relative_lines {
+    every line in 0..@voyage.entries.size {
+      if seat is none and is_open_to(query.relatives[who], line, @voyage, @ancestor_line, judge) {
+        @relative_lines.has(line)
+      }
+    }
+  }
+}
+
+// Whether the best group with this ancestor is listed, if it has more for it than against it.
+pub spec fn is_covered(
+  groups: [Group],
+  voyage: Frozen<Voyage>,
+  line: Size,
+  query: Query,
+  judge: Judge,
+) -> Bool {
+  none_beats(0, voyage, line, query, judge) or any group in groups {
+    group.voyage == voyage
+      and group.ancestor_line == line
+      and none_beats(group.points, voyage, line, query, judge)
+  }
+}
+
+pub spec fn are_different(voyages: [Frozen<Voyage>]) -> Bool {
+  every later, voyage in voyages { not voyages[..later].has(voyage) }
+}
+
+pub spec fn have_different_ancestors(groups: [Group]) -> Bool {
+  every i, one in groups {
+    every j, other in groups {
+      i == j or one.voyage != other.voyage or one.ancestor_line != other.ancestor_line
+    }
+  }
+}
+
 // The best group in which the entry at `line` is the ancestor.
 fn best_group(
   voyage: Frozen<Voyage>,
@@ -100,7 +172,10 @@ fn best_group(
       and group.ancestor_line == line
       and group.answers(query)
       and group.scores_its_clues(query, judge)
+      and group.misses_nobody(query, judge)
   }
+
+  claim none_beats(result?.points else 0, voyage, line, query, judge)
 
   claim result is not none
     or query.ancestor.ruled_out.has(voyage.entries[line].number)
@@ -116,14 +191,8 @@ fn best_group(
     who => offers_to(query.relatives[who].relation, fits[who], voyage, line, judge),
   )
   seating = best_seating(offers, voyage.entries.size)
-  prove fit == field_clues(judge, query.ancestor, ancestor, voyage.year)
-  prove every who, seat in seating.lines {
-    seat_points(offers[who], seat)
-      == relative_clues(judge, query.relatives[who], voyage, ancestor, seat)
-  }
-
-  prove seating.points == range_list(0, offers.size)
-    .sum(who => relative_clues(judge, query.relatives[who], voyage, ancestor, seating.lines[who]))
+  proof offers_are_clues(offers, voyage, line, query, judge)
+  prove is_possible(offers, seating.lines, voyage.entries.size)
   points = fit + seating.points + voyage_points(voyage, query, judge)
   Group { voyage, ancestor_line: line, relative_lines: seating.lines, points }
 }
