@@ -1,7 +1,9 @@
 // A blank field never counts against a candidate. These proofs say so by rubbing a field out of
 // any entry, and comparing what's made of it before and after.
-import ./evidence { Field, Judge, Person, Tie }
-import ./register { Entry, Relation, Year }
+import ./clues { could_be, group_clues }
+import ./evidence { Field, Judge, Person, Tie, judge_port }
+import ./register { Entry, Relation, Voyage, Year }
+import ./search { Query, search }
 
 fn erased(entry: Entry, field: Field) -> Entry {
   match field {
@@ -52,6 +54,64 @@ pub proof fn a_blank_parts_no_family(
   claim judge.tie(tie, relation, relative, Entry { ..ancestor, remark: none }) != :conflicts
 }
 
+// Which fields of the relative's entry each tie is about.
+table is_about_relative(tie: Tie, relation: Relation, field: Field) -> Bool {
+  :fathers    | :brother or :sister or :son or :daughter | :father => true
+  :fathers    | :father                                  | :name   => true
+  :generation | :father or :mother or :son or :daughter  | :age    => true
+  _           | _                                        | _       => false
+}
+
+table is_about_ancestor(tie: Tie, relation: Relation, field: Field) -> Bool {
+  :fathers    | :brother or :sister or :father          | :father => true
+  :fathers    | :son or :daughter                       | :name   => true
+  :generation | :father or :mother or :son or :daughter | :age    => true
+  _           | _                                       | _       => false
+}
+
+// A tie scores nothing if it's about a blank, and a blank anywhere else takes nothing from it.
+pub proof fn a_blank_costs_no_other_tie(
+  judge: Judge,
+  tie: Tie,
+  relation: Relation,
+  relative: Entry,
+  ancestor: Entry,
+  field: Field,
+) {
+  spec before = tie.weight.points(judge.tie(tie, relation, relative, ancestor))
+  spec without_own = tie.weight.points(judge.tie(tie, relation, erased(relative, field), ancestor))
+  spec without_other =
+    tie.weight.points(judge.tie(tie, relation, relative, erased(ancestor, field)))
+  claim if is_about_relative(tie, relation, field) {
+    without_own == 0
+  } else {
+    without_own >= before
+  }
+
+  claim if is_about_ancestor(tie, relation, field) {
+    without_other == 0
+  } else {
+    without_other >= before
+  }
+}
+
+// A remark that's missing takes nothing from the other ties, or from a remark in the other entry.
+pub proof fn a_missing_remark_costs_no_other_tie(
+  judge: Judge,
+  tie: Tie,
+  relation: Relation,
+  relative: Entry,
+  ancestor: Entry,
+) {
+  spec before = judge.tie(tie, relation, relative, ancestor)
+  spec without_own = judge.tie(tie, relation, Entry { ..relative, remark: none }, ancestor)
+  spec without_other = judge.tie(tie, relation, relative, Entry { ..ancestor, remark: none })
+  claim if tie != :remark { without_own == before and without_other == before }
+  claim if tie == :remark and before != :conflicts {
+    without_own == before or without_other == before
+  }
+}
+
 // Only a conflict can take an entry below 0, which is where the search passes it over.
 pub proof fn only_conflicts_count_against(
   judge: Judge,
@@ -65,4 +125,37 @@ pub proof fn only_conflicts_count_against(
     or any field: Field { judge.field(field, person, entry, year) == :conflicts }
   claim judge.kinship(relation, entry, ancestor) >= 0
     or any tie: Tie { judge.tie(tie, relation, entry, ancestor) == :conflicts }
+}
+
+// However much is blank, one agreement gets an entry onto the list if nothing conflicts with it.
+pub proof fn one_agreement_is_enough(
+  voyages: [Frozen<Voyage>],
+  voyage: Frozen<Voyage>,
+  line: Size,
+  query: Query,
+  judge: Judge,
+) {
+  require voyages.has(voyage) and line < voyage.entries.size
+
+  spec entry = voyage.entries[line]
+
+  require not query.ancestor.ruled_out.has(entry.number)
+  require any field: Field {
+    judge.field(field, query.ancestor, entry, voyage.year) == :agrees
+  }
+
+  require every field: Field {
+    judge.field(field, query.ancestor, entry, voyage.year) != :conflicts
+  }
+
+  require judge.arrival(query.arrival, voyage) != :conflicts
+    and judge_port(query.port, voyage) != :conflicts
+
+  claim if search(voyages, query, judge) returns groups {
+    any group in groups { group.voyage == voyage and group.ancestor_line == line }
+  }
+
+  spec alone: List<Size?> = List.filled(query.relatives.size, none)
+  prove could_be(voyage, line, alone, query, judge)
+  prove group_clues(judge, query, voyage, entry, alone) > 0
 }
