@@ -46,12 +46,35 @@ pub fn Story.query(self) -> Query {
   // Everyone in the story is searched for, in the same order.
   claim result.relatives.map(kin => kin.relation) == @relatives.map(relative => relative.relation)
 
+  // Each is searched for by what was typed about them, and by nothing else.
+  claim @ancestor.is_read_as(result.ancestor) and result.ancestor.sex == @ancestor.sex
+  claim every index, relative in @relatives {
+    person = result.relatives[index].person
+    relative.traveler.is_read_as(person)
+      and person.sex
+        == if relative.relation == :companion {
+          relative.traveler.sex
+        } else {
+          relative.relation.sex
+        }
+  }
+
+  claim result.port == @port and result.arrival == read_years(@arrival)
+
   Query {
     ancestor: @ancestor.person(@ancestor.sex),
     relatives: @relatives.map(relative => relative.kin()),
     arrival: read_years(@arrival),
     port: @port,
   }
+}
+
+pub spec fn Traveler.is_read_as(self, person: Person) -> Bool {
+  person.name == Name.read(@name)
+    and person.father == Name.read(@father)
+    and person.district == Name.read(@district)
+    and person.age == read_age(@age)
+    and person.ruled_out == @ruled_out
 }
 
 // Most relations say which sex someone was, and then the form doesn't ask.
