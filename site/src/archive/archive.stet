@@ -51,6 +51,8 @@ pub fn invent_voyages() -> List<Frozen<Voyage>> {
 }
 
 fn write_register(households: [Household], first_number: Size) -> List<Entry> {
+  claim every line, entry in result { entry.number == first_number + line }
+
   var entries = List<Entry>()
   for household in households {
     head = first_number + entries.size

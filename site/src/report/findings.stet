@@ -13,6 +13,21 @@ import ../rules/years { Age, Span }
 pub data Finding { field: Field, remembered: Text, written: Text, verdict: Verdict, note: Text }
 pub Finding is fields.Fields
 
+// Whether it has just what the clerk wrote in that field of the entry.
+pub spec fn Finding.copies(self, entry: Entry) -> Bool {
+  match @field {
+    :name => is_spelled(@written, entry.name)
+    :father => is_spelled(@written, entry.father)
+    :district => is_spelled(@written, entry.district)
+    :sex => if entry.sex is some(sex) { @written == sex.letter } else { @written == "" }
+    :age => if entry.age is some(age) { @written == signed_decimal(age) } else { @written == "" }
+  }
+}
+
+spec fn is_spelled(text: Str, name: Name?) -> Bool {
+  if name is some(original) { text == original.written } else { text == "" }
+}
+
 pub fn Finding.is_respellable(self) -> Bool {
   @field is :name | :father | :district and @verdict is :close | :conflicts
 }
@@ -29,9 +44,8 @@ pub table verdict_label(verdict: Verdict) -> Str {
 
 pub fn finding(judge: Judge, field: Field, person: Person, entry: Entry, year: Year) -> Finding {
   // The clerk's spelling is passed on unchanged.
-  claim if field == :name and entry.name is some(name) { result.written == name.written }
-  claim if field == :father and entry.father is some(name) { result.written == name.written }
-  claim if field == :district and entry.district is some(name) { result.written == name.written }
+  claim result.field == field and result.copies(entry)
+  claim result.verdict == judge.field(field, person, entry, year)
   claim if not is_filled(entry, field) { result.verdict == :unknown }
 
   (remembered, written, comparison) = match field {

@@ -13,34 +13,57 @@ pub const close_call = 4
 const rivals_listed = 5
 
 // One traveler in a candidate. `rivals` has the numbers of unused entries that fit just as well.
-pub data Member {
-  role: Text,
-  who: Who,
-  entry: Entry?,
-  findings: List<Finding> = [],
-  ties: List<Observation> = [],
-  rivals: List<Int> = [],
+pub type Member {
+  pub readonly role: Text,
+  pub readonly who: Who,
+  pub readonly entry: Entry?,
+  pub readonly findings: List<Finding> = [],
+  pub readonly ties: List<Observation> = [],
+  pub readonly rivals: List<Int> = [],
 }
+  // What's shown under a traveler is every field of their own entry, as it was written.
+  claim if @entry is some(entry) {
+    @findings.size == Field.all.size and every place, shown in @findings {
+      shown.field == Field.all[place] and shown.copies(entry)
+    }
+  } else {
+    @findings.is_empty()
+  }
 
 // `number` is the ancestor's entry's, and no two candidates share it.
-pub data Candidate {
-  key number: Int,
-  letter: Text,
-  voyage: Frozen<Voyage>,
-  points: Int,
-  observations: List<Observation>,
-  members: List<Member>,
+pub type Candidate {
+  pub readonly key number: Int,
+  pub readonly letter: Text,
+  pub readonly voyage: Frozen<Voyage>,
+  pub readonly points: Int,
+  pub readonly observations: List<Observation>,
+  pub readonly members: List<Member>,
 }
+  // Everyone is on the one voyage.
+  claim every member in @members {
+    if member.entry is some(entry) { @voyage.entries.has(entry) }
+  }
+  // One entry never stands for two of them.
+  claim every i, one in @members {
+    every j, other in @members {
+      if i != j and one.entry is some(own) and other.entry is some(theirs) {
+        own.number != theirs.number
+      }
+    }
+  }
 
 // `contenders` counts the best group and any that are a close call with it, shown or not.
 pub data Report { candidates: List<Candidate>, group_count: Int, contenders: Int }
 
 pub fn report(voyages: [Frozen<Voyage>], story: Story, judge: Judge) -> Report {
-  claim every shown in result.candidates {
-    voyages.has(shown.voyage) and every member in shown.members {
-      if member.entry is some(entry) { shown.voyage.entries.has(entry) }
-    }
-  }
+  claim every shown in result.candidates { voyages.has(shown.voyage) }
+
+  // The candidates are the search's first four groups, in its order, or all of them if it has
+  // fewer.
+  spec asked = story.query()
+  spec found = search(voyages, asked, judge)
+  claim result.group_count == found.size and result.candidates.size == min(found.size, 4)
+  claim every place, shown in result.candidates { shown.shows(found[place], story, asked, judge) }
 
   query = story.query()
   groups = search(voyages, query, judge)
@@ -52,15 +75,39 @@ pub fn report(voyages: [Frozen<Voyage>], story: Story, judge: Judge) -> Report {
   Report { candidates, group_count: groups.size, contenders }
 }
 
+// Whether the travelers, in the story's order, each have the entry that the group gave them.
+pub spec fn Candidate.shows(self, group: Group, story: Story, query: Query, judge: Judge) -> Bool {
+  @voyage == group.voyage
+    and @points == group.points
+    and @number == group.ancestor().number
+    and story.relatives.size
+      == query.relatives.size
+      == group.relative_lines.size
+      == @members.size - 1
+    and @members[0].who == :ancestor
+    and @members[0].entry == group.ancestor()
+    and @members[0].is_compared_with(query.ancestor, @voyage, judge)
+    and every index, kin in query.relatives {
+      member = @members[1 + index]
+      member.who == :relative(story.relatives[index].id)
+        and member.entry == group.relative(index)
+        and member.is_compared_with(kin.person, @voyage, judge)
+    }
+}
+
+pub spec fn Member.is_compared_with(self, person: Person, voyage: Voyage, judge: Judge) -> Bool {
+  if @entry is some(entry) {
+    every shown in @findings {
+      shown.verdict == judge.field(shown.field, person, entry, voyage.year)
+    }
+  }
+}
+
 fn candidate(letter: Str, group: Group, story: Story, query: Query, judge: Judge) -> Candidate {
   require group.relative_lines.size == query.relatives.size == story.relatives.size
 
   // What's shown is the group's own entries, so it keeps the group's rules.
-  claim result.voyage == group.voyage and result.members.size == 1 + story.relatives.size
-  claim result.members[0].entry == group.ancestor()
-  claim every index in 0..story.relatives.size {
-    result.members[1 + index].entry == group.relative(index)
-  }
+  claim result.shows(group, story, query, judge)
 
   entry = group.ancestor()
   findings = findings_for(judge, query.ancestor, entry, group.voyage)

@@ -102,3 +102,16 @@ test "a candidate's points are those of the findings that it shows" {
     expect points == candidate.points
   }
 }
+
+test "each traveler is shown their own entry's spellings, and one who's missing is shown none" {
+  entries: List<Entry> = [
+    Entry { number: 1, name: Name.read("Hurry"), father: Name.read("Go paul"), age: 30 },
+    Entry { number: 2, name: Name.read(" KALLOO"), sex: :male, district: Name.read("Gáya") },
+  ]
+  var story = Story { ancestor: Traveler { name: "Kalu" } }
+  _ = story.add(:sister, Traveler { name: "Janki" })
+  _ = story.add(:brother, Traveler { name: "Hari" })
+  [only] = report(one_ship(entries), story, judge()).candidates else panic("only Kalloo fits")
+  expect only.members.map(it => "{it.role}: {it.findings.map(row => row.written).join("|")}")
+    == ["Ancestor:  KALLOO||M||Gáya", "Sister: ", "Brother: Hurry|Go paul||30|"]
+}

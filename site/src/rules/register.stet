@@ -63,7 +63,11 @@ pub data Entry {
   remark: Remark? = none,
 }
 
+// An entry is known by its number, so no two lines of a register have the same one.
 pub data Voyage { ship: Text, port: Port, day: Text, year: Year, entries: List<Entry> }
+  where every later, entry in entries {
+    every other in entries[..later] { other.number != entry.number }
+  }
 
 // Someone who was 20 in 1872 was born in 1852, or in 1851 if their birthday was still to come.
 pub fn birth_years(age: StatedAge, year: Year) -> Span {
