@@ -45,6 +45,9 @@ pub table verdict_label(verdict: Verdict) -> Str {
 pub fn finding(judge: Judge, field: Field, person: Person, entry: Entry, year: Year) -> Finding {
   // The clerk's spelling is passed on unchanged.
   claim result.field == field and result.copies(entry)
+  claim if field == :name { is_spelled(result.remembered, person.name) }
+  claim if field == :father { is_spelled(result.remembered, person.father) }
+  claim if field == :district { is_spelled(result.remembered, person.district) }
   claim result.verdict == judge.field(field, person, entry, year)
   claim if not is_filled(entry, field) { result.verdict == :unknown }
 
@@ -113,6 +116,8 @@ fn gap_text(gap: Int) -> Text {
 }
 
 pub fn voyage_observations(judge: Judge, query: Query, voyage: Voyage) -> List<Observation> {
+  claim tells_of_voyage(result, judge, query, voyage)
+
   var observations = List<Observation>()
   if query.arrival is some(span) {
     gap = span.gap(Span { low: voyage.year, high: voyage.year })
@@ -129,6 +134,34 @@ pub fn voyage_observations(judge: Judge, query: Query, voyage: Voyage) -> List<O
   observations
 }
 
+pub spec fn tells_of_voyage(
+  shown: [Observation],
+  judge: Judge,
+  query: Query,
+  voyage: Voyage,
+) -> Bool {
+  tells(shown, "Arrival", judge.arrival(query.arrival, voyage))
+    and tells(shown, "Port", judge_port(query.port, voyage))
+}
+
+pub spec fn tells_of_ties(
+  shown: [Observation],
+  judge: Judge,
+  relation: Relation,
+  relative: Entry,
+  ancestor: Entry,
+) -> Bool {
+  every tie: Tie {
+    tells(shown, tie.label, judge.tie(tie, relation, relative, ancestor))
+  }
+}
+
+// Whether the clue is shown with that verdict and no other, unless there was nothing to go on.
+spec fn tells(shown: [Observation], label: Str, verdict: Verdict) -> Bool {
+  (verdict != :unknown) == (any one in shown { one.label == label })
+    and every one in shown { one.label != label or one.verdict == verdict }
+}
+
 // A tie with nothing to go on is left out.
 pub fn tie_observations(
   judge: Judge,
@@ -136,6 +169,8 @@ pub fn tie_observations(
   relative: Entry,
   ancestor: Entry,
 ) -> List<Observation> {
+  claim tells_of_ties(result, judge, relation, relative, ancestor)
+
   Tie.all.filter_map(tie => {
     verdict = judge.tie(tie, relation, relative, ancestor)
     if verdict == :unknown { return none }

@@ -3,7 +3,10 @@ import ../rules/evidence { Field, Judge, Person, Verdict }
 import ../rules/register { Entry, Voyage, number_text }
 import ../rules/search { Group, Query, offers_to, own_fits, search }
 import ../rules/story { Story, Who }
-import ./findings { Finding, Observation, finding, tie_observations, voyage_observations }
+import ./findings {
+  Finding, Observation, finding, tells_of_ties, tells_of_voyage, tie_observations,
+  voyage_observations,
+}
 
 const letters: List<Text> = ["A", "B", "C", "D"]
 
@@ -65,6 +68,9 @@ pub fn report(voyages: [Frozen<Voyage>], story: Story, judge: Judge) -> Report {
   claim result.group_count == found.size and result.candidates.size == min(found.size, 4)
   claim every place, shown in result.candidates { shown.shows(found[place], story, asked, judge) }
 
+  // Every group that's a close call with the best is counted, so A never looks surer than it is.
+  claim result.contenders == close_calls(found)
+
   query = story.query()
   groups = search(voyages, query, judge)
   candidates = List.filled_by(min(groups.size, letters.size), place => {
@@ -75,7 +81,13 @@ pub fn report(voyages: [Frozen<Voyage>], story: Story, judge: Judge) -> Report {
   Report { candidates, group_count: groups.size, contenders }
 }
 
-// Whether the travelers, in the story's order, each have the entry that the group gave them.
+pub spec fn close_calls(groups: [Group]) -> Int {
+  best = groups.first() else return 0
+  groups.count(group => best.points - group.points <= close_call)
+}
+
+// Whether the travelers, in the story's order, each have the entry that the group gave them,
+// with every agreement and conflict that it has.
 pub spec fn Candidate.shows(self, group: Group, story: Story, query: Query, judge: Judge) -> Bool {
   @voyage == group.voyage
     and @points == group.points
@@ -84,14 +96,20 @@ pub spec fn Candidate.shows(self, group: Group, story: Story, query: Query, judg
       == query.relatives.size
       == group.relative_lines.size
       == @members.size - 1
+    and tells_of_voyage(@observations, judge, query, @voyage)
     and @members[0].who == :ancestor
+    and @members[0].role == "Ancestor"
     and @members[0].entry == group.ancestor()
     and @members[0].is_compared_with(query.ancestor, @voyage, judge)
     and every index, kin in query.relatives {
       member = @members[1 + index]
       member.who == :relative(story.relatives[index].id)
+        and member.role == story.role(index)
         and member.entry == group.relative(index)
         and member.is_compared_with(kin.person, @voyage, judge)
+        and if member.entry is some(entry) {
+          tells_of_ties(member.ties, judge, kin.relation, entry, group.ancestor())
+        }
     }
 }
 
