@@ -1,0 +1,98 @@
+import ../archive/archive { invent_voyages }
+import ../archive/samples { sample_story }
+import ../rules/evidence { Judge }
+import ../rules/likeness { Matcher }
+import ../rules/names { Name }
+import ../rules/register { Entry, Remark, Voyage }
+import ../rules/spellings { Spellings }
+import ../rules/story { Story, Traveler }
+import ./report { report }
+
+fn judge() -> Judge { Judge { matcher: Matcher(Spellings.usual()), leeway: 3 } }
+
+test "the opening story's notes keep the space in Ram Dhin" {
+  lines = notes(report(invent_voyages(), sample_story(:sister), judge())).lines()
+  at = lines.find("Brother: entry X2818") else panic("he's in candidate B")
+  expect lines[at + 1] == "  Name: written “Ram Dhin”, remembered “Ramdin”. Agrees."
+}
+
+// These spellings would each be changed by trimming, by a change of case, or by dropping an accent.
+test "the notes quote odd spellings unchanged, wherever they quote one" {
+  entries: List<Entry> = [
+    Entry {
+      number: 1,
+      name: Name.read(" KAL-loo"),
+      father: Name.read("Bood  hoo "),
+      sex: :male,
+      age: 30,
+    },
+    Entry {
+      number: 2,
+      name: Name.read("Húrry"),
+      father: Name.read("kal  Lóo"),
+      age: 9,
+      remark: Remark { relation: :son, number: 1 },
+    },
+    Entry { number: 3, name: Name.read("bud’Hu"), age: 50, district: Name.read("GÁ ya ") },
+    Entry { number: 9, name: Name.read("go Paul"), father: Name.read(" BÚDHU") },
+    Entry { number: 20, name: Name.read("Gopal"), father: Name.read("Budhu") },
+  ]
+  voyage = Voyage { ship: "Test", port: :madras, day: "1 May", year: 1872, entries }
+  var story = Story { ancestor: Traveler { name: "ká Lu" }, arrival: "1870", port: :bombay }
+  _ = story.add(:son, Traveler { name: "Hari" })
+  _ = story.add(:father, Traveler { name: "Budhu", district: "Patna" })
+  _ = story.add(:brother, Traveler { name: "Gopal" })
+  _ = story.add(:wife, Traveler { name: "Janki" })
+  expect notes(report([Frozen.of(voyage)], story, judge())) == """
+    Searching for an Arrival
+    Every ship, name and number in these registers is invented.
+    Only A fits, but it could still be another family.
+
+    Candidate A: the Test
+    Madras to Port Louis, arrived 1 May 1872
+    This is a possibility, not a proof. Many people shared these names, and the right family may be missing from the registers.
+      Arrival: 1872 is 2 years outside the remembered range, 1870. Close.
+      Port: Sailed from Madras, and not Bombay. Conflicts.
+
+    Ancestor: entry X1
+      Name: written “ KAL-loo”, remembered “ká Lu”. Agrees.
+      Father’s name: written “Bood  hoo ”. Not counted.
+      Sex: written “M”. Not counted.
+      Age: written “30”. Not counted.
+      District: blank. Not counted.
+
+    Son: entry X2
+      Name: written “Húrry”, remembered “Hari”. Agrees.
+      Father’s name: written “kal  Lóo”. Not counted.
+      Sex: blank, remembered “Male”. Not counted.
+      Age: written “9”. Not counted.
+      District: blank. Not counted.
+      Remark: written “Son of X1”.
+      Family line: The father here is “kal  Lóo”, and the ancestor is “ KAL-loo”. Agrees.
+      Age gap: Aged 9 when the ancestor was 30. A parent is taken to be 14 or more years older. Agrees.
+      Clerk’s remark: The clerk wrote “Son of X1”. Agrees.
+      Place in line: Written on neighboring lines. Agrees.
+
+    Father: entry X3
+      Name: written “bud’Hu”, remembered “Budhu”. Agrees.
+      Father’s name: blank. Not counted.
+      Sex: blank, remembered “Male”. Not counted.
+      Age: written “50”. Not counted.
+      District: written “GÁ ya ”, remembered “Patna”. Conflicts.
+      Family line: This man is “bud’Hu”, and the ancestor’s father is “Bood  hoo ”. Agrees.
+      Age gap: Aged 50 when the ancestor was 30. A parent is taken to be 14 or more years older. Agrees.
+      Place in line: Written 2 lines apart. Agrees.
+
+    Brother: entry X9
+      Name: written “go Paul”, remembered “Gopal”. Agrees.
+      Father’s name: written “ BÚDHU”. Not counted.
+      Sex: blank, remembered “Male”. Not counted.
+      Age: blank. Not counted.
+      District: blank. Not counted.
+      Family line: Their fathers are written “Bood  hoo ” and “ BÚDHU”. Agrees.
+      Fitting just as well on this voyage: X20.
+
+    Wife: no entry found on this voyage
+
+    """
+}
