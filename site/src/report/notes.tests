@@ -7,6 +7,7 @@ import ../rules/register { Entry, Remark, Voyage }
 import ../rules/spellings { Spellings }
 import ../rules/story { Story, Traveler }
 import ./report { report }
+import ./wording { allowed_words, unapproved }
 
 fn judge() -> Judge { Judge { matcher: Matcher(Spellings.usual()), leeway: 3 } }
 
@@ -95,4 +96,52 @@ test "the notes quote odd spellings unchanged, wherever they quote one" {
     Wife: no entry found on this voyage
 
     """
+}
+
+// What a family would type if it remembered the entry perfectly.
+fn remembering(entry: Entry) -> Traveler {
+  Traveler {
+    name: entry.name?.written else "",
+    father: entry.father?.written else "",
+    sex: entry.sex,
+    age: entry.age.map(age => "{age}") else "",
+    district: entry.district?.written else "",
+  }
+}
+
+// A story with nothing wrong in it is the likeliest to be called proven.
+test "everyone who's remembered perfectly is found, quoted exactly, and never called proven" {
+  set_time_limit(120s)
+  allowed = allowed_words()
+  for voyage in invent_voyages() {
+    for entry in voyage.entries {
+      var story = Story {
+        ancestor: remembering(entry),
+        arrival: "{voyage.year}",
+        port: voyage.port,
+      }
+
+      for other in voyage.entries {
+        if other.remark is some(remark) and remark.number == entry.number {
+          _ = story.add(remark.relation, remembering(other))
+        }
+      }
+
+      found = report([voyage], story, judge())
+      lines = notes(found).lines()
+      expect unapproved(lines.join(" "), allowed) == []
+      expect lines[2].contains("fit about equally well")
+        or lines[2].ends_with("could still be another family.")
+
+      // Apart from its findings, a candidate has just three lines, and a heading for each traveler.
+      expect lines.count(line => line != "" and not line.starts_with("  "))
+        == 3 + found.candidates.size * (3 + 1 + story.relatives.size)
+      at = lines.find("Ancestor: entry X{entry.number}") else panic("X{entry.number} is left out")
+      for (below, name) in [(1, entry.name), (2, entry.father), (5, entry.district)] {
+        expect lines[at + below].contains(
+          name.map(it => ": written “{it.written}”,") else ": blank."
+        )
+      }
+    }
+  }
 }

@@ -9,8 +9,20 @@ pub const invented = "Every ship, name and number in these registers is invented
 
 pub const caution = "This is a possibility, not a proof. Many people shared these names, and the right family may be missing from the registers."
 
+pub const no_group = "No group in these registers fits."
+
 pub fn outlook(report: Report) -> Text {
+  // A is singled out only if no group is a close call with it, and even then it's left in doubt.
+  claim if report.contenders > 1 {
+    result.contains(" fit about equally well")
+  } else if report.contenders == 1 {
+    result.ends_with(", but it could still be another family.")
+  } else {
+    result == no_group
+  }
+
   (shown, contenders) = (report.candidates.size, report.contenders)
+  if shown == 0 { return no_group }
   if contenders > shown {
     return "{contenders.with_commas()} groups fit about equally well, and these are only {shown} of them. Add anything else that’s remembered."
   }

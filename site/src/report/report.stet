@@ -56,7 +56,12 @@ pub type Candidate {
   }
 
 // `contenders` counts the best group and any that are a close call with it, shown or not.
-pub data Report { candidates: List<Candidate>, group_count: Int, contenders: Int }
+pub type Report {
+  pub readonly candidates: List<Candidate>,
+  pub readonly group_count: Int,
+  pub readonly contenders: Int,
+}
+  claim @candidates.is_empty() == (@contenders == 0) and 0 <= @contenders <= @group_count
 
 pub fn report(voyages: [Frozen<Voyage>], story: Story, judge: Judge) -> Report {
   claim every shown in result.candidates { voyages.has(shown.voyage) }

@@ -61,6 +61,7 @@ test "an age is worth asking about only if the two differ by more than the leewa
 }
 
 test "the outlook says how far the best group is from the rest" {
+  expect outlook(search_for_kalu([("Gopal", "")])) == "No group in these registers fits."
   expect outlook(search_for_kalu([("Kalu", "")]))
     == "Only A fits, but it could still be another family."
   expect outlook(search_for_kalu([("Kalu", ""), ("Kalut", "")]))
@@ -68,9 +69,9 @@ test "the outlook says how far the best group is from the rest" {
   expect outlook(search_for_kalu(List.filled(3, ("Kalu", ""))))
     == "A, B and C fit about equally well."
   expect outlook(search_for_kalu(List.filled(5, ("Kalu", ""))))
-    .starts_with("5 groups fit about equally well, and these are only 4")
+    == "5 groups fit about equally well, and these are only 4 of them. Add anything else that’s remembered."
   expect outlook(search_for_kalu([("Kalu", "Gopal"), ("Hari", "Gopal"), ("Kalu", "Budhu")]))
-    .starts_with("A fits better")
+    == "A fits better than the others, but it could still be another family."
 }
 
 test "a question is suggested only if its answer would tell A from B" {

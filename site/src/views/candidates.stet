@@ -5,7 +5,7 @@ import widgets/tabs
 import ../allowances
 import ../browsing
 import ../report/notes { notes }
-import ../report/outlook { caution, outlook, question_to_ask }
+import ../report/outlook { caution, no_group, outlook, question_to_ask }
 import ../report/report { Candidate }
 import ../research
 import ../rules/register { number_text }
@@ -50,7 +50,7 @@ view NoCandidates() {
         "One name is enough, spelled any way you like. A field that’s left blank never counts against anyone."
       </p>
     } else {
-      <h2>"No group in these registers fits."</h2>
+      <h2>{no_group}</h2>
       <p>
         "That doesn’t make the story wrong. Try clearing the detail that you’re least sure of, allowing more spellings, or putting back an entry that you ruled out."
       </p>

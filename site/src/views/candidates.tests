@@ -1,4 +1,5 @@
-import test_tabs { css, open_tab }
+import test_tabs { BrowserTab, css, open_tab }
+import ../report/wording { allowed_words, unapproved }
 
 with test_tabs
 
@@ -32,6 +33,20 @@ test "even a story that agrees in everything isn't called a proven match" {
   for word in ["proven", "confirmed", "certain", "match", "%"] {
     expect not tab.screen().lower_ascii().contains(word)
   }
+
+  // Approved words could still be made into a bold sentence, so nothing else may be said here.
+  expect tab.texts(
+    css(
+      ".outlook > *, .candidate > :not(.member, .observations), .member > :not(:has(table), .observations)"
+    )
+  )
+    == [
+      "A fits better than the others, but it could still be another family.",
+      "Candidate A: the Paper Heron Calcutta to Port Louis, arrived 14 August 1872 Save notes See in the register",
+      "This is a possibility, not a proof. Many people shared these names, and the right family may be missing from the registers.",
+      "Ancestor Entry X2534 Rule out",
+      "Brother Entry X2535 Brother of X2534 Rule out",
+    ]
 }
 
 test "each candidate's card has its ship, its year, its entries and its tally" {
@@ -65,4 +80,51 @@ test "the father's name isn't asked for when he's a named traveler" {
   tab.type("Sample story", "A boy with his parents")
   expect tab.count(css(".question")) == 1
     and not tab.has_text(css(".question"), "ancestor’s father’s name")
+}
+
+// Opens each candidate and saves the notes, and expects nothing but cautious words in either.
+fn expect_caution(tab: BrowserTab, outlook: Str, typed: Str = "") {
+  allowed = allowed_words(typed)
+  expect tab.texts(css(".outlook [role=status]")) == [outlook]
+  letters = tab.texts(css(".letter"))
+  for letter in letters {
+    tab.click(css(".letter", text: letter))
+    expect tab.is_visible(caution) and caution.starts_with("This is a possibility, not a proof.")
+    expect unapproved(tab.texts(css("section.results")).join(" "), allowed) == []
+  }
+
+  tab.click("Save notes")
+  saved = (tab.downloads().last() else panic("nothing was saved")).body.utf8_lossy()
+  expect saved.lines()[2] == outlook
+  expect saved.lines().count(line => line == caution) == letters.size
+  expect unapproved(saved, allowed) == []
+}
+
+test "whatever the outlook, the page and its notes use only approved words" {
+  tab = open_tab("/")
+  expect_caution(tab, "A and B fit about equally well.")
+
+  tab.type("Ancestor: Father’s name", "Boodhoo")
+  tab.type("Brother: Father’s name", "Budhoo")
+  tab.type("Brother: Age then, or birth year", "25")
+  expect_caution(tab, "A fits better than the others, but it could still be another family.")
+
+  tab.click("Start blank")
+  tab.click("Replace")
+  tab.type("Ancestor: Sex", "Female")
+  expect_caution(
+    tab,
+    "325 groups fit about equally well, and these are only 4 of them. Add anything else that’s remembered.",
+  )
+
+  tab.type("Ancestor: Sex", "Not known")
+  tab.type("Ancestor: Name", "Nursoo")
+  expect_caution(tab, "Only A fits, but it could still be another family.")
+}
+
+test "the other samples, with parents and a missing brother, use only approved words" {
+  tab = open_tab("/")
+  tab.type("Sample story", each("A boy with his parents", "Three brothers from Bombay"))
+  outlook = "A fits better than the others, but it could still be another family."
+  expect_caution(tab, outlook, typed: "Narsu")
 }
