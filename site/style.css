@@ -53,6 +53,7 @@ h2, h3 { font-family: var(--serif); font-weight: 400 }
 /* What a clerk wrote is always in this ink, and nothing else is. */
 
 .written { color: var(--ink); font: italic 1.15em/1.25 var(--serif); white-space: pre-wrap }
+.quoted { white-space: pre-wrap }
 .blank, .note, .topic { color: var(--muted-foreground) }
 .blank, .note { font-size: 0.9em }
 

@@ -80,6 +80,11 @@ test "a question is suggested only if its answer would tell A from B" {
   expect question(search_for_kalu([("Kalu", "Gopal"), ("Kalu", each("Gopaul", ""))])) is none
 }
 
+test "a question quotes odd spellings unchanged" {
+  expect question(search_for_kalu([("Kalu", " go  PÁL"), ("Kalu", "Bud-hu ")]))
+    == "Does anyone remember the ancestor’s father’s name? It’s “ go  PÁL” in A, and “Bud-hu ” in B."
+}
+
 test "a candidate's points are those of the findings that it shows" {
   found = report(
     invent_voyages(),

@@ -10,7 +10,7 @@ import ../report/report { Candidate }
 import ../research
 import ../rules/register { number_text }
 import ./member { MemberSection, Written }
-import ./verdicts { Observations, VerdictIcon }
+import ./verdicts { Observations, Quoting, VerdictIcon }
 
 pub view Candidates() {
   live candidates = research.found.candidates
@@ -19,7 +19,10 @@ pub view Candidates() {
     <div class="outlook">
       <p role="status">{outlook(research.found)}</p>
       if question_to_ask(research.found, research.story, allowances.judge) is some(question) {
-        <p class="question"><Icon name={icons.message_circle_question_mark}/>{question}</p>
+        <p class="question">
+          <Icon name={icons.message_circle_question_mark}/>
+          <span><Quoting sentence={question}/></span>
+        </p>
       }
     </div>
     <tabs.Tabs

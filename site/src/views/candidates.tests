@@ -1,4 +1,5 @@
 import test_tabs { BrowserTab, css, open_tab }
+import ../archive/archive { invent_voyages }
 import ../report/wording { allowed_words, unapproved }
 
 with test_tabs
@@ -127,4 +128,45 @@ test "the other samples, with parents and a missing brother, use only approved w
   tab.type("Sample story", each("A boy with his parents", "Three brothers from Bombay"))
   outlook = "A fits better than the others, but it could still be another family."
   expect_caution(tab, outlook, typed: "Narsu")
+}
+
+test "each card and each table has the spellings of the entry whose number it shows" {
+  tab = open_tab("/")
+  tab.type(
+    "Sample story",
+    each("A young woman and her brother", "A boy with his parents", "Three brothers from Bombay"),
+  )
+  voyages = invent_voyages()
+  for letter in ["A", "B", "C", "D"] {
+    tab.click(css(".letter", text: letter))
+    [title] = tab.texts(css(".candidate h3")) else panic("one candidate is open")
+    voyage = voyages.first_where(it => title == "Candidate {letter}: the {it.ship}")
+      else panic("no such ship")
+    numbers = tab.texts(css("[aria-selected=true] .summary-names small"))
+    expect numbers.size >= 1 and Set.of(numbers).size == numbers.size
+    expect tab.texts(css(".entry-number")) == numbers.map(number => "Entry {number}")
+
+    entries = numbers.map(
+      number => voyage.entries.first_where(it => "X{it.number}" == number)
+        else panic("{number} isn't aboard")
+    )
+    expect tab.texts(css("[aria-selected=true] .summary-names > span:has(small) > span"))
+      == entries.map(it => Text(it.name?.written else "blank"))
+    expect tab.texts(css(".member .on-paper")) == entries.flat_map(it => [
+      Text(it.name?.written else "blank"),
+      Text(it.father?.written else "blank"),
+      Text(it.sex?.letter else "blank"),
+      it.age.map(age => "{age}") else "blank",
+      Text(it.district?.written else "blank"),
+    ])
+  }
+}
+
+test "a browser that translates the page is told to leave every clerk's spelling alone" {
+  tab = open_tab("/")
+  expect tab.texts(css(".member .on-paper [translate=no]"))[..2] == ["Sookhia", "Boodhoo"]
+  expect tab.count(css(".written:not([translate=no])")) == 0
+  expect tab.texts(css(".question [translate=no]")) == ["“Boodhoo”", "“Gopaul”"]
+  expect tab.texts(css(".observations [translate=no]"))
+    == ["“Boodhoo”", "“Budhoo”", "“Brother of X2534”"]
 }

@@ -1,6 +1,7 @@
 // How a verdict looks. Each has its own icon and word, so that color is never the only sign.
 import icons { Icon }
 import ../report/findings { Observation, verdict_label }
+import ../report/quotations { pieces_of }
 import ../rules/evidence { Verdict }
 
 pub view VerdictIcon(verdict: Verdict) {
@@ -25,8 +26,19 @@ pub view Observations(observations: [Observation]) {
       <li>
         <span class="topic">{observation.label}</span>
         <VerdictMark verdict={observation.verdict}/>
-        <span class="note">{observation.note}</span>
+        <span class="note"><Quoting sentence={observation.note}/></span>
       </li>
     }
   </ul>
+}
+
+// A browser's translation would respell a name, so it's told to leave what's quoted alone.
+pub view Quoting(sentence: Str) {
+  for index, piece in pieces_of(sentence) key index {
+    if piece.is_quoted {
+      <span class="quoted" translate="no">{piece.text}</span>
+    } else {
+      {piece.text}
+    }
+  }
 }
