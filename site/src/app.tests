@@ -2,6 +2,8 @@ import test_tabs { css, open_tab }
 
 with test_tabs
 
+const styles: [u8] = embed "../style.css"
+
 test "the page opens on a sample story, with each entry beside it" {
   tab = open_tab("/")
   expect tab.is_visible("Every ship, name and number in these registers is invented.")
@@ -59,4 +61,12 @@ test "a damaged save gives way to the sample story" {
   tab.reload()
   expect tab.value("Ancestor: Name") == "Sukhia"
     and tab.is_visible("A and B fit about equally well.")
+}
+
+// A tab reads text before it's styled, so no other test would see this.
+test "no style changes a spelling's case, or cuts it short" {
+  expect styles.contains(".written")
+  expect not styles.contains(
+    each("text-transform", "small-caps", "text-overflow", "line-clamp", "hyphens")
+  )
 }

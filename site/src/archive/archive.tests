@@ -4,6 +4,7 @@ import ./samples { Sample, sample_story }
 import ../rules/likeness { Matcher }
 import ../rules/spellings { Spellings }
 import ../rules/story { Story, Traveler }
+import ./households { Passenger }
 import ./pools { pool_of }
 
 test "no two entries in the archive have the same number" {
@@ -17,6 +18,30 @@ test "a remark is about an earlier line of the same register" {
       remark = entry.remark else continue
       expect voyage.entries[..line].any(other => other.number == remark.number)
     }
+  }
+}
+
+test "a register has each spelling just as the clerk gave it" {
+  spellings = Set.of(
+    Port.all.map(pool_of).flat_map(
+      pool => "{pool.men} {pool.women} {pool.districts}".replace("/", " ")
+        .words()
+        .list()
+        .map(word => Text(word))
+    )
+  )
+  for spelling in spellings.keys() + [" Ram  Dhin", "gó-pal "] {
+    passenger = Passenger {
+      name: spelling,
+      father: "{spelling} a",
+      sex: none,
+      age: none,
+      district: "{spelling} b",
+    }
+
+    [entry] = write_register([[passenger]], 1) else panic("there's one passenger")
+    expect [entry.name, entry.father, entry.district].map(name => name?.written else "")
+      == [passenger.name, passenger.father, passenger.district]
   }
 }
 

@@ -54,6 +54,13 @@ pub type Candidate {
       }
     }
   }
+  // An entry that's suggested in someone's place is on that voyage too, and nobody else has it.
+  claim every member in @members {
+    every number in member.rivals {
+      (any entry in @voyage.entries { entry.number == number })
+        and every other in @members { other.entry?.number != number }
+    }
+  }
 
 // `contenders` counts the best group and any that are a close call with it, shown or not.
 pub type Report {
@@ -128,6 +135,7 @@ pub spec fn Member.is_compared_with(self, person: Person, voyage: Voyage, judge:
 
 fn candidate(letter: Str, group: Group, story: Story, query: Query, judge: Judge) -> Candidate {
   require group.relative_lines.size == query.relatives.size == story.relatives.size
+  proved require group.is_plausible(query, judge)
 
   // What's shown is the group's own entries, so it keeps the group's rules.
   claim result.shows(group, story, query, judge)
@@ -148,6 +156,8 @@ fn candidate(letter: Str, group: Group, story: Story, query: Query, judge: Judge
 }
 
 fn relative(index: Size, group: Group, story: Story, query: Query, judge: Judge) -> Member {
+  proved require group.is_plausible(query, judge) and index < query.relatives.size
+
   (role, who) = (story.role(index), Who.relative(story.relatives[index].id))
   line = group.relative_lines[index] else return Member { role, who, entry: none }
   (kin, entry) = (query.relatives[index], group.voyage.entries[line])
@@ -155,6 +165,14 @@ fn relative(index: Size, group: Group, story: Story, query: Query, judge: Judge)
   offers = offers_to(kin.relation, fits, group.voyage, group.ancestor_line, judge)
   var rivals = List<Int>()
   for other, offer in offers {
+    invariant every number in rivals {
+      any free in 0..offers.size {
+        group.voyage.entries[free].number == number
+          and free != group.ancestor_line
+          and not group.relative_lines.has(free)
+      }
+    }
+
     if offer == offers[line] and not group.relative_lines.has(other) {
       rivals.push(group.voyage.entries[other].number)
     }

@@ -35,5 +35,7 @@ test "a name keeps its spelling, and is compared by its letters alone" {
 }
 
 test "a name with no letters is a blank, and so is one that says it's unknown" {
-  expect Name.read(each("", "  ", "?", "…", "123", "Unknown", "don’t know", "n/a")) is none
+  expect Name.read(
+    each("", "  ", "?", "…", "123", "Unknown", "not known", "don’t know", "None", "n/a")
+  ) is none
 }

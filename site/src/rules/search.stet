@@ -54,6 +54,7 @@ pub fn Group.relative(self, who: Size) -> read Entry? { @voyage.entries[try @rel
 pub fn search(voyages: [Frozen<Voyage>], query: Query, judge: Judge) -> List<Group> {
   claim every group in result { voyages.has(group.voyage) and group.answers(query) }
   claim every group in result { group.scores_its_clues(query, judge) }
+  claim every group in result { group.is_plausible(query, judge) }
   claim every place in 1..result.size { result[place - 1].points >= result[place].points }
   claim every group in result { group.points > 0 and group.misses_nobody(query, judge) }
 
@@ -115,6 +116,11 @@ pub spec fn Group.scores_its_clues(self, query: Query, judge: Judge) -> Bool {
       == group_clues(judge, query, @voyage, @voyage.entries[@ancestor_line], @relative_lines)
 }
 
+// None of its entries has more against it than for it.
+pub spec fn Group.is_plausible(self, query: Query, judge: Judge) -> Bool {
+  could_be(@voyage, @ancestor_line, @relative_lines, query, judge)
+}
+
 // A relative is missing only if each entry that's left is ruled out, or has more against it than
 // for it.
 pub spec fn Group.misses_nobody(self, query: Query, judge: Judge) -> Bool {
@@ -172,6 +178,7 @@ fn best_group(
       and group.ancestor_line == line
       and group.answers(query)
       and group.scores_its_clues(query, judge)
+      and group.is_plausible(query, judge)
       and group.misses_nobody(query, judge)
   }
 

@@ -170,3 +170,13 @@ test "a browser that translates the page is told to leave every clerk's spelling
   expect tab.texts(css(".observations [translate=no]"))
     == ["“Boodhoo”", "“Budhoo”", "“Brother of X2534”"]
 }
+
+test "finding nobody isn't presented as a proof either" {
+  tab = open_tab("/")
+  tab.click("Start blank")
+  tab.type("Ancestor: Name", "Wilhelmina")
+  expect tab.texts(css(".nothing > *")) == [
+    "No group in these registers fits.",
+    "That doesn’t make the story wrong. Try clearing the detail that you’re least sure of, allowing more spellings, or putting back an entry that you ruled out.",
+  ]
+}

@@ -14,7 +14,7 @@ test "a candidate's entries are marked in their own ship's register" {
   expect tab.is_focused(css("#entry-X2817"))
 }
 
-test "every name in the archive is listed just as it was written" {
+test "every entry in the archive is listed just as it was written" {
   tab = open_tab("/")
   tab.click("The registers")
   for entries in invent_voyages().flat_map(voyage => voyage.entries).chunks(100) {
@@ -24,6 +24,15 @@ test "every name in the archive is listed just as it was written" {
       == entries.map(it => Text(it.father?.written else "blank"))
     expect tab.texts(css("tbody td:nth-child(6)"))
       == entries.map(it => Text(it.district?.written else "blank"))
+    expect tab.texts(css("tbody td:nth-child(1) .entry-anchor"))
+      == entries.map(it => "X{it.number}")
+    expect tab.texts(css("tbody td:nth-child(4)"))
+      == entries.map(it => Text(it.sex?.letter else "blank"))
+    expect tab.texts(css("tbody td:nth-child(5)"))
+      == entries.map(it => it.age.map(age => "{age}") else "blank")
+    expect tab.texts(css("tbody td:nth-child(7)")) == entries.map(
+      it => it.remark.map(remark => "{remark.relation.label} of X{remark.number}") else ""
+    )
     if not tab.is_disabled("Next page") { tab.click("Next page") }
   }
 }
