@@ -65,7 +65,6 @@ fn candidate_lines(candidate: Candidate) -> List<Text> {
   var lines: List<Text> = ["", candidate.title(), candidate.voyage_text(), caution]
   lines.append(candidate.observations.map(observation_line))
   for done, member in candidate.members {
-    invariant lines.size >= 4 and lines[1] == candidate.title() and lines[3] == caution
     invariant every earlier in candidate.members[..done] {
       any at in 1..lines.size { has_member(lines, at, earlier) }
     }

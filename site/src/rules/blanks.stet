@@ -157,5 +157,7 @@ pub proof fn one_agreement_is_enough(
 
   spec alone: List<Size?> = List.filled(query.relatives.size, none)
   prove could_be(voyage, line, alone, query, judge)
+
+  // The entry scores above 0 even with no relative found, so its best group does too.
   prove group_clues(judge, query, voyage, entry, alone) > 0
 }

@@ -99,16 +99,10 @@ fn offer_line(edit best: List<Seating>, offers: [Offers], line: Size) {
 
   // Larger parties go first, so each builds on a smaller one that hasn't been given this line.
   for party in reverse 0..best.size {
-    invariant is_offered_from(best, offers, line, party)
     invariant every smaller in 0..party { best[smaller].is_best(offers, smaller, line) }
-    invariant every larger in party..best.size { best[larger].is_best(offers, larger, line + 1) }
 
-    spec before = best
     for who in 0..offers.size {
       invariant is_offered_from(best, offers, line, party)
-      invariant every other in 0..best.size {
-        other == party or identical(best[other], before[other])
-      }
 
       invariant best[party].is_best_so_far(offers, party, line, who)
 
@@ -116,7 +110,6 @@ fn offer_line(edit best: List<Seating>, offers: [Offers], line: Size) {
       if party & (1 << who) == 0 { continue }
       rest = best[party - (1 << who)]
       proof leaving(party, who)
-      prove rest.lines[who] is none
       proof seating_one(offers, rest.lines, who, line)
       proof no_seating_beats(rest, offers, party, who, line)
 

@@ -32,10 +32,5 @@ proof fn offers_are_clues(
       total_points(offers, seats) == range_list(0, seats.size)
         .sum(who => relative_clues(judge, query.relatives[who], voyage, ancestor, seats[who]))
     }
-  } by {
-    prove every who, seat in seats {
-      seat_points(offers[who], seat)
-        == relative_clues(judge, query.relatives[who], voyage, ancestor, seat)
-    }
   }
 }

@@ -81,15 +81,11 @@ proof fn no_seating_beats(rest: Seating, offers: [Offers], party: Int, who: Size
     }
   } by {
     spec others = seats.with_item_at(who, none)
-    leaving(party, who)
-    prove is_possible(offers, others, line) and are_within(others, party - (1 << who))
     prove rest.is_as_good_as(others, offers)
     seating_one(offers, others, who, line)
-    prove others.with_item_at(who, line) == seats
   }
 }
 
-// Otherwise, giving them that line would make a better seating.
 proof fn the_best_leaves_no_line_free(best: Seating, offers: [Offers], end: Size) {
   require best.keeps_to(offers, end)
   require every seats: List<Size?> {
@@ -104,6 +100,8 @@ proof fn the_best_leaves_no_line_free(best: Seating, offers: [Offers], end: Size
     }
   } by {
     seating_one(offers, best.lines, who, line)
+
+    // If the line were free, this seating would be possible, and better.
     prove best.lines.has(line) or is_possible(offers, best.lines.with_item_at(who, line), end)
   }
 }
