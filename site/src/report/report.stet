@@ -93,9 +93,10 @@ pub fn report(voyages: [Frozen<Voyage>], story: Story, judge: Judge) -> Report {
   Report { candidates, group_count: groups.size, contenders }
 }
 
+// The margin is written out, so that narrowing `close_call` can't go unnoticed.
 pub spec fn close_calls(groups: [Group]) -> Int {
   best = groups.first() else return 0
-  groups.count(group => best.points - group.points <= close_call)
+  groups.count(group => best.points - group.points <= 4)
 }
 
 // Whether the travelers, in the story's order, each have the entry that the group gave them,

@@ -36,6 +36,7 @@ pub proof fn a_blank_costs_nothing(
   spec others = judge.fit(person, entry, year) - judge.points(field, person, entry, year)
   claim judge.fit(person, erased(entry, field), year) == others
   claim judge.fit(forgotten(person, field), entry, year) == others
+  claim judge.fit(person, Entry { ..entry, remark: none }, year) == judge.fit(person, entry, year)
 }
 
 // Two entries can only conflict over something that's written in them.
