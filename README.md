@@ -22,20 +22,33 @@ It's written in Stet, whose pages are experimental. It has only been tried in Ch
 
 ## The rules, and how each is checked
 
-The proofs are about the search and its report. What the page draws from those is only tested.
+The proofs run from the story as it was typed, through the search and its report, to the saved
+notes. They're about calls that return, and don't rule out a panic. What the page draws is only
+tested.
 
 | Rule | Proved | Only tested |
 |-|-|-|
-| One entry never stands for two relatives | No group gives one line of a register to two travelers, and a candidate's people are its group's lines. | That no two lines of the invented archive have the same number. |
-| People who traveled together share a voyage | Every entry in a candidate is in the register of that candidate's voyage. | That a relative who's only on another ship is shown as not found. |
-| A blank never counts against a candidate | A field that's blank on either side scores 0, and the entry's other fields score as before. Rubbing out a field or a remark never makes two entries conflict. An entry scores below 0 only if it has a conflict. | That such entries reach the list, that a relative isn't left unfound while an entry without a conflict is free, and that text which can't be read is taken as a blank. |
-| Original spellings are shown unchanged | Reading a name keeps its text, and a finding passes on the entry's name, father's name and district unchanged. | That the page shows them so, for every entry in the registers. |
-| No match is presented as proven | Nothing, since it's a matter of wording. | That each candidate carries a caution, on the page and in saved notes, even when everything agrees. |
+| One entry never stands for two relatives | The travelers in a candidate have entries with different numbers. An entry that's named as fitting just as well isn't one of theirs. | That the page shows those entries, and that no number is used on two voyages. |
+| People who traveled together share a voyage | Every entry in a candidate is in the register of its voyage, and so is any that's named as fitting just as well. | That the page names that ship, and shows a relative who's only on another as not found. |
+| A blank never counts against a candidate | A candidate's points are just the sum of its clues, where a blank field, year or port and a missing relative each add 0. Rubbing out a field or a remark takes no points from a clue that isn't about it, and never makes two entries conflict. An entry scores below 0 only if it has a conflict. If it has an agreement, isn't ruled out, and neither it nor its voyage has a conflict, the search lists it as an ancestor. | That empty text, "unknown" and text which can't be read are taken as blanks. |
+| Original spellings are shown unchanged | Reading a name keeps its text. Each traveler's findings have the name, father's name, sex, age and district of that traveler's own entry, unchanged. The saved notes quote those under the entry's number. | That the page's cards, tables and registers show them so. That remarks, and the sentences which quote a name, have them unchanged. That a browser is told not to translate them there, and that no style changes their case. |
+| No match is presented as proven | The outlook says that several groups fit about equally well whenever another is within 4 points of the best, and otherwise that A could still be another family. The saved notes have that line, and a caution for each candidate. | That the page shows both, and that nothing else announces a match: the candidates and the notes may use only the words in report/wording.tests, and two results are read back in full. |
 
-It's also proved that the search gives its groups in order of points, and that none uses an entry
-for someone it was ruled out for. Comparing names, and finding the best way to share a ship's
-entries among the relatives, are tested against slow models. The weights are a judgment, and haven't
-been tried on real records.
+It's also proved that:
+
+- **The search leaves nothing out.** For each entry that can be tried as the ancestor, it lists the
+  best way to share that ship's entries among the relatives, if that scores above 0. Unless a voyage
+  is given twice, no entry is the ancestor twice.
+- **A relative is missing only if no free entry fits,** which means that each is ruled out for them
+  or scores below 0. No entry like that is ever given to them.
+- **The candidates are the search's first four groups,** in order of points. Each traveler is
+  compared with what was typed about them, and the report has the verdict on every clue.
+
+The proofs take each clue's verdict as given, apart from what they say of blanks. So whether two
+names, ages or remarks agree is only tested, as is reading an age or a year from text. Comparing
+names is tested against a slow model. Which entries fit just as well, and the tally on each card, are
+only tested too. That no two lines of one register share a number is checked whenever a voyage is
+made. The weights are a judgment, and haven't been tried on real records.
 
 ## Where the brief was silent
 
@@ -55,7 +68,8 @@ been tried on real records.
 
 In site/src, rules/ has the comparisons and the search, report/ puts their results into words, and
 archive/ invents the registers. None of those has state or views. research.stet, allowances.stet and
-browsing.stet have the state, and views/ draws it.
+browsing.stet have the state, and views/ draws it. rules/clues.stet says what a group ought to score,
+and is kept apart from the search that's proved to agree with it. rules/proofs/ has the lemmas.
 
 The tables, tabs, chips, questions, toasts, tooltips and icons are Stet's own parts. Four that might
 have fitted were left:
