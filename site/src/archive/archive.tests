@@ -91,3 +91,14 @@ test "a wife whose name was left blank has all the points of her other clues" {
   // His name and father; her father, sex and age; and the clerk's remark and her place in line.
   expect best.points == (8 + 6) + (6 + 1 + 3) + (8 + 1)
 }
+
+test "a woman whom the clerk calls a sister isn't offered as the brother" {
+  var story = Story { ancestor: Traveler { name: "Bisesar", father: "Mohan", district: "Chapra" } }
+  _ = story.add(:brother, Traveler { father: "Mohan" })
+  judge = Judge { matcher: Matcher(Spellings.usual()), leeway: 3 }
+  best = search(invent_voyages(), story.query(), judge)[0]
+  sister = best.voyage.entries[best.ancestor_line + 1]
+  expect best.ancestor().number == 1006 and sister.remark?.text() == "Sister of X1006"
+  expect judge.tie(:remark, :brother, sister, best.ancestor()) == :conflicts
+  expect best.relative(0)?.number != sister.number
+}
