@@ -180,7 +180,28 @@ pub fn remark_about(entry: Entry, other: Entry) -> Remark? {
   if remark.number == other.number { remark } else { none }
 }
 
+// What one person may be to another who is their `relation`.
+spec fn is_converse(own: Relation, relation: Relation) -> Bool {
+  match relation {
+    :brother | :sister => own is :brother | :sister
+    :husband => own == :wife
+    :wife => own == :husband
+    :father | :mother => own is :son | :daughter
+    :son | :daughter => own is :father | :mother
+    :companion => true
+  }
+}
+
 fn remarks(relation: Relation, relative: Entry, ancestor: Entry) -> Verdict {
+  // The clerk's word for each of them has to be one that the story allows. "Companion" says
+  // nothing.
+  spec own = remark_about(relative, ancestor)?.relation else :companion
+  spec other = remark_about(ancestor, relative)?.relation else :companion
+  spec is_contradicted = (own != :companion and own != relation)
+    or (other != :companion and not is_converse(other, relation))
+  claim (result == :conflicts) == (relation != :companion and is_contradicted)
+  claim (result == :unknown) == (own == :companion and other == :companion)
+
   forward = remark_about(relative, ancestor)?.relation.bond
   backward = remark_about(ancestor, relative)?.relation.bond.map(mirror)
   if forward is none and backward is none { return :unknown }
