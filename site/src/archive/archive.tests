@@ -96,9 +96,11 @@ test "a woman whom the clerk calls a sister isn't offered as the brother" {
   var story = Story { ancestor: Traveler { name: "Bisesar", father: "Mohan", district: "Chapra" } }
   _ = story.add(:brother, Traveler { father: "Mohan" })
   judge = Judge { matcher: Matcher(Spellings.usual()), leeway: 3 }
-  best = search(invent_voyages(), story.query(), judge)[0]
-  sister = best.voyage.entries[best.ancestor_line + 1]
-  expect best.ancestor().number == 1006 and sister.remark?.text() == "Sister of X1006"
-  expect judge.tie(:remark, :brother, sister, best.ancestor()) == :conflicts
-  expect best.relative(0)?.number != sister.number
+  group = search(invent_voyages(), story.query(), judge)
+      .first_where(it => it.ancestor().number == 1006)
+    else panic("he should be found")
+  sister = group.voyage.entries[group.ancestor_line + 1]
+  expect sister.remark?.text() == "Sister of X1006"
+  expect judge.tie(:remark, :brother, sister, group.ancestor()) == :conflicts
+  expect group.relative(0)?.number != sister.number
 }

@@ -1,7 +1,7 @@
 // Compares what a family remembers with what a register says, one clue at a time.
 import ./likeness { Likeness, Matcher }
 import ./names { Name }
-import ./register { Entry, Port, Relation, Remark, Sex, Voyage, Year, birth_years, mirror }
+import ./register { Entry, Port, Relation, Remark, Sex, Voyage, Year, birth_years }
 import ./years { Age, Span }
 
 // What's remembered of one traveler. `ruled_out` has the numbers of entries that aren't them.
@@ -202,11 +202,13 @@ fn remarks(relation: Relation, relative: Entry, ancestor: Entry) -> Verdict {
   claim (result == :conflicts) == (relation != :companion and is_contradicted)
   claim (result == :unknown) == (own == :companion and other == :companion)
 
-  forward = remark_about(relative, ancestor)?.relation.bond
-  backward = remark_about(ancestor, relative)?.relation.bond.map(mirror)
-  if forward is none and backward is none { return :unknown }
+  forward = remark_about(relative, ancestor)?.relation else :companion
+  backward = remark_about(ancestor, relative)?.relation else :companion
+  if forward == :companion and backward == :companion { return :unknown }
 
   // A companion may have been any kind of relative.
-  bond = relation.bond else return :close
-  if (forward else bond) == bond and (backward else bond) == bond { :agrees } else { :conflicts }
+  if relation == :companion { return :close }
+  fits_forward = forward == :companion or forward == relation
+  fits_backward = backward == :companion or backward.is_returned_by(relation)
+  if fits_forward and fits_backward { :agrees } else { :conflicts }
 }

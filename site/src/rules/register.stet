@@ -21,7 +21,7 @@ pub Port is Json
 pub type Bond = sibling | spouse | parent | child
 
 // The same bond, as the other person would name it.
-pub table mirror(bond: Bond) -> Bond {
+table mirror(bond: Bond) -> Bond {
   :parent  => :child
   :child   => :parent
   :sibling => :sibling
@@ -41,6 +41,11 @@ pub table Relation | label: Str  | sex: Sex? | bond: Bond? {
 }
 
 pub Relation is Json
+
+// Whether two people could be this and `other` to each other, as a wife and a husband are.
+pub fn Relation.is_returned_by(self, other: Relation) -> Bool {
+  @bond.map(mirror) == other.bond and not (@bond == Bond.spouse and self == other)
+}
 
 // A clerk's note that this person is related to the one with another number.
 pub data Remark { relation: Relation, number: Int }
