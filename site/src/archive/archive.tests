@@ -104,3 +104,24 @@ test "a woman whom the clerk calls a sister isn't offered as the brother" {
   expect judge.tie(:remark, :brother, sister, group.ancestor()) == :conflicts
   expect group.relative(0)?.number != sister.number
 }
+
+// She was 19, and nothing but the clerk's remark and their father ties her to the story.
+test "leaving the ancestor's name blank doesn't hide the family that fits best" {
+  var story = Story { ancestor: Traveler { name: each("Sukhia", ""), sex: :female, age: "30" } }
+  _ = story.add(:brother, Traveler { name: "Ramdin", father: "Budhu", age: "25" })
+  judge = Judge { matcher: Matcher(Spellings.usual()), leeway: 3 }
+  best = search(invent_voyages(), story.query(), judge)[0]
+  expect best.ancestor().number == 2534 and best.relative(0)?.number == 2535
+}
+
+test "nor does a clerk's leaving it blank" {
+  var story = Story { ancestor: Traveler { name: "Gopal", sex: :male, age: "40" } }
+  _ = story.add(:wife, Traveler { name: "Sukhia", age: "27" })
+  judge = Judge { matcher: Matcher(Spellings.usual()), leeway: 3 }
+  groups = search(invent_voyages(), story.query(), judge)
+  found = groups.first_where(it => it.ancestor().number == 2820) else panic("he's left out")
+  expect found.ancestor().name is none and found.relative(0)?.number == 2821
+
+  // His sex and age; her name, sex and age; and the clerk's remark and her place in line.
+  expect found.points == (1 - 4) + (8 + 1 + 3) + (8 + 1)
+}
