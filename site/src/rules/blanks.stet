@@ -1,6 +1,6 @@
 // A blank field never counts against a candidate. These proofs say so by rubbing a field out of
 // any entry, and comparing what's made of it before and after.
-import ./clues { could_be, group_clues }
+import ./clues { could_be, could_be_relatives, group_clues }
 import ./evidence { Field, Judge, Person, Tie, judge_port }
 import ./register { Entry, Relation, Voyage, Year }
 import ./search { Query, search }
@@ -161,4 +161,32 @@ pub proof fn one_agreement_is_enough(
 
   // The entry scores above 0 even with no relative found, so its best group does too.
   prove group_clues(judge, query, voyage, entry, alone) > 0
+}
+
+// A family isn't lost for want of the ancestor's name, whichever side left it blank. If its points
+// add up, it's listed, or a group with the same ancestor that scores as much or more is.
+pub proof fn a_blank_name_hides_no_family(
+  voyages: [Frozen<Voyage>],
+  voyage: Frozen<Voyage>,
+  line: Size,
+  seats: List<Size?>,
+  query: Query,
+  judge: Judge,
+) {
+  require voyages.has(voyage) and line < voyage.entries.size
+
+  spec entry = voyage.entries[line]
+
+  require entry.name is none or query.ancestor.name is none
+  require not query.ancestor.ruled_out.has(entry.number)
+  require could_be_relatives(voyage, line, seats, query, judge)
+
+  spec points = group_clues(judge, query, voyage, entry, seats)
+  claim if points > 0 and search(voyages, query, judge) returns groups {
+    any group in groups {
+      group.voyage == voyage and group.ancestor_line == line and group.points >= points
+    }
+  }
+
+  prove could_be(voyage, line, seats, query, judge)
 }

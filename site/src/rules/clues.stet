@@ -67,8 +67,24 @@ pub spec fn is_open_to(
     and relative_clues(judge, kin, voyage, voyage.entries[ancestor_line], line) >= 0
 }
 
-// Whether the travelers could be these lines: all different, none ruled out, and none with more
+// Whether the relatives could be these lines: all different, none ruled out, and none with more
 // against it than for it.
+pub spec fn could_be_relatives(
+  voyage: Voyage,
+  ancestor_line: Size,
+  seats: [Size?],
+  query: Query,
+  judge: Judge,
+) -> Bool {
+  seats.size == query.relatives.size and every who, seat in seats {
+    if seat is some(line) {
+      is_open_to(query.relatives[who], line, voyage, ancestor_line, judge)
+        and every other in 0..seats.size { other == who or seats[other] != line }
+    }
+  }
+}
+
+// Whether the travelers could be these lines.
 pub spec fn could_be(
   voyage: Voyage,
   ancestor_line: Size,
@@ -77,15 +93,9 @@ pub spec fn could_be(
   judge: Judge,
 ) -> Bool {
   ancestor_line < voyage.entries.size
-    and seats.size == query.relatives.size
     and not query.ancestor.ruled_out.has(voyage.entries[ancestor_line].number)
     and field_clues(judge, query.ancestor, voyage.entries[ancestor_line], voyage.year) >= 0
-    and every who, seat in seats {
-      if seat is some(line) {
-        is_open_to(query.relatives[who], line, voyage, ancestor_line, judge)
-          and every other in 0..seats.size { other == who or seats[other] != line }
-      }
-    }
+    and could_be_relatives(voyage, ancestor_line, seats, query, judge)
 }
 
 // Whether no group with this ancestor scores more than `points`.
