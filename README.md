@@ -30,7 +30,7 @@ tested.
 |-|-|-|
 | One entry never stands for two relatives | The travelers in a candidate have entries with different numbers. An entry that's named as fitting just as well isn't one of theirs. | That the page shows those entries, and that no number is used on two voyages. |
 | People who traveled together share a voyage | Every entry in a candidate is in the register of its voyage, and so is any that's named as fitting just as well. | That the page names that ship, and shows a relative who's only on another as not found. |
-| A blank never counts against a candidate | A candidate's points are just the sum of its clues, where a blank field, year or port and a missing relative each add 0. Rubbing out a field or a remark takes no points from a clue that isn't about it, and never makes two entries conflict. An entry scores below 0 only if it has a conflict. If it has an agreement, isn't ruled out, and neither it nor its voyage has a conflict, the search lists it as an ancestor. | That empty text, "unknown" and text which can't be read are taken as blanks. |
+| A blank never counts against a candidate | A candidate's points are just the sum of its clues, where a blank field, year or port and a missing relative each add 0. Rubbing out a field or a remark takes no points from a clue that isn't about it, and never makes two entries conflict. An entry scores below 0 only if it has a conflict. If it has an agreement, isn't ruled out, and neither it nor its voyage has a conflict, the search lists it as an ancestor. If the ancestor's name is blank on either side, the entry's best group is listed whenever it scores above 0, unless it's ruled out. | That empty text, "unknown" and text which can't be read are taken as blanks. |
 | Original spellings are shown unchanged | Reading a name keeps its text. Each traveler's findings have the name, father's name, sex, age and district of that traveler's own entry, unchanged. The saved notes quote those under the entry's number. | That the page's cards, tables and registers show them so. That remarks, and the sentences which quote a name, have them unchanged. That a browser is told not to translate them there, and that no style changes their case. |
 | No match is presented as proven | The outlook says that several groups fit about equally well whenever another is within 4 points of the best, and otherwise that A could still be another family. The saved notes have that line, and a caution for each candidate. | That the page shows both, and that nothing else announces a match: the candidates and the notes may use only the words in report/wording.tests, and two results are read back in full. |
 
@@ -55,8 +55,8 @@ made. The weights are a judgment, and haven't been tried on real records.
 - Everyone in a story is taken to have traveled together. There can be five relatives.
 - A blank scores nothing, so an entry that agrees in that field still ranks above it. A group is
   listed only if its points add up to more than 0.
-- An entry is tried as the ancestor only if its own fields score 0 or more. Relatives are compared
-  with the ancestor, and not with each other.
+- An entry is tried as the ancestor unless its name conflicts and its own fields score below 0.
+  Relatives are compared with the ancestor, and not with each other.
 - A relative who isn't found costs a group nothing, and is shown as missing.
 - A conflict in the port or the year takes points off, but doesn't exclude a voyage.
 - Names are compared by their letters from A to Z, ignoring case, accents and spaces. Equivalences

@@ -113,7 +113,7 @@ pub proof fn a_missing_remark_costs_no_other_tie(
   }
 }
 
-// Only a conflict can take an entry below 0, which is where the search passes it over.
+// Only a conflict can take an entry below 0, and the search passes over none that scores more.
 pub proof fn only_conflicts_count_against(
   judge: Judge,
   person: Person,

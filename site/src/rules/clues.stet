@@ -84,6 +84,12 @@ pub spec fn could_be_relatives(
   }
 }
 
+// Whether the entry is under another name, and has more against it than for it.
+pub spec fn is_a_stranger(judge: Judge, person: Person, entry: Entry, year: Year) -> Bool {
+  judge.field(:name, person, entry, year) == :conflicts
+    and field_clues(judge, person, entry, year) < 0
+}
+
 // Whether the travelers could be these lines.
 pub spec fn could_be(
   voyage: Voyage,
@@ -94,7 +100,7 @@ pub spec fn could_be(
 ) -> Bool {
   ancestor_line < voyage.entries.size
     and not query.ancestor.ruled_out.has(voyage.entries[ancestor_line].number)
-    and field_clues(judge, query.ancestor, voyage.entries[ancestor_line], voyage.year) >= 0
+    and not is_a_stranger(judge, query.ancestor, voyage.entries[ancestor_line], voyage.year)
     and could_be_relatives(voyage, ancestor_line, seats, query, judge)
 }
 

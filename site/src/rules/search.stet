@@ -116,7 +116,7 @@ pub spec fn Group.scores_its_clues(self, query: Query, judge: Judge) -> Bool {
       == group_clues(judge, query, @voyage, @voyage.entries[@ancestor_line], @relative_lines)
 }
 
-// None of its entries has more against it than for it.
+// Its ancestor isn't a stranger, and no relative has more against them than for them.
 pub spec fn Group.is_plausible(self, query: Query, judge: Judge) -> Bool {
   could_be(@voyage, @ancestor_line, @relative_lines, query, judge)
 }
@@ -186,13 +186,18 @@ fn best_group(
 
   claim result is not none
     or query.ancestor.ruled_out.has(voyage.entries[line].number)
-    or any field: Field {
-      judge.field(field, query.ancestor, voyage.entries[line], voyage.year) == :conflicts
-    }
+    or judge.field(:name, query.ancestor, voyage.entries[line], voyage.year) == :conflicts
 
   ancestor = voyage.entries[line]
+  if query.ancestor.ruled_out.has(ancestor.number) { return none }
+
+  // Relatives can make up for other conflicts. If they could for a name too, any large household
+  // would come before the one entry that has the ancestor's name.
   fit = judge.fit(query.ancestor, ancestor, voyage.year)
-  if fit < 0 or query.ancestor.ruled_out.has(ancestor.number) { return none }
+  if fit < 0 and judge.field(:name, query.ancestor, ancestor, voyage.year) == :conflicts {
+    return none
+  }
+
   offers = List.filled_by(
     fits.size,
     who => offers_to(query.relatives[who].relation, fits[who], voyage, line, judge),

@@ -13,7 +13,7 @@ pub view Method() {
       </p>
       <h3>"One ship, and one entry each"</h3>
       <p>
-        "Each entry is tried as your ancestor, unless there’s more against it than for it. The relatives are then looked for on that ship alone, and no entry stands for two of them. One who can’t be found there is shown as missing."
+        "Each entry is tried as your ancestor, unless its name conflicts and there’s more against it than for it. The relatives are then looked for on that ship alone, and no entry stands for two of them. One who can’t be found there is shown as missing."
       </p>
       <h3>"Spellings and ages"</h3>
       <p>
