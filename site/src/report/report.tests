@@ -121,3 +121,16 @@ test "each traveler is shown their own entry's spellings, and one who's missing 
   expect only.members.map(it => "{it.role}: {it.findings.map(row => row.written).join("|")}")
     == ["Ancestor:  KALLOO||M||Gáya", "Sister: ", "Brother: Hurry|Go paul||30|"]
 }
+
+test "a brother who's behind only by a blank is shown, and A isn't said to be the only fit" {
+  entries: List<Entry> = [
+    Entry { number: 10, name: Name.read("Kalu"), sex: :male },
+    Entry { number: 20, name: Name.read("Hari"), sex: :male },
+    Entry { number: 30, name: Name.read("Hurry") },
+  ]
+  var story = Story { ancestor: Traveler { name: "Kalu" } }
+  _ = story.add(:brother, Traveler { name: "Hari" })
+  found = report(one_ship(entries), story, judge())
+  expect found.candidates[0].members[1].rivals == [30]
+  expect outlook(found) == "A and other groups that have the same ancestor fit about equally well."
+}

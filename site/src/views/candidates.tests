@@ -180,3 +180,18 @@ test "finding nobody isn't presented as a proof either" {
     "That doesn’t make the story wrong. Try clearing the detail that you’re least sure of, allowing more spellings, or putting back an entry that you ruled out.",
   ]
 }
+
+test "A isn't singled out when several people on its ship could be the companion" {
+  tab = open_tab("/")
+  tab.click("Start blank")
+  tab.type("Ancestor: Name", "Nursoo")
+  tab.type("Ancestor: Father’s name", "Dhondu")
+  tab.type("Ancestor: Age then, or birth year", "22")
+  tab.click("Add someone who traveled with them")
+  expect tab.count(css(".rivals")) == 1
+  expect_caution(
+    tab,
+    "A and other groups that have the same ancestor fit about equally well.",
+    typed: "Dhondu",
+  )
+}
