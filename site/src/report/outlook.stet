@@ -12,8 +12,11 @@ pub const caution = "This is a possibility, not a proof. Many people shared thes
 pub const no_group = "No group in these registers fits."
 
 pub fn outlook(report: Report) -> Text {
-  // A is singled out only if no group is a close call with it, and even then it's left in doubt.
-  claim if report.contenders > 1 {
+  // A is singled out only if no group is a close call with it, whether that has another ancestor or
+  // just another relative. Even then it's left in doubt.
+  spec has_rivals = report.candidates.size > 0
+    and any member in report.candidates[0].members { member.rivals.size > 0 }
+  claim if report.contenders > 1 or has_rivals {
     result.contains(" fit about equally well")
   } else if report.contenders == 1 {
     result.ends_with(", but it could still be another family.")

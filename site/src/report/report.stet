@@ -1,7 +1,8 @@
 // The few best groups, with all that the page shows about each.
+import ../rules/clues { is_open_to, relative_clues }
 import ../rules/evidence { Field, Judge, Person, Verdict }
 import ../rules/register { Entry, Voyage, number_text }
-import ../rules/search { Group, Query, offers_to, own_fits, search }
+import ../rules/search { Group, Kin, Query, offers_to, own_fits, search }
 import ../rules/story { Story, Who }
 import ./findings {
   Finding, Observation, finding, tells_of_ties, tells_of_voyage, tie_observations,
@@ -120,6 +121,9 @@ pub spec fn Candidate.shows(self, group: Group, story: Story, query: Query, judg
         and member.role == story.role(index)
         and member.entry == group.relative(index)
         and member.is_compared_with(kin.person, @voyage, judge)
+        and if group.relative_lines[index] is some(seat) {
+          are_rivals(member.rivals, kin, seat, group, judge)
+        }
         and if member.entry is some(entry) {
           tells_of_ties(member.ties, judge, kin.relation, entry, group.ancestor())
         }
@@ -131,6 +135,20 @@ pub spec fn Member.is_compared_with(self, person: Person, voyage: Voyage, judge:
     every shown in @findings {
       shown.verdict == judge.field(shown.field, person, entry, voyage.year)
     }
+  }
+}
+
+// Whether these are just the free entries that could take the relative's place, and cost the group
+// 4 points at most.
+pub spec fn are_rivals(numbers: [Int], kin: Kin, seat: Size, group: Group, judge: Judge) -> Bool {
+  (voyage, ancestor) = (group.voyage, group.voyage.entries[group.ancestor_line])
+  every line, entry in voyage.entries {
+    numbers.has(entry.number)
+      == (not group.relative_lines.has(line)
+        and is_open_to(kin, line, voyage, group.ancestor_line, judge)
+        and relative_clues(judge, kin, voyage, ancestor, seat)
+            - relative_clues(judge, kin, voyage, ancestor, line)
+          <= 4)
   }
 }
 
@@ -162,26 +180,30 @@ fn relative(index: Size, group: Group, story: Story, query: Query, judge: Judge)
   (role, who) = (story.role(index), Who.relative(story.relatives[index].id))
   line = group.relative_lines[index] else return Member { role, who, entry: none }
   (kin, entry) = (query.relatives[index], group.voyage.entries[line])
-  fits = own_fits(kin.person, group.voyage, judge)
-  offers = offers_to(kin.relation, fits, group.voyage, group.ancestor_line, judge)
-  var rivals = List<Int>()
-  for other, offer in offers {
-    invariant every number in rivals {
-      any free in 0..offers.size {
-        group.voyage.entries[free].number == number
-          and free != group.ancestor_line
-          and not group.relative_lines.has(free)
-      }
-    }
+  findings = findings_for(judge, kin.person, entry, group.voyage)
+  ties = tie_observations(judge, kin.relation, entry, group.ancestor())
+  Member { role, who, entry, findings, ties, rivals: rivals_for(kin, line, group, judge) }
+}
 
-    if offer == offers[line] and not group.relative_lines.has(other) {
-      rivals.push(group.voyage.entries[other].number)
+fn rivals_for(kin: Kin, seat: Size, group: Group, judge: Judge) -> List<Int> {
+  proved require is_open_to(kin, seat, group.voyage, group.ancestor_line, judge)
+  claim are_rivals(result, kin, seat, group, judge)
+  claim every number in result {
+    any free in 0..group.voyage.entries.size {
+      group.voyage.entries[free].number == number
+        and free != group.ancestor_line
+        and not group.relative_lines.has(free)
     }
   }
 
-  findings = findings_for(judge, kin.person, entry, group.voyage)
-  ties = tie_observations(judge, kin.relation, entry, group.ancestor())
-  Member { role, who, entry, findings, ties, rivals }
+  fits = own_fits(kin.person, group.voyage, judge)
+  offers = offers_to(kin.relation, fits, group.voyage, group.ancestor_line, judge)
+  var lines = List<Size>()
+  for line, offer in offers {
+    if offer == offers[seat] and not group.relative_lines.has(line) { lines.push(line) }
+  }
+
+  lines.map(line => Int(group.voyage.entries[line].number))
 }
 
 fn findings_for(judge: Judge, person: Person, entry: Entry, voyage: Voyage) -> List<Finding> {
