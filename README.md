@@ -28,11 +28,11 @@ tested.
 
 | Rule | Proved | Only tested |
 |-|-|-|
-| One entry never stands for two relatives | The travelers in a candidate have entries with different numbers. An entry that's named as fitting just as well isn't one of theirs. | That the page shows those entries, and that no number is used on two voyages. |
-| People who traveled together share a voyage | Every entry in a candidate is in the register of its voyage, and so is any that's named as fitting just as well. | That the page names that ship, and shows a relative who's only on another as not found. |
+| One entry never stands for two relatives | The travelers in a candidate have entries with different numbers. An entry that's named as fitting about as well isn't one of theirs. | That the page shows those entries, and that no number is used on two voyages. |
+| People who traveled together share a voyage | Every entry in a candidate is in the register of its voyage, and so is any that's named as fitting about as well. | That the page names that ship, and shows a relative who's only on another as not found. |
 | A blank never counts against a candidate | A candidate's points are just the sum of its clues, where a blank field, year or port and a missing relative each add 0. Rubbing out a field or a remark takes no points from a clue that isn't about it, and never makes two entries conflict. An entry scores below 0 only if it has a conflict. If it has an agreement, isn't ruled out, and neither it nor its voyage has a conflict, the search lists it as an ancestor. If the ancestor's name is blank on either side, the entry's best group is listed whenever it scores above 0, unless it's ruled out. | That empty text, "unknown" and text which can't be read are taken as blanks. |
 | Original spellings are shown unchanged | Reading a name keeps its text. Each traveler's findings have the name, father's name, sex, age and district of that traveler's own entry, unchanged. The saved notes quote those under the entry's number. | That the page's cards, tables and registers show them so. That remarks, and the sentences which quote a name, have them unchanged. That a browser is told not to translate them there, and that no style changes their case. |
-| No match is presented as proven | The outlook says that several groups fit about equally well whenever another is within 4 points of the best, and otherwise that A could still be another family. The saved notes have that line, and a caution for each candidate. | That the page shows both, and that nothing else announces a match: the candidates and the notes may use only the words in report/wording.tests, and two results are read back in full. |
+| No match is presented as proven | The outlook says that several groups fit about equally well whenever a group with another ancestor is within 4 points of A, or a free entry in one relative's place would be. Otherwise it says that A could still be another family. The saved notes have that line, and a caution for each candidate. | That the page shows both, and that nothing else announces a match: the candidates and the notes may use only the words in report/wording.tests, and two results are read back in full. |
 
 It's also proved that:
 
@@ -41,13 +41,15 @@ It's also proved that:
   is given twice, no entry is the ancestor twice.
 - **A relative is missing only if no free entry fits,** which means that each is ruled out for them
   or scores below 0. No entry like that is ever given to them.
+- **A relative's rivals are just the free entries within 4 points of theirs,** leaving out any that's
+  ruled out or scores below 0. The page lists five of them, and counts the rest.
 - **The candidates are the search's first four groups,** in order of points. Each traveler is
   compared with what was typed about them, and the report has the verdict on every clue.
 
 The proofs take each clue's verdict as given, apart from what they say of blanks. So whether two
 names, ages or remarks agree is only tested, as is reading an age or a year from text. Comparing
-names is tested against a slow model. Which entries fit just as well, and the tally on each card, are
-only tested too. That no two lines of one register share a number is checked whenever a voyage is
+names is tested against a slow model. The order of the entries that fit about as well, and the tally
+on each card, are only tested too. That no two lines of one register share a number is checked whenever a voyage is
 made. The weights are a judgment, and haven't been tried on real records.
 
 ## Where the brief was silent

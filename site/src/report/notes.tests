@@ -47,7 +47,7 @@ test "the notes quote odd spellings unchanged, wherever they quote one" {
   expect notes(report([Frozen.of(voyage)], story, judge())) == """
     Searching for an Arrival
     Every ship, name and number in these registers is invented.
-    Only A fits, but it could still be another family.
+    A and other groups that have the same ancestor fit about equally well.
 
     Candidate A: the Test
     Madras to Port Louis, arrived 1 May 1872
@@ -91,7 +91,7 @@ test "the notes quote odd spellings unchanged, wherever they quote one" {
       Age: blank. Not counted.
       District: blank. Not counted.
       Family line: Their fathers are written “Bood  hoo ” and “ BÚDHU”. Agrees.
-      Fitting just as well on this voyage: X20.
+      Fitting about as well on this voyage: X20.
 
     Wife: no entry found on this voyage
 

@@ -35,6 +35,10 @@ pub fn outlook(report: Report) -> Text {
     return "{letters[..contenders - 1].join(", ")} and {letters[contenders - 1]} fit about equally well."
   }
 
+  if report.candidates[0].members.any(member => not member.rivals.is_empty()) {
+    return "A and other groups that have the same ancestor fit about equally well."
+  }
+
   if report.group_count == 1 { return "Only A fits, but it could still be another family." }
   "A fits better than the others, but it could still be another family."
 }

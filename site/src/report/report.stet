@@ -16,7 +16,7 @@ pub const close_call = 4
 
 const rivals_listed = 5
 
-// One traveler in a candidate. `rivals` has the numbers of unused entries that fit just as well.
+// One traveler in a candidate. `rivals` has the numbers of unused entries that fit about as well.
 pub type Member {
   pub readonly role: Text,
   pub readonly who: Who,
@@ -198,11 +198,26 @@ fn rivals_for(kin: Kin, seat: Size, group: Group, judge: Judge) -> List<Int> {
 
   fits = own_fits(kin.person, group.voyage, judge)
   offers = offers_to(kin.relation, fits, group.voyage, group.ancestor_line, judge)
+  least = (offers[seat] else panic("the relative's own line was offered")) - close_call
   var lines = List<Size>()
   for line, offer in offers {
-    if offer == offers[seat] and not group.relative_lines.has(line) { lines.push(line) }
+    invariant every other in 0..offers.size {
+      lines.has(other)
+        == (other < line
+          and not group.relative_lines.has(other)
+          and offers[other] is some(points)
+          and points >= least)
+    }
+
+    invariant every other in lines { other < line }
+
+    if offer is some(points) and points >= least and not group.relative_lines.has(line) {
+      lines.push(line)
+    }
   }
 
+  // Only the first few are listed, so the best go first.
+  lines.sort_by(line => -(offers[line] else panic("a rival's line was offered")))
   lines.map(line => Int(group.voyage.entries[line].number))
 }
 
@@ -243,5 +258,5 @@ pub fn Member.rivals_text(self) -> Text? {
   if @rivals.is_empty() { return none }
   listed = @rivals.first_items(rivals_listed).map(number_text).join(", ")
   more = if @rivals.size > rivals_listed { " and {@rivals.size - rivals_listed} more" } else { "" }
-  "Fitting just as well on this voyage: {listed}{more}."
+  "Fitting about as well on this voyage: {listed}{more}."
 }

@@ -32,10 +32,11 @@ fn search_for_kalu(men: List<(Str, Str)>) -> Report {
   report(one_ship(entries), story, judge())
 }
 
-test "an entry that fits a relative just as well is named as a rival" {
-  found = search_for_kalu([("Kalu", ""), ("Hari", ""), ("Hurry", ""), ("Harit", "")])
+// A name that's close is 4 points behind one that agrees, and one that's blank is 8 behind.
+test "the entries that fit a relative about as well are named as rivals, with the best first" {
+  found = search_for_kalu([("Kalu", ""), ("Hari", ""), ("Harit", ""), ("Hurry", ""), ("", "")])
   expect found.candidates[0].members[1].entry?.number == 10
-  expect found.candidates[0].members[1].rivals == [20]
+  expect found.candidates[0].members[1].rivals == [30, 20]
 }
 
 test "an entry that another relative has isn't a rival" {

@@ -125,9 +125,14 @@ test "whatever the outlook, the page and its notes use only approved words" {
 
 test "the other samples, with parents and a missing brother, use only approved words" {
   tab = open_tab("/")
-  tab.type("Sample story", each("A boy with his parents", "Three brothers from Bombay"))
+  tab.type("Sample story", "Three brothers from Bombay")
   outlook = "A fits better than the others, but it could still be another family."
   expect_caution(tab, outlook, typed: "Narsu")
+
+  // Two more women on the boy's ship have his mother's name.
+  tab.type("Sample story", "A boy with his parents")
+  expect tab.texts(css(".rivals")) == ["Fitting about as well on this voyage: X1806, X1819."]
+  expect_caution(tab, "A and other groups that have the same ancestor fit about equally well.")
 }
 
 test "each card and each table has the spellings of the entry whose number it shows" {

@@ -50,8 +50,9 @@ test "a relative whom several entries fit is said to have rivals" {
   tab.type("Companion: Age then, or birth year", "")
   tab.click(css(".ship", showing: "Paper Monsoon"))
 
-  // With nothing else to go on, anyone within three lines of X2212 fits equally.
+  // With nothing else to go on, anyone within three lines of X2212 fits equally, and the rest of
+  // the ship is a point behind.
   expect entries(tab) == ["Entry X2212", "Entry X2209"]
   expect tab.texts(css(".rivals"))
-    == ["Fitting just as well on this voyage: X2210, X2211, X2213, X2214, X2215."]
+    == ["Fitting about as well on this voyage: X2210, X2211, X2213, X2214, X2215 and 33 more."]
 }
