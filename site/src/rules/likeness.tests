@@ -23,6 +23,12 @@ expect compare("Sukhia Devi", "Sookhia") == :shares_a_word
 expect compare("Sukhia Devi", "Parbati Devi") == :different
 expect compare("Ram", "Raj") == :different
 
+test "a doubled letter counts as one inside an equivalence's spelling too" {
+  expect compare("Buddhia", "Boudia") == :same_sound([swap("u", "ou"), swap("ddh", "d")])
+  expect compare("Ramaswami", "Ramasammy") == :same_sound([swap("swami", "sammy")])
+  expect compare("Ramsammy", "Ramaswami") == :one_letter_apart
+}
+
 test "equivalences don't chain" {
   expect compare("Bal", "Bul") is :same_sound(_) and compare("Bul", "Boul") is :same_sound(_)
   expect compare("Bal", "Boul") == :different
