@@ -104,3 +104,36 @@ test "the walk agrees with the slow model" (
     expect found == :different
   }
 }
+
+// This says what the switch promises, and shares nothing with the walk or the model. The names are
+// built around an equivalence, since it's seldom used otherwise.
+test "doubling a letter never moves two names further apart" (
+  before: Piece,
+  joined: (Word, Word),
+  after: (Piece, Piece),
+  others: Pairs,
+) {
+  (x, y) = (spell(joined.0), spell(joined.1))
+  pairs = others.map(((one, other)) => (spell(one), spell(other))) + [(x, y)]
+  spellings = Spellings {
+    equivalences: pairs.map(((one, other)) => Equivalence {
+      id: 0,
+      title: "",
+      spellings: [one, other],
+    }),
+  }
+
+  (first, second) = ("{spell(before)}{x}{spell(after.0)}", "{spell(before)}{y}{spell(after.1)}")
+  plain = distance(compare_with(spellings, first, second))
+  for at in 0..first.size {
+    doubled = "{first[..at + 1]}{first[at..]}"
+    expect distance(compare_with(spellings, doubled, second)) <= plain
+    expect distance(compare_with(spellings, second, doubled)) <= plain
+  }
+}
+
+table distance(likeness: Likeness) -> Int {
+  :same_letters or :same_sound(_)     => 0
+  :one_letter_apart or :shares_a_word => 1
+  :different                          => 2
+}
