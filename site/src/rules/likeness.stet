@@ -42,7 +42,14 @@ pub fn Matcher.compare(self, first: Name, second: Name) -> Likeness {
 
   if first.letters == second.letters { return :same_letters }
   var walk = @walk(first.letters, second.letters)
-  if walk.end() is some(end) { return :same_sound(walk.swaps_to(end)) }
+  if walk.end() is some(end) {
+    // "i = ee" explains Ramdin and Ramdeen better than "in = een" does.
+    plain = @walk(first.letters, second.letters, is_plain: true)
+    return :same_sound(
+      if plain.end() is some(last) { plain.swaps_to(last) } else { walk.swaps_to(end) }
+    )
+  }
+
   if min(first.letters.size, second.letters.size) >= least_letters_for_slip {
     walk.slip(self)
     if walk.end() is not none { return :one_letter_apart }
@@ -60,15 +67,22 @@ fn Matcher.is_word_of(self, part: Name, whole: Name) -> Bool {
 data Step { first: Size, second: Size, from: Size }
 
 // Each pair of places is visited once, so no set of equivalences can make a walk take long.
-type Walk { first: [u8], second: [u8], steps: List<Step> }
+type Walk { first: [u8], second: [u8], stretches_pieces: Bool, steps: List<Step> }
   claim every step in @steps {
     step.from < @steps.size
       and @steps[step.from].first <= step.first <= @first.size
       and @steps[step.from].second <= step.second <= @second.size
   }
 
-fn Matcher.walk(self, first: [u8], second: [u8]) -> Walk {
-  var walk = Walk { first, second, steps: [Step { first: 0, second: 0, from: 0 }] }
+// A plain walk takes each equivalence's spellings letter for letter.
+fn Matcher.walk(self, first: [u8], second: [u8], is_plain: Bool = false) -> Walk {
+  var walk = Walk {
+    first,
+    second,
+    stretches_pieces: @ignores_doubles and not is_plain,
+    steps: [Step { first: 0, second: 0, from: 0 }],
+  }
+
   walk.spread(self, 0)
   walk
 }
@@ -82,9 +96,9 @@ fn Walk.spread(edit self, matcher: Matcher, start: Size) {
       if @first[i] == @second[j] { @advance(from, 1, 1) }
       if matcher.swaps.get(@first[i]) is some(swaps) {
         for swap in swaps {
-          if @first[i..].starts_with(swap.first) and @second[j..].starts_with(swap.second) {
-            @advance(from, swap.first.size, swap.second.size)
-          }
+          in_first = @letters_spelling(swap.first, @first[i..]) else continue
+          in_second = @letters_spelling(swap.second, @second[j..]) else continue
+          @advance(from, in_first, in_second)
         }
       }
     }
@@ -96,6 +110,21 @@ fn Walk.spread(edit self, matcher: Matcher, start: Size) {
 
     from += 1
   }
+}
+
+// How many of the letters spell the piece, if they begin with it. "ddh" is a stretched "dh".
+fn Walk.letters_spelling(self, piece: [u8], letters: [u8]) -> Size? {
+  var matched = 0
+  for at, letter in letters {
+    if matched < piece.size and letter == piece[matched] {
+      matched += 1
+      if matched == piece.size { return at + 1 }
+    } else if not (@stretches_pieces and is_repeat(letters, at)) {
+      return none
+    }
+  }
+
+  none
 }
 
 fn is_repeat(letters: [u8], at: Int) -> Bool {

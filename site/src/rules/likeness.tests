@@ -17,6 +17,7 @@ expect compare("Sukhia", "Sookia") == :same_sound([swap("u", "oo"), swap("kh", "
 expect compare("Lakshmi", "Lutchmee")
   == :same_sound([swap("a", "u"), swap("ksh", "tch"), swap("i", "ee")])
 
+expect compare("Ramdin", "Ramdeen") == :same_sound([swap("i", "ee")])
 expect compare("Kalu", "Kallu") == :same_sound([swap("", "l")])
 expect compare("Sukhia", "Dookhia") == :one_letter_apart
 expect compare("Sukhia Devi", "Sookhia") == :shares_a_word
@@ -63,17 +64,25 @@ fn spell(word: [Letter]) -> Text { word.map(letter => Text(letter.name)).join(""
 // A slow model, which tries every way to cut the two names into matching pieces.
 data Model { first: Text, second: Text, pairs: List<(Text, Text)>, ignores_doubles: Bool }
 
+// A piece has two letters at most, and a word has five.
+fn Model.ways_to_write(self, piece: Str) -> List<Text> {
+  List.filled_by(
+    if @ignores_doubles and piece.size == 2 { 4 } else { 1 },
+    extra => piece[..1].repeat(extra) + piece,
+  )
+}
+
 fn Model.fits(self, i: Int, j: Int, slips: Int) -> Bool {
   if i > @first.size or j > @second.size { return false }
   (a, b) = (@first[i..], @second[j..])
   if a == "" and b == "" { return true }
   for (x, y) in @pairs + [("a", "a"), ("b", "b"), ("c", "c")] {
-    if a.starts_with(x) and b.starts_with(y) and @fits(i + x.size, j + y.size, slips) {
-      return true
-    }
-
-    if a.starts_with(y) and b.starts_with(x) and @fits(i + y.size, j + x.size, slips) {
-      return true
+    for (own, other) in [(x[..], y[..]), (y[..], x[..])] {
+      for p in @ways_to_write(own).filter(it => a.starts_with(it)) {
+        for q in @ways_to_write(other).filter(it => b.starts_with(it)) {
+          if @fits(i + p.size, j + q.size, slips) { return true }
+        }
+      }
     }
   }
 
