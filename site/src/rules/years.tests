@@ -14,6 +14,17 @@ expect read_years("after 1870s")?.text() == "1880 or later"
 expect read_years("before 1880")?.text() == "1879 or earlier"
 expect read_years("20") is none
 
+test "a century isn't its first ten years" { expect read_years("the 1800s") == span(1800, 1899) }
+
+test "a range that's open at one end isn't a single year" {
+  expect read_years(each("from 1870", "1870–")) == span(1870, 1999)
+  expect read_years(each("to 1880", "-1880")) == span(1700, 1880)
+}
+
+test "a short year of birth isn't an age" {
+  expect read_age(each("born in the 50s", "born 52", "’52")) is none
+}
+
 test "what can't be read is never guessed at" {
   expect read_age(
     each("", "old", "not 20", "<12", "6 months", "25-18", "185", "under 0", "20-1850", "1875s")
