@@ -39,3 +39,46 @@ test "no typing makes the reader panic" (text: Text, number: Int) {
 expect span(1850, 1855).gap(span(1855, 1860)) == 0
 expect span(1850, 1855).gap(span(1858, 1859)) == 3
 expect span(1858, 1859).gap(span(1850, 1855)) == 3
+
+type TrueYear = Int where 1800 <= it <= 1910
+type TrueAge = Int where 10 <= it <= 90
+type Slack = Int where 0 <= it <= 9
+
+// The ways in which someone might truthfully give a number, when they're out by this much.
+fn true_phrases(truth: Int, below: Int, above: Int) -> List<Text> {
+  (low, high, decade) = (truth - below, truth + above, truth / 10 * 10)
+  [
+    "{truth}", "about {truth + min(above, 2)}", "{decade}s", "the {decade}’s", "{low}–{high}",
+    "between {low} and {high}", "from {low} to {high}", "{low} or {high}", "before {high + 1}",
+    "after {low - 1}", "from {low}", "from about {low}", "{low}-", "{low} to", "to {high}",
+    "to about {high}", "–{high}", "from the {low / 10 * 10}s",
+  ]
+}
+
+test "a true account of a year is read as years that include it" (
+  year: TrueYear,
+  below: Slack,
+  above: Slack,
+) {
+  for phrase in true_phrases(year, below, above) + ["the {year / 100 * 100}s"] {
+    read = read_years(phrase) else panic("{phrase} wasn't read")
+    expect read.low <= year <= read.high
+    expect read_age(phrase) == Age.born(read) and read_age("born {phrase}") == Age.born(read)
+  }
+}
+
+test "a true account of an age is read as ages that include it" (
+  age: TrueAge,
+  below: Slack,
+  above: Slack,
+) {
+  for phrase in true_phrases(age, below, above) + ["a {age}-year-old", "age - {age}"] {
+    some(:aged(read)) = read_age(phrase) else panic("{phrase} wasn't read as an age")
+    expect read.low <= age <= read.high
+
+    // The same digits might be the end of a year, and then the century isn't guessed.
+    expect read_age("born {phrase}") is none
+  }
+
+  expect read_age("{each("'", "’", "‘")}{age}") is none
+}
