@@ -64,7 +64,8 @@ made. The weights are a judgment, and haven't been tried on real records.
 - Names are compared by their letters from A to Z, ignoring case, accents and spaces. Equivalences
   don't chain. Names are close if they're one more letter apart and have at least four, or if one is
   a word of the other.
-- "Young" is 15 to 25, and "about" adds two years on each side.
+- "Young" is 15 to 25, and "about" adds two years on each side. "The 1800s" is the whole century,
+  "from 1870" and "1870–" have no end, and "born in the 50s" isn't searched, since it has no century.
 
 ## The code
 

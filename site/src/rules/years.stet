@@ -13,7 +13,7 @@ const vagueness = 2
 
 const idle_words: List<Text> = [
   "a", "an", "age", "aged", "and", "between", "born", "from", "in", "man", "old", "or", "the", "to",
-  "woman", "year", "years",
+  "woman", "year", "years", "-",
 ]
 
 // The number of years between two spans, which is 0 if they overlap.
@@ -36,8 +36,10 @@ pub fn read_years(text: Str) -> Span? { read_span(words_of(text), years) }
 
 pub fn read_age(text: Str) -> Age? {
   words = words_of(text)
-  if stage_of_life(words.join(" ")) is some(span) { return Age.aged(span) }
-  if read_span(words, ages) is some(span) { return Age.aged(span) }
+  if stage_of_life(without_idle(words).join(" ")) is some(span) { return Age.aged(span) }
+
+  // In "born 52", the number is the end of a year.
+  if not words.has("born") and read_span(words, ages) is some(span) { return Age.aged(span) }
   Age.born(try read_span(words, years))
 }
 
@@ -48,19 +50,26 @@ table stage_of_life(words: Str) -> Span? {
   else                     => none
 }
 
+// An apostrophe is dropped from "1870's", but not from "'52", which is no age either.
 fn words_of(text: Str) -> List<Text> {
-  var spaced = text.lower_ascii().replace("~", " about ").replace("'", "").replace("’", "")
-  for mark in ["-", "–", "—", ".", ",", "?"] { spaced = spaced.replace(mark, " ") }
-  spaced.words().list().map(word => Text(word)).filter(word => not idle_words.has(word))
+  var spaced = text.lower_ascii().replace("~", " about ").replace("'s", "s").replace("’s", "s")
+  for dash in ["–", "—"] { spaced = spaced.replace(dash, "-") }
+
+  // The dash means "to" in "born -1850", but not in "born - 1850".
+  spaced = spaced.replace(" - ", "-").replace(" -", " to ").replace("-", " - ")
+  for mark in [".", ",", "?"] { spaced = spaced.replace(mark, " ") }
+  spaced.words().list().map(word => Text(word))
 }
+
+fn without_idle(words: [Text]) -> List<Text> { words.filter(word => not idle_words.has(word)) }
 
 // A word that isn't known gives none, so that "not 20" is never taken for 20.
 fn read_span(words: [Text], limits: Span) -> Span? {
-  (low, high) = match words {
-    [word] => try read_one(word, limits)
+  (low, high) = match without_idle(words) {
+    [word] => opened(try read_one(word, limits), words, limits)
     ["about" | "around" | "circa" | "ca" | "c", word] => {
       (first, last) = try read_one(word, limits)
-      (first - vagueness, last + vagueness)
+      opened((first - vagueness, last + vagueness), words, limits)
     }
     ["before" | "under", word] => (limits.low, (try read_one(word, limits)).0 - 1)
     ["after" | "over", word] => ((try read_one(word, limits)).1 + 1, limits.high)
@@ -72,11 +81,18 @@ fn read_span(words: [Text], limits: Span) -> Span? {
   Span { low: max(low, limits.low), high: min(high, limits.high) }
 }
 
-// Reads a number, or a decade such as "1870s".
+// With only one number, "from", "to" or a dash leaves the range open, as in "1870–" or "to 1880".
+fn opened(range: (Int, Int), words: [Text], limits: Span) -> (Int, Int) {
+  if words.has("from") or words[words.size - 1] is "to" | "-" { return (range.0, limits.high) }
+  if words.has("to") or words[0] == "-" { (limits.low, range.1) } else { range }
+}
+
+// Reads a number, a decade such as "1870s", or a century such as "1800s".
 fn read_one(word: Str, limits: Span) -> (Int, Int)? {
   number = try (word.strip_suffix("s") else word).to_int()
   if not limits.low <= number <= limits.high { return none }
   if not word.ends_with("s") { return (number, number) }
+  if number >= years.low and number % 100 == 0 { return (number, number + 99) }
   if number % 10 == 0 { (number, number + 9) } else { none }
 }
 

@@ -12,6 +12,9 @@ expect read_age("1850–55") == Age.born(span(1850, 1855))
 expect read_years("the 1870's") == span(1870, 1879)
 expect read_years("after 1870s")?.text() == "1880 or later"
 expect read_years("before 1880")?.text() == "1879 or earlier"
+expect read_age("born - 1850") == Age.born(span(1850, 1850))
+expect read_age("a 20-year-old") == Age.aged(span(20, 20))
+expect read_years("1850 - 55") == span(1850, 1855)
 expect read_years("20") is none
 
 test "a century isn't its first ten years" { expect read_years("the 1800s") == span(1800, 1899) }
