@@ -100,6 +100,20 @@ test "two tabs edit one story without losing each other's changes" {
   expect one.texts(css(".member h4")) == ["Ancestor"]
 }
 
+test "agreeing to remove the brother doesn't remove someone whom another tab has put there" {
+  (one, other) = (open_tab("/"), open_tab("/"))
+  one.click("Remove Brother")
+  other.click("Remove Brother")
+  other.click("Remove")
+  other.click("Add someone who traveled with them")
+  other.type("Companion: Relation", "mother")
+  other.type("Mother: Name", "Janki")
+  one.click("Remove")
+  expect one.texts(css(".member h4")) == ["Ancestor", "Mother"]
+  expect other.value("Mother: Name") == "Janki"
+  expect one.is_visible("The story was changed in another tab, so nobody was removed.")
+}
+
 // Every entry has to be tried as the ancestor here, with five relatives for each.
 test "the heaviest story is searched" {
   set_time_limit(120s)
