@@ -5,7 +5,7 @@ import ./archive/archive { invent_voyages }
 import ./archive/samples { sample_story }
 import ./report/report { report }
 import ./rules/register { Port, Relation, Sex }
-import ./rules/story { Story, Typed, Who }
+import ./rules/story { Relative, Story, Typed, Who }
 
 pub live voyages = invent_voyages()
 
@@ -48,7 +48,7 @@ pub fn set_relation(id: Int, relation: Relation) {
   @saved_story.change(story => story.set_relation(id, relation))
 }
 
-pub fn remove_relative(id: Int) { @saved_story.change(story => story.remove(id)) }
+pub fn remove_relative(shown: Relative) { @saved_story.change(story => story.remove(shown)) }
 
 // The open candidate stays open if it can, to show who takes the entry's place.
 pub fn rule_out(who: Who, number: Int) {

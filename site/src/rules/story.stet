@@ -106,7 +106,12 @@ pub fn Story.add(edit self, relation: Relation, traveler: Traveler = Traveler {}
   id
 }
 
-pub fn Story.remove(edit self, id: Int) { @relatives.retain(relative => relative.id != id) }
+pub fn Story.remove(edit self, shown: Relative) {
+  // Only what the person was shown is lost, whatever another tab has done since.
+  claim @relatives == (old @relatives).filter(relative => relative != shown)
+
+  @relatives.retain(relative => relative.id != shown.id)
+}
 
 pub fn Story.set_relation(edit self, id: Int, relation: Relation) {
   if edit @relatives.first_where(it => it.id == id) is some(relative) {

@@ -112,7 +112,7 @@ fn remove_relative(role: Str, relative: Relative) {
   question = "Remove the {role.lower_ascii()}, and what you entered about them?"
   if relative.traveler == Traveler {}
       or await dialog.confirm(question, accept: "Remove", is_destructive: true) {
-    research.remove_relative(relative.id)
+    research.remove_relative(relative)
     Window.focus("add-relative")
   }
 }
