@@ -106,11 +106,16 @@ pub fn Story.add(edit self, relation: Relation, traveler: Traveler = Traveler {}
   id
 }
 
-pub fn Story.remove(edit self, shown: Relative) {
+// Returns false if the story no longer has them as they were shown. Ids are used again, so one
+// alone may be someone else's by now.
+pub fn Story.remove(edit self, shown: Relative) -> Bool {
   // Only what the person was shown is lost, whatever another tab has done since.
   claim @relatives == (old @relatives).filter(relative => relative != shown)
+  claim result == (old @relatives).has(shown)
 
-  @relatives.retain(relative => relative.id != shown.id)
+  was_there = @relatives.has(shown)
+  @relatives.retain(relative => relative != shown)
+  was_there
 }
 
 pub fn Story.set_relation(edit self, id: Int, relation: Relation) {

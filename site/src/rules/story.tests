@@ -1,7 +1,7 @@
 test "a story takes five relatives, each with an id of their own" {
   var story = Story {}
   for _ in 0..3 { _ = story.add(:son) }
-  story.remove(Relative { id: 2, relation: :son })
+  expect story.remove(Relative { id: 2, relation: :son })
   expect [story.add(:wife), story.add(:son), story.add(:mother), story.add(:son)] == [4, 5, 6, none]
   expect List.filled_by(5, index => story.role(index))
     == ["First son", "Second son", "Wife", "Third son", "Mother"]

@@ -1,6 +1,7 @@
 // The form for what a family remembers. Every field may be left blank, and each key is saved.
 import icons { Icon }
 import widgets/dialog
+import widgets/toasts
 import ../archive/samples { Sample, sample_story }
 import ../research
 import ../rules/register { Port, Relation }
@@ -112,7 +113,10 @@ fn remove_relative(role: Str, relative: Relative) {
   question = "Remove the {role.lower_ascii()}, and what you entered about them?"
   if relative.traveler == Traveler {}
       or await dialog.confirm(question, accept: "Remove", is_destructive: true) {
-    research.remove_relative(relative)
+    if not research.remove_relative(relative) {
+      toasts.show("The story was changed in another tab, so nobody was removed.", kind: :warning)
+    }
+
     Window.focus("add-relative")
   }
 }
