@@ -68,3 +68,15 @@ test "two whole names can be joined from a finding" {
   tab.click("Spellings and ages")
   expect tab.is_checked("Your own 1")
 }
+
+test "an equivalence that's removed by mistake can be brought back" {
+  tab = open_allowances()
+  tab.click("Add an equivalence")
+  tab.type("Spellings of Your own 1", "x, tch")
+  tab.press("enter")
+  tab.type("One spelling", "Laxmi")
+  tab.click("Remove Your own 1")
+  expect trial(tab)[0] == "Conflicts"
+  tab.click("Undo")
+  expect trial(tab) == ["Agrees", "Same sound: a = u, x = tch, i = ee."]
+}
