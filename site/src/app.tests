@@ -1,4 +1,4 @@
-import test_tabs { css, open_tab }
+import test_tabs { BrowserTab, css, open_tab }
 
 with test_tabs
 
@@ -69,4 +69,49 @@ test "no style changes a spelling's case, or cuts it short" {
   expect not styles.contains(
     each("text-transform", "small-caps", "text-overflow", "line-clamp", "hyphens")
   )
+}
+
+const own_story = """
+  \{"ancestor": \{"name": "Ownname"}, "arrival": "Ownyear",
+  "relatives": [\{"id": 1, "relation": "son", "traveler": \{"name": "Ownson"}}]}
+  """
+
+const own_spellings =
+  `{"equivalences": [{"id": 0, "title": "Mine", "spellings": ["Ownx", "Ownz"]}]}`
+
+fn open_own_work(tab: BrowserTab, form: Str) {
+  tab.store(:local, "arrival.story", own_story)
+  tab.store(:local, "arrival.spellings", own_spellings)
+  tab.reload()
+  tab.click(form)
+}
+
+// The buttons are found by tabbing, so one that's added later is tried too. A chip's × is left out,
+// since it edits a field as Backspace does.
+test "no button in the forms loses what was typed, without asking or offering Undo" {
+  form = each("The family’s story", "Spellings and ages")
+  tab = open_tab("/")
+  open_own_work(tab, form)
+  var buttons = List<Text>()
+  while tab.count(css(".forms :focus")) == 1 {
+    if tab.count(css("button:focus:not([role=tab], .chip *)")) == 1 {
+      buttons.push(tab.name_of(css(":focus")))
+    }
+
+    tab.press("tab")
+  }
+
+  expect buttons.size >= 3
+  for button in buttons {
+    open_own_work(tab, form)
+    tab.click(button)
+    for way_back in ["Cancel", "Undo"] {
+      if tab.is_visible(way_back) { tab.click(way_back) }
+    }
+
+    saved =
+      ["arrival.story", "arrival.spellings"].filter_map(key => tab.stored(:local, key)).join("")
+    lost = ["Ownname", "Ownyear", "Ownson", "Ownx", "Ownz"].filter(it => not saved.contains(it))
+    expect (button, lost) == (button, [])
+  }
 }
