@@ -2,7 +2,7 @@
 import storage
 import ./rules/evidence { Judge, Leeway }
 import ./rules/likeness { Matcher }
-import ./rules/spellings { Spellings }
+import ./rules/spellings { Equivalence, Spellings }
 
 const usual_leeway: Leeway = 3
 
@@ -23,6 +23,10 @@ pub fn add(spellings: List<Text>) -> Int { @saved_spellings.change(it => it.add(
 
 pub fn remove(id: Int) {
   @saved_spellings.change(it => it.equivalences.retain(other => other.id != id))
+}
+
+pub fn put_back(removed: Equivalence, place: Size) {
+  @saved_spellings.change(it => it.put_back(removed, place))
 }
 
 pub fn switch(id: Int, is_on: Bool) {

@@ -56,12 +56,21 @@ pub fn Spellings.usual() -> Spellings {
 
 // Puts a new equivalence at the top, and returns its id.
 pub fn Spellings.add(edit self, spellings: List<Text>) -> Int {
-  id = (@equivalences.map(it => it.id).max() else 0) + 1
+  id = @unused_id()
   var number = 1
   while @equivalences.any(it => it.title == "Your own {number}") { number += 1 }
   @equivalences.insert(0, Equivalence { id, title: "Your own {number}", spellings })
   id
 }
+
+// Undoes a removal, unless the same row is back already. A new row may have taken its id.
+pub fn Spellings.put_back(edit self, removed: Equivalence, place: Size) {
+  if @equivalences.has(removed) { return }
+  id = if @find(removed.id) is none { removed.id } else { @unused_id() }
+  @equivalences.insert(min(place, @equivalences.size), Equivalence { ..removed, id })
+}
+
+fn Spellings.unused_id(self) -> Int { (@equivalences.map(it => it.id).max() else 0) + 1 }
 
 pub fn Spellings.find(self, id: Int) -> edit Equivalence? {
   @equivalences.first_where(it => it.id == id)

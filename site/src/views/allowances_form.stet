@@ -2,6 +2,7 @@
 import icons { Icon }
 import widgets/combobox { MultiSelect, Option }
 import widgets/dialog
+import widgets/toasts
 import ../allowances
 import ../report/findings { explain }
 import ../rules/evidence { likeness_verdict }
@@ -77,7 +78,7 @@ view EquivalenceRow(equivalence: Equivalence) {
     <button
       class="ghost icon small"
       aria-label="Remove {equivalence.title}"
-      on.click={allowances.remove(equivalence.id)}
+      on.click={remove(equivalence)}
     >
       <Icon name={icons.trash_2}/>
     </button>
@@ -93,6 +94,16 @@ view EquivalenceRow(equivalence: Equivalence) {
       <small class="warning">"It needs two spellings, in the letters A to Z."</small>
     }
   </li>
+}
+
+action remove(equivalence: Equivalence) {
+  overlap if running
+
+  place = allowances.spellings.equivalences.find(equivalence) else return
+  allowances.remove(equivalence.id)
+  if await toasts.show_with_button("Removed: {equivalence.title}", "Undo") {
+    allowances.put_back(equivalence, place)
+  }
 }
 
 view NameTrial() {

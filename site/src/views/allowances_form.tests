@@ -80,3 +80,16 @@ test "an equivalence that's removed by mistake can be brought back" {
   tab.click("Undo")
   expect trial(tab) == ["Agrees", "Same sound: a = u, x = tch, i = ee."]
 }
+
+test "Undo puts a row back in its place, even if a new one has its id" {
+  tab = open_allowances()
+  tab.click("Remove The short a")
+  tab.click("Undo")
+  expect tab.is_disabled("Restore the usual allowances")
+
+  tab.click("Remove A woman’s name ending")
+  tab.click("Add an equivalence")
+  tab.click("Undo")
+  tab.click("Your own 1")
+  expect tab.is_checked("A woman’s name ending") and not tab.is_checked("Your own 1")
+}
