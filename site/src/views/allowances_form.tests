@@ -93,3 +93,12 @@ test "Undo puts a row back in its place, even if a new one has its id" {
   tab.click("Your own 1")
   expect tab.is_checked("A woman’s name ending") and not tab.is_checked("Your own 1")
 }
+
+test "a browser is told not to translate two spellings that are joined" {
+  tab = open_tab("/")
+  tab.click(css(".ship", showing: "Paper Monsoon"))
+  tab.click(css("[aria-label=Brother] .finding button"))
+  expect tab.count(css(".toast")) == 1 and not tab.has_text(css(".toast"), "Ramdhun")
+  tab.click("Spellings and ages")
+  expect tab.texts(css(".equivalences > :first-child [translate=no]")) == ["Ramdin", "Ramdhun"]
+}
