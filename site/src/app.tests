@@ -115,3 +115,30 @@ test "no button in the forms loses what was typed, without asking or offering Un
     expect (button, lost) == (button, [])
   }
 }
+
+// Wherever one of the names shows, in either case, it has to be marked. A label can't be marked.
+fn expect_untranslated(tab: BrowserTab, names: [Str]) {
+  screen = tab.texts(css("body")).join(" ").lower_ascii()
+  marked = tab.texts(css("[translate=no]")).join(" ").lower_ascii()
+  for name in names {
+    shown = screen.split_text(name).size - 1
+    expect shown > 0
+    expect "{name}: {shown}" == "{name}: {marked.split_text(name).size - 1}"
+    expect tab.count(css("[aria-label*='{name}' i]:not(.chip *), [data-tip*='{name}' i]")) == 0
+  }
+}
+
+test "no part of the page leaves a spelling open to translation" {
+  names = ["ramdhun", "ramdin", "sukhiya", "gazipoor"]
+  tab = open_tab("/")
+  tab.click(css(".ship", showing: "Paper Monsoon"))
+  expect_untranslated(tab, names)
+  tab.click(css("[aria-label=Brother] .finding button"))
+  expect_untranslated(tab, names)
+  tab.click("Spellings and ages")
+  tab.type("One spelling", "Ramdin")
+  tab.type("Another spelling", "Ramdhun")
+  expect_untranslated(tab, names)
+  tab.click("See in the register")
+  expect_untranslated(tab, names)
+}
