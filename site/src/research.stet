@@ -48,7 +48,9 @@ pub fn set_relation(id: Int, relation: Relation) {
   @saved_story.change(story => story.set_relation(id, relation))
 }
 
-pub fn remove_relative(shown: Relative) -> Bool { @saved_story.change(story => story.remove(shown)) }
+pub fn remove_relative(shown: Relative) -> Bool {
+  @saved_story.change(story => story.remove(shown))
+}
 
 // The open candidate stays open if it can, to show who takes the entry's place.
 pub fn rule_out(who: Who, number: Int) {

@@ -28,9 +28,9 @@ spec fn is_spelled(text: Str, name: Name?) -> Bool {
   if name is some(original) { text == original.written } else { text == "" }
 }
 
-pub fn Finding.is_respellable(self) -> Bool {
-  @field is :name | :father | :district and @verdict is :close | :conflicts
-}
+pub fn Finding.is_of_a_name(self) -> Bool { @field is :name | :father | :district }
+
+pub fn Finding.is_respellable(self) -> Bool { @is_of_a_name() and @verdict is :close | :conflicts }
 
 // Something about the voyage, or about two entries together.
 pub data Observation { key label: Text, verdict: Verdict, note: Text }
@@ -88,7 +88,7 @@ pub fn explain(likeness: Likeness) -> Text {
 
 fn swap_text(swap: Swap) -> Text {
   (first, second) = (swap.first.utf8_lossy(), swap.second.utf8_lossy())
-  if first == "" or second == "" { "doubled {first}{second}" } else { "{first} = {second}" }
+  if first == "" or second == "" { "doubled “{first}{second}”" } else { "“{first} = {second}”" }
 }
 
 fn ages(remembered: Age?, written: StatedAge?, year: Year) -> (Text, Text, Text) {

@@ -23,7 +23,7 @@ test "each field is set beside what was remembered" {
 
   rows = Field.all.map(field => finding(judge(), field, person, entry, 1872))
   expect rows.map(row => "{row.remembered}|{row.written}|{row.verdict.name}|{row.note}") == [
-    "Kalu|KALLOO |agrees|Same sound: doubled l, u = oo.",
+    "Kalu|KALLOO |agrees|Same sound: doubled “l”, “u = oo”.",
     "Hari||unknown|The clerk left it blank.",
     "Male|F|conflicts|",
     "Born 1845–1849|20|close|So born 1851–1852: 2 years outside the range.",
@@ -64,5 +64,5 @@ test "a voyage is compared only with what's remembered of it" {
 test "an equivalence that's used twice is named once" {
   (person, entry) =
     (Person { name: Name.read("Ganpat") }, Entry { number: 1, name: Name.read("Gunput") })
-  expect finding(judge(), :name, person, entry, 1860).note == "Same sound: a = u."
+  expect finding(judge(), :name, person, entry, 1860).note == "Same sound: “a = u”."
 }

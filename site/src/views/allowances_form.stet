@@ -8,7 +8,7 @@ import ../report/findings { explain }
 import ../rules/evidence { likeness_verdict }
 import ../rules/names { Name }
 import ../rules/spellings { Equivalence }
-import ./verdicts { VerdictMark }
+import ./verdicts { Quoting, VerdictMark }
 
 pub view AllowancesForm() {
   live leeway = allowances.judge.leeway
@@ -89,7 +89,9 @@ view EquivalenceRow(equivalence: Equivalence) {
       options={[]}
       chosen={@chosen}
       on.change={allowances.respell(equivalence.id, value.map(option => option.value))}
-    />
+    >
+      view chip(option) { <span translate="no">{option.label}</span> }
+    </MultiSelect>
     if not equivalence.is_usable() {
       <small class="warning">"It needs two spellings, in the letters A to Z."</small>
     }
@@ -120,7 +122,7 @@ view NameTrial() {
       if Name.read(@first) is some(one) and Name.read(@second) is some(other) {
         likeness = allowances.judge.matcher.compare(one, other)
         <VerdictMark verdict={likeness_verdict(likeness)}/>
-        <span class="note">{explain(likeness)}</span>
+        <span class="note"><Quoting sentence={explain(likeness)}/></span>
       } else {
         <span class="note">"Type a name in each box."</span>
       }

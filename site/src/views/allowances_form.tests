@@ -41,7 +41,7 @@ test "an equivalence of one's own works once it has two spellings, and until it'
   }
 
   expect not tab.is_visible("It needs two spellings, in the letters A to Z.")
-  expect trial(tab) == ["Agrees", "Same sound: a = u, x = tch, i = ee."]
+  expect trial(tab) == ["Agrees", "Same sound: “a = u”, “x = tch”, “i = ee”."]
   tab.click("Remove Your own 1")
   expect trial(tab)[0] == "Conflicts"
 }
@@ -62,7 +62,7 @@ test "doubled letters can be made to count, and everything can be restored" {
 test "two whole names can be joined from a finding" {
   tab = open_tab("/")
   tab.click(css(".ship", showing: "Paper Monsoon"))
-  tab.click("Treat Ramdin and Ramdhun as the same")
+  tab.click("Brother: Name: Treat as the same")
   expect tab.texts(css(".finding .verdict"))[5] == "Agrees"
   expect tab.texts(css(".member .on-paper"))[5] == "Ramdhun"
   tab.click("Spellings and ages")
@@ -78,7 +78,7 @@ test "an equivalence that's removed by mistake can be brought back" {
   tab.click("Remove Your own 1")
   expect trial(tab)[0] == "Conflicts"
   tab.click("Undo")
-  expect trial(tab) == ["Agrees", "Same sound: a = u, x = tch, i = ee."]
+  expect trial(tab) == ["Agrees", "Same sound: “a = u”, “x = tch”, “i = ee”."]
 }
 
 test "Undo puts a row back in its place, even if a new one has its id" {

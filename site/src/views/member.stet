@@ -7,7 +7,7 @@ import ../report/findings { Finding }
 import ../report/report { Member }
 import ../research
 import ../rules/register { number_text }
-import ./verdicts { Observations, VerdictMark }
+import ./verdicts { Observations, Quoting, VerdictMark }
 
 pub view MemberSection(member: Member) {
   <section class="member" aria-label={member.role}>
@@ -67,6 +67,8 @@ view Comparison(findings: List<Finding>, role: Str) {
         "field" => <span class="topic">{finding.field.label}</span>
         "remembered" => if finding.remembered == "" {
           <span class="blank">"not known"</span>
+        } else if finding.is_of_a_name() {
+          <span translate="no">{finding.remembered}</span>
         } else {
           {finding.remembered}
         }
@@ -74,7 +76,8 @@ view Comparison(findings: List<Finding>, role: Str) {
         else => <div class="finding">
           <VerdictMark verdict={finding.verdict}/>
           <span class="note">
-            {finding.note} if finding.is_respellable() { <SameName finding={finding}/> }
+            <Quoting sentence={finding.note}/>
+            if finding.is_respellable() { <SameName finding={finding} role={role}/> }
           </span>
         </div>
       }
@@ -83,17 +86,16 @@ view Comparison(findings: List<Finding>, role: Str) {
 }
 
 // A family may know that two spellings are one name, where no general equivalence would say so.
-view SameName(finding: Finding) {
+// A notice or a label can't be kept from being translated, so neither quotes them.
+view SameName(finding: Finding, role: Str) {
   fn allow() {
     _ = allowances.add([finding.remembered, finding.written])
-    toasts.show(
-      "“{finding.remembered}” and “{finding.written}” now agree. You can change that under Spellings and ages."
-    )
+    toasts.show("The two spellings now agree. You can change that under Spellings and ages.")
   }
 
   <button
     class="link"
-    aria-label="Treat {finding.remembered} and {finding.written} as the same"
+    aria-label="{role}: {finding.field.label}: Treat as the same"
     on.click={allow()}
   >
     "Treat as the same"
