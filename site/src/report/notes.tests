@@ -1,11 +1,12 @@
 import ../archive/archive { invent_voyages }
 import ../archive/samples { sample_story }
-import ../rules/evidence { Judge }
+import ../rules/evidence { Judge, Leeway }
 import ../rules/likeness { Matcher }
 import ../rules/names { Name }
-import ../rules/register { Entry, Remark, Voyage }
+import ../rules/register { Entry, Relation, Remark, Voyage }
 import ../rules/spellings { Spellings }
-import ../rules/story { Story, Traveler }
+import ../rules/story { Story, Traveler, Typed }
+import ./outlook { question_to_ask }
 import ./report { report }
 import ./wording { allowed_words, unapproved }
 
@@ -144,4 +145,65 @@ test "everyone who's remembered perfectly is found, quoted exactly, and never ca
       }
     }
   }
+}
+
+// Each field is left blank, given as some entry of the ship has it, or given as any text at all.
+type Memory = blank | of_line(u8) | typed(Text)
+data Sketch { name: Memory, father: Memory, age: Memory, district: Memory, ruled_out: u8? }
+type Relatives = List<(Relation, Sketch)> where it.size <= 5
+
+fn Sketch.traveler(self, entries: [Entry]) -> Traveler {
+  var traveler = Traveler {}
+  for (field, memory) in [
+    (Typed.name, @name),
+    (Typed.father, @father),
+    (Typed.age, @age),
+    (Typed.district, @district),
+  ] {
+    match memory {
+      :blank => {}
+      :typed(text) => traveler.set(field, text.first_bytes(60))
+      :of_line(line) => {
+        known = remembering(entries[Int(line) % entries.size])
+        traveler.set(field, match field {
+          :name => known.name
+          :father => known.father
+          :age => known.age
+          :district => known.district
+        })
+      }
+    }
+  }
+
+  if @ruled_out is some(line) {
+    traveler.ruled_out.push(entries[Int(line) % entries.size].number)
+  }
+
+  traveler
+}
+
+// The proofs are about calls that return, so this looks for one that doesn't.
+test "any story gets its candidates, its question and its notes" (
+  ship: u8,
+  ancestor: Sketch,
+  relatives: Relatives,
+  leeway: Leeway,
+) {
+  set_time_limit(120s)
+  voyages = invent_voyages()
+  whole = voyages[Int(ship) % voyages.size]
+  voyage = Frozen.of(Voyage {
+    ship: whole.ship,
+    port: whole.port,
+    day: whole.day,
+    year: whole.year,
+    entries: whole.entries.first_items(12),
+  })
+
+  var story = Story { ancestor: ancestor.traveler(voyage.entries), port: voyage.port }
+  for (relation, sketch) in relatives { _ = story.add(relation, sketch.traveler(voyage.entries)) }
+  lenient = Judge { ..judge(), leeway }
+  found = report([voyage], story, lenient)
+  _ = question_to_ask(found, story, lenient)
+  expect notes(found).lines().count(line => line == caution) == found.candidates.size
 }

@@ -25,6 +25,11 @@ pub fn Weight.points(self, verdict: Verdict) -> Int {
   claim if verdict == :unknown { result == 0 }
   claim if result < 0 { verdict == :conflicts }
 
+  // A clue is worth what "How it works" says that it is.
+  claim if verdict == :agrees { result == @agrees }
+  claim if verdict == :close { result == @close }
+  claim if verdict == :conflicts { result + @conflicts == 0 }
+
   match verdict {
     :agrees => @agrees
     :close => @close
