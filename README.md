@@ -20,19 +20,38 @@ There's no server. The story and the equivalences are kept in the browser.
 
 It's written in Stet, whose pages are experimental. It has only been tried in Chromium.
 
+## Questions for the owner
+
+The brief doesn't settle these, and each can mislead a family.
+
+1. **Should a missing relative count against a group?** It costs nothing now. Nursoo, 22, son of
+   Dhondu, with a brother Ramdin, gives an A that "fits better than the others", with no brother
+   aboard. Such groups could go below every whole one, but then a brother whose name a clerk garbled
+   would bury the right ancestor.
+2. **Should a remark about a third person count, and relatives be compared with each other?** Neither
+   does now. Sukhia, 27, of Ranchi, with a husband Ramdin, gives an A with no conflict, though her
+   entry says that she's the wife of another man. That remark is shown, and could be a conflict.
+3. **Should relatives be able to make up for an ancestor's name that conflicts?** Only the ancestor's
+   own fields can now, so a blank among those can decide it. Lakhia, a woman of 19, with a brother
+   Ramdin, 25, finds Sookhia only if her father's name is typed too. If every entry were tried, any
+   large household would come before the one entry that has the right name.
+4. **Which words in a name field mean a blank?** Only "unknown", "not known", "don't know", "none"
+   and "n/a" do. "Not sure" and "inconnu" are searched as names, and conflict with everyone. Of a
+   name in two scripts, only the letters A to Z are searched, with no warning.
+
 ## The rules, and how each is checked
 
 The proofs run from the story as it was typed, through the search and its report, to the saved
-notes. They're about calls that return, and don't rule out a panic. What the page draws is only
-tested.
+notes. They're about calls that return, and don't rule out a panic, which a test of drawn stories
+looks for. What the page draws is only tested.
 
 | Rule | Proved | Only tested |
 |-|-|-|
 | One entry never stands for two relatives | The travelers in a candidate have entries with different numbers. An entry that's named as fitting about as well isn't one of theirs. | That the page shows those entries, and that no number is used on two voyages. |
 | People who traveled together share a voyage | Every entry in a candidate is in the register of its voyage, and so is any that's named as fitting about as well. | That the page names that ship, and shows a relative who's only on another as not found. |
 | A blank never counts against a candidate | A candidate's points are just the sum of its clues, where a blank field, year or port and a missing relative each add 0. Rubbing out a field or a remark takes no points from a clue that isn't about it, and never makes two entries conflict. An entry scores below 0 only if it has a conflict. If it has an agreement, isn't ruled out, and neither it nor its voyage has a conflict, the search lists it as an ancestor. If the ancestor's name is blank on either side, the entry's best group is listed whenever it scores above 0, unless it's ruled out. | That empty text, "unknown" and text which can't be read are taken as blanks. |
-| Original spellings are shown unchanged | Reading a name keeps its text. Each traveler's findings have the name, father's name, sex, age and district of that traveler's own entry, unchanged. The saved notes quote those under the entry's number. | That the page's cards, tables and registers show them so. That remarks, and the sentences which quote a name, have them unchanged. That a browser is told not to translate them there, and that no style changes their case. |
-| No match is presented as proven | The outlook says that several groups fit about equally well whenever a group with another ancestor is within 4 points of A, or a free entry in one relative's place would be. Otherwise it says that A could still be another family. The saved notes have that line, and a caution for each candidate. | That the page shows both, and that nothing else announces a match: the candidates and the notes may use only the words in report/wording.tests, and two results are read back in full. |
+| Original spellings are shown unchanged | Reading a name keeps its text. Each traveler's findings have the name, father's name, sex, age and district of that traveler's own entry, unchanged. The saved notes quote those under the entry's number. | That the page's cards, tables and registers show them so. That remarks, and the sentences which quote a name, have them unchanged. That a browser is told not to translate them, except in the label of a chip's ×, and that no style changes their case. |
+| No match is presented as proven | The outlook says that several groups fit about equally well whenever the search lists another within 4 points of A, or one of A's relatives has a rival (see below). Otherwise it says that A could still be another family. The saved notes have that line, and a caution for each candidate. | That the page shows both, and that nothing else announces a match: the candidates and the notes may use only the words in report/wording.tests, and two results are read back in full. |
 
 It's also proved that:
 
@@ -45,12 +64,16 @@ It's also proved that:
   ruled out or scores below 0. The page lists five of them, and counts the rest.
 - **The candidates are the search's first four groups,** in order of points. Each traveler is
   compared with what was typed about them, and the report has the verdict on every clue.
+- **A clerk's remark conflicts** just when it gives one of two entries a relation to the other that
+  the story doesn't allow. Finding the remark, and passing its verdict on, are only tested.
+- **Removing a relative loses only the one who was shown,** and only if they're unchanged. That the
+  page passes on the one that it asked about is only tested.
 
-The proofs take each clue's verdict as given, apart from what they say of blanks. So whether two
-names, ages or remarks agree is only tested, as is reading an age or a year from text. Comparing
-names is tested against a slow model. The order of the entries that fit about as well, and the tally
-on each card, are only tested too. That no two lines of one register share a number is checked whenever a voyage is
-made. The weights are a judgment, and haven't been tried on real records.
+The proofs take the other verdicts as given, apart from what they say of blanks. So whether two
+names or ages agree is only tested, as is reading an age or a year from text. Comparing names is
+tested against a slow model. The order of a relative's rivals, and the tally on each card, are only
+tested too. That no two lines of one register share a number is checked whenever a voyage is made.
+The weights are a judgment, and haven't been tried on real records.
 
 ## Where the brief was silent
 
@@ -60,6 +83,8 @@ made. The weights are a judgment, and haven't been tried on real records.
 - An entry is tried as the ancestor unless its name conflicts and its own fields score below 0.
   Relatives are compared with the ancestor, and not with each other.
 - A relative who isn't found costs a group nothing, and is shown as missing.
+- Each ancestor gives one candidate. Other entries for a relative are named beside it, and two
+  relatives changing places isn't counted as another group.
 - A conflict in the port or the year takes points off, but doesn't exclude a voyage.
 - Names are compared by their letters from A to Z, ignoring case, accents and spaces. Equivalences
   don't chain. Names are close if they're one more letter apart and have at least four, or if one is
