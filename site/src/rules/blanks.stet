@@ -157,7 +157,6 @@ pub proof fn one_agreement_is_enough(
   }
 
   spec alone: List<Size?> = List.filled(query.relatives.size, none)
-  prove could_be(voyage, line, alone, query, judge)
 
   // The entry scores above 0 even with no relative found, so its best group does too.
   prove group_clues(judge, query, voyage, entry, alone) > 0
@@ -187,6 +186,4 @@ pub proof fn a_blank_name_hides_no_family(
       group.voyage == voyage and group.ancestor_line == line and group.points >= points
     }
   }
-
-  prove could_be(voyage, line, seats, query, judge)
 }

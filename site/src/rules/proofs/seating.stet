@@ -99,8 +99,6 @@ proof fn the_best_leaves_no_line_free(best: Seating, offers: [Offers], end: Size
       }
     }
   } by {
-    seating_one(offers, best.lines, who, line)
-
     // If the line were free, this seating would be possible, and better.
     prove best.lines.has(line) or is_possible(offers, best.lines.with_item_at(who, line), end)
   }
