@@ -89,6 +89,7 @@ fn open_own_work(tab: BrowserTab, form: Str) {
 // The buttons are found by tabbing, so one that's added later is tried too. A chip's × is left out,
 // since it edits a field as Backspace does.
 test "no button in the forms loses what was typed, without asking or offering Undo" {
+  set_time_limit(120s)
   form = each("The family’s story", "Spellings and ages")
   tab = open_tab("/")
   open_own_work(tab, form)
