@@ -135,3 +135,38 @@ test "a brother who's behind only by a blank is shown, and A isn't said to be th
   expect found.candidates[0].members[1].rivals == [30]
   expect outlook(found) == "A and other groups that have the same ancestor fit about equally well."
 }
+
+// A candidate's ship, its points and its entries.
+fn Candidate.outline(self) -> Text {
+  numbers = @members.map(member => member.entry.map(it => number_text(it.number)) else "nobody")
+  "{@voyage.ship} {@points}: {numbers.join(", ")}"
+}
+
+fn Member.remark_finding(self) -> Text? {
+  tie = try @ties.first_where(it => it.label == "Clerk’s remark")
+  "{tie.verdict.name}: {tie.note}"
+}
+
+test "another man's wife is offered only with a conflict, which quotes the clerk" {
+  var story = Story { ancestor: Traveler { name: "Sukhia", age: "27", district: "Ranchi" } }
+  _ = story.add(:husband, Traveler { name: "Ramdin" })
+  couple = report(invent_voyages(), story, judge()).candidates[0]
+  expect couple.outline() == "Paper Lotus 24: X2821, X2820"
+  expect couple.members[1].remark_finding() == "agrees: The clerk wrote “Wife of X2820”."
+
+  story.relatives[0].traveler.ruled_out.push(2820)
+  strangers = report(invent_voyages(), story, judge()).candidates[1]
+  expect strangers.outline() == "Paper Lotus 16: X2821, X2818"
+  expect strangers.members[1].remark_finding() == "conflicts: The clerk wrote “Wife of X2820”."
+}
+
+test "being someone's wife is no conflict with having a brother" {
+  found = report(invent_voyages(), sample_story(:sister), judge())
+  expect found.candidates.map(it => it.outline()) == [
+    "Paper Heron 36: X2534, X2535",
+    "Paper Lotus 32: X2817, X2818",
+    "Paper Lotus 23: X2821, X2818",
+    "Paper Monsoon 21: X2212, X2213",
+  ]
+  expect found.candidates[2].members[1].remark_finding() is none
+}
