@@ -217,3 +217,19 @@ fn remarks(relation: Relation, relative: Entry, ancestor: Entry) -> Verdict {
   fits_backward = backward == :companion or backward.is_returned_by(relation)
   if fits_forward and fits_backward { :agrees } else { :conflicts }
 }
+
+// Two entries never pass for a couple if the clerk married either of them to someone else.
+pub proof fn a_couple_has_no_other_spouse(
+  judge: Judge,
+  relation: Relation,
+  relative: Entry,
+  ancestor: Entry,
+) {
+  require relation is :husband | :wife
+  require judge.tie(:remark, relation, relative, ancestor) != :conflicts
+  claim every entry in [relative, ancestor] {
+    if entry.remark is some(remark) and remark.relation is :husband | :wife {
+      remark.number == relative.number or remark.number == ancestor.number
+    }
+  }
+}
