@@ -28,16 +28,21 @@ The brief doesn't settle these, and each can mislead a family.
    Dhondu, with a brother Ramdin, gives an A that "fits better than the others", with no brother
    aboard. Such groups could go below every whole one, but then a brother whose name a clerk garbled
    would bury the right ancestor.
-2. **Should a remark about a third person count, and relatives be compared with each other?** Neither
-   does now. Sukhia, 27, of Ranchi, with a husband Ramdin, gives an A with no conflict, though her
-   entry says that she's the wife of another man. That remark is shown, and could be a conflict.
-3. **Should relatives be able to make up for an ancestor's name that conflicts?** Only the ancestor's
+2. **Should relatives be able to make up for an ancestor's name that conflicts?** Only the ancestor's
    own fields can now, so a blank among those can decide it. Lakhia, a woman of 19, with a brother
    Ramdin, 25, finds Sookhia only if her father's name is typed too. If every entry were tried, any
    large household would come before the one entry that has the right name.
-4. **Which words in a name field mean a blank?** Only "unknown", "not known", "don't know", "none"
+3. **Which words in a name field mean a blank?** Only "unknown", "not known", "don't know", "none"
    and "n/a" do. "Not sure" and "inconnu" are searched as names, and conflict with everyone. Of a
    name in two scripts, only the letters A to Z are searched, with no warning.
+
+## The owner's rulings, and their limits
+
+- **Someone else's wife or husband is a conflict.** If the story has a husband or a wife, and either
+  of the couple's entries says "Wife of" or "Husband of" a third entry, their "Clerk's remark"
+  conflicts. It counts once, and quotes the remark. Other remarks about a third person count for
+  nothing, and so does that one if no entry is found for the spouse. Relatives are compared only with
+  the ancestor, so a mother can still be the wife of someone other than the father.
 
 ## The rules, and how each is checked
 
@@ -65,7 +70,8 @@ It's also proved that:
 - **The candidates are the search's first four groups,** in order of points. Each traveler is
   compared with what was typed about them, and the report has the verdict on every clue.
 - **A clerk's remark conflicts** just when it gives one of two entries a relation to the other that
-  the story doesn't allow. Finding the remark, and passing its verdict on, are only tested.
+  the story doesn't allow, or marries one of a couple to a third entry. Finding a remark of the first
+  kind and passing its verdict on are only tested, as is quoting either kind.
 - **Removing a relative loses only the one who was shown,** and only if they're unchanged. That the
   page passes on the one that it asked about is only tested.
 
@@ -81,7 +87,6 @@ The weights are a judgment, and haven't been tried on real records.
 - A blank scores nothing, so an entry that agrees in that field still ranks above it. A group is
   listed only if its points add up to more than 0.
 - An entry is tried as the ancestor unless its name conflicts and its own fields score below 0.
-  Relatives are compared with the ancestor, and not with each other.
 - A relative who isn't found costs a group nothing, and is shown as missing.
 - Each ancestor gives one candidate. Other entries for a relative are named beside it, and two
   relatives changing places isn't counted as another group.

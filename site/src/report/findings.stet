@@ -1,7 +1,7 @@
 // Puts each verdict into words, beside what was remembered and what was written.
 import fields
 import ../rules/evidence {
-  Field, Judge, Person, Tie, Verdict, is_filled, judge_port, least_parent_age, remark_about,
+  Field, Judge, Person, Tie, Verdict, is_filled, judge_port, least_parent_age, relevant_remark,
 }
 import ../rules/likeness { Likeness, Swap }
 import ../rules/names { Name }
@@ -192,7 +192,10 @@ fn tie_note(tie: Tie, relation: Relation, relative: Entry, ancestor: Entry) -> T
       "Aged {own} when the ancestor was {other}. A parent is taken to be {least_parent_age} or more years older."
     }
     :remark => {
-      remarks = [remark_about(relative, ancestor), remark_about(ancestor, relative)]
+      remarks = [
+        relevant_remark(relation, relative, ancestor),
+        relevant_remark(relation, ancestor, relative),
+      ]
       "The clerk wrote {remarks.filter_map(remark => "“{(try remark).text()}”").join(" and ")}."
     }
     :neighbors => {

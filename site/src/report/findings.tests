@@ -66,3 +66,19 @@ test "an equivalence that's used twice is named once" {
     (Person { name: Name.read("Ganpat") }, Entry { number: 1, name: Name.read("Gunput") })
   expect finding(judge(), :name, person, entry, 1860).note == "Same sound: “a = u”."
 }
+
+test "a couple's conflict quotes each remark that counts, and no other" {
+  wife = Entry { number: 20, remark: Remark { relation: :wife, number: 19 } }
+  notes = [(Relation.husband, 9), (Relation.husband, 20), (Relation.son, 9)].flat_map(
+    ((relation, number)) => {
+      man = Entry { number: 10, remark: Remark { relation, number } }
+      tie_observations(judge(), :husband, man, wife).map(it => "{it.verdict.name}: {it.note}")
+    }
+  )
+
+  expect notes == [
+    "conflicts: The clerk wrote “Husband of X9” and “Wife of X19”.",
+    "conflicts: The clerk wrote “Husband of X20” and “Wife of X19”.",
+    "conflicts: The clerk wrote “Wife of X19”.",
+  ]
+}

@@ -1,7 +1,7 @@
 // Compares what a family remembers with what a register says, one clue at a time.
 import ./likeness { Likeness, Matcher }
 import ./names { Name }
-import ./register { Entry, Port, Relation, Remark, Sex, Voyage, Year, birth_years }
+import ./register { Bond, Entry, Port, Relation, Remark, Sex, Voyage, Year, birth_years }
 import ./years { Age, Span }
 
 // What's remembered of one traveler. `ruled_out` has the numbers of entries that aren't them.
@@ -179,10 +179,24 @@ fn Judge.generation(self, parent: Entry, child: Entry) -> Verdict {
   @years_out(least_parent_age - (older - younger))
 }
 
-// The entry's remark, if that's about the other one. A remark about a third person is no evidence.
-pub fn remark_about(entry: Entry, other: Entry) -> Remark? {
+// The entry's remark, if that's about the other one.
+fn remark_about(entry: Entry, other: Entry) -> Remark? {
   remark = try entry.remark
   if remark.number == other.number { remark } else { none }
+}
+
+// Whether the story has the two as a couple, and the clerk married this one to a third entry.
+fn has_other_spouse(relation: Relation, entry: Entry, other: Entry) -> Bool {
+  remark = entry.remark else return false
+  relation.bond == Bond.spouse
+    and remark.relation.bond == Bond.spouse
+    and remark.number != entry.number
+    and remark.number != other.number
+}
+
+// The entry's remark, if it's evidence about the two. Most remarks about a third person aren't.
+pub fn relevant_remark(relation: Relation, entry: Entry, other: Entry) -> Remark? {
+  if has_other_spouse(relation, entry, other) { entry.remark } else { remark_about(entry, other) }
 }
 
 // What one person may be to another who is their `relation`.
@@ -204,8 +218,22 @@ fn remarks(relation: Relation, relative: Entry, ancestor: Entry) -> Verdict {
   spec other = remark_about(ancestor, relative)?.relation else :companion
   spec is_contradicted = (own != :companion and own != relation)
     or (other != :companion and not is_converse(other, relation))
-  claim (result == :conflicts) == (relation != :companion and is_contradicted)
-  claim (result == :unknown) == (own == :companion and other == :companion)
+  spec is_married_elsewhere = relation is :husband | :wife and any entry in [relative, ancestor] {
+    entry.remark is some(remark)
+      and remark.relation is :husband | :wife
+      and remark.number != relative.number
+      and remark.number != ancestor.number
+  }
+
+  claim (result == :conflicts)
+    == (is_married_elsewhere or (relation != :companion and is_contradicted))
+  claim (result == :unknown)
+    == (own == :companion and other == :companion and not is_married_elsewhere)
+
+  if has_other_spouse(relation, relative, ancestor)
+      or has_other_spouse(relation, ancestor, relative) {
+    return :conflicts
+  }
 
   forward = remark_about(relative, ancestor)?.relation else :companion
   backward = remark_about(ancestor, relative)?.relation else :companion

@@ -75,9 +75,22 @@ test "a parent whose sex is blank keeps a likeness to the child's father, and is
     == :conflicts
 }
 
-test "a remark about someone else, or a distant line, is no evidence" {
+test "a sister's marriage, or a distant line, is no evidence" {
   wife = Entry { number: 14, remark: Remark { relation: :wife, number: 15 } }
   expect judge().kinship(:sister, wife, Entry { number: 10 }) == 0
+}
+
+test "a marriage to a third entry costs a couple 8 points, whichever of them has it, or if both do" {
+  (man, woman) = (Entry { number: 10 }, Entry { number: 20 })
+  husband = Entry { ..man, remark: Remark { relation: :husband, number: 9 } }
+  wife = Entry { ..woman, remark: Remark { relation: :wife, number: 19 } }
+  her_husband = Entry { ..man, remark: Remark { relation: :husband, number: 20 } }
+  for (he, she) in [(husband, woman), (man, wife), (husband, wife), (her_husband, wife)] {
+    expect judge().kinship(:husband, he, she) == -8 and judge().kinship(:wife, she, he) == -8
+  }
+
+  sister = Entry { ..woman, remark: Remark { relation: :sister, number: 19 } }
+  expect judge().kinship(:wife, sister, man) == 0 and judge().kinship(:companion, wife, man) == 0
 }
 
 test "a voyage is compared by its year and its port" {

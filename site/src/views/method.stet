@@ -19,6 +19,10 @@ pub view Method() {
       <p>
         "Two names agree if your equivalences turn one into the other, and are close if one more letter would. Ages and years agree inside the remembered range, and are close within your leeway. You can write “young”, “about 20”, “18–25”, “the 1850s” or “before 1880”."
       </p>
+      <h3>"The clerk’s remarks"</h3>
+      <p>
+        "Each relative is compared with your ancestor alone, and a remark counts if it joins those two. For a husband or a wife, it also conflicts if either entry says “Wife of” or “Husband of” someone else. Other remarks about a third person count for nothing."
+      </p>
       <h3>"Blanks"</h3>
       <p>
         "A field that the clerk left blank, or that you did, scores nothing either way. Only a conflict takes points off."
