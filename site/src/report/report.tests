@@ -170,3 +170,24 @@ test "being someone's wife is no conflict with having a brother" {
   ]
   expect found.candidates[2].members[1].remark_finding() is none
 }
+
+fn lakhia_with(brother: Traveler) -> Story {
+  var story = Story { ancestor: Traveler { name: "Lakhia", sex: :female, age: "19" } }
+  _ = story.add(:brother, brother)
+  story
+}
+
+test "an ancestor who went by another name is found through her brother" {
+  story = lakhia_with(Traveler { name: "Ramdin", age: "25" })
+  best = report(invent_voyages(), story, judge()).candidates[0]
+  expect best.outline() == "Paper Heron 21: X2534, X2535"
+  name = best.members[0].findings[0]
+  expect name.written == "Sookhia" and name.verdict == :conflicts
+}
+
+test "she isn't found through a brother who has no name, or who's ruled out" {
+  story = lakhia_with(
+    each(Traveler { age: "25" }, Traveler { name: "Ramdin", age: "25", ruled_out: [2535] })
+  )
+  expect search(invent_voyages(), story.query(), judge()).all(it => it.ancestor().number != 2534)
+}
