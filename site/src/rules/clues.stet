@@ -90,6 +90,38 @@ pub spec fn is_a_stranger(judge: Judge, person: Person, entry: Entry, year: Year
     and field_clues(judge, person, entry, year) < 0
 }
 
+// Whether the line has the relative's name, could be theirs, and is written as the ancestor's
+// family.
+pub spec fn vouches(
+  kin: Kin,
+  line: Size,
+  voyage: Voyage,
+  ancestor_line: Size,
+  judge: Judge,
+) -> Bool {
+  if not is_open_to(kin, line, voyage, ancestor_line, judge) { return false }
+  (entry, ancestor) = (voyage.entries[line], voyage.entries[ancestor_line])
+  judge.field(:name, kin.person, entry, voyage.year) == :agrees
+    and (judge.tie(:fathers, kin.relation, entry, ancestor) == :agrees
+      or judge.tie(:remark, kin.relation, entry, ancestor) == :agrees)
+}
+
+// Whether no field of the entry conflicts but its name, and a relative's entry vouches for it.
+pub spec fn is_vouched_for(
+  voyage: Voyage,
+  ancestor_line: Size,
+  query: Query,
+  judge: Judge,
+) -> Bool {
+  entry = voyage.entries.get(ancestor_line) else return false
+  (every field: Field {
+    field == :name or judge.field(field, query.ancestor, entry, voyage.year) != :conflicts
+  })
+    and any kin in query.relatives {
+      any line in 0..voyage.entries.size { vouches(kin, line, voyage, ancestor_line, judge) }
+    }
+}
+
 // Whether the travelers could be these lines.
 pub spec fn could_be(
   voyage: Voyage,
@@ -100,7 +132,8 @@ pub spec fn could_be(
 ) -> Bool {
   ancestor_line < voyage.entries.size
     and not query.ancestor.ruled_out.has(voyage.entries[ancestor_line].number)
-    and not is_a_stranger(judge, query.ancestor, voyage.entries[ancestor_line], voyage.year)
+    and (not is_a_stranger(judge, query.ancestor, voyage.entries[ancestor_line], voyage.year)
+      or is_vouched_for(voyage, ancestor_line, query, judge))
     and could_be_relatives(voyage, ancestor_line, seats, query, judge)
 }
 
