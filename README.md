@@ -28,11 +28,7 @@ The brief doesn't settle these, and each can mislead a family.
    Dhondu, with a brother Ramdin, gives an A that "fits better than the others", with no brother
    aboard. Such groups could go below every whole one, but then a brother whose name a clerk garbled
    would bury the right ancestor.
-2. **Should relatives be able to make up for an ancestor's name that conflicts?** Only the ancestor's
-   own fields can now, so a blank among those can decide it. Lakhia, a woman of 19, with a brother
-   Ramdin, 25, finds Sookhia only if her father's name is typed too. If every entry were tried, any
-   large household would come before the one entry that has the right name.
-3. **Which words in a name field mean a blank?** Only "unknown", "not known", "don't know", "none"
+2. **Which words in a name field mean a blank?** Only "unknown", "not known", "don't know", "none"
    and "n/a" do. "Not sure" and "inconnu" are searched as names, and conflict with everyone. Of a
    name in two scripts, only the letters A to Z are searched, with no warning.
 
@@ -43,6 +39,14 @@ The brief doesn't settle these, and each can mislead a family.
   conflicts. It counts once, and quotes the remark. Other remarks about a third person count for
   nothing, and so does that one if no entry is found for the spouse. Relatives are compared only with
   the ancestor, so a mother can still be the wife of someone other than the father.
+- **An ancestor may have gone by another name.** An entry that isn't ruled out is tried as the
+  ancestor unless its name conflicts and its own fields score below 0. Even then it's tried if no
+  other field conflicts, and another entry on its voyage vouches for it as one of the relatives. That
+  entry's name has to agree with the relative's, its "Family line" or "Clerk's remark" with the first
+  has to agree, and it has to score 0 or more as them and not be ruled out. Close isn't enough. The
+  group is then chosen as any other, so it needn't include the entry that vouched, and the name is
+  shown as a conflict. A blank can't vouch, so such a family still isn't found if the relative's name
+  is blank, or neither tie is written. Nor can a companion, whose ties of those kinds never agree.
 
 ## The rules, and how each is checked
 
@@ -61,8 +65,8 @@ looks for. What the page draws is only tested.
 It's also proved that:
 
 - **The search leaves nothing out.** For each entry that can be tried as the ancestor, it lists the
-  best way to share that ship's entries among the relatives, if that scores above 0. Unless a voyage
-  is given twice, no entry is the ancestor twice.
+  best way to share that ship's entries among the relatives, if that scores above 0. It lists no
+  other ancestor. Unless a voyage is given twice, no entry is the ancestor twice.
 - **A relative is missing only if no free entry fits,** which means that each is ruled out for them
   or scores below 0. No entry like that is ever given to them.
 - **A relative's rivals are just the free entries within 4 points of theirs,** leaving out any that's
@@ -86,7 +90,6 @@ The weights are a judgment, and haven't been tried on real records.
 - Everyone in a story is taken to have traveled together. There can be five relatives.
 - A blank scores nothing, so an entry that agrees in that field still ranks above it. A group is
   listed only if its points add up to more than 0.
-- An entry is tried as the ancestor unless its name conflicts and its own fields score below 0.
 - A relative who isn't found costs a group nothing, and is shown as missing.
 - Each ancestor gives one candidate. Other entries for a relative are named beside it, and two
   relatives changing places isn't counted as another group.

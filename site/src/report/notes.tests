@@ -45,6 +45,10 @@ test "the notes quote odd spellings unchanged, wherever they quote one" {
   _ = story.add(:father, Traveler { name: "Budhu", district: "Patna" })
   _ = story.add(:brother, Traveler { name: "Gopal" })
   _ = story.add(:wife, Traveler { name: "Janki" })
+
+  // The two Gopals have one father, so each vouches for the other as the ancestor.
+  expect report([Frozen.of(voyage)], story, judge()).candidates.map(it => it.number) == [1, 9, 20]
+  story.ancestor.ruled_out = [9, 20]
   expect notes(report([Frozen.of(voyage)], story, judge())) == """
     Searching for an Arrival
     Every ship, name and number in these registers is invented.

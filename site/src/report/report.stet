@@ -197,7 +197,7 @@ fn rivals_for(kin: Kin, seat: Size, group: Group, judge: Judge) -> List<Int> {
   }
 
   fits = own_fits(kin.person, group.voyage, judge)
-  offers = offers_to(kin.relation, fits, group.voyage, group.ancestor_line, judge)
+  offers = offers_to(kin.relation, fits.offers, group.voyage, group.ancestor_line, judge)
   least = (offers[seat] else panic("the relative's own line was offered")) - close_call
   var lines = List<Size>()
   for line, offer in offers {

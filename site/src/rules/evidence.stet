@@ -111,8 +111,11 @@ pub fn is_filled(entry: Entry, field: Field) -> Bool {
 
 // How well an entry fits a person, leaving aside who else is on the ship.
 pub fn Judge.fit(self, person: Person, entry: Entry, year: Year) -> Int {
-  @points(:name, person, entry, year)
-    + @points(:father, person, entry, year)
+  @points(:name, person, entry, year) + @fit_apart_from_name(person, entry, year)
+}
+
+pub fn Judge.fit_apart_from_name(self, person: Person, entry: Entry, year: Year) -> Int {
+  @points(:father, person, entry, year)
     + @points(:sex, person, entry, year)
     + @points(:age, person, entry, year)
     + @points(:district, person, entry, year)

@@ -1,9 +1,9 @@
 // Looks for people who fit together on one voyage.
 import ./clues {
-  could_be, field_clues, group_clues, is_open_to, none_beats, relative_clues, tie_clues,
-  voyage_clues,
+  could_be, field_clues, group_clues, is_open_to, is_vouched_for, none_beats, relative_clues,
+  tie_clues, voyage_clues,
 }
-import ./evidence { Field, Judge, Person, arrival_weight, judge_port, port_weight }
+import ./evidence { Field, Judge, Person, Verdict, arrival_weight, judge_port, port_weight }
 import ./register { Entry, Port, Relation, Voyage }
 import ./seating { Offers, best_seating, is_possible, max_relatives, seat_points, total_points }
 import ./years { Span }
@@ -116,7 +116,7 @@ pub spec fn Group.scores_its_clues(self, query: Query, judge: Judge) -> Bool {
       == group_clues(judge, query, @voyage, @voyage.entries[@ancestor_line], @relative_lines)
 }
 
-// Its ancestor isn't a stranger, and no relative has more against them than for them.
+// Its ancestor is no stranger, or is vouched for. No relative has more against them than for them.
 pub spec fn Group.is_plausible(self, query: Query, judge: Judge) -> Bool {
   could_be(@voyage, @ancestor_line, @relative_lines, query, judge)
 }
@@ -165,7 +165,7 @@ fn best_group(
   voyage: Frozen<Voyage>,
   line: Size,
   query: Query,
-  fits: [Offers],
+  fits: [Fits],
   judge: Judge,
 ) -> Group? {
   proved require line < voyage.entries.size and fits.size == query.relatives.size
@@ -191,22 +191,51 @@ fn best_group(
   ancestor = voyage.entries[line]
   if query.ancestor.ruled_out.has(ancestor.number) { return none }
 
-  // Relatives can make up for other conflicts. If they could for a name too, any large household
-  // would come before the one entry that has the ancestor's name.
+  // Relatives can make up for other conflicts. If they always could for a name too, any large
+  // household would come before the one entry that has the ancestor's name.
   fit = judge.fit(query.ancestor, ancestor, voyage.year)
-  if fit < 0 and judge.field(:name, query.ancestor, ancestor, voyage.year) == :conflicts {
+  if fit < 0
+      and judge.field(:name, query.ancestor, ancestor, voyage.year) == :conflicts
+      and not has_voucher(voyage, line, query, fits, judge) {
     return none
   }
 
   offers = List.filled_by(
     fits.size,
-    who => offers_to(query.relatives[who].relation, fits[who], voyage, line, judge),
+    who => offers_to(query.relatives[who].relation, fits[who].offers, voyage, line, judge),
   )
   seating = best_seating(offers, voyage.entries.size)
   proof offers_are_clues(offers, voyage, line, query, judge)
   prove is_possible(offers, seating.lines, voyage.entries.size)
   points = fit + seating.points + voyage_points(voyage, query, judge)
   Group { voyage, ancestor_line: line, relative_lines: seating.lines, points }
+}
+
+// Whether a relative's entry speaks for an ancestor who may have gone by another name.
+fn has_voucher(voyage: Voyage, line: Size, query: Query, fits: [Fits], judge: Judge) -> Bool {
+  proved require line < voyage.entries.size and fits.size == query.relatives.size
+  proved require every who, row in fits {
+    are_own_fits(row, query.relatives[who].person, voyage, judge)
+  }
+
+  claim result == is_vouched_for(voyage, line, query, judge)
+
+  ancestor = voyage.entries[line]
+  for who, kin in query.relatives {
+    for other, entry in voyage.entries {
+      if other == line or fits[who].names[other] != :agrees { continue }
+      fit = fits[who].offers[other] else continue
+      is_tied = judge.tie(:remark, kin.relation, entry, ancestor) == :agrees
+        or judge.tie(:fathers, kin.relation, entry, ancestor) == :agrees
+      if is_tied and fit + judge.kinship(kin.relation, entry, ancestor) >= 0 {
+        return Field.all.all(field => {
+          field == :name or judge.field(field, query.ancestor, ancestor, voyage.year) != :conflicts
+        })
+      }
+    }
+  }
+
+  false
 }
 
 fn voyage_points(voyage: Voyage, query: Query, judge: Judge) -> Int {
@@ -216,29 +245,37 @@ fn voyage_points(voyage: Voyage, query: Query, judge: Judge) -> Int {
     + port_weight.points(judge_port(query.port, voyage))
 }
 
+// What each line's own fields score as one person, and the verdict on each line's name.
+pub data Fits { offers: Offers, names: List<Verdict> }
+
 // How well each line fits a person by itself. That's the same whoever the ancestor is, so it's
 // worked out once for a voyage.
-pub fn own_fits(person: Person, voyage: Voyage, judge: Judge) -> Offers {
+pub fn own_fits(person: Person, voyage: Voyage, judge: Judge) -> Fits {
   claim are_own_fits(result, person, voyage, judge)
 
-  voyage.entries.map(entry => if person.ruled_out.has(entry.number) {
-    none
-  } else {
-    judge.fit(person, entry, voyage.year)
+  names = voyage.entries.map(entry => judge.field(:name, person, entry, voyage.year))
+  offers: Offers = List.filled_by(names.size, line => {
+    entry = voyage.entries[line]
+    if person.ruled_out.has(entry.number) { return none }
+    Field.name.weight.points(names[line]) + judge.fit_apart_from_name(person, entry, voyage.year)
   })
+
+  Fits { offers, names }
 }
 
-// Whether each line is on offer for just what its fields score, unless it's ruled out for the
-// person.
-pub spec fn are_own_fits(offers: Offers, person: Person, voyage: Voyage, judge: Judge) -> Bool {
-  offers.size == voyage.entries.size and every line, entry in voyage.entries {
-    if offers[line] is some(points) {
-      not person.ruled_out.has(entry.number)
-        and points == field_clues(judge, person, entry, voyage.year)
-    } else {
-      person.ruled_out.has(entry.number)
+// Whether each line has its name's verdict, and is on offer for just what its fields score, unless
+// it's ruled out for the person.
+pub spec fn are_own_fits(fits: Fits, person: Person, voyage: Voyage, judge: Judge) -> Bool {
+  fits.offers.size == fits.names.size == voyage.entries.size
+    and every line, entry in voyage.entries {
+      fits.names[line] == judge.field(:name, person, entry, voyage.year)
+        and if fits.offers[line] is some(points) {
+          not person.ruled_out.has(entry.number)
+            and points == field_clues(judge, person, entry, voyage.year)
+        } else {
+          person.ruled_out.has(entry.number)
+        }
     }
-  }
 }
 
 // A line is offered to a relative unless there's more against it than for it.

@@ -1,7 +1,7 @@
 import ./evidence { Field, Tie }
 import ./likeness { Matcher }
 import ./names { Name }
-import ./register { Sex }
+import ./register { Remark, Sex }
 import ./spellings { Spellings }
 
 fn judge() -> Judge { Judge { matcher: Matcher(Spellings.usual()), leeway: 3 } }
@@ -81,6 +81,37 @@ test "the remembered voyage adds to a group's points, or takes from them" {
 
 test "a story with nothing in it finds nobody" {
   expect found([voyage([entry(10, "Sukhia", :female)])], Query { ancestor: Person {} }).is_empty()
+}
+
+// Whether Lakhia is found as the woman, with a brother Ramdin who came from Gaya.
+fn finds_lakhia(woman: Entry, man: Entry) -> Bool {
+  ramdin = Person { ..brother("Ramdin").person, district: Name.read("Gaya") }
+  query = Query {
+    ancestor: Person { ..named("Lakhia"), sex: :female, district: Name.read("Gaya") },
+    relatives: [Kin { relation: :brother, person: ramdin }, brother("Hari")],
+  }
+
+  // Hari vouches for nobody, but keeps the group above 0 whenever it's tried.
+  found([voyage([woman, man, entry(12, "Hari", :male)])], query).any(numbers => numbers[0] == 10)
+}
+
+test "an ancestor under another name needs a relative's name, a written tie and no other conflict" {
+  woman = Entry { ..entry(10, "Sookhia", :female), father: Name.read("Gopal") }
+  man = Entry { ..entry(11, "Ramdeen", :male), father: Name.read("Gopaul") }
+  remark = Remark { relation: :brother, number: 10 }
+  expect finds_lakhia(woman, man) and finds_lakhia(woman, Entry { ..man, father: none, remark })
+  expect not finds_lakhia(Entry { ..woman, district: Name.read("Patna") }, man)
+  for name in ["Ramdil", ""] {
+    expect not finds_lakhia(woman, Entry { ..man, name: Name.read(name) })
+  }
+
+  for name in ["Gopat", ""] {
+    expect not finds_lakhia(woman, Entry { ..man, father: Name.read(name) })
+  }
+
+  // His name, a wrong sex and the family line come to 8 - 12 + 4, so he has no points to spare.
+  expect finds_lakhia(woman, Entry { ..man, sex: :female, number: 20 })
+  expect not finds_lakhia(woman, Entry { ..man, sex: :female, district: Name.read("Patna") })
 }
 
 // With only two names, generated people are often confused with one another.
