@@ -200,3 +200,33 @@ test "A isn't singled out when several people on its ship could be the companion
     typed: "Dhondu",
   )
 }
+
+fn saved_lines(tab: BrowserTab) -> List<Text> {
+  tab.click("Save notes")
+  saved = (tab.downloads().last() else panic("nothing was saved")).body.utf8_lossy()
+  saved.lines().map(line => Text(line))
+}
+
+// The page and the notes both open with just these sentences.
+fn expect_outlook(tab: BrowserTab, sentences: List<Text>) {
+  expect tab.texts(css(".outlook p:not(.question)")) == sentences
+  expect saved_lines(tab)[2..3 + sentences.size] == sentences + [""]
+}
+
+test "when A has no brother aboard, that's said after the outlook" {
+  better = "A fits better than the others, but it could still be another family."
+  tab = open_tab("/")
+  expect_outlook(tab, ["A and B fit about equally well."])
+  tab.type("Sample story", "Three brothers from Bombay")
+  expect_outlook(tab, [better, "A has no entry for the second brother."])
+
+  tab.click("Start blank")
+  tab.type("Ancestor: Name", "Nursoo")
+  tab.type("Ancestor: Father’s name", "Dhondu")
+  tab.type("Ancestor: Age then, or birth year", "22")
+  tab.click("Add someone who traveled with them")
+  tab.type("Companion: Relation", "brother")
+  tab.type("Brother: Name", "Ramdin")
+  expect tab.texts(css(".entry-number")) == ["Entry X1913"]
+  expect_outlook(tab, [better, "A has no entry for the brother."])
+}
