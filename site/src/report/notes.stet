@@ -1,7 +1,7 @@
 // The candidates as plain text, to keep or to send to a relative. The cautions travel with them.
 import ../rules/register { number_text }
 import ./findings { Finding, Observation, verdict_label }
-import ./outlook { caution, invented, outlook }
+import ./outlook { caution, invented, outlook, tells_whom_a_lacks }
 import ./report { Candidate, Member, Report }
 
 pub fn notes(report: Report) -> Text {
@@ -15,6 +15,7 @@ pub fn notes(report: Report) -> Text {
 
 pub fn note_lines(report: Report) -> List<Text> {
   claim result.size >= 3 and result[1] == invented and result[2] == outlook(report)
+  claim tells_whom_a_lacks(result.get(3) else "", report)
   claim every candidate in report.candidates {
     any at in 0..result.size { has_candidate(result, at, candidate) }
   }

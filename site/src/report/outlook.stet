@@ -43,6 +43,16 @@ pub fn outlook(report: Report) -> Text {
   "A fits better than the others, but it could still be another family."
 }
 
+// Whether the sentence names every traveler who has no entry in A.
+pub spec fn tells_whom_a_lacks(sentence: Str, report: Report) -> Bool {
+  best = report.candidates.first() else return true
+  every member in best.members {
+    if member.entry is none {
+      sentence.starts_with("A has no entry for ") and sentence.contains(member.role.lower_ascii())
+    }
+  }
+}
+
 // Finds something that isn't remembered yet, and that's written differently for A and for B.
 pub fn question_to_ask(report: Report, story: Story, judge: Judge) -> Text? {
   [first, second, ..] = report.candidates else return none

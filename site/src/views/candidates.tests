@@ -1,6 +1,9 @@
+import json
 import test_tabs { BrowserTab, css, open_tab }
 import ../archive/archive { invent_voyages }
 import ../report/wording { allowed_words, unapproved }
+import ../rules/register { Relation }
+import ../rules/story { Story, Traveler }
 
 with test_tabs
 
@@ -229,4 +232,50 @@ test "when A has no brother aboard, that's said after the outlook" {
   tab.type("Brother: Name", "Ramdin")
   expect tab.texts(css(".entry-number")) == ["Entry X1913"]
   expect_outlook(tab, [better, "A has no entry for the brother."])
+}
+
+fn open_story(story: Story) -> BrowserTab {
+  tab = open_tab("/")
+  tab.store(:local, "arrival.story", json.encode(story))
+  tab.reload()
+  tab
+}
+
+test "whoever A lacks is named after the outlook, in the story's order, and nobody else is" {
+  set_time_limit(120s)
+  var story = Story {
+    ancestor: Traveler { name: "Murugan", father: "Ramsamy", age: "8" },
+    arrival: "1863",
+  }
+
+  var missing = List<Text>()
+  for (relation, role) in [
+    (Relation.companion, "first companion"),
+    (Relation.mother, "mother"),
+    (Relation.father, "father"),
+    (Relation.companion, "second companion"),
+  ] {
+    var traveler = Traveler {}
+    if each(false, true) {
+      // These are all the numbers on the boy's ship.
+      traveler.ruled_out = List.filled_by(99, line => 1801 + line)
+      missing.push("the {role}")
+    }
+
+    _ = story.add(relation, traveler)
+  }
+
+  told: List<Text> = match missing {
+    [] => []
+    [a] => ["A has no entry for {a}."]
+    [a, b] => ["A has no entry for {a} or {b}."]
+    [a, b, c] => ["A has no entry for {a}, {b} or {c}."]
+    else => [
+      "A has no entry for the first companion, the mother, the father or the second companion.",
+    ]
+  }
+
+  tab = open_story(story)
+  expect tab.is_visible("Candidate A: the Paper Peacock")
+  expect_outlook(tab, tab.texts(css(".outlook p")).first_items(1) + told)
 }
