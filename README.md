@@ -47,6 +47,9 @@ The brief doesn't settle these, and each can mislead a family.
   group is then chosen as any other, so it needn't include the entry that vouched, and the name is
   shown as a conflict. A blank can't vouch, so such a family still isn't found if the relative's name
   is blank, or neither tie is written. Nor can a companion, whose ties of those kinds never agree.
+- **A missing relative costs nothing, but you're told.** If A lacks anyone, a sentence such as "A has
+  no entry for the father or the second brother." follows the outlook, on the page and in the notes.
+  A can still be said to fit best. B, C and D show who's missing only in their own cards and findings.
 
 ## The rules, and how each is checked
 
@@ -69,6 +72,8 @@ It's also proved that:
   other ancestor. Unless a voyage is given twice, no entry is the ancestor twice.
 - **A relative is missing only if no free entry fits,** which means that each is ruled out for them
   or scores below 0. No entry like that is ever given to them.
+- **The notes name everyone whom A lacks,** on the line after the outlook. That they name nobody else,
+  their order, and that the page says the same are only tested.
 - **A relative's rivals are just the free entries within 4 points of theirs,** leaving out any that's
   ruled out or scores below 0. The page lists five of them, and counts the rest.
 - **The candidates are the search's first four groups,** in order of points. Each traveler is
@@ -90,7 +95,6 @@ The weights are a judgment, and haven't been tried on real records.
 - Everyone in a story is taken to have traveled together. There can be five relatives.
 - A blank scores nothing, so an entry that agrees in that field still ranks above it. A group is
   listed only if its points add up to more than 0.
-- A relative who isn't found costs a group nothing, and is shown as missing.
 - Each ancestor gives one candidate. Other entries for a relative are named beside it, and two
   relatives changing places isn't counted as another group.
 - A conflict in the port or the year takes points off, but doesn't exclude a voyage.

@@ -1,7 +1,7 @@
 // The candidates as plain text, to keep or to send to a relative. The cautions travel with them.
 import ../rules/register { number_text }
 import ./findings { Finding, Observation, verdict_label }
-import ./outlook { caution, invented, outlook, tells_whom_a_lacks }
+import ./outlook { absences, caution, invented, outlook, tells_whom_a_lacks }
 import ./report { Candidate, Member, Report }
 
 pub fn notes(report: Report) -> Text {
@@ -21,6 +21,7 @@ pub fn note_lines(report: Report) -> List<Text> {
   }
 
   var lines: List<Text> = ["Searching for an Arrival", invented, outlook(report)]
+  if absences(report) is some(sentence) { lines.push(sentence) }
   for done, candidate in report.candidates {
     invariant lines.size >= 3 and lines[1] == invented and lines[2] == outlook(report)
     invariant every earlier in report.candidates[..done] {

@@ -53,6 +53,7 @@ test "the notes quote odd spellings unchanged, wherever they quote one" {
     Searching for an Arrival
     Every ship, name and number in these registers is invented.
     A and other groups that have the same ancestor fit about equally well.
+    A has no entry for the wife.
 
     Candidate A: the Test
     Madras to Port Louis, arrived 1 May 1872

@@ -43,6 +43,31 @@ pub fn outlook(report: Report) -> Text {
   "A fits better than the others, but it could still be another family."
 }
 
+// A missing relative costs no points, so the outlook alone could favor half a family.
+pub fn absences(report: Report) -> Text? {
+  claim tells_whom_a_lacks(result else "", report)
+  claim (result is none)
+    == (report.candidates.is_empty()
+      or every member in report.candidates[0].members { member.entry is not none })
+
+  best = try report.candidates.first()
+  missing = best.members.filter(member => member.entry is none)
+  if missing.is_empty() { return none }
+  var sentence = "A has no entry for "
+  for place, member in missing {
+    invariant sentence.starts_with("A has no entry for ")
+    invariant every named in missing[..place] { sentence.contains(named.role.lower_ascii()) }
+
+    if place > 0 {
+      sentence.add(if place == missing.size - 1 { " or " } else { ", " })
+    }
+
+    sentence.add("the {member.role.lower_ascii()}")
+  }
+
+  "{sentence}."
+}
+
 // Whether the sentence names every traveler who has no entry in A.
 pub spec fn tells_whom_a_lacks(sentence: Str, report: Report) -> Bool {
   best = report.candidates.first() else return true

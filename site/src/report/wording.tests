@@ -10,7 +10,7 @@ const approved = """
   are arrival arrived as be been better blank born but candidate candidates clerk close conflict
   conflicts could counted district does doubled earlier else entry equally equivalence equivalences
   every family fathers female field fifth finding first fit fits fitting for found fourth from gap
-  group groups have here how in inside invented is it joins known later left letter letters
+  group groups has have here how in inside invented is it joins known later left letter letters
   line lines louis male man many may missing mistaken more name names neighboring no not notes
   number of older on one only or other others out outside parent people place port possibility proof
   range register registers remark remember remembered right rule sailed same save searching second
@@ -52,5 +52,5 @@ pub fn unapproved(text: Str, allowed: Set<Text>) -> List<Text> {
 
 test "words that announce a match aren't approved" {
   expect unapproved("Your family has been found and confirmed.", allowed_words())
-    == ["confirmed", "has", "your"]
+    == ["confirmed", "your"]
 }

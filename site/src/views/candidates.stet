@@ -5,7 +5,7 @@ import widgets/tabs
 import ../allowances
 import ../browsing
 import ../report/notes { notes }
-import ../report/outlook { caution, no_group, outlook, question_to_ask }
+import ../report/outlook { absences, caution, no_group, outlook, question_to_ask }
 import ../report/report { Candidate }
 import ../research
 import ../rules/register { number_text }
@@ -17,7 +17,10 @@ pub view Candidates() {
 
   if research.opened is some(opened) {
     <div class="outlook">
-      <p role="status">{outlook(research.found)}</p>
+      <div role="status">
+        <p>{outlook(research.found)}</p>
+        if absences(research.found) is some(sentence) { <p>{sentence}</p> }
+      </div>
       if question_to_ask(research.found, research.story, allowances.judge) is some(question) {
         <p class="question">
           <Icon name={icons.message_circle_question_mark}/>

@@ -89,7 +89,7 @@ test "the father's name isn't asked for when he's a named traveler" {
 // Opens each candidate and saves the notes, and expects nothing but cautious words in either.
 fn expect_caution(tab: BrowserTab, outlook: Str, typed: Str = "") {
   allowed = allowed_words(typed)
-  expect tab.texts(css(".outlook [role=status]")) == [outlook]
+  expect tab.texts(css(".outlook [role=status] > :first-child")) == [outlook]
   letters = tab.texts(css(".letter"))
   for letter in letters {
     tab.click(css(".letter", text: letter))
