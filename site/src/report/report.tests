@@ -198,3 +198,14 @@ test "a brother who isn't aboard costs nothing" {
   expect report(invent_voyages(), story, judge()).candidates[0].outline()
     == "Paper Compass 17: X1913, nobody"
 }
+
+test "a brother who's called Inconnu is searched for as one with no name" {
+  found = [Traveler { name: "Inconnu", father: "not sure?" }, Traveler {}].map(brother => {
+    var story = Story { ancestor: Traveler { name: "Sukhia", sex: :female, age: "young" } }
+    _ = story.add(:brother, brother)
+    report(invent_voyages(), story, judge())
+  })
+
+  expect found[0].candidates[0].outline() == "Paper Heron 26: X2534, X2535"
+  expect found[0] == found[1]
+}
