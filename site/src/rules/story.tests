@@ -38,3 +38,41 @@ test "each field reaches the search" {
   expect person.sex == Sex.male and person.age == read_age("20") and person.ruled_out == [7]
   expect query.arrival?.text() == "1870" and query.port == Port.madras
 }
+
+type Style = plain | capital | accented | spaced | punctuated
+
+fn styled(phrase: Str, styles: [Style]) -> Text {
+  var text = ""
+  for at in 0..phrase.size {
+    letter = phrase[at..at + 1]
+    text.add(match styles.get(at) else :plain {
+      :plain => Text(letter)
+      :capital => letter.upper_ascii()
+      :accented => "{letter}\u{301}"
+      :spaced => " {letter}"
+      :punctuated => "{letter}?"
+    })
+  }
+
+  text
+}
+
+fn asked_with(text: Str) -> Person {
+  Story { ancestor: Traveler { name: text, father: text, district: text } }.query().ancestor
+}
+
+test "a way of saying blank is a blank however it's typed, but only as the whole field" (
+  styles: List<Style>,
+) {
+  for phrase in [
+    "unknown", "not known", "don't know", "none", "n/a", "not sure", "unsure", "no idea", "inconnu",
+    "inconnue", "je ne sais pas", "pa kone",
+  ] {
+    text = styled(phrase, styles)
+    expect asked_with(text) == Person {}
+    for longer in ["{text} Devi", "Ram{text}"] {
+      person = asked_with(longer)
+      expect [person.name, person.father, person.district].all(name => name?.written == longer)
+    }
+  }
+}
