@@ -20,18 +20,6 @@ There's no server. The story and the equivalences are kept in the browser.
 
 It's written in Stet, whose pages are experimental. It has only been tried in Chromium.
 
-## Questions for the owner
-
-The brief doesn't settle these, and each can mislead a family.
-
-1. **Should a missing relative count against a group?** It costs nothing now. Nursoo, 22, son of
-   Dhondu, with a brother Ramdin, gives an A that "fits better than the others", with no brother
-   aboard. Such groups could go below every whole one, but then a brother whose name a clerk garbled
-   would bury the right ancestor.
-2. **Which words in a name field mean a blank?** Only "unknown", "not known", "don't know", "none"
-   and "n/a" do. "Not sure" and "inconnu" are searched as names, and conflict with everyone. Of a
-   name in two scripts, only the letters A to Z are searched, with no warning.
-
 ## The owner's rulings, and their limits
 
 - **Someone else's wife or husband is a conflict.** If the story has a husband or a wife, and either
@@ -50,6 +38,10 @@ The brief doesn't settle these, and each can mislead a family.
 - **A missing relative costs nothing, but you're told.** If A lacks anyone, a sentence such as "A has
   no entry for the father or the second brother." follows the outlook, on the page and in the notes.
   A can still be said to fit best. B, C and D show who's missing only in their own cards and findings.
+- **Twelve phrases mean a blank** in a name, father's name or district: "unknown", "not known", "don't
+  know", "none", "n/a", "not sure", "unsure", "no idea", "inconnu", "inconnue", "je ne sais pas" and
+  "pa kone". The phrase has to be the whole field, ignoring case, accents and whatever else isn't a
+  letter from A to Z. Other words, such as "forgotten" or "not sure, Ramdin", are searched as names.
 
 ## The rules, and how each is checked
 
@@ -61,7 +53,7 @@ looks for. What the page draws is only tested.
 |-|-|-|
 | One entry never stands for two relatives | The travelers in a candidate have entries with different numbers. An entry that's named as fitting about as well isn't one of theirs. | That the page shows those entries, and that no number is used on two voyages. |
 | People who traveled together share a voyage | Every entry in a candidate is in the register of its voyage, and so is any that's named as fitting about as well. | That the page names that ship, and shows a relative who's only on another as not found. |
-| A blank never counts against a candidate | A candidate's points are just the sum of its clues, where a blank field, year or port and a missing relative each add 0. Rubbing out a field or a remark takes no points from a clue that isn't about it, and never makes two entries conflict. An entry scores below 0 only if it has a conflict. If it has an agreement, isn't ruled out, and neither it nor its voyage has a conflict, the search lists it as an ancestor. If the ancestor's name is blank on either side, the entry's best group is listed whenever it scores above 0, unless it's ruled out. | That empty text, "unknown" and text which can't be read are taken as blanks. |
+| A blank never counts against a candidate | A candidate's points are just the sum of its clues, where a blank field, year or port and a missing relative each add 0. Rubbing out a field or a remark takes no points from a clue that isn't about it, and never makes two entries conflict. An entry scores below 0 only if it has a conflict. If it has an agreement, isn't ruled out, and neither it nor its voyage has a conflict, the search lists it as an ancestor. If the ancestor's name is blank on either side, the entry's best group is listed whenever it scores above 0, unless it's ruled out. | That empty text, the twelve phrases and text which can't be read are taken as blanks. |
 | Original spellings are shown unchanged | Reading a name keeps its text. Each traveler's findings have the name, father's name, sex, age and district of that traveler's own entry, unchanged. The saved notes quote those under the entry's number. | That the page's cards, tables and registers show them so. That remarks, and the sentences which quote a name, have them unchanged. That a browser is told not to translate them, except in the label of a chip's ×, and that no style changes their case. |
 | No match is presented as proven | The outlook says that several groups fit about equally well whenever the search lists another within 4 points of A, or one of A's relatives has a rival (see below). Otherwise it says that A could still be another family. The saved notes have that line, and a caution for each candidate. | That the page shows both, and that nothing else announces a match: the candidates and the notes may use only the words in report/wording.tests, and two results are read back in full. |
 

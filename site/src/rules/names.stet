@@ -11,7 +11,10 @@ pub type Name {
 }
 
 // People type these for a name that they don't have, and that mustn't conflict with every entry.
-const ways_to_say_blank: List<Text> = ["", "unknown", "notknown", "dontknow", "none", "na"]
+const ways_to_say_blank: List<Text> = [
+  "", "unknown", "notknown", "dontknow", "none", "na", "notsure", "unsure", "noidea", "inconnu",
+  "inconnue", "jenesaispas", "pakone",
+]
 
 // Gives none for a blank, which includes "?" and anything else with no letters to compare.
 pub fn Name.read(written: Str) -> Name? {
@@ -36,6 +39,6 @@ test "a name keeps its spelling, and is compared by its letters alone" {
 
 test "a name with no letters is a blank, and so is one that says it's unknown" {
   expect Name.read(
-    each("", "  ", "?", "…", "123", "Unknown", "not known", "don’t know", "None", "n/a")
+    each("", "  ", "?", "…", "123", "Unknown", "not known", "don’t know", "None", "n/a", "Pa koné")
   ) is none
 }

@@ -28,7 +28,7 @@ pub view Method() {
       </p>
       <h3>"Blanks"</h3>
       <p>
-        "A field that the clerk left blank, or that you did, scores nothing either way. Only a conflict takes points off."
+        "A field that the clerk left blank, or that you did, scores nothing either way. Only a conflict takes points off. A name or a district that says just “unknown”, “not sure”, “inconnu” or “pa kone”, for example, is a blank too."
       </p>
       <h3>"A lead, never a proof"</h3>
       <p>
