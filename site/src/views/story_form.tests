@@ -42,6 +42,21 @@ test "text that can't be read stays in its field, is flagged, and counts for not
   expect tab.texts(css("[aria-selected=true] .tally .verdict")) == ["11 agreements"]
 }
 
+test "a name in two scripts is searched by its letters A to Z, and says so" {
+  field = "{each("Ancestor", "Brother")}: {each("Name", "Father’s name", "Home district")}"
+  tab = open_tab("/")
+  tab.type(field, "Devi")
+  cards = tab.texts(css(".candidate-tabs [role=tab]"))
+  tab.type(field, "सुखिया Devi")
+  warnings = css("input[aria-label='{field}'] ~ .warning")
+  expect tab.texts(warnings) == ["Only the letters A to Z are searched."]
+  expect cards.size == 4 and tab.texts(css(".candidate-tabs [role=tab]")) == cards
+  tab.type(field, "Ram-Dín")
+  expect tab.texts(warnings) == []
+  tab.type(field, "सुखिया")
+  expect tab.texts(warnings) == ["Not searched. Give a name in the letters A to Z."]
+}
+
 test "a name that nobody has finds nobody but those whose names are blank" {
   tab = open_tab("/")
   tab.click("Start blank")
