@@ -57,6 +57,34 @@ test "a name in two scripts is searched by its letters A to Z, and says so" {
   expect tab.texts(warnings) == ["Not searched. Give a name in the letters A to Z."]
 }
 
+table Scrap    | text: Str  | is_unsearched_letter: Bool {
+  plain        | "Ram"      | false
+  accented     | "Ṣí"       | false
+  combining    | "i\u{301}" | false
+  ligature     | "œß"       | false
+  devanagari   | "सु"        | true
+  tamil        | "வ"        | true
+  urdu         | "ر"        | true
+  chinese      | "陈"       | true
+  cyrillic     | "Ж"        | true
+  thorn        | "þ"        | true
+  digits       | "2२"       | false
+  punctuation  | "-’ʼ।…"    | false
+  lone_accents | "´ˆˇ"      | false
+  spaces       | " \u{a0}"  | false
+}
+
+type Scraps = List<Scrap> where it.size <= 4
+
+test "a name is flagged just when it has letters that are left out" (scraps: Scraps) {
+  set_time_limit(120s)
+  tab = open_tab("/")
+  tab.click("Start blank")
+  tab.type("Ancestor: Name", scraps.map(it => Text(it.text)).join("") + "Devi")
+  is_partial = scraps.any(it => it.is_unsearched_letter)
+  expect tab.is_visible("Only the letters A to Z are searched.") == is_partial
+}
+
 test "a name that nobody has finds nobody but those whose names are blank" {
   tab = open_tab("/")
   tab.click("Start blank")
