@@ -42,6 +42,9 @@ It's written in Stet, whose pages are experimental. It has only been tried in Ch
   know", "none", "n/a", "not sure", "unsure", "no idea", "inconnu", "inconnue", "je ne sais pas" and
   "pa kone". The phrase has to be the whole field, ignoring case, accents and whatever else isn't a
   letter from A to Z. Other words, such as "forgotten" or "not sure, Ramdin", are searched as names.
+- **Only the letters A to Z are searched,** so "सुखिया Devi" is searched as "Devi", with a warning under
+  the field. Accents, digits and punctuation don't bring it up. A field that's taken for a blank is
+  marked "Not searched" instead.
 
 ## The rules, and how each is checked
 

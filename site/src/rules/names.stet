@@ -1,5 +1,6 @@
 // A name is kept as it was written. Comparing uses a plain copy of its letters.
 import text_search
+import unicode
 
 // Lower-case letters from a to z, with no accents, spaces or punctuation.
 pub type Letters = List<u8>
@@ -28,6 +29,16 @@ pub fn Name.read(written: Str) -> Name? {
 
 pub fn letters_of(text: Str) -> Letters {
   text_search.fold(text).bytes.filter(byte => byte is 'a'..='z')
+}
+
+// Whether `letters_of` leaves out a letter. Unicode counts some accents, such as ˆ, as letters too.
+pub fn has_unsearched_letters(text: Str) -> Bool {
+  for char in text_search.fold(text).chars {
+    is_letter = unicode.is_letter(char) and unicode.category(char) != :modifier_letter
+    if is_letter and char is not 'a'..='z' { return true }
+  }
+
+  false
 }
 
 test "a name keeps its spelling, and is compared by its letters alone" {

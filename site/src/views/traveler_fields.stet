@@ -1,7 +1,7 @@
 import icons { Icon }
 import ../report/findings { age_text }
 import ../research
-import ../rules/names { Name }
+import ../rules/names { Name, has_unsearched_letters }
 import ../rules/register { Sex, number_text }
 import ../rules/story { Traveler, Who }
 import ../rules/years { read_age }
@@ -76,12 +76,14 @@ view NameField(role: Str, label: Str, text: Str, on.input: Text) {
     text={text}
     reading={Name.read(text).map(_ => Text(""))}
     help="Not searched. Give a name in the letters A to Z."
+    warning={if has_unsearched_letters(text) { "Only the letters A to Z are searched." } else { none }}
     on.input={on.input(value)}
   />
 }
 
-// `reading` says how the text was understood. If it wasn't, `help` is shown in its place.
-pub view TextField(role: Str, label: Str, text: Str, reading: Text?, help: Str, on.input: Text) {
+// `reading` says how the text was understood. If it wasn't, `help` is shown in its place. `warning`
+// is for text that was understood only in part.
+pub view TextField(role: Str, label: Str, text: Str, reading: Text?, help: Str, warning: Text? = none, on.input: Text) {
   live is_unread = reading is none and not text.is_blank()
 
   <label>
@@ -98,6 +100,8 @@ pub view TextField(role: Str, label: Str, text: Str, reading: Text?, help: Str, 
     />
     if @is_unread {
       <small class="warning">{help}</small>
+    } else if warning is some(words) {
+      <small class="warning">{words}</small>
     } else if reading is some(words) and words != "" {
       <small>{words}</small>
     }
