@@ -16,6 +16,9 @@ expect read_age("born - 1850") == Age.born(span(1850, 1850))
 expect read_age("a 20-year-old") == Age.aged(span(20, 20))
 expect read_years("1850 - 55") == span(1850, 1855)
 expect read_years("20") is none
+expect read_age("18, 19") == Age.aged(span(18, 19))
+expect read_age("20.") == Age.aged(span(20, 20))
+expect read_age("c.1850") == Age.born(span(1848, 1852))
 
 test "a century isn't its first ten years" { expect read_years("the 1800s") == span(1800, 1899) }
 

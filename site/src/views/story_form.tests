@@ -42,6 +42,13 @@ test "text that can't be read stays in its field, is flagged, and counts for not
   expect tab.texts(css("[aria-selected=true] .tally .verdict")) == ["11 agreements"]
 }
 
+test "an age of one and a half is flagged, and counts as a blank" {
+  tab = open_tab("/")
+  tab.type("Brother: Age then, or birth year", each("1.5", "1,5"))
+  expect tab.texts(css(".story .warning")) == ["Not searched. Try “about 20” or “1850–55”."]
+  expect tab.texts(css("[aria-selected=true] .tally .verdict")) == ["11 agreements"]
+}
+
 test "a name in two scripts is searched by its letters A to Z, and says so" {
   field = "{each("Ancestor", "Brother")}: {each("Name", "Father’s name", "Home district")}"
   tab = open_tab("/")
