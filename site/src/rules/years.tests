@@ -88,3 +88,23 @@ test "a true account of an age is read as ages that include it" (
 
   expect read_age("{each("'", "’", "‘")}{age}") is none
 }
+
+test "no phrase is read with a point or a comma between two digits" (
+  year: TrueYear,
+  age: TrueAge,
+  more: Slack,
+) {
+  for mark in [".", ","] {
+    for number in [Int(year), Int(age)] {
+      for phrase in true_phrases(number, 0, 0).filter(it => it.contains("{number}")) {
+        for after in [Int(more), number + more, (number + more) % 100] {
+          text = phrase.replace("{number}", "{number}{mark}{after}")
+          expect read_age(text) is none and read_years(text) is none
+        }
+      }
+
+      // With a space after it, the mark only parts two numbers.
+      expect read_age("{number}{mark} {number + more}") == read_age("{number}–{number + more}")
+    }
+  }
+}
