@@ -45,6 +45,8 @@ It's written in Stet, whose pages are experimental. It has only been tried in Ch
 - **Only the letters A to Z are searched,** so "सुखिया Devi" is searched as "Devi", with a warning under
   the field. Accents, digits and punctuation don't bring it up. A field that's taken for a blank is
   marked "Not searched" instead.
+- **An age or a year with a point or a comma between two digits isn't searched,** and is marked so.
+  That goes for "18,19" as well as "1.5", but "18, 19" is 18 to 19.
 
 ## The rules, and how each is checked
 

@@ -32,15 +32,28 @@ pub fn Span.text(self) -> Text {
   "{@low}–{@high}"
 }
 
-pub fn read_years(text: Str) -> Span? { read_span(words_of(text), years) }
+pub fn read_years(text: Str) -> Span? {
+  if has_decimal_mark(text) { return none }
+  read_span(words_of(text), years)
+}
 
 pub fn read_age(text: Str) -> Age? {
+  if has_decimal_mark(text) { return none }
   words = words_of(text)
   if stage_of_life(without_idle(words).join(" ")) is some(span) { return Age.aged(span) }
 
   // In "born 52", the number is the end of a year.
   if not words.has("born") and read_span(words, ages) is some(span) { return Age.aged(span) }
   Age.born(try read_span(words, years))
+}
+
+// "1.5" and "1,5" would otherwise be read as two numbers, and so as 1 to 5.
+fn has_decimal_mark(text: Str) -> Bool {
+  for at in 1..text.size - 1 {
+    if text[at] is '.' | ',' and text[at - 1].is_digit() and text[at + 1].is_digit() { return true }
+  }
+
+  false
 }
 
 table stage_of_life(words: Str) -> Span? {
