@@ -179,8 +179,9 @@ fn lakhia_with(brother: Traveler) -> Story {
 
 test "an ancestor who went by another name is found through her brother" {
   story = lakhia_with(Traveler { name: "Ramdin", age: "25" })
-  best = report(invent_voyages(), story, judge()).candidates[0]
+  [best, next, ..] = report(invent_voyages(), story, judge()).candidates else panic("two fit")
   expect best.outline() == "Paper Heron 21: X2534, X2535"
+  expect next.outline() == "Paper Crown 8: X2613, X2635"
   name = best.members[0].findings[0]
   expect name.written == "Sookhia" and name.verdict == :conflicts
 }

@@ -1,8 +1,13 @@
 import json
 import test_tabs { BrowserTab, css, open_tab }
 import ../archive/archive { invent_voyages }
+import ../report/findings { Observation, verdict_label }
+import ../report/report { report }
 import ../report/wording { allowed_words, unapproved }
+import ../rules/evidence { Judge }
+import ../rules/likeness { Matcher }
 import ../rules/register { Relation }
+import ../rules/spellings { Spellings }
 import ../rules/story { Story, Traveler }
 
 with test_tabs
@@ -278,4 +283,79 @@ test "whoever A lacks is named after the outlook, in the story's order, and nobo
   tab = open_story(story)
   expect tab.is_visible("Candidate A: the Paper Peacock")
   expect_outlook(tab, tab.texts(css(".outlook p")).first_items(1) + told)
+}
+
+fn lakhia() -> Story {
+  var story = Story { ancestor: Traveler { name: "Lakhia", sex: :female, age: "19" } }
+  _ = story.add(:brother, Traveler { name: "Ramdin", age: "25" })
+  story
+}
+
+// The saved lines under a heading of one candidate, as far as the next empty line.
+fn section(lines: [Text], title: Str, heading: Str) -> List<Text> {
+  start = lines.find(title) else panic("the notes have no {title}")
+  rest = lines[start + (lines[start..].find(heading) else panic("there's no {heading}")) + 1..]
+  rest.first_items(rest.find("") else rest.size).list()
+}
+
+test "a brother who has another father is shown to conflict, on the page and in the notes" {
+  tab = open_story(lakhia())
+  expect tab.texts(css("[aria-label=Ancestor] tr:has(.is-conflicts) .on-paper")) == ["Sookhia"]
+  tab.click(css(".letter", text: "B"))
+  expect tab.texts(css(".entry-number")) == ["Entry X2613", "Entry X2635"]
+  note = "Their fathers are written “Ramdin” and “Jagan”."
+  expect tab.texts(css("[aria-label=Brother] .observations li")) == ["Family line Conflicts {note}"]
+  expect section(saved_lines(tab), "Candidate B: the Paper Crown", "Brother: entry X2635")
+    .has("  Family line: {note} Conflicts.")
+}
+
+// The boy on the Paper Peacock is taken for his own father's father, and the voyage is wrong too.
+fn upside_down() -> Story {
+  var story = Story {
+    ancestor: Traveler { name: "Ramasamy", father: "Cooppen", age: "35", district: "Tanjavoor" },
+    arrival: "1890",
+    port: :bombay,
+  }
+
+  _ = story.add(:father, Traveler { name: "Mooroogen", father: "Ramsamy", age: "8" })
+  story
+}
+
+fn expect_observations(tab: BrowserTab, place: Str, saved: [Text], observations: [Observation]) {
+  expect tab.texts(css("{place} > .observations li"))
+    == observations.map(it => "{it.label} {verdict_label(it.verdict)} {it.note}")
+  for it in observations {
+    expect saved.has("  {it.label}: {it.note} {verdict_label(it.verdict)}.")
+  }
+}
+
+// The report is proved to have the verdict on every clue.
+test "every verdict in the report reaches the page and the notes, whichever clue conflicts" {
+  set_time_limit(120s)
+  var conflicting = Set<Text>()
+  for story in [lakhia(), upside_down()] {
+    tab = open_story(story)
+    lines = saved_lines(tab)
+    judge = Judge { matcher: Matcher(Spellings.usual()), leeway: 3 }
+    for candidate in report(invent_voyages(), story, judge).candidates {
+      tab.click(css(".letter", text: candidate.letter))
+      title = candidate.title()
+      expect_observations(tab, ".candidate", section(lines, title, title), candidate.observations)
+      for member in candidate.members {
+        entry = member.entry else continue
+        place = ".member[aria-label='{member.role}']"
+        saved = section(lines, title, "{member.role}: entry X{entry.number}")
+        verdicts = member.findings.map(it => Text(verdict_label(it.verdict)))
+        expect tab.texts(css("{place} .finding .verdict")) == verdicts
+        for row, verdict in verdicts { expect saved[row].ends_with(". {verdict}.") }
+        expect_observations(tab, place, saved, member.ties)
+        for it in candidate.observations + member.ties {
+          if it.verdict == :conflicts { conflicting.add(it.label) }
+        }
+      }
+    }
+  }
+
+  expect conflicting.keys().sorted()
+    == ["Age gap", "Arrival", "Clerk’s remark", "Family line", "Port"]
 }
