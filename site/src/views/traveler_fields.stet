@@ -76,14 +76,24 @@ view NameField(role: Str, label: Str, text: Str, on.input: Text) {
     text={text}
     reading={Name.read(text).map(_ => Text(""))}
     help="Not searched. Give a name in the letters A to Z."
-    warning={if has_unsearched_letters(text) { "Only the letters A to Z are searched." } else { none }}
+    warning={
+      if has_unsearched_letters(text) { "Only the letters A to Z are searched." } else { none }
+    }
     on.input={on.input(value)}
   />
 }
 
 // `reading` says how the text was understood. If it wasn't, `help` is shown in its place. `warning`
 // is for text that was understood only in part.
-pub view TextField(role: Str, label: Str, text: Str, reading: Text?, help: Str, warning: Text? = none, on.input: Text) {
+pub view TextField(
+  role: Str,
+  label: Str,
+  text: Str,
+  reading: Text?,
+  help: Str,
+  warning: Text? = none,
+  on.input: Text,
+) {
   live is_unread = reading is none and not text.is_blank()
 
   <label>
