@@ -60,6 +60,7 @@ looks for. What the page draws is only tested.
 | People who traveled together share a voyage | Every entry in a candidate is in the register of its voyage, and so is any that's named as fitting about as well. | That the page names that ship, and shows a relative who's only on another as not found. |
 | A blank never counts against a candidate | A candidate's points are just the sum of its clues, where a blank field, year or port and a missing relative each add 0. Rubbing out a field or a remark takes no points from a clue that isn't about it, and never makes two entries conflict. An entry scores below 0 only if it has a conflict. If it has an agreement, isn't ruled out, and neither it nor its voyage has a conflict, the search lists it as an ancestor. If the ancestor's name is blank on either side, the entry's best group is listed whenever it scores above 0, unless it's ruled out. | That empty text, the twelve phrases and text which can't be read are taken as blanks. |
 | Original spellings are shown unchanged | Reading a name keeps its text. Each traveler's findings have the name, father's name, sex, age and district of that traveler's own entry, unchanged. The saved notes quote those under the entry's number. | That the page's cards, tables and registers show them so. That remarks, and the sentences which quote a name, have them unchanged. That a browser is told not to translate them, except in the label of a chip's ×, and that no style changes their case. |
+| Every conflict that costs points is shown | The report has the verdict on every clue that's scored. The saved notes have each of those verdicts, under the candidate's title or the traveler's entry. | That the page shows each, and the wording of the reasons. |
 | No match is presented as proven | The outlook says that several groups fit about equally well whenever the search lists another within 4 points of A, or one of A's relatives has a rival (see below). Otherwise it says that A could still be another family. The saved notes have that line, and a caution for each candidate. | That the page shows both, and that nothing else announces a match: the candidates and the notes may use only the words in report/wording.tests, and two results are read back in full. |
 
 It's also proved that:

@@ -1,4 +1,5 @@
 // The candidates as plain text, to keep or to send to a relative. The cautions travel with them.
+import ../rules/evidence { Verdict }
 import ../rules/register { number_text }
 import ./findings { Finding, Observation, verdict_label }
 import ./outlook { absences, caution, invented, outlook, tells_whom_a_lacks }
@@ -34,23 +35,51 @@ pub fn note_lines(report: Report) -> List<Text> {
   lines
 }
 
-// Whether the candidate begins at that line, with its caution, and has each of its travelers below.
+// Whether the candidate begins at that line, with its caution and the clues of its voyage, and has
+// each of its travelers below.
 pub spec fn has_candidate(lines: [Text], at: Int, candidate: Candidate) -> Bool {
   0 <= at
     and at + 2 < lines.size
     and lines[at] == candidate.title()
     and lines[at + 2] == caution
+    and has_observations(lines, at + 3, candidate.observations)
     and every member in candidate.members {
       any below in at..lines.size { has_member(lines, below, member) }
     }
 }
 
-// Whether that line names the traveler's entry, and those below it quote each of its fields.
+// Whether that line names the traveler's entry, and those below it have each of its fields and each
+// of its ties, with their verdicts.
 pub spec fn has_member(lines: [Text], at: Int, member: Member) -> Bool {
   if not 0 <= at < lines.size - member.findings.size { return false }
   entry = member.entry else return lines[at] == "{member.role}: no entry found on this voyage"
+  remark_lines = if entry.remark is none { 0 } else { 1 }
   lines[at] == "{member.role}: entry X{entry.number}"
-    and every place, finding in member.findings { quotes(lines[at + 1 + place], finding) }
+    and has_observations(lines, at + 1 + member.findings.size + remark_lines, member.ties)
+    and every place, finding in member.findings {
+      quotes(lines[at + 1 + place], finding) and has_verdict(lines[at + 1 + place], finding.verdict)
+    }
+}
+
+// Whether each has a line from there on, with its reason and its verdict.
+pub spec fn has_observations(lines: [Text], at: Int, observations: [Observation]) -> Bool {
+  0 <= at <= lines.size - observations.size
+    and every place, observation in observations { states(lines[at + place], observation) }
+}
+
+pub spec fn states(line: Str, observation: Observation) -> Bool {
+  "  {observation.label}: {observation.note}".is_prefix_of(line)
+    and has_verdict(line, observation.verdict)
+}
+
+// The words are written out, so that a slip in `verdict_label` can't hide a conflict.
+pub spec fn has_verdict(line: Str, verdict: Verdict) -> Bool {
+  match verdict {
+    :agrees => line.ends_with(" Agrees.")
+    :close => line.ends_with(" Close.")
+    :conflicts => line.ends_with(" Conflicts.")
+    :unknown => line.ends_with(" Not counted.")
+  }
 }
 
 pub spec fn quotes(line: Str, finding: Finding) -> Bool {
@@ -90,7 +119,7 @@ fn member_lines(member: Member) -> List<Text> {
 }
 
 fn finding_line(finding: Finding) -> Text {
-  claim quotes(result, finding)
+  claim quotes(result, finding) and has_verdict(result, finding.verdict)
 
   written: Text = if finding.written == "" { "blank" } else { "written “{finding.written}”" }
   remembered: Text = if finding.remembered == "" {
@@ -103,5 +132,7 @@ fn finding_line(finding: Finding) -> Text {
 }
 
 fn observation_line(observation: Observation) -> Text {
+  claim states(result, observation)
+
   "  {observation.label}: {observation.note} {verdict_label(observation.verdict)}."
 }
