@@ -15,6 +15,7 @@ pub view Method() {
       <p>
         "Each entry is tried as your ancestor, unless its name conflicts and there’s more against it than for it. The relatives are then looked for on that ship alone, and no entry stands for two of them. One who can’t be found there is shown as missing. That costs no points, so if A lacks anyone, you’re told above the candidates."
       </p>
+      <h3>"Under another name"</h3>
       <p>
         "Your ancestor may have gone by another name. So an entry whose name is its only conflicting field is tried too, if someone on its ship has a name that agrees with a relative’s, and a family line or a clerk’s remark with it that agrees. That person has to score 0 or more as the relative, and not be ruled out."
       </p>
