@@ -1,4 +1,5 @@
 import test_tabs { BrowserTab, css, open_tab }
+import ../rules/names { has_unsearched_letters }
 
 with test_tabs
 
@@ -79,6 +80,12 @@ table Scrap    | text: Str  | is_unsearched_letter: Bool {
   punctuation  | "-’ʼ।…"    | false
   lone_accents | "´ˆˇ"      | false
   spaces       | " \u{a0}"  | false
+}
+
+test "each script, accent and mark is judged rightly by itself" {
+  for scrap in Scrap.all {
+    expect has_unsearched_letters(scrap.text) == scrap.is_unsearched_letter
+  }
 }
 
 type Scraps = List<Scrap> where it.size <= 4
