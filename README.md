@@ -22,28 +22,51 @@ It's written in Stet, whose pages are experimental. It has only been tried in Ch
 
 ## The owner's rulings, and their limits
 
+- **Relatives are compared with the father or the husband,** as well as with the ancestor. The mother,
+  brothers and sisters are compared with the father, and sons and daughters with the husband. A pair
+  gets the "Family line", "Age gap" and "Clerk's remark" that it would if the relative were the
+  ancestor, and they count once, in the relative's score. Nobody is compared with a man who's missing
+  from the group, or with either of two fathers or two husbands. **No other pairs are compared:** not
+  two brothers, a child with the mother or the wife, or a companion with anyone but the ancestor. So
+  without the father or the husband, a group can still mix households.
+- **Each ancestor's group is the one with the most points,** and of equals the one that finds most
+  relatives. Each relative has to score 0 or more, which for the father or the husband is by his own
+  fields and his clues with the ancestor. He's left missing if every entry for him would lower the
+  group's points, or would keep them and find fewer relatives.
+- **Another father or husband may bring other relatives.** If anyone in the story is compared with
+  him, a free entry fits about as well when it could be his, and the best group that gives it to him
+  is within 4 points. That goes for a man who was left missing too. Anyone else's rivals go by their
+  whole score, with the rest of the group as it is.
+- **Another man's child is a conflict.** Where a child is compared with their father, "Son of" or
+  "Daughter of" a third entry that's written as male makes their "Clerk's remark" conflict, once, and
+  is quoted. An ancestor counts as the father of a son or daughter only if written as male.
+- **"Shared district"** compares each relative's district with the ancestor's, as names are compared,
+  for +2, +1 or −2. For a husband, wife or companion, a conflict isn't counted or shown.
 - **Someone else's wife or husband is a conflict.** If the story has a husband or a wife, and either
   of the couple's entries says "Wife of" or "Husband of" a third entry, their "Clerk's remark"
-  conflicts. It counts once, and quotes the remark. Other remarks about a third person count for
-  nothing, and so does that one if no entry is found for the spouse. Relatives are compared only with
-  the ancestor, so a mother can still be the wife of someone other than the father.
+  conflicts. The same goes for the mother and the father. It counts once, and quotes the remark, but
+  not if no entry is found for the spouse. Apart from this and another man's child, remarks about a
+  third person count for nothing.
 - **An ancestor may have gone by another name.** An entry that isn't ruled out is tried as the
   ancestor unless its name conflicts and its own fields score below 0. Even then it's tried if no
   other field conflicts, and another entry on its voyage vouches for it as one of the relatives. That
   entry's name has to agree with the relative's, its "Family line" or "Clerk's remark" with the first
-  has to agree, and it has to score 0 or more as them and not be ruled out. Close isn't enough. The
-  group is then chosen as any other, so it needn't include the entry that vouched, and the name is
-  shown as a conflict. A blank can't vouch, so such a family still isn't found if the relative's name
-  is blank, or neither tie is written. Nor can a companion, whose ties of those kinds never agree.
+  has to agree, and it has to score 0 or more as them and not be ruled out. That score has every clue
+  with the ancestor, and none with the father or the husband. Close isn't enough, and nor is a shared
+  district. The group is then chosen as any other, so it needn't include the entry that vouched, and
+  the name is shown as a conflict. A blank can't vouch, so such a family still isn't found if the
+  relative's name is blank, or neither tie is written. Nor can a companion, whose ties of those kinds
+  never agree.
 - **A missing relative costs nothing, but you're told.** If A lacks anyone, a sentence such as "A has
   no entry for the father or the second brother." follows the outlook, on the page and in the notes.
   A can still be said to fit best. B, C and D show who's missing only in their own cards and findings.
 - **Twelve phrases mean a blank** in a name, father's name or district: "unknown", "not known", "don't
   know", "none", "n/a", "not sure", "unsure", "no idea", "inconnu", "inconnue", "je ne sais pas" and
   "pa kone". The phrase has to be the whole field, ignoring case, accents and whatever else isn't a
-  letter from A to Z. Other words, such as "forgotten" or "not sure, Ramdin", are searched as names.
+  letter from A to Z. The field then says "Taken as a blank.", and isn't marked as a mistake. Other
+  words, such as "forgotten" or "not sure, Ramdin", are searched as names.
 - **Only the letters A to Z are searched,** so "सुखिया Devi" is searched as "Devi", with a warning under
-  the field. Accents, digits and punctuation don't bring it up. A field that's taken for a blank is
+  the field. Accents, digits and punctuation don't bring it up. A field with none of those letters is
   marked "Not searched" instead.
 - **An age or a year with a point or a comma between two digits isn't searched,** and is marked so.
   That goes for "18,19" as well as "1.5", but "18, 19" is 18 to 19.
