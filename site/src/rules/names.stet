@@ -13,7 +13,7 @@ pub type Name {
 
 // People type these for a name that they don't have, and that mustn't conflict with every entry.
 const ways_to_say_blank: List<Text> = [
-  "", "unknown", "notknown", "dontknow", "none", "na", "notsure", "unsure", "noidea", "inconnu",
+  "unknown", "notknown", "dontknow", "none", "na", "notsure", "unsure", "noidea", "inconnu",
   "inconnue", "jenesaispas", "pakone",
 ]
 
@@ -22,10 +22,12 @@ pub fn Name.read(written: Str) -> Name? {
   claim if result is some(name) { name.written == written }
 
   letters = letters_of(written)
-  if ways_to_say_blank.has(letters.utf8_lossy()) { return none }
+  if letters.is_empty() or says_blank(letters) { return none }
   words = written.words().list().map(letters_of).filter(word => not word.is_empty())
   Name { written, letters, words }
 }
+
+pub fn says_blank(letters: Letters) -> Bool { ways_to_say_blank.has(letters.utf8_lossy()) }
 
 pub fn letters_of(text: Str) -> Letters {
   text_search.fold(text).bytes.filter(byte => byte is 'a'..='z')

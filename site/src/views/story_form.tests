@@ -65,6 +65,35 @@ test "a name in two scripts is searched by its letters A to Z, and says so" {
   expect tab.texts(warnings) == ["Not searched. Give a name in the letters A to Z."]
 }
 
+test "each way of saying blank is taken as one, and isn't marked as a mistake" {
+  set_time_limit(120s)
+  field = "Brother: {each("Name", "Father’s name", "Home district")}"
+  (hint, warning) =
+    (css("input[aria-label='{field}'] ~ small"), css("input[aria-label='{field}'] ~ .warning"))
+  tab = open_tab("/")
+  tab.type(field, "")
+  cards = tab.texts(css(".candidate-tabs [role=tab]"))
+  expect tab.texts(hint) == [] and cards.size == 4
+  for phrase in [
+    "unknown", "not known", "don't know", "none", "n/a", "not sure", "unsure", "no idea", "inconnu",
+    "inconnue", "je ne sais pas", "pa kone", "Pa Koné?", "सुखिया not sure",
+  ] {
+    tab.type(field, phrase)
+    expect tab.texts(hint) == ["Taken as a blank."] and tab.count(warning) == 0
+    expect tab.count(css("input[aria-invalid=true]")) == 0
+    expect tab.texts(css(".candidate-tabs [role=tab]")) == cards
+  }
+
+  for unread in ["सुखिया", "?"] {
+    tab.type(field, unread)
+    expect tab.texts(warning) == ["Not searched. Give a name in the letters A to Z."]
+    expect tab.count(css("input[aria-invalid=true]")) == 1
+  }
+
+  tab.type(field, "not sure, Ramdin")
+  expect tab.texts(hint) == []
+}
+
 table Scrap    | text: Str  | is_unsearched_letter: Bool {
   plain        | "Ram"      | false
   accented     | "Ṣí"       | false

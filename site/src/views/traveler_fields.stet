@@ -1,7 +1,7 @@
 import icons { Icon }
 import ../report/findings { age_text }
 import ../research
-import ../rules/names { Name, has_unsearched_letters }
+import ../rules/names { Name, has_unsearched_letters, letters_of, says_blank }
 import ../rules/register { Sex, number_text }
 import ../rules/story { Traveler, Who }
 import ../rules/years { read_age }
@@ -70,14 +70,17 @@ view RuledOut(role: Str, who: Who, numbers: [Int]) {
 }
 
 view NameField(role: Str, label: Str, text: Str, on.input: Text) {
+  live is_meant_blank = says_blank(letters_of(text))
+  live is_cut_short = has_unsearched_letters(text) and not @is_meant_blank
+
   <TextField
     role={role}
     label={label}
     text={text}
-    reading={Name.read(text).map(_ => Text(""))}
+    reading={if @is_meant_blank { "Taken as a blank." } else { Name.read(text).map(_ => Text("")) }}
     help="Not searched. Give a name in the letters A to Z."
     warning={
-      if has_unsearched_letters(text) { "Only the letters A to Z are searched." } else { none }
+      if @is_cut_short { "Only the letters A to Z are searched." } else { none }
     }
     on.input={on.input(value)}
   />
