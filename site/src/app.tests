@@ -31,7 +31,9 @@ test "each candidate opens, and none is called proven" {
 test "the method lists the points that each clue is worth" {
   tab = open_tab("/")
   tab.click("How it works")
-  expect tab.count(css(".weights tbody tr")) == 11
+  expect tab.count(css(".weights tbody tr")) == 12
+  expect tab.texts(css(".weights tbody tr:nth-child(10) td"))
+    == ["Shared district", "+2", "+1", "−2"]
   expect tab.texts(css(".weights tbody tr:nth-child(2) td")) == ["Father’s name", "+6", "+3", "−5"]
   expect tab.texts(css(".weights tbody tr:last-child td")) == ["Port", "+1", "0", "−4"]
 }

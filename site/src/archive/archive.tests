@@ -77,7 +77,7 @@ test "each sample story leads to the household that was planted for it, and has 
   expect leading(:sister)
     == ["Paper Heron 36: Sookhia, Ramdeen", "Paper Lotus 32: Soukia, Ram Dhin"]
   expect leading(:boy)[0] == "Paper Peacock 43: Mooroogen, Ramasamy, Valiamah"
-  expect leading(:brothers)[0] == "Paper Tiger 43: Gunput, Vittoo, -"
+  expect leading(:brothers)[0] == "Paper Tiger 45: Gunput, Vittoo, -"
 }
 
 test "a wife whose name was left blank has all the points of her other clues" {
@@ -88,8 +88,8 @@ test "a wife whose name was left blank has all the points of her other clues" {
   wife = best.relative(0) else panic("she should be found")
   expect (best.ancestor().number, wife.number) == (2908, 2909) and wife.name is none
 
-  // His name and father; her father, sex and age; and the clerk's remark and her place in line.
-  expect best.points == (8 + 6) + (6 + 1 + 3) + (8 + 1)
+  // His name and father; her father, sex and age; and the remark, her place and their district.
+  expect best.points == (8 + 6) + (6 + 1 + 3) + (8 + 1 + 2)
 }
 
 test "a woman whom the clerk calls a sister isn't offered as the brother" {
@@ -122,6 +122,6 @@ test "nor does a clerk's leaving it blank" {
   found = groups.first_where(it => it.ancestor().number == 2820) else panic("he's left out")
   expect found.ancestor().name is none and found.relative(0)?.number == 2821
 
-  // His sex and age; her name, sex and age; and the clerk's remark and her place in line.
-  expect found.points == (1 - 4) + (8 + 1 + 3) + (8 + 1)
+  // His sex and age; her name, sex and age; and the remark, her place and their district.
+  expect found.points == (1 - 4) + (8 + 1 + 3) + (8 + 1 + 2)
 }

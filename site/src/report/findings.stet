@@ -206,6 +206,8 @@ fn tie_note(tie: Tie, relation: Relation, relative: Entry, ancestor: Entry) -> T
         "Written {distance} lines apart."
       }
     }
+    :districts =>
+      "Their districts are written {quoted(ancestor.district)} and {quoted(relative.district)}."
   }
 }
 

@@ -82,3 +82,18 @@ test "a couple's conflict quotes each remark that counts, and no other" {
     "conflicts: The clerk wrote “Wife of X19”.",
   ]
 }
+
+test "a shared district quotes both, and a wife's other district isn't shown" {
+  (home, away) = (
+    Entry { number: 10, district: Name.read("Tannah") },
+    Entry { number: 20, district: Name.read(" MAL wan") },
+  )
+  expect tie_observations(judge(), :mother, away, home) == [
+    Observation {
+      label: "Shared district",
+      verdict: :conflicts,
+      note: "Their districts are written “Tannah” and “ MAL wan”.",
+    },
+  ]
+  expect tie_observations(judge(), :wife, away, home).is_empty()
+}

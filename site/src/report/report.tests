@@ -151,11 +151,11 @@ test "another man's wife is offered only with a conflict, which quotes the clerk
   var story = Story { ancestor: Traveler { name: "Sukhia", age: "27", district: "Ranchi" } }
   _ = story.add(:husband, Traveler { name: "Ramdin" })
   couple = report(invent_voyages(), story, judge()).candidates[0]
-  expect couple.outline() == "Paper Lotus 24: X2821, X2820"
+  expect couple.outline() == "Paper Lotus 26: X2821, X2820"
   expect couple.members[1].remark_finding() == "agrees: The clerk wrote “Wife of X2820”."
 
   story.relatives[0].traveler.ruled_out.push(2820)
-  strangers = report(invent_voyages(), story, judge()).candidates[1]
+  strangers = report(invent_voyages(), story, judge()).candidates[3]
   expect strangers.outline() == "Paper Lotus 16: X2821, X2818"
   expect strangers.members[1].remark_finding() == "conflicts: The clerk wrote “Wife of X2820”."
 }
@@ -165,10 +165,15 @@ test "being someone's wife is no conflict with having a brother" {
   expect found.candidates.map(it => it.outline()) == [
     "Paper Heron 36: X2534, X2535",
     "Paper Lotus 32: X2817, X2818",
-    "Paper Lotus 23: X2821, X2818",
-    "Paper Monsoon 21: X2212, X2213",
+    "Paper Monsoon 23: X2212, X2213",
+    "Paper Lotus 21: X2821, X2818",
   ]
-  expect found.candidates[2].members[1].remark_finding() is none
+  expect found.candidates[3].members[1].remark_finding() is none
+
+  // A's brother has a blank district, and D's is from another.
+  expect found.candidates.map(
+    it => it.members[1].ties.first_where(tie => tie.label == "Shared district")?.verdict
+  ) == [none, none, :agrees, :conflicts]
 }
 
 fn lakhia_with(brother: Traveler) -> Story {
@@ -181,7 +186,7 @@ test "an ancestor who went by another name is found through her brother" {
   story = lakhia_with(Traveler { name: "Ramdin", age: "25" })
   [best, next, ..] = report(invent_voyages(), story, judge()).candidates else panic("two fit")
   expect best.outline() == "Paper Heron 21: X2534, X2535"
-  expect next.outline() == "Paper Crown 8: X2613, X2635"
+  expect next.outline() == "Paper Monsoon 9: X2212, X2213"
   name = best.members[0].findings[0]
   expect name.written == "Sookhia" and name.verdict == :conflicts
 }

@@ -8,7 +8,7 @@ import ../rules/spellings { Spellings }
 const approved = """
   about add after age aged agreement agreements agrees an ancestor and another anyone anything apart
   are arrival arrived as be been better blank born but candidate candidates clerk close conflict
-  conflicts could counted district does doubled earlier else entry equally equivalence equivalences
+  conflicts could counted district districts does doubled earlier else entry equally equivalence equivalences
   every family fathers female field fifth finding first fit fits fitting for found fourth from gap
   group groups has have here how in inside invented is it joins known later left letter letters
   line lines louis male man many may missing mistaken more name names neighboring no not notes

@@ -57,17 +57,19 @@ pub proof fn a_blank_parts_no_family(
 
 // Which fields of the relative's entry each tie is about.
 table is_about_relative(tie: Tie, relation: Relation, field: Field) -> Bool {
-  :fathers    | :brother or :sister or :son or :daughter | :father => true
-  :fathers    | :father                                  | :name   => true
-  :generation | :father or :mother or :son or :daughter  | :age    => true
-  _           | _                                        | _       => false
+  :fathers    | :brother or :sister or :son or :daughter | :father   => true
+  :fathers    | :father                                  | :name     => true
+  :generation | :father or :mother or :son or :daughter  | :age      => true
+  :districts  | _                                        | :district => true
+  _           | _                                        | _         => false
 }
 
 table is_about_ancestor(tie: Tie, relation: Relation, field: Field) -> Bool {
-  :fathers    | :brother or :sister or :father          | :father => true
-  :fathers    | :son or :daughter                       | :name   => true
-  :generation | :father or :mother or :son or :daughter | :age    => true
-  _           | _                                       | _       => false
+  :fathers    | :brother or :sister or :father          | :father   => true
+  :fathers    | :son or :daughter                       | :name     => true
+  :generation | :father or :mother or :son or :daughter | :age      => true
+  :districts  | _                                       | :district => true
+  _           | _                                       | _         => false
 }
 
 // A tie scores nothing if it's about a blank, and a blank anywhere else takes nothing from it.

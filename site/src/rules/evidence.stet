@@ -48,11 +48,12 @@ pub table Field | label: Str      | weight: Weight {
 }
 
 // The clues that join a relative's entry to the ancestor's.
-pub table Tie | label: Str       | weight: Weight {
-  fathers     | "Family line"    | weight(4, 2, 4)
-  generation  | "Age gap"        | weight(1, 0, 6)
-  remark      | "Clerk’s remark" | weight(8, 4, 8)
-  neighbors   | "Place in line"  | weight(1, 0, 0)
+pub table Tie | label: Str        | weight: Weight {
+  fathers     | "Family line"     | weight(4, 2, 4)
+  generation  | "Age gap"         | weight(1, 0, 6)
+  remark      | "Clerk’s remark"  | weight(8, 4, 8)
+  neighbors   | "Place in line"   | weight(1, 0, 0)
+  districts   | "Shared district" | weight(2, 1, 2)
 }
 
 pub const arrival_weight = weight(2, 1, 4)
@@ -135,6 +136,7 @@ pub fn Judge.tie(self, tie: Tie, relation: Relation, relative: Entry, ancestor: 
     (:generation, some(:child)) => @generation(ancestor, relative)
     (:remark, _) => remarks(relation, relative, ancestor)
     (:neighbors, _) if (relative.number - ancestor.number).abs() <= neighbor_reach => :agrees
+    (:districts, _) => @districts(relation, relative, ancestor)
     else => :unknown
   }
 }
@@ -180,6 +182,14 @@ fn Judge.fatherhood(self, parent: Entry, child: Entry) -> Verdict {
 fn Judge.generation(self, parent: Entry, child: Entry) -> Verdict {
   (some(older), some(younger)) = (parent.age, child.age) else return :unknown
   @years_out(least_parent_age - (older - younger))
+}
+
+// A husband, a wife or a companion may come from anywhere, so only a likeness counts for them.
+fn Judge.districts(self, relation: Relation, relative: Entry, ancestor: Entry) -> Verdict {
+  claim if relation is :husband | :wife | :companion { result != :conflicts }
+
+  verdict = @names(relative.district, ancestor.district)
+  if verdict == :conflicts and relation.bond is none | some(:spouse) { :unknown } else { verdict }
 }
 
 // The entry's remark, if that's about the other one.

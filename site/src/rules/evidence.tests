@@ -57,11 +57,11 @@ test "a father and his daughter are tied, whichever is the ancestor" {
     remark: Remark { relation: :daughter, number: 10 },
   }
 
-  expect ties(:father, father, daughter) == [:agrees, :agrees, :agrees, :agrees]
-  expect ties(:daughter, daughter, father) == [:agrees, :agrees, :agrees, :agrees]
-  expect ties(:mother, daughter, father) == [:unknown, :conflicts, :conflicts, :agrees]
-  expect ties(:brother, father, daughter) == [:conflicts, :unknown, :conflicts, :agrees]
-  expect ties(:companion, father, daughter) == [:unknown, :unknown, :close, :agrees]
+  expect ties(:father, father, daughter) == [:agrees, :agrees, :agrees, :agrees, :unknown]
+  expect ties(:daughter, daughter, father) == [:agrees, :agrees, :agrees, :agrees, :unknown]
+  expect ties(:mother, daughter, father) == [:unknown, :conflicts, :conflicts, :agrees, :unknown]
+  expect ties(:brother, father, daughter) == [:conflicts, :unknown, :conflicts, :agrees, :unknown]
+  expect ties(:companion, father, daughter) == [:unknown, :unknown, :close, :agrees, :unknown]
 
   // A child's entry names the father, so it says nothing about the mother.
   expect ties(:daughter, daughter, Entry { ..father, sex: :female })[0] == :unknown
@@ -105,4 +105,15 @@ test "a parent is at least 14 years older, give or take the leeway" {
   child = Entry { number: 20, age: 10 }
   expect [20, 21, 23, 24].map(age => ties(:mother, Entry { number: 10, age }, child)[1])
     == [:conflicts, :close, :close, :agrees]
+}
+
+test "districts are compared as names are, and don't conflict for a spouse or a companion" {
+  ancestor = Entry { number: 10, district: Name.read("Tannah") }
+  for relation in Relation.all {
+    points = ["Tanah", "Pannah", "Malwan", ""].map(
+      district => judge()
+        .kinship(relation, Entry { number: 20, district: Name.read(district) }, ancestor)
+    )
+    expect points == [2, 1, if relation is :husband | :wife | :companion { 0 } else { -2 }, 0]
+  }
 }

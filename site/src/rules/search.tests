@@ -109,9 +109,16 @@ test "an ancestor under another name needs a relative's name, a written tie and 
     expect not finds_lakhia(woman, Entry { ..man, father: Name.read(name) })
   }
 
+  // A shared district doesn't vouch.
+  (home, away) = (Name.read("Gaya"), Name.read("Patna"))
+  expect not finds_lakhia(
+    Entry { ..woman, district: home },
+    Entry { ..man, father: none, district: home },
+  )
+
   // His name, a wrong sex and the family line come to 8 - 12 + 4, so he has no points to spare.
   expect finds_lakhia(woman, Entry { ..man, sex: :female, number: 20 })
-  expect not finds_lakhia(woman, Entry { ..man, sex: :female, district: Name.read("Patna") })
+  expect not finds_lakhia(woman, Entry { ..man, sex: :female, district: away })
 }
 
 // With only two names, generated people are often confused with one another.

@@ -61,15 +61,15 @@ test "even a story that agrees in everything isn't called a proven match" {
 test "each candidate's card has its ship, its year, its entries and its tally" {
   tab = open_tab("/")
   expect tab.texts(css(".ship"))
-    == ["Paper Heron 1872", "Paper Lotus 1877", "Paper Lotus 1877", "Paper Monsoon 1868"]
+    == ["Paper Heron 1872", "Paper Lotus 1877", "Paper Monsoon 1868", "Paper Lotus 1877"]
   expect tab.texts(css(".summary-names .written"))
-    == ["Sookhia", "Ramdeen", "Soukia", "Ram Dhin", "Sookhia", "Ram Dhin", "Sukhiya", "Ramdhun"]
+    == ["Sookhia", "Ramdeen", "Soukia", "Ram Dhin", "Sukhiya", "Ramdhun", "Sookhia", "Ram Dhin"]
   expect tab.texts(css(".summary-names small"))
-    == ["X2534", "X2535", "X2817", "X2818", "X2821", "X2818", "X2212", "X2213"]
+    == ["X2534", "X2535", "X2817", "X2818", "X2212", "X2213", "X2821", "X2818"]
 
-  // In D the year, her age and his name are each a little out.
-  tab.click(css(".letter", text: "D"))
-  expect tab.texts(css("[aria-selected=true] .tally .verdict")) == ["6 agreements", "3 close"]
+  // In C the year, her age and his name are each a little out.
+  tab.click(css(".letter", text: "C"))
+  expect tab.texts(css("[aria-selected=true] .tally .verdict")) == ["7 agreements", "3 close"]
   expect tab.is_visible("Calcutta to Port Louis, arrived 28 November 1868")
   expect tab.is_visible("1868 is 2 years outside the remembered range, 1870–1879.")
 }
@@ -301,11 +301,14 @@ fn section(lines: [Text], title: Str, heading: Str) -> List<Text> {
 test "a brother who has another father is shown to conflict, on the page and in the notes" {
   tab = open_story(lakhia())
   expect tab.texts(css("[aria-label=Ancestor] tr:has(.is-conflicts) .on-paper")) == ["Sookhia"]
-  tab.click(css(".letter", text: "B"))
+  tab.click(css(".letter", text: "C"))
   expect tab.texts(css(".entry-number")) == ["Entry X2613", "Entry X2635"]
   note = "Their fathers are written “Ramdin” and “Jagan”."
-  expect tab.texts(css("[aria-label=Brother] .observations li")) == ["Family line Conflicts {note}"]
-  expect section(saved_lines(tab), "Candidate B: the Paper Crown", "Brother: entry X2635")
+  expect tab.texts(css("[aria-label=Brother] .observations li")) == [
+    "Family line Conflicts {note}",
+    "Shared district Conflicts Their districts are written “Azumgurh” and “Putna”.",
+  ]
+  expect section(saved_lines(tab), "Candidate C: the Paper Crown", "Brother: entry X2635")
     .has("  Family line: {note} Conflicts.")
 }
 
@@ -357,5 +360,5 @@ test "every verdict in the report reaches the page and the notes, whichever clue
   }
 
   expect conflicting.keys().sorted()
-    == ["Age gap", "Arrival", "Clerk’s remark", "Family line", "Port"]
+    == ["Age gap", "Arrival", "Clerk’s remark", "Family line", "Port", "Shared district"]
 }

@@ -50,9 +50,9 @@ test "a relative whom several entries fit is said to have rivals" {
   tab.type("Companion: Age then, or birth year", "")
   tab.click(css(".ship", showing: "Paper Monsoon"))
 
-  // With nothing else to go on, anyone within three lines of X2212 fits equally, and the rest of
-  // the ship is a point behind.
-  expect entries(tab) == ["Entry X2212", "Entry X2209"]
+  // With nothing else to go on, X2213 is both near X2212 and from her district. The four others
+  // from there are a point behind, and then come her other neighbors and the rest of the ship.
+  expect entries(tab) == ["Entry X2212", "Entry X2213"]
   expect tab.texts(css(".rivals"))
-    == ["Fitting about as well on this voyage: X2210, X2211, X2213, X2214, X2215 and 33 more."]
+    == ["Fitting about as well on this voyage: X2224, X2237, X2238, X2240, X2209 and 33 more."]
 }

@@ -71,7 +71,7 @@ view Weights() {
   <div class="weights">
     <data_table.Table table={@table} label="Points for each clue" cards={false}/>
     <p class="note">
-      "“Family line” compares the fathers’ names in two entries. “Place in line” is for entries within {neighbor_reach} lines of each other."
+      "“Family line” compares the fathers’ names in two entries. “Shared district” compares a relative’s district with your ancestor’s, and never conflicts for a husband, wife or companion, who may come from anywhere. “Place in line” is for entries within {neighbor_reach} lines of each other."
     </p>
   </div>
 }

@@ -5,7 +5,7 @@ with test_tabs
 test "each candidate's letter is on its own ship" {
   tab = open_tab("/")
   expect tab.count(css(".boat")) == 24
-  expect tab.texts(css(".has-candidate")) == ["D", "A", "B C"]
+  expect tab.texts(css(".has-candidate")) == ["C", "A", "B D"]
   expect tab.attribute(css(".boat[aria-current=true]"), "aria-label")
     == "Register of the Paper Heron, 1872"
 }

@@ -79,9 +79,7 @@ view NameField(role: Str, label: Str, text: Str, on.input: Text) {
     text={text}
     reading={if @is_meant_blank { "Taken as a blank." } else { Name.read(text).map(_ => Text("")) }}
     help="Not searched. Give a name in the letters A to Z."
-    warning={
-      if @is_cut_short { "Only the letters A to Z are searched." } else { none }
-    }
+    warning={if @is_cut_short { "Only the letters A to Z are searched." } else { none }}
     on.input={on.input(value)}
   />
 }
