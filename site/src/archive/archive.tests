@@ -101,7 +101,7 @@ test "a woman whom the clerk calls a sister isn't offered as the brother" {
     else panic("he should be found")
   sister = group.voyage.entries[group.ancestor_line + 1]
   expect sister.remark?.text() == "Sister of X1006"
-  expect judge.tie(:remark, :brother, sister, group.ancestor()) == :conflicts
+  expect judge.tie(:remark, :brother, sister, group.ancestor(), group.voyage.entries) == :conflicts
   expect group.relative(0)?.number != sister.number
 }
 

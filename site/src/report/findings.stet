@@ -1,7 +1,7 @@
 // Puts each verdict into words, beside what was remembered and what was written.
 import fields
 import ../rules/evidence {
-  Field, Judge, Person, Tie, Verdict, is_filled, judge_port, least_parent_age, relevant_remark,
+  Field, Judge, Person, Tie, Verdict, is_filled, judge_port, least_parent_age, relevant_remarks,
 }
 import ../rules/likeness { Likeness, Swap }
 import ../rules/names { Name }
@@ -150,9 +150,10 @@ pub spec fn tells_of_ties(
   relation: Relation,
   relative: Entry,
   ancestor: Entry,
+  register: [Entry],
 ) -> Bool {
   every tie: Tie {
-    tells(shown, tie.label, judge.tie(tie, relation, relative, ancestor))
+    tells(shown, tie.label, judge.tie(tie, relation, relative, ancestor, register))
   }
 }
 
@@ -168,17 +169,28 @@ pub fn tie_observations(
   relation: Relation,
   relative: Entry,
   ancestor: Entry,
+  register: [Entry],
 ) -> List<Observation> {
-  claim tells_of_ties(result, judge, relation, relative, ancestor)
+  claim tells_of_ties(result, judge, relation, relative, ancestor, register)
 
   Tie.all.filter_map(tie => {
-    verdict = judge.tie(tie, relation, relative, ancestor)
+    verdict = judge.tie(tie, relation, relative, ancestor, register)
     if verdict == :unknown { return none }
-    Observation { label: tie.label, verdict, note: tie_note(tie, relation, relative, ancestor) }
+    Observation {
+      label: tie.label,
+      verdict,
+      note: tie_note(tie, relation, relative, ancestor, register),
+    }
   })
 }
 
-fn tie_note(tie: Tie, relation: Relation, relative: Entry, ancestor: Entry) -> Text {
+fn tie_note(
+  tie: Tie,
+  relation: Relation,
+  relative: Entry,
+  ancestor: Entry,
+  register: [Entry],
+) -> Text {
   match tie {
     :fathers => match relation.bond {
       some(:parent) => "This man is {quoted(relative.name)}, and the ancestor’s father is {quoted(ancestor.father)}."
@@ -192,11 +204,8 @@ fn tie_note(tie: Tie, relation: Relation, relative: Entry, ancestor: Entry) -> T
       "Aged {own} when the ancestor was {other}. A parent is taken to be {least_parent_age} or more years older."
     }
     :remark => {
-      remarks = [
-        relevant_remark(relation, relative, ancestor),
-        relevant_remark(relation, ancestor, relative),
-      ]
-      "The clerk wrote {remarks.filter_map(remark => "“{(try remark).text()}”").join(" and ")}."
+      remarks = relevant_remarks(relation, relative, ancestor, register)
+      "The clerk wrote {remarks.map(remark => "“{remark.text()}”").join(" and ")}."
     }
     :neighbors => {
       distance = (relative.number - ancestor.number).abs()

@@ -40,15 +40,15 @@ test "the ties between a father and a son are told from either side" {
     remark: Remark { relation: :son, number: 10 },
   }
 
-  expect tie_observations(judge(), :father, father, son).map(it => it.note) == [
+  expect tie_observations(judge(), :father, father, son, []).map(it => it.note) == [
     "This man is “Boodhoo”, and the ancestor’s father is “Budhu”.",
     "Aged 40 when the ancestor was 9. A parent is taken to be 14 or more years older.",
     "The clerk wrote “Son of X10”.",
     "Written 2 lines apart.",
   ]
-  expect tie_observations(judge(), :son, son, father)[0].note
+  expect tie_observations(judge(), :son, son, father, [])[0].note
     == "The father here is “Budhu”, and the ancestor is “Boodhoo”."
-  expect tie_observations(judge(), :son, Entry { number: 20 }, father).is_empty()
+  expect tie_observations(judge(), :son, Entry { number: 20 }, father, []).is_empty()
 }
 
 test "a voyage is compared only with what's remembered of it" {
@@ -72,7 +72,7 @@ test "a couple's conflict quotes each remark that counts, and no other" {
   notes = [(Relation.husband, 9), (Relation.husband, 20), (Relation.son, 9)].flat_map(
     ((relation, number)) => {
       man = Entry { number: 10, remark: Remark { relation, number } }
-      tie_observations(judge(), :husband, man, wife).map(it => "{it.verdict.name}: {it.note}")
+      tie_observations(judge(), :husband, man, wife, []).map(it => "{it.verdict.name}: {it.note}")
     }
   )
 
@@ -88,12 +88,27 @@ test "a shared district quotes both, and a wife's other district isn't shown" {
     Entry { number: 10, district: Name.read("Tannah") },
     Entry { number: 20, district: Name.read(" MAL wan") },
   )
-  expect tie_observations(judge(), :mother, away, home) == [
+  expect tie_observations(judge(), :mother, away, home, []) == [
     Observation {
       label: "Shared district",
       verdict: :conflicts,
       note: "Their districts are written “Tannah” and “ MAL wan”.",
     },
   ]
-  expect tie_observations(judge(), :wife, away, home).is_empty()
+  expect tie_observations(judge(), :wife, away, home, []).is_empty()
+}
+
+test "another man's child conflicts once, and the father's own parentage isn't quoted" {
+  grandfather = Entry { number: 9, sex: :male }
+  remark = Remark { relation: :son, number: 9 }
+  (man, boy) = (Entry { number: 10, sex: :male, remark }, Entry { number: 20, remark })
+  for (relation, relative, ancestor) in [(Relation.father, man, boy), (Relation.son, boy, man)] {
+    expect tie_observations(judge(), relation, relative, ancestor, [grandfather, man, boy]) == [
+      Observation {
+        label: "Clerk’s remark",
+        verdict: :conflicts,
+        note: "The clerk wrote “Son of X9”.",
+      },
+    ]
+  }
 }

@@ -125,7 +125,14 @@ pub spec fn Candidate.shows(self, group: Group, story: Story, query: Query, judg
           are_rivals(member.rivals, kin, seat, group, judge)
         }
         and if member.entry is some(entry) {
-          tells_of_ties(member.ties, judge, kin.relation, entry, group.ancestor())
+          tells_of_ties(
+            member.ties,
+            judge,
+            kin.relation,
+            entry,
+            group.ancestor(),
+            group.voyage.entries,
+          )
         }
     }
 }
@@ -181,7 +188,7 @@ fn relative(index: Size, group: Group, story: Story, query: Query, judge: Judge)
   line = group.relative_lines[index] else return Member { role, who, entry: none }
   (kin, entry) = (query.relatives[index], group.voyage.entries[line])
   findings = findings_for(judge, kin.person, entry, group.voyage)
-  ties = tie_observations(judge, kin.relation, entry, group.ancestor())
+  ties = tie_observations(judge, kin.relation, entry, group.ancestor(), group.voyage.entries)
   Member { role, who, entry, findings, ties, rivals: rivals_for(kin, line, group, judge) }
 }
 

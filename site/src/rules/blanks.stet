@@ -46,13 +46,36 @@ pub proof fn a_blank_parts_no_family(
   relation: Relation,
   relative: Entry,
   ancestor: Entry,
+  register: [Entry],
   field: Field,
 ) {
-  require judge.tie(tie, relation, relative, ancestor) != :conflicts
-  claim judge.tie(tie, relation, erased(relative, field), ancestor) != :conflicts
-  claim judge.tie(tie, relation, relative, erased(ancestor, field)) != :conflicts
-  claim judge.tie(tie, relation, Entry { ..relative, remark: none }, ancestor) != :conflicts
-  claim judge.tie(tie, relation, relative, Entry { ..ancestor, remark: none }) != :conflicts
+  require judge.tie(tie, relation, relative, ancestor, register) != :conflicts
+  claim judge.tie(tie, relation, erased(relative, field), ancestor, register) != :conflicts
+  claim judge.tie(tie, relation, relative, erased(ancestor, field), register) != :conflicts
+  claim judge.tie(tie, relation, Entry { ..relative, remark: none }, ancestor, register)
+    != :conflicts
+  claim judge.tie(tie, relation, relative, Entry { ..ancestor, remark: none }, register)
+    != :conflicts
+}
+
+// Nor does a blank in a third entry part them, or take anything from their tie.
+pub proof fn a_blank_elsewhere_parts_no_family(
+  judge: Judge,
+  tie: Tie,
+  relation: Relation,
+  relative: Entry,
+  ancestor: Entry,
+  register: [Entry],
+  line: Size,
+  field: Field,
+) {
+  require line < register.size
+
+  spec before = judge.tie(tie, relation, relative, ancestor, register)
+  claim every third in [erased(register[line], field), Entry { ..register[line], remark: none }] {
+    before == :conflicts
+      or judge.tie(tie, relation, relative, ancestor, register.with_item_at(line, third)) == before
+  }
 }
 
 // Which fields of the relative's entry each tie is about.
@@ -79,12 +102,14 @@ pub proof fn a_blank_costs_no_other_tie(
   relation: Relation,
   relative: Entry,
   ancestor: Entry,
+  register: [Entry],
   field: Field,
 ) {
-  spec before = tie.weight.points(judge.tie(tie, relation, relative, ancestor))
-  spec without_own = tie.weight.points(judge.tie(tie, relation, erased(relative, field), ancestor))
+  spec before = tie.weight.points(judge.tie(tie, relation, relative, ancestor, register))
+  spec without_own =
+    tie.weight.points(judge.tie(tie, relation, erased(relative, field), ancestor, register))
   spec without_other =
-    tie.weight.points(judge.tie(tie, relation, relative, erased(ancestor, field)))
+    tie.weight.points(judge.tie(tie, relation, relative, erased(ancestor, field), register))
   claim if is_about_relative(tie, relation, field) {
     without_own == 0
   } else {
@@ -105,10 +130,13 @@ pub proof fn a_missing_remark_costs_no_other_tie(
   relation: Relation,
   relative: Entry,
   ancestor: Entry,
+  register: [Entry],
 ) {
-  spec before = judge.tie(tie, relation, relative, ancestor)
-  spec without_own = judge.tie(tie, relation, Entry { ..relative, remark: none }, ancestor)
-  spec without_other = judge.tie(tie, relation, relative, Entry { ..ancestor, remark: none })
+  spec before = judge.tie(tie, relation, relative, ancestor, register)
+  spec without_own =
+    judge.tie(tie, relation, Entry { ..relative, remark: none }, ancestor, register)
+  spec without_other =
+    judge.tie(tie, relation, relative, Entry { ..ancestor, remark: none }, register)
   claim if tie != :remark { without_own == before and without_other == before }
   claim if tie == :remark and before != :conflicts {
     without_own == before or without_other == before
@@ -122,12 +150,14 @@ pub proof fn only_conflicts_count_against(
   relation: Relation,
   entry: Entry,
   ancestor: Entry,
+  register: [Entry],
   year: Year,
 ) {
   claim judge.fit(person, entry, year) >= 0
     or any field: Field { judge.field(field, person, entry, year) == :conflicts }
-  claim judge.kinship(relation, entry, ancestor) >= 0
-    or any tie: Tie { judge.tie(tie, relation, entry, ancestor) == :conflicts }
+  claim judge.kinship(relation, entry, ancestor, register) >= 0 or any tie: Tie {
+    judge.tie(tie, relation, entry, ancestor, register) == :conflicts
+  }
 }
 
 // However much is blank, one agreement gets an entry onto the list if nothing conflicts with it.

@@ -13,8 +13,14 @@ pub spec fn field_clues(judge: Judge, person: Person, entry: Entry, year: Year) 
   })
 }
 
-pub spec fn tie_clues(judge: Judge, relation: Relation, relative: Entry, ancestor: Entry) -> Int {
-  Tie.all.sum(tie => tie.weight.points(judge.tie(tie, relation, relative, ancestor)))
+pub spec fn tie_clues(
+  judge: Judge,
+  relation: Relation,
+  relative: Entry,
+  ancestor: Entry,
+  register: [Entry],
+) -> Int {
+  Tie.all.sum(tie => tie.weight.points(judge.tie(tie, relation, relative, ancestor, register)))
 }
 
 pub spec fn voyage_clues(judge: Judge, query: Query, voyage: Voyage) -> Int {
@@ -34,7 +40,7 @@ pub spec fn relative_clues(
   line = seat else return 0
   entry = voyage.entries.get(line) else return 0
   field_clues(judge, kin.person, entry, voyage.year)
-    + tie_clues(judge, kin.relation, entry, ancestor)
+    + tie_clues(judge, kin.relation, entry, ancestor, voyage.entries)
 }
 
 pub spec fn group_clues(
@@ -102,8 +108,8 @@ pub spec fn vouches(
   if not is_open_to(kin, line, voyage, ancestor_line, judge) { return false }
   (entry, ancestor) = (voyage.entries[line], voyage.entries[ancestor_line])
   judge.field(:name, kin.person, entry, voyage.year) == :agrees
-    and (judge.tie(:fathers, kin.relation, entry, ancestor) == :agrees
-      or judge.tie(:remark, kin.relation, entry, ancestor) == :agrees)
+    and (judge.tie(:fathers, kin.relation, entry, ancestor, voyage.entries) == :agrees
+      or judge.tie(:remark, kin.relation, entry, ancestor, voyage.entries) == :agrees)
 }
 
 // Whether no field of the entry conflicts but its name, and a relative's entry vouches for it.

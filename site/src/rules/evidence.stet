@@ -126,23 +126,37 @@ pub fn Judge.points(self, field: Field, person: Person, entry: Entry, year: Year
   field.weight.points(@field(field, person, entry, year))
 }
 
-// Whether `relative` could be the ancestor's `relation`, going by the two entries alone.
-pub fn Judge.tie(self, tie: Tie, relation: Relation, relative: Entry, ancestor: Entry) -> Verdict {
+// Whether `relative` could be the ancestor's `relation`, going by the two entries. Their `register`
+// only says whether a third entry, which one of them names, is a man's.
+pub fn Judge.tie(
+  self,
+  tie: Tie,
+  relation: Relation,
+  relative: Entry,
+  ancestor: Entry,
+  register: [Entry],
+) -> Verdict {
   match (tie, relation.bond) {
     (:fathers, some(:sibling)) => @names(relative.father, ancestor.father)
     (:fathers, some(:parent)) if relation == :father => @names(relative.name, ancestor.father)
     (:fathers, some(:child)) => @fatherhood(ancestor, relative)
     (:generation, some(:parent)) => @generation(relative, ancestor)
     (:generation, some(:child)) => @generation(ancestor, relative)
-    (:remark, _) => remarks(relation, relative, ancestor)
+    (:remark, _) => remarks(relation, relative, ancestor, register)
     (:neighbors, _) if (relative.number - ancestor.number).abs() <= neighbor_reach => :agrees
     (:districts, _) => @districts(relation, relative, ancestor)
     else => :unknown
   }
 }
 
-pub fn Judge.kinship(self, relation: Relation, relative: Entry, ancestor: Entry) -> Int {
-  Tie.all.sum(tie => tie.weight.points(@tie(tie, relation, relative, ancestor)))
+pub fn Judge.kinship(
+  self,
+  relation: Relation,
+  relative: Entry,
+  ancestor: Entry,
+  register: [Entry],
+) -> Int {
+  Tie.all.sum(tie => tie.weight.points(@tie(tie, relation, relative, ancestor, register)))
 }
 
 pub fn Judge.arrival(self, remembered: Span?, voyage: Voyage) -> Verdict {
@@ -207,9 +221,60 @@ fn has_other_spouse(relation: Relation, entry: Entry, other: Entry) -> Bool {
     and remark.number != other.number
 }
 
-// The entry's remark, if it's evidence about the two. Most remarks about a third person aren't.
-pub fn relevant_remark(relation: Relation, entry: Entry, other: Entry) -> Remark? {
-  if has_other_spouse(relation, entry, other) { entry.remark } else { remark_about(entry, other) }
+// Whether the clerk wrote the child as another man's. A third entry that isn't written as male may
+// be the mother's.
+fn has_other_father(child: Entry, father: Entry, register: [Entry]) -> Bool {
+  remark = child.remark else return false
+  remark.relation.bond == Bond.child
+    and remark.number != child.number
+    and remark.number != father.number
+    and register.any(third => third.number == remark.number and third.sex == Sex.male)
+}
+
+// Whether the relative's remark gives the ancestor's place to someone else.
+fn displaces_ancestor(
+  relation: Relation,
+  relative: Entry,
+  ancestor: Entry,
+  register: [Entry],
+) -> Bool {
+  has_other_spouse(relation, relative, ancestor)
+    or (relation.bond == Bond.child
+      and ancestor.sex == Sex.male
+      and has_other_father(relative, ancestor, register))
+}
+
+// Whether the ancestor's remark gives the relative's place to someone else.
+fn displaces_relative(
+  relation: Relation,
+  relative: Entry,
+  ancestor: Entry,
+  register: [Entry],
+) -> Bool {
+  has_other_spouse(relation, ancestor, relative)
+    or (relation == :father and has_other_father(ancestor, relative, register))
+}
+
+// The remarks that are evidence about the two. Most remarks about a third person aren't.
+pub fn relevant_remarks(
+  relation: Relation,
+  relative: Entry,
+  ancestor: Entry,
+  register: [Entry],
+) -> List<Remark> {
+  own = if displaces_ancestor(relation, relative, ancestor, register) {
+    relative.remark
+  } else {
+    remark_about(relative, ancestor)
+  }
+
+  other = if displaces_relative(relation, relative, ancestor, register) {
+    ancestor.remark
+  } else {
+    remark_about(ancestor, relative)
+  }
+
+  [own, other].filter_map(remark => remark)
 }
 
 // What one person may be to another who is their `relation`.
@@ -224,7 +289,19 @@ spec fn is_converse(own: Relation, relation: Relation) -> Bool {
   }
 }
 
-fn remarks(relation: Relation, relative: Entry, ancestor: Entry) -> Verdict {
+// Whether it says "Son of" or "Daughter of" an entry that's written as male, and is neither of
+// theirs.
+spec fn is_another_mans(child: Entry, father: Entry, register: [Entry]) -> Bool {
+  any man in register {
+    man.sex == Sex.male
+      and man.number != child.number
+      and man.number != father.number
+      and (child.remark == Remark { relation: :son, number: man.number }
+        or child.remark == Remark { relation: :daughter, number: man.number })
+  }
+}
+
+fn remarks(relation: Relation, relative: Entry, ancestor: Entry, register: [Entry]) -> Verdict {
   // The clerk's word for each of them has to be one that the story allows. "Companion" says
   // nothing.
   spec own = remark_about(relative, ancestor)?.relation else :companion
@@ -238,13 +315,20 @@ fn remarks(relation: Relation, relative: Entry, ancestor: Entry) -> Verdict {
       and remark.number != ancestor.number
   }
 
-  claim (result == :conflicts)
-    == (is_married_elsewhere or (relation != :companion and is_contradicted))
-  claim (result == :unknown)
-    == (own == :companion and other == :companion and not is_married_elsewhere)
+  spec is_fathered_elsewhere = (relation == :father
+      and is_another_mans(ancestor, relative, register))
+    or (relation is :son | :daughter
+      and ancestor.sex == Sex.male
+      and is_another_mans(relative, ancestor, register))
+  spec belongs_elsewhere = is_married_elsewhere or is_fathered_elsewhere
 
-  if has_other_spouse(relation, relative, ancestor)
-      or has_other_spouse(relation, ancestor, relative) {
+  claim (result == :conflicts)
+    == (belongs_elsewhere or (relation != :companion and is_contradicted))
+  claim (result == :unknown)
+    == (own == :companion and other == :companion and not belongs_elsewhere)
+
+  if displaces_ancestor(relation, relative, ancestor, register)
+      or displaces_relative(relation, relative, ancestor, register) {
     return :conflicts
   }
 
@@ -265,9 +349,10 @@ pub proof fn a_couple_has_no_other_spouse(
   relation: Relation,
   relative: Entry,
   ancestor: Entry,
+  register: [Entry],
 ) {
   require relation is :husband | :wife
-  require judge.tie(:remark, relation, relative, ancestor) != :conflicts
+  require judge.tie(:remark, relation, relative, ancestor, register) != :conflicts
   claim every entry in [relative, ancestor] {
     if entry.remark is some(remark) and remark.relation is :husband | :wife {
       remark.number == relative.number or remark.number == ancestor.number

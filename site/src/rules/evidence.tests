@@ -38,7 +38,7 @@ test "agreements add, conflicts subtract and blanks do neither" {
 }
 
 fn ties(relation: Relation, relative: Entry, ancestor: Entry) -> List<Verdict> {
-  Tie.all.map(tie => judge().tie(tie, relation, relative, ancestor))
+  Tie.all.map(tie => judge().tie(tie, relation, relative, ancestor, []))
 }
 
 test "a father and his daughter are tied, whichever is the ancestor" {
@@ -77,7 +77,7 @@ test "a parent whose sex is blank keeps a likeness to the child's father, and is
 
 test "a sister's marriage, or a distant line, is no evidence" {
   wife = Entry { number: 14, remark: Remark { relation: :wife, number: 15 } }
-  expect judge().kinship(:sister, wife, Entry { number: 10 }) == 0
+  expect judge().kinship(:sister, wife, Entry { number: 10 }, []) == 0
 }
 
 test "a marriage to a third entry costs a couple 8 points, whichever of them has it, or if both do" {
@@ -86,11 +86,13 @@ test "a marriage to a third entry costs a couple 8 points, whichever of them has
   wife = Entry { ..woman, remark: Remark { relation: :wife, number: 19 } }
   her_husband = Entry { ..man, remark: Remark { relation: :husband, number: 20 } }
   for (he, she) in [(husband, woman), (man, wife), (husband, wife), (her_husband, wife)] {
-    expect judge().kinship(:husband, he, she) == -8 and judge().kinship(:wife, she, he) == -8
+    expect judge().kinship(:husband, he, she, []) == -8
+      and judge().kinship(:wife, she, he, []) == -8
   }
 
   sister = Entry { ..woman, remark: Remark { relation: :sister, number: 19 } }
-  expect judge().kinship(:wife, sister, man) == 0 and judge().kinship(:companion, wife, man) == 0
+  expect judge().kinship(:wife, sister, man, []) == 0
+    and judge().kinship(:companion, wife, man, []) == 0
 }
 
 test "a voyage is compared by its year and its port" {
@@ -112,8 +114,39 @@ test "districts are compared as names are, and don't conflict for a spouse or a 
   for relation in Relation.all {
     points = ["Tanah", "Pannah", "Malwan", ""].map(
       district => judge()
-        .kinship(relation, Entry { number: 20, district: Name.read(district) }, ancestor)
+        .kinship(relation, Entry { number: 20, district: Name.read(district) }, ancestor, [])
     )
     expect points == [2, 1, if relation is :husband | :wife | :companion { 0 } else { -2 }, 0]
   }
+}
+
+// The clerk wrote the child as the son or the daughter of X9.
+fn remark_on_child(relation: Relation, parent_sex: Sex?, third: Entry) -> Verdict {
+  parent = Entry { number: 10, sex: parent_sex }
+  child = Entry {
+    number: 20,
+    remark: Remark { relation: each(Relation.son, Relation.daughter), number: 9 },
+  }
+
+  (relative, ancestor) = if relation is :father | :mother {
+    (parent, child)
+  } else {
+    (child, parent)
+  }
+
+  judge().tie(:remark, relation, relative, ancestor, [third, parent, child])
+}
+
+test "another man's child conflicts with a father, and with nobody else" {
+  (relation, sex) =
+    (Relation.all[each(0..Relation.all.size)], [some(Sex.male), some(Sex.female), none][each(0..3)])
+  is_father = relation == :father or (relation is :son | :daughter and sex == Sex.male)
+  expect remark_on_child(relation, sex, Entry { number: 9, sex: :male })
+    == if is_father { :conflicts } else { :unknown }
+}
+
+test "a child of a woman, of an entry with no sex or of one that isn't there is no other man's" {
+  third =
+    each(Entry { number: 9, sex: :female }, Entry { number: 9 }, Entry { number: 8, sex: :male })
+  expect remark_on_child(each(Relation.father, Relation.son), :male, third) == :unknown
 }

@@ -225,9 +225,9 @@ fn has_voucher(voyage: Voyage, line: Size, query: Query, fits: [Fits], judge: Ju
     for other, entry in voyage.entries {
       if other == line or fits[who].names[other] != :agrees { continue }
       fit = fits[who].offers[other] else continue
-      is_tied = judge.tie(:remark, kin.relation, entry, ancestor) == :agrees
-        or judge.tie(:fathers, kin.relation, entry, ancestor) == :agrees
-      if is_tied and fit + judge.kinship(kin.relation, entry, ancestor) >= 0 {
+      is_tied = judge.tie(:remark, kin.relation, entry, ancestor, voyage.entries) == :agrees
+        or judge.tie(:fathers, kin.relation, entry, ancestor, voyage.entries) == :agrees
+      if is_tied and fit + judge.kinship(kin.relation, entry, ancestor, voyage.entries) >= 0 {
         return Field.all.all(field => {
           field == :name or judge.field(field, query.ancestor, ancestor, voyage.year) != :conflicts
         })
@@ -290,7 +290,13 @@ pub fn offers_to(
   claim result.size == fits.size
   claim every line, offer in result {
     if line != ancestor_line and fits[line] is some(fit) {
-      points = fit + tie_clues(judge, relation, voyage.entries[line], voyage.entries[ancestor_line])
+      points = fit + tie_clues(
+        judge,
+        relation,
+        voyage.entries[line],
+        voyage.entries[ancestor_line],
+        voyage.entries,
+      )
       if offer is some(offered) { offered == points >= 0 } else { points < 0 }
     } else {
       offer is none
@@ -299,7 +305,8 @@ pub fn offers_to(
 
   ancestor = voyage.entries[ancestor_line]
   List.filled_by(fits.size, line => {
-    points = (try fits[line]) + judge.kinship(relation, voyage.entries[line], ancestor)
+    points =
+      (try fits[line]) + judge.kinship(relation, voyage.entries[line], ancestor, voyage.entries)
     if line != ancestor_line and points >= 0 { points } else { none }
   })
 }

@@ -169,7 +169,8 @@ test "nobody is passed over without a conflict" (
           or group.relative_lines.has(line)
           or has_conflict(missing.person, entry)
           or Tie.all.any(
-            tie => judge().tie(tie, missing.relation, entry, group.ancestor()) == :conflicts
+            tie => judge().tie(tie, missing.relation, entry, group.ancestor(), entries)
+              == :conflicts
           )
       }
     }

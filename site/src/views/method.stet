@@ -25,7 +25,7 @@ pub view Method() {
       </p>
       <h3>"The clerk’s remarks"</h3>
       <p>
-        "Each relative is compared with your ancestor alone, and a remark counts if it joins those two. For a husband or a wife, it also conflicts if either entry says “Wife of” or “Husband of” someone else. Other remarks about a third person count for nothing."
+        "Each relative is compared with your ancestor alone, and a remark counts if it joins those two. For a husband or a wife, it also conflicts if either entry says “Wife of” or “Husband of” someone else. For a father and his child, it conflicts if the child’s says “Son of” or “Daughter of” another entry that’s written as male. Your ancestor counts as a father only if written as male too. Other remarks about a third person count for nothing."
       </p>
       <h3>"Blanks"</h3>
       <p>
