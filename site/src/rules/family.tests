@@ -1,0 +1,87 @@
+// Each relative may be compared with one of the first two, who then are compared with nobody.
+type Man = Int where 0 <= it <= 1
+type Points = Int where -4 <= it <= 4
+data Row { alone: [Points?; 4], man: Man?, pair: [[Points; 4]; 4] }
+type Rows = List<Row> where it.size <= max_relatives
+
+fn pair(man: Size, points: List<List<Int>>) -> Pair { Pair { man, points: Frozen.of(points) } }
+
+test "a man gives up his favorite line for one that suits his child" {
+  pairs: List<Pair?> = [none, pair(0, [[0, 0, -1], [0, 0, 5], [0, 0, 0]])]
+  scores = Scores { alone: [[4, 1, none], [none, none, 2]], pairs, line_count: 3 }
+  expect scores.best().lines == [1, 2] and scores.best().points == 1 + 2 + 5
+  expect scores.best_with(0, 0).lines == [0, 2] and scores.best_with(0, 0).points == 4 + 2 - 1
+}
+
+test "a pair can lift a relative to 0, but not the man" {
+  pairs: List<Pair?> = [none, pair(0, [[0, 9], [0, 0]])]
+  expect Scores { alone: [[0, none], [none, -9]], pairs, line_count: 2 }.best().lines == [0, 1]
+  expect Scores { alone: [[-1, none], [none, 0]], pairs, line_count: 2 }.best().lines == [none, 1]
+}
+
+test "a man is left missing if he'd lower the points, but not if he'd only take another's place" {
+  pairs: List<Pair?> = [none, pair(0, [[0, -4], [0, 0]])]
+  expect Scores { alone: [[2, none], [none, 3]], pairs, line_count: 2 }.best().lines == [none, 1]
+  expect Scores { alone: [[3, none], [none, 3]], pairs, line_count: 2 }.best().lines == [0, none]
+}
+
+// The points and the number found, unless the rules don't allow these seats.
+fn slow_merit(scores: Scores, seats: [Size?]) -> (Int, Int)? {
+  var total = 0, found = 0
+  for who, seat in seats {
+    line = seat else continue
+    var points = try scores.alone[who][line]
+    if scores.pairs[who] is some(it) and seats[it.man] is some(his) {
+      points += it.points[his][line]
+    }
+
+    if points < 0 or seats[..who].has(seat) { return none }
+    total += points
+    found += 1
+  }
+
+  (total, found)
+}
+
+fn every_seating(size: Size) -> List<List<Size?>> {
+  if size == 0 { return [[]] }
+  seats: List<Size?> = [none, 0, 1, 2, 3]
+  every_seating(size - 1).flat_map(
+    rest => seats.filter(seat => seat is none or not rest.has(seat)).map(seat => rest + [seat])
+  )
+}
+
+test "no seating beats the one that's found, with or without a line for one man" (
+  rows: Rows,
+  shift: u8,
+) {
+  // The men may stand anywhere in the story.
+  size = rows.size
+  pairs: List<Pair?> = List.filled_by(size, who => {
+    row = (who + Int(shift)) % size
+    if row < 2 { return none }
+    pair(
+      ((try rows[row].man) - Int(shift)).floor_mod(size),
+      rows[row].pair.map(it => it.map(points => Int(points))),
+    )
+  })
+
+  alone: List<Offers> = rows.map(row => row.alone.map(offer => offer.map(points => Int(points))))
+  scores = Scores { alone, pairs, line_count: 4 }
+  seatings = every_seating(size)
+  best = scores.best()
+  expect slow_merit(scores, best.lines) == best.merit()
+  expect seatings.filter_map(seats => slow_merit(scores, seats)).max() == best.merit()
+  for man in 0..size {
+    for line in 0..4 {
+      if not scores.is_man(man) or scores.offer(man, line, none) is none { continue }
+      his = scores.best_with(man, line)
+      expect his.lines[man] == line and slow_merit(scores, his.lines) == his.merit()
+      expect seatings
+          .filter(seats => seats[man] == line)
+          .filter_map(seats => slow_merit(scores, seats))
+          .max()
+        == his.merit()
+    }
+  }
+}
