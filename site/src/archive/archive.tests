@@ -76,7 +76,7 @@ fn leading(sample: Sample) -> List<Text> {
 test "each sample story leads to the household that was planted for it, and has a rival" {
   expect leading(:sister)
     == ["Paper Heron 36: Sookhia, Ramdeen", "Paper Lotus 32: Soukia, Ram Dhin"]
-  expect leading(:boy)[0] == "Paper Peacock 43: Mooroogen, Ramasamy, Valiamah"
+  expect leading(:boy)[0] == "Paper Peacock 51: Mooroogen, Ramasamy, Valiamah"
   expect leading(:brothers)[0] == "Paper Tiger 45: Gunput, Vittoo, -"
 }
 

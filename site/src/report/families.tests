@@ -5,6 +5,7 @@ import ../rules/likeness { Matcher }
 import ../rules/register { Relation, number_text }
 import ../rules/spellings { Spellings }
 import ../rules/story { Story, Traveler }
+import ./notes { notes }
 import ./report { Candidate, Member, Report, report }
 
 fn found(take story: Story, relatives: List<(Relation, Traveler)>) -> Report {
@@ -36,4 +37,83 @@ test "a father conflicts with an ancestor who's written as another man's daughte
     "Clerk’s remark conflicts: The clerk wrote “Daughter of X1305”.",
     "Shared district conflicts: Their districts are written “Tannah” and “Malvan”.",
   ]
+}
+
+fn aged(age: Str) -> Traveler { Traveler { age } }
+
+test "a child's mother is her father's wife, whichever of them is added first" {
+  father = (Relation.father, aged("30"))
+  mother = (Relation.mother, aged("28"))
+  best = found(sakhu(), [father, mother]).candidates[0]
+  expect outline(best) == "48: X1307, X1305, X1306"
+  expect ties(best.members[2])[2..] == [
+    "Shared district agrees: Their districts are written “Tannah” and “Tannah”.",
+    "Clerk’s remark, with the father agrees: The clerk wrote “Wife of X1305”.",
+  ]
+  expect outline(found(sakhu(), [mother, father]).candidates[0]) == "48: X1307, X1306, X1305"
+
+  larger = found(sakhu(), [father, mother, (:brother, Traveler {})]).candidates[0]
+  expect outline(larger) == "61: X1307, X1305, X1306, X1308"
+  expect ties(larger.members[3])[3..] == [
+    "Family line, with the father agrees: The father here is “Pandu”, and the father’s own entry has “Pundoo”.",
+    "Age gap, with the father agrees: Aged 7 when the father was 30. A parent is taken to be 14 or more years older.",
+  ]
+}
+
+test "a mother who's named as another man's wife is found, with both conflicts" {
+  mother = Traveler { name: "Tany", father: "Tukaram", age: "28" }
+  result = found(sakhu(), [(:father, aged("30")), (:mother, mother)])
+  best = result.candidates[0]
+  expect outline(best) == "42: X1307, X1305, X1304" and best.members[2].rivals == [1306]
+  expect notes(result).contains("""
+      Shared district: Their districts are written “Tannah” and “Malwan”. Conflicts.
+      Clerk’s remark, with the father: The clerk wrote “Wife of X1303”. Conflicts.
+      Fitting about as well on this voyage: X1306.
+    """)
+}
+
+test "nobody is compared with either of two fathers" {
+  result = found(sakhu(), [
+    (:father, aged("30")),
+    (:mother, aged("28")),
+    (:father, Traveler { name: "Zzz" }),
+  ])
+  expect outline(result.candidates[0]) == "40: X1307, X1305, X1306, nobody"
+  expect not notes(result).contains("with the father")
+}
+
+test "a daughter is compared with the husband" {
+  phoolia = Story {
+    ancestor: Traveler { name: "Phoolia", sex: :female, age: "21" },
+    arrival: "1855",
+  }
+
+  own = found(phoolia, [(:husband, Traveler {}), (:daughter, aged("5"))]).candidates[0]
+  expect outline(own) == "45: X1229, X1228, X1231"
+  expect ties(own.members[2]).filter(it => it.contains("with the husband")) == [
+    "Family line, with the husband agrees: The father here is “Keeshun”, and the husband’s own entry has “Keeshun”.",
+    "Age gap, with the husband agrees: Aged 2 when the husband was 21. A parent is taken to be 14 or more years older.",
+    "Clerk’s remark, with the husband agrees: The clerk wrote “Daughter of X1228”.",
+  ]
+
+  lakshmi = Traveler { name: "Lakshmi", age: "5", district: "Arrah", ruled_out: [1230, 1231] }
+  other = found(phoolia, [(:husband, Traveler {}), (:daughter, lakshmi)]).candidates[0]
+  expect outline(other) == "35: X1229, X1228, X1211"
+  expect ties(other.members[2]).filter(it => it.contains("with the husband")) == [
+    "Age gap, with the husband agrees: Aged 6 when the husband was 21. A parent is taken to be 14 or more years older.",
+    "Clerk’s remark, with the husband conflicts: The clerk wrote “Daughter of X1209”.",
+  ]
+}
+
+fn hurry() -> Story {
+  Story { ancestor: Traveler { name: "Hurry", age: "7" }, arrival: "1861" }
+}
+
+test "a father is left missing when the mother is another man's wife" {
+  father = (Relation.father, Traveler { ruled_out: [1750] })
+  expect outline(found(hurry(), [father]).candidates[0]) == "18: X1752, X1749"
+  result = found(hurry(), [father, (:mother, Traveler { name: "Mangri" })])
+  expect outline(result.candidates[0]) == "26: X1752, nobody, X1751"
+  expect notes(result).lines()[3] == "A has no entry for the father."
+  expect not notes(result).cut_text("Candidate B").0.contains("with the father")
 }

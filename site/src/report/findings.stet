@@ -1,7 +1,9 @@
 // Puts each verdict into words, beside what was remembered and what was written.
 import fields
+import ../rules/clues { pair_verdict }
 import ../rules/evidence {
-  Field, Judge, Person, Tie, Verdict, is_filled, judge_port, least_parent_age, relevant_remarks,
+  Field, Judge, Person, Tie, Verdict, is_filled, judge_port, least_parent_age, man_to,
+  relevant_remarks,
 }
 import ../rules/likeness { Likeness, Swap }
 import ../rules/names { Name }
@@ -184,6 +186,35 @@ pub fn tie_observations(
   })
 }
 
+pub fn pair_label(tie: Tie, man: Relation) -> Text { "{tie.label}, with the {man.name}" }
+
+// The ties between a relative and the story's father or husband, who has the entry `his`.
+pub fn pair_observations(
+  judge: Judge,
+  relation: Relation,
+  relative: Entry,
+  man: Relation,
+  his: Entry,
+  register: [Entry],
+) -> List<Observation> {
+  Tie.all.filter_map(tie => {
+    verdict = judge.pair_tie(tie, relation, relative, his, register)
+    if verdict == :unknown { return none }
+    note = match tie {
+      :fathers => "The father here is {quoted(relative.father)}, and the {man.name}’s own entry has {quoted(his.name)}."
+      :generation => age_gap_note(relative, man.name, his)
+      else => tie_note(tie, man_to(relation), his, relative, register)
+    }
+
+    Observation { label: pair_label(tie, man), verdict, note }
+  })
+}
+
+fn age_gap_note(relative: Entry, role: Str, other: Entry) -> Text {
+  (some(own), some(theirs)) = (relative.age, other.age) else panic("a blank age gives no verdict")
+  "Aged {own} when the {role} was {theirs}. A parent is taken to be {least_parent_age} or more years older."
+}
+
 fn tie_note(
   tie: Tie,
   relation: Relation,
@@ -198,11 +229,7 @@ fn tie_note(
         "The father here is {quoted(relative.father)}, and the ancestor is {quoted(ancestor.name)}."
       else => "Their fathers are written {quoted(ancestor.father)} and {quoted(relative.father)}."
     }
-    :generation => {
-      (some(own), some(other)) =
-        (relative.age, ancestor.age) else panic("a blank age gives no verdict")
-      "Aged {own} when the ancestor was {other}. A parent is taken to be {least_parent_age} or more years older."
-    }
+    :generation => age_gap_note(relative, "ancestor", ancestor)
     :remark => {
       remarks = relevant_remarks(relation, relative, ancestor, register)
       "The clerk wrote {remarks.map(remark => "“{remark.text()}”").join(" and ")}."

@@ -97,6 +97,7 @@ test "the notes quote odd spellings unchanged, wherever they quote one" {
       Age: blank. Not counted.
       District: blank. Not counted.
       Family line: Their fathers are written “Bood  hoo ” and “ BÚDHU”. Agrees.
+      Family line, with the father: The father here is “ BÚDHU”, and the father’s own entry has “bud’Hu”. Agrees.
       Fitting about as well on this voyage: X20.
 
     Wife: no entry found on this voyage

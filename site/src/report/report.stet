@@ -1,12 +1,13 @@
 // The few best groups, with all that the page shows about each.
-import ../rules/clues { is_open_to, relative_clues }
+import ../rules/clues { is_open_to, whole_score }
 import ../rules/evidence { Field, Judge, Person, Verdict }
+import ../rules/family { Scores }
 import ../rules/register { Entry, Voyage, number_text }
-import ../rules/search { Group, Kin, Query, offers_to, own_fits, search }
+import ../rules/search { Group, Query, search }
 import ../rules/story { Story, Who }
 import ./findings {
-  Finding, Observation, finding, tells_of_ties, tells_of_voyage, tie_observations,
-  voyage_observations,
+  Finding, Observation, finding, pair_observations, tells_of_ties, tells_of_voyage,
+  tie_observations, voyage_observations,
 }
 
 const letters: List<Text> = ["A", "B", "C", "D"]
@@ -122,7 +123,7 @@ pub spec fn Candidate.shows(self, group: Group, story: Story, query: Query, judg
         and member.entry == group.relative(index)
         and member.is_compared_with(kin.person, @voyage, judge)
         and if group.relative_lines[index] is some(seat) {
-          are_rivals(member.rivals, kin, seat, group, judge)
+          are_rivals(member.rivals, index, seat, group, query, judge)
         }
         and if member.entry is some(entry) {
           tells_of_ties(
@@ -147,14 +148,24 @@ pub spec fn Member.is_compared_with(self, person: Person, voyage: Voyage, judge:
 
 // Whether these are just the free entries that could take the relative's place, and cost the group
 // 4 points at most.
-pub spec fn are_rivals(numbers: [Int], kin: Kin, seat: Size, group: Group, judge: Judge) -> Bool {
-  (voyage, ancestor) = (group.voyage, group.voyage.entries[group.ancestor_line])
+pub spec fn are_rivals(
+  numbers: [Int],
+  who: Size,
+  seat: Size,
+  group: Group,
+  query: Query,
+  judge: Judge,
+) -> Bool {
+  require who < query.relatives.size == group.relative_lines.size
+
+  (voyage, ancestor, seats) =
+    (group.voyage, group.voyage.entries[group.ancestor_line], group.relative_lines)
   every line, entry in voyage.entries {
     numbers.has(entry.number)
-      == (not group.relative_lines.has(line)
-        and is_open_to(kin, line, voyage, group.ancestor_line, judge)
-        and relative_clues(judge, kin, voyage, ancestor, seat)
-            - relative_clues(judge, kin, voyage, ancestor, line)
+      == (not seats.has(line)
+        and is_open_to(who, line, seats, voyage, group.ancestor_line, query, judge)
+        and whole_score(judge, query, voyage, ancestor, seats, who, seat)
+            - whole_score(judge, query, voyage, ancestor, seats, who, line)
           <= 4)
   }
 }
@@ -169,7 +180,11 @@ fn candidate(letter: Str, group: Group, story: Story, query: Query, judge: Judge
   entry = group.ancestor()
   findings = findings_for(judge, query.ancestor, entry, group.voyage)
   var members: List<Member> = [Member { role: "Ancestor", who: :ancestor, entry, findings }]
-  for index in 0..story.relatives.size { members.push(relative(index, group, story, query, judge)) }
+  scores = group.scores(query, judge)
+  for index in 0..story.relatives.size {
+    members.push(relative(index, group, scores, story, query, judge))
+  }
+
   observations = voyage_observations(judge, query, group.voyage)
   Candidate {
     number: entry.number,
@@ -181,20 +196,32 @@ fn candidate(letter: Str, group: Group, story: Story, query: Query, judge: Judge
   }
 }
 
-fn relative(index: Size, group: Group, story: Story, query: Query, judge: Judge) -> Member {
+fn relative(
+  index: Size,
+  group: Group,
+  scores: Scores,
+  story: Story,
+  query: Query,
+  judge: Judge,
+) -> Member {
   proved require group.is_plausible(query, judge) and index < query.relatives.size
 
   (role, who) = (story.role(index), Who.relative(story.relatives[index].id))
   line = group.relative_lines[index] else return Member { role, who, entry: none }
   (kin, entry) = (query.relatives[index], group.voyage.entries[line])
   findings = findings_for(judge, kin.person, entry, group.voyage)
-  ties = tie_observations(judge, kin.relation, entry, group.ancestor(), group.voyage.entries)
-  Member { role, who, entry, findings, ties, rivals: rivals_for(kin, line, group, judge) }
+  register = group.voyage.entries
+  var ties = tie_observations(judge, kin.relation, entry, group.ancestor(), register)
+  if query.man_for(index) is some(man) and group.relative(man) is some(his) {
+    ties.append(
+      pair_observations(judge, kin.relation, entry, query.relatives[man].relation, his, register)
+    )
+  }
+
+  Member { role, who, entry, findings, ties, rivals: rivals_for(index, group, scores) }
 }
 
-fn rivals_for(kin: Kin, seat: Size, group: Group, judge: Judge) -> List<Int> {
-  proved require is_open_to(kin, seat, group.voyage, group.ancestor_line, judge)
-  claim are_rivals(result, kin, seat, group, judge)
+fn rivals_for(who: Size, group: Group, scores: Scores) -> List<Int> {
   claim every number in result {
     any free in 0..group.voyage.entries.size {
       group.voyage.entries[free].number == number
@@ -203,28 +230,20 @@ fn rivals_for(kin: Kin, seat: Size, group: Group, judge: Judge) -> List<Int> {
     }
   }
 
-  fits = own_fits(kin.person, group.voyage, judge)
-  offers = offers_to(kin.relation, fits.offers, group.voyage, group.ancestor_line, judge)
-  least = (offers[seat] else panic("the relative's own line was offered")) - close_call
+  losses = scores.losses(who, group.relative_lines)
   var lines = List<Size>()
-  for line, offer in offers {
-    invariant every other in 0..offers.size {
-      lines.has(other)
-        == (other < line
-          and not group.relative_lines.has(other)
-          and offers[other] is some(points)
-          and points >= least)
+  for line, loss in losses {
+    invariant every other in 0..losses.size {
+      lines.has(other) == (other < line and losses[other] is some(points) and points <= close_call)
     }
 
     invariant every other in lines { other < line }
 
-    if offer is some(points) and points >= least and not group.relative_lines.has(line) {
-      lines.push(line)
-    }
+    if loss is some(points) and points <= close_call { lines.push(line) }
   }
 
   // Only the first few are listed, so the best go first.
-  lines.sort_by(line => -(offers[line] else panic("a rival's line was offered")))
+  lines.sort_by(line => losses[line] else panic("a rival's line was offered"))
   lines.map(line => Int(group.voyage.entries[line].number))
 }
 

@@ -101,7 +101,7 @@ test "a candidate's points are those of the findings that it shows" {
       points += member.findings.sum(it => it.field.weight.points(it.verdict))
       for tie in Tie.all {
         points += member.ties
-          .filter(it => it.label == tie.label)
+          .filter(it => it.label.cut(',').0 == tie.label)
           .sum(it => tie.weight.points(it.verdict))
       }
     }

@@ -1,6 +1,8 @@
 // What a group ought to score, clue by clue. The search is proved to agree with this, so it has to
 // stay apart from the code that adds the points up.
-import ./evidence { Field, Judge, Person, Tie, arrival_weight, is_filled, judge_port, port_weight }
+import ./evidence {
+  Field, Judge, Person, Tie, Verdict, arrival_weight, is_filled, judge_port, port_weight,
+}
 import ./register { Entry, Relation, Voyage, Year }
 import ./search { Kin, Query }
 
@@ -29,7 +31,7 @@ pub spec fn voyage_clues(judge: Judge, query: Query, voyage: Voyage) -> Int {
   (if query.arrival is none { 0 } else { arrival }) + if query.port is none { 0 } else { port }
 }
 
-// A relative who isn't found scores nothing.
+// A relative's own fields, and their ties with the ancestor. One who isn't found scores nothing.
 pub spec fn relative_clues(
   judge: Judge,
   kin: Kin,
@@ -41,6 +43,65 @@ pub spec fn relative_clues(
   entry = voyage.entries.get(line) else return 0
   field_clues(judge, kin.person, entry, voyage.year)
     + tie_clues(judge, kin.relation, entry, ancestor, voyage.entries)
+}
+
+// Whether one relative is compared with the other, who has to be the story's only father or
+// husband.
+pub spec fn is_paired_with(query: Query, who: Size, man: Size) -> Bool {
+  (some(kin), some(he)) = (query.relatives.get(who), query.relatives.get(man)) else return false
+  ((kin.relation is :mother | :brother | :sister and he.relation == :father)
+      or (kin.relation is :son | :daughter and he.relation == :husband))
+    and every other, second in query.relatives { other == man or second.relation != he.relation }
+}
+
+// The verdict that a pair would get if the relative were the ancestor, and the man her husband or
+// their father.
+pub spec fn pair_verdict(
+  judge: Judge,
+  tie: Tie,
+  relation: Relation,
+  relative: Entry,
+  man: Entry,
+  register: [Entry],
+) -> Verdict {
+  if tie is not :fathers | :generation | :remark { return :unknown }
+  judge.tie(tie, if relation == :mother { :husband } else { :father }, man, relative, register)
+}
+
+pub spec fn pair_clues(
+  judge: Judge,
+  relation: Relation,
+  relative: Entry,
+  man: Entry,
+  register: [Entry],
+) -> Int {
+  Tie.all.sum(tie => tie.weight.points(pair_verdict(judge, tie, relation, relative, man, register)))
+}
+
+// A relative's whole score for a seat, when the others have `seats`. Nobody is compared with a man
+// who's missing.
+pub spec fn whole_score(
+  judge: Judge,
+  query: Query,
+  voyage: Voyage,
+  ancestor: Entry,
+  seats: [Size?],
+  who: Size,
+  seat: Size?,
+) -> Int {
+  require who < query.relatives.size == seats.size
+
+  kin = query.relatives[who]
+  relative_clues(judge, kin, voyage, ancestor, seat)
+    + if query.man_for(who) is some(man)
+        and seats[man] is some(his)
+        and his < voyage.entries.size
+        and seat is some(line)
+        and line < voyage.entries.size {
+          pair_clues(judge, kin.relation, voyage.entries[line], voyage.entries[his], voyage.entries)
+        } else {
+          0
+        }
 }
 
 pub spec fn group_clues(
@@ -55,22 +116,30 @@ pub spec fn group_clues(
   voyage_clues(judge, query, voyage)
     + field_clues(judge, query.ancestor, ancestor, voyage.year)
     + range_list(0, seats.size)
-      .sum(who => relative_clues(judge, query.relatives[who], voyage, ancestor, seats[who]))
+      .sum(who => whole_score(judge, query, voyage, ancestor, seats, who, seats[who]))
 }
 
-// Whether a line that isn't the ancestor's could be this relative's.
-pub spec fn is_open_to(
-  kin: Kin,
-  line: Size,
-  voyage: Voyage,
-  ancestor_line: Size,
-  judge: Judge,
-) -> Bool {
+// Whether a line is neither the ancestor's nor ruled out for the relative.
+pub spec fn is_left_for(kin: Kin, line: Size, voyage: Voyage, ancestor_line: Size) -> Bool {
   line < voyage.entries.size
     and ancestor_line < voyage.entries.size
     and line != ancestor_line
     and not kin.person.ruled_out.has(voyage.entries[line].number)
-    and relative_clues(judge, kin, voyage, voyage.entries[ancestor_line], line) >= 0
+}
+
+// Whether a line could be this relative's, when the others have `seats`.
+pub spec fn is_open_to(
+  who: Size,
+  line: Size,
+  seats: [Size?],
+  voyage: Voyage,
+  ancestor_line: Size,
+  query: Query,
+  judge: Judge,
+) -> Bool {
+  who < query.relatives.size == seats.size
+    and is_left_for(query.relatives[who], line, voyage, ancestor_line)
+    and whole_score(judge, query, voyage, voyage.entries[ancestor_line], seats, who, line) >= 0
 }
 
 // Whether the relatives could be these lines: all different, none ruled out, and none with more
@@ -84,7 +153,7 @@ pub spec fn could_be_relatives(
 ) -> Bool {
   seats.size == query.relatives.size and every who, seat in seats {
     if seat is some(line) {
-      is_open_to(query.relatives[who], line, voyage, ancestor_line, judge)
+      is_open_to(who, line, seats, voyage, ancestor_line, query, judge)
         and every other in 0..seats.size { other == who or seats[other] != line }
     }
   }
@@ -97,7 +166,7 @@ pub spec fn is_a_stranger(judge: Judge, person: Person, entry: Entry, year: Year
 }
 
 // Whether the line has the relative's name, could be theirs, and is written as the ancestor's
-// family.
+// family. Its score leaves out any father or husband.
 pub spec fn vouches(
   kin: Kin,
   line: Size,
@@ -105,9 +174,10 @@ pub spec fn vouches(
   ancestor_line: Size,
   judge: Judge,
 ) -> Bool {
-  if not is_open_to(kin, line, voyage, ancestor_line, judge) { return false }
+  if not is_left_for(kin, line, voyage, ancestor_line) { return false }
   (entry, ancestor) = (voyage.entries[line], voyage.entries[ancestor_line])
-  judge.field(:name, kin.person, entry, voyage.year) == :agrees
+  relative_clues(judge, kin, voyage, ancestor, line) >= 0
+    and judge.field(:name, kin.person, entry, voyage.year) == :agrees
     and (judge.tie(:fathers, kin.relation, entry, ancestor, voyage.entries) == :agrees
       or judge.tie(:remark, kin.relation, entry, ancestor, voyage.entries) == :agrees)
 }

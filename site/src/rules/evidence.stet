@@ -159,6 +159,42 @@ pub fn Judge.kinship(
   Tie.all.sum(tie => tie.weight.points(@tie(tie, relation, relative, ancestor, register)))
 }
 
+// The man whom a relative is compared with, as well as with the ancestor.
+pub table paired_man(relation: Relation) -> Relation? {
+  :mother or :brother or :sister => :father
+  :son or :daughter              => :husband
+  _                              => none
+}
+
+// What that man is to the relative.
+pub fn man_to(relation: Relation) -> Relation {
+  if relation == :mother { :husband } else { :father }
+}
+
+// The verdict that the two would get if the relative were the ancestor, on the ties that a pair
+// has.
+pub fn Judge.pair_tie(
+  self,
+  tie: Tie,
+  relation: Relation,
+  relative: Entry,
+  man: Entry,
+  register: [Entry],
+) -> Verdict {
+  if tie is :neighbors | :districts { return :unknown }
+  @tie(tie, man_to(relation), man, relative, register)
+}
+
+pub fn Judge.pairing(
+  self,
+  relation: Relation,
+  relative: Entry,
+  man: Entry,
+  register: [Entry],
+) -> Int {
+  Tie.all.sum(tie => tie.weight.points(@pair_tie(tie, relation, relative, man, register)))
+}
+
 pub fn Judge.arrival(self, remembered: Span?, voyage: Voyage) -> Verdict {
   span = remembered else return :unknown
   @years_out(span.gap(Span { low: voyage.year, high: voyage.year }))

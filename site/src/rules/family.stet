@@ -34,6 +34,16 @@ pub fn Scores.offer(self, who: Size, line: Size, man_line: Size?) -> Int? {
   if points >= 0 { points } else { none }
 }
 
+// How many points it would cost to give the relative each line that's free, and that could be
+// theirs.
+pub fn Scores.losses(self, who: Size, seats: [Size?]) -> List<Int?> {
+  man_line = @man_line(who, seats)
+  List.filled_by(@line_count, line => {
+    if seats.has(line) { return none }
+    (try @offer(who, try seats[who], man_line)) - (try @offer(who, line, man_line))
+  })
+}
+
 pub fn Scores.best(self) -> Seating { @best_around(List.filled(@alone.size, none)) }
 
 // The best seating of those that give the line to this man.

@@ -1,14 +1,15 @@
 // Looks for people who fit together on one voyage.
 import ./clues {
-  could_be, field_clues, group_clues, is_open_to, is_vouched_for, none_beats, relative_clues,
-  tie_clues, voyage_clues,
+  could_be, field_clues, group_clues, is_open_to, is_paired_with, is_vouched_for, none_beats,
+  relative_clues, tie_clues, voyage_clues,
 }
-import ./evidence { Field, Judge, Person, Verdict, arrival_weight, judge_port, port_weight }
+import ./evidence {
+  Field, Judge, Person, Verdict, arrival_weight, judge_port, paired_man, port_weight,
+}
+import ./family { Pair, Scores }
 import ./register { Entry, Port, Relation, Voyage }
-import ./seating { Offers, best_seating, is_possible, max_relatives, seat_points, total_points }
+import ./seating { Offers, is_possible, max_relatives, seat_points, total_points }
 import ./years { Span }
-
-part proofs/search
 
 pub data Kin { relation: Relation, person: Person }
 
@@ -25,6 +26,21 @@ pub fn Query.is_blank(self) -> Bool {
     and @arrival is none
     and @port is none
     and not Field.all.any(field => @ancestor.knows(field))
+}
+
+// Which of the relatives this one is compared with, if any.
+pub fn Query.man_for(self, who: Size) -> Size? {
+  require who < @relatives.size
+  claim every man: Size { (result == man) == is_paired_with(self, who, man) }
+
+  wanted = try paired_man(@relatives[who].relation)
+  if @relatives.count(kin => kin.relation == wanted) > 1 { return none }
+  @relatives.find_where(kin => kin.relation == wanted)
+}
+
+// Whether anyone is compared with this relative.
+pub spec fn Query.is_man(self, man: Size) -> Bool {
+  any who in 0..@relatives.size { is_paired_with(self, who, man) }
 }
 
 // The entries that might be the travelers. A group holds just one voyage, and its people are lines
@@ -77,6 +93,7 @@ pub fn search(voyages: [Frozen<Voyage>], query: Query, judge: Judge) -> List<Gro
     invariant if are_different(voyages) { have_different_ancestors(groups) }
 
     fits = query.relatives.map(kin => own_fits(kin.person, voyage, judge))
+    pairs = pairs_on(voyage, query, judge)
     for line in 0..voyage.entries.size {
       invariant every done in voyages[..at] {
         every other in 0..done.entries.size { is_covered(groups, done, other, query, judge) }
@@ -89,7 +106,7 @@ pub fn search(voyages: [Frozen<Voyage>], query: Query, judge: Judge) -> List<Gro
 
       invariant if are_different(voyages) { have_different_ancestors(groups) }
 
-      group = best_group(voyage, line, query, fits, judge) else continue
+      group = best_group(voyage, line, query, fits, pairs, judge) else continue
       if group.points > 0 { groups.push(group) }
     }
   }
@@ -122,11 +139,13 @@ pub spec fn Group.is_plausible(self, query: Query, judge: Judge) -> Bool {
 }
 
 // A relative is missing only if each entry that's left is ruled out, or has more against it than
-// for it.
+// for it. A man whom others are compared with may also be missing for their sake.
 pub spec fn Group.misses_nobody(self, query: Query, judge: Judge) -> Bool {
   @relative_lines.size == query.relatives.size and every who, seat in @relative_lines {
     every line in 0..@voyage.entries.size {
-      if seat is none and is_open_to(query.relatives[who], line, @voyage, @ancestor_line, judge) {
+      if seat is none
+          and not query.is_man(who)
+          and is_open_to(who, line, @relative_lines, @voyage, @ancestor_line, query, judge) {
         @relative_lines.has(line)
       }
     }
@@ -166,6 +185,7 @@ fn best_group(
   line: Size,
   query: Query,
   fits: [Fits],
+  pairs: [Pair?],
   judge: Judge,
 ) -> Group? {
   proved require line < voyage.entries.size and fits.size == query.relatives.size
@@ -200,15 +220,43 @@ fn best_group(
     return none
   }
 
-  offers = List.filled_by(
+  seating = scores_with(voyage, line, query, fits, pairs, judge).best()
+  points = fit + seating.points + voyage_points(voyage, query, judge)
+  Group { voyage, ancestor_line: line, relative_lines: seating.lines, points }
+}
+
+// What each line is worth to each relative, when the ancestor has `line`.
+fn scores_with(
+  voyage: Voyage,
+  line: Size,
+  query: Query,
+  fits: [Fits],
+  pairs: [Pair?],
+  judge: Judge,
+) -> Scores {
+  alone = List.filled_by(
     fits.size,
     who => offers_to(query.relatives[who].relation, fits[who].offers, voyage, line, judge),
   )
-  seating = best_seating(offers, voyage.entries.size)
-  proof offers_are_clues(offers, voyage, line, query, judge)
-  prove is_possible(offers, seating.lines, voyage.entries.size)
-  points = fit + seating.points + voyage_points(voyage, query, judge)
-  Group { voyage, ancestor_line: line, relative_lines: seating.lines, points }
+  Scores { alone, pairs: pairs.list(), line_count: voyage.entries.size }
+}
+
+// The scores that the group was chosen by.
+pub fn Group.scores(self, query: Query, judge: Judge) -> Scores {
+  fits = query.relatives.map(kin => own_fits(kin.person, @voyage, judge))
+  scores_with(@voyage, @ancestor_line, query, fits, pairs_on(@voyage, query, judge), judge)
+}
+
+// What any two lines would score as each of the story's pairs. That's the same whoever the ancestor
+// is.
+fn pairs_on(voyage: Voyage, query: Query, judge: Judge) -> List<Pair?> {
+  List.filled_by(query.relatives.size, who => {
+    (man, relation) = (try query.man_for(who), query.relatives[who].relation)
+    points = voyage.entries.map(
+      his => voyage.entries.map(entry => judge.pairing(relation, entry, his, voyage.entries))
+    )
+    Pair { man, points: Frozen.of(points) }
+  })
 }
 
 // Whether a relative's entry speaks for an ancestor who may have gone by another name.
@@ -246,11 +294,11 @@ fn voyage_points(voyage: Voyage, query: Query, judge: Judge) -> Int {
 }
 
 // What each line's own fields score as one person, and the verdict on each line's name.
-pub data Fits { offers: Offers, names: List<Verdict> }
+data Fits { offers: Offers, names: List<Verdict> }
 
 // How well each line fits a person by itself. That's the same whoever the ancestor is, so it's
 // worked out once for a voyage.
-pub fn own_fits(person: Person, voyage: Voyage, judge: Judge) -> Fits {
+fn own_fits(person: Person, voyage: Voyage, judge: Judge) -> Fits {
   claim are_own_fits(result, person, voyage, judge)
 
   names = voyage.entries.map(entry => judge.field(:name, person, entry, voyage.year))
@@ -265,7 +313,7 @@ pub fn own_fits(person: Person, voyage: Voyage, judge: Judge) -> Fits {
 
 // Whether each line has its name's verdict, and is on offer for just what its fields score, unless
 // it's ruled out for the person.
-pub spec fn are_own_fits(fits: Fits, person: Person, voyage: Voyage, judge: Judge) -> Bool {
+spec fn are_own_fits(fits: Fits, person: Person, voyage: Voyage, judge: Judge) -> Bool {
   fits.offers.size == fits.names.size == voyage.entries.size
     and every line, entry in voyage.entries {
       fits.names[line] == judge.field(:name, person, entry, voyage.year)
@@ -278,8 +326,8 @@ pub spec fn are_own_fits(fits: Fits, person: Person, voyage: Voyage, judge: Judg
     }
 }
 
-// A line is offered to a relative unless there's more against it than for it.
-pub fn offers_to(
+// What each line scores as a relative, by its own fields and its ties with the ancestor.
+fn offers_to(
   relation: Relation,
   fits: Offers,
   voyage: Voyage,
@@ -297,7 +345,7 @@ pub fn offers_to(
         voyage.entries[ancestor_line],
         voyage.entries,
       )
-      if offer is some(offered) { offered == points >= 0 } else { points < 0 }
+      offer is some(offered) and offered == points
     } else {
       offer is none
     }
@@ -307,6 +355,6 @@ pub fn offers_to(
   List.filled_by(fits.size, line => {
     points =
       (try fits[line]) + judge.kinship(relation, voyage.entries[line], ancestor, voyage.entries)
-    if line != ancestor_line and points >= 0 { points } else { none }
+    if line != ancestor_line { points } else { none }
   })
 }

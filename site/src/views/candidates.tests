@@ -137,10 +137,10 @@ test "the other samples, with parents and a missing brother, use only approved w
   outlook = "A fits better than the others, but it could still be another family."
   expect_caution(tab, outlook, typed: "Narsu")
 
-  // Two more women on the boy's ship have his mother's name.
+  // Two more women on the boy's ship have his mother's name, but neither is his father's wife.
   tab.type("Sample story", "A boy with his parents")
-  expect tab.texts(css(".rivals")) == ["Fitting about as well on this voyage: X1806, X1819."]
-  expect_caution(tab, "A and other groups that have the same ancestor fit about equally well.")
+  expect tab.texts(css(".rivals")) == []
+  expect_caution(tab, outlook)
 }
 
 test "each card and each table has the spellings of the entry whose number it shows" {
@@ -248,8 +248,10 @@ fn open_story(story: Story) -> BrowserTab {
 
 test "whoever A lacks is named after the outlook, in the story's order, and nobody else is" {
   set_time_limit(120s)
+
+  // These two namesakes have whole families, which would come before the boy with half of his.
   var story = Story {
-    ancestor: Traveler { name: "Murugan", father: "Ramsamy", age: "8" },
+    ancestor: Traveler { name: "Murugan", father: "Ramsamy", age: "8", ruled_out: [2011, 3018] },
     arrival: "1863",
   }
 
@@ -324,6 +326,45 @@ fn upside_down() -> Story {
   story
 }
 
+fn sakhu() -> Story {
+  var story = Story {
+    ancestor: Traveler { name: "Sakhu", sex: :female, age: "6" },
+    arrival: "1850s",
+  }
+
+  _ = story.add(:father, Traveler { age: "30" })
+  _ = story.add(:mother, Traveler { name: "Tany", father: "Tukaram", age: "28" })
+  story
+}
+
+test "a mother's clues with the father are shown under her, and are in the tally" {
+  tab = open_story(sakhu())
+  expect tab.texts(css("[aria-label=Mother] .observations li")) == [
+    "Age gap Agrees Aged 30 when the ancestor was 6. A parent is taken to be 14 or more years older.",
+    "Place in line Agrees Written 3 lines apart.",
+    "Shared district Conflicts Their districts are written “Tannah” and “Malwan”.",
+    "Clerk’s remark, with the father Conflicts The clerk wrote “Wife of X1303”.",
+  ]
+  expect tab.texts(css("[aria-selected=true] .tally .verdict"))
+    == ["16 agreements", "1 close", "2 conflicts"]
+  expect_caution(tab, "A and other groups that have the same ancestor fit about equally well.")
+}
+
+// The son is described as a grown man who's no kin to the husband.
+fn stepfamily() -> Story {
+  var story = Story { ancestor: Traveler { name: "Bhagi", age: "25" }, arrival: "1856" }
+  _ = story.add(:husband, Traveler { name: "Pundoo" })
+  _ = story.add(:son, Traveler {
+    name: "Toucaram",
+    father: "Bicou",
+    age: "35",
+    district: "Malvan",
+    ruled_out: [1335],
+  })
+
+  story
+}
+
 fn expect_observations(tab: BrowserTab, place: Str, saved: [Text], observations: [Observation]) {
   expect tab.texts(css("{place} > .observations li"))
     == observations.map(it => "{it.label} {verdict_label(it.verdict)} {it.note}")
@@ -336,7 +377,7 @@ fn expect_observations(tab: BrowserTab, place: Str, saved: [Text], observations:
 test "every verdict in the report reaches the page and the notes, whichever clue conflicts" {
   set_time_limit(120s)
   var conflicting = Set<Text>()
-  for story in [lakhia(), upside_down()] {
+  for story in [lakhia(), upside_down(), sakhu(), stepfamily()] {
     tab = open_story(story)
     lines = saved_lines(tab)
     judge = Judge { matcher: Matcher(Spellings.usual()), leeway: 3 }
@@ -359,6 +400,15 @@ test "every verdict in the report reaches the page and the notes, whichever clue
     }
   }
 
-  expect conflicting.keys().sorted()
-    == ["Age gap", "Arrival", "Clerk’s remark", "Family line", "Port", "Shared district"]
+  expect conflicting.keys().sorted() == [
+    "Age gap",
+    "Age gap, with the husband",
+    "Arrival",
+    "Clerk’s remark",
+    "Clerk’s remark, with the father",
+    "Family line",
+    "Family line, with the husband",
+    "Port",
+    "Shared district",
+  ]
 }

@@ -15,9 +15,16 @@ pub view Method() {
       <p>
         "Each entry is tried as your ancestor, unless its name conflicts and there’s more against it than for it. The relatives are then looked for on that ship alone, and no entry stands for two of them. One who can’t be found there is shown as missing. That costs no points, so if A lacks anyone, you’re told above the candidates."
       </p>
+      <h3>"The family as a whole"</h3>
+      <p>
+        "Each relative is compared with your ancestor. The mother, brothers and sisters are also compared with the father, and sons and daughters with the husband, by their family line, their age gap and the clerk’s remarks. That’s only if the story has just one such man, and an entry is found for him. No other pairs are compared."
+      </p>
+      <p>
+        "Each ancestor gets the group that has the most points, and of equals the one that finds most relatives. Every relative has to score 0 or more, and a pair’s points count for the relative, and not for the man. He’s left missing if every entry for him would lower the group’s points."
+      </p>
       <h3>"Under another name"</h3>
       <p>
-        "Your ancestor may have gone by another name. So an entry whose name is its only conflicting field is tried too, if someone on its ship has a name that agrees with a relative’s, and a family line or a clerk’s remark with it that agrees. That person has to score 0 or more as the relative, and not be ruled out."
+        "Your ancestor may have gone by another name. So an entry whose name is its only conflicting field is tried too, if someone on its ship has a name that agrees with a relative’s, and a family line or a clerk’s remark with it that agrees. That person has to score 0 or more as the relative, leaving aside any father or husband, and not be ruled out."
       </p>
       <h3>"Spellings and ages"</h3>
       <p>
@@ -25,7 +32,7 @@ pub view Method() {
       </p>
       <h3>"The clerk’s remarks"</h3>
       <p>
-        "Each relative is compared with your ancestor alone, and a remark counts if it joins those two. For a husband or a wife, it also conflicts if either entry says “Wife of” or “Husband of” someone else. For a father and his child, it conflicts if the child’s says “Son of” or “Daughter of” another entry that’s written as male. Your ancestor counts as a father only if written as male too. Other remarks about a third person count for nothing."
+        "A remark counts if it joins two people who are compared. For a husband and a wife, or a father and a mother, it also conflicts if either entry says “Wife of” or “Husband of” someone else. For a father and his child, it conflicts if the child’s says “Son of” or “Daughter of” another entry that’s written as male. Your ancestor counts as a father only if written as male too. Other remarks about a third person count for nothing."
       </p>
       <h3>"Blanks"</h3>
       <p>
