@@ -117,3 +117,15 @@ test "a father is left missing when the mother is another man's wife" {
   expect notes(result).lines()[3] == "A has no entry for the father."
   expect not notes(result).cut_text("Candidate B").0.contains("with the father")
 }
+
+test "another father fits about as well if he brings another mother" {
+  papaty = Story { ancestor: Traveler { name: "Papaty", age: "13" }, arrival: "1867" }
+  mother = (Relation.mother, Traveler { name: "Andjale" })
+  result = found(papaty, [(:father, Traveler {}), mother])
+  expect outline(result.candidates[0]) == "35: X2126, X2124, X2125"
+  expect result.candidates[0].members.map(it => it.rivals) == [[], [2113], []]
+  expect notes(result).lines()[2]
+    == "A and other groups that have the same ancestor fit about equally well."
+  expect outline(found(papaty, [(:father, Traveler { ruled_out: [2124] }), mother]).candidates[0])
+    == "32: X2126, X2113, X2114"
+}

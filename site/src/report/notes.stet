@@ -109,11 +109,16 @@ fn candidate_lines(candidate: Candidate) -> List<Text> {
 fn member_lines(member: Member) -> List<Text> {
   claim has_member(result, 1, member)
 
-  entry = member.entry else return ["", "{member.role}: no entry found on this voyage"]
-  var lines: List<Text> = ["", "{member.role}: entry {number_text(entry.number)}"]
-  lines.append(member.findings.map(finding_line))
-  if entry.remark is some(remark) { lines.push("  Remark: written “{remark.text()}”.") }
-  lines.append(member.ties.map(observation_line))
+  var lines: List<Text> = [""]
+  if member.entry is some(entry) {
+    lines.push("{member.role}: entry {number_text(entry.number)}")
+    lines.append(member.findings.map(finding_line))
+    if entry.remark is some(remark) { lines.push("  Remark: written “{remark.text()}”.") }
+    lines.append(member.ties.map(observation_line))
+  } else {
+    lines.push("{member.role}: no entry found on this voyage")
+  }
+
   if member.rivals_text() is some(text) { lines.push("  {text}") }
   lines
 }

@@ -1,5 +1,5 @@
 // The few best groups, with all that the page shows about each.
-import ../rules/clues { is_open_to, whole_score }
+import ../rules/clues { could_be_relatives, group_clues, is_open_to, whole_score }
 import ../rules/evidence { Field, Judge, Person, Verdict }
 import ../rules/family { Scores }
 import ../rules/register { Entry, Voyage, number_text }
@@ -17,7 +17,8 @@ pub const close_call = 4
 
 const rivals_listed = 5
 
-// One traveler in a candidate. `rivals` has the numbers of unused entries that fit about as well.
+// One traveler in a candidate. `rivals` has the numbers of unused entries that fit about as well. A
+// man `is_passed_over` if he's missing for the others' sake, though an unused entry could be his.
 pub type Member {
   pub readonly role: Text,
   pub readonly who: Who,
@@ -25,6 +26,7 @@ pub type Member {
   pub readonly findings: List<Finding> = [],
   pub readonly ties: List<Observation> = [],
   pub readonly rivals: List<Int> = [],
+  pub readonly is_passed_over: Bool = false,
 }
   // What's shown under a traveler is every field of their own entry, as it was written.
   claim if @entry is some(entry) {
@@ -122,9 +124,7 @@ pub spec fn Candidate.shows(self, group: Group, story: Story, query: Query, judg
         and member.role == story.role(index)
         and member.entry == group.relative(index)
         and member.is_compared_with(kin.person, @voyage, judge)
-        and if group.relative_lines[index] is some(seat) {
-          are_rivals(member.rivals, index, seat, group, query, judge)
-        }
+        and are_rivals(member.rivals, index, group, query, judge)
         and if member.entry is some(entry) {
           tells_of_ties(
             member.ties,
@@ -151,23 +151,34 @@ pub spec fn Member.is_compared_with(self, person: Person, voyage: Voyage, judge:
 pub spec fn are_rivals(
   numbers: [Int],
   who: Size,
-  seat: Size,
   group: Group,
   query: Query,
   judge: Judge,
 ) -> Bool {
-  require who < query.relatives.size == group.relative_lines.size
+  every line, entry in group.voyage.entries {
+    numbers.has(entry.number)
+      == (not group.relative_lines.has(line) and is_near(line, who, group, query, judge))
+  }
+}
 
+// A man whom others are compared with may bring other relatives, even if he's missing. For anyone
+// else, the rest of the group stays as it is.
+pub spec fn is_near(line: Size, who: Size, group: Group, query: Query, judge: Judge) -> Bool {
   (voyage, ancestor, seats) =
     (group.voyage, group.voyage.entries[group.ancestor_line], group.relative_lines)
-  every line, entry in voyage.entries {
-    numbers.has(entry.number)
-      == (not seats.has(line)
-        and is_open_to(who, line, seats, voyage, group.ancestor_line, query, judge)
-        and whole_score(judge, query, voyage, ancestor, seats, who, seat)
-            - whole_score(judge, query, voyage, ancestor, seats, who, line)
-          <= 4)
+  if query.is_man(who) {
+    return any others: List<Size?> {
+      could_be_relatives(voyage, group.ancestor_line, others, query, judge)
+        and others[who] == line
+        and group.points - group_clues(judge, query, voyage, ancestor, others) <= 4
+    }
   }
+
+  is_open_to(who, line, seats, voyage, group.ancestor_line, query, judge)
+    and seats[who] is not none
+    and whole_score(judge, query, voyage, ancestor, seats, who, seats[who])
+        - whole_score(judge, query, voyage, ancestor, seats, who, line)
+      <= 4
 }
 
 fn candidate(letter: Str, group: Group, story: Story, query: Query, judge: Judge) -> Candidate {
@@ -207,7 +218,16 @@ fn relative(
   proved require group.is_plausible(query, judge) and index < query.relatives.size
 
   (role, who) = (story.role(index), Who.relative(story.relatives[index].id))
-  line = group.relative_lines[index] else return Member { role, who, entry: none }
+  losses = scores.losses(index, group.relative_lines)
+  rivals = rivals_among(losses, group)
+  line = group.relative_lines[index] else return Member {
+    role,
+    who,
+    entry: none,
+    rivals,
+    is_passed_over: losses.any(loss => loss is not none),
+  }
+
   (kin, entry) = (query.relatives[index], group.voyage.entries[line])
   findings = findings_for(judge, kin.person, entry, group.voyage)
   register = group.voyage.entries
@@ -218,10 +238,10 @@ fn relative(
     )
   }
 
-  Member { role, who, entry, findings, ties, rivals: rivals_for(index, group, scores) }
+  Member { role, who, entry, findings, ties, rivals }
 }
 
-fn rivals_for(who: Size, group: Group, scores: Scores) -> List<Int> {
+fn rivals_among(losses: [Int?], group: Group) -> List<Int> {
   claim every number in result {
     any free in 0..group.voyage.entries.size {
       group.voyage.entries[free].number == number
@@ -230,7 +250,6 @@ fn rivals_for(who: Size, group: Group, scores: Scores) -> List<Int> {
     }
   }
 
-  losses = scores.losses(who, group.relative_lines)
   var lines = List<Size>()
   for line, loss in losses {
     invariant every other in 0..losses.size {

@@ -10,12 +10,12 @@ const approved = """
   are arrival arrived as be been better blank born but candidate candidates clerk close conflict
   conflicts could counted district districts does doubled earlier else entry equally equivalence equivalences
   every family fathers female field fifth finding first fit fits fitting for found fourth from gap
-  group groups has have here how in inside invented is it joins known later left letter letters
+  group groups has have here his how in inside invented is it joins known later left letter letters
   line lines louis male man many may missing mistaken more name names neighboring no not notes
   number of older on one only or other others out outside own parent people place port possibility proof
   range register registers remark remember remembered right rule sailed same save searching second
   see sex shared ship so sound still story taken than that the their them these they third this to
-  treat under voyage was well when with word works written wrote year years
+  treat under voyage was well when with without word works written wrote year years
   """
 
 fn words_of(text: Str) -> List<Text> {

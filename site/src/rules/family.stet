@@ -22,32 +22,35 @@ pub data Scores { alone: List<Offers>, pairs: List<Pair?>, line_count: Size }
     }
 
 // Whether anyone is compared with this relative.
-pub fn Scores.is_man(self, who: Size) -> Bool { @pairs.any(pair => pair?.man == who) }
+fn Scores.is_man(self, who: Size) -> Bool { @pairs.any(pair => pair?.man == who) }
 
 // The line of the man whom this relative is compared with, if there's such a man and he has one.
-pub fn Scores.man_line(self, who: Size, seats: [Size?]) -> Size? { seats[(try @pairs[who]).man] }
+fn Scores.man_line(self, who: Size, seats: [Size?]) -> Size? { seats[(try @pairs[who]).man] }
 
 // A relative's whole score for a line, unless there's more against it than for it.
-pub fn Scores.offer(self, who: Size, line: Size, man_line: Size?) -> Int? {
+fn Scores.offer(self, who: Size, line: Size, man_line: Size?) -> Int? {
   var points = try @alone[who][line]
   if @pairs[who] is some(pair) and man_line is some(his) { points += pair.points[his][line] }
   if points >= 0 { points } else { none }
 }
 
 // How many points it would cost to give the relative each line that's free, and that could be
-// theirs.
+// theirs. Another man may bring other relatives, so for him they're all chosen afresh.
 pub fn Scores.losses(self, who: Size, seats: [Size?]) -> List<Int?> {
-  man_line = @man_line(who, seats)
+  (is_man, man_line) = (@is_man(who), @man_line(who, seats))
+  most = @best().points
   List.filled_by(@line_count, line => {
     if seats.has(line) { return none }
-    (try @offer(who, try seats[who], man_line)) - (try @offer(who, line, man_line))
+    points = try @offer(who, line, man_line)
+    if is_man { return most - @best_with(who, line).points }
+    (try @offer(who, try seats[who], man_line)) - points
   })
 }
 
 pub fn Scores.best(self) -> Seating { @best_around(List.filled(@alone.size, none)) }
 
 // The best seating of those that give the line to this man.
-pub fn Scores.best_with(self, man: Size, line: Size) -> Seating {
+fn Scores.best_with(self, man: Size, line: Size) -> Seating {
   require @is_man(man) and @offer(man, line, none) is not none
 
   var men: List<Size?> = List.filled(@alone.size, none)

@@ -73,6 +73,7 @@ test "no seating beats the one that's found, with or without a line for one man"
   expect slow_merit(scores, best.lines) == best.merit()
   expect seatings.filter_map(seats => slow_merit(scores, seats)).max() == best.merit()
   for man in 0..size {
+    losses = scores.losses(man, best.lines)
     for line in 0..4 {
       if not scores.is_man(man) or scores.offer(man, line, none) is none { continue }
       his = scores.best_with(man, line)
@@ -82,6 +83,7 @@ test "no seating beats the one that's found, with or without a line for one man"
           .filter_map(seats => slow_merit(scores, seats))
           .max()
         == his.merit()
+      expect losses[line] == if best.lines.has(line) { none } else { best.points - his.points }
     }
   }
 }

@@ -350,6 +350,32 @@ test "a mother's clues with the father are shown under her, and are in the tally
   expect_caution(tab, "A and other groups that have the same ancestor fit about equally well.")
 }
 
+test "a father who's left missing for the mother's sake is said to be, and has his rivals" {
+  var story = Story { ancestor: Traveler { name: "Hurry", age: "7" }, arrival: "1861" }
+  _ = story.add(:father, Traveler { ruled_out: [1750] })
+  _ = story.add(:mother, Traveler { name: "Mangri" })
+  _ = story.add(:sister, Traveler {
+    name: "Janki",
+    ruled_out: List.filled_by(99, line => 1701 + line),
+  })
+
+  tab = open_story(story)
+  outlook = "A and other groups that have the same ancestor fit about equally well."
+  rivals = "Fitting about as well on this voyage: X1749."
+  expect_outlook(tab, [outlook, "A has no entry for the father or the sister."])
+  expect tab.texts(css("[aria-label=Father] p")) == [
+    "An entry that’s left on this voyage could be his, but the others fit better without it.",
+    rivals,
+  ]
+  expect tab.has_text(css("[aria-label=Sister] p"), "No entry that’s left on this voyage fits.")
+  expect section(
+    saved_lines(tab),
+    "Candidate A: the Paper Moon",
+    "Father: no entry found on this voyage",
+  ) == ["  {rivals}"]
+  expect_caution(tab, outlook)
+}
+
 // The son is described as a grown man who's no kin to the husband.
 fn stepfamily() -> Story {
   var story = Story { ancestor: Traveler { name: "Bhagi", age: "25" }, arrival: "1856" }

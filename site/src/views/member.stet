@@ -26,15 +26,19 @@ pub view MemberSection(member: Member) {
         </button>
       }
     </header>
-    if member.entry is none {
+    if member.is_passed_over {
+      <p class="absent">
+        "An entry that’s left on this voyage could be his, but the others fit better without it."
+      </p>
+    } else if member.entry is none {
       <p class="absent">
         "No entry that’s left on this voyage fits. They may have been written under another name, or the story may be mistaken about the ship."
       </p>
     } else {
       <Comparison findings={member.findings} role={member.role}/>
       <Observations observations={member.ties}/>
-      if member.rivals_text() is some(text) { <p class="rivals">{text}</p> }
     }
+    if member.rivals_text() is some(text) { <p class="rivals">{text}</p> }
   </section>
 }
 

@@ -40,7 +40,7 @@ pub view Method() {
       </p>
       <h3>"A lead, never a proof"</h3>
       <p>
-        "Points put the groups in order, and aren’t a probability. Those within {close_call} points of the best are said to fit about equally well."
+        "Points put the groups in order, and aren’t a probability. Those within {close_call} points of the best are said to fit about equally well. A free entry fits about as well as a relative’s if it could be theirs, and would cost {close_call} points at most. For a father or a husband whom others are compared with, those others are chosen afresh."
       </p>
     </div>
     <Weights/>
