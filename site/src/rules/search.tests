@@ -176,3 +176,118 @@ test "nobody is passed over without a conflict" (
     }
   }
 }
+
+// Few ages, districts and numbers, so that every clue often agrees and often conflicts.
+type Near = Int where 0 <= it <= 4
+data Traveler { sketch: Sketch, decades: Near?, district: Called?, remark: (Relation, Near)? }
+type Aboard = List<Traveler> where 2 <= it.size <= 5
+
+fn Traveler.entry(self, number: Size) -> Entry {
+  Entry {
+    number,
+    name: name_of(@sketch.name),
+    father: name_of(@sketch.father),
+    sex: @sketch.sex,
+    age: @decades.map(decades => 12 * decades),
+    district: name_of(@district),
+    remark: @remark.map(((relation, other)) => Remark { relation, number: other }),
+  }
+}
+
+// The points of these relatives and how many are found, unless one of them scores below 0.
+fn slow_merit(kin: [Kin], seats: [Size?], ancestor: Entry, entries: [Entry]) -> (Int, Int)? {
+  var total = 0
+  for who, seat in seats {
+    (relation, entry) = (kin[who].relation, entries[seat else continue])
+    var score = judge().fit(kin[who].person, entry, 1872)
+      + judge().kinship(relation, entry, ancestor, entries)
+    for man, his in seats {
+      is_pair = match kin[man].relation {
+        :father => relation is :mother | :brother | :sister
+        :husband => relation is :son | :daughter
+        else => false
+      }
+
+      if is_pair and his is some(line) and kin.count(it => it.relation == kin[man].relation) == 1 {
+        he = if relation == :mother { Relation.husband } else { Relation.father }
+        score += [Tie.fathers, Tie.generation, Tie.remark].sum(
+          tie => tie.weight.points(judge().tie(tie, he, entries[line], entry, entries))
+        )
+      }
+    }
+
+    if score < 0 { return none }
+    total += score
+  }
+
+  (total, seats.count(seat => seat is not none))
+}
+
+fn every_seating(size: Size, free: [Size]) -> List<List<Size?>> {
+  if size == 0 { return [[]] }
+  every_seating(size - 1, free).flat_map(rest => {
+    seats: List<Size?> = [none] + free.filter(line => not rest.has(line)).map(line => some(line))
+    seats.map(seat => rest + [seat])
+  })
+}
+
+test "no other sharing of a ship's entries scores more, in whatever order the relatives come" (
+  aboard: Aboard,
+  relatives: Relatives,
+  turn: u8,
+) {
+  set_time_limit(120s)
+  entries = List.filled_by(aboard.size, line => aboard[line].entry(line))
+  kin = [
+    Kin { relation: :father, person: Person {} },
+    Kin { relation: :husband, person: Person {} },
+  ] + relatives.map(((relation, sketch)) => Kin { relation, person: sketch.person() })
+  turned = List.filled_by(kin.size, who => kin[(who + Int(turn)) % kin.size])
+  var points = Set<List<(Size, Int)>>()
+  for order in [kin, turned, turned.reversed()] {
+    // The port agrees, so that every ancestor is listed.
+    query = Query { ancestor: Person {}, relatives: order, port: :calcutta }
+    groups = search([voyage(entries)], query, judge())
+    points.add(groups.map(group => (group.ancestor_line, group.points)))
+    expect groups.size == entries.size
+    for group in groups {
+      merit = (group.points - 1, group.relative_lines.count(seat => seat is not none))
+      expect slow_merit(order, group.relative_lines, group.ancestor(), entries) == merit
+      if order != kin { continue }
+      free =
+        List.filled_by(entries.size, line => Size(line)).filter(line => line != group.ancestor_line)
+      expect every_seating(kin.size, free)
+          .filter_map(seats => slow_merit(kin, seats, group.ancestor(), entries))
+          .max()
+        == merit
+    }
+  }
+
+  expect points.size == 1
+}
+
+test "a father doesn't make up for a voucher who scores below 0" {
+  woman = Entry {
+    ..entry(10, "Sookhia", :female),
+    father: Name.read("Gopal"),
+    district: Name.read("Gaya"),
+  }
+
+  man = Entry {
+    ..entry(20, "Ramdeen", :female),
+    father: Name.read("Gopal"),
+    remark: Remark { relation: :son, number: 30 },
+  }
+
+  query = Query {
+    ancestor: named("Lakhia"),
+    relatives: [brother("Ramdin"), Kin { relation: :father, person: Person {} }],
+  }
+
+  // He has 8 - 12 + 4 before the district, and 12 more with the father.
+  for (district, is_found) in [("", true), ("Patna", false)] {
+    ship =
+      voyage([woman, Entry { ..man, district: Name.read(district) }, entry(30, "Gopal", :male)])
+    expect found([ship], query).has([10, 20, 30]) == is_found
+  }
+}
