@@ -137,6 +137,28 @@ fn has_conflict(person: Person, entry: Entry) -> Bool {
   Field.all.any(field => judge().field(field, person, entry, 1872) == :conflicts)
 }
 
+// Whether the entry, as this relative, would conflict with one who's found and is paired with them.
+fn conflicts_in_a_pair(who: Size, entry: Entry, group: Group, query: Query) -> Bool {
+  for other, kin in query.relatives {
+    found = group.voyage.entries[group.relative_lines[other] else continue]
+    (relation, relative, man) = if query.man_for(who) == other {
+      (query.relatives[who].relation, entry, found)
+    } else if query.man_for(other) == who {
+      (kin.relation, found, entry)
+    } else {
+      continue
+    }
+
+    if Tie.all.any(
+      tie => judge().pair_tie(tie, relation, relative, man, group.voyage.entries) == :conflicts
+    ) {
+      return true
+    }
+  }
+
+  false
+}
+
 test "nobody is passed over without a conflict" (
   passengers: Passengers,
   ancestor: Sketch,
@@ -172,6 +194,7 @@ test "nobody is passed over without a conflict" (
             tie => judge().tie(tie, missing.relation, entry, group.ancestor(), entries)
               == :conflicts
           )
+          or conflicts_in_a_pair(who, entry, group, query)
       }
     }
   }
