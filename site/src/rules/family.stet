@@ -5,9 +5,11 @@ import ./seating {
   Offers, Seating, best_seating, is_possible, max_relatives, seat_points, seated_count,
 }
 
-// `man` is the relative whom another is compared with. `points[his][theirs]` is what that one gains
-// or loses when the two have those lines.
-pub data Pair { man: Size, points: Frozen<List<List<Int>>> }
+// What a relative gains or loses beside a man, by his line and then by theirs.
+pub type PairPoints = Frozen<List<List<Int>>>
+
+// `man` is the relative whom another is compared with.
+pub data Pair { man: Size, points: PairPoints }
 
 // `alone` has what each line is worth to each relative, apart from their pair. That may be below 0.
 pub data Scores { alone: List<Offers>, pairs: List<Pair?>, line_count: Size }

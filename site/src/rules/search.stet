@@ -4,9 +4,9 @@ import ./clues {
   relative_clues, tie_clues, voyage_clues,
 }
 import ./evidence {
-  Field, Judge, Person, Verdict, arrival_weight, judge_port, paired_man, port_weight,
+  Field, Judge, Person, Verdict, arrival_weight, judge_port, man_to, paired_man, port_weight,
 }
-import ./family { Pair, Scores }
+import ./family { Pair, PairPoints, Scores }
 import ./register { Entry, Port, Relation, Voyage }
 import ./seating { Offers, is_possible, max_relatives, seat_points, total_points }
 import ./years { Span }
@@ -250,13 +250,27 @@ pub fn Group.scores(self, query: Query, judge: Judge) -> Scores {
 // What any two lines would score as each of the story's pairs. That's the same whoever the ancestor
 // is.
 fn pairs_on(voyage: Voyage, query: Query, judge: Judge) -> List<Pair?> {
-  List.filled_by(query.relatives.size, who => {
-    (man, relation) = (try query.man_for(who), query.relatives[who].relation)
-    points = voyage.entries.map(
-      his => voyage.entries.map(entry => judge.pairing(relation, entry, his, voyage.entries))
-    )
-    Pair { man, points: Frozen.of(points) }
-  })
+  // Comparing names is slow, and any child has the same ties with a father, so they share a table.
+  var tables = Map<Relation, PairPoints>(), pairs = List<Pair?>()
+  for who, kin in query.relatives {
+    man = query.man_for(who) else {
+      pairs.push(none)
+      continue
+    }
+
+    bond = man_to(kin.relation)
+    points = tables.get(bond) else pair_points(kin.relation, voyage.entries, judge)
+    tables[bond] = points
+    pairs.push(Pair { man, points })
+  }
+
+  pairs
+}
+
+fn pair_points(relation: Relation, register: [Entry], judge: Judge) -> PairPoints {
+  Frozen.of(
+    register.map(his => register.map(entry => judge.pairing(relation, entry, his, register)))
+  )
 }
 
 // Whether a relative's entry speaks for an ancestor who may have gone by another name.

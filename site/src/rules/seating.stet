@@ -86,7 +86,10 @@ pub fn best_seating(offers: [Offers], line_count: Size) -> Seating {
   nobody = Seating { lines: List.filled(offers.size, none), points: 0, seated: 0 }
   var best = List.filled(1 << offers.size, nobody)
   proof nobody_is_best_at_first(nobody, offers)
-  for line in 0..line_count { offer_line(edit best, offers, line) }
+  for line in 0..line_count {
+    // Most lines suit none of the relatives.
+    if offers.any(row => row[line] is not none) { offer_line(edit best, offers, line) }
+  }
 
   proof everyone_is_in_the_last_party(offers.size)
   proof the_best_leaves_no_line_free(best[best.size - 1], offers, line_count)
