@@ -159,6 +159,28 @@ pub spec fn tells_of_ties(
   }
 }
 
+// Whether the relative's clues with the father or the husband are shown, given his entry. If
+// there's no such man, or he's missing, none may be.
+pub spec fn tells_of_pair(
+  shown: [Observation],
+  judge: Judge,
+  relation: Relation,
+  relative: Entry,
+  man: Relation,
+  his: Entry?,
+  register: [Entry],
+) -> Bool {
+  every tie: Tie {
+    verdict: Verdict = if his is some(entry) {
+      pair_verdict(judge, tie, relation, relative, entry, register)
+    } else {
+      :unknown
+    }
+
+    tells(shown, pair_label(tie, man), verdict)
+  }
+}
+
 // Whether the clue is shown with that verdict and no other, unless there was nothing to go on.
 spec fn tells(shown: [Observation], label: Str, verdict: Verdict) -> Bool {
   (verdict != :unknown) == (any one in shown { one.label == label })
@@ -174,6 +196,9 @@ pub fn tie_observations(
   register: [Entry],
 ) -> List<Observation> {
   claim tells_of_ties(result, judge, relation, relative, ancestor, register)
+  claim every one in result {
+    any tie: Tie { one.label == tie.label }
+  }
 
   Tie.all.filter_map(tie => {
     verdict = judge.tie(tie, relation, relative, ancestor, register)
@@ -197,6 +222,12 @@ pub fn pair_observations(
   his: Entry,
   register: [Entry],
 ) -> List<Observation> {
+  proved require man is :father | :husband
+  claim tells_of_pair(result, judge, relation, relative, man, his, register)
+  claim every one in result {
+    any tie: Tie { one.label == pair_label(tie, man) }
+  }
+
   Tie.all.filter_map(tie => {
     verdict = judge.pair_tie(tie, relation, relative, his, register)
     if verdict == :unknown { return none }

@@ -2,13 +2,15 @@
 import ../rules/clues { could_be_relatives, group_clues, is_open_to, whole_score }
 import ../rules/evidence { Field, Judge, Person, Verdict }
 import ../rules/family { Scores }
-import ../rules/register { Entry, Voyage, number_text }
-import ../rules/search { Group, Query, search }
+import ../rules/register { Entry, Relation, Voyage, number_text }
+import ../rules/search { Group, Query, are_scores, scores_are_clues, search }
 import ../rules/story { Story, Who }
 import ./findings {
-  Finding, Observation, finding, pair_observations, tells_of_ties, tells_of_voyage,
+  Finding, Observation, finding, pair_observations, tells_of_pair, tells_of_ties, tells_of_voyage,
   tie_observations, voyage_observations,
 }
+
+part proofs/report
 
 const letters: List<Text> = ["A", "B", "C", "D"]
 
@@ -118,24 +120,69 @@ pub spec fn Candidate.shows(self, group: Group, story: Story, query: Query, judg
     and @members[0].role == "Ancestor"
     and @members[0].entry == group.ancestor()
     and @members[0].is_compared_with(query.ancestor, @voyage, judge)
-    and every index, kin in query.relatives {
-      member = @members[1 + index]
-      member.who == :relative(story.relatives[index].id)
-        and member.role == story.role(index)
-        and member.entry == group.relative(index)
-        and member.is_compared_with(kin.person, @voyage, judge)
-        and are_rivals(member.rivals, index, group, query, judge)
-        and if member.entry is some(entry) {
-          tells_of_ties(
-            member.ties,
-            judge,
-            kin.relation,
-            entry,
-            group.ancestor(),
-            group.voyage.entries,
-          )
-        }
+    and every index in 0..query.relatives.size {
+      @members[1 + index].shows(index, group, story, query, judge)
     }
+}
+
+pub spec fn Member.shows(
+  self,
+  index: Size,
+  group: Group,
+  story: Story,
+  query: Query,
+  judge: Judge,
+) -> Bool {
+  opaque
+
+  require index < story.relatives.size
+    and story.relatives.size == query.relatives.size == group.relative_lines.size
+
+  @who == :relative(story.relatives[index].id)
+    and @role == story.role(index)
+    and @entry == group.relative(index)
+    and @is_compared_with(query.relatives[index].person, group.voyage, judge)
+    and are_rivals(@rivals, index, group, query, judge)
+    and if @entry is some(entry) { are_ties(@ties, index, entry, group, query, judge) }
+}
+
+// Whether they have the verdict on each of the relative's clues with the ancestor, the father and
+// the husband.
+pub spec fn are_ties(
+  shown: [Observation],
+  who: Size,
+  entry: Entry,
+  group: Group,
+  query: Query,
+  judge: Judge,
+) -> Bool {
+  require who < query.relatives.size == group.relative_lines.size
+
+  (relation, register) = (query.relatives[who].relation, group.voyage.entries)
+  tells_of_ties(shown, judge, relation, entry, group.ancestor(), register)
+    and every man in [Relation.father, Relation.husband] {
+      tells_of_pair(
+        shown,
+        judge,
+        relation,
+        entry,
+        man,
+        paired_entry(who, man, group, query),
+        register,
+      )
+    }
+}
+
+// The entry of the father, or of the husband, if this relative is compared with him.
+pub spec fn paired_entry(who: Size, relation: Relation, group: Group, query: Query) -> Entry? {
+  require who < query.relatives.size == group.relative_lines.size
+
+  man = try query.man_for(who)
+  if query.relatives[man].relation == relation {
+    group.voyage.entries[try group.relative_lines[man]]
+  } else {
+    none
+  }
 }
 
 pub spec fn Member.is_compared_with(self, person: Person, voyage: Voyage, judge: Judge) -> Bool {
@@ -164,6 +211,8 @@ pub spec fn are_rivals(
 // A man whom others are compared with may bring other relatives, even if he's missing. For anyone
 // else, the rest of the group stays as it is.
 pub spec fn is_near(line: Size, who: Size, group: Group, query: Query, judge: Judge) -> Bool {
+  opaque
+
   (voyage, ancestor, seats) =
     (group.voyage, group.voyage.entries[group.ancestor_line], group.relative_lines)
   if query.is_man(who) {
@@ -181,9 +230,21 @@ pub spec fn is_near(line: Size, who: Size, group: Group, query: Query, judge: Ju
       <= 4
 }
 
+spec fn are_free(numbers: [Int], group: Group) -> Bool {
+  every number in numbers {
+    any free in 0..group.voyage.entries.size {
+      group.voyage.entries[free].number == number
+        and free != group.ancestor_line
+        and not group.relative_lines.has(free)
+    }
+  }
+}
+
 fn candidate(letter: Str, group: Group, story: Story, query: Query, judge: Judge) -> Candidate {
   require group.relative_lines.size == query.relatives.size == story.relatives.size
   proved require group.is_plausible(query, judge)
+    and group.scores_its_clues(query, judge)
+    and group.is_best(query, judge)
 
   // What's shown is the group's own entries, so it keeps the group's rules.
   claim result.shows(group, story, query, judge)
@@ -191,8 +252,17 @@ fn candidate(letter: Str, group: Group, story: Story, query: Query, judge: Judge
   entry = group.ancestor()
   findings = findings_for(judge, query.ancestor, entry, group.voyage)
   var members: List<Member> = [Member { role: "Ancestor", who: :ancestor, entry, findings }]
+  spec first = members[0]
   scores = group.scores(query, judge)
   for index in 0..story.relatives.size {
+    invariant members.size == 1 + index and members[0] == first
+    invariant every done in 0..index {
+      member = members[1 + done]
+      member.shows(done, group, story, query, judge)
+        and member.entry == group.relative(done)
+        and are_free(member.rivals, group)
+    }
+
     members.push(relative(index, group, scores, story, query, judge))
   }
 
@@ -215,10 +285,19 @@ fn relative(
   query: Query,
   judge: Judge,
 ) -> Member {
-  proved require group.is_plausible(query, judge) and index < query.relatives.size
+  proved require group.is_plausible(query, judge)
+    and group.scores_its_clues(query, judge)
+    and group.is_best(query, judge)
+  proved require index < query.relatives.size
+    and are_scores(scores, group.voyage, group.ancestor_line, query, judge)
+  proved require story.relatives.size == query.relatives.size
+  claim result.shows(index, group, story, query, judge) and result.entry == group.relative(index)
+  claim are_free(result.rivals, group)
 
   (role, who) = (story.role(index), Who.relative(story.relatives[index].id))
+  proof scores_are_clues(scores, group.voyage, group.ancestor_line, query, judge)
   losses = scores.losses(index, group.relative_lines)
+  proof losses_are_clues(losses, index, scores, group, query, judge)
   rivals = rivals_among(losses, group)
   line = group.relative_lines[index] else return Member {
     role,
@@ -230,25 +309,35 @@ fn relative(
 
   (kin, entry) = (query.relatives[index], group.voyage.entries[line])
   findings = findings_for(judge, kin.person, entry, group.voyage)
-  register = group.voyage.entries
-  var ties = tie_observations(judge, kin.relation, entry, group.ancestor(), register)
-  if query.man_for(index) is some(man) and group.relative(man) is some(his) {
-    ties.append(
-      pair_observations(judge, kin.relation, entry, query.relatives[man].relation, his, register)
-    )
-  }
+  Member { role, who, entry, findings, ties: ties_for(index, entry, group, query, judge), rivals }
+}
 
-  Member { role, who, entry, findings, ties, rivals }
+// The ties with the ancestor, and then those with the father or the husband.
+fn ties_for(
+  who: Size,
+  entry: Entry,
+  group: Group,
+  query: Query,
+  judge: Judge,
+) -> List<Observation> {
+  proved require who < query.relatives.size == group.relative_lines.size
+  claim are_ties(result, who, entry, group, query, judge)
+
+  (relation, register) = (query.relatives[who].relation, group.voyage.entries)
+  ties = tie_observations(judge, relation, entry, group.ancestor(), register)
+  man = query.man_for(who) else return ties
+  his = group.relative(man) else return ties
+  ties + pair_observations(judge, relation, entry, query.relatives[man].relation, his, register)
 }
 
 fn rivals_among(losses: [Int?], group: Group) -> List<Int> {
-  claim every number in result {
-    any free in 0..group.voyage.entries.size {
-      group.voyage.entries[free].number == number
-        and free != group.ancestor_line
-        and not group.relative_lines.has(free)
-    }
+  proved require losses.size == group.voyage.entries.size and losses[group.ancestor_line] is none
+  proved require every line, loss in losses { loss is none or not group.relative_lines.has(line) }
+  claim every line, entry in group.voyage.entries {
+    result.has(entry.number) == (losses[line] is some(points) and points <= 4)
   }
+
+  claim are_free(result, group)
 
   var lines = List<Size>()
   for line, loss in losses {

@@ -3,7 +3,10 @@
 // needs. So this tries each way to seat the men.
 import ./seating {
   Offers, Seating, best_seating, is_possible, max_relatives, seat_points, seated_count,
+  total_points,
 }
+
+part proofs/family
 
 // What a relative gains or loses beside a man, by his line and then by theirs.
 pub type PairPoints = Frozen<List<List<Int>>>
@@ -24,7 +27,68 @@ pub data Scores { alone: List<Offers>, pairs: List<Pair?>, line_count: Size }
     }
 
 // Whether anyone is compared with this relative.
-fn Scores.is_man(self, who: Size) -> Bool { @pairs.any(pair => pair?.man == who) }
+pub fn Scores.is_man(self, who: Size) -> Bool { @pairs.any(pair => pair?.man == who) }
+
+// A relative's whole score for a seat, when the others have `seats`. Having none is worth nothing.
+pub spec fn Scores.score(self, who: Size, seat: Size?, seats: [Size?]) -> Int {
+  require who < @alone.size == seats.size
+
+  seat_points(@alone[who], seat)
+    + if seat is some(line)
+        and line < @line_count
+        and @pairs[who] is some(pair)
+        and seats[pair.man] is some(his)
+        and his < @line_count {
+          pair.points[his][line]
+        } else {
+          0
+        }
+}
+
+pub spec fn Scores.total(self, seats: [Size?]) -> Int {
+  require seats.size == @alone.size
+
+  range_list(0, seats.size).sum(who => @score(who, seats[who], seats))
+}
+
+pub spec fn Scores.is_open(self, who: Size, line: Size, seats: [Size?]) -> Bool {
+  who < @alone.size == seats.size
+    and line < @line_count
+    and @alone[who][line] is not none
+    and @score(who, line, seats) >= 0
+}
+
+// Whether the relatives could have these lines: all different, and none scoring below 0.
+pub spec fn Scores.allows(self, seats: [Size?]) -> Bool {
+  seats.size == @alone.size and every who, seat in seats {
+    if seat is some(line) {
+      @is_open(who, line, seats)
+        and every other in 0..seats.size { other == who or seats[other] != line }
+    }
+  }
+}
+
+// Whether the seating is allowed and has just its scores, and only a man goes without a free line
+// that could be his.
+pub spec fn Scores.is_fair(self, seating: Seating) -> Bool {
+  @allows(seating.lines)
+    and seating.points == @total(seating.lines)
+    and every who, seat in seating.lines {
+      every line in 0..@line_count {
+        if seat is none and not @is_man(who) and @is_open(who, line, seating.lines) {
+          seating.lines.has(line)
+        }
+      }
+    }
+}
+
+// Whether the seats have fewer points than `best`, or as many with no more relatives found.
+pub spec fn Scores.is_no_better(self, seats: [Size?], best: Seating) -> Bool {
+  require seats.size == @alone.size
+
+  best.points > @total(seats)
+    or (best.points == @total(seats) and seated_count(best.lines) >= seated_count(seats))
+}
 
 // The line of the man whom this relative is compared with, if there's such a man and he has one.
 fn Scores.man_line(self, who: Size, seats: [Size?]) -> Size? { seats[(try @pairs[who]).man] }
@@ -39,6 +103,13 @@ fn Scores.offer(self, who: Size, line: Size, man_line: Size?) -> Int? {
 // How many points it would cost to give the relative each line that's free, and that could be
 // theirs. Another man may bring other relatives, so for him they're all chosen afresh.
 pub fn Scores.losses(self, who: Size, seats: [Size?]) -> List<Int?> {
+  proved require who < seats.size and @allows(seats)
+  proved require every others: List<Size?> {
+    if @allows(others) { @total(others) <= @total(seats) }
+  }
+
+  claim @are_losses(result, who, seats)
+
   (is_man, man_line) = (@is_man(who), @man_line(who, seats))
   most = @best().points
   List.filled_by(@line_count, line => {
@@ -49,11 +120,53 @@ pub fn Scores.losses(self, who: Size, seats: [Size?]) -> List<Int?> {
   })
 }
 
-pub fn Scores.best(self) -> Seating { @best_around(List.filled(@alone.size, none)) }
+pub spec fn Scores.are_losses(self, losses: [Int?], who: Size, seats: [Size?]) -> Bool {
+  require who < seats.size == @alone.size
+
+  losses.size == @line_count and every line, loss in losses {
+    if seats.has(line) or not @is_open(who, line, seats) {
+      loss is none
+    } else if @is_man(who) {
+      loss is some(points) and @is_least_loss(points, who, line, seats)
+    } else if loss is some(points) {
+      seats[who] is not none and points == @score(who, seats[who], seats) - @score(who, line, seats)
+    } else {
+      seats[who] is none
+    }
+  }
+}
+
+// Whether the best seating that gives the man this line has `loss` points fewer than `seats`.
+pub spec fn Scores.is_least_loss(self, loss: Int, man: Size, line: Size, seats: [Size?]) -> Bool {
+  require man < seats.size == @alone.size
+
+  (any others: List<Size?> {
+    @allows(others) and others[man] == line and @total(seats) - @total(others) == loss
+  })
+    and every others: List<Size?> {
+      if @allows(others) and others[man] == line { @total(seats) - @total(others) >= loss }
+    }
+}
+
+pub fn Scores.best(self) -> Seating {
+  claim @is_fair(result)
+  claim every seats: List<Size?> {
+    if @allows(seats) { @is_no_better(seats, result) }
+  }
+
+  @best_around(List.filled(@alone.size, none))
+}
 
 // The best seating of those that give the line to this man.
 fn Scores.best_with(self, man: Size, line: Size) -> Seating {
-  require @is_man(man) and @offer(man, line, none) is not none
+  proved require man < @alone.size
+    and line < @line_count
+    and @is_man(man)
+    and @offer(man, line, none) is not none
+  claim @is_fair(result) and result.lines[man] == line
+  claim every seats: List<Size?> {
+    if @allows(seats) and seats[man] == line { @is_no_better(seats, result) }
+  }
 
   var men: List<Size?> = List.filled(@alone.size, none)
   men[man] = line
@@ -62,6 +175,10 @@ fn Scores.best_with(self, man: Size, line: Size) -> Seating {
 
 // The men who have a line in `men` keep it.
 fn Scores.best_around(self, men: [Size?]) -> Seating {
+  proved require @are_men(men)
+  claim @is_fair(result) and @keeps(result.lines, men, 0)
+  claim @is_best(result, men, 0)
+
   var best: Seating? = none
   @try_men(edit best, men, 0, List.filled_by(men.size, who => @ceiling(who)))
   best else panic("the first way to seat the men is never passed over")
@@ -69,9 +186,13 @@ fn Scores.best_around(self, men: [Size?]) -> Seating {
 
 // Tries each line for each man from `who` on. Having none comes last, so that it loses a tie.
 fn Scores.try_men(self, edit best: Seating?, men: [Size?], who: Size, ceilings: [Ceiling]) {
+  proved require @are_men(men) and who <= men.size and @are_ceilings(ceilings)
+  claim @improves(best, old best, men, who)
+  claim best is some(found) and @is_best(found, men, who)
+
   if who == men.size {
     if best is some(found) and not @could_beat(found, men, ceilings) { return }
-    seating = best_seating(@offers_around(men), @line_count)
+    seating = @seat_the_rest(men)
     if best is some(found) and seating.merit() <= found.merit() { return }
     best = seating
     return
@@ -80,6 +201,15 @@ fn Scores.try_men(self, edit best: Seating?, men: [Size?], who: Size, ceilings: 
   if men[who] is none and @is_man(who) {
     var tried = men.list()
     for line in 0..@line_count {
+      invariant tried.size == men.size
+        and every other in 0..men.size { other == who or tried[other] == men[other] }
+      invariant @improves(best, old best, men, who)
+      invariant every seats: List<Size?> {
+        if @allows(seats) and @keeps(seats, men, who) and seats[who] is some(his) and his < line {
+          best is some(found) and @is_no_better(seats, found)
+        }
+      }
+
       if @offer(who, line, none) is none or men.has(line) { continue }
       tried[who] = line
       @try_men(edit best, tried, who + 1, ceilings)
@@ -89,8 +219,24 @@ fn Scores.try_men(self, edit best: Seating?, men: [Size?], who: Size, ceilings: 
   @try_men(edit best, men, who + 1, ceilings)
 }
 
+fn Scores.seat_the_rest(self, men: [Size?]) -> Seating {
+  proved require @are_men(men)
+  claim @is_fair(result) and @keeps(result.lines, men, men.size)
+  claim @is_best(result, men, men.size)
+
+  offers = @offers_around(men)
+  seating = best_seating(offers, @line_count)
+  proof offers_are_scores(self, men, offers)
+  prove is_possible(offers, seating.lines, @line_count)
+  prove @keeps(seating.lines, men, men.size)
+  seating
+}
+
 // Each man is offered just his own line, and nobody else is offered that.
 fn Scores.offers_around(self, men: [Size?]) -> List<Offers> {
+  proved require @are_men(men)
+  claim @are_offers_around(result, men)
+
   List.filled_by(men.size, who => {
     (is_man, man_line) = (@is_man(who), @man_line(who, men))
     List.filled_by(@line_count, line => {
@@ -105,6 +251,9 @@ fn Scores.offers_around(self, men: [Size?]) -> List<Offers> {
 data Ceiling { alone: Int?, beside: List<Int?> }
 
 fn Scores.ceiling(self, who: Size) -> Ceiling {
+  proved require who < @alone.size
+  claim @is_ceiling(result, who)
+
   alone = @best_offer(who, none)
   pair = @pairs[who] else return Ceiling { alone, beside: [] }
   beside = List.filled_by(@line_count, his => {
@@ -115,8 +264,13 @@ fn Scores.ceiling(self, who: Size) -> Ceiling {
 }
 
 fn Scores.best_offer(self, who: Size, man_line: Size?) -> Int? {
+  proved require who < @alone.size and if man_line is some(his) { his < @line_count }
+  claim @is_most(result, who, man_line, @line_count)
+
   var best: Int? = none
   for line in 0..@line_count {
+    invariant @is_most(best, who, man_line, line)
+
     points = @offer(who, line, man_line) else continue
     best = max(points, best else 0)
   }
@@ -126,19 +280,37 @@ fn Scores.best_offer(self, who: Size, man_line: Size?) -> Int? {
 
 // Most ways to seat the men would lose even if everyone else had their favorite line.
 fn Scores.could_beat(self, best: Seating, men: [Size?], ceilings: [Ceiling]) -> Bool {
+  proved require @are_men(men) and @are_ceilings(ceilings)
+  claim result or @is_best(best, men, men.size)
+
   var points = 0, seated = 0
   for who, ceiling in ceilings {
-    most = if @is_man(who) {
-      @offer(who, men[who] else continue, none)
-    } else if @man_line(who, men) is some(his) {
-      ceiling.beside[his]
-    } else {
-      ceiling.alone
+    invariant every seats: List<Size?> {
+      if @allows(seats) and @keeps(seats, men, men.size) {
+        range_list(0, who).sum(other => @score(other, seats[other], seats)) <= points
+          and seated_count(seats[..who]) <= seated
+      }
     }
 
-    points += most else continue
+    points += @most_for(who, men, ceiling) else continue
     seated += 1
   }
 
   (points, seated) > best.merit()
+}
+
+fn Scores.most_for(self, who: Size, men: [Size?], ceiling: Ceiling) -> Int? {
+  proved require @are_men(men) and who < men.size and @is_ceiling(ceiling, who)
+  claim every seats: List<Size?> {
+    if @allows(seats) and @keeps(seats, men, men.size) {
+      if result is some(most) { @score(who, seats[who], seats) <= most } else { seats[who] is none }
+    }
+  }
+
+  if @is_man(who) { return @offer(who, try men[who], none) }
+  man_line = @man_line(who, men)
+  most = if man_line is some(his) { ceiling.beside[his] } else { ceiling.alone }
+  prove if @pairs[who] is some(pair) { @is_man(pair.man) }
+  prove @is_most(most, who, man_line, @line_count)
+  most
 }

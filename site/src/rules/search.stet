@@ -1,15 +1,17 @@
 // Looks for people who fit together on one voyage.
 import ./clues {
   could_be, field_clues, group_clues, is_open_to, is_paired_with, is_vouched_for, none_beats,
-  relative_clues, tie_clues, voyage_clues,
+  relative_clues, tie_clues, voyage_clues, could_be_relatives, is_left_for, pair_clues, whole_score,
 }
 import ./evidence {
   Field, Judge, Person, Verdict, arrival_weight, judge_port, man_to, paired_man, port_weight,
 }
 import ./family { Pair, PairPoints, Scores }
 import ./register { Entry, Port, Relation, Voyage }
-import ./seating { Offers, is_possible, max_relatives, seat_points, total_points }
+import ./seating { Offers, max_relatives, seated_count }
 import ./years { Span }
+
+part proofs/search
 
 pub data Kin { relation: Relation, person: Person }
 
@@ -73,6 +75,7 @@ pub fn search(voyages: [Frozen<Voyage>], query: Query, judge: Judge) -> List<Gro
   claim every group in result { group.is_plausible(query, judge) }
   claim every place in 1..result.size { result[place - 1].points >= result[place].points }
   claim every group in result { group.points > 0 and group.misses_nobody(query, judge) }
+  claim every group in result { group.is_best(query, judge) }
 
   // No group is left out, except for one with the same ancestor that scores as much or more.
   claim every voyage in voyages {
@@ -89,6 +92,9 @@ pub fn search(voyages: [Frozen<Voyage>], query: Query, judge: Judge) -> List<Gro
     }
 
     invariant every group in groups { voyages[..at].has(group.voyage) }
+    invariant every group in groups {
+      group.points > 0 and group.misses_nobody(query, judge) and group.is_best(query, judge)
+    }
 
     invariant if are_different(voyages) { have_different_ancestors(groups) }
 
@@ -97,6 +103,10 @@ pub fn search(voyages: [Frozen<Voyage>], query: Query, judge: Judge) -> List<Gro
     for line in 0..voyage.entries.size {
       invariant every done in voyages[..at] {
         every other in 0..done.entries.size { is_covered(groups, done, other, query, judge) }
+      }
+
+      invariant every group in groups {
+        group.points > 0 and group.misses_nobody(query, judge) and group.is_best(query, judge)
       }
 
       invariant every tried in 0..line { is_covered(groups, voyage, tried, query, judge) }
@@ -141,6 +151,8 @@ pub spec fn Group.is_plausible(self, query: Query, judge: Judge) -> Bool {
 // A relative is missing only if each entry that's left is ruled out, or has more against it than
 // for it. A man whom others are compared with may also be missing for their sake.
 pub spec fn Group.misses_nobody(self, query: Query, judge: Judge) -> Bool {
+  opaque
+
   @relative_lines.size == query.relatives.size and every who, seat in @relative_lines {
     every line in 0..@voyage.entries.size {
       if seat is none
@@ -148,6 +160,20 @@ pub spec fn Group.misses_nobody(self, query: Query, judge: Judge) -> Bool {
           and is_open_to(who, line, @relative_lines, @voyage, @ancestor_line, query, judge) {
         @relative_lines.has(line)
       }
+    }
+  }
+}
+
+// No other way to share the ship's entries among the relatives scores more, or as much with more of
+// them found.
+pub spec fn Group.is_best(self, query: Query, judge: Judge) -> Bool {
+  opaque
+
+  every seats: List<Size?> {
+    if could_be_relatives(@voyage, @ancestor_line, seats, query, judge) {
+      points = group_clues(judge, query, @voyage, @voyage.entries[@ancestor_line], seats)
+      points < @points
+        or (points == @points and seated_count(seats) <= seated_count(@relative_lines))
     }
   }
 }
@@ -193,6 +219,7 @@ fn best_group(
     are_own_fits(row, query.relatives[who].person, voyage, judge)
   }
 
+  proved require are_pairs(pairs, voyage, query, judge)
   claim if result is some(group) {
     group.voyage == voyage
       and group.ancestor_line == line
@@ -200,6 +227,7 @@ fn best_group(
       and group.scores_its_clues(query, judge)
       and group.is_plausible(query, judge)
       and group.misses_nobody(query, judge)
+      and group.is_best(query, judge)
   }
 
   claim none_beats(result?.points else 0, voyage, line, query, judge)
@@ -220,7 +248,9 @@ fn best_group(
     return none
   }
 
-  seating = scores_with(voyage, line, query, fits, pairs, judge).best()
+  scores = scores_with(voyage, line, query, fits, pairs, judge)
+  seating = scores.best()
+  proof scores_are_clues(scores, voyage, line, query, judge)
   points = fit + seating.points + voyage_points(voyage, query, judge)
   Group { voyage, ancestor_line: line, relative_lines: seating.lines, points }
 }
@@ -234,6 +264,14 @@ fn scores_with(
   pairs: [Pair?],
   judge: Judge,
 ) -> Scores {
+  proved require line < voyage.entries.size and fits.size == query.relatives.size
+  proved require every who, row in fits {
+    are_own_fits(row, query.relatives[who].person, voyage, judge)
+  }
+
+  proved require are_pairs(pairs, voyage, query, judge)
+  claim are_scores(result, voyage, line, query, judge)
+
   alone = List.filled_by(
     fits.size,
     who => offers_to(query.relatives[who].relation, fits[who].offers, voyage, line, judge),
@@ -243,6 +281,8 @@ fn scores_with(
 
 // The scores that the group was chosen by.
 pub fn Group.scores(self, query: Query, judge: Judge) -> Scores {
+  claim are_scores(result, @voyage, @ancestor_line, query, judge)
+
   fits = query.relatives.map(kin => own_fits(kin.person, @voyage, judge))
   scores_with(@voyage, @ancestor_line, query, fits, pairs_on(@voyage, query, judge), judge)
 }
@@ -250,9 +290,17 @@ pub fn Group.scores(self, query: Query, judge: Judge) -> Scores {
 // What any two lines would score as each of the story's pairs. That's the same whoever the ancestor
 // is.
 fn pairs_on(voyage: Voyage, query: Query, judge: Judge) -> List<Pair?> {
+  claim are_pairs(result, voyage, query, judge)
+
   // Comparing names is slow, and any child has the same ties with a father, so they share a table.
   var tables = Map<Relation, PairPoints>(), pairs = List<Pair?>()
   for who, kin in query.relatives {
+    invariant pairs.size == who
+      and every done, pair in pairs { is_pair(pair, done, voyage, query, judge) }
+    invariant every bond, points in tables {
+      are_pair_points(points, if bond == :husband { :mother } else { :son }, voyage.entries, judge)
+    }
+
     man = query.man_for(who) else {
       pairs.push(none)
       continue
@@ -268,6 +316,8 @@ fn pairs_on(voyage: Voyage, query: Query, judge: Judge) -> List<Pair?> {
 }
 
 fn pair_points(relation: Relation, register: [Entry], judge: Judge) -> PairPoints {
+  claim are_pair_points(result, relation, register, judge)
+
   Frozen.of(
     register.map(his => register.map(entry => judge.pairing(relation, entry, his, register)))
   )
