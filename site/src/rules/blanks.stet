@@ -58,6 +58,26 @@ pub proof fn a_blank_parts_no_family(
     != :conflicts
 }
 
+// The same goes for a relative and the father or the husband.
+pub proof fn a_blank_parts_no_pair(
+  judge: Judge,
+  tie: Tie,
+  relation: Relation,
+  relative: Entry,
+  man: Entry,
+  register: [Entry],
+  field: Field,
+) {
+  require judge.pair_tie(tie, relation, relative, man, register) != :conflicts
+  claim every own in [erased(relative, field), Entry { ..relative, remark: none }] {
+    judge.pair_tie(tie, relation, own, man, register) != :conflicts
+  }
+
+  claim every his in [erased(man, field), Entry { ..man, remark: none }] {
+    judge.pair_tie(tie, relation, relative, his, register) != :conflicts
+  }
+}
+
 // Nor does a blank in a third entry part them, or take anything from their tie.
 pub proof fn a_blank_elsewhere_parts_no_family(
   judge: Judge,
@@ -157,6 +177,12 @@ pub proof fn only_conflicts_count_against(
     or any field: Field { judge.field(field, person, entry, year) == :conflicts }
   claim judge.kinship(relation, entry, ancestor, register) >= 0 or any tie: Tie {
     judge.tie(tie, relation, entry, ancestor, register) == :conflicts
+  }
+
+  claim every man: Entry {
+    judge.pairing(relation, entry, man, register) >= 0 or any tie: Tie {
+      judge.pair_tie(tie, relation, entry, man, register) == :conflicts
+    }
   }
 }
 
