@@ -345,8 +345,6 @@ fn rivals_among(losses: [Int?], group: Group) -> List<Int> {
       lines.has(other) == (other < line and losses[other] is some(points) and points <= close_call)
     }
 
-    invariant every other in lines { other < line }
-
     if loss is some(points) and points <= close_call { lines.push(line) }
   }
 

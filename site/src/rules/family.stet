@@ -201,9 +201,6 @@ fn Scores.try_men(self, edit best: Seating?, men: [Size?], who: Size, ceilings: 
   if men[who] is none and @is_man(who) {
     var tried = men.list()
     for line in 0..@line_count {
-      invariant tried.size == men.size
-        and every other in 0..men.size { other == who or tried[other] == men[other] }
-      invariant @improves(best, old best, men, who)
       invariant every seats: List<Size?> {
         if @allows(seats) and @keeps(seats, men, who) and seats[who] is some(his) and his < line {
           best is some(found) and @is_no_better(seats, found)
@@ -269,8 +266,6 @@ fn Scores.best_offer(self, who: Size, man_line: Size?) -> Int? {
 
   var best: Int? = none
   for line in 0..@line_count {
-    invariant @is_most(best, who, man_line, line)
-
     points = @offer(who, line, man_line) else continue
     best = max(points, best else 0)
   }
@@ -308,9 +303,5 @@ fn Scores.most_for(self, who: Size, men: [Size?], ceiling: Ceiling) -> Int? {
   }
 
   if @is_man(who) { return @offer(who, try men[who], none) }
-  man_line = @man_line(who, men)
-  most = if man_line is some(his) { ceiling.beside[his] } else { ceiling.alone }
-  prove if @pairs[who] is some(pair) { @is_man(pair.man) }
-  prove @is_most(most, who, man_line, @line_count)
-  most
+  if @man_line(who, men) is some(his) { ceiling.beside[his] } else { ceiling.alone }
 }

@@ -46,24 +46,6 @@ pub spec fn are_scores(
     }
 }
 
-proof fn a_score_is_its_clues(
-  scores: Scores,
-  voyage: Voyage,
-  line: Size,
-  query: Query,
-  judge: Judge,
-  seats: [Size?],
-  who: Size,
-  seat: Size?,
-) {
-  require are_scores(scores, voyage, line, query, judge)
-    and who < seats.size == query.relatives.size
-  claim if (if seat is some(other) { is_left_for(query.relatives[who], other, voyage, line) }) {
-    scores.score(who, seat, seats)
-      == whole_score(judge, query, voyage, voyage.entries[line], seats, who, seat)
-  }
-}
-
 // Turns what's known of a family's scores into what's claimed of a group's clues.
 pub proof fn scores_are_clues(
   scores: Scores,
@@ -89,8 +71,6 @@ pub proof fn scores_are_clues(
         }
       }
     }
-  } by {
-    a_score_is_its_clues(scores, voyage, line, query, judge, seats, who, other)
   }
 
   claim every seats: List<Size?> {
