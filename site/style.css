@@ -68,6 +68,7 @@ h2, h3 { font-family: var(--serif); font-weight: 400 }
 
 .observations { display: grid; gap: 0.3rem; margin: 0; padding: 0; list-style: none }
 .observations li { display: grid; grid-template-columns: 8rem 7rem 1fr; align-items: center; padding-inline: 0.75rem }
+.observations .topic { padding-inline-end: 0.5rem; line-height: 1.3 }
 
 /* The story */
 

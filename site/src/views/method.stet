@@ -19,12 +19,13 @@ pub view Method() {
       <p>
         "Each relative is compared with your ancestor. The mother, brothers and sisters are also compared with the father, and sons and daughters with the husband, by their family line, their age gap and the clerk’s remarks. That’s only if the story has just one such man, and an entry is found for him. No other pairs are compared."
       </p>
+      <h3>"Choosing the group"</h3>
       <p>
-        "Each ancestor gets the group that has the most points, and of equals the one that finds most relatives. Every relative has to score 0 or more, and a pair’s points count for the relative, and not for the man. He’s left missing if every entry for him would lower the group’s points."
+        "Each ancestor gets the group that has the most points, and of equals the one that finds most relatives. Every relative has to score 0 or more. Their clues with the father or the husband count in their own score, and not in his. He’s left missing if every entry for him would lower the group’s points."
       </p>
       <h3>"Under another name"</h3>
       <p>
-        "Your ancestor may have gone by another name. So an entry whose name is its only conflicting field is tried too, if someone on its ship has a name that agrees with a relative’s, and a family line or a clerk’s remark with it that agrees. That person has to score 0 or more as the relative, leaving aside any father or husband, and not be ruled out."
+        "Your ancestor may have gone by another name. So an entry whose name is its only conflicting field is tried too, if someone on its ship has a name that agrees with a relative’s, and a family line or a clerk’s remark with it that agrees. That person has to score 0 or more as the relative, before they’re compared with any father or husband, and not be ruled out."
       </p>
       <h3>"Spellings and ages"</h3>
       <p>
