@@ -129,3 +129,19 @@ test "another father fits about as well if he brings another mother" {
   expect outline(found(papaty, [(:father, Traveler { ruled_out: [2124] }), mother]).candidates[0])
     == "32: X2126, X2113, X2114"
 }
+
+// With both men and nothing known of anyone, the search has the most to try.
+test "five unnamed relatives of a blank ancestor score the same in either order" {
+  set_time_limit(120s)
+  relatives = [
+    Relation.father,
+    Relation.husband,
+    Relation.mother,
+    Relation.brother,
+    Relation.son,
+  ].map(relation => (relation, Traveler {}))
+  (forward, backward) = (found(Story {}, relatives), found(Story {}, relatives.reversed()))
+  expect forward.group_count > 1000 and forward.group_count == backward.group_count
+  expect forward.candidates.map(it => (it.number, it.points))
+    == backward.candidates.map(it => (it.number, it.points))
+}

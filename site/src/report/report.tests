@@ -200,7 +200,7 @@ test "she isn't found through a brother who has no name, or who's ruled out" {
 
 test "a brother who isn't aboard costs nothing" {
   var story = Story { ancestor: Traveler { name: "Nursoo", father: "Dhondu", age: "22" } }
-  _ = story.add(:brother, Traveler { name: "Ramdin" })
+  _ = story.add(:brother, Traveler { name: "Ramdin", father: each("", "pa kone") })
   expect report(invent_voyages(), story, judge()).candidates[0].outline()
     == "Paper Compass 17: X1913, nobody"
 }
