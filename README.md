@@ -81,9 +81,9 @@ looks for. What the page draws is only tested.
 |-|-|-|
 | One entry never stands for two relatives | The travelers in a candidate have entries with different numbers. An entry that's named as fitting about as well isn't one of theirs. | That the page shows those entries, and that no number is used on two voyages. |
 | People who traveled together share a voyage | Every entry in a candidate is in the register of its voyage, and so is any that's named as fitting about as well. | That the page names that ship, and shows a relative who's only on another as not found. |
-| A blank never counts against a candidate | A candidate's points are just the sum of its clues, where a blank field, year or port and a missing relative each add 0. Rubbing out a field or a remark takes no points from a clue that isn't about it, and never makes two entries conflict. An entry scores below 0 only if it has a conflict. If it has an agreement, isn't ruled out, and neither it nor its voyage has a conflict, the search lists it as an ancestor. If the ancestor's name is blank on either side, the entry's best group is listed whenever it scores above 0, unless it's ruled out. | That empty text, the twelve phrases and text which can't be read are taken as blanks. |
+| A blank never counts against a candidate | A candidate's points are just the sum of its clues, where a blank field, year or port and a missing relative each add 0. Rubbing out a field or a remark takes no points from a clue that isn't about it, and never makes two entries conflict, whether it's in one of them or in a third. An entry scores below 0 only if it has a conflict. If it has an agreement, isn't ruled out, and neither it nor its voyage has a conflict, the search lists it as an ancestor. If the ancestor's name is blank on either side, the entry's best group is listed whenever it scores above 0, unless it's ruled out. | That empty text, the twelve phrases and text which can't be read are taken as blanks. |
 | Original spellings are shown unchanged | Reading a name keeps its text. Each traveler's findings have the name, father's name, sex, age and district of that traveler's own entry, unchanged. The saved notes quote those under the entry's number. | That the page's cards, tables and registers show them so. That remarks, and the sentences which quote a name, have them unchanged. That a browser is told not to translate them, except in the label of a chip's ×, and that no style changes their case. |
-| Every conflict that costs points is shown | The report has the verdict on every clue that's scored. The saved notes have each of those verdicts, under the candidate's title or the traveler's entry. | That the page shows each, and the wording of the reasons. |
+| Every conflict that costs points is shown | The report has the verdict on every clue that's scored, including those with the father or the husband. The saved notes have each of those verdicts, under the candidate's title or the traveler's entry. | That the page shows each, and the wording of the reasons. |
 | No match is presented as proven | The outlook says that several groups fit about equally well whenever the search lists another within 4 points of A, or one of A's relatives has a rival (see below). Otherwise it says that A could still be another family. The saved notes have that line, and a caution for each candidate. | That the page shows both, and that nothing else announces a match: the candidates and the notes may use only the words in report/wording.tests, and two results are read back in full. |
 
 It's also proved that:
@@ -91,25 +91,34 @@ It's also proved that:
 - **The search leaves nothing out.** For each entry that can be tried as the ancestor, it lists the
   best way to share that ship's entries among the relatives, if that scores above 0. It lists no
   other ancestor. Unless a voyage is given twice, no entry is the ancestor twice.
+- **No other way to share the ship's entries scores more** than the group that's listed, or as much
+  with more relatives found. That counts each pair with the father or the husband, and no other pair.
+- **The order of the relatives changes no points.** If two of them change places in the story, the
+  same groups are allowed, with the same points, so the best scores the same. Of groups that tie,
+  the order can decide which is shown.
 - **A relative is missing only if no free entry fits,** which means that each is ruled out for them
-  or scores below 0. No entry like that is ever given to them.
+  or scores below 0. No entry like that is ever given to them. A father or a husband whom others are
+  compared with may also be missing for their sake.
 - **The notes name everyone whom A lacks,** on the line after the outlook. That they name nobody else,
   their order, and that the page says the same are only tested.
 - **A relative's rivals are just the free entries within 4 points of theirs,** leaving out any that's
-  ruled out or scores below 0. The page lists five of them, and counts the rest.
+  ruled out or scores below 0. For a man whom others are compared with, they're just the free entries
+  that he has in some allowed group within 4 points. The page lists five of them, and counts the rest.
 - **The candidates are the search's first four groups,** in order of points. Each traveler is
   compared with what was typed about them, and the report has the verdict on every clue.
 - **A clerk's remark conflicts** just when it gives one of two entries a relation to the other that
-  the story doesn't allow, or marries one of a couple to a third entry. Finding a remark of the first
-  kind and passing its verdict on are only tested, as is quoting either kind.
+  the story doesn't allow, marries one of a couple to a third entry, or gives a father's child to a
+  third that's written as male. Finding a remark of the first kind and passing its verdict on are
+  only tested, as is quoting any kind.
 - **Removing a relative loses only the one who was shown,** and only if they're unchanged. That the
   page passes on the one that it asked about is only tested.
 
 The proofs take the other verdicts as given, apart from what they say of blanks. So whether two
-names or ages agree is only tested, as is reading an age or a year from text. Comparing names is
-tested against a slow model. The order of a relative's rivals, and the tally on each card, are only
-tested too. That no two lines of one register share a number is checked whenever a voyage is made.
-The weights are a judgment, and haven't been tried on real records.
+names, districts or ages agree is only tested, as is reading an age or a year from text. Comparing
+names and choosing the group are also tested against slow models. The order of a relative's rivals,
+and the tally on each card, are only tested too. That no two lines of one register share a number is
+checked whenever a voyage is made. The weights are a judgment, and haven't been tried on real
+records.
 
 ## Where the brief was silent
 
@@ -118,6 +127,7 @@ The weights are a judgment, and haven't been tried on real records.
   listed only if its points add up to more than 0.
 - Each ancestor gives one candidate. Other entries for a relative are named beside it, and two
   relatives changing places isn't counted as another group.
+- If the father or the husband is missing though a free entry could be his, the page says so.
 - A conflict in the port or the year takes points off, but doesn't exclude a voyage.
 - Names are compared by their letters from A to Z, ignoring case, accents and spaces. Equivalences
   don't chain. Names are close if they're one more letter apart and have at least four, or if one is
@@ -130,7 +140,10 @@ The weights are a judgment, and haven't been tried on real records.
 In site/src, rules/ has the comparisons and the search, report/ puts their results into words, and
 archive/ invents the registers. None of those has state or views. research.stet, allowances.stet and
 browsing.stet have the state, and views/ draws it. rules/clues.stet says what a group ought to score,
-and is kept apart from the search that's proved to agree with it. rules/proofs/ has the lemmas.
+and is kept apart from the search that's proved to agree with it. rules/family.stet tries each line
+for the father and the husband, and rules/seating.stet then seats the rest. The proofs/ folders have
+the lemmas. With a blank ancestor and five unnamed relatives, the slowest keystroke that was measured
+took about 0.4 seconds.
 
 The tables, tabs, chips, questions, toasts, tooltips and icons are Stet's own parts. Four that might
 have fitted were left:
