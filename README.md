@@ -6,7 +6,8 @@ voyage. It shows up to four candidate groups, with each agreement and conflict b
 the clerk wrote it. **The registers are invented:** 24 "Paper" ships and about 1,000 people.
 
 - **The family's story** opens on a sample. Change any field, or start blank. Ages and years can be
-  loose, as in "young", "about 20", "1850–55" or "before 1880".
+  loose, as in "young", "about 20", "1850–55" or "before 1880". Any traveler can be given an entry
+  number.
 - **Spellings and ages** edits the equivalences, such as u = oo = ou, and the leeway in years.
 - **Candidates** suggests a question that would tell the best two apart. You can rule out an entry,
   treat two spellings as one name, or save the candidates as text.
@@ -22,6 +23,17 @@ It's written in Stet, whose pages are experimental. It has only been tried in Ch
 
 ## The owner's rulings, and their limits
 
+- **A traveler with an entry number has that entry in every candidate,** however badly it scores, and
+  even under another name. No other entry can be theirs, fit about as well, or vouch as them. The
+  number earns no points, the entry's clues count as usual, and the others are chosen by the rulings
+  below. The page and the notes say "Chosen by the number that you gave." under it, and it has no
+  "Rule out" button. If it was already ruled out for them, no group fits until it's put back.
+- **The ancestor's number is enough to search by,** since the group then needn't score above 0. The
+  outlook says "A has the number that you gave" in place of "Only A fits". A relative's number does
+  neither.
+- **A number is typed as "X2818", "x2818" or "2818",** with any spaces around it. Any other text but
+  the twelve phrases, or a number that's in no register, is marked "Not searched. No entry has that
+  number.", and is searched as a blank.
 - **Relatives are compared with the father or the husband,** as well as with the ancestor. The mother,
   brothers and sisters are compared with the father, and sons and daughters with the husband. A pair
   gets the "Family line", "Age gap" and "Clerk's remark" that it would if the relative were the
@@ -30,9 +42,9 @@ It's written in Stet, whose pages are experimental. It has only been tried in Ch
   two brothers, a child with the mother or the wife, or a companion with anyone but the ancestor. So
   without the father or the husband, a group can still mix households.
 - **Each ancestor's group is the one with the most points,** and of equals the one that finds most
-  relatives. Each relative has to score 0 or more, which for the father or the husband is by his own
-  fields and his clues with the ancestor. He's left missing if every entry for him would lower the
-  group's points, or would keep them and find fewer relatives.
+  relatives. Each relative without a number has to score 0 or more, which for the father or the
+  husband is by his own fields and his clues with the ancestor. He's left missing if every entry for
+  him would lower the group's points, or would keep them and find fewer relatives.
 - **Another father or husband may bring other relatives.** If anyone in the story is compared with
   him, a free entry fits about as well when it could be his, and the best group that gives it to him
   is within 4 points. That goes for a man who was left missing too. Anyone else's rivals go by their
@@ -60,11 +72,11 @@ It's written in Stet, whose pages are experimental. It has only been tried in Ch
 - **A missing relative costs nothing, but you're told.** If A lacks anyone, a sentence such as "A has
   no entry for the father or the second brother." follows the outlook, on the page and in the notes.
   A can still be said to fit best. B, C and D show who's missing only in their own cards and findings.
-- **Twelve phrases mean a blank** in a name, father's name or district: "unknown", "not known", "don't
-  know", "none", "n/a", "not sure", "unsure", "no idea", "inconnu", "inconnue", "je ne sais pas" and
-  "pa kone". The phrase has to be the whole field, ignoring case, accents and whatever else isn't a
-  letter from A to Z. The field then says "Taken as a blank.", and isn't marked as a mistake. Other
-  words, such as "forgotten" or "not sure, Ramdin", are searched as names.
+- **Twelve phrases mean a blank** in a name, father's name, district or entry number: "unknown", "not
+  known", "don't know", "none", "n/a", "not sure", "unsure", "no idea", "inconnu", "inconnue", "je ne
+  sais pas" and "pa kone". The phrase has to be the whole field, ignoring case, accents and whatever
+  else isn't a letter from A to Z. The field then says "Taken as a blank.", and isn't marked as a
+  mistake. Other words, such as "forgotten" or "not sure, Ramdin", are searched as names.
 - **Only the letters A to Z are searched,** so "सुखिया Devi" is searched as "Devi", with a warning under
   the field. Accents, digits and punctuation don't bring it up. A field with none of those letters is
   marked "Not searched" instead.
@@ -124,7 +136,11 @@ records.
 
 - Everyone in a story is taken to have traveled together. There can be five relatives.
 - A blank scores nothing, so an entry that agrees in that field still ranks above it. A group is
-  listed only if its points add up to more than 0.
+  listed only if its points add up to more than 0, or the ancestor has a number.
+- No group fits if two travelers have one number, or their numbers are on different voyages. An entry
+  that's one relative's by its number can't vouch as another.
+- "X 2818" and "02818" aren't searched. "2818, not sure" is taken as a blank, since a phrase ignores
+  digits.
 - Each ancestor gives one candidate. Other entries for a relative are named beside it, and two
   relatives changing places isn't counted as another group.
 - If the father or the husband is missing though a free entry could be his, the page says so.
