@@ -1,6 +1,7 @@
 // Seats a family in which some relatives' points depend on which line the father or the husband
 // has. Once those men are seated, everyone else's points are fixed, which is what `best_seating`
-// needs. So this tries each way to seat the men.
+// needs. So this tries each way to seat the men. A relative whose line was given is seated with
+// them, and never moves.
 import ./seating {
   Offers, Seating, best_seating, is_possible, max_relatives, seat_points, seated_count,
   total_points,
@@ -15,9 +16,18 @@ pub type PairPoints = Frozen<List<List<Int>>>
 pub data Pair { man: Size, points: PairPoints }
 
 // `alone` has what each line is worth to each relative, apart from their pair. That may be below 0.
-pub data Scores { alone: List<Offers>, pairs: List<Pair?>, line_count: Size }
+// `given` has the line that a relative has to have whatever it scores, which is their only offer.
+pub data Scores { alone: List<Offers>, pairs: List<Pair?>, given: List<Size?>, line_count: Size }
   where alone.size == pairs.size <= max_relatives
+    and given.size == alone.size
     and (every offers in alone { offers.size == line_count })
+    and (every who, seat in given {
+      if seat is some(own) {
+        own < line_count
+          and (every line, offer in alone[who] { (offer is not none) == (line == own) })
+          and every other in 0..given.size { other == who or given[other] != own }
+      }
+    })
     and every pair in pairs {
       if pair is some(it) {
         pairs.get(it.man) is some(none)
@@ -55,15 +65,18 @@ pub spec fn Scores.is_open(self, who: Size, line: Size, seats: [Size?]) -> Bool 
   who < @alone.size == seats.size
     and line < @line_count
     and @alone[who][line] is not none
-    and @score(who, line, seats) >= 0
+    and (@score(who, line, seats) >= 0 or @given[who] is not none)
 }
 
-// Whether the relatives could have these lines: all different, and none scoring below 0.
+// Whether the relatives could have these lines: all different, with every line that was given, and
+// no other scoring below 0.
 pub spec fn Scores.allows(self, seats: [Size?]) -> Bool {
   seats.size == @alone.size and every who, seat in seats {
     if seat is some(line) {
       @is_open(who, line, seats)
         and every other in 0..seats.size { other == who or seats[other] != line }
+    } else {
+      @given[who] is none
     }
   }
 }
@@ -93,11 +106,12 @@ pub spec fn Scores.is_no_better(self, seats: [Size?], best: Seating) -> Bool {
 // The line of the man whom this relative is compared with, if there's such a man and he has one.
 fn Scores.man_line(self, who: Size, seats: [Size?]) -> Size? { seats[(try @pairs[who]).man] }
 
-// A relative's whole score for a line, unless there's more against it than for it.
+// A relative's whole score for a line, unless there's more against it than for it and it wasn't
+// given.
 fn Scores.offer(self, who: Size, line: Size, man_line: Size?) -> Int? {
   var points = try @alone[who][line]
   if @pairs[who] is some(pair) and man_line is some(his) { points += pair.points[his][line] }
-  if points >= 0 { points } else { none }
+  if points >= 0 or @given[who] is not none { points } else { none }
 }
 
 // How many points it would cost to give the relative each line that's free, and that could be
@@ -154,7 +168,7 @@ pub fn Scores.best(self) -> Seating {
     if @allows(seats) { @is_no_better(seats, result) }
   }
 
-  @best_around(List.filled(@alone.size, none))
+  @best_around(@given)
 }
 
 // The best seating of those that give the line to this man.
@@ -163,17 +177,18 @@ fn Scores.best_with(self, man: Size, line: Size) -> Seating {
     and line < @line_count
     and @is_man(man)
     and @offer(man, line, none) is not none
+    and not @given.has(line)
   claim @is_fair(result) and result.lines[man] == line
   claim every seats: List<Size?> {
     if @allows(seats) and seats[man] == line { @is_no_better(seats, result) }
   }
 
-  var men: List<Size?> = List.filled(@alone.size, none)
+  var men = @given
   men[man] = line
   @best_around(men)
 }
 
-// The men who have a line in `men` keep it.
+// Whoever has a line in `men` keeps it. That starts with the lines that were given.
 fn Scores.best_around(self, men: [Size?]) -> Seating {
   proved require @are_men(men)
   claim @is_fair(result) and @keeps(result.lines, men, 0)
@@ -226,16 +241,35 @@ fn Scores.seat_the_rest(self, men: [Size?]) -> Seating {
   proof offers_are_scores(self, men, offers)
   prove is_possible(offers, seating.lines, @line_count)
   prove @keeps(seating.lines, men, men.size)
-  seating
+  seating.plus(@given_points(men))
 }
 
-// Each man is offered just his own line, and nobody else is offered that.
+fn Scores.given_points(self, men: [Size?]) -> Int {
+  proved require @are_men(men)
+  claim result == range_list(0, men.size).sum(who => @score(who, @given[who], men))
+
+  var points = 0
+  for who, seat in @given {
+    line = seat else continue
+    points += @offer(who, line, @man_line(who, men)) else panic("a given line is always on offer")
+  }
+
+  points
+}
+
+// Each man is offered just his own line, and nobody else is offered that. The same goes for a line
+// that was given. That's offered for 0, since `best_seating` would turn down less, and its points
+// are added afterwards.
 fn Scores.offers_around(self, men: [Size?]) -> List<Offers> {
   proved require @are_men(men)
   claim @are_offers_around(result, men)
 
   List.filled_by(men.size, who => {
     (is_man, man_line) = (@is_man(who), @man_line(who, men))
+    if @given[who] is some(own) {
+      return List.filled_by(@line_count, line => if line == own { 0 } else { none })
+    }
+
     List.filled_by(@line_count, line => {
       if is_man and men[who] != line { return none }
       points = try @offer(who, line, man_line)
@@ -302,6 +336,9 @@ fn Scores.most_for(self, who: Size, men: [Size?], ceiling: Ceiling) -> Int? {
     }
   }
 
-  if @is_man(who) { return @offer(who, try men[who], none) }
+  if @is_man(who) or @given[who] is not none {
+    return @offer(who, try men[who], @man_line(who, men))
+  }
+
   if @man_line(who, men) is some(his) { ceiling.beside[his] } else { ceiling.alone }
 }

@@ -276,7 +276,12 @@ fn scores_with(
     fits.size,
     who => offers_to(query.relatives[who].relation, fits[who].offers, voyage, line, judge),
   )
-  Scores { alone, pairs: pairs.list(), line_count: voyage.entries.size }
+  Scores {
+    alone,
+    pairs: pairs.list(),
+    given: List.filled(fits.size, none),
+    line_count: voyage.entries.size,
+  }
 }
 
 // The scores that the group was chosen by.

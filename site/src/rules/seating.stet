@@ -23,6 +23,9 @@ pub type Seating { pub readonly lines: List<Size?>, pub readonly points: Int, se
 // The greater this is, the better.
 pub fn Seating.merit(self) -> (Int, Int) { (@points, @seated) }
 
+// The same seats, with points that weren't among the offers.
+pub fn Seating.plus(self, points: Int) -> Seating { Seating { ..self, points: @points + points } }
+
 // Whether every relative has either no line, or one that was offered and comes before `end`, and
 // the points are just those that were offered.
 pub spec fn Seating.keeps_to(self, offers: [Offers], end: Int) -> Bool {

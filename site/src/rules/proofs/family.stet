@@ -1,9 +1,12 @@
 part of family
 
-// Whether only men have lines, each a different one that could be his.
+// Whether the given lines are seated, and otherwise only men, each on a different line that could
+// be his.
 spec fn Scores.are_men(self, men: [Size?]) -> Bool {
   men.size == @alone.size and every who, seat in men {
-    if seat is some(line) {
+    if @given[who] is not none {
+      seat == @given[who]
+    } else if seat is some(line) {
       @is_man(who)
         and line < @line_count
         and @alone[who][line] is some(points)
@@ -71,7 +74,7 @@ spec fn Scores.is_ceiling(self, ceiling: Ceiling, who: Size) -> Bool {
   @is_most(ceiling.alone, who, none, @line_count)
     and if @pairs[who] is some(pair) {
       ceiling.beside.size == @line_count and every his in 0..@line_count {
-        if @alone[pair.man][his] is some(points) and points >= 0 {
+        if @alone[pair.man][his] is some(points) and (points >= 0 or @given[pair.man] is not none) {
           @is_most(ceiling.beside[his], who, his, @line_count)
         }
       }
@@ -87,8 +90,14 @@ spec fn Scores.are_offers_around(self, offers: [Offers], men: [Size?]) -> Bool {
     row.size == @line_count and every line, offer in row {
       (offer is not none)
           == (@is_open(who, line, men)
-            and if @is_man(who) { men[who] == line } else { not men.has(line) })
-        and if offer is some(points) { points == @score(who, line, men) }
+            and if @is_man(who) or @given[who] is not none {
+              men[who] == line
+            } else {
+              not men.has(line)
+            })
+        and if offer is some(points) {
+          points == if @given[who] is none { @score(who, line, men) } else { 0 }
+        }
     }
   }
 }
@@ -103,20 +112,25 @@ proof fn only_the_men_matter(scores: Scores, men: [Size?], seats: [Size?]) {
   }
 }
 
-// Once the men are seated, the offers allow the same seats as the scores, for the same points.
+// Once the men are seated, the offers allow the same seats as the scores, for the same points but
+// those of the given lines.
 proof fn offers_are_scores(scores: Scores, men: [Size?], offers: [Offers]) {
   require scores.are_men(men) and scores.are_offers_around(offers, men)
   claim every seats: List<Size?> {
     if scores.keeps(seats, men, men.size) {
-      scores.allows(seats) == is_possible(offers, seats, scores.line_count)
+      scores.allows(seats)
+        == (is_possible(offers, seats, scores.line_count)
+          and every who, seat in seats { seat is not none or scores.given[who] is none })
     }
   } by {
     only_the_men_matter(scores, men, seats)
   }
 
   claim every seats: List<Size?> {
-    if scores.keeps(seats, men, men.size) and is_possible(offers, seats, scores.line_count) {
-      scores.total(seats) == total_points(offers, seats)
+    if scores.keeps(seats, men, men.size) and scores.allows(seats) {
+      scores.total(seats)
+        == total_points(offers, seats)
+          + range_list(0, men.size).sum(who => scores.score(who, scores.given[who], men))
     }
   } by {
     only_the_men_matter(scores, men, seats)
