@@ -119,12 +119,17 @@ pub spec fn group_clues(
       .sum(who => whole_score(judge, query, voyage, ancestor, seats, who, seats[who]))
 }
 
-// Whether a line is neither the ancestor's nor ruled out for the relative.
+// Whether the entry isn't ruled out for the person, and has their number if they have one.
+pub spec fn may_have(person: Person, entry: Entry) -> Bool {
+  not person.ruled_out.has(entry.number) and (person.number is none or person.number == entry.number)
+}
+
+// Whether a line isn't the ancestor's, and the relative may have it.
 pub spec fn is_left_for(kin: Kin, line: Size, voyage: Voyage, ancestor_line: Size) -> Bool {
   line < voyage.entries.size
     and ancestor_line < voyage.entries.size
     and line != ancestor_line
-    and not kin.person.ruled_out.has(voyage.entries[line].number)
+    and may_have(kin.person, voyage.entries[line])
 }
 
 // Whether a line could be this relative's, when the others have `seats`.
@@ -139,11 +144,12 @@ pub spec fn is_open_to(
 ) -> Bool {
   who < query.relatives.size == seats.size
     and is_left_for(query.relatives[who], line, voyage, ancestor_line)
-    and whole_score(judge, query, voyage, voyage.entries[ancestor_line], seats, who, line) >= 0
+    and (query.relatives[who].person.number is not none
+      or whole_score(judge, query, voyage, voyage.entries[ancestor_line], seats, who, line) >= 0)
 }
 
-// Whether the relatives could be these lines: all different, none ruled out, and none with more
-// against it than for it.
+// Whether the relatives could be these lines: all different, and none ruled out. Those who have a
+// number have its line, and no other has more against it than for it.
 pub spec fn could_be_relatives(
   voyage: Voyage,
   ancestor_line: Size,
@@ -155,6 +161,8 @@ pub spec fn could_be_relatives(
     if seat is some(line) {
       is_open_to(who, line, seats, voyage, ancestor_line, query, judge)
         and every other in 0..seats.size { other == who or seats[other] != line }
+    } else {
+      query.relatives[who].person.number is none
     }
   }
 }
@@ -182,7 +190,8 @@ pub spec fn vouches(
       or judge.tie(:remark, kin.relation, entry, ancestor, voyage.entries) == :agrees)
 }
 
-// Whether no field of the entry conflicts but its name, and a relative's entry vouches for it.
+// Whether no field of the entry conflicts but its name, and a relative's entry vouches for it. An
+// entry that has one relative's number can't do that as another.
 pub spec fn is_vouched_for(
   voyage: Voyage,
   ancestor_line: Size,
@@ -194,7 +203,10 @@ pub spec fn is_vouched_for(
     field == :name or judge.field(field, query.ancestor, entry, voyage.year) != :conflicts
   })
     and any kin in query.relatives {
-      any line in 0..voyage.entries.size { vouches(kin, line, voyage, ancestor_line, judge) }
+      any line in 0..voyage.entries.size {
+        vouches(kin, line, voyage, ancestor_line, judge)
+          and (kin.person.number is not none or every other in query.relatives { other.person.number != voyage.entries[line].number })
+      }
     }
 }
 
@@ -207,8 +219,9 @@ pub spec fn could_be(
   judge: Judge,
 ) -> Bool {
   ancestor_line < voyage.entries.size
-    and not query.ancestor.ruled_out.has(voyage.entries[ancestor_line].number)
-    and (not is_a_stranger(judge, query.ancestor, voyage.entries[ancestor_line], voyage.year)
+    and may_have(query.ancestor, voyage.entries[ancestor_line])
+    and (query.ancestor.number is not none
+      or not is_a_stranger(judge, query.ancestor, voyage.entries[ancestor_line], voyage.year)
       or is_vouched_for(voyage, ancestor_line, query, judge))
     and could_be_relatives(voyage, ancestor_line, seats, query, judge)
 }
@@ -226,4 +239,9 @@ pub spec fn none_beats(
       group_clues(judge, query, voyage, voyage.entries[line], seats) <= points
     }
   }
+}
+
+// Whether the story allows any group with this ancestor.
+pub spec fn has_group(voyage: Voyage, line: Size, query: Query, judge: Judge) -> Bool {
+  any seats: List<Size?> { could_be(voyage, line, seats, query, judge) }
 }

@@ -4,7 +4,8 @@ import ./names { Name }
 import ./register { Bond, Entry, Port, Relation, Remark, Sex, Voyage, Year, birth_years }
 import ./years { Age, Span }
 
-// What's remembered of one traveler. `ruled_out` has the numbers of entries that aren't them.
+// What's remembered of one traveler. `ruled_out` has the numbers of entries that aren't them, and
+// `number` is that of the entry that they have to have.
 pub data Person {
   name: Name? = none,
   father: Name? = none,
@@ -12,6 +13,7 @@ pub data Person {
   age: Age? = none,
   district: Name? = none,
   ruled_out: List<Int> = [],
+  number: Int? = none,
 }
 
 pub type Verdict = agrees | close | conflicts | unknown
@@ -98,6 +100,11 @@ pub fn Person.knows(self, field: Field) -> Bool {
     :age => @age is not none
     :district => @district is not none
   }
+}
+
+// Whether the entry can't be theirs, however well it fits.
+pub fn Person.excludes(self, entry: Entry) -> Bool {
+  @ruled_out.has(entry.number) or (@number is some(own) and own != entry.number)
 }
 
 pub fn is_filled(entry: Entry, field: Field) -> Bool {

@@ -2,6 +2,7 @@
 import ./clues {
   could_be, field_clues, group_clues, is_open_to, is_paired_with, is_vouched_for, none_beats,
   relative_clues, tie_clues, voyage_clues, could_be_relatives, is_left_for, pair_clues, whole_score,
+  has_group, may_have,
 }
 import ./evidence {
   Field, Judge, Person, Verdict, arrival_weight, judge_port, man_to, paired_man, port_weight,
@@ -27,6 +28,7 @@ pub fn Query.is_blank(self) -> Bool {
   @relatives.is_empty()
     and @arrival is none
     and @port is none
+    and @ancestor.number is none
     and not Field.all.any(field => @ancestor.knows(field))
 }
 
@@ -68,13 +70,16 @@ pub fn Group.ancestor(self) -> read Entry { @voyage.entries[@ancestor_line] }
 
 pub fn Group.relative(self, who: Size) -> read Entry? { @voyage.entries[try @relative_lines[who]] }
 
-// Every group that has more for it than against it, with the best first.
+// Every group that has more for it than against it, or the ancestor's number, with the best first.
 pub fn search(voyages: [Frozen<Voyage>], query: Query, judge: Judge) -> List<Group> {
   claim every group in result { voyages.has(group.voyage) and group.answers(query) }
   claim every group in result { group.scores_its_clues(query, judge) }
   claim every group in result { group.is_plausible(query, judge) }
   claim every place in 1..result.size { result[place - 1].points >= result[place].points }
-  claim every group in result { group.points > 0 and group.misses_nobody(query, judge) }
+  claim every group in result {
+    group.is_worth_listing(query) and group.misses_nobody(query, judge)
+  }
+
   claim every group in result { group.is_best(query, judge) }
 
   // No group is left out, except for one with the same ancestor that scores as much or more.
@@ -93,7 +98,9 @@ pub fn search(voyages: [Frozen<Voyage>], query: Query, judge: Judge) -> List<Gro
 
     invariant every group in groups { voyages[..at].has(group.voyage) }
     invariant every group in groups {
-      group.points > 0 and group.misses_nobody(query, judge) and group.is_best(query, judge)
+      group.is_worth_listing(query)
+        and group.misses_nobody(query, judge)
+        and group.is_best(query, judge)
     }
 
     invariant if are_different(voyages) { have_different_ancestors(groups) }
@@ -106,7 +113,9 @@ pub fn search(voyages: [Frozen<Voyage>], query: Query, judge: Judge) -> List<Gro
       }
 
       invariant every group in groups {
-        group.points > 0 and group.misses_nobody(query, judge) and group.is_best(query, judge)
+        group.is_worth_listing(query)
+          and group.misses_nobody(query, judge)
+          and group.is_best(query, judge)
       }
 
       invariant every tried in 0..line { is_covered(groups, voyage, tried, query, judge) }
@@ -117,7 +126,7 @@ pub fn search(voyages: [Frozen<Voyage>], query: Query, judge: Judge) -> List<Gro
       invariant if are_different(voyages) { have_different_ancestors(groups) }
 
       group = best_group(voyage, line, query, fits, pairs, judge) else continue
-      if group.points > 0 { groups.push(group) }
+      if group.points > 0 or query.ancestor.number is not none { groups.push(group) }
     }
   }
 
@@ -125,13 +134,20 @@ pub fn search(voyages: [Frozen<Voyage>], query: Query, judge: Judge) -> List<Gro
   groups
 }
 
-// A group has a place for each traveler, and uses no entry that was ruled out for them.
+pub spec fn Group.is_worth_listing(self, query: Query) -> Bool {
+  @points > 0 or query.ancestor.number is not none
+}
+
+// A group has a place for each traveler, and uses no entry that was ruled out for them. Anyone who
+// has a number has the entry with that number.
 pub spec fn Group.answers(self, query: Query) -> Bool {
   @relative_lines.size == query.relatives.size
-    and not query.ancestor.ruled_out.has(@voyage.entries[@ancestor_line].number)
+    and may_have(query.ancestor, @voyage.entries[@ancestor_line])
     and every who, seat in @relative_lines {
       if seat is some(line) {
-        not query.relatives[who].person.ruled_out.has(@voyage.entries[line].number)
+        may_have(query.relatives[who].person, @voyage.entries[line])
+      } else {
+        query.relatives[who].person.number is none
       }
     }
 }
@@ -144,6 +160,7 @@ pub spec fn Group.scores_its_clues(self, query: Query, judge: Judge) -> Bool {
 }
 
 // Its ancestor is no stranger, or is vouched for. No relative has more against them than for them.
+// Neither is asked of a traveler who has a number.
 pub spec fn Group.is_plausible(self, query: Query, judge: Judge) -> Bool {
   could_be(@voyage, @ancestor_line, @relative_lines, query, judge)
 }
@@ -178,7 +195,8 @@ pub spec fn Group.is_best(self, query: Query, judge: Judge) -> Bool {
   }
 }
 
-// Whether the best group with this ancestor is listed, if it has more for it than against it.
+// Whether the best group with this ancestor is listed, if it has more for it than against it, or
+// the ancestor has a number.
 pub spec fn is_covered(
   groups: [Group],
   voyage: Frozen<Voyage>,
@@ -186,11 +204,16 @@ pub spec fn is_covered(
   query: Query,
   judge: Judge,
 ) -> Bool {
-  none_beats(0, voyage, line, query, judge) or any group in groups {
-    group.voyage == voyage
-      and group.ancestor_line == line
-      and none_beats(group.points, voyage, line, query, judge)
-  }
+  (if query.ancestor.number is none {
+    none_beats(0, voyage, line, query, judge)
+  } else {
+    not has_group(voyage, line, query, judge)
+  })
+    or any group in groups {
+      group.voyage == voyage
+        and group.ancestor_line == line
+        and none_beats(group.points, voyage, line, query, judge)
+    }
 }
 
 pub spec fn are_different(voyages: [Frozen<Voyage>]) -> Bool {
@@ -231,28 +254,62 @@ fn best_group(
   }
 
   claim none_beats(result?.points else 0, voyage, line, query, judge)
+  claim result is not none or not has_group(voyage, line, query, judge)
 
   claim result is not none
-    or query.ancestor.ruled_out.has(voyage.entries[line].number)
+    or not may_have(query.ancestor, voyage.entries[line])
     or judge.field(:name, query.ancestor, voyage.entries[line], voyage.year) == :conflicts
+    or any kin in query.relatives { kin.person.number is not none }
 
   ancestor = voyage.entries[line]
-  if query.ancestor.ruled_out.has(ancestor.number) { return none }
+  if query.ancestor.excludes(ancestor) { return none }
+  given = try given_lines(voyage, line, query)
 
   // Relatives can make up for other conflicts. If they always could for a name too, any large
   // household would come before the one entry that has the ancestor's name.
   fit = judge.fit(query.ancestor, ancestor, voyage.year)
   if fit < 0
+      and query.ancestor.number is none
       and judge.field(:name, query.ancestor, ancestor, voyage.year) == :conflicts
       and not has_voucher(voyage, line, query, fits, judge) {
     return none
   }
 
-  scores = scores_with(voyage, line, query, fits, pairs, judge)
+  scores = scores_with(voyage, line, query, fits, pairs, given, judge)
   seating = scores.best()
   proof scores_are_clues(scores, voyage, line, query, judge)
   points = fit + seating.points + voyage_points(voyage, query, judge)
   Group { voyage, ancestor_line: line, relative_lines: seating.lines, points }
+}
+
+// The line of each relative who has a number. Gives none if one of them can't have theirs.
+fn given_lines(voyage: Voyage, ancestor_line: Size, query: Query) -> List<Size?>? {
+  proved require ancestor_line < voyage.entries.size
+  claim if result is some(given) {
+    given.size == query.relatives.size and are_given(given, voyage, ancestor_line, query)
+  } else {
+    every seats: List<Size?> {
+      every judge: Judge {
+        not could_be_relatives(voyage, ancestor_line, seats, query, judge)
+      }
+    }
+  }
+
+  var given = List<Size?>()
+  for who, kin in query.relatives {
+    invariant given.size == who and are_given(given, voyage, ancestor_line, query)
+
+    number = kin.person.number else {
+      given.push(none)
+      continue
+    }
+
+    line = try voyage.entries.find_where(entry => entry.number == number)
+    if line == ancestor_line or given.has(line) or kin.person.ruled_out.has(number) { return none }
+    given.push(line)
+  }
+
+  given
 }
 
 // What each line is worth to each relative, when the ancestor has `line`.
@@ -262,6 +319,7 @@ fn scores_with(
   query: Query,
   fits: [Fits],
   pairs: [Pair?],
+  take given: List<Size?>,
   judge: Judge,
 ) -> Scores {
   proved require line < voyage.entries.size and fits.size == query.relatives.size
@@ -270,26 +328,24 @@ fn scores_with(
   }
 
   proved require are_pairs(pairs, voyage, query, judge)
+  proved require given.size == query.relatives.size and are_given(given, voyage, line, query)
   claim are_scores(result, voyage, line, query, judge)
 
   alone = List.filled_by(
     fits.size,
     who => offers_to(query.relatives[who].relation, fits[who].offers, voyage, line, judge),
   )
-  Scores {
-    alone,
-    pairs: pairs.list(),
-    given: List.filled(fits.size, none),
-    line_count: voyage.entries.size,
-  }
+  Scores { alone, pairs: pairs.list(), given, line_count: voyage.entries.size }
 }
 
 // The scores that the group was chosen by.
 pub fn Group.scores(self, query: Query, judge: Judge) -> Scores {
+  proved require @is_plausible(query, judge)
   claim are_scores(result, @voyage, @ancestor_line, query, judge)
 
   fits = query.relatives.map(kin => own_fits(kin.person, @voyage, judge))
-  scores_with(@voyage, @ancestor_line, query, fits, pairs_on(@voyage, query, judge), judge)
+  given = given_lines(@voyage, @ancestor_line, query) else panic("the group has those lines")
+  scores_with(@voyage, @ancestor_line, query, fits, pairs_on(@voyage, query, judge), given, judge)
 }
 
 // What any two lines would score as each of the story's pairs. That's the same whoever the ancestor
@@ -342,6 +398,10 @@ fn has_voucher(voyage: Voyage, line: Size, query: Query, fits: [Fits], judge: Ju
     for other, entry in voyage.entries {
       if other == line or fits[who].names[other] != :agrees { continue }
       fit = fits[who].offers[other] else continue
+      if kin.person.number is none and query.relatives.any(it => it.person.number == entry.number) {
+        continue
+      }
+
       is_tied = judge.tie(:remark, kin.relation, entry, ancestor, voyage.entries) == :agrees
         or judge.tie(:fathers, kin.relation, entry, ancestor, voyage.entries) == :agrees
       if is_tied and fit + judge.kinship(kin.relation, entry, ancestor, voyage.entries) >= 0 {
@@ -373,7 +433,7 @@ fn own_fits(person: Person, voyage: Voyage, judge: Judge) -> Fits {
   names = voyage.entries.map(entry => judge.field(:name, person, entry, voyage.year))
   offers: Offers = List.filled_by(names.size, line => {
     entry = voyage.entries[line]
-    if person.ruled_out.has(entry.number) { return none }
+    if person.excludes(entry) { return none }
     Field.name.weight.points(names[line]) + judge.fit_apart_from_name(person, entry, voyage.year)
   })
 
@@ -381,16 +441,15 @@ fn own_fits(person: Person, voyage: Voyage, judge: Judge) -> Fits {
 }
 
 // Whether each line has its name's verdict, and is on offer for just what its fields score, unless
-// it's ruled out for the person.
+// the person may not have it.
 spec fn are_own_fits(fits: Fits, person: Person, voyage: Voyage, judge: Judge) -> Bool {
   fits.offers.size == fits.names.size == voyage.entries.size
     and every line, entry in voyage.entries {
       fits.names[line] == judge.field(:name, person, entry, voyage.year)
         and if fits.offers[line] is some(points) {
-          not person.ruled_out.has(entry.number)
-            and points == field_clues(judge, person, entry, voyage.year)
+          may_have(person, entry) and points == field_clues(judge, person, entry, voyage.year)
         } else {
-          person.ruled_out.has(entry.number)
+          not may_have(person, entry)
         }
     }
 }

@@ -217,11 +217,15 @@ fn Traveler.entry(self, number: Size) -> Entry {
   }
 }
 
-// The points of these relatives and how many are found, unless one of them scores below 0.
+// The points of these relatives and how many are found, unless one of them lacks the entry with
+// their number, has one that's ruled out, or has no number and scores below 0.
 fn slow_merit(kin: [Kin], seats: [Size?], ancestor: Entry, entries: [Entry]) -> (Int, Int)? {
   var total = 0
   for who, seat in seats {
+    number = kin[who].person.number
+    if number is not none and seat.map(line => Int(entries[line].number)) != number { return none }
     (relation, entry) = (kin[who].relation, entries[seat else continue])
+    if kin[who].person.ruled_out.has(entry.number) { return none }
     var score = judge().fit(kin[who].person, entry, 1872)
       + judge().kinship(relation, entry, ancestor, entries)
     for man, his in seats {
@@ -239,7 +243,7 @@ fn slow_merit(kin: [Kin], seats: [Size?], ancestor: Entry, entries: [Entry]) -> 
       }
     }
 
-    if score < 0 { return none }
+    if score < 0 and number is none { return none }
     total += score
   }
 
@@ -312,5 +316,88 @@ test "a father doesn't make up for a voucher who scores below 0" {
     ship =
       voyage([woman, Entry { ..man, district: Name.read(district) }, entry(30, "Gopal", :male)])
     expect found([ship], query).has([10, 20, 30]) == is_found
+  }
+}
+
+fn numbered(kin: Kin, number: Int) -> Kin { Kin { ..kin, person: Person { ..kin.person, number } } }
+
+test "no group fits if the numbers are one entry's, or on two ships, or ruled out" {
+  voyages = [
+    voyage([entry(10, "Sukhia", :female), entry(11, "Ramdin", :male)]),
+    voyage([entry(20, "Sukhia", :female), entry(21, "Ramdin", :male)]),
+  ]
+  (sukhia, ramdin) = (Person { ..named("Sukhia"), number: 10 }, brother("Ramdin"))
+  expect found(voyages, Query { ancestor: sukhia, relatives: [numbered(ramdin, 11)] }) == [[10, 11]]
+
+  unwanted = Kin { relation: :brother, person: Person { number: 11, ruled_out: [11] } }
+  expect found(
+    voyages,
+    each(
+      Query { ancestor: sukhia, relatives: [numbered(ramdin, 10)] },
+      Query { ancestor: sukhia, relatives: [numbered(ramdin, 21)] },
+      Query { ancestor: named("Sukhia"), relatives: [numbered(ramdin, 11), numbered(ramdin, 11)] },
+      Query { ancestor: named("Sukhia"), relatives: [numbered(ramdin, 11), numbered(ramdin, 21)] },
+      Query { ancestor: named("Sukhia"), relatives: [unwanted] },
+      Query { ancestor: Person { ..sukhia, ruled_out: [10] } },
+    ),
+  ).is_empty()
+}
+
+test "a relative's number doesn't list a group that scores 0, where the ancestor's does" {
+  voyages = [voyage([entry(10, "", none), entry(20, "", none)])]
+  relatives = [numbered(brother(""), 20)]
+  expect found(voyages, Query { ancestor: Person {}, relatives }).is_empty()
+  expect found(voyages, Query { ancestor: Person { number: 10 }, relatives }) == [[10, 20]]
+}
+
+test "an entry with one relative's number vouches as them, and not as another" {
+  woman = Entry { ..entry(10, "Sookhia", :female), father: Name.read("Gopal") }
+  man = Entry { ..entry(11, "Ramdeen", :male), father: Name.read("Gopaul") }
+  voyages = [voyage([woman, man, entry(12, "Hari", :male)])]
+  (ancestor, ramdin, other) = (named("Lakhia"), brother("Ramdin"), brother(""))
+  expect found(voyages, Query { ancestor, relatives: [numbered(ramdin, 11), other] })
+    .has([10, 11, 12])
+
+  // With Hari as well, the group would score above 0 if it were tried.
+  relatives = [ramdin, numbered(other, 11), brother("Hari")]
+  expect found(voyages, Query { ancestor, relatives }).is_empty()
+}
+
+test "each ancestor gets the best group that keeps to the numbers, or none if there's no such group" (
+  aboard: Aboard,
+  ancestor: Sketch,
+  relatives: Relatives,
+  numbers: [Near?; 5],
+  ruled_out: Near?,
+) {
+  set_time_limit(120s)
+  entries = List.filled_by(aboard.size, line => aboard[line].entry(line))
+  var kin = [
+    Kin { relation: :father, person: Person {} },
+    Kin { relation: :husband, person: Person {} },
+  ] + relatives.map(((relation, sketch)) => Kin { relation, person: sketch.person() })
+  if ruled_out is some(number) { kin[0].person.ruled_out.push(number) }
+
+  // Many numbers at once seldom leave any group, so they're given one by one, from the last.
+  for who in reverse 0..kin.size {
+    kin[who] = numbered(kin[who], numbers[who] else continue)
+    unnamed = search([voyage(entries)], Query { ancestor: Person {}, relatives: kin }, judge())
+    for line, entry in entries {
+      free = List.filled_by(entries.size, other => Size(other)).filter(other => other != line)
+      best = every_seating(kin.size, free)
+        .filter_map(seats => slow_merit(kin, seats, entry, entries))
+        .max()
+      expect unnamed.first_where(it => it.ancestor_line == line)?.points
+        == if best is some((points, _)) and points > 0 { points } else { none }
+
+      person = Person { ..ancestor.person(), number: line }
+      groups = search([voyage(entries)], Query { ancestor: person, relatives: kin }, judge())
+      expect groups.size == if best is none { 0 } else { 1 }
+      for group in groups {
+        expect group.ancestor_line == line
+        expect slow_merit(kin, group.relative_lines, entry, entries) == best
+        expect group.points - judge().fit(person, entry, 1872) == best?.0
+      }
+    }
   }
 }

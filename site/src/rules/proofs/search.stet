@@ -26,6 +26,18 @@ spec fn are_pairs(pairs: [Pair?], voyage: Voyage, query: Query, judge: Judge) ->
     and every who, pair in pairs { is_pair(pair, who, voyage, query, judge) }
 }
 
+// Whether, of the first relatives, just those who have a number have a line, each a different one
+// that's left for them.
+spec fn are_given(given: [Size?], voyage: Voyage, ancestor_line: Size, query: Query) -> Bool {
+  given.size <= query.relatives.size and every who, seat in given {
+    (seat is none) == (query.relatives[who].person.number is none)
+      and if seat is some(line) {
+        is_left_for(query.relatives[who], line, voyage, ancestor_line)
+          and every other in 0..given.size { other == who or given[other] != line }
+      }
+  }
+}
+
 // Whether each line that's left for a relative has just the points of its clues.
 pub spec fn are_scores(
   scores: Scores,
@@ -36,6 +48,7 @@ pub spec fn are_scores(
 ) -> Bool {
   line < voyage.entries.size == scores.line_count
     and are_pairs(scores.pairs, voyage, query, judge)
+    and are_given(scores.given, voyage, line, query)
     and every who, kin in query.relatives {
       every other, offer in scores.alone[who] {
         (offer is not none) == is_left_for(kin, other, voyage, line)
