@@ -155,7 +155,16 @@ test "everyone who's remembered perfectly is found, quoted exactly, and never ca
 
 // Each field is left blank, given as some entry of the ship has it, or given as any text at all.
 type Memory = blank | of_line(u8) | typed(Text)
-data Sketch { name: Memory, father: Memory, age: Memory, district: Memory, ruled_out: u8? }
+
+data Sketch {
+  name: Memory,
+  father: Memory,
+  age: Memory,
+  district: Memory,
+  number: Memory,
+  ruled_out: u8?,
+}
+
 type Relatives = List<(Relation, Sketch)> where it.size <= 5
 
 fn Sketch.traveler(self, entries: [Entry]) -> Traveler {
@@ -165,17 +174,20 @@ fn Sketch.traveler(self, entries: [Entry]) -> Traveler {
     (Typed.father, @father),
     (Typed.age, @age),
     (Typed.district, @district),
+    (Typed.number, @number),
   ] {
     match memory {
       :blank => {}
       :typed(text) => traveler.set(field, text.first_bytes(60))
       :of_line(line) => {
-        known = remembering(entries[Int(line) % entries.size])
+        entry = entries[Int(line) % entries.size]
+        known = remembering(entry)
         traveler.set(field, match field {
           :name => known.name
           :father => known.father
           :age => known.age
           :district => known.district
+          :number => number_text(entry.number)
         })
       }
     }
@@ -209,7 +221,16 @@ test "any story gets its candidates, its question and its notes" (
   var story = Story { ancestor: ancestor.traveler(voyage.entries), port: voyage.port }
   for (relation, sketch) in relatives { _ = story.add(relation, sketch.traveler(voyage.entries)) }
   lenient = Judge { ..judge(), leeway }
-  found = report([voyage], story, lenient)
-  _ = question_to_ask(found, story, lenient)
-  expect notes(found).lines().count(line => line == caution) == found.candidates.size
+
+  // Many numbers at once seldom leave any group, so it's tried again as each is rubbed out.
+  for rubbed in 0..=story.relatives.size + 1 {
+    found = report([voyage], story, lenient)
+    _ = question_to_ask(found, story, lenient)
+    expect notes(found).lines().count(line => line == caution) == found.candidates.size
+    if rubbed < story.relatives.size {
+      story.relatives[rubbed].traveler.number = ""
+    } else {
+      story.ancestor.number = ""
+    }
+  }
 }

@@ -81,7 +81,7 @@ pub fn report(voyages: [Frozen<Voyage>], story: Story, judge: Judge) -> Report {
 
   // The candidates are the search's first four groups, in its order, or all of them if it has
   // fewer.
-  spec asked = story.query()
+  spec asked = story.query(voyages)
   spec found = search(voyages, asked, judge)
   claim result.group_count == found.size and result.candidates.size == min(found.size, 4)
   claim every place, shown in result.candidates { shown.shows(found[place], story, asked, judge) }
@@ -89,7 +89,7 @@ pub fn report(voyages: [Frozen<Voyage>], story: Story, judge: Judge) -> Report {
   // Every group that's a close call with the best is counted, so A never looks surer than it is.
   claim result.contenders == close_calls(found)
 
-  query = story.query()
+  query = story.query(voyages)
   groups = search(voyages, query, judge)
   candidates = List.filled_by(min(groups.size, letters.size), place => {
     candidate(letters[place], groups[place], story, query, judge)

@@ -1,5 +1,6 @@
 // What the clerks wrote down. A field that they left blank is none.
 import json { Json }
+import unicode
 import ./names { Name }
 import ./years { Span }
 
@@ -73,6 +74,27 @@ pub data Voyage { ship: Text, port: Port, day: Text, year: Year, entries: List<E
   where every later, entry in entries {
     every other in entries[..later] { other.number != entry.number }
   }
+
+// Reads "X2818", "x2818" or "2818", with any spaces around it, if some entry has that number.
+pub fn read_number(text: Str, voyages: [Frozen<Voyage>]) -> Int? {
+  spec typed = unicode.trim(text)
+  claim every number: Size {
+    (result == number) == (is_registered(number, voyages) and (typed == "X{number}" or typed == "x{number}" or typed == "{number}"))
+  }
+  claim if result is some(number) { is_registered(number, voyages) }
+
+  trimmed = unicode.trim(text)
+  digits = trimmed.strip_prefix("X") else trimmed.strip_prefix("x") else trimmed
+  number = try digits.to_int()
+  if digits != "{number}" { return none }
+  if voyages.any(voyage => voyage.entries.any(entry => entry.number == number)) { number } else { none }
+}
+
+pub spec fn is_registered(number: Int, voyages: [Frozen<Voyage>]) -> Bool {
+  any voyage in voyages {
+    any entry in voyage.entries { entry.number == number }
+  }
+}
 
 // Someone who was 20 in 1872 was born in 1852, or in 1851 if their birthday was still to come.
 pub fn birth_years(age: StatedAge, year: Year) -> Span {

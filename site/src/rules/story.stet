@@ -3,7 +3,7 @@
 import json { Json }
 import ./evidence { Person }
 import ./names { Name }
-import ./register { Port, Relation, Sex }
+import ./register { Port, Relation, Sex, Voyage, read_number }
 import ./search { Kin, Query }
 import ./seating { max_relatives }
 import ./years { read_age, read_years }
@@ -17,10 +17,11 @@ pub data Traveler is Json {
   age: Text = "",
   district: Text = "",
   ruled_out: List<Int> = [],
+  number: Text = "",
 }
 
 // The fields of a traveler that are typed in.
-pub type Typed = name | father | age | district
+pub type Typed = name | father | age | district | number
 
 pub fn Traveler.set(edit self, field: Typed, text: Str) {
   match field {
@@ -28,6 +29,7 @@ pub fn Traveler.set(edit self, field: Typed, text: Str) {
     :father => @father = text
     :age => @age = text
     :district => @district = text
+    :number => @number = text
   }
 }
 
@@ -42,15 +44,16 @@ pub data Story is Json {
 
 pub type Who = ancestor | relative(id: Int)
 
-pub fn Story.query(self) -> Query {
+// The `voyages` say only which numbers an entry has.
+pub fn Story.query(self, voyages: [Frozen<Voyage>]) -> Query {
   // Everyone in the story is searched for, in the same order.
   claim result.relatives.map(kin => kin.relation) == @relatives.map(relative => relative.relation)
 
   // Each is searched for by what was typed about them, and by nothing else.
-  claim @ancestor.is_read_as(result.ancestor) and result.ancestor.sex == @ancestor.sex
+  claim @ancestor.is_read_as(result.ancestor, voyages) and result.ancestor.sex == @ancestor.sex
   claim every index, relative in @relatives {
     person = result.relatives[index].person
-    relative.traveler.is_read_as(person)
+    relative.traveler.is_read_as(person, voyages)
       and person.sex
         == if relative.relation == :companion {
           relative.traveler.sex
@@ -62,30 +65,29 @@ pub fn Story.query(self) -> Query {
   claim result.port == @port and result.arrival == read_years(@arrival)
 
   Query {
-    ancestor: @ancestor.person(@ancestor.sex),
-    relatives: @relatives.map(relative => relative.kin()),
+    ancestor: @ancestor.person(@ancestor.sex, voyages),
+    relatives: @relatives.map(relative => relative.kin(voyages)),
     arrival: read_years(@arrival),
     port: @port,
   }
 }
 
-pub spec fn Traveler.is_read_as(self, person: Person) -> Bool {
+pub spec fn Traveler.is_read_as(self, person: Person, voyages: [Frozen<Voyage>]) -> Bool {
   person.name == Name.read(@name)
     and person.father == Name.read(@father)
     and person.district == Name.read(@district)
     and person.age == read_age(@age)
     and person.ruled_out == @ruled_out
+    and person.number == read_number(@number, voyages)
 }
 
 // Most relations say which sex someone was, and then the form doesn't ask.
-fn Relative.kin(self) -> Kin {
-  Kin {
-    relation: @relation,
-    person: @traveler.person(if @relation.sex is none { @traveler.sex } else { @relation.sex }),
-  }
+fn Relative.kin(self, voyages: [Frozen<Voyage>]) -> Kin {
+  sex = if @relation.sex is none { @traveler.sex } else { @relation.sex }
+  Kin { relation: @relation, person: @traveler.person(sex, voyages) }
 }
 
-fn Traveler.person(self, sex: Sex?) -> Person {
+fn Traveler.person(self, sex: Sex?, voyages: [Frozen<Voyage>]) -> Person {
   Person {
     name: Name.read(@name),
     father: Name.read(@father),
@@ -93,6 +95,7 @@ fn Traveler.person(self, sex: Sex?) -> Person {
     age: read_age(@age),
     district: Name.read(@district),
     ruled_out: @ruled_out,
+    number: read_number(@number, voyages),
   }
 }
 

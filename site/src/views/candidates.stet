@@ -50,7 +50,7 @@ pub view Candidates() {
 
 view NoCandidates() {
   <div class="nothing" role="status">
-    if research.story.query().is_blank() {
+    if research.story.query(research.voyages).is_blank() {
       <h2>"Begin with whatever you know."</h2>
       <p>
         "One name is enough, spelled any way you like. A field that’s left blank never counts against anyone."

@@ -94,6 +94,64 @@ test "each way of saying blank is taken as one, and isn't marked as a mistake" {
   expect tab.texts(hint) == []
 }
 
+fn ancestors(tab: BrowserTab) -> List<Text> {
+  tab.texts(css(".summary-names > :first-child small"))
+}
+
+test "an entry number is searched however it's written, and outlasts a reload" {
+  typed = each("X2817", " x2817 ", "2817")
+  tab = open_tab("/")
+  tab.type("Ancestor: Entry number", typed)
+  for _ in 0..2 {
+    expect tab.value("Ancestor: Entry number") == typed
+    expect tab.texts(css(".summary-names small")) == ["X2817", "X2818"]
+    expect tab.count(css("input[aria-label='Ancestor: Entry number'] ~ small")) == 0
+    tab.reload()
+  }
+}
+
+fn expect_unsearched(tab: BrowserTab, field: Str, text: Str, hints: List<Text>, mistakes: Int) {
+  tab.type(field, text)
+  expect tab.texts(css("input[aria-label='{field}'] ~ small")) == hints
+  expect tab.count(css("input[aria-invalid=true]")) == mistakes == tab.count(css(".story .warning"))
+  expect ancestors(tab) == ["X2534", "X2817", "X2212", "X2821"]
+}
+
+test "a number that no entry has is flagged, a way of saying blank isn't, and neither is searched" {
+  set_time_limit(120s)
+  field = "{each("Ancestor", "Brother")}: Entry number"
+  tab = open_tab("/")
+  for text in ["X9999", "2817a", "?"] {
+    expect_unsearched(tab, field, text, ["Not searched. No entry has that number."], 1)
+  }
+
+  for phrase in [
+    "unknown", "not known", "don't know", "none", "n/a", "not sure", "unsure", "no idea", "inconnu",
+    "inconnue", "je ne sais pas", "pa kone",
+  ] {
+    expect_unsearched(tab, field, phrase, ["Taken as a blank."], 0)
+  }
+
+  expect_unsearched(tab, field, " ", [], 0)
+}
+
+test "a story that was saved before there were entry numbers opens as it did" {
+  tab = open_tab("/")
+  tab.store(
+    :local,
+    "arrival.story",
+    """
+      \{"ancestor": \{"name": "Sukhia", "father": "", "sex": "female", "age": "young",
+      "district": "Ghazipur", "ruled_out": [2534]}, "arrival": "1870s", "port": "calcutta",
+      "relatives": [\{"id": 1, "relation": "brother", "traveler": \{"name": "Ramdin", "father": "",
+      "sex": null, "age": "about 16", "district": "", "ruled_out": []}}]}
+      """,
+  )
+  tab.reload()
+  expect tab.value("Ancestor: Entry number") == "" and tab.value("Brother: Entry number") == ""
+  expect ancestors(tab)[..3] == ["X2817", "X2212", "X2821"]
+}
+
 table Scrap    | text: Str  | is_unsearched_letter: Bool {
   plain        | "Ram"      | false
   accented     | "Ṣí"       | false

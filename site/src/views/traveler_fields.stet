@@ -2,9 +2,11 @@ import icons { Icon }
 import ../report/findings { age_text }
 import ../research
 import ../rules/names { Name, has_unsearched_letters, letters_of, says_blank }
-import ../rules/register { Sex, number_text }
+import ../rules/register { Sex, number_text, read_number }
 import ../rules/story { Traveler, Who }
 import ../rules/years { read_age }
+
+const taken_as_blank = "Taken as a blank."
 
 pub view TravelerFields(role: Str, who: Who, traveler: Traveler, asks_sex: Bool) {
   <div class="fields">
@@ -47,6 +49,7 @@ pub view TravelerFields(role: Str, who: Who, traveler: Traveler, asks_sex: Bool)
         </select>
       </label>
     }
+    <NumberField role={role} text={traveler.number} on.input={research.set_text(who, :number, value)}/>
   </div>
   if not traveler.ruled_out.is_empty() {
     <RuledOut role={role} who={who} numbers={traveler.ruled_out}/>
@@ -77,9 +80,22 @@ view NameField(role: Str, label: Str, text: Str, on.input: Text) {
     role={role}
     label={label}
     text={text}
-    reading={if @is_meant_blank { "Taken as a blank." } else { Name.read(text).map(_ => Text("")) }}
+    reading={if @is_meant_blank { taken_as_blank } else { Name.read(text).map(_ => Text("")) }}
     help="Not searched. Give a name in the letters A to Z."
     warning={if @is_cut_short { "Only the letters A to Z are searched." } else { none }}
+    on.input={on.input(value)}
+  />
+}
+
+view NumberField(role: Str, text: Str, on.input: Text) {
+  live number = read_number(text, research.voyages)
+
+  <TextField
+    role={role}
+    label="Entry number"
+    text={text}
+    reading={if says_blank(letters_of(text)) { taken_as_blank } else { @number.map(_ => Text("")) }}
+    help="Not searched. No entry has that number."
     on.input={on.input(value)}
   />
 }
