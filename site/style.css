@@ -173,7 +173,7 @@ h2, h3 { font-family: var(--serif); font-weight: 400 }
 .member > header { display: flex; flex-wrap: wrap; align-items: baseline; gap: 0.25rem 0.75rem }
 .member > header button { align-self: center; margin-inline-start: auto }
 .member h4 { font: 700 1.15rem var(--serif) }
-.entry-number, .rivals { color: var(--muted-foreground) }
+.entry-number, .chosen, .rivals { color: var(--muted-foreground) }
 .rivals { padding-inline: 0.75rem }
 .absent { padding: 0.75rem; border: 1px dashed var(--input); border-radius: var(--radius); color: var(--muted-foreground) }
 

@@ -8,12 +8,14 @@ import ../rules/story { Story, Traveler }
 import ./notes { notes }
 import ./report { Candidate, Member, Report, report }
 
-fn found(take story: Story, relatives: List<(Relation, Traveler)>) -> Report {
+pub fn judge() -> Judge { Judge { matcher: Matcher(Spellings.usual()), leeway: 3 } }
+
+pub fn found(take story: Story, relatives: List<(Relation, Traveler)>) -> Report {
   for (relation, traveler) in relatives { _ = story.add(relation, traveler) }
-  report(invent_voyages(), story, Judge { matcher: Matcher(Spellings.usual()), leeway: 3 })
+  report(invent_voyages(), story, judge())
 }
 
-fn outline(candidate: Candidate) -> Text {
+pub fn outline(candidate: Candidate) -> Text {
   numbers =
     candidate.members.map(member => member.entry.map(it => number_text(it.number)) else "nobody")
   "{candidate.points}: {numbers.join(", ")}"

@@ -2,7 +2,7 @@
 import ../rules/evidence { Verdict }
 import ../rules/register { number_text }
 import ./findings { Finding, Observation, verdict_label }
-import ./outlook { absences, caution, invented, outlook, tells_whom_a_lacks }
+import ./outlook { absences, caution, chosen_by_number, invented, outlook, tells_whom_a_lacks }
 import ./report { Candidate, Member, Report }
 
 pub fn notes(report: Report) -> Text {
@@ -48,16 +48,18 @@ pub spec fn has_candidate(lines: [Text], at: Int, candidate: Candidate) -> Bool 
     }
 }
 
-// Whether that line names the traveler's entry, and those below it have each of its fields and each
-// of its ties, with their verdicts.
+// Whether that line names the traveler's entry, and those below it say if its number was given, and
+// have each of its fields and each of its ties, with their verdicts.
 pub spec fn has_member(lines: [Text], at: Int, member: Member) -> Bool {
-  if not 0 <= at < lines.size - member.findings.size { return false }
+  first = at + if member.entry is not none and member.is_numbered { 2 } else { 1 }
+  if at < 0 or first > lines.size - member.findings.size { return false }
   entry = member.entry else return lines[at] == "{member.role}: no entry found on this voyage"
   remark_lines = if entry.remark is none { 0 } else { 1 }
   lines[at] == "{member.role}: entry X{entry.number}"
-    and has_observations(lines, at + 1 + member.findings.size + remark_lines, member.ties)
+    and (not member.is_numbered or lines[at + 1] == "  {chosen_by_number}")
+    and has_observations(lines, first + member.findings.size + remark_lines, member.ties)
     and every place, finding in member.findings {
-      quotes(lines[at + 1 + place], finding) and has_verdict(lines[at + 1 + place], finding.verdict)
+      quotes(lines[first + place], finding) and has_verdict(lines[first + place], finding.verdict)
     }
 }
 
@@ -112,6 +114,7 @@ fn member_lines(member: Member) -> List<Text> {
   var lines: List<Text> = [""]
   if member.entry is some(entry) {
     lines.push("{member.role}: entry {number_text(entry.number)}")
+    if member.is_numbered { lines.push("  {chosen_by_number}") }
     lines.append(member.findings.map(finding_line))
     if entry.remark is some(remark) { lines.push("  Remark: written “{remark.text()}”.") }
     lines.append(member.ties.map(observation_line))

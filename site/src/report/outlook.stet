@@ -11,6 +11,8 @@ pub const caution = "This is a possibility, not a proof. Many people shared thes
 
 pub const no_group = "No group in these registers fits."
 
+pub const chosen_by_number = "Chosen by the number that you gave."
+
 pub fn outlook(report: Report) -> Text {
   // A is singled out only if no group is a close call with it, whether that has another ancestor or
   // just another relative. Even then it's left in doubt.
@@ -37,6 +39,10 @@ pub fn outlook(report: Report) -> Text {
 
   if report.candidates[0].members.any(member => not member.rivals.is_empty()) {
     return "A and other groups that have the same ancestor fit about equally well."
+  }
+
+  if report.candidates[0].members.any(member => member.who == :ancestor and member.is_numbered) {
+    return "A has the number that you gave, but it could still be another family."
   }
 
   if report.group_count == 1 { return "Only A fits, but it could still be another family." }

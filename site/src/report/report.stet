@@ -2,7 +2,7 @@
 import ../rules/clues { could_be_relatives, group_clues, is_open_to, whole_score }
 import ../rules/evidence { Field, Judge, Person, Verdict }
 import ../rules/family { Scores }
-import ../rules/register { Entry, Relation, Voyage, number_text }
+import ../rules/register { Entry, Relation, Voyage, number_text, read_number }
 import ../rules/search { Group, Query, are_scores, scores_are_clues, search }
 import ../rules/story { Story, Who }
 import ./findings {
@@ -21,6 +21,7 @@ const rivals_listed = 5
 
 // One traveler in a candidate. `rivals` has the numbers of unused entries that fit about as well. A
 // man `is_passed_over` if he's missing for the others' sake, though an unused entry could be his.
+// One who `is_numbered` has their entry because the story gives its number.
 pub type Member {
   pub readonly role: Text,
   pub readonly who: Who,
@@ -29,6 +30,7 @@ pub type Member {
   pub readonly ties: List<Observation> = [],
   pub readonly rivals: List<Int> = [],
   pub readonly is_passed_over: Bool = false,
+  pub readonly is_numbered: Bool = false,
 }
   // What's shown under a traveler is every field of their own entry, as it was written.
   claim if @entry is some(entry) {
@@ -86,6 +88,14 @@ pub fn report(voyages: [Frozen<Voyage>], story: Story, judge: Judge) -> Report {
   claim result.group_count == found.size and result.candidates.size == min(found.size, 4)
   claim every place, shown in result.candidates { shown.shows(found[place], story, asked, judge) }
 
+  // A traveler whose number was typed has that entry in every candidate, and no other fits as well.
+  claim every shown in result.candidates {
+    shown.members[0].keeps_to(read_number(story.ancestor.number, voyages))
+      and every index, relative in story.relatives {
+        shown.members[1 + index].keeps_to(read_number(relative.traveler.number, voyages))
+      }
+  }
+
   // Every group that's a close call with the best is counted, so A never looks surer than it is.
   claim result.contenders == close_calls(found)
 
@@ -97,6 +107,13 @@ pub fn report(voyages: [Frozen<Voyage>], story: Story, judge: Judge) -> Report {
 
   contenders = groups.count(group => group.points >= groups[0].points - close_call)
   Report { candidates, group_count: groups.size, contenders }
+}
+
+pub spec fn Member.keeps_to(self, number: Int?) -> Bool {
+  @is_numbered == (number is not none)
+    and if number is some(given) {
+      @entry is some(entry) and entry.number == given and @rivals.is_empty()
+    }
 }
 
 // The margin is written out, so that narrowing `close_call` can't go unnoticed.
@@ -248,10 +265,17 @@ fn candidate(letter: Str, group: Group, story: Story, query: Query, judge: Judge
 
   // What's shown is the group's own entries, so it keeps the group's rules.
   claim result.shows(group, story, query, judge)
+  claim result.members[0].keeps_to(query.ancestor.number)
+  claim every index, kin in query.relatives {
+    result.members[1 + index].keeps_to(kin.person.number)
+  }
 
   entry = group.ancestor()
   findings = findings_for(judge, query.ancestor, entry, group.voyage)
-  var members: List<Member> = [Member { role: "Ancestor", who: :ancestor, entry, findings }]
+  is_numbered = query.ancestor.number is not none
+  var members: List<Member> = [
+    Member { role: "Ancestor", who: :ancestor, entry, findings, is_numbered },
+  ]
   spec first = members[0]
   scores = group.scores(query, judge)
   for index in 0..story.relatives.size {
@@ -261,6 +285,7 @@ fn candidate(letter: Str, group: Group, story: Story, query: Query, judge: Judge
       member.shows(done, group, story, query, judge)
         and member.entry == group.relative(done)
         and are_free(member.rivals, group)
+        and member.keeps_to(query.relatives[done].person.number)
     }
 
     members.push(relative(index, group, scores, story, query, judge))
@@ -292,7 +317,7 @@ fn relative(
     and are_scores(scores, group.voyage, group.ancestor_line, query, judge)
   proved require story.relatives.size == query.relatives.size
   claim result.shows(index, group, story, query, judge) and result.entry == group.relative(index)
-  claim are_free(result.rivals, group)
+  claim are_free(result.rivals, group) and result.keeps_to(query.relatives[index].person.number)
 
   (role, who) = (story.role(index), Who.relative(story.relatives[index].id))
   proof scores_are_clues(scores, group.voyage, group.ancestor_line, query, judge)
@@ -309,7 +334,8 @@ fn relative(
 
   (kin, entry) = (query.relatives[index], group.voyage.entries[line])
   findings = findings_for(judge, kin.person, entry, group.voyage)
-  Member { role, who, entry, findings, ties: ties_for(index, entry, group, query, judge), rivals }
+  ties = ties_for(index, entry, group, query, judge)
+  Member { role, who, entry, findings, ties, rivals, is_numbered: kin.person.number is not none }
 }
 
 // The ties with the ancestor, and then those with the father or the husband.

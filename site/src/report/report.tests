@@ -195,7 +195,8 @@ test "she isn't found through a brother who has no name, or who's ruled out" {
   story = lakhia_with(
     each(Traveler { age: "25" }, Traveler { name: "Ramdin", age: "25", ruled_out: [2535] })
   )
-  expect search(invent_voyages(), story.query(invent_voyages()), judge()).all(it => it.ancestor().number != 2534)
+  expect search(invent_voyages(), story.query(invent_voyages()), judge())
+    .all(it => it.ancestor().number != 2534)
 }
 
 test "a brother who isn't aboard costs nothing" {

@@ -7,15 +7,15 @@ import ../rules/spellings { Spellings }
 
 const approved = """
   about add after age aged agreement agreements agrees an ancestor and another anyone anything apart
-  are arrival arrived as be been better blank born but candidate candidates clerk close conflict
+  are arrival arrived as be been better blank born but by candidate candidates chosen clerk close conflict
   conflicts could counted district districts does doubled earlier else entry equally equivalence equivalences
-  every family fathers female field fifth finding first fit fits fitting for found fourth from gap
+  every family fathers female field fifth finding first fit fits fitting for found fourth from gap gave
   group groups has have here his how in inside invented is it joins known later left letter letters
   line lines louis male man many may missing mistaken more name names neighboring no not notes
   number of older on one only or other others out outside own parent people place port possibility proof
   range register registers remark remember remembered right rule sailed same save searching second
   see sex shared ship so sound still story taken than that the their them these they third this to
-  treat under voyage was well when with without word works written wrote year years
+  treat under voyage was well when with without word works written wrote year years you
   """
 
 fn words_of(text: Str) -> List<Text> {

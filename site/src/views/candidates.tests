@@ -391,6 +391,14 @@ fn stepfamily() -> Story {
   story
 }
 
+// Only their numbers make a group of these.
+fn strangers() -> Story {
+  var story = Story { ancestor: Traveler { name: "Lakhia", age: "40", number: "X1307" } }
+  _ = story.add(:father, Traveler { number: "X1303" })
+  _ = story.add(:mother, Traveler { name: "Janki", number: "X1306" })
+  story
+}
+
 fn expect_observations(tab: BrowserTab, place: Str, saved: [Text], observations: [Observation]) {
   expect tab.texts(css("{place} > .observations li"))
     == observations.map(it => "{it.label} {verdict_label(it.verdict)} {it.note}")
@@ -403,7 +411,7 @@ fn expect_observations(tab: BrowserTab, place: Str, saved: [Text], observations:
 test "every verdict in the report reaches the page and the notes, whichever clue conflicts" {
   set_time_limit(120s)
   var conflicting = Set<Text>()
-  for story in [lakhia(), upside_down(), sakhu(), stepfamily()] {
+  for story in [lakhia(), upside_down(), sakhu(), stepfamily(), strangers()] {
     tab = open_story(story)
     lines = saved_lines(tab)
     judge = Judge { matcher: Matcher(Spellings.usual()), leeway: 3 }
@@ -414,7 +422,8 @@ test "every verdict in the report reaches the page and the notes, whichever clue
       for member in candidate.members {
         entry = member.entry else continue
         place = ".member[aria-label='{member.role}']"
-        saved = section(lines, title, "{member.role}: entry X{entry.number}")
+        below = section(lines, title, "{member.role}: entry X{entry.number}")
+        saved = below[if member.is_numbered { 1 } else { 0 }..]
         verdicts = member.findings.map(it => Text(verdict_label(it.verdict)))
         expect tab.texts(css("{place} .finding .verdict")) == verdicts
         for row, verdict in verdicts { expect saved[row].ends_with(". {verdict}.") }
@@ -437,4 +446,53 @@ test "every verdict in the report reaches the page and the notes, whichever clue
     "Port",
     "Shared district",
   ]
+}
+
+const by_number = "A has the number that you gave, but it could still be another family."
+const chosen = "Chosen by the number that you gave."
+
+test "an entry that's chosen by its number says so, and can't be ruled out" {
+  tab = open_tab("/")
+  tab.type("Ancestor: Entry number", "X2817")
+  expect_outlook(tab, [by_number])
+  expect_caution(tab, by_number)
+  expect tab.texts(css(".member > :is(header, p)"))
+    == ["Ancestor Entry X2817", chosen, "Brother Entry X2818 Rule out"]
+  (lines, title) = (saved_lines(tab), "Candidate A: the Paper Lotus")
+  expect section(lines, title, "Ancestor: entry X2817")[0] == "  {chosen}"
+  expect lines.count(line => line.contains(chosen)) == 1
+
+  tab.type("Ancestor: Entry number", "")
+  tab.type("Brother: Entry number", "X2818")
+  expect tab.texts(css(".member > :is(header, p)"))
+    == ["Ancestor Entry X2817 Rule out", "Brother Entry X2818", chosen]
+  expect section(saved_lines(tab), title, "Brother: entry X2818")[0] == "  {chosen}"
+}
+
+test "no group fits while the entry with a traveler's number is ruled out for them" {
+  (role, number) = each(("Ancestor", "X2534"), ("Brother", "X2535"))
+  tab = open_tab("/")
+  tab.click("Rule out {number} as the {role.lower_ascii()}")
+  tab.type("{role}: Entry number", number)
+  expect tab.is_visible("No group in these registers fits.")
+  tab.click("{role}: Put back {number}")
+  expect tab.texts(css(".entry-number")) == ["Entry X2534", "Entry X2535"]
+  expect tab.texts(css(".candidate h3")) == ["Candidate A: the Paper Heron"]
+}
+
+test "a story with nothing but a number that's ruled out isn't taken for a blank one" {
+  tab = open_story(Story { ancestor: Traveler { number: "1307", ruled_out: [1307] } })
+  expect tab.is_visible("No group in these registers fits.")
+}
+
+test "a father who's missing for the sake of relatives with numbers is said to be" {
+  var story = Story { ancestor: Traveler { number: "X1752" } }
+  _ = story.add(:father, Traveler { ruled_out: [1750] })
+  _ = story.add(:mother, Traveler { number: "X1751" })
+  _ = story.add(:brother, Traveler { number: "X1753" })
+  tab = open_story(story)
+  expect_outlook(tab, [by_number, "A has no entry for the father."])
+  expect tab.texts(css("[aria-label=Father] p"))
+    == ["An entry that’s left on this voyage could be his, but the others fit better without it."]
+  expect tab.count(css(".rivals")) == 0
 }

@@ -4,6 +4,7 @@ import extra/data_table
 import widgets/toasts
 import ../allowances
 import ../report/findings { Finding }
+import ../report/outlook { chosen_by_number }
 import ../report/report { Member }
 import ../research
 import ../rules/register { number_text }
@@ -16,16 +17,19 @@ pub view MemberSection(member: Member) {
       if member.entry is some(entry) {
         <span class="entry-number">"Entry {number_text(entry.number)}"</span>
         if entry.remark is some(remark) { <q class="written" translate="no">{remark.text()}</q> }
-        // Another entry takes this one's place at once, and a double click mustn't hit that too.
-        <button
-          class="ghost small end"
-          aria-label="Rule out {number_text(entry.number)} as the {member.role.lower_ascii()}"
-          on.click={if event.click_count <= 1 { rule_out(member, entry.number) }}
-        >
-          <Icon name={icons.user_x}/>"Rule out"
-        </button>
+        if not member.is_numbered {
+          // Another entry takes this one's place at once, and a double click mustn't hit that too.
+          <button
+            class="ghost small end"
+            aria-label="Rule out {number_text(entry.number)} as the {member.role.lower_ascii()}"
+            on.click={if event.click_count <= 1 { rule_out(member, entry.number) }}
+          >
+            <Icon name={icons.user_x}/>"Rule out"
+          </button>
+        }
       }
     </header>
+    if member.is_numbered { <p class="chosen">{chosen_by_number}</p> }
     if member.is_passed_over {
       <p class="absent">
         "An entry that’s left on this voyage could be his, but the others fit better without it."

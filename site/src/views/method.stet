@@ -13,7 +13,7 @@ pub view Method() {
       </p>
       <h3>"One ship, and one entry each"</h3>
       <p>
-        "Each entry is tried as your ancestor, unless its name conflicts and there’s more against it than for it. The relatives are then looked for on that ship alone, and no entry stands for two of them. One who can’t be found there is shown as missing. That costs no points, so if A lacks anyone, you’re told above the candidates."
+        "If you give no entry numbers, each entry is tried as your ancestor, unless its name conflicts and there’s more against it than for it. The relatives are then looked for on that ship alone, and no entry stands for two of them. One who can’t be found there is shown as missing. That costs no points, so if A lacks anyone, you’re told above the candidates."
       </p>
       <h3>"The family as a whole"</h3>
       <p>
@@ -21,11 +21,15 @@ pub view Method() {
       </p>
       <h3>"Choosing the group"</h3>
       <p>
-        "Each ancestor gets the group that has the most points, and of equals the one that finds most relatives. Every relative has to score 0 or more. Their clues with the father or the husband count in their own score, and not in his. He’s left missing if every entry for him would lower the group’s points."
+        "Each ancestor gets the group that has the most points, and of equals the one that finds most relatives. Every relative has to score 0 or more, unless you gave their number. Their clues with the father or the husband count in their own score, and not in his. If he has no number, he’s left missing when every entry for him would lower the group’s points."
       </p>
       <h3>"Under another name"</h3>
       <p>
         "Your ancestor may have gone by another name. So an entry whose name is its only conflicting field is tried too, if someone on its ship has a name that agrees with a relative’s, and a family line or a clerk’s remark with it that agrees. That person has to score 0 or more as the relative, before they’re compared with any father or husband, and not be ruled out."
+      </p>
+      <h3>"Entry numbers"</h3>
+      <p>
+        "If you give a traveler’s entry number, they have that entry in every candidate, however badly it scores, and even under another name. No other entry can be theirs, fit about as well or vouch as them, and theirs can’t stand for anyone else. The number earns no points: the entry’s clues count as usual, and the others are chosen for the most points. A group has to score above 0 unless your ancestor has a number, so that number alone is enough to search by. No group fits if the entry is ruled out for that traveler, if two travelers have one number, or if their numbers are on different ships."
       </p>
       <h3>"Spellings and ages"</h3>
       <p>
@@ -37,7 +41,7 @@ pub view Method() {
       </p>
       <h3>"Blanks"</h3>
       <p>
-        "A field that the clerk left blank, or that you did, scores nothing either way. Only a conflict takes points off. A name or a district that says just “unknown”, “not sure”, “inconnu” or “pa kone”, for example, is a blank too."
+        "A field that the clerk left blank, or that you did, scores nothing either way. Only a conflict takes points off. A name, a district or an entry number that says just “unknown”, “not sure”, “inconnu” or “pa kone”, for example, is a blank too."
       </p>
       <h3>"A lead, never a proof"</h3>
       <p>

@@ -1,0 +1,113 @@
+// Stories that give a traveler's entry number, in the invented registers.
+import ../archive/archive { invent_voyages }
+import ../archive/samples { sample_story }
+import ../rules/evidence { Verdict }
+import ../rules/search { search }
+import ../rules/story { Story, Traveler }
+import ./families { found, judge, outline }
+import ./notes { notes }
+import ./outlook { caution, outlook }
+import ./report { Member, Report }
+
+const by_number = "A has the number that you gave, but it could still be another family."
+
+fn sample(ancestor: Str, brother: Str = "") -> Report {
+  var story = sample_story(:sister)
+  story.ancestor.number = ancestor
+  story.relatives[0].traveler.number = brother
+  found(story, [])
+}
+
+fn outlines(report: Report) -> List<Text> { report.candidates.map(outline) }
+
+fn numbered(number: Str) -> Traveler { Traveler { number } }
+
+fn ties_that(verdict: Verdict, member: Member) -> List<Text> {
+  member.ties.filter(it => it.verdict == verdict).map(it => it.label)
+}
+
+test "the ancestor's number leaves one candidate, with the points that it had" {
+  result = sample(each("X2817", " x2817 ", "2817"))
+  expect outlines(result) == ["32: X2817, X2818"] and outlook(result) == by_number
+}
+
+test "a number that isn't searched changes nothing" {
+  result = sample(each("X9999", "2817a", "not sure"))
+  expect result.candidates.map(it => (it.number, it.points))
+    == [(2534, 36), (2817, 32), (2212, 23), (2821, 21)]
+  expect result == sample("")
+}
+
+test "a number alone is enough, and a father's number brings his own wife" {
+  story = Story { ancestor: numbered("1307") }
+  expect outlines(found(story, [])) == ["0: X1307"]
+  expect outlines(found(story, [(:father, Traveler {}), (:mother, Traveler {})]))
+    == ["30: X1307, X1305, X1306"]
+
+  result = found(story, [(:father, numbered("X1303")), (:mother, Traveler {})])
+  expect outlines(result) == ["-3: X1307, X1303, X1304"]
+  [_, father, mother] = result.candidates[0].members else panic("there are three travelers")
+  expect ties_that(:conflicts, father) == ["Family line", "Clerk’s remark", "Shared district"]
+  expect ties_that(:agrees, mother).has("Clerk’s remark, with the father")
+}
+
+test "an ancestor under another name is found by her number, with her conflicts and the caution" {
+  result = found(Story { ancestor: Traveler { name: "Lakhia", age: "40", number: "X2534" } }, [])
+  expect outlines(result) == ["-12: X2534"]
+  expect notes(result).contains("""
+    {caution}
+
+    Ancestor: entry X2534
+      Chosen by the number that you gave.
+      Name: written “Sookhia”, remembered “Lakhia”. Conflicts.
+      Father’s name: written “Boodhoo”. Not counted.
+      Sex: written “F”. Not counted.
+      Age: written “19”, remembered “Aged 40”. Conflicts.
+    """)
+}
+
+test "nobody fits about as well as a brother who has a number" {
+  unsure = sample("X2212")
+  expect outlines(unsure) == ["23: X2212, X2213"]
+    and unsure.candidates[0].members[1].rivals == [2239]
+  expect outlook(unsure) == "A and other groups that have the same ancestor fit about equally well."
+
+  sure = sample("X2212", brother: "X2239")
+  expect outlines(sure) == ["21: X2212, X2239"] and sure.candidates[0].members[1].rivals == []
+  expect outlook(sure) == by_number
+}
+
+test "a relative's number alone doesn't make A the one that has the number" {
+  result = sample("", brother: "X2535")
+  expect outlines(result)[0] == "36: X2534, X2535" and outlook(result) != by_number
+}
+
+test "only the entry with a brother's number can vouch as him" {
+  var story = Story { ancestor: Traveler { name: "Lakhan", sex: :male, age: "32" } }
+  _ = story.add(:brother, Traveler { name: "Sinnatambi", number: each("", "X1517") })
+  expect outlines(found(story, []))[0] == "16: X1516, X1517"
+
+  story.relatives[0].traveler.number = "X1531"
+  voyages = invent_voyages()
+  expect search(voyages, story.query(voyages), judge()).all(it => it.ancestor().number != 1516)
+}
+
+test "a father is left missing for the sake of relatives who have numbers" {
+  result = found(Story { ancestor: numbered("X1752") }, [
+    (:father, Traveler { ruled_out: [1750] }),
+    (:mother, numbered("X1751")),
+    (:brother, numbered("X1753")),
+  ])
+  expect outlines(result) == ["13: X1752, nobody, X1751, X1753"]
+  expect notes(result).lines()[2..4] == [by_number, "A has no entry for the father."]
+  members = result.candidates[0].members
+  expect members[1].is_passed_over and members.all(it => it.rivals.is_empty())
+}
+
+test "a number that's ruled out leaves no group, until it's put back" {
+  var story = sample_story(:sister)
+  story.ancestor.number = "X2534"
+  expect outlines(found(story, [])) == ["36: X2534, X2535"]
+  story.ancestor.ruled_out = [2534]
+  expect outlook(found(story, [])) == "No group in these registers fits."
+}
