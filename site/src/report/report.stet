@@ -323,6 +323,7 @@ fn relative(
   proof scores_are_clues(scores, group.voyage, group.ancestor_line, query, judge)
   losses = scores.losses(index, group.relative_lines)
   proof losses_are_clues(losses, index, scores, group, query, judge)
+  prove scores.given[index] is none or every loss in losses { loss is none }
   rivals = rivals_among(losses, group)
   line = group.relative_lines[index] else return Member {
     role,
@@ -364,6 +365,7 @@ fn rivals_among(losses: [Int?], group: Group) -> List<Int> {
   }
 
   claim are_free(result, group)
+  claim result.is_empty() or any loss in losses { loss is not none }
 
   var lines = List<Size>()
   for line, loss in losses {

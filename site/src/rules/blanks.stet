@@ -1,6 +1,6 @@
 // A blank field never counts against a candidate. These proofs say so by rubbing a field out of
 // any entry, and comparing what's made of it before and after.
-import ./clues { could_be, could_be_relatives, group_clues }
+import ./clues { could_be, could_be_relatives, group_clues, may_have }
 import ./evidence { Field, Judge, Person, Tie, judge_port }
 import ./register { Entry, Relation, Voyage, Year }
 import ./search { Query, search }
@@ -187,6 +187,7 @@ pub proof fn only_conflicts_count_against(
 }
 
 // However much is blank, one agreement gets an entry onto the list if nothing conflicts with it.
+// A relative's number could bring conflicts of its own, or be on another ship.
 pub proof fn one_agreement_is_enough(
   voyages: [Frozen<Voyage>],
   voyage: Frozen<Voyage>,
@@ -198,7 +199,8 @@ pub proof fn one_agreement_is_enough(
 
   spec entry = voyage.entries[line]
 
-  require not query.ancestor.ruled_out.has(entry.number)
+  require may_have(query.ancestor, entry)
+  require every kin in query.relatives { kin.person.number is none }
   require any field: Field {
     judge.field(field, query.ancestor, entry, voyage.year) == :agrees
   }
@@ -235,7 +237,7 @@ pub proof fn a_blank_name_hides_no_family(
   spec entry = voyage.entries[line]
 
   require entry.name is none or query.ancestor.name is none
-  require not query.ancestor.ruled_out.has(entry.number)
+  require may_have(query.ancestor, entry)
   require could_be_relatives(voyage, line, seats, query, judge)
 
   spec points = group_clues(judge, query, voyage, entry, seats)

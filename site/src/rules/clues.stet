@@ -121,7 +121,8 @@ pub spec fn group_clues(
 
 // Whether the entry isn't ruled out for the person, and has their number if they have one.
 pub spec fn may_have(person: Person, entry: Entry) -> Bool {
-  not person.ruled_out.has(entry.number) and (person.number is none or person.number == entry.number)
+  not person.ruled_out.has(entry.number)
+    and (person.number is none or person.number == entry.number)
 }
 
 // Whether a line isn't the ancestor's, and the relative may have it.
@@ -205,7 +206,9 @@ pub spec fn is_vouched_for(
     and any kin in query.relatives {
       any line in 0..voyage.entries.size {
         vouches(kin, line, voyage, ancestor_line, judge)
-          and (kin.person.number is not none or every other in query.relatives { other.person.number != voyage.entries[line].number })
+          and (kin.person.number is not none or every other in query.relatives {
+            other.person.number != voyage.entries[line].number
+          })
       }
     }
 }

@@ -241,6 +241,13 @@ fn Scores.seat_the_rest(self, men: [Size?]) -> Seating {
   proof offers_are_scores(self, men, offers)
   prove is_possible(offers, seating.lines, @line_count)
   prove @keeps(seating.lines, men, men.size)
+  prove every who, seat in @given {
+    if seat is some(own) { seating.lines[who] == own }
+  } by {
+    prove if seat is some(own) { offers[who][own] == 0 and seating.lines.has(own) }
+  }
+
+  prove @allows(seating.lines)
   seating.plus(@given_points(men))
 }
 

@@ -72,9 +72,10 @@ pub proof fn the_order_changes_no_points(
 
   spec scores = range_list(0, seats.size)
     .map(who => whole_score(judge, first, voyage, ancestor, seats, who, seats[who]))
-  prove range_list(0, seats.size)
-      .map(who => whole_score(judge, second, voyage, ancestor, after, who, after[who]))
-    == scores.with_item_at(one, scores[other]).with_item_at(other, scores[one])
+  spec moved_scores = range_list(0, seats.size)
+    .map(who => whole_score(judge, second, voyage, ancestor, after, who, after[who]))
+  prove moved_scores == scores.with_item_at(one, scores[other]).with_item_at(other, scores[one])
+  prove moved_scores.sum() == scores.sum()
   prove could_be_relatives(voyage, line, after, second, judge)
   prove if is_vouched_for(voyage, line, first, judge) {
     is_vouched_for(voyage, line, second, judge)

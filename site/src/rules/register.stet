@@ -79,15 +79,22 @@ pub data Voyage { ship: Text, port: Port, day: Text, year: Year, entries: List<E
 pub fn read_number(text: Str, voyages: [Frozen<Voyage>]) -> Int? {
   spec typed = unicode.trim(text)
   claim every number: Size {
-    (result == number) == (is_registered(number, voyages) and (typed == "X{number}" or typed == "x{number}" or typed == "{number}"))
+    (result == number)
+      == (is_registered(number, voyages)
+        and (typed == "X{number}" or typed == "x{number}" or typed == "{number}"))
   }
+
   claim if result is some(number) { is_registered(number, voyages) }
 
   trimmed = unicode.trim(text)
   digits = trimmed.strip_prefix("X") else trimmed.strip_prefix("x") else trimmed
   number = try digits.to_int()
   if digits != "{number}" { return none }
-  if voyages.any(voyage => voyage.entries.any(entry => entry.number == number)) { number } else { none }
+  if voyages.any(voyage => voyage.entries.any(entry => entry.number == number)) {
+    number
+  } else {
+    none
+  }
 }
 
 pub spec fn is_registered(number: Int, voyages: [Frozen<Voyage>]) -> Bool {

@@ -49,7 +49,11 @@ pub view TravelerFields(role: Str, who: Who, traveler: Traveler, asks_sex: Bool)
         </select>
       </label>
     }
-    <NumberField role={role} text={traveler.number} on.input={research.set_text(who, :number, value)}/>
+    <NumberField
+      role={role}
+      text={traveler.number}
+      on.input={research.set_text(who, :number, value)}
+    />
   </div>
   if not traveler.ruled_out.is_empty() {
     <RuledOut role={role} who={who} numbers={traveler.ruled_out}/>
