@@ -122,8 +122,6 @@ proof fn offers_are_scores(scores: Scores, men: [Size?], offers: [Offers]) {
         == (is_possible(offers, seats, scores.line_count)
           and every who, seat in seats { seat is not none or scores.given[who] is none })
     }
-  } by {
-    only_the_men_matter(scores, men, seats)
   }
 
   claim every seats: List<Size?> {
