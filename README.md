@@ -93,29 +93,34 @@ looks for. What the page draws is only tested.
 |-|-|-|
 | One entry never stands for two relatives | The travelers in a candidate have entries with different numbers. An entry that's named as fitting about as well isn't one of theirs. | That the page shows those entries, and that no number is used on two voyages. |
 | People who traveled together share a voyage | Every entry in a candidate is in the register of its voyage, and so is any that's named as fitting about as well. | That the page names that ship, and shows a relative who's only on another as not found. |
-| A blank never counts against a candidate | A candidate's points are just the sum of its clues, where a blank field, year or port and a missing relative each add 0. Rubbing out a field or a remark takes no points from a clue that isn't about it, and never makes two entries conflict, whether it's in one of them or in a third. An entry scores below 0 only if it has a conflict. If it has an agreement, isn't ruled out, and neither it nor its voyage has a conflict, the search lists it as an ancestor. If the ancestor's name is blank on either side, the entry's best group is listed whenever it scores above 0, unless it's ruled out. | That empty text, the twelve phrases and text which can't be read are taken as blanks. |
+| A blank never counts against a candidate | A candidate's points are just the sum of its clues, where a blank field, year or port and a missing relative each add 0. Rubbing out a field or a remark takes no points from a clue that isn't about it, and never makes two entries conflict, whether it's in one of them or in a third. An entry scores below 0 only if it has a conflict. In a story without numbers, if it has an agreement, isn't ruled out, and neither it nor its voyage has a conflict, the search lists it as an ancestor. If the ancestor's name is blank on either side, the entry's best group is listed whenever it scores above 0, unless it's ruled out or the ancestor has another number. | That empty text, the twelve phrases and text which can't be read are taken as blanks. |
 | Original spellings are shown unchanged | Reading a name keeps its text. Each traveler's findings have the name, father's name, sex, age and district of that traveler's own entry, unchanged. The saved notes quote those under the entry's number. | That the page's cards, tables and registers show them so. That remarks, and the sentences which quote a name, have them unchanged. That a browser is told not to translate them, except in the label of a chip's ×, and that no style changes their case. |
 | Every conflict that costs points is shown | The report has the verdict on every clue that's scored, including those with the father or the husband. The saved notes have each of those verdicts, under the candidate's title or the traveler's entry. | That the page shows each, and the wording of the reasons. |
+| A traveler whose number was given has that entry | A field is read as a number just when, without the spaces around it, it's one of the three ways to write some entry's number. That traveler then has that entry in every candidate, and no other is named as fitting about as well. Its clues are scored and reported as any others, and the number adds nothing. The saved notes say that it was chosen by its number. | That the page says so, and has no "Rule out" button there. The field's messages, and the outlook's "A has the number that you gave". That stories without numbers get the answers that they did, and that one which was saved earlier still opens. |
 | No match is presented as proven | The outlook says that several groups fit about equally well whenever the search lists another within 4 points of A, or one of A's relatives has a rival (see below). Otherwise it says that A could still be another family. The saved notes have that line, and a caution for each candidate. | That the page shows both, and that nothing else announces a match: the candidates and the notes may use only the words in report/wording.tests, and two results are read back in full. |
 
 It's also proved that:
 
 - **The search leaves nothing out.** For each entry that can be tried as the ancestor, it lists the
-  best way to share that ship's entries among the relatives, if that scores above 0. It lists no
-  other ancestor. Unless a voyage is given twice, no entry is the ancestor twice.
+  best way to share that ship's entries among the relatives that keeps to the numbers, if there is
+  one, and it scores above 0 or the ancestor has a number. It lists no other ancestor. Unless a voyage
+  is given twice, no entry is the ancestor twice.
 - **No other way to share the ship's entries scores more** than the group that's listed, or as much
-  with more relatives found. That counts each pair with the father or the husband, and no other pair.
+  with more relatives found, if it keeps to the numbers and everyone else scores 0 or more. That
+  counts each pair with the father or the husband, and no other pair.
 - **The order of the relatives changes no points.** If two of them change places in the story, the
   same groups are allowed, with the same points, so the best scores the same. Of groups that tie,
   the order can decide which is shown.
 - **A relative is missing only if no free entry fits,** which means that each is ruled out for them
-  or scores below 0. No entry like that is ever given to them. A father or a husband whom others are
-  compared with may also be missing for their sake.
+  or scores below 0. No entry like that is ever given to them, except one that scores below 0 and has
+  their number. A father or a husband whom others are compared with may also be missing for their
+  sake.
 - **The notes name everyone whom A lacks,** on the line after the outlook. That they name nobody else,
   their order, and that the page says the same are only tested.
 - **A relative's rivals are just the free entries within 4 points of theirs,** leaving out any that's
   ruled out or scores below 0. For a man whom others are compared with, they're just the free entries
-  that he has in some allowed group within 4 points. The page lists five of them, and counts the rest.
+  that he has in some allowed group within 4 points. A relative with a number has none. The page
+  lists five of them, and counts the rest.
 - **The candidates are the search's first four groups,** in order of points. Each traveler is
   compared with what was typed about them, and the report has the verdict on every clue.
 - **A clerk's remark conflicts** just when it gives one of two entries a relation to the other that
@@ -157,9 +162,9 @@ In site/src, rules/ has the comparisons and the search, report/ puts their resul
 archive/ invents the registers. None of those has state or views. research.stet, allowances.stet and
 browsing.stet have the state, and views/ draws it. rules/clues.stet says what a group ought to score,
 and is kept apart from the search that's proved to agree with it. rules/family.stet tries each line
-for the father and the husband, and rules/seating.stet then seats the rest. The proofs/ folders have
-the lemmas. With a blank ancestor and five unnamed relatives, the slowest keystroke that was measured
-took about 0.4 seconds.
+for the father and the husband, beside anyone who has a number, and rules/seating.stet then seats the
+rest. The proofs/ folders have the lemmas. With a blank ancestor and five unnamed relatives, the
+slowest keystroke that was measured took about 0.4 seconds.
 
 The tables, tabs, chips, questions, toasts, tooltips and icons are Stet's own parts. Four that might
 have fitted were left:
