@@ -85,57 +85,64 @@ It's written in Stet, whose pages are experimental. It has only been tried in Ch
 
 ## The rules, and how each is checked
 
-The proofs run from the story as it was typed, through the search and its report, to the saved
-notes. They're about calls that return, and don't rule out a panic, which a test of drawn stories
-looks for. What the page draws is only tested.
+The proofs run from the saved story, through the search, to the results and the saved notes. In what
+follows:
+
+- The search **finds** groups, and the best four are the **candidates**. So a group can be found and
+  not shown.
+- An entry is **free** if nobody in the group has it. A **rival** is a free entry that's said to fit
+  about as well as a relative's.
+- A group is **allowed** if it keeps to the entry numbers, gives nobody an entry that's ruled out for
+  them, and each relative without a number is missing or scores 0 or more.
+
+These gaps apply to every rule:
+
+- **The page itself is only tested:** putting what's typed into the story, saving it, and drawing the
+  results.
+- **Whether a clue agrees, is close or conflicts is only tested,** apart from what's said below of
+  blanks and remarks. So is reading an age or a year. Comparing names and choosing the group are also
+  tested against slow models.
+- **Most wording is only tested,** including the caution, the reasons and each card's tally. So is the
+  sentence that names the five best rivals and counts the rest.
+- **The proofs don't rule out a crash.** A test of drawn stories looks for one.
+- **The weights are a judgment,** and haven't been tried on real records.
 
 | Rule | Proved | Only tested |
 |-|-|-|
-| One entry never stands for two relatives | The travelers in a candidate have entries with different numbers. An entry that's named as fitting about as well isn't one of theirs. | That the page shows those entries, and that no number is used on two voyages. |
-| People who traveled together share a voyage | Every entry in a candidate is in the register of its voyage, and so is any that's named as fitting about as well. | That the page names that ship, and shows a relative who's only on another as not found. |
-| A blank never counts against a candidate | A candidate's points are just the sum of its clues, where a blank field, year or port and a missing relative each add 0. Rubbing out a field or a remark takes no points from a clue that isn't about it, and never makes two entries conflict, whether it's in one of them or in a third. An entry scores below 0 only if it has a conflict. In a story without numbers, if it has an agreement, isn't ruled out, and neither it nor its voyage has a conflict, the search lists it as an ancestor. If the ancestor's name is blank on either side, the entry's best group is listed whenever it scores above 0, unless it's ruled out or the ancestor has another number. | That empty text, the twelve phrases and text which can't be read are taken as blanks. |
-| Original spellings are shown unchanged | Reading a name keeps its text. Each traveler's findings have the name, father's name, sex, age and district of that traveler's own entry, unchanged. The saved notes quote those under the entry's number. | That the page's cards, tables and registers show them so. That remarks, and the sentences which quote a name, have them unchanged. That a browser is told not to translate them, except in the label of a chip's ×, and that no style changes their case. |
-| Every conflict that costs points is shown | The report has the verdict on every clue that's scored, including those with the father or the husband. The saved notes have each of those verdicts, under the candidate's title or the traveler's entry. | That the page shows each, and the wording of the reasons. |
-| A traveler whose number was given has that entry | A field is read as a number just when, without the spaces around it, it's one of the three ways to write some entry's number. That traveler then has that entry in every candidate, and no other is named as fitting about as well. Its clues are scored and reported as any others, and the number adds nothing. The saved notes say that it was chosen by its number. | That the page says so, and has no "Rule out" button there. The field's messages, and the outlook's "A has the number that you gave". That stories without numbers get the answers that they did, and that one which was saved earlier still opens. |
-| No match is presented as proven | The outlook says that several groups fit about equally well whenever the search lists another within 4 points of A, or one of A's relatives has a rival (see below). Otherwise it says that A could still be another family. The saved notes have that line, and a caution for each candidate. | That the page shows both, and that nothing else announces a match: the candidates and the notes may use only the words in report/wording.tests, and two results are read back in full. |
+| One entry never stands for two relatives | The travelers in a candidate have entries with different numbers, and no rival is one of theirs. | That no number is used on two voyages. Within a voyage, that's checked whenever one is made. |
+| People who traveled together share a voyage | Every entry in a candidate, and every rival, is in the register of its voyage. | That the page names that ship, and shows a relative who's only on another as not found. |
+| A blank never counts against a candidate | A candidate's points are just the sum of its clues. A blank field, year or port adds 0, and so does a missing relative. Rubbing out a field or a remark never makes a conflict, or takes points from a clue that isn't about it. An entry scores below 0 only if it has a conflict. | That empty text, the twelve phrases and text which can't be read are taken as blanks. |
+| Original spellings are shown unchanged | The results have each traveler's name, father's name, sex, age and district just as their entry has them. The notes quote those under the entry's number. | That remarks, and sentences which quote a name, have them unchanged. That no style changes their case, and that a browser is told not to translate them, except in the label of the × that removes a spelling. |
+| Every conflict that costs points is shown | The results and the notes have the verdict on every clue that's scored, including those with the father or the husband. | Only the gaps above. |
+| A traveler whose number was given has that entry | Text is read as a number just when it's an entry's number, written as "X2818", "x2818" or "2818" with any spaces around it. That traveler has that entry in every candidate, and no rival. Its clues count as usual, and the number adds nothing. The notes mark it as chosen by its number. | That it has no "Rule out" button. The field's messages, and the outlook's "A has the number that you gave". That stories without numbers get the answers that they did, and that one which was saved earlier still opens. |
+| No match is presented as proven | The outlook says that several groups fit about equally well if the search finds another within 4 points of A, or one of A's relatives has a rival. Otherwise it says that A could still be another family. The notes have that line, and a caution for each candidate. | That nothing else announces a match: the candidates and the notes may use only the words in report/wording.tests, and two results are read back in full. |
 
 It's also proved that:
 
-- **The search leaves nothing out.** For each entry that can be tried as the ancestor, it lists the
-  best way to share that ship's entries among the relatives that keeps to the numbers, if there is
-  one, and it scores above 0 or the ancestor has a number. It lists no other ancestor. Unless a voyage
-  is given twice, no entry is the ancestor twice.
-- **No other way to share the ship's entries scores more** than the group that's listed, or as much
-  with more relatives found, if it keeps to the numbers and everyone else scores 0 or more. That
-  counts each pair with the father or the husband, and no other pair.
-- **The order of the relatives changes no points.** If two of them change places in the story, the
-  same groups are allowed, with the same points, so the best scores the same. Of groups that tie,
-  the order can decide which is shown.
-- **A relative is missing only if no free entry fits,** which means that each is ruled out for them
-  or scores below 0. No entry like that is ever given to them, except one that scores below 0 and has
-  their number. A father or a husband whom others are compared with may also be missing for their
-  sake.
+- **The search finds the best allowed group for each entry that can be tried as the ancestor,** if
+  that group scores above 0 or the ancestor has a number. It finds no other ancestor, and none twice.
+  No allowed group with the same ancestor scores more, or as much with more relatives.
+- **The candidates are the four groups found with the most points,** in order. Each traveler is
+  compared with what the story says about them.
+- **Blanks don't hide an ancestor.** In a story without numbers, an entry is found if one of its fields
+  agrees, and neither it nor its voyage has a conflict. If the ancestor's name is blank, in the story
+  or in the entry, its best group is found whenever that scores above 0. Neither holds for an entry
+  that's ruled out, or if the ancestor has another number.
+- **The order of the relatives changes no points.** Of groups that tie, it can decide which is shown.
+- **A relative is missing only if every free entry is ruled out for them or scores below 0.** A father
+  or a husband whom others are compared with may also be missing for their sake.
 - **The notes name everyone whom A lacks,** on the line after the outlook. That they name nobody else,
-  their order, and that the page says the same are only tested.
+  and their order, are only tested.
 - **A relative's rivals are just the free entries within 4 points of theirs,** leaving out any that's
-  ruled out or scores below 0. For a man whom others are compared with, they're just the free entries
-  that he has in some allowed group within 4 points. A relative with a number has none. The page
-  lists five of them, and counts the rest.
-- **The candidates are the search's first four groups,** in order of points. Each traveler is
-  compared with what was typed about them, and the report has the verdict on every clue.
-- **A clerk's remark conflicts** just when it gives one of two entries a relation to the other that
-  the story doesn't allow, marries one of a couple to a third entry, or gives a father's child to a
-  third that's written as male. Finding a remark of the first kind and passing its verdict on are
-  only tested, as is quoting any kind.
-- **Removing a relative loses only the one who was shown,** and only if they're unchanged. That the
-  page passes on the one that it asked about is only tested.
-
-The proofs take the other verdicts as given, apart from what they say of blanks. So whether two
-names, districts or ages agree is only tested, as is reading an age or a year from text. Comparing
-names and choosing the group are also tested against slow models. The order of a relative's rivals,
-and the tally on each card, are only tested too. That no two lines of one register share a number is
-checked whenever a voyage is made. The weights are a judgment, and haven't been tried on real
-records.
+  ruled out or scores below 0. For a father or a husband whom others are compared with, they're the
+  free entries that he has in some allowed group within 4 points. An entry that another relative has
+  is never a rival, so the outlook can single out A though moving that entry would score as much.
+- **A clerk's remark conflicts in just three cases:** it relates two entries in a way that the story
+  doesn't allow, it marries one of a couple to a third entry, or it gives a father's child to a third
+  entry that's written as male. An ancestor counts as a father only if written as male. Spotting a
+  remark of the first kind is only tested, and so is that the search uses this verdict.
+- **Removing a relative loses nobody else,** and does nothing if another tab has changed them. That
+  the page removes the one that it asked about is only tested.
 
 ## Where the brief was silent
 
