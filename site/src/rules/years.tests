@@ -27,6 +27,20 @@ test "a range that's open at one end isn't a single year" {
   expect read_years(each("to 1880", "-1880")) == span(1700, 1880)
 }
 
+test "“in or after” and “in or before” include the year or the decade that they name" {
+  expect read_years("in or after 1877")?.text() == "1877 or later"
+  expect read_years("in or before 1872")?.text() == "1872 or earlier"
+  expect read_years("in or after the 1870s")?.text() == "1870 or later"
+  expect read_years("in or before the 1870s")?.text() == "1879 or earlier"
+  expect read_age("born in or before 1850") == Age.born(span(1700, 1850))
+}
+
+test "“after” and “over” alone leave out the number that they name" {
+  expect read_years(each("after 1877", "in the years after 1877", "after 1877 or"))?.text()
+    == "1878 or later"
+  expect read_age("a woman and over 20") == Age.aged(span(21, 110))
+}
+
 test "a short year of birth isn't an age" {
   expect read_age(each("born in the 50s", "born 52", "’52")) is none
 }

@@ -1,0 +1,23 @@
+// Years and names that are easily misread, and what they find in the invented registers.
+import ../archive/archive { invent_voyages }
+import ../archive/samples { sample_story }
+import ../rules/evidence { Judge }
+import ../rules/story { Story, Traveler }
+import ./families { found, judge }
+import ./report { Report, report }
+
+// Each candidate's ancestor and points.
+fn ranking(result: Report) -> List<(Int, Int)> {
+  result.candidates.map(it => (it.number, it.points))
+}
+
+test "an arrival in or after 1877 agrees with the ship of 1877" {
+  story = Story { ancestor: Traveler { name: "Sukhia" }, arrival: "in or after 1877" }
+  expect ranking(found(story, [])) == [(2817, 10), (2821, 10), (2923, 10), (3119, 10)]
+}
+
+test "with no leeway, an arrival in or after 1872 doesn't conflict with the ship of 1872" {
+  story = Story { ..sample_story(:sister), arrival: "in or after 1872" }
+  result = report(invent_voyages(), story, Judge { ..judge(), leeway: 0 })
+  expect ranking(result)[..2] == [(2534, 36), (2817, 32)]
+}
