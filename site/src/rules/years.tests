@@ -71,7 +71,9 @@ fn true_phrases(truth: Int, below: Int, above: Int) -> List<Text> {
     "{truth}", "about {truth + min(above, 2)}", "{decade}s", "the {decade}’s", "{low}–{high}",
     "between {low} and {high}", "from {low} to {high}", "{low} or {high}", "before {high + 1}",
     "after {low - 1}", "from {low}", "from about {low}", "{low}-", "{low} to", "to {high}",
-    "to about {high}", "–{high}", "from the {low / 10 * 10}s",
+    "to about {high}", "–{high}", "from the {low / 10 * 10}s", "in or after {low}",
+    "in or before {high}", "in or after the {low / 10 * 10}s", "in or before the {high / 10 * 10}s",
+    "from and after {low}",
   ]
 }
 
@@ -119,6 +121,51 @@ test "no phrase is read with a point or a comma between two digits" (
 
       // With a space after it, the mark only parts two numbers.
       expect read_age("{number}{mark} {number + more}") == read_age("{number}–{number + more}")
+    }
+  }
+}
+
+// Text that isn't read is marked "Not searched", so it misleads nobody.
+fn expect_includes_or_unread(account: Str, year: Int) {
+  if read_years(account) is some(read) and not read.low <= year <= read.high {
+    panic("“{account}” is true of {year}, but is read as {read.text()}")
+  }
+
+  expect read_age("born {account}") == read_years(account).map(read => Age.born(read))
+}
+
+test "an account that offers two things is read so as to include both, or isn't read" (
+  year: TrueYear,
+  away: Slack,
+) {
+  decade = year / 10 * 10
+  for (named, first, last) in [
+    ("{year}", Int(year), Int(year)),
+    ("the {decade}s", decade, decade + if decade % 100 == 0 { 99 } else { 9 }),
+  ] {
+    (earlier, later) = (first - 1 - away, last + 1 + away)
+    for (side, beyond) in [
+      ("before", earlier),
+      ("to", earlier),
+      ("by", earlier),
+      ("after", later),
+      ("from", later),
+      ("since", later),
+    ] {
+      for within in ["in", "In", "on", "during", "about"] {
+        for joint in [" or ", " and ", ", or ", "-or-", "/"] {
+          for account in [
+            "{within}{joint}{side} {named}",
+            "{side}{joint}{within} {named}",
+            "{within}{joint}in the years {side} {named}",
+          ] {
+            expect_includes_or_unread(account, year)
+
+            // No year after the 1900s can be searched for.
+            if beyond <= 1999 { expect_includes_or_unread(account, beyond) }
+          }
+        }
+      }
     }
   }
 }
