@@ -82,6 +82,8 @@ It's written in Stet, whose pages are experimental. It has only been tried in Ch
   marked "Not searched" instead.
 - **An age or a year with a point or a comma between two digits isn't searched,** and is marked so.
   That goes for "18,19" as well as "1.5", but "18, 19" is 18 to 19.
+- **"In or after" and "in or before" include the year or decade that they name,** for arrivals and
+  births alike. "After" and "before" alone leave it out.
 
 ## The rules, and how each is checked
 

@@ -84,14 +84,26 @@ fn read_span(words: [Text], limits: Span) -> Span? {
       (first, last) = try read_one(word, limits)
       opened((first - vagueness, last + vagueness), words, limits)
     }
-    ["before" | "under", word] => (limits.low, (try read_one(word, limits)).0 - 1)
-    ["after" | "over", word] => ((try read_one(word, limits)).1 + 1, limits.high)
+    ["before" | "under", word] => {
+      (first, last) = try read_one(word, limits)
+      (limits.low, if is_included(word, words) { last } else { first - 1 })
+    }
+    ["after" | "over", word] => {
+      (first, last) = try read_one(word, limits)
+      (if is_included(word, words) { first } else { last + 1 }, limits.high)
+    }
     [from, to] => ((try read_one(from, limits)).0, (try read_one(in_full(to, from), limits)).1)
     else => return none
   }
 
   if low > high { return none }
   Span { low: max(low, limits.low), high: min(high, limits.high) }
+}
+
+// "In or after 1877" and "from and after 1877" include it, but "in the years after 1877" doesn't.
+fn is_included(number: Str, words: [Text]) -> Bool {
+  lead = words.split_where(word => word == number)[0]
+  lead.any(word => word is "in" | "from") and lead.any(word => word is "or" | "and")
 }
 
 // With only one number, "from", "to" or a dash leaves the range open, as in "1870–" or "to 1880".
