@@ -21,3 +21,11 @@ test "with no leeway, an arrival in or after 1872 doesn't conflict with the ship
   result = report(invent_voyages(), story, Judge { ..judge(), leeway: 0 })
   expect ranking(result)[..2] == [(2534, 36), (2817, 32)]
 }
+
+test "a year of birth with an age earns no points for an age that fits neither" {
+  story = Story {
+    ancestor: Traveler { name: "Tetri", age: each("born 1820, aged 30", "1832, 40") },
+  }
+
+  expect ranking(found(story, [])) == [(1004, 8), (1202, 8), (1242, 8), (1742, 8)]
+}

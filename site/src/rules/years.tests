@@ -41,6 +41,23 @@ test "“after” and “over” alone leave out the number that they name" {
   expect read_age("a woman and over 20") == Age.aged(span(21, 110))
 }
 
+test "a year of birth with an age isn't a range of years" {
+  expect read_age(
+    each(
+      "born 1820, aged 30",
+      "born 1820 and aged 30",
+      "1832, 40",
+      "1832, 40 years old",
+      "1832 - 40 years old",
+    )
+  ) is none
+}
+
+test "two years are still a range" {
+  expect read_age(each("1820–30", "between 1820 and 30")) == Age.born(span(1820, 1830))
+  expect read_age(each("1850 or 51", "1850, 1851")) == Age.born(span(1850, 1851))
+}
+
 test "a short year of birth isn't an age" {
   expect read_age(each("born in the 50s", "born 52", "’52")) is none
 }

@@ -50,6 +50,16 @@ test "an age of one and a half is flagged, and counts as a blank" {
   expect tab.texts(css("[aria-selected=true] .tally .verdict")) == ["11 agreements"]
 }
 
+test "a field says how its years were read, and a year of birth with an age is flagged" {
+  tab = open_tab("/")
+  tab.type("Voyage: Year of arrival", "in or after 1877")
+  tab.type("Ancestor: Age then, or birth year", "born in or before 1850")
+  tab.type("Brother: Age then, or birth year", "born 1820, aged 30")
+  expect tab.texts(css(".story small"))
+    == ["Born 1850 or earlier", "Not searched. Try “about 20” or “1850–55”.", "1877 or later"]
+  expect tab.count(css("input[aria-invalid=true]")) == 1
+}
+
 test "a name in two scripts is searched by its letters A to Z, and says so" {
   field = "{each("Ancestor", "Brother")}: {each("Name", "Father’s name", "Home district")}"
   tab = open_tab("/")
