@@ -186,3 +186,33 @@ test "an account that offers two things is read so as to include both, or isn't 
     }
   }
 }
+
+const range_joints: List<Text> = [
+  "-", "–", "—", " - ", " –", "— ", " to ", "  TO ", " or ", " and ",
+]
+
+// Each word that the reader passes over is tried, so one that's added later is too.
+test "a year and a two-digit number are a range just when nothing else is between or after them" (
+  year: TrueYear,
+  number: TrueAge,
+) {
+  end = year / 100 * 100 + number
+  range = if end >= year { span(year, end) } else { none }
+  words = idle_words.filter(word => word != "-")
+  other_joints = words.flat_map(word => [" {word} ", ", {word} ", " and {word} ", " - {word} "])
+  for joint in range_joints + other_joints + [" ", ", ", ". ", "? "] {
+    text = "{year}{joint}{number}"
+    expected = if range_joints.has(joint) { range } else { none }
+    for whole in [text, "born {text}", "between {text}.", "{text}?"] {
+      expect (whole, read_years(whole)) == (whole, expected)
+      expect read_age(whole) == expected.map(read => Age.born(read))
+    }
+  }
+
+  for joint in range_joints {
+    for ending in words.flat_map(word => [" {word}", ", {word}", "-{word}"]) {
+      text = "{year}{joint}{number}{ending}"
+      expect read_years(text) is none and read_age(text) is none
+    }
+  }
+}
