@@ -84,6 +84,9 @@ It's written in Stet, whose pages are experimental. It has only been tried in Ch
   That goes for "18,19" as well as "1.5", but "18, 19" is 18 to 19.
 - **"In or after" and "in or before" include the year or decade that they name,** for arrivals and
   births alike. "After" and "before" alone leave it out.
+- **A year and then a two-digit number are a range** only if just a dash, "to", "or" or "and" is
+  between them, and no word follows. Any other such text, as in "born 1820, aged 30" or "1832, 40", is
+  marked "Not searched".
 
 ## The rules, and how each is checked
 

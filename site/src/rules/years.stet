@@ -1,4 +1,5 @@
 // Ages and years as people remember them, such as "young", "about 1850" or "the 1870s".
+import unicode
 
 pub data Span { low: Int, high: Int } where 0 <= low <= high <= 9999
 
@@ -33,12 +34,12 @@ pub fn Span.text(self) -> Text {
 }
 
 pub fn read_years(text: Str) -> Span? {
-  if has_decimal_mark(text) { return none }
+  if has_decimal_mark(text) or may_be_year_and_age(text) { return none }
   read_span(words_of(text), years)
 }
 
 pub fn read_age(text: Str) -> Age? {
-  if has_decimal_mark(text) { return none }
+  if has_decimal_mark(text) or may_be_year_and_age(text) { return none }
   words = words_of(text)
   if stage_of_life(without_idle(words).join(" ")) is some(span) { return Age.aged(span) }
 
@@ -54,6 +55,17 @@ fn has_decimal_mark(text: Str) -> Bool {
   }
 
   false
+}
+
+// "1820–30" is a range, but in "born 1820, aged 30" or "1820 - 30 years old" the 30 is no year.
+fn may_be_year_and_age(text: Str) -> Bool {
+  numbers = unicode.split_where(text, char => not char.is_digit()).filter(it => it != "")
+  [year, number] = numbers else return false
+  if year.size != 4 or number.size != 2 { return false }
+  rest = text.cut_text(year).1 else panic("the year came from the text")
+  (between, some(after)) = rest.cut_text(number) else panic("the number came after it")
+  is_joined = between.trim().lower_ascii() is "-" | "–" | "—" | "to" | "or" | "and"
+  not is_joined or after.lower_ascii().bytes.any(byte => byte is 'a'..='z')
 }
 
 table stage_of_life(words: Str) -> Span? {
