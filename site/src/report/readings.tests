@@ -4,6 +4,7 @@ import ../archive/samples { sample_story }
 import ../rules/evidence { Judge }
 import ../rules/story { Story, Traveler }
 import ./families { found, judge }
+import ./outlook { outlook }
 import ./report { Report, report }
 
 // Each candidate's ancestor and points.
@@ -28,4 +29,13 @@ test "a year of birth with an age earns no points for an age that fits neither" 
   }
 
   expect ranking(found(story, [])) == [(1004, 8), (1202, 8), (1242, 8), (1742, 8)]
+}
+
+fn named(name: Str) -> Report { found(Story { ancestor: Traveler { name } }, []) }
+
+test "a name is found inside a longer one, if its words are neighbors there" {
+  result = named(each("Ramdhin Singh", "Ram Dhin Singh", "Babu Ram Din Singh"))
+  expect outlook(result).starts_with("9 groups fit about equally well")
+  expect ranking(result) == [(1748, 4), (2022, 4), (2312, 4), (2535, 4)]
+  expect ranking(named("Ram Singh Dhin")) == []
 }

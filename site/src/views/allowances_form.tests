@@ -46,6 +46,14 @@ test "an equivalence of one's own works once it has two spellings, and until it'
   expect trial(tab)[0] == "Conflicts"
 }
 
+test "a name is close to a longer one that has its words, either way round" {
+  (one, other) = each(("Ram Dhin Singh", "Ram Dhin"), ("Ram Dhin", "Ram Dhin Singh"))
+  tab = open_allowances()
+  tab.type("One spelling", one)
+  tab.type("Another spelling", other)
+  expect trial(tab) == ["Close", "One is several neighboring words of the other."]
+}
+
 test "doubled letters can be made to count, and everything can be restored" {
   tab = open_allowances()
   tab.type("One spelling", "Kalu")
