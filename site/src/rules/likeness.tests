@@ -64,10 +64,10 @@ fn spell(word: [Letter]) -> Text { word.map(letter => Text(letter.name)).join(""
 // A slow model, which tries every way to cut the two names into matching pieces.
 data Model { first: Text, second: Text, pairs: List<(Text, Text)>, ignores_doubles: Bool }
 
-// A piece has two letters at most, and a word has five.
+// A piece has two letters at most, and a name has eight.
 fn Model.ways_to_write(self, piece: Str) -> List<Text> {
   List.filled_by(
-    if @ignores_doubles and piece.size == 2 { 4 } else { 1 },
+    if @ignores_doubles and piece.size == 2 { 7 } else { 1 },
     extra => piece[..1].repeat(extra) + piece,
   )
 }
@@ -111,6 +111,56 @@ test "the walk agrees with the slow model" (
     expect found == :one_letter_apart
   } else {
     expect found == :different
+  }
+}
+
+type Words = List<Piece> where 1 <= it.size <= 4
+
+// What the model makes of two names, on the scale of `distance`. It tries every run of words.
+fn model_distance(
+  one: [Text],
+  other: [Text],
+  pairs: List<(Text, Text)>,
+  ignores_doubles: Bool,
+) -> Int {
+  whole = Model { first: one.join(""), second: other.join(""), pairs, ignores_doubles }
+  if whole.fits(0, 0, 0) { return 0 }
+  is_close = (whole.first.size >= 4 and whole.second.size >= 4 and whole.fits(0, 0, 1))
+    or runs_of(one).any(run => Model { ..whole, first: run }.fits(0, 0, 0))
+    or runs_of(other).any(run => Model { ..whole, second: run }.fits(0, 0, 0))
+  if is_close { 1 } else { 2 }
+}
+
+fn runs_of(words: [Text]) -> List<Text> {
+  var runs = List<Text>()
+  for end in 1..=words.size {
+    for start in 0..end { runs.push(words[start..end].join("")) }
+  }
+
+  runs
+}
+
+test "names of several words are as far apart as the slow model says" (
+  one: Words,
+  other: Words,
+  pieces: Pairs,
+  ignores_doubles: Bool,
+) {
+  (first, second) = (one.map(word => spell(word)), other.map(word => spell(word)))
+  pairs = pieces.map(((x, y)) => (spell(x), spell(y)))
+  equivalences = pairs.map(((x, y)) => Equivalence { id: 0, title: "", spellings: [x, y] })
+  found =
+    compare_with(Spellings { equivalences, ignores_doubles }, first.join(" "), second.join(" "))
+  expect distance(found) == model_distance(first, second, pairs, ignores_doubles)
+}
+
+test "no words before or after a name make it conflict with itself" (name: Words, titles: Words) {
+  own = name.map(word => spell(word))
+  others = titles.map(word => spell(word))
+  for at in 0..=others.size {
+    longer = (others[..at] + own + others[at..]).join(" ")
+    expect compare(longer, own.join(" ")) != :different
+      and compare(own.join(""), longer) != :different
   }
 }
 
