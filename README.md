@@ -163,8 +163,8 @@ It's also proved that:
 - If the father or the husband is missing though a free entry could be his, the page says so.
 - A conflict in the port or the year takes points off, but doesn't exclude a voyage.
 - Names are compared by their letters from A to Z, ignoring case, accents and spaces. Equivalences
-  don't chain. Names are close if they're one more letter apart and have at least four, or if one is
-  a word of the other.
+  don't chain. Names are close if they're one more letter apart and have at least four, or if one
+  agrees with a word of the other, or with several neighboring words of it, taken together in order.
 - "Young" is 15 to 25, and "about" adds two years on each side. "The 1800s" is the whole century,
   "from 1870" and "1870–" have no end, and "born in the 50s" isn't searched, since it has no century.
 

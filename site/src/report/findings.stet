@@ -84,6 +84,7 @@ pub fn explain(likeness: Likeness) -> Text {
     }
     :one_letter_apart => "One letter apart, after the equivalences."
     :shares_a_word => "One is a word of the other."
+    :shares_words => "One is several neighboring words of the other."
     :different => "No equivalence joins these."
   }
 }

@@ -39,3 +39,8 @@ test "a name is found inside a longer one, if its words are neighbors there" {
   expect ranking(result) == [(1748, 4), (2022, 4), (2312, 4), (2535, 4)]
   expect ranking(named("Ram Singh Dhin")) == []
 }
+
+test "a name is found among as many words as its field holds" {
+  name = "{"a ".repeat(13)}R a m D i n{" a".repeat(11)}"
+  expect ranking(named(name)) == [(1748, 4), (2022, 4), (2312, 4), (2535, 4)]
+}

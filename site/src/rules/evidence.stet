@@ -219,7 +219,7 @@ fn Judge.names(self, first: Name?, second: Name?) -> Verdict {
 pub fn likeness_verdict(likeness: Likeness) -> Verdict {
   match likeness {
     :same_letters | :same_sound(_) => :agrees
-    :one_letter_apart | :shares_a_word => :close
+    :one_letter_apart | :shares_a_word | :shares_words => :close
     :different => :conflicts
   }
 }

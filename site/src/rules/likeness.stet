@@ -14,6 +14,7 @@ pub type Likeness =
   | same_sound(List<Swap>)
   | one_letter_apart
   | shares_a_word
+  | shares_words
   | different
 
 // The equivalences that are on, as swaps that are listed under their first letter.
@@ -55,12 +56,28 @@ pub fn Matcher.compare(self, first: Name, second: Name) -> Likeness {
     if walk.end() is not none { return :one_letter_apart }
   }
 
-  if @is_word_of(first, second) or @is_word_of(second, first) { :shares_a_word } else { :different }
+  runs = @runs_spelling(first, second) + @runs_spelling(second, first)
+  if runs.is_empty() { :different } else if runs.has(1) { :shares_a_word } else { :shares_words }
 }
 
-// Families often add a title that the clerk left out, as in "Sukhia Devi".
-fn Matcher.is_word_of(self, part: Name, whole: Name) -> Bool {
-  whole.words.size > 1 and whole.words.any(word => @walk(part.letters, word).end() is not none)
+// Families often add a title that the clerk left out, as in "Sukhia Devi" or "Ram Dhin Singh". This
+// gives the number of words in each run of the whole name's that agrees with the part.
+fn Matcher.runs_spelling(self, part: Name, whole: Name) -> List<Int> {
+  if whole.words.size < 2 { return [] }
+  var runs = List<Int>(), start = 0
+  for place, first_word in whole.words {
+    // One walk serves every run that begins here, so a name of many words is still quick.
+    walk = @walk(part.letters, whole.letters[start..])
+    start += first_word.size
+    if walk.steps.all(step => step.first < part.letters.size) { continue }
+    var length = 0
+    for before, word in whole.words[place..] {
+      length += word.size
+      if walk.find(part.letters.size, length) is not none { runs.push(before + 1) }
+    }
+  }
+
+  runs
 }
 
 // How many letters of each name are accounted for, and which earlier step led here.

@@ -22,6 +22,12 @@ expect compare("Kalu", "Kallu") == :same_sound([swap("", "l")])
 expect compare("Sukhia", "Dookhia") == :one_letter_apart
 expect compare("Sukhia Devi", "Sookhia") == :shares_a_word
 expect compare("Sukhia Devi", "Parbati Devi") == :different
+expect compare("Ramdhin Singh", "Ram Dhin") == :shares_a_word
+expect compare("Babu Ram Din Singh", "Ramdeen") == :shares_words
+expect compare("Ram Singh Dhin", "Ram Dhin") == :different
+expect compare("Ram Dhinesh Singh", "Ram Dhin") == :different
+expect compare("Sukhia-Devi", "Sookhia") == :different
+expect compare("Sukhia/Sookhia", "Sookhia") == :different
 expect compare("Ram", "Raj") == :different
 
 test "a doubled letter counts as one inside an equivalence's spelling too" {
@@ -192,7 +198,7 @@ test "doubling a letter never moves two names further apart" (
 }
 
 table distance(likeness: Likeness) -> Int {
-  :same_letters or :same_sound(_)     => 0
-  :one_letter_apart or :shares_a_word => 1
-  :different                          => 2
+  :same_letters or :same_sound(_) => 0
+  :one_letter_apart or :shares_a_word or :shares_words => 1
+  :different                      => 2
 }

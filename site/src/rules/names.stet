@@ -10,6 +10,7 @@ pub type Name {
   pub readonly letters: Letters,
   pub readonly words: List<Letters>,
 }
+  claim @letters == @words.flatten()
 
 // People type these for a name that they don't have, and that mustn't conflict with every entry.
 const ways_to_say_blank: List<Text> = [
@@ -21,9 +22,9 @@ const ways_to_say_blank: List<Text> = [
 pub fn Name.read(written: Str) -> Name? {
   claim if result is some(name) { name.written == written }
 
-  letters = letters_of(written)
-  if letters.is_empty() or says_blank(letters) { return none }
   words = written.words().list().map(letters_of).filter(word => not word.is_empty())
+  letters = words.flatten()
+  if letters.is_empty() or says_blank(letters) { return none }
   Name { written, letters, words }
 }
 

@@ -33,7 +33,7 @@ pub view Method() {
       </p>
       <h3>"Spellings and ages"</h3>
       <p>
-        "Two names agree if your equivalences turn one into the other, and are close if one more letter would. Ages and years agree inside the remembered range, and are close within your leeway. You can write “young”, “about 20”, “18–25”, “the 1850s”, “before 1880” or “in or after 1877”, but not “1.5”, or a year and an age together. Only the letters A to Z of a name are searched."
+        "Two names agree if your equivalences turn one into the other, and are close if one more letter would. They’re also close if one agrees with a word of the other, or with several neighboring words of it, taken together in order. Ages and years agree inside the remembered range, and are close within your leeway. You can write “young”, “about 20”, “18–25”, “the 1850s”, “before 1880” or “in or after 1877”, but not “1.5”, or a year and an age together. Only the letters A to Z of a name are searched."
       </p>
       <h3>"The clerk’s remarks"</h3>
       <p>
