@@ -44,3 +44,14 @@ test "a name is found among as many words as its field holds" {
   name = "{"a ".repeat(13)}R a m D i n{" a".repeat(11)}"
   expect ranking(named(name)) == [(1748, 4), (2022, 4), (2312, 4), (2535, 4)]
 }
+
+test "a pasted space parts a name's words as a typed one does" {
+  name = "Sukhia{each(" ", "\u{a0}", "\u{2009}", "\u{202f}")}Devi"
+  alone = named(name)
+  expect outlook(alone).starts_with("12 groups fit about equally well")
+  expect ranking(alone) == [(1438, 4), (1731, 4), (1736, 4), (1738, 4)]
+
+  var story = sample_story(:sister)
+  story.ancestor.name = name
+  expect ranking(found(story, [])) == [(2534, 32), (2817, 28), (2212, 19), (2821, 17)]
+}

@@ -60,6 +60,14 @@ test "a field says how its years were read, and a year of birth with an age is f
   expect tab.count(css("input[aria-invalid=true]")) == 1
 }
 
+test "a name with a no-break space is found, and stays as it was pasted" {
+  tab = open_tab("/")
+  tab.click("Start blank")
+  tab.paste("Ancestor: Name", "Sukhia\u{a0}Devi")
+  expect ancestors(tab) == ["X1438", "X1731", "X1736", "X1738"]
+  expect tab.value("Ancestor: Name") == "Sukhia\u{a0}Devi"
+}
+
 test "a name in two scripts is searched by its letters A to Z, and says so" {
   field = "{each("Ancestor", "Brother")}: {each("Name", "Father’s name", "Home district")}"
   tab = open_tab("/")
