@@ -80,6 +80,8 @@ It's written in Stet, whose pages are experimental. It has only been tried in Ch
 - **Only the letters A to Z are searched,** so "सुखिया Devi" is searched as "Devi", with a warning under
   the field. Accents, digits and punctuation don't bring it up. A field with none of those letters is
   marked "Not searched" instead.
+- **Every kind of space parts a name's words,** even a no-break or a zero-width one. A hyphen or a
+  slash doesn't part a name's words, so "Sukhia-Devi" isn't close to "Sookhia".
 - **An age or a year with a point or a comma between two digits isn't searched,** and is marked so.
   That goes for "18,19" as well as "1.5", but "18, 19" is 18 to 19.
 - **"In or after" and "in or before" include the year or decade that they name,** for arrivals and

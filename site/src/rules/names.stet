@@ -22,7 +22,9 @@ const ways_to_say_blank: List<Text> = [
 pub fn Name.read(written: Str) -> Name? {
   claim if result is some(name) { name.written == written }
 
-  words = written.words().list().map(letters_of).filter(word => not word.is_empty())
+  // Unicode doesn't count the zero-width space as white space.
+  spaced = written.replace("\u{200b}", " ")
+  words = unicode.words(spaced).map(letters_of).filter(word => not word.is_empty())
   letters = words.flatten()
   if letters.is_empty() or says_blank(letters) { return none }
   Name { written, letters, words }
