@@ -496,3 +496,59 @@ test "a father who's missing for the sake of relatives with numbers is said to b
     == ["An entry that’s left on this voyage could be his, but the others fit better without it."]
   expect tab.count(css(".rivals")) == 0
 }
+
+// The saved lines from the outlook to the first candidate.
+fn saved_opening(tab: BrowserTab) -> List<Text> {
+  lines = saved_lines(tab)
+  lines[2..lines.find("") else panic("the notes have no candidate")].list()
+}
+
+test "the notes name the entries that are ruled out, until they're put back" {
+  tab = open_tab("/")
+  before = saved_lines(tab)
+  tab.click("Rule out X2534 as the ancestor")
+  tab.click(css(".ship", showing: "Paper Monsoon"))
+  tab.click("Rule out X2212 as the ancestor")
+  tab.click("Rule out X2818 as the brother")
+  expect tab.texts(css(".summary-names small"))[..2] == ["X2817", "X2814"]
+  expect saved_opening(tab) == [
+    "A, B and C fit about equally well.",
+    "Ruled out as the ancestor: X2212, X2534.",
+    "Ruled out as the brother: X2818.",
+  ]
+  expect_caution(tab, "A, B and C fit about equally well.")
+
+  tab.click("Ancestor: Put back X2534")
+  tab.click("Ancestor: Put back X2212")
+  tab.click("Brother: Put back X2818")
+  expect saved_lines(tab) == before
+}
+
+test "the notes name two spellings that are treated as the same, in any story, while that's on" {
+  treated = "Treated as the same: “Lakhia”, “Sookhia”."
+  tab = open_tab("/")
+  tab.type("Ancestor: Name", "Lakhia")
+  tab.type("Ancestor: Entry number", "X2534")
+  tab.click("Ancestor: Name: Treat as the same")
+  expect saved_opening(tab) == [by_number, treated]
+  expect_caution(tab, by_number, typed: "Lakhia")
+
+  tab.type("Sample story", "A boy with his parents")
+  tab.click("Replace")
+  expect saved_opening(tab)[1..] == [treated]
+
+  tab.click("Spellings and ages")
+  tab.click("Your own 1")
+  expect saved_opening(tab).size == 1
+}
+
+test "the notes name a usual equivalence that's changed, and not one with a single spelling" {
+  tab = open_tab("/")
+  tab.click("Spellings and ages")
+  tab.type("Spellings of V and w", "b")
+  tab.press("enter")
+  tab.click("Add an equivalence")
+  tab.type("Spellings of Your own 1", "x")
+  tab.press("enter")
+  expect saved_opening(tab)[1..] == ["Treated as the same: “v”, “w”, “b”."]
+}
