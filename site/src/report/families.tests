@@ -15,6 +15,9 @@ pub fn found(take story: Story, relatives: List<(Relation, Traveler)>) -> Report
   report(invent_voyages(), story, judge())
 }
 
+// The notes, without any lines on what the person changed.
+pub fn plain_notes(result: Report) -> Text { notes(result, Story {}, Spellings.usual()) }
+
 pub fn outline(candidate: Candidate) -> Text {
   numbers =
     candidate.members.map(member => member.entry.map(it => number_text(it.number)) else "nobody")
@@ -67,7 +70,7 @@ test "a mother who's named as another man's wife is found, with both conflicts" 
   result = found(sakhu(), [(:father, aged("30")), (:mother, mother)])
   best = result.candidates[0]
   expect outline(best) == "42: X1307, X1305, X1304" and best.members[2].rivals == [1306]
-  expect notes(result).contains("""
+  expect plain_notes(result).contains("""
       Shared district: Their districts are written “Tannah” and “Malwan”. Conflicts.
       Clerk’s remark, with the father: The clerk wrote “Wife of X1303”. Conflicts.
       Fitting about as well on this voyage: X1306.
@@ -81,7 +84,7 @@ test "nobody is compared with either of two fathers" {
     (:father, Traveler { name: "Zzz" }),
   ])
   expect outline(result.candidates[0]) == "40: X1307, X1305, X1306, nobody"
-  expect not notes(result).contains("with the father")
+  expect not plain_notes(result).contains("with the father")
 }
 
 test "a daughter is compared with the husband" {
@@ -116,8 +119,8 @@ test "a father is left missing when the mother is another man's wife" {
   expect outline(found(hurry(), [father]).candidates[0]) == "18: X1752, X1749"
   result = found(hurry(), [father, (:mother, Traveler { name: "Mangri" })])
   expect outline(result.candidates[0]) == "26: X1752, nobody, X1751"
-  expect notes(result).lines()[3] == "A has no entry for the father."
-  expect not notes(result).cut_text("Candidate B").0.contains("with the father")
+  expect plain_notes(result).lines()[3] == "A has no entry for the father."
+  expect not plain_notes(result).cut_text("Candidate B").0.contains("with the father")
 }
 
 test "another father fits about as well if he brings another mother" {
@@ -126,7 +129,7 @@ test "another father fits about as well if he brings another mother" {
   result = found(papaty, [(:father, Traveler {}), mother])
   expect outline(result.candidates[0]) == "35: X2126, X2124, X2125"
   expect result.candidates[0].members.map(it => it.rivals) == [[], [2113], []]
-  expect notes(result).lines()[2]
+  expect plain_notes(result).lines()[2]
     == "A and other groups that have the same ancestor fit about equally well."
   expect outline(found(papaty, [(:father, Traveler { ruled_out: [2124] }), mother]).candidates[0])
     == "32: X2126, X2113, X2114"

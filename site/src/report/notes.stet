@@ -1,22 +1,26 @@
 // The candidates as plain text, to keep or to send to a relative. The cautions travel with them.
 import ../rules/evidence { Verdict }
 import ../rules/register { number_text }
+import ../rules/spellings { Spellings }
+import ../rules/story { Story }
+import ./changes { tells_of_changes }
 import ./findings { Finding, Observation, verdict_label }
 import ./outlook { absences, caution, chosen_by_number, invented, outlook, tells_whom_a_lacks }
 import ./report { Candidate, Member, Report }
 
-pub fn notes(report: Report) -> Text {
+pub fn notes(report: Report, story: Story, spellings: Spellings) -> Text {
   // Nothing is done to the lines on their way into the file.
-  claim result == note_lines(report).flat_map(line => "{line}\n".bytes)
+  claim result == note_lines(report, story, spellings).flat_map(line => "{line}\n".bytes)
 
   var text = ""
-  for line in note_lines(report) { text.add("{line}\n") }
+  for line in note_lines(report, story, spellings) { text.add("{line}\n") }
   text
 }
 
-pub fn note_lines(report: Report) -> List<Text> {
+pub fn note_lines(report: Report, story: Story, spellings: Spellings) -> List<Text> {
   claim result.size >= 3 and result[1] == invented and result[2] == outlook(report)
   claim tells_whom_a_lacks(result.get(3) else "", report)
+  claim tells_of_changes(result, story, spellings)
   claim every candidate in report.candidates {
     any at in 0..result.size { has_candidate(result, at, candidate) }
   }

@@ -4,16 +4,19 @@ import ../rules/evidence { Judge, Leeway }
 import ../rules/likeness { Matcher }
 import ../rules/names { Name }
 import ../rules/register { Entry, Relation, Remark, Voyage }
-import ../rules/spellings { Spellings }
-import ../rules/story { Story, Traveler, Typed }
+import ../rules/story { Traveler, Typed }
 import ./outlook { question_to_ask }
 import ./report { report }
 import ./wording { allowed_words, unapproved }
 
 fn judge() -> Judge { Judge { matcher: Matcher(Spellings.usual()), leeway: 3 } }
 
+fn notes_of(voyages: [Frozen<Voyage>], story: Story) -> Text {
+  notes(report(voyages, story, judge()), story, Spellings.usual())
+}
+
 test "the opening story's notes keep the space in Ram Dhin" {
-  lines = notes(report(invent_voyages(), sample_story(:sister), judge())).lines()
+  lines = notes_of(invent_voyages(), sample_story(:sister)).lines()
   at = lines.find("Brother: entry X2818") else panic("he's in candidate B")
   expect lines[at + 1] == "  Name: written “Ram Dhin”, remembered “Ramdin”. Agrees."
 }
@@ -49,11 +52,12 @@ test "the notes quote odd spellings unchanged, wherever they quote one" {
   // The two Gopals have one father, so each vouches for the other as the ancestor.
   expect report([Frozen.of(voyage)], story, judge()).candidates.map(it => it.number) == [1, 9, 20]
   story.ancestor.ruled_out = [9, 20]
-  expect notes(report([Frozen.of(voyage)], story, judge())) == """
+  expect notes_of([Frozen.of(voyage)], story) == """
     Searching for an Arrival
     Every ship, name and number in these registers is invented.
     A and other groups that have the same ancestor fit about equally well.
     A has no entry for the wife.
+    Ruled out as the ancestor: X9, X20.
 
     Candidate A: the Test
     Madras to Port Louis, arrived 1 May 1872
@@ -135,7 +139,7 @@ test "everyone who's remembered perfectly is found, quoted exactly, and never ca
       }
 
       found = report([voyage], story, judge())
-      lines = notes(found).lines()
+      lines = notes(found, story, Spellings.usual()).lines()
       expect unapproved(lines.join(" "), allowed) == []
       expect lines[2].contains("fit about equally well")
         or lines[2].ends_with("could still be another family.")
@@ -226,7 +230,8 @@ test "any story gets its candidates, its question and its notes" (
   for rubbed in 0..=story.relatives.size + 1 {
     found = report([voyage], story, lenient)
     _ = question_to_ask(found, story, lenient)
-    expect notes(found).lines().count(line => line == caution) == found.candidates.size
+    expect notes(found, story, Spellings.usual()).lines().count(line => line == caution)
+      == found.candidates.size
     if rubbed < story.relatives.size {
       story.relatives[rubbed].traveler.number = ""
     } else {

@@ -4,8 +4,7 @@ import ../archive/samples { sample_story }
 import ../rules/evidence { Verdict }
 import ../rules/search { search }
 import ../rules/story { Story, Traveler }
-import ./families { found, judge, outline }
-import ./notes { notes }
+import ./families { found, judge, outline, plain_notes }
 import ./outlook { caution, outlook }
 import ./report { Member, Report }
 
@@ -54,7 +53,7 @@ test "a number alone is enough, and a father's number brings his own wife" {
 test "an ancestor under another name is found by her number, with her conflicts and the caution" {
   result = found(Story { ancestor: Traveler { name: "Lakhia", age: "40", number: "X2534" } }, [])
   expect outlines(result) == ["-12: X2534"]
-  expect notes(result).contains("""
+  expect plain_notes(result).contains("""
     {caution}
 
     Ancestor: entry X2534
@@ -99,7 +98,7 @@ test "a father is left missing for the sake of relatives who have numbers" {
     (:brother, numbered("X1753")),
   ])
   expect outlines(result) == ["13: X1752, nobody, X1751, X1753"]
-  expect notes(result).lines()[2..4] == [by_number, "A has no entry for the father."]
+  expect plain_notes(result).lines()[2..4] == [by_number, "A has no entry for the father."]
   members = result.candidates[0].members
   expect members[1].is_passed_over and members.all(it => it.rivals.is_empty())
 }

@@ -15,6 +15,12 @@ pub fn Equivalence.pieces(self) -> List<Letters> {
 
 pub fn Equivalence.is_usable(self) -> Bool { @pieces().size >= 2 }
 
+// Whether it joins just what one of the usual equivalences does, whatever its order or its case.
+pub fn Equivalence.is_usual(self) -> Bool {
+  pieces = @pieces().sorted()
+  Spellings.usual().equivalences.any(usual => usual.pieces().sorted() == pieces)
+}
+
 pub data Spellings is Json { equivalences: List<Equivalence>, ignores_doubles: Bool = true }
 
 // These are the habits of English and French clerks who heard Bhojpuri and Tamil names.

@@ -94,11 +94,7 @@ view Evidence(candidate: Candidate) {
       <p>{candidate.voyage_text()}</p>
     </hgroup>
     <div class="row">
-      <button
-        class="small"
-        data-tip="Download every candidate as text"
-        on.click={Files.download(File([notes(research.found)], "arrival-notes.txt"))}
-      >
+      <button class="small" data-tip="Download every candidate as text" on.click={save_notes()}>
         <Icon name={icons.download}/>"Save notes"
       </button>
       <button class="small" on.click={await see_in_register(candidate)}>
@@ -109,6 +105,11 @@ view Evidence(candidate: Candidate) {
   <p class="caution">{caution}</p>
   <Observations observations={candidate.observations}/>
   for index, member in candidate.members key index { <MemberSection member={member}/> }
+}
+
+fn save_notes() {
+  text = notes(research.found, research.story, allowances.spellings)
+  Files.download(File([text], "arrival-notes.txt"))
 }
 
 fn see_in_register(candidate: Candidate) {
