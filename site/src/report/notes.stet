@@ -3,7 +3,7 @@ import ../rules/evidence { Verdict }
 import ../rules/register { number_text }
 import ../rules/spellings { Spellings }
 import ../rules/story { Story }
-import ./changes { tells_of_changes }
+import ./changes { change_lines, tells_of_changes }
 import ./findings { Finding, Observation, verdict_label }
 import ./outlook { absences, caution, chosen_by_number, invented, outlook, tells_whom_a_lacks }
 import ./report { Candidate, Member, Report }
@@ -27,6 +27,7 @@ pub fn note_lines(report: Report, story: Story, spellings: Spellings) -> List<Te
 
   var lines: List<Text> = ["Searching for an Arrival", invented, outlook(report)]
   if absences(report) is some(sentence) { lines.push(sentence) }
+  lines.append(change_lines(story, spellings))
   for done, candidate in report.candidates {
     invariant lines.size >= 3 and lines[1] == invented and lines[2] == outlook(report)
     invariant every earlier in report.candidates[..done] {

@@ -13,9 +13,9 @@ const approved = """
   group groups has have here his how in inside invented is it joins known later left letter letters
   line lines louis male man many may missing mistaken more name names neighboring no not notes
   number of older on one only or other others out outside own parent people place port possibility proof
-  range register registers remark remember remembered right rule sailed same save searching second
+  range register registers remark remember remembered right rule ruled sailed same save searching second
   see several sex shared ship so sound still story taken than that the their them these they third this to
-  treat under voyage was well when with without word words works written wrote year years you
+  treat treated under voyage was well when with without word words works written wrote year years you
   """
 
 fn words_of(text: Str) -> List<Text> {

@@ -141,3 +141,9 @@ pub fn Story.role(self, index: Size) -> Text {
   if @relatives.count(it => it.relation == relation) == 1 { return relation.label }
   "{ordinals[@relatives[..index].count(it => it.relation == relation)]} {relation.name}"
 }
+
+// Everyone in the story, in its order, with what the page calls them.
+pub fn Story.travelers(self) -> List<(Text, Traveler)> {
+  relatives = List.filled_by(@relatives.size, index => (@role(index), @relatives[index].traveler))
+  [(Text("Ancestor"), @ancestor)] + relatives
+}
