@@ -4,6 +4,7 @@ import icons { Icon }
 import widgets/tabs
 import ../allowances
 import ../browsing
+import ../report/advice { advice }
 import ../report/notes { notes }
 import ../report/outlook { absences, caution, no_group, outlook, question_to_ask }
 import ../report/report { Candidate }
@@ -57,9 +58,7 @@ view NoCandidates() {
       </p>
     } else {
       <h2>{no_group}</h2>
-      <p>
-        "That doesn’t make the story wrong. Try clearing the detail that you’re least sure of, allowing more spellings, or putting back an entry that you ruled out."
-      </p>
+      for paragraph in advice(research.story, research.voyages) { <p>{paragraph}</p> }
     }
   </div>
 }

@@ -1,0 +1,63 @@
+import ../rules/register { Entry }
+import ../rules/search { search }
+import ../rules/story { Traveler }
+import ./families { judge }
+
+// The Gull has X10 to X13, and the Tern has X20 to X23.
+fn two_ships() -> List<Frozen<Voyage>> {
+  [("Gull", 10), ("Tern", 20)].map(((ship, first)) => {
+    entries = List.filled_by(4, line => Entry { number: first + line })
+    Frozen.of(Voyage { ship, port: :madras, day: "1 May", year: 1872, entries })
+  })
+}
+
+table Given | text: Str {
+  blank     | ""
+  unknown   | "X99"
+  ten       | "X10"
+  bare_ten  | "10"
+  eleven    | "x11"
+  twelve    | "12"
+  twenty    | "X20"
+}
+
+data Sketch { given: Given, rules_out_eleven: Bool }
+type Sketches = List<Sketch> where 1 <= it.size <= 4
+
+// The entries are blank and the port agrees, so only its numbers can leave this story without a
+// group.
+fn story_of(sketches: [Sketch]) -> Story {
+  travelers = sketches.map(it => Traveler {
+    number: it.given.text,
+    ruled_out: if it.rules_out_eleven { [11] } else { [] },
+  })
+
+  var story = Story { ancestor: travelers[0], port: :madras }
+  for traveler in travelers[1..] { _ = story.add(:companion, traveler) }
+  story
+}
+
+fn has_group(story: Story) -> Bool {
+  not search(two_ships(), story.query(two_ships()), judge()).is_empty()
+}
+
+test "the advice blames numbers just when they leave no group, and names enough of them to show it" (
+  sketches: Sketches,
+) {
+  var story = story_of(sketches)
+  said = advice(story, two_ships()).join(" ").lower_ascii()
+  expect said.contains("more spellings") == has_group(story)
+  if has_group(story) {
+    expect said.contains("number") == sketches.any(it => it.given is not :blank | :unknown)
+    return
+  }
+
+  if not said.contains("the ancestor") { story.ancestor.number = "" }
+  for index in 0..story.relatives.size {
+    if not said.contains("the {story.role(index).lower_ascii()}") {
+      story.relatives[index].traveler.number = ""
+    }
+  }
+
+  expect not has_group(story)
+}
