@@ -34,6 +34,10 @@ It's written in Stet, whose pages are experimental. It has only been tried in Ch
 - **A number is typed as "X2818", "x2818" or "2818",** with any spaces around it. Any other text but
   the twelve phrases, or a number that's in no register, is marked "Not searched. No entry has that
   number.", and is searched as a blank.
+- **"No group" says when entry numbers are the cause.** In place of the usual advice, it gives one
+  example of the first of these that applies: two travelers have one number, two numbers are on
+  different ships, or a number's entry is ruled out for that traveler. If none does but a number was
+  searched, it keeps the usual advice, and also suggests clearing the number.
 - **Relatives are compared with the father or the husband,** as well as with the ancestor. The mother,
   brothers and sisters are compared with the father, and sons and daughters with the husband. A pair
   gets the "Family line", "Age gap" and "Clerk's remark" that it would if the relative were the

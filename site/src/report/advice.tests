@@ -61,3 +61,25 @@ test "the advice blames numbers just when they leave no group, and names enough 
 
   expect not has_group(story)
 }
+
+test "a shared number comes before different ships, and those before an entry that's ruled out" {
+  var story = Story { ancestor: Traveler { ruled_out: [11] } }
+  _ = story.add(:mother, Traveler { number: "10", ruled_out: [10] })
+  _ = story.add(:son, Traveler { number: "X20" })
+  _ = story.add(:son, Traveler { number: " x20" })
+  expect advice(story, two_ships())[0]
+    .starts_with("The first son and the second son both have X20,")
+
+  story.relatives[1].traveler.number = "11"
+  expect advice(story, two_ships())[0]
+    .starts_with("The mother’s X10 is on the Gull, and the second son’s X20 is on the Tern,")
+
+  story.relatives[2].traveler.number = "X99"
+  expect advice(story, two_ships())[0].starts_with("X10 is ruled out as the mother,")
+
+  story.relatives[0].traveler.ruled_out = []
+  expect advice(story, two_ships()) == [
+    usual_advice,
+    "You could also try clearing the mother’s number (X10) or the first son’s number (X11).",
+  ]
+}

@@ -29,7 +29,7 @@ pub view Method() {
       </p>
       <h3>"Entry numbers"</h3>
       <p>
-        "If you give a traveler’s entry number, they have that entry in every candidate, however badly it scores, and even under another name. No other entry can be theirs, fit about as well or vouch as them, and theirs can’t stand for anyone else. The number earns no points: the entry’s clues count as usual, and the others are chosen for the most points. A group has to score above 0 unless your ancestor has a number, so that number alone is enough to search by. No group fits if the entry is ruled out for that traveler, if two travelers have one number, or if their numbers are on different ships."
+        "If you give a traveler’s entry number, they have that entry in every candidate, however badly it scores, and even under another name. No other entry can be theirs, fit about as well or vouch as them, and theirs can’t stand for anyone else. The number earns no points: the entry’s clues count as usual, and the others are chosen for the most points. A group has to score above 0 unless your ancestor has a number, so that number alone is enough to search by. No group fits if the entry is ruled out for that traveler, if two travelers have one number, or if their numbers are on different ships, and then you’re told which."
       </p>
       <h3>"Spellings and ages"</h3>
       <p>
