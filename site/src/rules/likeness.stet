@@ -66,12 +66,16 @@ fn Matcher.runs_spelling(self, part: Name, whole: Name) -> List<Int> {
   if whole.words.size < 2 { return [] }
   var runs = List<Int>(), start = 0
   for place, first_word in whole.words {
+    invariant start == whole.words[..place].sum(it => it.size)
+
     // One walk serves every run that begins here, so a name of many words is still quick.
     walk = @walk(part.letters, whole.letters[start..])
     start += first_word.size
     if walk.steps.all(step => step.first < part.letters.size) { continue }
     var length = 0
     for before, word in whole.words[place..] {
+      invariant length <= whole.words[..place + before].sum(it => it.size)
+
       length += word.size
       if walk.find(part.letters.size, length) is not none { runs.push(before + 1) }
     }

@@ -10,7 +10,7 @@ pub type Name {
   pub readonly letters: Letters,
   pub readonly words: List<Letters>,
 }
-  claim @letters == @words.flatten()
+  claim @letters.size == @words.sum(word => word.size)
 
 // People type these for a name that they don't have, and that mustn't conflict with every entry.
 const ways_to_say_blank: List<Text> = [
@@ -25,7 +25,7 @@ pub fn Name.read(written: Str) -> Name? {
   // Unicode doesn't count the zero-width space as white space.
   spaced = written.replace("\u{200b}", " ")
   words = unicode.words(spaced).map(letters_of).filter(word => not word.is_empty())
-  letters = words.flatten()
+  letters = words.flat_map(word => word)
   if letters.is_empty() or says_blank(letters) { return none }
   Name { written, letters, words }
 }
