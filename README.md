@@ -76,6 +76,15 @@ It's written in Stet, whose pages are experimental. It has only been tried in Ch
 - **A missing relative costs nothing, but you're told.** If A lacks anyone, a sentence such as "A has
   no entry for the father or the second brother." follows the outlook, on the page and in the notes.
   A can still be said to fit best. B, C and D show who's missing only in their own cards and findings.
+- **The notes say what you changed.** After the outlook and any line on whom A lacks, each traveler
+  with entries ruled out has a line such as "Ruled out as the ancestor: X2212, X2534.", in the story's
+  order, with the numbers rising. Then comes a line such as "Treated as the same: “Lakhia”,
+  “Sookhia”." for each equivalence that's on, joins two or more spellings, and doesn't have just the
+  spellings of a usual one. Those keep the page's order, and the spellings as they were typed. There's
+  no line for the leeway, for doubled letters, or for a usual equivalence that's off or removed.
+- **A remembered "Father's name" is compared only with that traveler's own entry,** and not with the
+  entry that's found for the father, a brother or a sister.
+- **A spouse isn't checked against the ancestor's sex, or for being old enough to marry.**
 - **Twelve phrases mean a blank** in a name, father's name, district or entry number: "unknown", "not
   known", "don't know", "none", "n/a", "not sure", "unsure", "no idea", "inconnu", "inconnue", "je ne
   sais pas" and "pa kone". The phrase has to be the whole field, ignoring case, accents and whatever
@@ -114,7 +123,8 @@ These gaps apply to every rule:
   blanks and remarks. So is reading an age or a year. Comparing names and choosing the group are also
   tested against slow models.
 - **Most wording is only tested,** including the caution, the reasons and each card's tally. So is the
-  sentence that names the five best rivals and counts the rest.
+  sentence that names the five best rivals and counts the rest, and the advice when no group fits,
+  which is checked against the search on drawn stories.
 - **The proofs don't rule out a crash.** A test of drawn stories looks for one.
 - **The weights are a judgment,** and haven't been tried on real records.
 
@@ -126,6 +136,7 @@ These gaps apply to every rule:
 | Original spellings are shown unchanged | The results have each traveler's name, father's name, sex, age and district just as their entry has them. The notes quote those under the entry's number. | That remarks, and sentences which quote a name, have them unchanged. That no style changes their case, and that a browser is told not to translate them, except in the label of the × that removes a spelling. |
 | Every conflict that costs points is shown | The results and the notes have the verdict on every clue that's scored, including those with the father or the husband. | Only the gaps above. |
 | A traveler whose number was given has that entry | Text is read as a number just when it's an entry's number, written as "X2818", "x2818" or "2818" with any spaces around it. That traveler has that entry in every candidate, and no rival. Its clues count as usual, and the number adds nothing. The notes mark it as chosen by its number. | That it has no "Rule out" button. The field's messages, and the outlook's "A has the number that you gave". That stories without numbers get the answers that they did, and that one which was saved earlier still opens. |
+| The notes say what you changed | A line names each entry that's ruled out, and for whom. Another quotes each spelling of any equivalence of yours that's on and joins two or more. | Telling your equivalences from the usual ones, and counting their spellings. Where those lines come, their order, and that they name nothing else. |
 | No match is presented as proven | The outlook says that several groups fit about equally well if the search finds another within 4 points of A, or one of A's relatives has a rival. Otherwise it says that A could still be another family. The notes have that line, and a caution for each candidate. | That nothing else announces a match: the candidates and the notes may use only the words in report/wording.tests, and two results are read back in full. |
 
 It's also proved that:
@@ -171,6 +182,10 @@ It's also proved that:
 - Names are compared by their letters from A to Z, ignoring case, accents and spaces. Equivalences
   don't chain. Names are close if they're one more letter apart and have at least four, or if one
   agrees with a word of the other, or with several neighboring words of it, taken together in order.
+- Two equivalences have the same spellings if they differ only in order, case, accents, repeats or
+  what isn't a letter, so "W" and "v" get no line in the notes. A usual one that has lost a spelling,
+  and still joins two, gets a line.
+- In the age field, a year is always one of birth, even in "an old man in 1870". The field shows that.
 - "Young" is 15 to 25, and "about" adds two years on each side. "The 1800s" is the whole century,
   "from 1870" and "1870–" have no end, and "born in the 50s" isn't searched, since it has no century.
 
@@ -182,7 +197,8 @@ browsing.stet have the state, and views/ draws it. rules/clues.stet says what a 
 and is kept apart from the search that's proved to agree with it. rules/family.stet tries each line
 for the father and the husband, beside anyone who has a number, and rules/seating.stet then seats the
 rest. The proofs/ folders have the lemmas. With a blank ancestor and five unnamed relatives, the
-slowest keystroke that was measured took about 0.4 seconds.
+slowest keystroke that was measured took about 0.4 seconds. With thirty words in each of six
+travelers' names, fathers' names and districts, it took about 0.7.
 
 The tables, tabs, chips, questions, toasts, tooltips and icons are Stet's own parts. Four that might
 have fitted were left:

@@ -45,7 +45,7 @@ pub view Method() {
       </p>
       <h3>"A lead, never a proof"</h3>
       <p>
-        "Points put the groups in order, and aren’t a probability. Those within {close_call} points of the best are said to fit about equally well. A free entry fits about as well as a relative’s if it could be theirs, and would cost {close_call} points at most. For a father or a husband whom others are compared with, those others are chosen afresh."
+        "Points put the groups in order, and aren’t a probability. Those within {close_call} points of the best are said to fit about equally well. A free entry fits about as well as a relative’s if it could be theirs, and would cost {close_call} points at most. For a father or a husband whom others are compared with, those others are chosen afresh. The saved notes name any entries that you ruled out, and any equivalences of your own that are in use."
       </p>
     </div>
     <Weights/>
