@@ -215,10 +215,15 @@ fn saved_lines(tab: BrowserTab) -> List<Text> {
   saved.lines().map(line => Text(line))
 }
 
-// The page and the notes both open with just these sentences.
-fn expect_outlook(tab: BrowserTab, sentences: List<Text>) {
+// The page and the notes both open with just these sentences, and the notes go on with the
+// `changes`.
+fn expect_outlook(tab: BrowserTab, sentences: List<Text>, changes: List<Text> = []) {
   expect tab.texts(css(".outlook p:not(.question)")) == sentences
-  expect saved_lines(tab)[2..3 + sentences.size] == sentences + [""]
+  expect saved_opening(tab) == sentences + changes
+}
+
+fn whole_ship_ruled_out(role: Str, first: Int) -> Text {
+  "Ruled out as the {role}: {List.filled_by(99, line => "X{first + line}").join(", ")}."
 }
 
 test "when A has no brother aboard, that's said after the outlook" {
@@ -256,6 +261,7 @@ test "whoever A lacks is named after the outlook, in the story's order, and nobo
   }
 
   var missing = List<Text>()
+  var changes: List<Text> = ["Ruled out as the ancestor: X2011, X3018."]
   for (relation, role) in [
     (Relation.companion, "first companion"),
     (Relation.mother, "mother"),
@@ -267,6 +273,7 @@ test "whoever A lacks is named after the outlook, in the story's order, and nobo
       // These are all the numbers on the boy's ship.
       traveler.ruled_out = List.filled_by(99, line => 1801 + line)
       missing.push("the {role}")
+      changes.push(whole_ship_ruled_out(role, 1801))
     }
 
     _ = story.add(relation, traveler)
@@ -284,7 +291,7 @@ test "whoever A lacks is named after the outlook, in the story's order, and nobo
 
   tab = open_story(story)
   expect tab.is_visible("Candidate A: the Paper Peacock")
-  expect_outlook(tab, tab.texts(css(".outlook p")).first_items(1) + told)
+  expect_outlook(tab, tab.texts(css(".outlook p")).first_items(1) + told, changes: changes)
 }
 
 fn lakhia() -> Story {
@@ -362,7 +369,10 @@ test "a father who's left missing for the mother's sake is said to be, and has h
   tab = open_story(story)
   outlook = "A and other groups that have the same ancestor fit about equally well."
   rivals = "Fitting about as well on this voyage: X1749."
-  expect_outlook(tab, [outlook, "A has no entry for the father or the sister."])
+  expect_outlook(tab, [outlook, "A has no entry for the father or the sister."], changes: [
+    "Ruled out as the father: X1750.",
+    whole_ship_ruled_out("sister", 1701),
+  ])
   expect tab.texts(css("[aria-label=Father] p")) == [
     "An entry that’s left on this voyage could be his, but the others fit better without it.",
     rivals,
@@ -491,7 +501,9 @@ test "a father who's missing for the sake of relatives with numbers is said to b
   _ = story.add(:mother, Traveler { number: "X1751" })
   _ = story.add(:brother, Traveler { number: "X1753" })
   tab = open_story(story)
-  expect_outlook(tab, [by_number, "A has no entry for the father."])
+  expect_outlook(tab, [by_number, "A has no entry for the father."], changes: [
+    "Ruled out as the father: X1750.",
+  ])
   expect tab.texts(css("[aria-label=Father] p"))
     == ["An entry that’s left on this voyage could be his, but the others fit better without it."]
   expect tab.count(css(".rivals")) == 0
