@@ -176,6 +176,14 @@ test "being someone's wife is no conflict with having a brother" {
   ) == [none, none, :agrees, :conflicts]
 }
 
+test "with two ancestors and a brother ruled out, another brother is found" {
+  var story = sample_story(:sister)
+  story.ancestor.ruled_out = [2534, 2212]
+  story.relatives[0].traveler.ruled_out = [2818]
+  expect report(invent_voyages(), story, judge()).candidates[0].outline()
+    == "Paper Lotus 17: X2817, X2814"
+}
+
 fn lakhia_with(brother: Traveler) -> Story {
   var story = Story { ancestor: Traveler { name: "Lakhia", sex: :female, age: "19" } }
   _ = story.add(:brother, brother)
