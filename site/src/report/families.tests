@@ -87,13 +87,12 @@ test "nobody is compared with either of two fathers" {
   expect not plain_notes(result).contains("with the father")
 }
 
-test "a daughter is compared with the husband" {
-  phoolia = Story {
-    ancestor: Traveler { name: "Phoolia", sex: :female, age: "21" },
-    arrival: "1855",
-  }
+fn phoolia() -> Story {
+  Story { ancestor: Traveler { name: "Phoolia", sex: :female, age: "21" }, arrival: "1855" }
+}
 
-  own = found(phoolia, [(:husband, Traveler {}), (:daughter, aged("5"))]).candidates[0]
+test "a daughter is compared with the husband" {
+  own = found(phoolia(), [(:husband, Traveler {}), (:daughter, aged("5"))]).candidates[0]
   expect outline(own) == "45: X1229, X1228, X1231"
   expect ties(own.members[2]).filter(it => it.contains("with the husband")) == [
     "Family line, with the husband agrees: The father here is “Keeshun”, and the husband’s own entry has “Keeshun”.",
@@ -102,12 +101,26 @@ test "a daughter is compared with the husband" {
   ]
 
   lakshmi = Traveler { name: "Lakshmi", age: "5", district: "Arrah", ruled_out: [1230, 1231] }
-  other = found(phoolia, [(:husband, Traveler {}), (:daughter, lakshmi)]).candidates[0]
+  other = found(phoolia(), [(:husband, Traveler {}), (:daughter, lakshmi)]).candidates[0]
   expect outline(other) == "35: X1229, X1228, X1211"
   expect ties(other.members[2]).filter(it => it.contains("with the husband")) == [
     "Age gap, with the husband agrees: Aged 6 when the husband was 21. A parent is taken to be 14 or more years older.",
     "Clerk’s remark, with the husband conflicts: The clerk wrote “Daughter of X1209”.",
   ]
+}
+
+test "a daughter isn't compared with either of two husbands" {
+  result = found(phoolia(), [
+    (:husband, Traveler {}),
+    (:daughter, aged("5")),
+    (:husband, Traveler { name: "Zzz" }),
+  ])
+  best = result.candidates[0]
+  expect outline(best) == "32: X1229, X1228, X1231, nobody"
+  expect plain_notes(result).lines()[3] == "A has no entry for the second husband."
+  expect not best.members.flat_map(ties).any(it => it.contains("with the husband"))
+  expect best.members[2].rivals_text()
+    == "Fitting about as well on this voyage: X1211, X1212, X1210, X1230."
 }
 
 fn hurry() -> Story {

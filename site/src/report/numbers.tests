@@ -5,7 +5,7 @@ import ../rules/evidence { Verdict }
 import ../rules/search { search }
 import ../rules/story { Story, Traveler }
 import ./families { found, judge, outline, plain_notes }
-import ./outlook { caution, outlook }
+import ./outlook { caution, outlook, question_to_ask }
 import ./report { Member, Report }
 
 const by_number = "A has the number that you gave, but it could still be another family."
@@ -101,6 +101,34 @@ test "a father is left missing for the sake of relatives who have numbers" {
   expect plain_notes(result).lines()[2..4] == [by_number, "A has no entry for the father."]
   members = result.candidates[0].members
   expect members[1].is_passed_over and members.all(it => it.rivals.is_empty())
+}
+
+test "a daughter who has a number is compared with a husband who has none" {
+  (number, summary, verdict, note) = each(
+    ("1211", "9: X1229, X1211, X1228", Verdict.conflicts, "The clerk wrote “Daughter of X1209”."),
+    ("1231", "30: X1229, X1231, X1228", Verdict.agrees, "The clerk wrote “Daughter of X1228”."),
+  )
+  result = found(Story { ancestor: numbered("1229") }, [
+    (:daughter, numbered(number)),
+    (:husband, Traveler {}),
+  ])
+  expect outlines(result) == [summary]
+  expect result.candidates[0].members[1].ties.any(
+    it => it.label == "Clerk’s remark, with the husband"
+      and it.verdict == verdict
+      and it.note == note
+  )
+}
+
+test "a brother's and a mother's numbers find their father, and an ancestor who's blank" {
+  var story = Story {}
+  _ = story.add(:brother, numbered("1308"))
+  _ = story.add(:mother, numbered("1306"))
+  _ = story.add(:father)
+  result = found(story, [])
+  expect outlines(result) == ["43: X1307, X1308, X1306, X1305", "18: X1335, X1308, X1306, X1305"]
+  expect question_to_ask(result, story, judge())
+    == "Does anyone remember the ancestor’s name? It’s “Sakhu” in A, and “Succaram” in B."
 }
 
 test "a number that's ruled out leaves no group, until it's put back" {

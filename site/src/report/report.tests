@@ -207,6 +207,23 @@ test "she isn't found through a brother who has no name, or who's ruled out" {
     .all(it => it.ancestor().number != 2534)
 }
 
+test "a husband vouches for a wife under another name, unless her district conflicts too" {
+  var story = Story {
+    ancestor: Traveler { name: "Lakhia", sex: :female, age: "21" },
+    arrival: "1855",
+  }
+
+  _ = story.add(:husband, Traveler { name: "Kishan" })
+  best = report(invent_voyages(), story, judge()).candidates[0]
+  expect best.outline() == "Paper Comet 18: X1229, X1228"
+  expect best.members[0].findings[0].verdict == :conflicts
+
+  story.ancestor.district = "Salem"
+  candidates = report(invent_voyages(), story, judge()).candidates
+  expect candidates[0].outline() == "Paper Banyan 8: X1438, X1402"
+  expect candidates.all(it => it.number != 1229)
+}
+
 test "a brother who isn't aboard costs nothing" {
   var story = Story { ancestor: Traveler { name: "Nursoo", father: "Dhondu", age: "22" } }
   _ = story.add(:brother, Traveler { name: "Ramdin", father: each("", "pa kone") })

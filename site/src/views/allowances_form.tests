@@ -54,6 +54,12 @@ test "a name is close to a longer one that has its words, either way round" {
   expect trial(tab) == ["Close", "One is several neighboring words of the other."]
 }
 
+test "a way of saying blank is no name to try" {
+  tab = open_allowances()
+  tab.type(each("One spelling", "Another spelling"), "unknown")
+  expect trial(tab) == ["Type a name in each box."]
+}
+
 test "doubled letters can be made to count, and everything can be restored" {
   tab = open_allowances()
   tab.type("One spelling", "Kalu")

@@ -536,6 +536,17 @@ test "the notes name the entries that are ruled out, until they're put back" {
   expect saved_lines(tab) == before
 }
 
+test "an entry stays ruled out for a relative whose role changes, and is open to another" {
+  tab = open_tab("/")
+  tab.click("Rule out X2535 as the brother")
+  tab.click("Add someone who traveled with them")
+  tab.type("Brother: Relation", "companion")
+  expect saved_lines(tab)[3] == "Ruled out as the first companion: X2535."
+  tab.click(css(".letter", text: "D"))
+  expect tab.texts(css(".member h4")) == ["Ancestor", "First companion", "Second companion"]
+  expect tab.texts(css(".entry-number")) == ["Entry X2534", "Entry X2501", "Entry X2535"]
+}
+
 test "the notes name two spellings that are treated as the same, in any story, while that's on" {
   treated = "Treated as the same: “Lakhia”, “Sookhia”."
   tab = open_tab("/")

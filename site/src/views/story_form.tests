@@ -60,6 +60,62 @@ test "a field says how its years were read, and a year of birth with an age is f
   expect tab.count(css("input[aria-invalid=true]")) == 1
 }
 
+// What's said under the field once the text is typed, and whether it's marked as a mistake.
+fn hint_for(tab: BrowserTab, field: Str, text: Str) -> (Text, Bool) {
+  tab.type(field, text)
+  input = "input[aria-label='{field}']"
+  (tab.texts(css("{input} ~ small")).join(" "), tab.count(css("{input}[aria-invalid=true]")) == 1)
+}
+
+test "an age field says which ages or years of birth it read, or that it read none" {
+  (tab, field) = (open_tab("/"), "Ancestor: Age then, or birth year")
+  tab.click("Start blank")
+  for (text, reading) in [
+    ("baby", "Aged 0–2"),
+    ("an infant", "Aged 0–2"),
+    ("a young child", "Aged 2–12"),
+    ("over 60", "Aged 61 or more"),
+    ("around 30", "Aged 28–32"),
+    ("110", "Aged 110"),
+    ("circa 1850", "Born 1848–1852"),
+    ("1850s–1860s", "Born 1850–1869"),
+    ("1850-?", "Born 1850 or later"),
+    ("born ?-1850", "Born 1850"),
+  ] {
+    expect hint_for(tab, field, text) == (reading, false)
+  }
+
+  for text in ["111", "1850s–60s", "born 1820, aged 5", "aged 20 in 1872", "20 or over"] {
+    expect hint_for(tab, field, text) == ("Not searched. Try “about 20” or “1850–55”.", true)
+  }
+}
+
+test "the year of arrival says which years it read, or that it read none" {
+  (tab, field) = (open_tab("/"), "Voyage: Year of arrival")
+  tab.click("Start blank")
+  for (text, reading) in [
+    ("ca. 1872", "1870–1874"),
+    ("from about 1870", "1868 or later"),
+    ("after or in 1877", "1877 or later"),
+    ("1700", "1700"),
+    ("1999", "1999"),
+  ] {
+    expect hint_for(tab, field, text) == (reading, false)
+  }
+
+  for text in ["1699", "2000", "before 1700", "after 1999", "young"] {
+    expect hint_for(tab, field, text) == ("Not searched. Try “1870s” or “before 1880”.", true)
+  }
+}
+
+test "digits are no part of a name, or of a way of saying blank" {
+  tab = open_tab("/")
+  expect hint_for(tab, "Ancestor: Entry number", "2818, not sure") == ("Taken as a blank.", false)
+  for name in ["  ", "Sukhia 2"] { expect hint_for(tab, "Ancestor: Name", name) == ("", false) }
+  expect hint_for(tab, "Ancestor: Name", "123")
+    == ("Not searched. Give a name in the letters A to Z.", true)
+}
+
 test "a name with a no-break space is found, and stays as it was pasted" {
   tab = open_tab("/")
   tab.click("Start blank")
