@@ -1,3 +1,5 @@
+import ./account { Link }
+
 fn span(low: Int, high: Int) -> Span { Span { low, high } }
 
 expect read_age("20") == Age.aged(span(20, 20))
@@ -191,14 +193,14 @@ const range_joints: List<Text> = [
   "-", "–", "—", " - ", " –", "— ", " to ", "  TO ", " or ", " and ",
 ]
 
-// Each word that the reader passes over is tried, so one that's added later is too.
+// Each of the small words is tried, so one that's added later is too.
 test "a year and a two-digit number are a range just when nothing else is between or after them" (
   year: TrueYear,
   number: TrueAge,
 ) {
   end = year / 100 * 100 + number
   range = if end >= year { span(year, end) } else { none }
-  words = idle_words.filter(word => word != "-")
+  words = Link.all.filter(it => it is not :dash | :dash_for_to | :stop).flat_map(it => it.spellings)
   other_joints = words.flat_map(word => [" {word} ", ", {word} ", " and {word} ", " - {word} "])
   for joint in range_joints + other_joints + [" ", ", ", ". ", "? "] {
     text = "{year}{joint}{number}"
