@@ -2,7 +2,7 @@
 import fields
 import ../rules/clues { pair_verdict }
 import ../rules/evidence {
-  Field, Judge, Person, Tie, Verdict, is_filled, judge_port, least_parent_age, man_to,
+  Field, Judge, Person, Tie, Verdict, is_filled, judge_port, least_parent_age, head_to,
   relevant_remarks,
 }
 import ../rules/likeness { Likeness, Swap }
@@ -161,13 +161,13 @@ pub spec fn tells_of_ties(
 }
 
 // Whether the relative's clues with the father or the husband are shown, given his entry. If
-// there's no such man, or he's missing, none may be.
+// there's no such head, or he's missing, none may be.
 pub spec fn tells_of_pair(
   shown: [Observation],
   judge: Judge,
   relation: Relation,
   relative: Entry,
-  man: Relation,
+  head: Relation,
   his: Entry?,
   register: [Entry],
 ) -> Bool {
@@ -178,7 +178,7 @@ pub spec fn tells_of_pair(
       :unknown
     }
 
-    tells(shown, pair_label(tie, man), verdict)
+    tells(shown, pair_label(tie, head), verdict)
   }
 }
 
@@ -212,33 +212,33 @@ pub fn tie_observations(
   })
 }
 
-pub fn pair_label(tie: Tie, man: Relation) -> Text { "{tie.label}, with the {man.name}" }
+pub fn pair_label(tie: Tie, head: Relation) -> Text { "{tie.label}, with the {head.name}" }
 
 // The ties between a relative and the story's father or husband, who has the entry `his`.
 pub fn pair_observations(
   judge: Judge,
   relation: Relation,
   relative: Entry,
-  man: Relation,
+  head: Relation,
   his: Entry,
   register: [Entry],
 ) -> List<Observation> {
-  proved require man is :father | :husband
-  claim tells_of_pair(result, judge, relation, relative, man, his, register)
+  proved require head is :father | :husband
+  claim tells_of_pair(result, judge, relation, relative, head, his, register)
   claim every one in result {
-    any tie: Tie { one.label == pair_label(tie, man) }
+    any tie: Tie { one.label == pair_label(tie, head) }
   }
 
   Tie.all.filter_map(tie => {
     verdict = judge.pair_tie(tie, relation, relative, his, register)
     if verdict == :unknown { return none }
     note = match tie {
-      :fathers => "The father here is {quoted(relative.father)}, and the {man.name}’s own entry has {quoted(his.name)}."
-      :generation => age_gap_note(relative, man.name, his)
-      else => tie_note(tie, man_to(relation), his, relative, register)
+      :fathers => "The father here is {quoted(relative.father)}, and the {head.name}’s own entry has {quoted(his.name)}."
+      :generation => age_gap_note(relative, head.name, his)
+      else => tie_note(tie, head_to(relation), his, relative, register)
     }
 
-    Observation { label: pair_label(tie, man), verdict, note }
+    Observation { label: pair_label(tie, head), verdict, note }
   })
 }
 

@@ -20,7 +20,7 @@ pub const close_call = 4
 const rivals_listed = 5
 
 // One traveler in a candidate. `rivals` has the numbers of unused entries that fit about as well. A
-// man `is_passed_over` if he's missing for the others' sake, though an unused entry could be his.
+// head `is_passed_over` if he's missing for the others' sake, though an unused entry could be his.
 // One who `is_numbered` has their entry because the story gives its number.
 pub type Member {
   pub readonly role: Text,
@@ -111,8 +111,8 @@ pub fn report(voyages: [Frozen<Voyage>], story: Story, judge: Judge) -> Report {
 
 pub spec fn Member.keeps_to(self, number: Int?) -> Bool {
   @is_numbered == (number is not none)
-    and if number is some(given) {
-      @entry is some(entry) and entry.number == given and @rivals.is_empty()
+    and if number is some(own) {
+      @entry is some(entry) and entry.number == own and @rivals.is_empty()
     }
 }
 
@@ -177,14 +177,14 @@ pub spec fn are_ties(
 
   (relation, register) = (query.relatives[who].relation, group.voyage.entries)
   tells_of_ties(shown, judge, relation, entry, group.ancestor(), register)
-    and every man in [Relation.father, Relation.husband] {
+    and every head in [Relation.father, Relation.husband] {
       tells_of_pair(
         shown,
         judge,
         relation,
         entry,
-        man,
-        paired_entry(who, man, group, query),
+        head,
+        paired_entry(who, head, group, query),
         register,
       )
     }
@@ -194,9 +194,9 @@ pub spec fn are_ties(
 pub spec fn paired_entry(who: Size, relation: Relation, group: Group, query: Query) -> Entry? {
   require who < query.relatives.size == group.relative_lines.size
 
-  man = try query.man_for(who)
-  if query.relatives[man].relation == relation {
-    group.voyage.entries[try group.relative_lines[man]]
+  head = try query.head_for(who)
+  if query.relatives[head].relation == relation {
+    group.voyage.entries[try group.relative_lines[head]]
   } else {
     none
   }
@@ -225,14 +225,14 @@ pub spec fn are_rivals(
   }
 }
 
-// A man whom others are compared with may bring other relatives, even if he's missing. For anyone
-// else, the rest of the group stays as it is.
+// Another head may bring other relatives, even if he's missing. For anyone else, the rest of the
+// group stays as it is.
 pub spec fn is_near(line: Size, who: Size, group: Group, query: Query, judge: Judge) -> Bool {
   opaque
 
   (voyage, ancestor, seats) =
     (group.voyage, group.voyage.entries[group.ancestor_line], group.relative_lines)
-  if query.is_man(who) {
+  if query.is_head(who) {
     return any others: List<Size?> {
       could_be_relatives(voyage, group.ancestor_line, others, query, judge)
         and others[who] == line
@@ -272,7 +272,7 @@ fn candidate(letter: Str, group: Group, story: Story, query: Query, judge: Judge
 
   entry = group.ancestor()
   findings = findings_for(judge, query.ancestor, entry, group.voyage)
-  is_numbered = query.ancestor.number is not none
+  is_numbered = query.ancestor.is_numbered()
   var members: List<Member> = [
     Member { role: "Ancestor", who: :ancestor, entry, findings, is_numbered },
   ]
@@ -323,7 +323,7 @@ fn relative(
   proof scores_are_clues(scores, group.voyage, group.ancestor_line, query, judge)
   losses = scores.losses(index, group.relative_lines)
   proof losses_are_clues(losses, index, scores, group, query, judge)
-  prove scores.given[index] is none or every loss in losses { loss is none }
+  prove scores.numbered[index] is none or every loss in losses { loss is none }
   rivals = rivals_among(losses, group)
   line = group.relative_lines[index] else return Member {
     role,
@@ -336,7 +336,7 @@ fn relative(
   (kin, entry) = (query.relatives[index], group.voyage.entries[line])
   findings = findings_for(judge, kin.person, entry, group.voyage)
   ties = ties_for(index, entry, group, query, judge)
-  Member { role, who, entry, findings, ties, rivals, is_numbered: kin.person.number is not none }
+  Member { role, who, entry, findings, ties, rivals, is_numbered: kin.person.is_numbered() }
 }
 
 // The ties with the ancestor, and then those with the father or the husband.
@@ -352,9 +352,9 @@ fn ties_for(
 
   (relation, register) = (query.relatives[who].relation, group.voyage.entries)
   ties = tie_observations(judge, relation, entry, group.ancestor(), register)
-  man = query.man_for(who) else return ties
-  his = group.relative(man) else return ties
-  ties + pair_observations(judge, relation, entry, query.relatives[man].relation, his, register)
+  head = query.head_for(who) else return ties
+  his = group.relative(head) else return ties
+  ties + pair_observations(judge, relation, entry, query.relatives[head].relation, his, register)
 }
 
 fn rivals_among(losses: [Int?], group: Group) -> List<Int> {

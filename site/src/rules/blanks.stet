@@ -64,16 +64,16 @@ pub proof fn a_blank_parts_no_pair(
   tie: Tie,
   relation: Relation,
   relative: Entry,
-  man: Entry,
+  head: Entry,
   register: [Entry],
   field: Field,
 ) {
-  require judge.pair_tie(tie, relation, relative, man, register) != :conflicts
+  require judge.pair_tie(tie, relation, relative, head, register) != :conflicts
   claim every own in [erased(relative, field), Entry { ..relative, remark: none }] {
-    judge.pair_tie(tie, relation, own, man, register) != :conflicts
+    judge.pair_tie(tie, relation, own, head, register) != :conflicts
   }
 
-  claim every his in [erased(man, field), Entry { ..man, remark: none }] {
+  claim every his in [erased(head, field), Entry { ..head, remark: none }] {
     judge.pair_tie(tie, relation, relative, his, register) != :conflicts
   }
 }
@@ -179,9 +179,9 @@ pub proof fn only_conflicts_count_against(
     judge.tie(tie, relation, entry, ancestor, register) == :conflicts
   }
 
-  claim every man: Entry {
-    judge.pairing(relation, entry, man, register) >= 0 or any tie: Tie {
-      judge.pair_tie(tie, relation, entry, man, register) == :conflicts
+  claim every head: Entry {
+    judge.pairing(relation, entry, head, register) >= 0 or any tie: Tie {
+      judge.pair_tie(tie, relation, entry, head, register) == :conflicts
     }
   }
 }

@@ -47,38 +47,40 @@ pub spec fn relative_clues(
 
 // Whether one relative is compared with the other, who has to be the story's only father or
 // husband.
-pub spec fn is_paired_with(query: Query, who: Size, man: Size) -> Bool {
-  (some(kin), some(he)) = (query.relatives.get(who), query.relatives.get(man)) else return false
+pub spec fn is_paired_with(query: Query, who: Size, head: Size) -> Bool {
+  (some(kin), some(he)) = (query.relatives.get(who), query.relatives.get(head)) else return false
   ((kin.relation is :mother | :brother | :sister and he.relation == :father)
       or (kin.relation is :son | :daughter and he.relation == :husband))
-    and every other, second in query.relatives { other == man or second.relation != he.relation }
+    and every other, second in query.relatives { other == head or second.relation != he.relation }
 }
 
-// The verdict that a pair would get if the relative were the ancestor, and the man her husband or
+// The verdict that a pair would get if the relative were the ancestor, and the head her husband or
 // their father.
 pub spec fn pair_verdict(
   judge: Judge,
   tie: Tie,
   relation: Relation,
   relative: Entry,
-  man: Entry,
+  head: Entry,
   register: [Entry],
 ) -> Verdict {
   if tie is not :fathers | :generation | :remark { return :unknown }
-  judge.tie(tie, if relation == :mother { :husband } else { :father }, man, relative, register)
+  judge.tie(tie, if relation == :mother { :husband } else { :father }, head, relative, register)
 }
 
 pub spec fn pair_clues(
   judge: Judge,
   relation: Relation,
   relative: Entry,
-  man: Entry,
+  head: Entry,
   register: [Entry],
 ) -> Int {
-  Tie.all.sum(tie => tie.weight.points(pair_verdict(judge, tie, relation, relative, man, register)))
+  Tie.all.sum(
+    tie => tie.weight.points(pair_verdict(judge, tie, relation, relative, head, register))
+  )
 }
 
-// A relative's whole score for a seat, when the others have `seats`. Nobody is compared with a man
+// A relative's whole score for a seat, when the others have `seats`. Nobody is compared with a head
 // who's missing.
 pub spec fn whole_score(
   judge: Judge,
@@ -93,8 +95,8 @@ pub spec fn whole_score(
 
   kin = query.relatives[who]
   relative_clues(judge, kin, voyage, ancestor, seat)
-    + if query.man_for(who) is some(man)
-        and seats[man] is some(his)
+    + if query.head_for(who) is some(head)
+        and seats[head] is some(his)
         and his < voyage.entries.size
         and seat is some(line)
         and line < voyage.entries.size {

@@ -5,7 +5,7 @@ import ./register { Bond, Entry, Port, Relation, Remark, Sex, Voyage, Year, birt
 import ./years { Age, Span }
 
 // What's remembered of one traveler. `ruled_out` has the numbers of entries that aren't them, and
-// `number` is that of the entry that they have to have.
+// one who's numbered has to have the entry with their `number`.
 pub data Person {
   name: Name? = none,
   father: Name? = none,
@@ -102,6 +102,8 @@ pub fn Person.knows(self, field: Field) -> Bool {
   }
 }
 
+pub fn Person.is_numbered(self) -> Bool { @number is not none }
+
 // Whether the entry can't be theirs, however well it fits.
 pub fn Person.excludes(self, entry: Entry) -> Bool {
   @ruled_out.has(entry.number) or (@number is some(own) and own != entry.number)
@@ -166,15 +168,16 @@ pub fn Judge.kinship(
   Tie.all.sum(tie => tie.weight.points(@tie(tie, relation, relative, ancestor, register)))
 }
 
-// The man whom a relative is compared with, as well as with the ancestor.
-pub table paired_man(relation: Relation) -> Relation? {
+// A head is a father or a husband whom other relatives are compared with, as well as with the
+// ancestor. This says which of the two, if either, is a relative's head.
+pub table head_of(relation: Relation) -> Relation? {
   :mother or :brother or :sister => :father
   :son or :daughter              => :husband
   _                              => none
 }
 
-// What that man is to the relative.
-pub fn man_to(relation: Relation) -> Relation {
+// What their head is to the relative.
+pub fn head_to(relation: Relation) -> Relation {
   if relation == :mother { :husband } else { :father }
 }
 
@@ -185,21 +188,21 @@ pub fn Judge.pair_tie(
   tie: Tie,
   relation: Relation,
   relative: Entry,
-  man: Entry,
+  head: Entry,
   register: [Entry],
 ) -> Verdict {
   if tie is :neighbors | :districts { return :unknown }
-  @tie(tie, man_to(relation), man, relative, register)
+  @tie(tie, head_to(relation), head, relative, register)
 }
 
 pub fn Judge.pairing(
   self,
   relation: Relation,
   relative: Entry,
-  man: Entry,
+  head: Entry,
   register: [Entry],
 ) -> Int {
-  Tie.all.sum(tie => tie.weight.points(@pair_tie(tie, relation, relative, man, register)))
+  Tie.all.sum(tie => tie.weight.points(@pair_tie(tie, relation, relative, head, register)))
 }
 
 pub fn Judge.arrival(self, remembered: Span?, voyage: Voyage) -> Verdict {

@@ -9,35 +9,36 @@ import ./seating {
 
 part proofs/family
 
-// What a relative gains or loses beside a man, by his line and then by theirs.
+// What a relative gains or loses beside a head, by his line and then by theirs.
 pub type PairPoints = Frozen<List<List<Int>>>
 
-// `man` is the relative whom another is compared with.
-pub data Pair { man: Size, points: PairPoints }
+// `head` is the father or the husband whom a relative is compared with.
+pub data Pair { head: Size, points: PairPoints }
 
 // `alone` has what each line is worth to each relative, apart from their pair. That may be below 0.
-// `given` has the line that a relative has to have whatever it scores, which is their only offer.
-pub data Scores { alone: List<Offers>, pairs: List<Pair?>, given: List<Size?>, line_count: Size }
+// `numbered` has the line of each relative whose entry number was given. That's their only offer,
+// and they have it whatever it scores.
+pub data Scores { alone: List<Offers>, pairs: List<Pair?>, numbered: List<Size?>, line_count: Size }
   where alone.size == pairs.size <= max_relatives
-    and given.size == alone.size
+    and numbered.size == alone.size
     and (every offers in alone { offers.size == line_count })
-    and (every who, seat in given {
+    and (every who, seat in numbered {
       if seat is some(own) {
         own < line_count
           and (every line, offer in alone[who] { (offer is not none) == (line == own) })
-          and every other in 0..given.size { other == who or given[other] != own }
+          and every other in 0..numbered.size { other == who or numbered[other] != own }
       }
     })
     and every pair in pairs {
       if pair is some(it) {
-        pairs.get(it.man) is some(none)
+        pairs.get(it.head) is some(none)
           and it.points.size == line_count
           and every row in it.points { row.size == line_count }
       }
     }
 
 // Whether anyone is compared with this relative.
-pub fn Scores.is_man(self, who: Size) -> Bool { @pairs.any(pair => pair?.man == who) }
+pub fn Scores.is_head(self, who: Size) -> Bool { @pairs.any(pair => pair?.head == who) }
 
 // A relative's whole score for a seat, when the others have `seats`. Having none is worth nothing.
 pub spec fn Scores.score(self, who: Size, seat: Size?, seats: [Size?]) -> Int {
@@ -47,7 +48,7 @@ pub spec fn Scores.score(self, who: Size, seat: Size?, seats: [Size?]) -> Int {
     + if seat is some(line)
         and line < @line_count
         and @pairs[who] is some(pair)
-        and seats[pair.man] is some(his)
+        and seats[pair.head] is some(his)
         and his < @line_count {
           pair.points[his][line]
         } else {
@@ -65,7 +66,7 @@ pub spec fn Scores.is_open(self, who: Size, line: Size, seats: [Size?]) -> Bool 
   who < @alone.size == seats.size
     and line < @line_count
     and @alone[who][line] is not none
-    and (@score(who, line, seats) >= 0 or @given[who] is not none)
+    and (@score(who, line, seats) >= 0 or @numbered[who] is not none)
 }
 
 // Whether the relatives could have these lines: all different, with every line that was given, and
@@ -76,19 +77,19 @@ pub spec fn Scores.allows(self, seats: [Size?]) -> Bool {
       @is_open(who, line, seats)
         and every other in 0..seats.size { other == who or seats[other] != line }
     } else {
-      @given[who] is none
+      @numbered[who] is none
     }
   }
 }
 
-// Whether the seating is allowed and has just its scores, and only a man goes without a free line
+// Whether the seating is allowed and has just its scores, and only a head goes without a free line
 // that could be his.
 pub spec fn Scores.is_fair(self, seating: Seating) -> Bool {
   @allows(seating.lines)
     and seating.points == @total(seating.lines)
     and every who, seat in seating.lines {
       every line in 0..@line_count {
-        if seat is none and not @is_man(who) and @is_open(who, line, seating.lines) {
+        if seat is none and not @is_head(who) and @is_open(who, line, seating.lines) {
           seating.lines.has(line)
         }
       }
@@ -103,19 +104,19 @@ pub spec fn Scores.is_no_better(self, seats: [Size?], best: Seating) -> Bool {
     or (best.points == @total(seats) and seated_count(best.lines) >= seated_count(seats))
 }
 
-// The line of the man whom this relative is compared with, if there's such a man and he has one.
-fn Scores.man_line(self, who: Size, seats: [Size?]) -> Size? { seats[(try @pairs[who]).man] }
+// The line of the head whom this relative is compared with, if there's such a head and he has one.
+fn Scores.head_line(self, who: Size, seats: [Size?]) -> Size? { seats[(try @pairs[who]).head] }
 
 // A relative's whole score for a line, unless there's more against it than for it and it wasn't
 // given.
-fn Scores.offer(self, who: Size, line: Size, man_line: Size?) -> Int? {
+fn Scores.offer(self, who: Size, line: Size, head_line: Size?) -> Int? {
   var points = try @alone[who][line]
-  if @pairs[who] is some(pair) and man_line is some(his) { points += pair.points[his][line] }
-  if points >= 0 or @given[who] is not none { points } else { none }
+  if @pairs[who] is some(pair) and head_line is some(his) { points += pair.points[his][line] }
+  if points >= 0 or @numbered[who] is not none { points } else { none }
 }
 
 // How many points it would cost to give the relative each line that's free, and that could be
-// theirs. Another man may bring other relatives, so for him they're all chosen afresh.
+// theirs. Another head may bring other relatives, so for him they're all chosen afresh.
 pub fn Scores.losses(self, who: Size, seats: [Size?]) -> List<Int?> {
   proved require who < seats.size and @allows(seats)
   proved require every others: List<Size?> {
@@ -124,13 +125,13 @@ pub fn Scores.losses(self, who: Size, seats: [Size?]) -> List<Int?> {
 
   claim @are_losses(result, who, seats)
 
-  (is_man, man_line) = (@is_man(who), @man_line(who, seats))
+  (is_head, head_line) = (@is_head(who), @head_line(who, seats))
   most = @best().points
   List.filled_by(@line_count, line => {
     if seats.has(line) { return none }
-    points = try @offer(who, line, man_line)
-    if is_man { return most - @best_with(who, line).points }
-    (try @offer(who, try seats[who], man_line)) - points
+    points = try @offer(who, line, head_line)
+    if is_head { return most - @best_with(who, line).points }
+    (try @offer(who, try seats[who], head_line)) - points
   })
 }
 
@@ -140,7 +141,7 @@ pub spec fn Scores.are_losses(self, losses: [Int?], who: Size, seats: [Size?]) -
   losses.size == @line_count and every line, loss in losses {
     if seats.has(line) or not @is_open(who, line, seats) {
       loss is none
-    } else if @is_man(who) {
+    } else if @is_head(who) {
       loss is some(points) and @is_least_loss(points, who, line, seats)
     } else if loss is some(points) {
       seats[who] is not none and points == @score(who, seats[who], seats) - @score(who, line, seats)
@@ -150,15 +151,15 @@ pub spec fn Scores.are_losses(self, losses: [Int?], who: Size, seats: [Size?]) -
   }
 }
 
-// Whether the best seating that gives the man this line has `loss` points fewer than `seats`.
-pub spec fn Scores.is_least_loss(self, loss: Int, man: Size, line: Size, seats: [Size?]) -> Bool {
-  require man < seats.size == @alone.size
+// Whether the best seating that gives the head this line has `loss` points fewer than `seats`.
+pub spec fn Scores.is_least_loss(self, loss: Int, head: Size, line: Size, seats: [Size?]) -> Bool {
+  require head < seats.size == @alone.size
 
   (any others: List<Size?> {
-    @allows(others) and others[man] == line and @total(seats) - @total(others) == loss
+    @allows(others) and others[head] == line and @total(seats) - @total(others) == loss
   })
     and every others: List<Size?> {
-      if @allows(others) and others[man] == line { @total(seats) - @total(others) >= loss }
+      if @allows(others) and others[head] == line { @total(seats) - @total(others) >= loss }
     }
 }
 
@@ -168,23 +169,23 @@ pub fn Scores.best(self) -> Seating {
     if @allows(seats) { @is_no_better(seats, result) }
   }
 
-  @best_around(@given)
+  @best_around(@numbered)
 }
 
-// The best seating of those that give the line to this man.
-fn Scores.best_with(self, man: Size, line: Size) -> Seating {
-  proved require man < @alone.size
+// The best seating of those that give the line to this head.
+fn Scores.best_with(self, head: Size, line: Size) -> Seating {
+  proved require head < @alone.size
     and line < @line_count
-    and @is_man(man)
-    and @offer(man, line, none) is not none
-    and not @given.has(line)
-  claim @is_fair(result) and result.lines[man] == line
+    and @is_head(head)
+    and @offer(head, line, none) is not none
+    and not @numbered.has(line)
+  claim @is_fair(result) and result.lines[head] == line
   claim every seats: List<Size?> {
-    if @allows(seats) and seats[man] == line { @is_no_better(seats, result) }
+    if @allows(seats) and seats[head] == line { @is_no_better(seats, result) }
   }
 
-  var men = @given
-  men[man] = line
+  var men = @numbered
+  men[head] = line
   @best_around(men)
 }
 
@@ -199,7 +200,7 @@ fn Scores.best_around(self, men: [Size?]) -> Seating {
   best else panic("the first way to seat the men is never passed over")
 }
 
-// Tries each line for each man from `who` on. Having none comes last, so that it loses a tie.
+// Tries each line for each head from `who` on. Having none comes last, so that it loses a tie.
 fn Scores.try_men(self, edit best: Seating?, men: [Size?], who: Size, ceilings: [Ceiling]) {
   proved require @are_men(men) and who <= men.size and @are_ceilings(ceilings)
   claim @improves(best, old best, men, who)
@@ -213,7 +214,7 @@ fn Scores.try_men(self, edit best: Seating?, men: [Size?], who: Size, ceilings: 
     return
   }
 
-  if men[who] is none and @is_man(who) {
+  if men[who] is none and @is_head(who) {
     var tried = men.list()
     for line in 0..@line_count {
       invariant every seats: List<Size?> {
@@ -241,7 +242,7 @@ fn Scores.seat_the_rest(self, men: [Size?]) -> Seating {
   proof offers_are_scores(self, men, offers)
   prove is_possible(offers, seating.lines, @line_count)
   prove @keeps(seating.lines, men, men.size)
-  prove every who, seat in @given {
+  prove every who, seat in @numbered {
     if seat is some(own) { seating.lines[who] == own }
   } by {
     prove if seat is some(own) { offers[who][own] == 0 and seating.lines.has(own) }
@@ -253,18 +254,18 @@ fn Scores.seat_the_rest(self, men: [Size?]) -> Seating {
 
 fn Scores.given_points(self, men: [Size?]) -> Int {
   proved require @are_men(men)
-  claim result == range_list(0, men.size).sum(who => @score(who, @given[who], men))
+  claim result == range_list(0, men.size).sum(who => @score(who, @numbered[who], men))
 
   var points = 0
-  for who, seat in @given {
+  for who, seat in @numbered {
     line = seat else continue
-    points += @offer(who, line, @man_line(who, men)) else panic("a given line is always on offer")
+    points += @offer(who, line, @head_line(who, men)) else panic("a given line is always on offer")
   }
 
   points
 }
 
-// Each man is offered just his own line, and nobody else is offered that. The same goes for a line
+// Each head is offered just his own line, and nobody else is offered that. The same goes for a line
 // that was given. That's offered for 0, since `best_seating` would turn down less, and its points
 // are added afterwards.
 fn Scores.offers_around(self, men: [Size?]) -> List<Offers> {
@@ -272,20 +273,20 @@ fn Scores.offers_around(self, men: [Size?]) -> List<Offers> {
   claim @are_offers_around(result, men)
 
   List.filled_by(men.size, who => {
-    (is_man, man_line) = (@is_man(who), @man_line(who, men))
-    if @given[who] is some(own) {
+    (is_head, head_line) = (@is_head(who), @head_line(who, men))
+    if @numbered[who] is some(own) {
       return List.filled_by(@line_count, line => if line == own { 0 } else { none })
     }
 
     List.filled_by(@line_count, line => {
-      if is_man and men[who] != line { return none }
-      points = try @offer(who, line, man_line)
-      if is_man or not men.has(line) { points } else { none }
+      if is_head and men[who] != line { return none }
+      points = try @offer(who, line, head_line)
+      if is_head or not men.has(line) { points } else { none }
     })
   })
 }
 
-// The most that a relative could score without their man, and beside each line that he could have.
+// The most that a relative could score without their head, and beside each line that he could have.
 data Ceiling { alone: Int?, beside: List<Int?> }
 
 fn Scores.ceiling(self, who: Size) -> Ceiling {
@@ -295,19 +296,19 @@ fn Scores.ceiling(self, who: Size) -> Ceiling {
   alone = @best_offer(who, none)
   pair = @pairs[who] else return Ceiling { alone, beside: [] }
   beside = List.filled_by(@line_count, his => {
-    if @offer(pair.man, his, none) is none { none } else { @best_offer(who, his) }
+    if @offer(pair.head, his, none) is none { none } else { @best_offer(who, his) }
   })
 
   Ceiling { alone, beside }
 }
 
-fn Scores.best_offer(self, who: Size, man_line: Size?) -> Int? {
-  proved require who < @alone.size and if man_line is some(his) { his < @line_count }
-  claim @is_most(result, who, man_line, @line_count)
+fn Scores.best_offer(self, who: Size, head_line: Size?) -> Int? {
+  proved require who < @alone.size and if head_line is some(his) { his < @line_count }
+  claim @is_most(result, who, head_line, @line_count)
 
   var best: Int? = none
   for line in 0..@line_count {
-    points = @offer(who, line, man_line) else continue
+    points = @offer(who, line, head_line) else continue
     best = max(points, best else 0)
   }
 
@@ -343,9 +344,9 @@ fn Scores.most_for(self, who: Size, men: [Size?], ceiling: Ceiling) -> Int? {
     }
   }
 
-  if @is_man(who) or @given[who] is not none {
-    return @offer(who, try men[who], @man_line(who, men))
+  if @is_head(who) or @numbered[who] is not none {
+    return @offer(who, try men[who], @head_line(who, men))
   }
 
-  if @man_line(who, men) is some(his) { ceiling.beside[his] } else { ceiling.alone }
+  if @head_line(who, men) is some(his) { ceiling.beside[his] } else { ceiling.alone }
 }

@@ -31,15 +31,15 @@ pub spec fn following(seats: [Size?], one: Size, other: Size) -> [Size?] {
 
 proof fn pairs_can_follow(first: Query, second: Query, one: Size, other: Size, who: Size) {
   require is_reordered(first, second, one, other) and who < first.relatives.size
-  claim every man: Size {
-    is_paired_with(second, who, man)
-      == is_paired_with(first, moved(who, one, other), moved(man, one, other))
+  claim every head: Size {
+    is_paired_with(second, who, head)
+      == is_paired_with(first, moved(who, one, other), moved(head, one, other))
   }
 
-  claim if second.man_for(who) is some(man) {
-    first.man_for(moved(who, one, other)) == moved(man, one, other)
+  claim if second.head_for(who) is some(head) {
+    first.head_for(moved(who, one, other)) == moved(head, one, other)
   } else {
-    first.man_for(moved(who, one, other)) is none
+    first.head_for(moved(who, one, other)) is none
   }
 }
 

@@ -5,7 +5,7 @@ import ./clues {
   has_group, may_have,
 }
 import ./evidence {
-  Field, Judge, Person, Verdict, arrival_weight, judge_port, man_to, paired_man, port_weight,
+  Field, Judge, Person, Verdict, arrival_weight, judge_port, head_to, head_of, port_weight,
 }
 import ./family { Pair, PairPoints, Scores }
 import ./register { Entry, Port, Relation, Voyage }
@@ -28,23 +28,23 @@ pub fn Query.is_blank(self) -> Bool {
   @relatives.is_empty()
     and @arrival is none
     and @port is none
-    and @ancestor.number is none
+    and not @ancestor.is_numbered()
     and not Field.all.any(field => @ancestor.knows(field))
 }
 
-// Which of the relatives this one is compared with, if any.
-pub fn Query.man_for(self, who: Size) -> Size? {
+// Which of the relatives is this one's head, if any. Neither of two fathers or two husbands is.
+pub fn Query.head_for(self, who: Size) -> Size? {
   require who < @relatives.size
-  claim every man: Size { (result == man) == is_paired_with(self, who, man) }
+  claim every head: Size { (result == head) == is_paired_with(self, who, head) }
 
-  wanted = try paired_man(@relatives[who].relation)
+  wanted = try head_of(@relatives[who].relation)
   if @relatives.count(kin => kin.relation == wanted) > 1 { return none }
   @relatives.find_where(kin => kin.relation == wanted)
 }
 
 // Whether anyone is compared with this relative.
-pub spec fn Query.is_man(self, man: Size) -> Bool {
-  any who in 0..@relatives.size { is_paired_with(self, who, man) }
+pub spec fn Query.is_head(self, head: Size) -> Bool {
+  any who in 0..@relatives.size { is_paired_with(self, who, head) }
 }
 
 // The entries that might be the travelers. A group holds just one voyage, and its people are lines
@@ -126,7 +126,7 @@ pub fn search(voyages: [Frozen<Voyage>], query: Query, judge: Judge) -> List<Gro
       invariant if are_different(voyages) { have_different_ancestors(groups) }
 
       group = best_group(voyage, line, query, fits, pairs, judge) else continue
-      if group.points > 0 or query.ancestor.number is not none { groups.push(group) }
+      if group.points > 0 or query.ancestor.is_numbered() { groups.push(group) }
     }
   }
 
@@ -166,14 +166,14 @@ pub spec fn Group.is_plausible(self, query: Query, judge: Judge) -> Bool {
 }
 
 // A relative is missing only if each entry that's left is ruled out, or has more against it than
-// for it. A man whom others are compared with may also be missing for their sake.
+// for it. A head may also be missing for the others' sake.
 pub spec fn Group.misses_nobody(self, query: Query, judge: Judge) -> Bool {
   opaque
 
   @relative_lines.size == query.relatives.size and every who, seat in @relative_lines {
     every line in 0..@voyage.entries.size {
       if seat is none
-          and not query.is_man(who)
+          and not query.is_head(who)
           and is_open_to(who, line, @relative_lines, @voyage, @ancestor_line, query, judge) {
         @relative_lines.has(line)
       }
@@ -263,19 +263,19 @@ fn best_group(
 
   ancestor = voyage.entries[line]
   if query.ancestor.excludes(ancestor) { return none }
-  given = try given_lines(voyage, line, query)
+  numbered = try numbered_lines(voyage, line, query)
 
   // Relatives can make up for other conflicts. If they always could for a name too, any large
   // household would come before the one entry that has the ancestor's name.
   fit = judge.fit(query.ancestor, ancestor, voyage.year)
   if fit < 0
-      and query.ancestor.number is none
+      and not query.ancestor.is_numbered()
       and judge.field(:name, query.ancestor, ancestor, voyage.year) == :conflicts
       and not has_voucher(voyage, line, query, fits, judge) {
     return none
   }
 
-  scores = scores_with(voyage, line, query, fits, pairs, given, judge)
+  scores = scores_with(voyage, line, query, fits, pairs, numbered, judge)
   seating = scores.best()
   proof scores_are_clues(scores, voyage, line, query, judge)
   points = fit + seating.points + voyage_points(voyage, query, judge)
@@ -283,10 +283,11 @@ fn best_group(
 }
 
 // The line of each relative who has a number. Gives none if one of them can't have theirs.
-fn given_lines(voyage: Voyage, ancestor_line: Size, query: Query) -> List<Size?>? {
+fn numbered_lines(voyage: Voyage, ancestor_line: Size, query: Query) -> List<Size?>? {
   proved require ancestor_line < voyage.entries.size
-  claim if result is some(given) {
-    given.size == query.relatives.size and are_given(given, voyage, ancestor_line, query)
+  claim if result is some(numbered) {
+    numbered.size == query.relatives.size
+      and are_numbered_lines(numbered, voyage, ancestor_line, query)
   } else {
     every seats: List<Size?> {
       every judge: Judge {
@@ -295,21 +296,24 @@ fn given_lines(voyage: Voyage, ancestor_line: Size, query: Query) -> List<Size?>
     }
   }
 
-  var given = List<Size?>()
+  var numbered = List<Size?>()
   for who, kin in query.relatives {
-    invariant given.size == who and are_given(given, voyage, ancestor_line, query)
+    invariant numbered.size == who and are_numbered_lines(numbered, voyage, ancestor_line, query)
 
     number = kin.person.number else {
-      given.push(none)
+      numbered.push(none)
       continue
     }
 
     line = try voyage.entries.find_where(entry => entry.number == number)
-    if line == ancestor_line or given.has(line) or kin.person.ruled_out.has(number) { return none }
-    given.push(line)
+    if line == ancestor_line or numbered.has(line) or kin.person.ruled_out.has(number) {
+      return none
+    }
+
+    numbered.push(line)
   }
 
-  given
+  numbered
 }
 
 // What each line is worth to each relative, when the ancestor has `line`.
@@ -319,7 +323,7 @@ fn scores_with(
   query: Query,
   fits: [Fits],
   pairs: [Pair?],
-  take given: List<Size?>,
+  take numbered: List<Size?>,
   judge: Judge,
 ) -> Scores {
   proved require line < voyage.entries.size and fits.size == query.relatives.size
@@ -328,14 +332,15 @@ fn scores_with(
   }
 
   proved require are_pairs(pairs, voyage, query, judge)
-  proved require given.size == query.relatives.size and are_given(given, voyage, line, query)
+  proved require numbered.size == query.relatives.size
+    and are_numbered_lines(numbered, voyage, line, query)
   claim are_scores(result, voyage, line, query, judge)
 
   alone = List.filled_by(
     fits.size,
     who => offers_to(query.relatives[who].relation, fits[who].offers, voyage, line, judge),
   )
-  Scores { alone, pairs: pairs.list(), given, line_count: voyage.entries.size }
+  Scores { alone, pairs: pairs.list(), numbered, line_count: voyage.entries.size }
 }
 
 // The scores that the group was chosen by.
@@ -344,8 +349,16 @@ pub fn Group.scores(self, query: Query, judge: Judge) -> Scores {
   claim are_scores(result, @voyage, @ancestor_line, query, judge)
 
   fits = query.relatives.map(kin => own_fits(kin.person, @voyage, judge))
-  given = given_lines(@voyage, @ancestor_line, query) else panic("the group has those lines")
-  scores_with(@voyage, @ancestor_line, query, fits, pairs_on(@voyage, query, judge), given, judge)
+  numbered = numbered_lines(@voyage, @ancestor_line, query) else panic("the group has those lines")
+  scores_with(
+    @voyage,
+    @ancestor_line,
+    query,
+    fits,
+    pairs_on(@voyage, query, judge),
+    numbered,
+    judge,
+  )
 }
 
 // What any two lines would score as each of the story's pairs. That's the same whoever the ancestor
@@ -362,15 +375,15 @@ fn pairs_on(voyage: Voyage, query: Query, judge: Judge) -> List<Pair?> {
       are_pair_points(points, if bond == :husband { :mother } else { :son }, voyage.entries, judge)
     }
 
-    man = query.man_for(who) else {
+    head = query.head_for(who) else {
       pairs.push(none)
       continue
     }
 
-    bond = man_to(kin.relation)
+    bond = head_to(kin.relation)
     points = tables.get(bond) else pair_points(kin.relation, voyage.entries, judge)
     tables[bond] = points
-    pairs.push(Pair { man, points })
+    pairs.push(Pair { head, points })
   }
 
   pairs
@@ -398,7 +411,8 @@ fn has_voucher(voyage: Voyage, line: Size, query: Query, fits: [Fits], judge: Ju
     for other, entry in voyage.entries {
       if other == line or fits[who].names[other] != :agrees { continue }
       fit = fits[who].offers[other] else continue
-      if kin.person.number is none and query.relatives.any(it => it.person.number == entry.number) {
+      if not kin.person.is_numbered()
+          and query.relatives.any(it => it.person.number == entry.number) {
         continue
       }
 

@@ -141,16 +141,16 @@ fn has_conflict(person: Person, entry: Entry) -> Bool {
 fn conflicts_in_a_pair(who: Size, entry: Entry, group: Group, query: Query) -> Bool {
   for other, kin in query.relatives {
     found = group.voyage.entries[group.relative_lines[other] else continue]
-    (relation, relative, man) = if query.man_for(who) == other {
+    (relation, relative, head) = if query.head_for(who) == other {
       (query.relatives[who].relation, entry, found)
-    } else if query.man_for(other) == who {
+    } else if query.head_for(other) == who {
       (kin.relation, found, entry)
     } else {
       continue
     }
 
     if Tie.all.any(
-      tie => judge().pair_tie(tie, relation, relative, man, group.voyage.entries) == :conflicts
+      tie => judge().pair_tie(tie, relation, relative, head, group.voyage.entries) == :conflicts
     ) {
       return true
     }
@@ -228,14 +228,14 @@ fn slow_merit(kin: [Kin], seats: [Size?], ancestor: Entry, entries: [Entry]) -> 
     if kin[who].person.ruled_out.has(entry.number) { return none }
     var score = judge().fit(kin[who].person, entry, 1872)
       + judge().kinship(relation, entry, ancestor, entries)
-    for man, his in seats {
-      is_pair = match kin[man].relation {
+    for head, his in seats {
+      is_pair = match kin[head].relation {
         :father => relation is :mother | :brother | :sister
         :husband => relation is :son | :daughter
         else => false
       }
 
-      if is_pair and his is some(line) and kin.count(it => it.relation == kin[man].relation) == 1 {
+      if is_pair and his is some(line) and kin.count(it => it.relation == kin[head].relation) == 1 {
         he = if relation == :mother { Relation.husband } else { Relation.father }
         score += [Tie.fathers, Tie.generation, Tie.remark].sum(
           tie => tie.weight.points(judge().tie(tie, he, entries[line], entry, entries))

@@ -18,6 +18,6 @@ proof fn losses_are_clues(
       == (not group.relative_lines.has(line) and is_near(line, who, group, query, judge))
   } by {
     scores_are_clues(scores, group.voyage, group.ancestor_line, query, judge)
-    cases query.is_man(who)
+    cases query.is_head(who)
   }
 }

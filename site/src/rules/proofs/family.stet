@@ -4,10 +4,10 @@ part of family
 // be his.
 spec fn Scores.are_men(self, men: [Size?]) -> Bool {
   men.size == @alone.size and every who, seat in men {
-    if @given[who] is not none {
-      seat == @given[who]
+    if @numbered[who] is not none {
+      seat == @numbered[who]
     } else if seat is some(line) {
-      @is_man(who)
+      @is_head(who)
         and line < @line_count
         and @alone[who][line] is some(points)
         and points >= 0
@@ -19,7 +19,7 @@ spec fn Scores.are_men(self, men: [Size?]) -> Bool {
 // Whether the men who have a line keep it, and those before `settled` who have none stay without.
 spec fn Scores.keeps(self, seats: [Size?], men: [Size?], settled: Size) -> Bool {
   seats.size == men.size and every who in 0..men.size {
-    if @is_man(who) and (who < settled or men[who] is not none) { seats[who] == men[who] }
+    if @is_head(who) and (who < settled or men[who] is not none) { seats[who] == men[who] }
   }
 }
 
@@ -49,15 +49,15 @@ spec fn Scores.improves(
 }
 
 // Whether no line before `end` offers the relative more than `most`, or anything if that's none.
-spec fn Scores.is_most(self, most: Int?, who: Size, man_line: Size?, end: Size) -> Bool {
+spec fn Scores.is_most(self, most: Int?, who: Size, head_line: Size?, end: Size) -> Bool {
   require who < @alone.size
     and end <= @line_count
-    and if man_line is some(his) { his < @line_count }
+    and if head_line is some(his) { his < @line_count }
 
   (if most is some(points) { points >= 0 }) and every line in 0..end {
     if @alone[who][line] is some(own) {
       points = own
-        + if @pairs[who] is some(pair) and man_line is some(his) {
+        + if @pairs[who] is some(pair) and head_line is some(his) {
           pair.points[his][line]
         } else {
           0
@@ -74,7 +74,8 @@ spec fn Scores.is_ceiling(self, ceiling: Ceiling, who: Size) -> Bool {
   @is_most(ceiling.alone, who, none, @line_count)
     and if @pairs[who] is some(pair) {
       ceiling.beside.size == @line_count and every his in 0..@line_count {
-        if @alone[pair.man][his] is some(points) and (points >= 0 or @given[pair.man] is not none) {
+        if @alone[pair.head][his] is some(points)
+            and (points >= 0 or @numbered[pair.head] is not none) {
           @is_most(ceiling.beside[his], who, his, @line_count)
         }
       }
@@ -90,19 +91,19 @@ spec fn Scores.are_offers_around(self, offers: [Offers], men: [Size?]) -> Bool {
     row.size == @line_count and every line, offer in row {
       (offer is not none)
           == (@is_open(who, line, men)
-            and if @is_man(who) or @given[who] is not none {
+            and if @is_head(who) or @numbered[who] is not none {
               men[who] == line
             } else {
               not men.has(line)
             })
         and if offer is some(points) {
-          points == if @given[who] is none { @score(who, line, men) } else { 0 }
+          points == if @numbered[who] is none { @score(who, line, men) } else { 0 }
         }
     }
   }
 }
 
-// A score depends on nobody else's line but a man's.
+// A score depends on nobody else's line but a head's.
 proof fn only_the_men_matter(scores: Scores, men: [Size?], seats: [Size?]) {
   require scores.are_men(men) and scores.keeps(seats, men, men.size)
   claim every who in 0..men.size {
@@ -120,7 +121,7 @@ proof fn offers_are_scores(scores: Scores, men: [Size?], offers: [Offers]) {
     if scores.keeps(seats, men, men.size) {
       scores.allows(seats)
         == (is_possible(offers, seats, scores.line_count)
-          and every who, seat in seats { seat is not none or scores.given[who] is none })
+          and every who, seat in seats { seat is not none or scores.numbered[who] is none })
     }
   }
 
@@ -128,7 +129,7 @@ proof fn offers_are_scores(scores: Scores, men: [Size?], offers: [Offers]) {
     if scores.keeps(seats, men, men.size) and scores.allows(seats) {
       scores.total(seats)
         == total_points(offers, seats)
-          + range_list(0, men.size).sum(who => scores.score(who, scores.given[who], men))
+          + range_list(0, men.size).sum(who => scores.score(who, scores.numbered[who], men))
     }
   } by {
     only_the_men_matter(scores, men, seats)

@@ -15,7 +15,7 @@ spec fn are_pair_points(
 
 spec fn is_pair(pair: Pair?, who: Size, voyage: Voyage, query: Query, judge: Judge) -> Bool {
   who < query.relatives.size
-    and pair?.man == query.man_for(who)
+    and pair?.head == query.head_for(who)
     and if pair is some(it) {
       are_pair_points(it.points, query.relatives[who].relation, voyage.entries, judge)
     }
@@ -28,12 +28,17 @@ spec fn are_pairs(pairs: [Pair?], voyage: Voyage, query: Query, judge: Judge) ->
 
 // Whether, of the first relatives, just those who have a number have a line, each a different one
 // that's left for them.
-spec fn are_given(given: [Size?], voyage: Voyage, ancestor_line: Size, query: Query) -> Bool {
-  given.size <= query.relatives.size and every who, seat in given {
+spec fn are_numbered_lines(
+  numbered: [Size?],
+  voyage: Voyage,
+  ancestor_line: Size,
+  query: Query,
+) -> Bool {
+  numbered.size <= query.relatives.size and every who, seat in numbered {
     (seat is none) == (query.relatives[who].person.number is none)
       and if seat is some(line) {
         is_left_for(query.relatives[who], line, voyage, ancestor_line)
-          and every other in 0..given.size { other == who or given[other] != line }
+          and every other in 0..numbered.size { other == who or numbered[other] != line }
       }
   }
 }
@@ -48,7 +53,7 @@ pub spec fn are_scores(
 ) -> Bool {
   line < voyage.entries.size == scores.line_count
     and are_pairs(scores.pairs, voyage, query, judge)
-    and are_given(scores.given, voyage, line, query)
+    and are_numbered_lines(scores.numbered, voyage, line, query)
     and every who, kin in query.relatives {
       every other, offer in scores.alone[who] {
         (offer is not none) == is_left_for(kin, other, voyage, line)
@@ -70,7 +75,7 @@ pub proof fn scores_are_clues(
   require are_scores(scores, voyage, line, query, judge)
 
   spec ancestor = voyage.entries[line]
-  claim every who in 0..query.relatives.size { scores.is_man(who) == query.is_man(who) }
+  claim every who in 0..query.relatives.size { scores.is_head(who) == query.is_head(who) }
   claim every seats: List<Size?> {
     every who in 0..query.relatives.size {
       every other in 0..voyage.entries.size {
