@@ -1,7 +1,7 @@
-// Seats a family in which some relatives' points depend on which line the father or the husband
-// has. Once those men are seated, everyone else's points are fixed, which is what `best_seating`
-// needs. So this tries each way to seat the men. A relative whose line was given is seated with
-// them, and never moves.
+// Seats a family on one register. `best_seating` can't do that alone, since a relative's points may
+// depend on which line their head has, and a numbered relative has their line whatever it scores.
+// So the heads and the numbered relatives are seated first, and are called the anchors. This tries
+// each way to seat those, and has `best_seating` seat the rest around them.
 import ./seating {
   Offers, Seating, best_seating, is_possible, max_relatives, seat_points, seated_count,
   total_points,
@@ -40,6 +40,10 @@ pub data Scores { alone: List<Offers>, pairs: List<Pair?>, numbered: List<Size?>
 // Whether anyone is compared with this relative.
 pub fn Scores.is_head(self, who: Size) -> Bool { @pairs.any(pair => pair?.head == who) }
 
+fn Scores.is_numbered(self, who: Size) -> Bool { @numbered[who] is not none }
+
+fn Scores.is_anchor(self, who: Size) -> Bool { @is_numbered(who) or @is_head(who) }
+
 // A relative's whole score for a seat, when the others have `seats`. Having none is worth nothing.
 pub spec fn Scores.score(self, who: Size, seat: Size?, seats: [Size?]) -> Int {
   require who < @alone.size == seats.size
@@ -69,8 +73,8 @@ pub spec fn Scores.is_open(self, who: Size, line: Size, seats: [Size?]) -> Bool 
     and (@score(who, line, seats) >= 0 or @numbered[who] is not none)
 }
 
-// Whether the relatives could have these lines: all different, with every line that was given, and
-// no other scoring below 0.
+// Whether the relatives could have these lines: all different, with each numbered relative on
+// their own, and no other scoring below 0.
 pub spec fn Scores.allows(self, seats: [Size?]) -> Bool {
   seats.size == @alone.size and every who, seat in seats {
     if seat is some(line) {
@@ -104,15 +108,15 @@ pub spec fn Scores.is_no_better(self, seats: [Size?], best: Seating) -> Bool {
     or (best.points == @total(seats) and seated_count(best.lines) >= seated_count(seats))
 }
 
-// The line of the head whom this relative is compared with, if there's such a head and he has one.
+// The line of this relative's head, if they have a head and he has a line.
 fn Scores.head_line(self, who: Size, seats: [Size?]) -> Size? { seats[(try @pairs[who]).head] }
 
-// A relative's whole score for a line, unless there's more against it than for it and it wasn't
-// given.
+// A relative's whole score for a line, unless there's more against it than for it and they aren't
+// numbered.
 fn Scores.offer(self, who: Size, line: Size, head_line: Size?) -> Int? {
   var points = try @alone[who][line]
   if @pairs[who] is some(pair) and head_line is some(his) { points += pair.points[his][line] }
-  if points >= 0 or @numbered[who] is not none { points } else { none }
+  if points >= 0 or @is_numbered(who) { points } else { none }
 }
 
 // How many points it would cost to give the relative each line that's free, and that could be
@@ -184,104 +188,102 @@ fn Scores.best_with(self, head: Size, line: Size) -> Seating {
     if @allows(seats) and seats[head] == line { @is_no_better(seats, result) }
   }
 
-  var men = @numbered
-  men[head] = line
-  @best_around(men)
+  var anchors = @numbered
+  anchors[head] = line
+  @best_around(anchors)
 }
 
-// Whoever has a line in `men` keeps it. That starts with the lines that were given.
-fn Scores.best_around(self, men: [Size?]) -> Seating {
-  proved require @are_men(men)
-  claim @is_fair(result) and @keeps(result.lines, men, 0)
-  claim @is_best(result, men, 0)
+// The best seating in which whoever has a line in `anchors` keeps it.
+fn Scores.best_around(self, anchors: [Size?]) -> Seating {
+  proved require @are_anchors(anchors)
+  claim @is_fair(result) and @keeps(result.lines, anchors, 0)
+  claim @is_best(result, anchors, 0)
 
   var best: Seating? = none
-  @try_men(edit best, men, 0, List.filled_by(men.size, who => @ceiling(who)))
-  best else panic("the first way to seat the men is never passed over")
+  @try_heads(edit best, anchors, 0, List.filled_by(anchors.size, who => @ceiling(who)))
+  best else panic("the first way to seat the anchors is never passed over")
 }
 
-// Tries each line for each head from `who` on. Having none comes last, so that it loses a tie.
-fn Scores.try_men(self, edit best: Seating?, men: [Size?], who: Size, ceilings: [Ceiling]) {
-  proved require @are_men(men) and who <= men.size and @are_ceilings(ceilings)
-  claim @improves(best, old best, men, who)
-  claim best is some(found) and @is_best(found, men, who)
+// Tries each line for each head from `who` on who hasn't one yet. Having none comes last, so that
+// it loses a tie.
+fn Scores.try_heads(self, edit best: Seating?, anchors: [Size?], who: Size, ceilings: [Ceiling]) {
+  proved require @are_anchors(anchors) and who <= anchors.size and @are_ceilings(ceilings)
+  claim @improves(best, old best, anchors, who)
+  claim best is some(found) and @is_best(found, anchors, who)
 
-  if who == men.size {
-    if best is some(found) and not @could_beat(found, men, ceilings) { return }
-    seating = @seat_the_rest(men)
+  if who == anchors.size {
+    if best is some(found) and not @could_beat(found, anchors, ceilings) { return }
+    seating = @seat_the_rest(anchors)
     if best is some(found) and seating.merit() <= found.merit() { return }
     best = seating
     return
   }
 
-  if men[who] is none and @is_head(who) {
-    var tried = men.list()
+  if anchors[who] is none and @is_head(who) {
+    var tried = anchors.list()
     for line in 0..@line_count {
       invariant every seats: List<Size?> {
-        if @allows(seats) and @keeps(seats, men, who) and seats[who] is some(his) and his < line {
+        if @allows(seats)
+            and @keeps(seats, anchors, who)
+            and seats[who] is some(his)
+            and his < line {
           best is some(found) and @is_no_better(seats, found)
         }
       }
 
-      if @offer(who, line, none) is none or men.has(line) { continue }
+      if @offer(who, line, none) is none or anchors.has(line) { continue }
       tried[who] = line
-      @try_men(edit best, tried, who + 1, ceilings)
+      @try_heads(edit best, tried, who + 1, ceilings)
     }
   }
 
-  @try_men(edit best, men, who + 1, ceilings)
+  @try_heads(edit best, anchors, who + 1, ceilings)
 }
 
-fn Scores.seat_the_rest(self, men: [Size?]) -> Seating {
-  proved require @are_men(men)
-  claim @is_fair(result) and @keeps(result.lines, men, men.size)
-  claim @is_best(result, men, men.size)
+fn Scores.seat_the_rest(self, anchors: [Size?]) -> Seating {
+  proved require @are_anchors(anchors)
+  claim @is_fair(result) and @keeps(result.lines, anchors, anchors.size)
+  claim @is_best(result, anchors, anchors.size)
 
-  offers = @offers_around(men)
-  seating = best_seating(offers, @line_count)
-  proof offers_are_scores(self, men, offers)
-  prove is_possible(offers, seating.lines, @line_count)
-  prove @keeps(seating.lines, men, men.size)
-  prove every who, seat in @numbered {
-    if seat is some(own) { seating.lines[who] == own }
-  } by {
-    prove if seat is some(own) { offers[who][own] == 0 and seating.lines.has(own) }
-  }
+  offers = @offers_around(anchors)
+  rest = best_seating(offers, @line_count)
+  lines = List.filled_by(anchors.size, who => if @is_anchor(who) {
+    anchors[who]
+  } else {
+    rest.lines[who]
+  })
 
-  prove @allows(seating.lines)
-  seating.plus(@given_points(men))
+  prove is_possible(offers, rest.lines, @line_count)
+  prove @keeps(lines, anchors, anchors.size) and @without_anchors(lines) == rest.lines
+  proof offers_are_scores(self, anchors, offers)
+  prove @allows(lines)
+  Seating(lines, @points_of(anchors) + rest.points)
 }
 
-fn Scores.given_points(self, men: [Size?]) -> Int {
-  proved require @are_men(men)
-  claim result == range_list(0, men.size).sum(who => @score(who, @numbered[who], men))
+fn Scores.points_of(self, seats: [Size?]) -> Int {
+  proved require @allows(seats)
+  claim result == @total(seats)
 
   var points = 0
-  for who, seat in @numbered {
+  for who, seat in seats {
     line = seat else continue
-    points += @offer(who, line, @head_line(who, men)) else panic("a given line is always on offer")
+    points += @offer(who, line, @head_line(who, seats)) else panic("an allowed line is on offer")
   }
 
   points
 }
 
-// Each head is offered just his own line, and nobody else is offered that. The same goes for a line
-// that was given. That's offered for 0, since `best_seating` would turn down less, and its points
-// are added afterwards.
-fn Scores.offers_around(self, men: [Size?]) -> List<Offers> {
-  proved require @are_men(men)
-  claim @are_offers_around(result, men)
+// What the lines that the anchors leave are worth to the rest. An anchor is offered nothing.
+fn Scores.offers_around(self, anchors: [Size?]) -> List<Offers> {
+  proved require @are_anchors(anchors)
+  claim @are_offers_around(result, anchors)
 
-  List.filled_by(men.size, who => {
-    (is_head, head_line) = (@is_head(who), @head_line(who, men))
-    if @numbered[who] is some(own) {
-      return List.filled_by(@line_count, line => if line == own { 0 } else { none })
-    }
-
+  List.filled_by(anchors.size, who => {
+    if @is_anchor(who) { return List.filled(@line_count, none) }
+    head_line = @head_line(who, anchors)
     List.filled_by(@line_count, line => {
-      if is_head and men[who] != line { return none }
       points = try @offer(who, line, head_line)
-      if is_head or not men.has(line) { points } else { none }
+      if anchors.has(line) { none } else { points }
     })
   })
 }
@@ -315,38 +317,38 @@ fn Scores.best_offer(self, who: Size, head_line: Size?) -> Int? {
   best
 }
 
-// Most ways to seat the men would lose even if everyone else had their favorite line.
-fn Scores.could_beat(self, best: Seating, men: [Size?], ceilings: [Ceiling]) -> Bool {
-  proved require @are_men(men) and @are_ceilings(ceilings)
-  claim result or @is_best(best, men, men.size)
+// Most ways to seat the anchors would lose even if everyone else had their favorite line.
+fn Scores.could_beat(self, best: Seating, anchors: [Size?], ceilings: [Ceiling]) -> Bool {
+  proved require @are_anchors(anchors) and @are_ceilings(ceilings)
+  claim result or @is_best(best, anchors, anchors.size)
 
   var points = 0, seated = 0
   for who, ceiling in ceilings {
     invariant every seats: List<Size?> {
-      if @allows(seats) and @keeps(seats, men, men.size) {
+      if @allows(seats) and @keeps(seats, anchors, anchors.size) {
         range_list(0, who).sum(other => @score(other, seats[other], seats)) <= points
           and seated_count(seats[..who]) <= seated
       }
     }
 
-    points += @most_for(who, men, ceiling) else continue
+    points += @most_for(who, anchors, ceiling) else continue
     seated += 1
   }
 
   (points, seated) > best.merit()
 }
 
-fn Scores.most_for(self, who: Size, men: [Size?], ceiling: Ceiling) -> Int? {
-  proved require @are_men(men) and who < men.size and @is_ceiling(ceiling, who)
+fn Scores.most_for(self, who: Size, anchors: [Size?], ceiling: Ceiling) -> Int? {
+  proved require @are_anchors(anchors) and who < anchors.size and @is_ceiling(ceiling, who)
   claim every seats: List<Size?> {
-    if @allows(seats) and @keeps(seats, men, men.size) {
+    if @allows(seats) and @keeps(seats, anchors, anchors.size) {
       if result is some(most) { @score(who, seats[who], seats) <= most } else { seats[who] is none }
     }
   }
 
-  if @is_head(who) or @numbered[who] is not none {
-    return @offer(who, try men[who], @head_line(who, men))
+  if @is_anchor(who) {
+    return @offer(who, try anchors[who], @head_line(who, anchors))
   }
 
-  if @head_line(who, men) is some(his) { ceiling.beside[his] } else { ceiling.alone }
+  if @head_line(who, anchors) is some(his) { ceiling.beside[his] } else { ceiling.alone }
 }

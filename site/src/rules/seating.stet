@@ -20,11 +20,16 @@ pub type Seating { pub readonly lines: List<Size?>, pub readonly points: Int, se
     }
   }
 
+pub fn Seating.new(take lines: List<Size?>, points: Int) -> Seating {
+  proved require every one, seat in lines {
+    every other in 0..lines.size { one == other or seat is none or lines[other] != seat }
+  }
+
+  Seating { lines, points, seated: lines.count(seat => seat is not none) }
+}
+
 // The greater this is, the better.
 pub fn Seating.merit(self) -> (Int, Int) { (@points, @seated) }
-
-// The same seats, with points that weren't among the offers.
-pub fn Seating.plus(self, points: Int) -> Seating { Seating { ..self, points: @points + points } }
 
 // Whether every relative has either no line, or one that was offered and comes before `end`, and
 // the points are just those that were offered.

@@ -1,31 +1,23 @@
 part of family
 
-// Whether the given lines are seated, and otherwise only men, each on a different line that could
-// be his.
-spec fn Scores.are_men(self, men: [Size?]) -> Bool {
-  men.size == @alone.size and every who, seat in men {
-    if @numbered[who] is not none {
-      seat == @numbered[who]
-    } else if seat is some(line) {
-      @is_head(who)
-        and line < @line_count
-        and @alone[who][line] is some(points)
-        and points >= 0
-        and every other in 0..men.size { other == who or men[other] != line }
+// Whether this is an allowed seating in which only anchors have lines.
+spec fn Scores.are_anchors(self, anchors: [Size?]) -> Bool {
+  @allows(anchors) and every who, seat in anchors { seat is none or @is_anchor(who) }
+}
+
+// Whether the anchors who have a line keep it, and those before `settled` who have none stay
+// without.
+spec fn Scores.keeps(self, seats: [Size?], anchors: [Size?], settled: Size) -> Bool {
+  seats.size == anchors.size == @alone.size and every who in 0..anchors.size {
+    if @is_anchor(who) and (who < settled or anchors[who] is not none) {
+      seats[who] == anchors[who]
     }
   }
 }
 
-// Whether the men who have a line keep it, and those before `settled` who have none stay without.
-spec fn Scores.keeps(self, seats: [Size?], men: [Size?], settled: Size) -> Bool {
-  seats.size == men.size and every who in 0..men.size {
-    if @is_head(who) and (who < settled or men[who] is not none) { seats[who] == men[who] }
-  }
-}
-
-spec fn Scores.is_best(self, best: Seating, men: [Size?], settled: Size) -> Bool {
+spec fn Scores.is_best(self, best: Seating, anchors: [Size?], settled: Size) -> Bool {
   every seats: List<Size?> {
-    if @allows(seats) and @keeps(seats, men, settled) { @is_no_better(seats, best) }
+    if @allows(seats) and @keeps(seats, anchors, settled) { @is_no_better(seats, best) }
   }
 }
 
@@ -34,13 +26,13 @@ spec fn Scores.improves(
   self,
   best: Seating?,
   before: Seating?,
-  men: [Size?],
+  anchors: [Size?],
   settled: Size,
 ) -> Bool {
   best == before
     or (best is some(found)
       and @is_fair(found)
-      and @keeps(found.lines, men, settled)
+      and @keeps(found.lines, anchors, settled)
       and if before is some(earlier) {
         found.points > earlier.points
           or (found.points == earlier.points
@@ -86,52 +78,68 @@ spec fn Scores.are_ceilings(self, ceilings: [Ceiling]) -> Bool {
   ceilings.size == @alone.size and every who, ceiling in ceilings { @is_ceiling(ceiling, who) }
 }
 
-spec fn Scores.are_offers_around(self, offers: [Offers], men: [Size?]) -> Bool {
-  offers.size == men.size == @alone.size and every who, row in offers {
+spec fn Scores.are_offers_around(self, offers: [Offers], anchors: [Size?]) -> Bool {
+  offers.size == anchors.size == @alone.size and every who, row in offers {
     row.size == @line_count and every line, offer in row {
       (offer is not none)
-          == (@is_open(who, line, men)
-            and if @is_head(who) or @numbered[who] is not none {
-              men[who] == line
-            } else {
-              not men.has(line)
-            })
-        and if offer is some(points) {
-          points == if @numbered[who] is none { @score(who, line, men) } else { 0 }
-        }
+          == (not @is_anchor(who) and @is_open(who, line, anchors) and not anchors.has(line))
+        and if offer is some(points) { points == @score(who, line, anchors) }
     }
   }
+}
+
+spec fn Scores.without_anchors(self, seats: [Size?]) -> [Size?] {
+  require seats.size == @alone.size
+
+  range_list(0, seats.size).map(who => @seat_unless_anchor(who, seats))
+}
+
+spec fn Scores.seat_unless_anchor(self, who: Size, seats: [Size?]) -> Size? {
+  require who < seats.size == @alone.size
+
+  if @is_anchor(who) { none } else { seats[who] }
 }
 
 // A score depends on nobody else's line but a head's.
-proof fn only_the_men_matter(scores: Scores, men: [Size?], seats: [Size?]) {
-  require scores.are_men(men) and scores.keeps(seats, men, men.size)
-  claim every who in 0..men.size {
+proof fn only_the_heads_matter(scores: Scores, anchors: [Size?], seats: [Size?]) {
+  require scores.are_anchors(anchors) and scores.keeps(seats, anchors, anchors.size)
+  claim every who in 0..anchors.size {
     every seat: Size? {
-      scores.score(who, seat, seats) == scores.score(who, seat, men)
+      scores.score(who, seat, seats) == scores.score(who, seat, anchors)
     }
   }
 }
 
-// Once the men are seated, the offers allow the same seats as the scores, for the same points but
-// those of the given lines.
-proof fn offers_are_scores(scores: Scores, men: [Size?], offers: [Offers]) {
-  require scores.are_men(men) and scores.are_offers_around(offers, men)
+proof fn counts_add_up(seats: [Size?], anchors: [Size?], rest: [Size?]) {
+  require seats.size == anchors.size == rest.size
+  require every who, seat in seats {
+    (seat == anchors[who] and rest[who] is none) or (seat == rest[who] and anchors[who] is none)
+  }
+
+  claim seated_count(seats) == seated_count(anchors) + seated_count(rest)
+
+  last = seats.size - 1
+  if last >= 0 { counts_add_up(seats[..last], anchors[..last], rest[..last]) }
+}
+
+// Once the anchors are seated, the offers allow the rest the same seats as the scores do, for the
+// same points.
+proof fn offers_are_scores(scores: Scores, anchors: [Size?], offers: [Offers]) {
+  require scores.are_anchors(anchors) and scores.are_offers_around(offers, anchors)
   claim every seats: List<Size?> {
-    if scores.keeps(seats, men, men.size) {
-      scores.allows(seats)
-        == (is_possible(offers, seats, scores.line_count)
-          and every who, seat in seats { seat is not none or scores.numbered[who] is none })
+    if scores.keeps(seats, anchors, anchors.size) {
+      scores.allows(seats) == is_possible(offers, scores.without_anchors(seats), scores.line_count)
     }
   }
 
   claim every seats: List<Size?> {
-    if scores.keeps(seats, men, men.size) and scores.allows(seats) {
-      scores.total(seats)
-        == total_points(offers, seats)
-          + range_list(0, men.size).sum(who => scores.score(who, scores.numbered[who], men))
+    if scores.keeps(seats, anchors, anchors.size) and scores.allows(seats) {
+      rest = scores.without_anchors(seats)
+      scores.total(seats) == scores.total(anchors) + total_points(offers, rest)
+        and seated_count(seats) == seated_count(anchors) + seated_count(rest)
     }
   } by {
-    only_the_men_matter(scores, men, seats)
+    only_the_heads_matter(scores, anchors, seats)
+    counts_add_up(seats, anchors, scores.without_anchors(seats))
   }
 }
