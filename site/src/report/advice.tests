@@ -1,13 +1,13 @@
+import ../rules/fixtures { judge, test_ship }
 import ../rules/register { Entry }
 import ../rules/search { search }
 import ../rules/story { Traveler }
-import ./families { judge }
 
 // The Gull has X10 to X13, and the Tern has X20 to X23.
 fn two_ships() -> List<Frozen<Voyage>> {
   [("Gull", 10), ("Tern", 20)].map(((ship, first)) => {
     entries = List.filled_by(4, line => Entry { number: first + line })
-    Frozen.of(Voyage { ship, port: :madras, day: "1 May", year: 1872, entries })
+    test_ship(entries, name: ship)
   })
 }
 

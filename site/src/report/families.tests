@@ -5,24 +5,9 @@ import ../rules/likeness { Matcher }
 import ../rules/register { Relation, number_text }
 import ../rules/spellings { Spellings }
 import ../rules/story { Story, Traveler }
+import ./helpers { outline, plain_notes, report_on }
 import ./notes { notes }
 import ./report { Candidate, Member, Report, report }
-
-pub fn judge() -> Judge { Judge { matcher: Matcher(Spellings.usual()), leeway: 3 } }
-
-pub fn found(take story: Story, relatives: List<(Relation, Traveler)>) -> Report {
-  for (relation, traveler) in relatives { _ = story.add(relation, traveler) }
-  report(invent_voyages(), story, judge())
-}
-
-// The notes, without any lines on what the person changed.
-pub fn plain_notes(result: Report) -> Text { notes(result, Story {}, Spellings.usual()) }
-
-pub fn outline(candidate: Candidate) -> Text {
-  numbers =
-    candidate.members.map(member => member.entry.map(it => number_text(it.number)) else "nobody")
-  "{candidate.points}: {numbers.join(", ")}"
-}
 
 fn ties(member: Member) -> List<Text> {
   member.ties.map(it => "{it.label} {it.verdict.name}: {it.note}")
@@ -34,8 +19,8 @@ fn sakhu() -> Story {
 
 test "a father conflicts with an ancestor who's written as another man's daughter" {
   father = Traveler { name: "Toucaram", father: "Bicou", age: "35", ruled_out: [1305] }
-  best = found(sakhu(), [(:father, father)]).candidates[0]
-  expect outline(best) == "19: X1307, X1303"
+  best = report_on(sakhu(), [(:father, father)]).candidates[0]
+  expect outline(best) == "Paper Falcon 19: X1307, X1303"
   expect ties(best.members[1]) == [
     "Family line conflicts: This man is “Toucaram”, and the ancestor’s father is “Pundoo”.",
     "Age gap agrees: Aged 35 when the ancestor was 6. A parent is taken to be 14 or more years older.",
@@ -49,16 +34,17 @@ fn aged(age: Str) -> Traveler { Traveler { age } }
 test "a child's mother is her father's wife, whichever of them is added first" {
   father = (Relation.father, aged("30"))
   mother = (Relation.mother, aged("28"))
-  best = found(sakhu(), [father, mother]).candidates[0]
-  expect outline(best) == "48: X1307, X1305, X1306"
+  best = report_on(sakhu(), [father, mother]).candidates[0]
+  expect outline(best) == "Paper Falcon 48: X1307, X1305, X1306"
   expect ties(best.members[2])[2..] == [
     "Shared district agrees: Their districts are written “Tannah” and “Tannah”.",
     "Clerk’s remark, with the father agrees: The clerk wrote “Wife of X1305”.",
   ]
-  expect outline(found(sakhu(), [mother, father]).candidates[0]) == "48: X1307, X1306, X1305"
+  expect outline(report_on(sakhu(), [mother, father]).candidates[0])
+    == "Paper Falcon 48: X1307, X1306, X1305"
 
-  larger = found(sakhu(), [father, mother, (:brother, Traveler {})]).candidates[0]
-  expect outline(larger) == "61: X1307, X1305, X1306, X1308"
+  larger = report_on(sakhu(), [father, mother, (:brother, Traveler {})]).candidates[0]
+  expect outline(larger) == "Paper Falcon 61: X1307, X1305, X1306, X1308"
   expect ties(larger.members[3])[3..] == [
     "Family line, with the father agrees: The father here is “Pandu”, and the father’s own entry has “Pundoo”.",
     "Age gap, with the father agrees: Aged 7 when the father was 30. A parent is taken to be 14 or more years older.",
@@ -67,9 +53,10 @@ test "a child's mother is her father's wife, whichever of them is added first" {
 
 test "a mother who's named as another man's wife is found, with both conflicts" {
   mother = Traveler { name: "Tany", father: "Tukaram", age: "28" }
-  result = found(sakhu(), [(:father, aged("30")), (:mother, mother)])
+  result = report_on(sakhu(), [(:father, aged("30")), (:mother, mother)])
   best = result.candidates[0]
-  expect outline(best) == "42: X1307, X1305, X1304" and best.members[2].rivals == [1306]
+  expect outline(best) == "Paper Falcon 42: X1307, X1305, X1304"
+    and best.members[2].rivals == [1306]
   expect plain_notes(result).contains("""
       Shared district: Their districts are written “Tannah” and “Malwan”. Conflicts.
       Clerk’s remark, with the father: The clerk wrote “Wife of X1303”. Conflicts.
@@ -78,12 +65,12 @@ test "a mother who's named as another man's wife is found, with both conflicts" 
 }
 
 test "nobody is compared with either of two fathers" {
-  result = found(sakhu(), [
+  result = report_on(sakhu(), [
     (:father, aged("30")),
     (:mother, aged("28")),
     (:father, Traveler { name: "Zzz" }),
   ])
-  expect outline(result.candidates[0]) == "40: X1307, X1305, X1306, nobody"
+  expect outline(result.candidates[0]) == "Paper Falcon 40: X1307, X1305, X1306, nobody"
   expect not plain_notes(result).contains("with the father")
 }
 
@@ -92,8 +79,8 @@ fn phoolia() -> Story {
 }
 
 test "a daughter is compared with the husband" {
-  own = found(phoolia(), [(:husband, Traveler {}), (:daughter, aged("5"))]).candidates[0]
-  expect outline(own) == "45: X1229, X1228, X1231"
+  own = report_on(phoolia(), [(:husband, Traveler {}), (:daughter, aged("5"))]).candidates[0]
+  expect outline(own) == "Paper Comet 45: X1229, X1228, X1231"
   expect ties(own.members[2]).filter(it => it.contains("with the husband")) == [
     "Family line, with the husband agrees: The father here is “Keeshun”, and the husband’s own entry has “Keeshun”.",
     "Age gap, with the husband agrees: Aged 2 when the husband was 21. A parent is taken to be 14 or more years older.",
@@ -101,8 +88,8 @@ test "a daughter is compared with the husband" {
   ]
 
   lakshmi = Traveler { name: "Lakshmi", age: "5", district: "Arrah", ruled_out: [1230, 1231] }
-  other = found(phoolia(), [(:husband, Traveler {}), (:daughter, lakshmi)]).candidates[0]
-  expect outline(other) == "35: X1229, X1228, X1211"
+  other = report_on(phoolia(), [(:husband, Traveler {}), (:daughter, lakshmi)]).candidates[0]
+  expect outline(other) == "Paper Comet 35: X1229, X1228, X1211"
   expect ties(other.members[2]).filter(it => it.contains("with the husband")) == [
     "Age gap, with the husband agrees: Aged 6 when the husband was 21. A parent is taken to be 14 or more years older.",
     "Clerk’s remark, with the husband conflicts: The clerk wrote “Daughter of X1209”.",
@@ -110,13 +97,13 @@ test "a daughter is compared with the husband" {
 }
 
 test "a daughter isn't compared with either of two husbands" {
-  result = found(phoolia(), [
+  result = report_on(phoolia(), [
     (:husband, Traveler {}),
     (:daughter, aged("5")),
     (:husband, Traveler { name: "Zzz" }),
   ])
   best = result.candidates[0]
-  expect outline(best) == "32: X1229, X1228, X1231, nobody"
+  expect outline(best) == "Paper Comet 32: X1229, X1228, X1231, nobody"
   expect plain_notes(result).lines()[3] == "A has no entry for the second husband."
   expect not best.members.flat_map(ties).any(it => it.contains("with the husband"))
   expect best.members[2].rivals_text()
@@ -129,9 +116,9 @@ fn hurry() -> Story {
 
 test "a father is left missing when the mother is another man's wife" {
   father = (Relation.father, Traveler { ruled_out: [1750] })
-  expect outline(found(hurry(), [father]).candidates[0]) == "18: X1752, X1749"
-  result = found(hurry(), [father, (:mother, Traveler { name: "Mangri" })])
-  expect outline(result.candidates[0]) == "26: X1752, nobody, X1751"
+  expect outline(report_on(hurry(), [father]).candidates[0]) == "Paper Moon 18: X1752, X1749"
+  result = report_on(hurry(), [father, (:mother, Traveler { name: "Mangri" })])
+  expect outline(result.candidates[0]) == "Paper Moon 26: X1752, nobody, X1751"
   expect plain_notes(result).lines()[3] == "A has no entry for the father."
   expect not plain_notes(result).cut_text("Candidate B").0.contains("with the father")
 }
@@ -139,13 +126,14 @@ test "a father is left missing when the mother is another man's wife" {
 test "another father fits about as well if he brings another mother" {
   papaty = Story { ancestor: Traveler { name: "Papaty", age: "13" }, arrival: "1867" }
   mother = (Relation.mother, Traveler { name: "Andjale" })
-  result = found(papaty, [(:father, Traveler {}), mother])
-  expect outline(result.candidates[0]) == "35: X2126, X2124, X2125"
+  result = report_on(papaty, [(:father, Traveler {}), mother])
+  expect outline(result.candidates[0]) == "Paper Conch 35: X2126, X2124, X2125"
   expect result.candidates[0].members.map(it => it.rivals) == [[], [2113], []]
   expect plain_notes(result).lines()[2]
     == "A and other groups that have the same ancestor fit about equally well."
-  expect outline(found(papaty, [(:father, Traveler { ruled_out: [2124] }), mother]).candidates[0])
-    == "32: X2126, X2113, X2114"
+  expect outline(
+    report_on(papaty, [(:father, Traveler { ruled_out: [2124] }), mother]).candidates[0]
+  ) == "Paper Conch 32: X2126, X2113, X2114"
 }
 
 // With both men and nothing known of anyone, the search has the most to try.
@@ -158,7 +146,7 @@ test "five unnamed relatives of a blank ancestor score the same in either order"
     Relation.brother,
     Relation.son,
   ].map(relation => (relation, Traveler {}))
-  (forward, backward) = (found(Story {}, relatives), found(Story {}, relatives.reversed()))
+  (forward, backward) = (report_on(Story {}, relatives), report_on(Story {}, relatives.reversed()))
   expect forward.group_count > 1000 and forward.group_count == backward.group_count
   expect forward.candidates.map(it => (it.number, it.points))
     == backward.candidates.map(it => (it.number, it.points))

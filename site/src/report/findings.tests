@@ -1,9 +1,6 @@
-import ../rules/likeness { Matcher }
+import ../rules/fixtures { judge, test_ship }
 import ../rules/register { Remark }
-import ../rules/spellings { Spellings }
 import ../rules/years { read_age, read_years }
-
-fn judge() -> Judge { Judge { matcher: Matcher(Spellings.usual()), leeway: 3 } }
 
 test "each field is set beside what was remembered" {
   person = Person {
@@ -52,7 +49,7 @@ test "the ties between a father and a son are told from either side" {
 }
 
 test "a voyage is compared only with what's remembered of it" {
-  voyage = Voyage { ship: "Test", port: :madras, day: "1 May", year: 1869, entries: [] }
+  voyage = test_ship([], year: 1869)
   query = Query { ancestor: Person {}, arrival: read_years("1870s"), port: :bombay }
   expect voyage_observations(judge(), query, voyage).map(it => "{it.verdict.name}: {it.note}") == [
     "close: 1869 is 1 year outside the remembered range, 1870–1879.",

@@ -1,15 +1,13 @@
 import ../archive/archive { invent_voyages }
 import ../archive/samples { sample_story }
 import ../rules/evidence { Judge, Leeway }
-import ../rules/likeness { Matcher }
+import ../rules/fixtures { judge, test_ship }
 import ../rules/names { Name }
 import ../rules/register { Entry, Relation, Remark, Voyage }
 import ../rules/story { Traveler, Typed }
 import ./outlook { question_to_ask }
 import ./report { report }
 import ./wording { allowed_words, unapproved }
-
-fn judge() -> Judge { Judge { matcher: Matcher(Spellings.usual()), leeway: 3 } }
 
 fn notes_of(voyages: [Frozen<Voyage>], story: Story) -> Text {
   notes(report(voyages, story, judge()), story, Spellings.usual())
@@ -42,7 +40,7 @@ test "the notes quote odd spellings unchanged, wherever they quote one" {
     Entry { number: 9, name: Name.read("go Paul"), father: Name.read(" BÚDHU") },
     Entry { number: 20, name: Name.read("Gopal"), father: Name.read("Budhu") },
   ]
-  voyage = Voyage { ship: "Test", port: :madras, day: "1 May", year: 1872, entries }
+  voyage = test_ship(entries)
   var story = Story { ancestor: Traveler { name: "ká Lu" }, arrival: "1870", port: :bombay }
   _ = story.add(:son, Traveler { name: "Hari" })
   _ = story.add(:father, Traveler { name: "Budhu", district: "Patna" })
@@ -50,9 +48,9 @@ test "the notes quote odd spellings unchanged, wherever they quote one" {
   _ = story.add(:wife, Traveler { name: "Janki" })
 
   // The two Gopals have one father, so each vouches for the other as the ancestor.
-  expect report([Frozen.of(voyage)], story, judge()).candidates.map(it => it.number) == [1, 9, 20]
+  expect report([voyage], story, judge()).candidates.map(it => it.number) == [1, 9, 20]
   story.ancestor.ruled_out = [9, 20]
-  expect notes_of([Frozen.of(voyage)], story) == """
+  expect notes_of([voyage], story) == """
     Searching for an Arrival
     Every ship, name and number in these registers is invented.
     A and other groups that have the same ancestor fit about equally well.

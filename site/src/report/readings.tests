@@ -2,8 +2,9 @@
 import ../archive/archive { invent_voyages }
 import ../archive/samples { sample_story }
 import ../rules/evidence { Judge }
+import ../rules/fixtures { judge }
 import ../rules/story { Story, Traveler }
-import ./families { found, judge }
+import ./helpers { report_on }
 import ./outlook { outlook }
 import ./report { Report, report }
 
@@ -14,7 +15,7 @@ fn ranking(result: Report) -> List<(Int, Int)> {
 
 test "an arrival in or after 1877 agrees with the ship of 1877" {
   story = Story { ancestor: Traveler { name: "Sukhia" }, arrival: "in or after 1877" }
-  expect ranking(found(story, [])) == [(2817, 10), (2821, 10), (2923, 10), (3119, 10)]
+  expect ranking(report_on(story)) == [(2817, 10), (2821, 10), (2923, 10), (3119, 10)]
 }
 
 test "with no leeway, an arrival in or after 1872 doesn't conflict with the ship of 1872" {
@@ -28,10 +29,10 @@ test "a year of birth with an age earns no points for an age that fits neither" 
     ancestor: Traveler { name: "Tetri", age: each("born 1820, aged 30", "1832, 40") },
   }
 
-  expect ranking(found(story, [])) == [(1004, 8), (1202, 8), (1242, 8), (1742, 8)]
+  expect ranking(report_on(story)) == [(1004, 8), (1202, 8), (1242, 8), (1742, 8)]
 }
 
-fn named(name: Str) -> Report { found(Story { ancestor: Traveler { name } }, []) }
+fn named(name: Str) -> Report { report_on(Story { ancestor: Traveler { name } }) }
 
 test "a name is found inside a longer one, if its words are neighbors there" {
   result = named(each("Ramdhin Singh", "Ram Dhin Singh", "Babu Ram Din Singh"))
@@ -53,5 +54,5 @@ test "a pasted space parts a name's words as a typed one does" {
 
   var story = sample_story(:sister)
   story.ancestor.name = name
-  expect ranking(found(story, [])) == [(2534, 32), (2817, 28), (2212, 19), (2821, 17)]
+  expect ranking(report_on(story)) == [(2534, 32), (2817, 28), (2212, 19), (2821, 17)]
 }

@@ -1,20 +1,14 @@
 import ../archive/archive { invent_voyages }
 import ../archive/samples { Sample, sample_story }
 import ../rules/evidence { Tie, arrival_weight, port_weight }
-import ../rules/likeness { Matcher }
+import ../rules/fixtures { judge, test_ship }
 import ../rules/names { Name }
-import ../rules/spellings { Spellings }
 import ../rules/story { Traveler }
+import ./helpers { outline, report_on }
 import ./outlook { outlook, question_to_ask }
-
-fn judge() -> Judge { Judge { matcher: Matcher(Spellings.usual()), leeway: 3 } }
 
 // None of these stories has a father among its travelers.
 fn question(found: Report) -> Text? { question_to_ask(found, Story {}, judge()) }
-
-fn one_ship(entries: List<Entry>) -> List<Frozen<Voyage>> {
-  [Frozen.of(Voyage { ship: "Test", port: :madras, day: "1 May", year: 1872, entries })]
-}
 
 // Searches one ship of men, who are given as a name and a father's name, for Kalu and a brother.
 fn search_for_kalu(men: List<(Str, Str)>) -> Report {
@@ -29,7 +23,7 @@ fn search_for_kalu(men: List<(Str, Str)>) -> Report {
 
   var story = Story { ancestor: Traveler { name: "Kalu" } }
   _ = story.add(:brother, Traveler { name: "Hari" })
-  report(one_ship(entries), story, judge())
+  report([test_ship(entries)], story, judge())
 }
 
 // A name that's close is 4 points behind one that agrees, and one that's blank is 8 behind.
@@ -43,7 +37,7 @@ test "an entry that another relative has isn't a rival" {
   entries = List.filled_by(3, line => Entry { number: 10 * line, sex: :male })
   var story = Story {}
   for _ in 0..2 { _ = story.add(:brother) }
-  expect report(one_ship(entries), story, judge()).candidates[0].members
+  expect report([test_ship(entries)], story, judge()).candidates[0].members
     .all(it => it.rivals.is_empty())
 }
 
@@ -53,7 +47,7 @@ test "an age is worth asking about only if the two differ by more than the leewa
       Entry { number: 1, sex: :male, age: 20 },
       Entry { number: 2, sex: :male, age },
     ]
-    question(report(one_ship(entries), Story { ancestor: Traveler { sex: :male } }, judge()))
+    question(report([test_ship(entries)], Story { ancestor: Traveler { sex: :male } }, judge()))
       else "none"
   })
 
@@ -87,11 +81,7 @@ test "a question quotes odd spellings unchanged" {
 }
 
 test "a candidate's points are those of the findings that it shows" {
-  found = report(
-    invent_voyages(),
-    sample_story(each(Sample.sister, Sample.boy, Sample.brothers)),
-    judge(),
-  )
+  found = report_on(sample_story(each(Sample.sister, Sample.boy, Sample.brothers)))
   for candidate in found.candidates {
     var points = candidate.observations.sum(it => {
       (if it.label == "Port" { port_weight } else { arrival_weight }).points(it.verdict)
@@ -118,7 +108,7 @@ test "each traveler is shown their own entry's spellings, and one who's missing 
   var story = Story { ancestor: Traveler { name: "Kalu" } }
   _ = story.add(:sister, Traveler { name: "Janki" })
   _ = story.add(:brother, Traveler { name: "Hari" })
-  [only] = report(one_ship(entries), story, judge()).candidates else panic("only Kalloo fits")
+  [only] = report([test_ship(entries)], story, judge()).candidates else panic("only Kalloo fits")
   expect only.members.map(it => "{it.role}: {it.findings.map(row => row.written).join("|")}")
     == ["Ancestor:  KALLOO||M||Gáya", "Sister: ", "Brother: Hurry|Go paul||30|"]
 }
@@ -131,15 +121,9 @@ test "a brother who's behind only by a blank is shown, and A isn't said to be th
   ]
   var story = Story { ancestor: Traveler { name: "Kalu" } }
   _ = story.add(:brother, Traveler { name: "Hari" })
-  found = report(one_ship(entries), story, judge())
+  found = report([test_ship(entries)], story, judge())
   expect found.candidates[0].members[1].rivals == [30]
   expect outlook(found) == "A and other groups that have the same ancestor fit about equally well."
-}
-
-// A candidate's ship, its points and its entries.
-fn Candidate.outline(self) -> Text {
-  numbers = @members.map(member => member.entry.map(it => number_text(it.number)) else "nobody")
-  "{@voyage.ship} {@points}: {numbers.join(", ")}"
 }
 
 fn Member.remark_finding(self) -> Text? {
@@ -150,19 +134,19 @@ fn Member.remark_finding(self) -> Text? {
 test "another man's wife is offered only with a conflict, which quotes the clerk" {
   var story = Story { ancestor: Traveler { name: "Sukhia", age: "27", district: "Ranchi" } }
   _ = story.add(:husband, Traveler { name: "Ramdin" })
-  couple = report(invent_voyages(), story, judge()).candidates[0]
-  expect couple.outline() == "Paper Lotus 26: X2821, X2820"
+  couple = report_on(story).candidates[0]
+  expect outline(couple) == "Paper Lotus 26: X2821, X2820"
   expect couple.members[1].remark_finding() == "agrees: The clerk wrote “Wife of X2820”."
 
   story.relatives[0].traveler.ruled_out.push(2820)
-  strangers = report(invent_voyages(), story, judge()).candidates[3]
-  expect strangers.outline() == "Paper Lotus 16: X2821, X2818"
+  strangers = report_on(story).candidates[3]
+  expect outline(strangers) == "Paper Lotus 16: X2821, X2818"
   expect strangers.members[1].remark_finding() == "conflicts: The clerk wrote “Wife of X2820”."
 }
 
 test "being someone's wife is no conflict with having a brother" {
-  found = report(invent_voyages(), sample_story(:sister), judge())
-  expect found.candidates.map(it => it.outline()) == [
+  found = report_on(sample_story(:sister))
+  expect found.candidates.map(outline) == [
     "Paper Heron 36: X2534, X2535",
     "Paper Lotus 32: X2817, X2818",
     "Paper Monsoon 23: X2212, X2213",
@@ -180,8 +164,7 @@ test "with two ancestors and a brother ruled out, another brother is found" {
   var story = sample_story(:sister)
   story.ancestor.ruled_out = [2534, 2212]
   story.relatives[0].traveler.ruled_out = [2818]
-  expect report(invent_voyages(), story, judge()).candidates[0].outline()
-    == "Paper Lotus 17: X2817, X2814"
+  expect outline(report_on(story).candidates[0]) == "Paper Lotus 17: X2817, X2814"
 }
 
 fn lakhia_with(brother: Traveler) -> Story {
@@ -192,9 +175,9 @@ fn lakhia_with(brother: Traveler) -> Story {
 
 test "an ancestor who went by another name is found through her brother" {
   story = lakhia_with(Traveler { name: "Ramdin", age: "25" })
-  [best, next, ..] = report(invent_voyages(), story, judge()).candidates else panic("two fit")
-  expect best.outline() == "Paper Heron 21: X2534, X2535"
-  expect next.outline() == "Paper Monsoon 9: X2212, X2213"
+  [best, next, ..] = report_on(story).candidates else panic("two fit")
+  expect outline(best) == "Paper Heron 21: X2534, X2535"
+  expect outline(next) == "Paper Monsoon 9: X2212, X2213"
   name = best.members[0].findings[0]
   expect name.written == "Sookhia" and name.verdict == :conflicts
 }
@@ -214,30 +197,29 @@ test "a husband vouches for a wife under another name, unless her district confl
   }
 
   _ = story.add(:husband, Traveler { name: "Kishan" })
-  best = report(invent_voyages(), story, judge()).candidates[0]
-  expect best.outline() == "Paper Comet 18: X1229, X1228"
+  best = report_on(story).candidates[0]
+  expect outline(best) == "Paper Comet 18: X1229, X1228"
   expect best.members[0].findings[0].verdict == :conflicts
 
   story.ancestor.district = "Salem"
-  candidates = report(invent_voyages(), story, judge()).candidates
-  expect candidates[0].outline() == "Paper Banyan 8: X1438, X1402"
+  candidates = report_on(story).candidates
+  expect outline(candidates[0]) == "Paper Banyan 8: X1438, X1402"
   expect candidates.all(it => it.number != 1229)
 }
 
 test "a brother who isn't aboard costs nothing" {
   var story = Story { ancestor: Traveler { name: "Nursoo", father: "Dhondu", age: "22" } }
   _ = story.add(:brother, Traveler { name: "Ramdin", father: each("", "pa kone") })
-  expect report(invent_voyages(), story, judge()).candidates[0].outline()
-    == "Paper Compass 17: X1913, nobody"
+  expect outline(report_on(story).candidates[0]) == "Paper Compass 17: X1913, nobody"
 }
 
 test "a brother who's called Inconnu is searched for as one with no name" {
   found = [Traveler { name: "Inconnu", father: "not sure?" }, Traveler {}].map(brother => {
     var story = Story { ancestor: Traveler { name: "Sukhia", sex: :female, age: "young" } }
     _ = story.add(:brother, brother)
-    report(invent_voyages(), story, judge())
+    report_on(story)
   })
 
-  expect found[0].candidates[0].outline() == "Paper Heron 26: X2534, X2535"
+  expect outline(found[0].candidates[0]) == "Paper Heron 26: X2534, X2535"
   expect found[0] == found[1]
 }

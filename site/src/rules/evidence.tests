@@ -1,7 +1,5 @@
-import ./spellings { Spellings }
+import ./fixtures { judge, test_ship }
 import ./years { read_age, read_years }
-
-fn judge() -> Judge { Judge { matcher: Matcher(Spellings.usual()), leeway: 3 } }
 
 fn age_verdict(remembered: Str, age: Int) -> Verdict {
   judge().field(:age, Person { age: read_age(remembered) }, Entry { number: 1, age }, 1872)
@@ -96,7 +94,7 @@ test "a marriage to a third entry costs a couple 8 points, whichever of them has
 }
 
 test "a voyage is compared by its year and its port" {
-  voyage = Voyage { ship: "Test", port: :madras, day: "1 May", year: 1872, entries: [] }
+  voyage = test_ship([])
   expect ["1870s", "1869", "1868", ""].map(text => judge().arrival(read_years(text), voyage))
     == [:agrees, :close, :conflicts, :unknown]
   expect judge_port(:madras, voyage) == :agrees and judge_port(:bombay, voyage) == :conflicts

@@ -1,14 +1,7 @@
 import ./evidence { Field, Tie }
-import ./likeness { Matcher }
+import ./fixtures { judge, test_ship }
 import ./names { Name }
 import ./register { Remark, Sex }
-import ./spellings { Spellings }
-
-fn judge() -> Judge { Judge { matcher: Matcher(Spellings.usual()), leeway: 3 } }
-
-fn voyage(entries: List<Entry>) -> Frozen<Voyage> {
-  Frozen.of(Voyage { ship: "Test", port: :calcutta, day: "1 May", year: 1872, entries })
-}
 
 fn entry(number: Size, name: Str, sex: Sex?) -> Entry {
   Entry { number, name: Name.read(name), sex }
@@ -21,7 +14,7 @@ fn brother(name: Str) -> Kin {
 }
 
 // Each group's entry numbers, with 0 for a relative who wasn't found.
-fn found(voyages: [Frozen<Voyage>], query: Query) -> List<List<Int>> {
+fn numbers_found(voyages: [Frozen<Voyage>], query: Query) -> List<List<Int>> {
   search(voyages, query, judge()).map(group => {
     var numbers: List<Int> = [group.ancestor().number]
     for who in 0..query.relatives.size { numbers.push(group.relative(who)?.number else 0) }
@@ -30,57 +23,60 @@ fn found(voyages: [Frozen<Voyage>], query: Query) -> List<List<Int>> {
 }
 
 test "a brother on another ship is no brother, however well he fits" {
-  voyages = [voyage([entry(10, "Sukhia", :female)]), voyage([entry(11, "Ramdin", :male)])]
-  expect found(voyages, Query { ancestor: named("Sukhia"), relatives: [brother("Ramdin")] })
+  voyages = [test_ship([entry(10, "Sukhia", :female)]), test_ship([entry(11, "Ramdin", :male)])]
+  expect numbers_found(voyages, Query { ancestor: named("Sukhia"), relatives: [brother("Ramdin")] })
     == [[10, 0]]
 }
 
 test "a pair on one ship comes before a lone namesake" {
   voyages = [
-    voyage([entry(10, "Sukhia", :female)]),
-    voyage([entry(20, "Ramdeen", :male), entry(30, "Dookhia", :female)]),
+    test_ship([entry(10, "Sukhia", :female)]),
+    test_ship([entry(20, "Ramdeen", :male), entry(30, "Dookhia", :female)]),
   ]
-  expect found(voyages, Query { ancestor: named("Sukhia"), relatives: [brother("Ramdin")] })
+  expect numbers_found(voyages, Query { ancestor: named("Sukhia"), relatives: [brother("Ramdin")] })
     == [[30, 20], [10, 0]]
 }
 
 test "three brothers with one name need three entries" {
-  voyages = [voyage([entry(10, "Ramdin", :male), entry(20, "Ramdeen", :male)])]
+  voyages = [test_ship([entry(10, "Ramdin", :male), entry(20, "Ramdeen", :male)])]
   query = Query { ancestor: named("Ramdin"), relatives: [brother("Ramdin"), brother("Ramdin")] }
-  expect found(voyages, query) == [[10, 20, 0], [20, 10, 0]]
+  expect numbers_found(voyages, query) == [[10, 20, 0], [20, 10, 0]]
 }
 
 test "an entry that's all blank can still be the brother, where a conflicting one can't" {
-  voyages = [voyage([entry(10, "Sukhia", :female), entry(20, "Gopal", :male), entry(30, "", none)])]
-  expect found(voyages, Query { ancestor: named("Sukhia"), relatives: [brother("Ramdin")] })
+  voyages = [
+    test_ship([entry(10, "Sukhia", :female), entry(20, "Gopal", :male), entry(30, "", none)]),
+  ]
+  expect numbers_found(voyages, Query { ancestor: named("Sukhia"), relatives: [brother("Ramdin")] })
     == [[10, 30]]
 }
 
 test "an entry that's ruled out for one traveler is still open to another" {
-  voyages = [voyage([entry(10, "Ramdin", :male), entry(20, "Ramdeen", :male)])]
+  voyages = [test_ship([entry(10, "Ramdin", :male), entry(20, "Ramdeen", :male)])]
   query = Query {
     ancestor: Person { ..named("Ramdin"), ruled_out: [10] },
     relatives: [brother("Ramdin")],
   }
 
-  expect found(voyages, query) == [[20, 10]]
+  expect numbers_found(voyages, query) == [[20, 10]]
 }
 
 test "the remembered voyage adds to a group's points, or takes from them" {
-  voyages = [voyage([entry(10, "Sukhia", :female)])]
+  voyages = [test_ship([entry(10, "Sukhia", :female)])]
   right = Query {
     ancestor: named("Sukhia"),
     arrival: Span { low: 1870, high: 1879 },
-    port: :calcutta,
+    port: :madras,
   }
 
   expect search(voyages, right, judge()).map(group => group.points) == [8 + 2 + 1]
-  expect search(voyages, Query { ..right, port: :madras }, judge()).map(group => group.points)
+  expect search(voyages, Query { ..right, port: :bombay }, judge()).map(group => group.points)
     == [8 + 2 - 4]
 }
 
 test "a story with nothing in it finds nobody" {
-  expect found([voyage([entry(10, "Sukhia", :female)])], Query { ancestor: Person {} }).is_empty()
+  expect numbers_found([test_ship([entry(10, "Sukhia", :female)])], Query { ancestor: Person {} })
+    .is_empty()
 }
 
 // Whether Lakhia is found as the woman, with a brother Ramdin who came from Gaya.
@@ -92,7 +88,8 @@ fn finds_lakhia(woman: Entry, man: Entry) -> Bool {
   }
 
   // Hari vouches for nobody, but keeps the group above 0 whenever it's tried.
-  found([voyage([woman, man, entry(12, "Hari", :male)])], query).any(numbers => numbers[0] == 10)
+  numbers_found([test_ship([woman, man, entry(12, "Hari", :male)])], query)
+    .any(numbers => numbers[0] == 10)
 }
 
 test "an ancestor under another name needs a relative's name, a written tie and no other conflict" {
@@ -176,8 +173,8 @@ test "nobody is passed over without a conflict" (
 
   // The port agrees, so that every group has something for it.
   kin = relatives.map(((relation, sketch)) => Kin { relation, person: sketch.person() })
-  query = Query { ancestor: ancestor.person(), relatives: kin, port: :calcutta }
-  groups = search([voyage(entries)], query, judge())
+  query = Query { ancestor: ancestor.person(), relatives: kin, port: :madras }
+  groups = search([test_ship(entries)], query, judge())
   for line, entry in entries {
     expect has_conflict(query.ancestor, entry)
       or groups.count(group => group.ancestor_line == line) == 1
@@ -273,8 +270,8 @@ test "no other sharing of a ship's entries scores more, in whatever order the re
   var points = Set<List<(Size, Int)>>()
   for order in [kin, turned, turned.reversed()] {
     // The port agrees, so that every ancestor is listed.
-    query = Query { ancestor: Person {}, relatives: order, port: :calcutta }
-    groups = search([voyage(entries)], query, judge())
+    query = Query { ancestor: Person {}, relatives: order, port: :madras }
+    groups = search([test_ship(entries)], query, judge())
     points.add(groups.map(group => (group.ancestor_line, group.points)))
     expect groups.size == entries.size
     for group in groups {
@@ -314,8 +311,8 @@ test "a father doesn't make up for a voucher who scores below 0" {
   // He has 8 - 12 + 4 before the district, and 12 more with the father.
   for (district, is_found) in [("", true), ("Patna", false)] {
     ship =
-      voyage([woman, Entry { ..man, district: Name.read(district) }, entry(30, "Gopal", :male)])
-    expect found([ship], query).has([10, 20, 30]) == is_found
+      test_ship([woman, Entry { ..man, district: Name.read(district) }, entry(30, "Gopal", :male)])
+    expect numbers_found([ship], query).has([10, 20, 30]) == is_found
   }
 }
 
@@ -323,14 +320,15 @@ fn numbered(kin: Kin, number: Int) -> Kin { Kin { ..kin, person: Person { ..kin.
 
 test "no group fits if the numbers are one entry's, or on two ships, or ruled out" {
   voyages = [
-    voyage([entry(10, "Sukhia", :female), entry(11, "Ramdin", :male)]),
-    voyage([entry(20, "Sukhia", :female), entry(21, "Ramdin", :male)]),
+    test_ship([entry(10, "Sukhia", :female), entry(11, "Ramdin", :male)]),
+    test_ship([entry(20, "Sukhia", :female), entry(21, "Ramdin", :male)]),
   ]
   (sukhia, ramdin) = (Person { ..named("Sukhia"), number: 10 }, brother("Ramdin"))
-  expect found(voyages, Query { ancestor: sukhia, relatives: [numbered(ramdin, 11)] }) == [[10, 11]]
+  expect numbers_found(voyages, Query { ancestor: sukhia, relatives: [numbered(ramdin, 11)] })
+    == [[10, 11]]
 
   unwanted = Kin { relation: :brother, person: Person { number: 11, ruled_out: [11] } }
-  expect found(
+  expect numbers_found(
     voyages,
     each(
       Query { ancestor: sukhia, relatives: [numbered(ramdin, 10)] },
@@ -344,23 +342,23 @@ test "no group fits if the numbers are one entry's, or on two ships, or ruled ou
 }
 
 test "a relative's number doesn't list a group that scores 0, where the ancestor's does" {
-  voyages = [voyage([entry(10, "", none), entry(20, "", none)])]
+  voyages = [test_ship([entry(10, "", none), entry(20, "", none)])]
   relatives = [numbered(brother(""), 20)]
-  expect found(voyages, Query { ancestor: Person {}, relatives }).is_empty()
-  expect found(voyages, Query { ancestor: Person { number: 10 }, relatives }) == [[10, 20]]
+  expect numbers_found(voyages, Query { ancestor: Person {}, relatives }).is_empty()
+  expect numbers_found(voyages, Query { ancestor: Person { number: 10 }, relatives }) == [[10, 20]]
 }
 
 test "an entry with one relative's number vouches as them, and not as another" {
   woman = Entry { ..entry(10, "Sookhia", :female), father: Name.read("Gopal") }
   man = Entry { ..entry(11, "Ramdeen", :male), father: Name.read("Gopaul") }
-  voyages = [voyage([woman, man, entry(12, "Hari", :male)])]
+  voyages = [test_ship([woman, man, entry(12, "Hari", :male)])]
   (ancestor, ramdin, other) = (named("Lakhia"), brother("Ramdin"), brother(""))
-  expect found(voyages, Query { ancestor, relatives: [numbered(ramdin, 11), other] })
+  expect numbers_found(voyages, Query { ancestor, relatives: [numbered(ramdin, 11), other] })
     .has([10, 11, 12])
 
   // With Hari as well, the group would score above 0 if it were tried.
   relatives = [ramdin, numbered(other, 11), brother("Hari")]
-  expect found(voyages, Query { ancestor, relatives }).is_empty()
+  expect numbers_found(voyages, Query { ancestor, relatives }).is_empty()
 }
 
 test "each ancestor gets the best group that keeps to the numbers, or none if there's no such group" (
@@ -381,7 +379,7 @@ test "each ancestor gets the best group that keeps to the numbers, or none if th
   // Many numbers at once seldom leave any group, so they're given one by one, from the last.
   for who in reverse 0..kin.size {
     kin[who] = numbered(kin[who], numbers[who] else continue)
-    unnamed = search([voyage(entries)], Query { ancestor: Person {}, relatives: kin }, judge())
+    unnamed = search([test_ship(entries)], Query { ancestor: Person {}, relatives: kin }, judge())
     for line, entry in entries {
       free = List.filled_by(entries.size, other => Size(other)).filter(other => other != line)
       best = every_seating(kin.size, free)
@@ -391,7 +389,7 @@ test "each ancestor gets the best group that keeps to the numbers, or none if th
         == if best is some((points, _)) and points > 0 { points } else { none }
 
       person = Person { ..ancestor.person(), number: line }
-      groups = search([voyage(entries)], Query { ancestor: person, relatives: kin }, judge())
+      groups = search([test_ship(entries)], Query { ancestor: person, relatives: kin }, judge())
       expect groups.size == if best is none { 0 } else { 1 }
       for group in groups {
         expect group.ancestor_line == line

@@ -1,9 +1,7 @@
+import ./fixtures { blank_phrases, test_ship }
 import ./register { Entry }
 
-fn voyages() -> List<Frozen<Voyage>> {
-  entries: List<Entry> = [Entry { number: 2818 }]
-  [Frozen.of(Voyage { ship: "Test", port: :calcutta, day: "1 May", year: 1872, entries })]
-}
+fn voyages() -> List<Frozen<Voyage>> { [test_ship([Entry { number: 2818 }])] }
 
 test "a story takes five relatives, each with an id of their own" {
   var story = Story {}
@@ -104,10 +102,7 @@ fn asked_with(text: Str) -> Person {
 test "a way of saying blank is a blank however it's typed, but only as the whole field" (
   styles: List<Style>,
 ) {
-  for phrase in [
-    "unknown", "not known", "don't know", "none", "n/a", "not sure", "unsure", "no idea", "inconnu",
-    "inconnue", "je ne sais pas", "pa kone",
-  ] {
+  for phrase in blank_phrases {
     text = styled(phrase, styles)
     expect asked_with(text) == Person {}
     for longer in ["{text} Devi", "Ram{text}"] {

@@ -2,12 +2,11 @@ import json
 import test_tabs { BrowserTab, css, open_tab }
 import ../archive/archive { invent_voyages }
 import ../report/findings { Observation, verdict_label }
+import ../report/helpers { by_number }
 import ../report/report { report }
 import ../report/wording { allowed_words, unapproved }
-import ../rules/evidence { Judge }
-import ../rules/likeness { Matcher }
+import ../rules/fixtures { judge }
 import ../rules/register { Relation }
-import ../rules/spellings { Spellings }
 import ../rules/story { Story, Traveler }
 
 with test_tabs
@@ -424,8 +423,7 @@ test "every verdict in the report reaches the page and the notes, whichever clue
   for story in [lakhia(), upside_down(), sakhu(), stepfamily(), strangers()] {
     tab = open_story(story)
     lines = saved_lines(tab)
-    judge = Judge { matcher: Matcher(Spellings.usual()), leeway: 3 }
-    for candidate in report(invent_voyages(), story, judge).candidates {
+    for candidate in report(invent_voyages(), story, judge()).candidates {
       tab.click(css(".letter", text: candidate.letter))
       title = candidate.title()
       expect_observations(tab, ".candidate", section(lines, title, title), candidate.observations)
@@ -458,7 +456,6 @@ test "every verdict in the report reaches the page and the notes, whichever clue
   ]
 }
 
-const by_number = "A has the number that you gave, but it could still be another family."
 const chosen = "Chosen by the number that you gave."
 
 test "an entry that's chosen by its number says so, and can't be ruled out" {

@@ -1,4 +1,5 @@
 import test_tabs { BrowserTab, css, open_tab }
+import ../rules/fixtures { blank_phrases }
 import ../rules/names { has_unsearched_letters }
 
 with test_tabs
@@ -148,10 +149,7 @@ test "each way of saying blank is taken as one, and isn't marked as a mistake" {
   tab.type(field, "")
   cards = tab.texts(css(".candidate-tabs [role=tab]"))
   expect tab.texts(hint) == [] and cards.size == 4
-  for phrase in [
-    "unknown", "not known", "don't know", "none", "n/a", "not sure", "unsure", "no idea", "inconnu",
-    "inconnue", "je ne sais pas", "pa kone", "Pa Koné?", "सुखिया not sure",
-  ] {
+  for phrase in blank_phrases + ["Pa Koné?", "सुखिया not sure"] {
     tab.type(field, phrase)
     expect tab.texts(hint) == ["Taken as a blank."] and tab.count(warning) == 0
     expect tab.count(css("input[aria-invalid=true]")) == 0
@@ -199,10 +197,7 @@ test "a number that no entry has is flagged, a way of saying blank isn't, and ne
     expect_unsearched(tab, field, text, ["Not searched. No entry has that number."], 1)
   }
 
-  for phrase in [
-    "unknown", "not known", "don't know", "none", "n/a", "not sure", "unsure", "no idea", "inconnu",
-    "inconnue", "je ne sais pas", "pa kone",
-  ] {
+  for phrase in blank_phrases {
     expect_unsearched(tab, field, phrase, ["Taken as a blank."], 0)
   }
 
