@@ -1,13 +1,12 @@
 // Families in the invented registers that are easily stitched together from strangers.
 import ../archive/archive { invent_voyages }
-import ../rules/evidence { Judge }
-import ../rules/likeness { Matcher }
-import ../rules/register { Relation, number_text }
-import ../rules/spellings { Spellings }
+import ../archive/samples { sample_story }
+import ../rules/fixtures { judge }
+import ../rules/register { Relation }
+import ../rules/search { search }
 import ../rules/story { Story, Traveler }
 import ./helpers { outline, plain_notes, report_on }
-import ./notes { notes }
-import ./report { Candidate, Member, Report, report }
+import ./report { Member }
 
 fn ties(member: Member) -> List<Text> {
   member.ties.map(it => "{it.label} {it.verdict.name}: {it.note}")
@@ -134,6 +133,59 @@ test "another father fits about as well if he brings another mother" {
   expect outline(
     report_on(papaty, [(:father, Traveler { ruled_out: [2124] }), mother]).candidates[0]
   ) == "Paper Conch 32: X2126, X2113, X2114"
+}
+
+fn remark_finding(member: Member) -> Text? {
+  tie = try member.ties.first_where(it => it.label == "Clerk’s remark")
+  "{tie.verdict.name}: {tie.note}"
+}
+
+test "another man's wife is offered only with a conflict, which quotes the clerk" {
+  var story = Story { ancestor: Traveler { name: "Sukhia", age: "27", district: "Ranchi" } }
+  _ = story.add(:husband, Traveler { name: "Ramdin" })
+  couple = report_on(story).candidates[0]
+  expect outline(couple) == "Paper Lotus 26: X2821, X2820"
+  expect remark_finding(couple.members[1]) == "agrees: The clerk wrote “Wife of X2820”."
+
+  story.relatives[0].traveler.ruled_out.push(2820)
+  strangers = report_on(story).candidates[3]
+  expect outline(strangers) == "Paper Lotus 16: X2821, X2818"
+  expect remark_finding(strangers.members[1]) == "conflicts: The clerk wrote “Wife of X2820”."
+}
+
+test "being someone's wife is no conflict with having a brother" {
+  found = report_on(sample_story(:sister))
+  expect found.candidates.map(outline) == [
+    "Paper Heron 36: X2534, X2535",
+    "Paper Lotus 32: X2817, X2818",
+    "Paper Monsoon 23: X2212, X2213",
+    "Paper Lotus 21: X2821, X2818",
+  ]
+  expect remark_finding(found.candidates[3].members[1]) is none
+
+  // A's brother has a blank district, and D's is from another.
+  expect found.candidates.map(
+    it => it.members[1].ties.first_where(tie => tie.label == "Shared district")?.verdict
+  ) == [none, none, :agrees, :conflicts]
+}
+
+test "a brother who isn't aboard costs nothing" {
+  var story = Story { ancestor: Traveler { name: "Nursoo", father: "Dhondu", age: "22" } }
+  _ = story.add(:brother, Traveler { name: "Ramdin", father: each("", "pa kone") })
+  expect outline(report_on(story).candidates[0]) == "Paper Compass 17: X1913, nobody"
+}
+
+test "a woman whom the clerk calls a sister isn't offered as the brother" {
+  var story = Story { ancestor: Traveler { name: "Bisesar", father: "Mohan", district: "Chapra" } }
+  _ = story.add(:brother, Traveler { father: "Mohan" })
+  group = search(invent_voyages(), story.query(invent_voyages()), judge())
+      .first_where(it => it.ancestor().number == 1006)
+    else panic("he should be found")
+  sister = group.voyage.entries[group.ancestor_line + 1]
+  expect sister.remark?.text() == "Sister of X1006"
+  expect judge().tie(:remark, :brother, sister, group.ancestor(), group.voyage.entries)
+    == :conflicts
+  expect group.relative(0)?.number != sister.number
 }
 
 // With both men and nothing known of anyone, the search has the most to try.

@@ -1,7 +1,8 @@
-// For tests that search the invented registers, and read the report.
+// For tests that make a search, and read its report.
 import ../archive/archive { invent_voyages }
-import ../rules/fixtures { judge }
-import ../rules/register { Relation, number_text }
+import ../rules/fixtures { judge, test_ship }
+import ../rules/names { Name }
+import ../rules/register { Entry, Relation, number_text }
 import ../rules/spellings { Spellings }
 import ../rules/story { Story, Traveler }
 import ./notes { notes }
@@ -23,4 +24,20 @@ pub fn outline(candidate: Candidate) -> Text {
   numbers =
     candidate.members.map(member => member.entry.map(it => number_text(it.number)) else "nobody")
   "{candidate.voyage.ship} {candidate.points}: {numbers.join(", ")}"
+}
+
+// Searches one ship of men, who are given as a name and a father's name, for Kalu and a brother.
+pub fn search_for_kalu(men: List<(Str, Str)>) -> Report {
+  entries = List.filled_by(men.size, line => {
+    Entry {
+      number: 10 * line,
+      name: Name.read(men[line].0),
+      father: Name.read(men[line].1),
+      sex: :male,
+    }
+  })
+
+  var story = Story { ancestor: Traveler { name: "Kalu" } }
+  _ = story.add(:brother, Traveler { name: "Hari" })
+  report([test_ship(entries)], story, judge())
 }

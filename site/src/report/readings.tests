@@ -4,7 +4,7 @@ import ../archive/samples { sample_story }
 import ../rules/evidence { Judge }
 import ../rules/fixtures { judge }
 import ../rules/story { Story, Traveler }
-import ./helpers { report_on }
+import ./helpers { outline, report_on }
 import ./outlook { outlook }
 import ./report { Report, report }
 
@@ -55,4 +55,15 @@ test "a pasted space parts a name's words as a typed one does" {
   var story = sample_story(:sister)
   story.ancestor.name = name
   expect ranking(report_on(story)) == [(2534, 32), (2817, 28), (2212, 19), (2821, 17)]
+}
+
+test "a brother who's called Inconnu is searched for as one with no name" {
+  found = [Traveler { name: "Inconnu", father: "not sure?" }, Traveler {}].map(brother => {
+    var story = Story { ancestor: Traveler { name: "Sukhia", sex: :female, age: "young" } }
+    _ = story.add(:brother, brother)
+    report_on(story)
+  })
+
+  expect outline(found[0].candidates[0]) == "Paper Heron 26: X2534, X2535"
+  expect found[0] == found[1]
 }

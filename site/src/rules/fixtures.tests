@@ -21,3 +21,21 @@ pub const blank_phrases: List<Text> = [
   "unknown", "not known", "don't know", "none", "n/a", "not sure", "unsure", "no idea", "inconnu",
   "inconnue", "je ne sais pas", "pa kone",
 ]
+
+// Pieces of a name, in several scripts.
+pub table Scrap | text: Str  | is_unsearched_letter: Bool {
+  plain         | "Ram"      | false
+  accented      | "Ṣí"       | false
+  combining     | "i\u{301}" | false
+  ligature      | "œß"       | false
+  devanagari    | "सु"        | true
+  tamil         | "வ"        | true
+  urdu          | "ر"        | true
+  chinese       | "陈"       | true
+  cyrillic      | "Ж"        | true
+  thorn         | "þ"        | true
+  digits        | "2२"       | false
+  punctuation   | "-’ʼ।…"    | false
+  lone_accents  | "´ˆˇ"      | false
+  spaces        | " \u{a0}"  | false
+}

@@ -1,6 +1,5 @@
 import test_tabs { BrowserTab, css, open_tab }
-import ../rules/fixtures { blank_phrases }
-import ../rules/names { has_unsearched_letters }
+import ../rules/fixtures { Scrap, blank_phrases }
 
 with test_tabs
 
@@ -219,29 +218,6 @@ test "a story that was saved before there were entry numbers opens as it did" {
   tab.reload()
   expect tab.value("Ancestor: Entry number") == "" and tab.value("Brother: Entry number") == ""
   expect ancestors(tab)[..3] == ["X2817", "X2212", "X2821"]
-}
-
-table Scrap    | text: Str  | is_unsearched_letter: Bool {
-  plain        | "Ram"      | false
-  accented     | "Ṣí"       | false
-  combining    | "i\u{301}" | false
-  ligature     | "œß"       | false
-  devanagari   | "सु"        | true
-  tamil        | "வ"        | true
-  urdu         | "ر"        | true
-  chinese      | "陈"       | true
-  cyrillic     | "Ж"        | true
-  thorn        | "þ"        | true
-  digits       | "2२"       | false
-  punctuation  | "-’ʼ।…"    | false
-  lone_accents | "´ˆˇ"      | false
-  spaces       | " \u{a0}"  | false
-}
-
-test "each script, accent and mark is judged rightly by itself" {
-  for scrap in Scrap.all {
-    expect has_unsearched_letters(scrap.text) == scrap.is_unsearched_letter
-  }
 }
 
 type Scraps = List<Scrap> where it.size <= 4
