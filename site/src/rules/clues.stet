@@ -193,8 +193,23 @@ pub spec fn vouches(
       or judge.tie(:remark, kin.relation, entry, ancestor, voyage.entries) == :agrees)
 }
 
-// Whether no field of the entry conflicts but its name, and a relative's entry vouches for it. An
-// entry that has one relative's number can't do that as another.
+// An entry that has one relative's number can't vouch as another.
+pub spec fn someone_vouches(
+  voyage: Voyage,
+  ancestor_line: Size,
+  query: Query,
+  judge: Judge,
+) -> Bool {
+  any kin in query.relatives {
+    any line in 0..voyage.entries.size {
+      vouches(kin, line, voyage, ancestor_line, judge)
+        and (kin.person.number is not none
+          or every other in query.relatives { other.person.number != voyage.entries[line].number })
+    }
+  }
+}
+
+// Whether no field of the entry conflicts but its name, and a relative's entry vouches for it.
 pub spec fn is_vouched_for(
   voyage: Voyage,
   ancestor_line: Size,
@@ -204,15 +219,7 @@ pub spec fn is_vouched_for(
   entry = voyage.entries.get(ancestor_line) else return false
   (every field: Field {
     field == :name or judge.field(field, query.ancestor, entry, voyage.year) != :conflicts
-  })
-    and any kin in query.relatives {
-      any line in 0..voyage.entries.size {
-        vouches(kin, line, voyage, ancestor_line, judge)
-          and (kin.person.number is not none or every other in query.relatives {
-            other.person.number != voyage.entries[line].number
-          })
-      }
-    }
+  }) and someone_vouches(voyage, ancestor_line, query, judge)
 }
 
 // Whether the travelers could be these lines.

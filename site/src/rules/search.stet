@@ -1,8 +1,8 @@
 // Looks for people who fit together on one voyage.
 import ./clues {
-  could_be, field_clues, group_clues, is_open_to, is_paired_with, is_vouched_for, none_beats,
-  relative_clues, tie_clues, voyage_clues, could_be_relatives, is_left_for, pair_clues, whole_score,
-  has_group, may_have,
+  someone_vouches, could_be, field_clues, group_clues, is_open_to, is_paired_with, is_vouched_for,
+  none_beats, relative_clues, tie_clues, voyage_clues, could_be_relatives, is_left_for, pair_clues,
+  whole_score, has_group, may_have,
 }
 import ./evidence {
   Field, Judge, Person, Verdict, arrival_weight, judge_port, head_to, head_of, port_weight,
@@ -72,7 +72,7 @@ pub fn Group.relative(self, who: Size) -> read Entry? { @voyage.entries[try @rel
 
 // Every group that has more for it than against it, or the ancestor's number, with the best first.
 pub fn search(voyages: [Frozen<Voyage>], query: Query, judge: Judge) -> List<Group> {
-  claim every group in result { voyages.has(group.voyage) and group.answers(query) }
+  claim every group in result { voyages.has(group.voyage) }
   claim every group in result { group.scores_its_clues(query, judge) }
   claim every group in result { group.is_plausible(query, judge) }
   claim every place in 1..result.size { result[place - 1].points >= result[place].points }
@@ -105,8 +105,7 @@ pub fn search(voyages: [Frozen<Voyage>], query: Query, judge: Judge) -> List<Gro
 
     invariant if are_different(voyages) { have_different_ancestors(groups) }
 
-    fits = query.relatives.map(kin => own_fits(kin.person, voyage, judge))
-    pairs = pairs_on(voyage, query, judge)
+    tables = Tables(voyage, query, judge)
     for line in 0..voyage.entries.size {
       invariant every done in voyages[..at] {
         every other in 0..done.entries.size { is_covered(groups, done, other, query, judge) }
@@ -125,7 +124,7 @@ pub fn search(voyages: [Frozen<Voyage>], query: Query, judge: Judge) -> List<Gro
 
       invariant if are_different(voyages) { have_different_ancestors(groups) }
 
-      group = best_group(voyage, line, query, fits, pairs, judge) else continue
+      group = best_group(voyage, line, query, tables, judge) else continue
       if group.points > 0 or query.ancestor.is_numbered() { groups.push(group) }
     }
   }
@@ -138,20 +137,6 @@ pub spec fn Group.is_worth_listing(self, query: Query) -> Bool {
   @points > 0 or query.ancestor.number is not none
 }
 
-// A group has a place for each traveler, and uses no entry that was ruled out for them. Anyone who
-// has a number has the entry with that number.
-pub spec fn Group.answers(self, query: Query) -> Bool {
-  @relative_lines.size == query.relatives.size
-    and may_have(query.ancestor, @voyage.entries[@ancestor_line])
-    and every who, seat in @relative_lines {
-      if seat is some(line) {
-        may_have(query.relatives[who].person, @voyage.entries[line])
-      } else {
-        query.relatives[who].person.number is none
-      }
-    }
-}
-
 // Nothing but its clues gives a group points or takes them away, and a blank is no clue.
 pub spec fn Group.scores_its_clues(self, query: Query, judge: Judge) -> Bool {
   @relative_lines.size == query.relatives.size
@@ -159,8 +144,9 @@ pub spec fn Group.scores_its_clues(self, query: Query, judge: Judge) -> Bool {
       == group_clues(judge, query, @voyage, @voyage.entries[@ancestor_line], @relative_lines)
 }
 
-// Its ancestor is no stranger, or is vouched for. No relative has more against them than for them.
-// Neither is asked of a traveler who has a number.
+// The group has a place for each traveler, and uses no entry that was ruled out for them. Anyone
+// who has a number has the entry with that number. Of the others, the ancestor is no stranger or is
+// vouched for, and no relative has more against them than for them.
 pub spec fn Group.is_plausible(self, query: Query, judge: Judge) -> Bool {
   could_be(@voyage, @ancestor_line, @relative_lines, query, judge)
 }
@@ -233,20 +219,13 @@ fn best_group(
   voyage: Frozen<Voyage>,
   line: Size,
   query: Query,
-  fits: [Fits],
-  pairs: [Pair?],
+  tables: Tables,
   judge: Judge,
 ) -> Group? {
-  proved require line < voyage.entries.size and fits.size == query.relatives.size
-  proved require every who, row in fits {
-    are_own_fits(row, query.relatives[who].person, voyage, judge)
-  }
-
-  proved require are_pairs(pairs, voyage, query, judge)
+  proved require line < voyage.entries.size and tables.are_for(voyage, query, judge)
   claim if result is some(group) {
     group.voyage == voyage
       and group.ancestor_line == line
-      and group.answers(query)
       and group.scores_its_clues(query, judge)
       and group.is_plausible(query, judge)
       and group.misses_nobody(query, judge)
@@ -255,11 +234,6 @@ fn best_group(
 
   claim none_beats(result?.points else 0, voyage, line, query, judge)
   claim result is not none or not has_group(voyage, line, query, judge)
-
-  claim result is not none
-    or not may_have(query.ancestor, voyage.entries[line])
-    or judge.field(:name, query.ancestor, voyage.entries[line], voyage.year) == :conflicts
-    or any kin in query.relatives { kin.person.number is not none }
 
   ancestor = voyage.entries[line]
   if query.ancestor.excludes(ancestor) { return none }
@@ -271,11 +245,11 @@ fn best_group(
   if fit < 0
       and not query.ancestor.is_numbered()
       and judge.field(:name, query.ancestor, ancestor, voyage.year) == :conflicts
-      and not has_voucher(voyage, line, query, fits, judge) {
+      and not may_have_another_name(voyage, line, query, tables, judge) {
     return none
   }
 
-  scores = scores_with(voyage, line, query, fits, pairs, numbered, judge)
+  scores = tables.scores(voyage, line, query, numbered, judge)
   seating = scores.best()
   proof scores_are_clues(scores, voyage, line, query, judge)
   points = fit + seating.points + voyage_points(voyage, query, judge)
@@ -316,31 +290,36 @@ fn numbered_lines(voyage: Voyage, ancestor_line: Size, query: Query) -> List<Siz
   numbered
 }
 
+// What's the same whoever the ancestor is, and so is worked out once for a voyage. Each list has a
+// row for each relative.
+data Tables { fits: List<Fits>, pairs: List<Pair?> }
+
+fn Tables.new(voyage: Voyage, query: Query, judge: Judge) -> Tables {
+  claim result.are_for(voyage, query, judge)
+
+  fits = query.relatives.map(kin => own_fits(kin.person, voyage, judge))
+  Tables { fits, pairs: pairs_on(voyage, query, judge) }
+}
+
 // What each line is worth to each relative, when the ancestor has `line`.
-fn scores_with(
+fn Tables.scores(
+  self,
   voyage: Voyage,
   line: Size,
   query: Query,
-  fits: [Fits],
-  pairs: [Pair?],
   take numbered: List<Size?>,
   judge: Judge,
 ) -> Scores {
-  proved require line < voyage.entries.size and fits.size == query.relatives.size
-  proved require every who, row in fits {
-    are_own_fits(row, query.relatives[who].person, voyage, judge)
-  }
-
-  proved require are_pairs(pairs, voyage, query, judge)
+  proved require line < voyage.entries.size and @are_for(voyage, query, judge)
   proved require numbered.size == query.relatives.size
     and are_numbered_lines(numbered, voyage, line, query)
   claim are_scores(result, voyage, line, query, judge)
 
   alone = List.filled_by(
-    fits.size,
-    who => offers_to(query.relatives[who].relation, fits[who].offers, voyage, line, judge),
+    @fits.size,
+    who => offers_to(query.relatives[who].relation, @fits[who].offers, voyage, line, judge),
   )
-  Scores { alone, pairs: pairs.list(), numbered, line_count: voyage.entries.size }
+  Scores { alone, pairs: @pairs, numbered, line_count: voyage.entries.size }
 }
 
 // The scores that the group was chosen by.
@@ -348,31 +327,23 @@ pub fn Group.scores(self, query: Query, judge: Judge) -> Scores {
   proved require @is_plausible(query, judge)
   claim are_scores(result, @voyage, @ancestor_line, query, judge)
 
-  fits = query.relatives.map(kin => own_fits(kin.person, @voyage, judge))
   numbered = numbered_lines(@voyage, @ancestor_line, query) else panic("the group has those lines")
-  scores_with(
-    @voyage,
-    @ancestor_line,
-    query,
-    fits,
-    pairs_on(@voyage, query, judge),
-    numbered,
-    judge,
-  )
+  Tables(@voyage, query, judge).scores(@voyage, @ancestor_line, query, numbered, judge)
 }
 
-// What any two lines would score as each of the story's pairs. That's the same whoever the ancestor
-// is.
+// What any two lines would score as each relative and their head.
 fn pairs_on(voyage: Voyage, query: Query, judge: Judge) -> List<Pair?> {
   claim are_pairs(result, voyage, query, judge)
 
-  // Comparing names is slow, and any child has the same ties with a father, so they share a table.
-  var tables = Map<Relation, PairPoints>(), pairs = List<Pair?>()
+  // Comparing names is slow, so relatives share their points if their head is the same to them: a
+  // father, or a husband.
+  var by_head = Map<Relation, PairPoints>(), pairs = List<Pair?>()
   for who, kin in query.relatives {
     invariant pairs.size == who
       and every done, pair in pairs { is_pair(pair, done, voyage, query, judge) }
-    invariant every bond, points in tables {
-      are_pair_points(points, if bond == :husband { :mother } else { :son }, voyage.entries, judge)
+    invariant every his_relation, points in by_head {
+      theirs: Relation = if his_relation == :husband { :mother } else { :son }
+      are_pair_points(points, theirs, voyage.entries, judge)
     }
 
     head = query.head_for(who) else {
@@ -380,9 +351,9 @@ fn pairs_on(voyage: Voyage, query: Query, judge: Judge) -> List<Pair?> {
       continue
     }
 
-    bond = head_to(kin.relation)
-    points = tables.get(bond) else pair_points(kin.relation, voyage.entries, judge)
-    tables[bond] = points
+    his_relation = head_to(kin.relation)
+    points = by_head.get(his_relation) else pair_points(kin.relation, voyage.entries, judge)
+    by_head[his_relation] = points
     pairs.push(Pair { head, points })
   }
 
@@ -397,20 +368,35 @@ fn pair_points(relation: Relation, register: [Entry], judge: Judge) -> PairPoint
   )
 }
 
-// Whether a relative's entry speaks for an ancestor who may have gone by another name.
-fn has_voucher(voyage: Voyage, line: Size, query: Query, fits: [Fits], judge: Judge) -> Bool {
-  proved require line < voyage.entries.size and fits.size == query.relatives.size
-  proved require every who, row in fits {
-    are_own_fits(row, query.relatives[who].person, voyage, judge)
-  }
-
+// Whether a relative's entry vouches for the one at `line`, and none of that one's fields conflicts
+// but its name.
+fn may_have_another_name(
+  voyage: Voyage,
+  line: Size,
+  query: Query,
+  tables: Tables,
+  judge: Judge,
+) -> Bool {
+  proved require line < voyage.entries.size and tables.are_for(voyage, query, judge)
   claim result == is_vouched_for(voyage, line, query, judge)
+
+  // Few entries have a voucher, so asking that first saves comparing most entries' fields again.
+  has_voucher(voyage, line, query, tables, judge) and Field.all.all(field => {
+    field == :name
+      or judge.field(field, query.ancestor, voyage.entries[line], voyage.year) != :conflicts
+  })
+}
+
+fn has_voucher(voyage: Voyage, line: Size, query: Query, tables: Tables, judge: Judge) -> Bool {
+  proved require line < voyage.entries.size and tables.are_for(voyage, query, judge)
+  claim result == someone_vouches(voyage, line, query, judge)
 
   ancestor = voyage.entries[line]
   for who, kin in query.relatives {
+    fits = tables.fits[who]
     for other, entry in voyage.entries {
-      if other == line or fits[who].names[other] != :agrees { continue }
-      fit = fits[who].offers[other] else continue
+      if other == line or fits.names[other] != :agrees { continue }
+      fit = fits.offers[other] else continue
       if not kin.person.is_numbered()
           and query.relatives.any(it => it.person.number == entry.number) {
         continue
@@ -419,9 +405,7 @@ fn has_voucher(voyage: Voyage, line: Size, query: Query, fits: [Fits], judge: Ju
       is_tied = judge.tie(:remark, kin.relation, entry, ancestor, voyage.entries) == :agrees
         or judge.tie(:fathers, kin.relation, entry, ancestor, voyage.entries) == :agrees
       if is_tied and fit + judge.kinship(kin.relation, entry, ancestor, voyage.entries) >= 0 {
-        return Field.all.all(field => {
-          field == :name or judge.field(field, query.ancestor, ancestor, voyage.year) != :conflicts
-        })
+        return true
       }
     }
   }
@@ -436,11 +420,11 @@ fn voyage_points(voyage: Voyage, query: Query, judge: Judge) -> Int {
     + port_weight.points(judge_port(query.port, voyage))
 }
 
-// What each line's own fields score as one person, and the verdict on each line's name.
+// `offers` has what each line's own fields score as one person. `names` has the verdict on each
+// line's name, and is kept just for `has_voucher`, which would otherwise compare them all again for
+// each ancestor.
 data Fits { offers: Offers, names: List<Verdict> }
 
-// How well each line fits a person by itself. That's the same whoever the ancestor is, so it's
-// worked out once for a voyage.
 fn own_fits(person: Person, voyage: Voyage, judge: Judge) -> Fits {
   claim are_own_fits(result, person, voyage, judge)
 

@@ -26,6 +26,14 @@ spec fn are_pairs(pairs: [Pair?], voyage: Voyage, query: Query, judge: Judge) ->
     and every who, pair in pairs { is_pair(pair, who, voyage, query, judge) }
 }
 
+spec fn Tables.are_for(self, voyage: Voyage, query: Query, judge: Judge) -> Bool {
+  @fits.size == query.relatives.size
+    and (every who, row in @fits {
+      are_own_fits(row, query.relatives[who].person, voyage, judge)
+    })
+    and are_pairs(@pairs, voyage, query, judge)
+}
+
 // Whether, of the first relatives, just those who have a number have a line, each a different one
 // that's left for them.
 spec fn are_numbered_lines(
