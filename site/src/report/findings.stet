@@ -2,13 +2,13 @@
 import fields
 import ../rules/clues { pair_verdict }
 import ../rules/evidence {
-  Field, Judge, Person, Tie, Verdict, is_filled, judge_port, least_parent_age, head_to,
+  Field, Judge, Person, Tie, Verdict, head_to, is_filled, judge_port, least_parent_age,
   relevant_remarks,
 }
 import ../rules/likeness { Likeness, Swap }
 import ../rules/names { Name }
+import ../rules/query { Query }
 import ../rules/register { Entry, Relation, StatedAge, Voyage, Year, birth_years }
-import ../rules/search { Query }
 import ../rules/years { Age, Span }
 
 // One field of an entry. A blank is "".

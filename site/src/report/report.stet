@@ -2,9 +2,12 @@
 import ../rules/clues { could_be_relatives, group_clues, is_open_to, whole_score }
 import ../rules/evidence { Field, Judge, Person, Verdict }
 import ../rules/family { Scores }
+import ../rules/group { Group }
+import ../rules/query { Query }
 import ../rules/register { Entry, Relation, Voyage, number_text, read_number }
-import ../rules/search { Group, Query, are_scores, scores_are_clues, search }
+import ../rules/search { search }
 import ../rules/story { Story, Who }
+import ../rules/tables { are_scores, scores_are_clues }
 import ./findings {
   Finding, Observation, finding, pair_observations, tells_of_pair, tells_of_ties, tells_of_voyage,
   tie_observations, voyage_observations,

@@ -2,8 +2,9 @@
 // any entry, and comparing what's made of it before and after.
 import ./clues { could_be, could_be_relatives, group_clues, may_have }
 import ./evidence { Field, Judge, Person, Tie, judge_port }
+import ./query { Query }
 import ./register { Entry, Relation, Voyage, Year }
-import ./search { Query, search }
+import ./search { search }
 
 fn erased(entry: Entry, field: Field) -> Entry {
   match field {

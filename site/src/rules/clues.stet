@@ -3,8 +3,8 @@
 import ./evidence {
   Field, Judge, Person, Tie, Verdict, arrival_weight, is_filled, judge_port, port_weight,
 }
+import ./query { Kin, Query }
 import ./register { Entry, Relation, Voyage, Year }
-import ./search { Kin, Query }
 
 // A field counts only where both the family and the clerk gave it.
 pub spec fn field_clues(judge: Judge, person: Person, entry: Entry, year: Year) -> Int {

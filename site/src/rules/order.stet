@@ -5,8 +5,8 @@ import ./clues {
   could_be, could_be_relatives, group_clues, is_paired_with, is_vouched_for, whole_score,
 }
 import ./evidence { Judge }
+import ./query { Query }
 import ./register { Voyage }
-import ./search { Query }
 
 spec fn moved(who: Size, one: Size, other: Size) -> Size {
   if who == one { other } else if who == other { one } else { who }

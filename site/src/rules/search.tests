@@ -1,26 +1,10 @@
-import ./evidence { Field, Tie }
+import ./evidence { Field, Person, Tie }
 import ./fixtures { judge, test_ship }
 import ./names { Name }
-import ./register { Remark, Sex }
-
-fn entry(number: Size, name: Str, sex: Sex?) -> Entry {
-  Entry { number, name: Name.read(name), sex }
-}
-
-fn named(name: Str) -> Person { Person { name: Name.read(name) } }
-
-fn brother(name: Str) -> Kin {
-  Kin { relation: :brother, person: Person { ..named(name), sex: :male } }
-}
-
-// Each group's entry numbers, with 0 for a relative who wasn't found.
-fn numbers_found(voyages: [Frozen<Voyage>], query: Query) -> List<List<Int>> {
-  search(voyages, query, judge()).map(group => {
-    var numbers: List<Int> = [group.ancestor().number]
-    for who in 0..query.relatives.size { numbers.push(group.relative(who)?.number else 0) }
-    numbers
-  })
-}
+import ./query { Kin }
+import ./register { Entry, Relation, Remark, Sex }
+import ./search_helpers { brother, entry, named, numbered, numbers_found }
+import ./years { Span }
 
 test "a brother on another ship is no brother, however well he fits" {
   voyages = [test_ship([entry(10, "Sukhia", :female)]), test_ship([entry(11, "Ramdin", :male)])]
@@ -77,45 +61,6 @@ test "the remembered voyage adds to a group's points, or takes from them" {
 test "a story with nothing in it finds nobody" {
   expect numbers_found([test_ship([entry(10, "Sukhia", :female)])], Query { ancestor: Person {} })
     .is_empty()
-}
-
-// Whether Lakhia is found as the woman, with a brother Ramdin who came from Gaya.
-fn finds_lakhia(woman: Entry, man: Entry) -> Bool {
-  ramdin = Person { ..brother("Ramdin").person, district: Name.read("Gaya") }
-  query = Query {
-    ancestor: Person { ..named("Lakhia"), sex: :female, district: Name.read("Gaya") },
-    relatives: [Kin { relation: :brother, person: ramdin }, brother("Hari")],
-  }
-
-  // Hari vouches for nobody, but keeps the group above 0 whenever it's tried.
-  numbers_found([test_ship([woman, man, entry(12, "Hari", :male)])], query)
-    .any(numbers => numbers[0] == 10)
-}
-
-test "an ancestor under another name needs a relative's name, a written tie and no other conflict" {
-  woman = Entry { ..entry(10, "Sookhia", :female), father: Name.read("Gopal") }
-  man = Entry { ..entry(11, "Ramdeen", :male), father: Name.read("Gopaul") }
-  remark = Remark { relation: :brother, number: 10 }
-  expect finds_lakhia(woman, man) and finds_lakhia(woman, Entry { ..man, father: none, remark })
-  expect not finds_lakhia(Entry { ..woman, district: Name.read("Patna") }, man)
-  for name in ["Ramdil", ""] {
-    expect not finds_lakhia(woman, Entry { ..man, name: Name.read(name) })
-  }
-
-  for name in ["Gopat", ""] {
-    expect not finds_lakhia(woman, Entry { ..man, father: Name.read(name) })
-  }
-
-  // A shared district doesn't vouch.
-  (home, away) = (Name.read("Gaya"), Name.read("Patna"))
-  expect not finds_lakhia(
-    Entry { ..woman, district: home },
-    Entry { ..man, father: none, district: home },
-  )
-
-  // His name, a wrong sex and the family line come to 8 - 12 + 4, so he has no points to spare.
-  expect finds_lakhia(woman, Entry { ..man, sex: :female, number: 20 })
-  expect not finds_lakhia(woman, Entry { ..man, sex: :female, district: away })
 }
 
 // With only two names, generated people are often confused with one another.
@@ -288,77 +233,6 @@ test "no other sharing of a ship's entries scores more, in whatever order the re
   }
 
   expect points.size == 1
-}
-
-test "a father doesn't make up for a voucher who scores below 0" {
-  woman = Entry {
-    ..entry(10, "Sookhia", :female),
-    father: Name.read("Gopal"),
-    district: Name.read("Gaya"),
-  }
-
-  man = Entry {
-    ..entry(20, "Ramdeen", :female),
-    father: Name.read("Gopal"),
-    remark: Remark { relation: :son, number: 30 },
-  }
-
-  query = Query {
-    ancestor: named("Lakhia"),
-    relatives: [brother("Ramdin"), Kin { relation: :father, person: Person {} }],
-  }
-
-  // He has 8 - 12 + 4 before the district, and 12 more with the father.
-  for (district, is_found) in [("", true), ("Patna", false)] {
-    ship =
-      test_ship([woman, Entry { ..man, district: Name.read(district) }, entry(30, "Gopal", :male)])
-    expect numbers_found([ship], query).has([10, 20, 30]) == is_found
-  }
-}
-
-fn numbered(kin: Kin, number: Int) -> Kin { Kin { ..kin, person: Person { ..kin.person, number } } }
-
-test "no group fits if the numbers are one entry's, or on two ships, or ruled out" {
-  voyages = [
-    test_ship([entry(10, "Sukhia", :female), entry(11, "Ramdin", :male)]),
-    test_ship([entry(20, "Sukhia", :female), entry(21, "Ramdin", :male)]),
-  ]
-  (sukhia, ramdin) = (Person { ..named("Sukhia"), number: 10 }, brother("Ramdin"))
-  expect numbers_found(voyages, Query { ancestor: sukhia, relatives: [numbered(ramdin, 11)] })
-    == [[10, 11]]
-
-  unwanted = Kin { relation: :brother, person: Person { number: 11, ruled_out: [11] } }
-  expect numbers_found(
-    voyages,
-    each(
-      Query { ancestor: sukhia, relatives: [numbered(ramdin, 10)] },
-      Query { ancestor: sukhia, relatives: [numbered(ramdin, 21)] },
-      Query { ancestor: named("Sukhia"), relatives: [numbered(ramdin, 11), numbered(ramdin, 11)] },
-      Query { ancestor: named("Sukhia"), relatives: [numbered(ramdin, 11), numbered(ramdin, 21)] },
-      Query { ancestor: named("Sukhia"), relatives: [unwanted] },
-      Query { ancestor: Person { ..sukhia, ruled_out: [10] } },
-    ),
-  ).is_empty()
-}
-
-test "a relative's number doesn't list a group that scores 0, where the ancestor's does" {
-  voyages = [test_ship([entry(10, "", none), entry(20, "", none)])]
-  relatives = [numbered(brother(""), 20)]
-  expect numbers_found(voyages, Query { ancestor: Person {}, relatives }).is_empty()
-  expect numbers_found(voyages, Query { ancestor: Person { number: 10 }, relatives }) == [[10, 20]]
-}
-
-test "an entry with one relative's number vouches as them, and not as another" {
-  woman = Entry { ..entry(10, "Sookhia", :female), father: Name.read("Gopal") }
-  man = Entry { ..entry(11, "Ramdeen", :male), father: Name.read("Gopaul") }
-  voyages = [test_ship([woman, man, entry(12, "Hari", :male)])]
-  (ancestor, ramdin, other) = (named("Lakhia"), brother("Ramdin"), brother(""))
-  expect numbers_found(voyages, Query { ancestor, relatives: [numbered(ramdin, 11), other] })
-    .has([10, 11, 12])
-
-  // With Hari as well, the group would score above 0 if it were tried.
-  relatives = [ramdin, numbered(other, 11), brother("Hari")]
-  expect numbers_found(voyages, Query { ancestor, relatives }).is_empty()
 }
 
 test "each ancestor gets the best group that keeps to the numbers, or none if there's no such group" (

@@ -3,8 +3,8 @@
 import json { Json }
 import ./evidence { Person }
 import ./names { Name }
+import ./query { Kin, Query }
 import ./register { Port, Relation, Sex, Voyage, read_number }
-import ./search { Kin, Query }
 import ./seating { max_relatives }
 import ./years { read_age, read_years }
 

@@ -1,4 +1,18 @@
-part of search
+part of tables
+
+// Whether each line has its name's verdict, and is on offer for just what its fields score, unless
+// the person may not have it.
+spec fn are_own_fits(fits: Fits, person: Person, voyage: Voyage, judge: Judge) -> Bool {
+  fits.offers.size == fits.names.size == voyage.entries.size
+    and every line, entry in voyage.entries {
+      fits.names[line] == judge.field(:name, person, entry, voyage.year)
+        and if fits.offers[line] is some(points) {
+          may_have(person, entry) and points == field_clues(judge, person, entry, voyage.year)
+        } else {
+          not may_have(person, entry)
+        }
+    }
+}
 
 spec fn are_pair_points(
   points: PairPoints,
@@ -26,29 +40,12 @@ spec fn are_pairs(pairs: [Pair?], voyage: Voyage, query: Query, judge: Judge) ->
     and every who, pair in pairs { is_pair(pair, who, voyage, query, judge) }
 }
 
-spec fn Tables.are_for(self, voyage: Voyage, query: Query, judge: Judge) -> Bool {
+pub spec fn Tables.are_for(self, voyage: Voyage, query: Query, judge: Judge) -> Bool {
   @fits.size == query.relatives.size
     and (every who, row in @fits {
       are_own_fits(row, query.relatives[who].person, voyage, judge)
     })
     and are_pairs(@pairs, voyage, query, judge)
-}
-
-// Whether, of the first relatives, just those who have a number have a line, each a different one
-// that's left for them.
-spec fn are_numbered_lines(
-  numbered: [Size?],
-  voyage: Voyage,
-  ancestor_line: Size,
-  query: Query,
-) -> Bool {
-  numbered.size <= query.relatives.size and every who, seat in numbered {
-    (seat is none) == (query.relatives[who].person.number is none)
-      and if seat is some(line) {
-        is_left_for(query.relatives[who], line, voyage, ancestor_line)
-          and every other in 0..numbered.size { other == who or numbered[other] != line }
-      }
-  }
 }
 
 // Whether each line that's left for a relative has just the points of its clues.
