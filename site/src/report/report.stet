@@ -13,14 +13,12 @@ import ./findings {
   tie_observations, voyage_observations,
 }
 
-part proofs/report
+part captions, specs, proofs/report
 
 const letters: List<Text> = ["A", "B", "C", "D"]
 
 // Groups this near the best are too near to choose between. It's half of what a name is worth.
 pub const close_call = 4
-
-const rivals_listed = 5
 
 // One traveler in a candidate. `rivals` has the numbers of unused entries that fit about as well. A
 // head `is_passed_over` if he's missing for the others' sake, though an unused entry could be his.
@@ -110,154 +108,6 @@ pub fn report(voyages: [Frozen<Voyage>], story: Story, judge: Judge) -> Report {
 
   contenders = groups.count(group => group.points >= groups[0].points - close_call)
   Report { candidates, group_count: groups.size, contenders }
-}
-
-pub spec fn Member.keeps_to(self, number: Int?) -> Bool {
-  @is_numbered == (number is not none)
-    and if number is some(own) {
-      @entry is some(entry) and entry.number == own and @rivals.is_empty()
-    }
-}
-
-// The margin is written out, so that narrowing `close_call` can't go unnoticed.
-pub spec fn close_calls(groups: [Group]) -> Int {
-  best = groups.first() else return 0
-  groups.count(group => best.points - group.points <= 4)
-}
-
-// Whether the travelers, in the story's order, each have the entry that the group gave them,
-// with every agreement and conflict that it has.
-pub spec fn Candidate.shows(self, group: Group, story: Story, query: Query, judge: Judge) -> Bool {
-  @voyage == group.voyage
-    and @points == group.points
-    and @number == group.ancestor().number
-    and story.relatives.size
-      == query.relatives.size
-      == group.relative_lines.size
-      == @members.size - 1
-    and tells_of_voyage(@observations, judge, query, @voyage)
-    and @members[0].who == :ancestor
-    and @members[0].role == "Ancestor"
-    and @members[0].entry == group.ancestor()
-    and @members[0].is_compared_with(query.ancestor, @voyage, judge)
-    and every index in 0..query.relatives.size {
-      @members[1 + index].shows(index, group, story, query, judge)
-    }
-}
-
-pub spec fn Member.shows(
-  self,
-  index: Size,
-  group: Group,
-  story: Story,
-  query: Query,
-  judge: Judge,
-) -> Bool {
-  opaque
-
-  require index < story.relatives.size
-    and story.relatives.size == query.relatives.size == group.relative_lines.size
-
-  @who == :relative(story.relatives[index].id)
-    and @role == story.role(index)
-    and @entry == group.relative(index)
-    and @is_compared_with(query.relatives[index].person, group.voyage, judge)
-    and are_rivals(@rivals, index, group, query, judge)
-    and if @entry is some(entry) { are_ties(@ties, index, entry, group, query, judge) }
-}
-
-// Whether they have the verdict on each of the relative's clues with the ancestor, the father and
-// the husband.
-pub spec fn are_ties(
-  shown: [Observation],
-  who: Size,
-  entry: Entry,
-  group: Group,
-  query: Query,
-  judge: Judge,
-) -> Bool {
-  require who < query.relatives.size == group.relative_lines.size
-
-  (relation, register) = (query.relatives[who].relation, group.voyage.entries)
-  tells_of_ties(shown, judge, relation, entry, group.ancestor(), register)
-    and every head in [Relation.father, Relation.husband] {
-      tells_of_pair(
-        shown,
-        judge,
-        relation,
-        entry,
-        head,
-        paired_entry(who, head, group, query),
-        register,
-      )
-    }
-}
-
-// The entry of the father, or of the husband, if this relative is compared with him.
-pub spec fn paired_entry(who: Size, relation: Relation, group: Group, query: Query) -> Entry? {
-  require who < query.relatives.size == group.relative_lines.size
-
-  head = try query.head_for(who)
-  if query.relatives[head].relation == relation {
-    group.voyage.entries[try group.relative_lines[head]]
-  } else {
-    none
-  }
-}
-
-pub spec fn Member.is_compared_with(self, person: Person, voyage: Voyage, judge: Judge) -> Bool {
-  if @entry is some(entry) {
-    every shown in @findings {
-      shown.verdict == judge.field(shown.field, person, entry, voyage.year)
-    }
-  }
-}
-
-// Whether these are just the free entries that could take the relative's place, and cost the group
-// 4 points at most.
-pub spec fn are_rivals(
-  numbers: [Int],
-  who: Size,
-  group: Group,
-  query: Query,
-  judge: Judge,
-) -> Bool {
-  every line, entry in group.voyage.entries {
-    numbers.has(entry.number)
-      == (not group.relative_lines.has(line) and is_near(line, who, group, query, judge))
-  }
-}
-
-// Another head may bring other relatives, even if he's missing. For anyone else, the rest of the
-// group stays as it is.
-pub spec fn is_near(line: Size, who: Size, group: Group, query: Query, judge: Judge) -> Bool {
-  opaque
-
-  (voyage, ancestor, seats) =
-    (group.voyage, group.voyage.entries[group.ancestor_line], group.relative_lines)
-  if query.is_head(who) {
-    return any others: List<Size?> {
-      could_be_relatives(voyage, group.ancestor_line, others, query, judge)
-        and others[who] == line
-        and group.points - group_clues(judge, query, voyage, ancestor, others) <= 4
-    }
-  }
-
-  is_open_to(who, line, seats, voyage, group.ancestor_line, query, judge)
-    and seats[who] is not none
-    and whole_score(judge, query, voyage, ancestor, seats, who, seats[who])
-        - whole_score(judge, query, voyage, ancestor, seats, who, line)
-      <= 4
-}
-
-spec fn are_free(numbers: [Int], group: Group) -> Bool {
-  every number in numbers {
-    any free in 0..group.voyage.entries.size {
-      group.voyage.entries[free].number == number
-        and free != group.ancestor_line
-        and not group.relative_lines.has(free)
-    }
-  }
 }
 
 fn candidate(letter: Str, group: Group, story: Story, query: Query, judge: Judge) -> Candidate {
@@ -386,40 +236,4 @@ fn rivals_among(losses: [Int?], group: Group) -> List<Int> {
 
 fn findings_for(judge: Judge, person: Person, entry: Entry, voyage: Voyage) -> List<Finding> {
   Field.all.map(field => finding(judge, field, person, entry, voyage.year))
-}
-
-pub fn Candidate.count(self, verdict: Verdict) -> Int {
-  @observations.count(it => it.verdict == verdict) + @members.sum(member => {
-    member.findings.count(it => it.verdict == verdict)
-      + member.ties.count(it => it.verdict == verdict)
-  })
-}
-
-// As in "9 agree, 1 close, 2 conflict".
-pub fn Candidate.tally(self) -> List<(Verdict, Text)> {
-  var parts = List<(Verdict, Text)>()
-  (agreements, near, conflicts) = (@count(:agrees), @count(:close), @count(:conflicts))
-  if agreements > 0 {
-    parts.push((:agrees, agreements.with_noun("agreement", "agreements")))
-  }
-
-  if near > 0 { parts.push((:close, "{near} close")) }
-  if conflicts > 0 {
-    parts.push((:conflicts, conflicts.with_noun("conflict", "conflicts")))
-  }
-
-  parts
-}
-
-pub fn Candidate.voyage_text(self) -> Text {
-  "{@voyage.port.label} to Port Louis, arrived {@voyage.day} {@voyage.year}"
-}
-
-pub fn Candidate.title(self) -> Text { "Candidate {@letter}: the {@voyage.ship}" }
-
-pub fn Member.rivals_text(self) -> Text? {
-  if @rivals.is_empty() { return none }
-  listed = @rivals.first_items(rivals_listed).map(number_text).join(", ")
-  more = if @rivals.size > rivals_listed { " and {@rivals.size - rivals_listed} more" } else { "" }
-  "Fitting about as well on this voyage: {listed}{more}."
 }
