@@ -1,7 +1,7 @@
 // What a person did to steer the search, which a reader of the notes couldn't otherwise tell.
 import ../rules/register { number_text }
 import ../rules/spellings { Equivalence, Spellings }
-import ../rules/story { Story }
+import ../rules/story { Story, mention }
 
 pub fn change_lines(story: Story, spellings: Spellings) -> List<Text> {
   claim tells_of_changes(result, story, spellings)
@@ -44,7 +44,7 @@ fn ruled_out_line(role: Str, numbers: [Int]) -> Text? {
   claim if result is some(line) { names_entries(line, role, numbers) } else { numbers.is_empty() }
 
   if numbers.is_empty() { return none }
-  "Ruled out as the {role.lower_ascii()}: {numbers.sorted().map(number_text).join(", ")}."
+  "Ruled out as {mention(role)}: {numbers.sorted().map(number_text).join(", ")}."
 }
 
 fn equivalence_line(equivalence: Equivalence) -> Text {

@@ -1,7 +1,7 @@
 // What the page says about a search as a whole. Nothing here has a word for a proven match.
 import ../rules/evidence { Judge }
 import ../rules/names { Name }
-import ../rules/story { Story }
+import ../rules/story { Story, mention }
 import ./findings { Finding }
 import ./report { Report }
 
@@ -68,7 +68,7 @@ pub fn absences(report: Report) -> Text? {
       sentence.add(if place == missing.size - 1 { " or " } else { ", " })
     }
 
-    sentence.add("the {member.role.lower_ascii()}")
+    sentence.add(mention(member.role))
   }
 
   "{sentence}."
@@ -92,8 +92,8 @@ pub fn question_to_ask(report: Report, story: Story, judge: Judge) -> Text? {
       other = second.members[index].findings.get(place) else continue
       if member.who == :ancestor and one.field == :father and is_father_named(story) { continue }
       if one.remembered == "" and would_tell_apart(one, other, judge) {
-        topic = "{member.role}’s {one.field.label}".lower_ascii()
-        return "Does anyone remember the {topic}? It’s “{one.written}” in A, and “{other.written}” in B."
+        topic = "{mention(member.role)}’s {one.field.label.lower_ascii()}"
+        return "Does anyone remember {topic}? It’s “{one.written}” in A, and “{other.written}” in B."
       }
     }
   }

@@ -6,7 +6,7 @@ import ../rules/group { Group }
 import ../rules/query { Query }
 import ../rules/register { Entry, Relation, Voyage, number_text, read_number }
 import ../rules/search { search }
-import ../rules/story { Story, Who }
+import ../rules/story { Story, Who, ancestor_role }
 import ../rules/tables { are_scores, scores_are_clues }
 import ./findings {
   Finding, Observation, finding, pair_observations, tells_of_pair, tells_of_ties, tells_of_voyage,
@@ -127,7 +127,7 @@ fn candidate(letter: Str, group: Group, story: Story, query: Query, judge: Judge
   findings = findings_for(judge, query.ancestor, entry, group.voyage)
   is_numbered = query.ancestor.is_numbered()
   var members: List<Member> = [
-    Member { role: "Ancestor", who: :ancestor, entry, findings, is_numbered },
+    Member { role: ancestor_role, who: :ancestor, entry, findings, is_numbered },
   ]
   spec first = members[0]
   scores = group.scores(query, judge)

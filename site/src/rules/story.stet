@@ -8,6 +8,8 @@ import ./register { Port, Relation, Sex, Voyage, read_number }
 import ./seating { max_relatives }
 import ./years { read_age, read_years }
 
+pub const ancestor_role = "Ancestor"
+
 const ordinals: List<Text> = ["First", "Second", "Third", "Fourth", "Fifth"]
 
 pub data Traveler is Json {
@@ -142,8 +144,11 @@ pub fn Story.role(self, index: Size) -> Text {
   "{ordinals[@relatives[..index].count(it => it.relation == relation)]} {relation.name}"
 }
 
+// A role as a sentence has it, such as "the second brother".
+pub fn mention(role: Str) -> Text { "the {role.lower_ascii()}" }
+
 // Everyone in the story, in its order, with what the page calls them.
 pub fn Story.travelers(self) -> List<(Text, Traveler)> {
   relatives = List.filled_by(@relatives.size, index => (@role(index), @relatives[index].traveler))
-  [(Text("Ancestor"), @ancestor)] + relatives
+  [(Text(ancestor_role), @ancestor)] + relatives
 }

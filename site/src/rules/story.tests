@@ -111,3 +111,5 @@ test "a way of saying blank is a blank however it's typed, but only as the whole
     }
   }
 }
+
+expect mention(ancestor_role) == "the ancestor" and mention("Second son") == "the second son"

@@ -8,6 +8,7 @@ import ../report/outlook { chosen_by_number }
 import ../report/report { Member }
 import ../research
 import ../rules/register { number_text }
+import ../rules/story { mention }
 import ./verdicts { Observations, Quoting, VerdictMark }
 
 pub view MemberSection(member: Member) {
@@ -21,7 +22,7 @@ pub view MemberSection(member: Member) {
           // Another entry takes this one's place at once, and a double click mustn't hit that too.
           <button
             class="ghost small end"
-            aria-label="Rule out {number_text(entry.number)} as the {member.role.lower_ascii()}"
+            aria-label="Rule out {number_text(entry.number)} as {mention(member.role)}"
             on.click={if event.click_count <= 1 { rule_out(member, entry.number) }}
           >
             <Icon name={icons.user_x}/>"Rule out"
@@ -51,7 +52,7 @@ action rule_out(member: Member, number: Int) {
 
   who = member.who
   research.rule_out(who, number)
-  notice = "{number_text(number)} is ruled out as the {member.role.lower_ascii()}."
+  notice = "{number_text(number)} is ruled out as {mention(member.role)}."
   if await toasts.show_with_button(notice, "Undo") { research.put_back(who, number) }
 }
 

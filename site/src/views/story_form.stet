@@ -5,7 +5,7 @@ import widgets/toasts
 import ../archive/samples { Sample, sample_story }
 import ../research
 import ../rules/register { Port, Relation }
-import ../rules/story { Relative, Story, Traveler }
+import ../rules/story { Relative, Story, Traveler, ancestor_role, mention }
 import ../rules/years { read_years }
 import ./traveler_fields { TextField, TravelerFields }
 
@@ -15,8 +15,13 @@ pub view StoryForm() {
   <div class="story">
     <SamplePicker/>
     <div class="traveler">
-      <h3>"Ancestor"</h3>
-      <TravelerFields role="Ancestor" who={:ancestor} traveler={@story.ancestor} asks_sex={true}/>
+      <h3>{ancestor_role}</h3>
+      <TravelerFields
+        role={ancestor_role}
+        who={:ancestor}
+        traveler={@story.ancestor}
+        asks_sex={true}
+      />
     </div>
     for index, relative in @story.relatives {
       <RelativeFields role={@story.role(index)} relative={relative}/>
@@ -110,7 +115,7 @@ fn add_relative() {
 }
 
 fn remove_relative(role: Str, relative: Relative) {
-  question = "Remove the {role.lower_ascii()}, and what you entered about them?"
+  question = "Remove {mention(role)}, and what you entered about them?"
   if relative.traveler == Traveler {}
       or await dialog.confirm(question, accept: "Remove", is_destructive: true) {
     if not research.remove_relative(relative) {
