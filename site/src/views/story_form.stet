@@ -3,10 +3,10 @@ import icons { Icon }
 import widgets/dialog
 import widgets/toasts
 import ../archive/samples { Sample, sample_story }
+import ../report/hints { arrival_hint }
 import ../research
 import ../rules/register { Port, Relation }
 import ../rules/story { Relative, Story, Traveler, ancestor_role, mention }
-import ../rules/years { read_years }
 import ./traveler_fields { TextField, TravelerFields }
 
 pub view StoryForm() {
@@ -95,8 +95,7 @@ view VoyageFields(arrival: Str, port: Port?) {
         role="Voyage"
         label="Year of arrival"
         text={arrival}
-        reading={read_years(arrival)?.text()}
-        help="Not searched. Try “1870s” or “before 1880”."
+        hint={arrival_hint(arrival)}
         on.input={research.set_arrival(value)}
       />
       <label>
