@@ -54,3 +54,8 @@ pub fn expect_caution(tab: BrowserTab, outlook: Str, typed: Str = "") {
   expect saved.count(line => line == caution) == letters.size
   expect unapproved(saved.join(" "), allowed) == []
 }
+
+// The number of each candidate's ancestor.
+pub fn ancestors(tab: BrowserTab) -> List<Text> {
+  tab.texts(css(".summary-names > :first-child small"))
+}
