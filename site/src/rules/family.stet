@@ -256,7 +256,12 @@ fn Scores.seat_the_rest(self, anchors: [Size?]) -> Seating {
   prove is_possible(offers, rest.lines, @line_count)
   prove @keeps(lines, anchors, anchors.size) and @without_anchors(lines) == rest.lines
   proof offers_are_scores(self, anchors, offers)
+  proof only_the_heads_matter(self, anchors, lines)
   prove @allows(lines)
+  prove every line in 0..@line_count {
+    lines.has(line) or not (anchors.has(line) or rest.lines.has(line))
+  }
+
   Seating(lines, @points_of(anchors) + rest.points)
 }
 

@@ -35,6 +35,7 @@ pub fn search(voyages: [Frozen<Voyage>], query: Query, judge: Judge) -> List<Gro
     invariant every group in groups { voyages[..at].has(group.voyage) }
     invariant every group in groups {
       group.is_worth_listing(query)
+        and group.is_plausible(query, judge)
         and group.misses_nobody(query, judge)
         and group.is_best(query, judge)
     }
@@ -49,6 +50,7 @@ pub fn search(voyages: [Frozen<Voyage>], query: Query, judge: Judge) -> List<Gro
 
       invariant every group in groups {
         group.is_worth_listing(query)
+          and group.is_plausible(query, judge)
           and group.misses_nobody(query, judge)
           and group.is_best(query, judge)
       }
