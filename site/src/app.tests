@@ -19,6 +19,33 @@ test "the page opens on a sample story, with each entry beside it" {
   expect tab.texts(css("[aria-selected=true] .tally .verdict")) == ["11 agreements", "1 conflict"]
 }
 
+test "the search in README.md gives what it shows" {
+  tab = open_tab("/")
+  tab.click("Start blank")
+  tab.type("Ancestor: Name", "Sukhia")
+  tab.type("Ancestor: Age then, or birth year", "young")
+  tab.click("Add someone who traveled with them")
+  tab.type("Companion: Relation", "brother")
+  tab.type("Brother: Name", "Ramdin")
+  tab.type("Brother: Age then, or birth year", "about 16")
+  tab.type("Voyage: Year of arrival", "1870s")
+  expect tab.texts(css(".outlook p")) == [
+    "A and B fit about equally well.",
+    "Does anyone remember the ancestor’s father’s name? It’s “Boodhoo” in A, and “Gopaul” in B.",
+  ]
+  expect tab.texts(css(".candidate-tabs [role=tab]")) == [
+    "A Paper Heron 1872 Sookhia X2534 Ramdeen X2535 8 agreements 1 conflict",
+    "B Paper Lotus 1877 Soukia X2817 Ram Dhin X2818 8 agreements",
+    "C Paper Lotus 1877 Sookhia X2821 Ram Dhin X2818 6 agreements 1 close 1 conflict",
+    "D Paper Monsoon 1868 Sukhiya X2212 Ramdhun X2213 4 agreements 3 close",
+  ]
+  expect tab.texts(css("[aria-label=Brother] tr:has(.is-conflicts) .on-paper")) == ["25"]
+
+  tab.type("Ancestor: Father’s name", "Gopal")
+  expect tab.texts(css(".summary-names .written"))[0] == "Soukia"
+  expect tab.is_visible("A fits better than the others, but it could still be another family.")
+}
+
 test "each candidate opens, and none is called proven" {
   tab = open_tab("/")
   for letter in ["D", "C", "B", "A"] {

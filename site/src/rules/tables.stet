@@ -99,8 +99,7 @@ fn offers_to(
 fn pairs_on(voyage: Voyage, query: Query, judge: Judge) -> List<Pair?> {
   claim are_pairs(result, voyage, query, judge)
 
-  // Comparing names is slow, so relatives share their points if their head is the same to them: a
-  // father, or a husband.
+  // Comparing names is slow, and any child has the same ties with a father, so they share a table.
   var by_head = Map<Relation, PairPoints>(), pairs = List<Pair?>()
   for who, kin in query.relatives {
     invariant pairs.size == who
